@@ -1,0 +1,21 @@
+# Notes
+
+## Open questions about the spec
+- **What is a waypoint?** SPEC.md speaks of junctions, but a junction alone can't say that a car took
+  the longer of two parallel roads, or a road that loops back to where it began. So a waypoint here is
+  a junction together with the exit that the car took, and is named by that segment's number.
+- **Can a segment have length 0?** It's refused. Around a ring of such segments, every junction would
+  be a shortest way to the next, and the rule for ties would choose no path.
+- **How large is a fleet's city?** SPEC.md gives no sizes. The package is timed on 250,000 junctions
+  and 100,000 trips.
+
+## Rules that must always hold
+1. Every trip comes back segment for segment, including loops and U-turns.
+2. The encoder and the decoder choose the same path among equally short ones, whatever either has
+   done before.
+3. A trip that follows the chosen shortest path has no waypoints. Any other trip gets one only where
+   it can't follow that path any further.
+4. A waypoint that the sample trips used more often never has a longer code than one they used less.
+5. A trip that no car could drive is refused, and never stored as some other trip.
+6. Damaged bytes never crash the decoder. It refuses them, or returns a trip that a car could drive.
+7. A saved codebook is refused if it's damaged, or was made for another network.
