@@ -1,0 +1,68 @@
+// Networks and trips for the tests.
+
+import random
+import ./network { Network, Segment }
+
+// A tiny network has so few junctions and lengths that a generated one is full of ties, parallel
+// segments, loops and dead ends.
+pub const tiny_size = 5
+pub type TinyJunction = u32 where it < tiny_size
+
+pub table TinyLength | units: u32 {
+  one                | 1
+  two                | 2
+  three              | 3
+  huge               | 0xffff_ffff
+}
+
+pub data TinyRoad { from: TinyJunction, to: TinyJunction, length: TinyLength }
+pub type TinyRoads = List<TinyRoad> where it.size <= 20
+
+pub fn tiny_network(roads: TinyRoads) -> Network {
+  segments = roads.map(road => Segment { from: road.from, to: road.to, length: road.length.units })
+  Network.new(tiny_size, segments)
+}
+
+// The longest that a segment of a town can be. With `equal`, nearly every path has a tie.
+pub table Lengths | longest: Int {
+  equal           | 1
+  close           | 3
+  varied          | 1000
+  huge            | 0xffff_ffff
+}
+
+// A square grid that lacks a tenth of its segments, and has a few more between any two junctions.
+// The segments are numbered at random.
+pub fn town(side: Size, lengths: Lengths, edit rng: random.Rng) -> Network {
+  var pairs = List<(Int, Int)>()
+  for here in 0..side * side {
+    if here % side > 0 { pairs.extend([(here, here - 1), (here - 1, here)]) }
+    if here >= side { pairs.extend([(here, here - side), (here - side, here)]) }
+  }
+
+  pairs.retain(_ => rng.chance(0.9))
+  for _ in 0..3 { pairs.push((rng.below(side * side), rng.below(side * side))) }
+  rng.shuffle(edit pairs)
+  segments = pairs.map(((from, to)) => {
+    Segment { from: u32(from), to: u32(to), length: u32(1 + rng.below(lengths.longest)) }
+  })
+
+  Network.new(side * side, segments)
+}
+
+// Two blocks of two-way streets, all of the same length. Segment 2k runs right or down, and segment
+// 2k + 1 is the way back.
+//
+//     0 --0-- 1 --2-- 2
+//     |       |       |
+//     8       10      12
+//     |       |       |
+//     3 --4-- 4 --6-- 5
+pub fn two_blocks() -> Network {
+  streets: List<(u32, u32)> = [(0, 1), (1, 2), (3, 4), (4, 5), (0, 3), (1, 4), (2, 5)]
+  segments = streets.flat_map(((a, b)) => {
+    [Segment { from: a, to: b, length: 100 }, Segment { from: b, to: a, length: 100 }]
+  })
+
+  Network.new(6, segments)
+}

@@ -1,0 +1,85 @@
+// Finds the chosen shortest path between two junctions.
+//
+// Of several equally short paths, the chosen one is that whose last segment has the lowest number,
+// then whose last but one has, and so on. The rule is about the paths alone, so it doesn't matter
+// in what order a search comes across them. Every part of a chosen path is a chosen path too.
+
+import ./network { Network }
+
+const unreached = Int.max_value()
+
+// The best way to a junction that's been found so far. It arrives by the segment `via`, from the
+// junction `previous`.
+data Label { distance: Int = unreached, via: u32 = 0, previous: u32 = 0 }
+
+// Whether a way of this length and last segment is preferred to the label's.
+inline fn Label.loses_to(self, distance: Int, via: u32) -> Bool {
+  distance < @distance or (distance == @distance and via < @via)
+}
+
+// A junction whose exits haven't been tried since it was reached at this distance.
+data Open { distance: Int, junction: u32 }
+
+fn is_nearer(a: Open, b: Open) -> Bool { a.distance < b.distance }
+
+// Scratch space for searches in one network. A search only resets what the one before it touched,
+// so a short one is cheap however large the network is.
+pub type Search { labels: List<Label>, touched: List<u32> = [], open: Heap<Open> }
+
+pub fn Search.new(network: Network) -> Search {
+  Search { labels: List.filled(network.junction_count, Label {}), open: Heap() }
+}
+
+// Appends the chosen path to `path`. If there's no path, it returns false and appends nothing.
+pub fn Search.append_path(
+  edit self,
+  network: Network,
+  from: u32,
+  to: u32,
+  edit path: List<u32>,
+) -> Bool {
+  @start(from)
+  @reach(network, to)
+  if @labels[to].distance == unreached { return false }
+
+  first = path.size
+  var junction = to
+  while junction != from {
+    path.push(@labels[junction].via)
+    junction = @labels[junction].previous
+  }
+
+  path[first..].reverse()
+  true
+}
+
+fn Search.start(edit self, source: u32) {
+  for junction in @touched { @labels[junction] = Label {} }
+  @touched.clear()
+  @open.clear()
+
+  @labels[source].distance = 0
+  @touched.push(source)
+  @open.push(Open { distance: 0, junction: source }, is_nearer)
+}
+
+// Searches until the labels are final along every shortest path to the target.
+fn Search.reach(edit self, network: Network, target: u32) {
+  while @open.peek() is some(first) and first.distance <= @labels[target].distance {
+    Open { distance, junction } = first
+    @open.pop(is_nearer)
+    if distance > @labels[junction].distance { continue }  // A shorter way has been found since.
+
+    for exit in network.exits_of(junction) {
+      further = distance + exit.length
+      known = @labels[exit.to]
+      if not known.loses_to(further, exit.segment) { continue }
+
+      @labels[exit.to] = Label { distance: further, via: exit.segment, previous: junction }
+      if known.distance == unreached { @touched.push(exit.to) }
+      if further < known.distance {
+        @open.push(Open { distance: further, junction: exit.to }, is_nearer)
+      }
+    }
+  }
+}
