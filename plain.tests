@@ -54,3 +54,16 @@ pub fn chosen_path(segments: [Segment], distances: Map<u32, Int>, to: u32) -> Li
 
   path
 }
+
+// Follows a trip for as long as it's the chosen path, stores the next segment, and starts again.
+pub fn waypoints(segments: [Segment], trip: [u32]) -> List<u32> {
+  first = trip.first() else return []
+  distances = distances_from(segments, segments[first].from)
+  for at, number in trip {
+    if chosen_path(segments, distances, segments[number].to) != trip[..at + 1].list() {
+      return [number] + waypoints(segments, trip[at + 1..])
+    }
+  }
+
+  []
+}

@@ -2,6 +2,7 @@
 
 import random
 import ./network { Network, Segment }
+import ./plain
 
 // A tiny network has so few junctions and lengths that a generated one is full of ties, parallel
 // segments, loops and dead ends.
@@ -65,4 +66,32 @@ pub fn two_blocks() -> Network {
   })
 
   Network.new(6, segments)
+}
+
+// Starts on any segment, and takes the exits that `turns` picks, until they run out or a dead end.
+pub fn wander(network: Network, turns: [u8]) -> List<u32> {
+  var trip = List<u32>(), choices = List.filled_by(network.segments.size, number => u32(number))
+  for turn in turns {
+    if choices.is_empty() { break }
+    number = choices[Int(turn) % choices.size]
+    trip.push(number)
+    choices = network.exits_of(network.segments[number].to).map(exit => exit.segment)
+  }
+
+  trip
+}
+
+// Drives by shortest paths to a few junctions in turn, and takes a turn at random after each.
+pub fn errands(network: Network, edit rng: random.Rng) -> List<u32> {
+  var trip = List<u32>(), here = u32(rng.below(network.junction_count))
+  for _ in 0..rng.between(1, 4) {
+    distances = plain.distances_from(network.segments, here)
+    stop = u32(rng.below(network.junction_count))
+    trip.append(plain.chosen_path(network.segments, distances, stop) else continue)
+    exit = rng.choice(network.exits_of(stop)) else break
+    trip.push(exit.segment)
+    here = exit.to
+  }
+
+  trip
 }

@@ -8,13 +8,16 @@ import ./network { Network }
 
 const unreached = Int.max_value()
 
+// The fewest segments by which the goal moves along a trip. It only affects speed.
+const min_stride = 8
+
 // The best way to a junction that's been found so far. It arrives by the segment `via`, from the
 // junction `previous`.
 data Label { distance: Int = unreached, via: u32 = 0, previous: u32 = 0 }
 
-// Whether a way of this length and last segment is preferred to the label's.
-inline fn Label.loses_to(self, distance: Int, via: u32) -> Bool {
-  distance < @distance or (distance == @distance and via < @via)
+// The rule for choosing between two ways to one junction, given their lengths and last segments.
+inline fn is_better(distance: Int, via: u32, other_distance: Int, other_via: u32) -> Bool {
+  distance < other_distance or (distance == other_distance and via < other_via)
 }
 
 // A junction whose exits haven't been tried since it was reached at this distance.
@@ -53,6 +56,37 @@ pub fn Search.append_path(
   true
 }
 
+// Returns how many of a trip's first segments are the chosen path to where they lead.
+pub fn Search.matching_size(edit self, network: Network, trip: [u32]) -> Size {
+  first = trip.first() else return 0
+  @start(network.segments[first].from)
+
+  // The answer is always between these two. One search serves for every goal, and the goals move on
+  // a little at a time, since searching beyond the detour is wasted work.
+  var matched: Size = 0, limit = trip.size
+  while matched < limit {
+    goal = min(matched + min_stride + matched / 4, limit)
+    @reach(network, network.segments[trip[goal - 1]].to)
+    if @first_beaten(network, trip[..goal]) is some(at) { limit = at } else { matched = goal }
+  }
+
+  matched
+}
+
+// Returns the position of the first segment of a trip whose end the search has reached in a better
+// way. Once the trip's own end has been reached, there's one unless the trip is the chosen path.
+fn Search.first_beaten(self, network: Network, trip: [u32]) -> Size? {
+  var driven = 0
+  for at, number in trip {
+    segment = network.segments[number]
+    driven += segment.length
+    label = @labels[segment.to]
+    if is_better(label.distance, label.via, driven, number) { return at }
+  }
+
+  none
+}
+
 fn Search.start(edit self, source: u32) {
   for junction in @touched { @labels[junction] = Label {} }
   @touched.clear()
@@ -73,7 +107,7 @@ fn Search.reach(edit self, network: Network, target: u32) {
     for exit in network.exits_of(junction) {
       further = distance + exit.length
       known = @labels[exit.to]
-      if not known.loses_to(further, exit.segment) { continue }
+      if not is_better(further, exit.segment, known.distance, known.via) { continue }
 
       @labels[exit.to] = Label { distance: further, via: exit.segment, previous: junction }
       if known.distance == unreached { @touched.push(exit.to) }
