@@ -1,10 +1,80 @@
 // Compresses a fleet's trips by storing only where each car left the shortest path.
+//
+// A trip is a list of segment numbers, in which each segment starts where the one before it ends.
 
 pub module
 
+import ./codebook { Codebook }
 import ./network
+import ./route { Route }
+import ./search { Search }
 
 pub type Segment = network.Segment
 pub type Network = network.Network
 pub type BadNetwork = network.BadNetwork
 pub type BadTrip = network.BadTrip
+pub type Damaged = codebook.Damaged
+
+// `trip` is the position in the sample of a trip that can't be driven.
+pub data BadSample { trip: Int, problem: BadTrip }
+
+BadSample is Shown {
+  fn text(self) -> Text { "in trip {@trip} of the sample, {@problem}" }
+}
+
+// Encodes and decodes the trips of one network. Its methods edit only its scratch space, so an
+// answer never depends on the calls before it. A copy has its own scratch space and shares the
+// rest, so give each thread one.
+pub type Codec { network: Frozen<Network>, codebook: Frozen<Codebook>, search: Search }
+
+// Makes a codec that gives shorter codes to the places that the sample's trips use most. It can
+// encode any trip, even if the sample is empty. Only a codec with the same codes can decode what it
+// writes.
+pub fn Codec.train(take network: Network, sample: [List<u32>]) -> Codec fails BadSample {
+  var search = Search.new(network), routes = List<Route>()
+  for position, trip in sample {
+    found = route.of_trip(network, trip, edit search) catch problem {
+      fail BadSample { trip: position, problem }
+    }
+
+    routes.push(found else continue)
+  }
+
+  codebook = Frozen.of(Codebook.train(network, routes))
+  Codec { network: Frozen.of(network), codebook, search }
+}
+
+pub fn Codec.encode(edit self, trip: [u32]) -> List<u8> fails BadTrip {
+  claim succeeds == (old self).can_drive(trip)
+
+  @codebook.encode(route.of_trip(@network.value, trip, edit @search))
+}
+
+// Damage isn't always noticed, but what's returned is always a trip that can be driven.
+pub fn Codec.decode(edit self, bytes: [u8]) -> List<u32> fails Damaged {
+  found = @codebook.decode(bytes) else return []
+  found.trip(@network.value, edit @search) else fail :no_path
+}
+
+// Returns the segments by which a trip left the shortest path. They're what `encode` stores, along
+// with the trip's two ends.
+pub fn Codec.waypoints(edit self, trip: [u32]) -> List<u32> fails BadTrip {
+  route.of_trip(@network.value, trip, edit @search)?.waypoints else []
+}
+
+// Returns the length of a segment's code as a waypoint, or none if there's no such segment.
+pub fn Codec.waypoint_bits(self, segment: u32) -> Size? {
+  if segment < @network.segments.size { @codebook.waypoint_bits(segment) } else { none }
+}
+
+// Returns the trip between two junctions that needs no waypoints, or none if there's no way between
+// them in the network. Of equally short paths, it's the one whose last segment has the lowest
+// number, then whose last but one has, and so on.
+pub fn Codec.shortest_path(edit self, from: u32, to: u32) -> List<u32>? {
+  if max(from, to) >= @network.junction_count { return none }
+
+  var path = List<u32>()
+  if @search.append_path(@network.value, from, to, edit path) { path } else { none }
+}
+
+pub spec fn Codec.can_drive(self, trip: [u32]) -> Bool { @network.can_drive(trip) }

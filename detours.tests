@@ -1,0 +1,121 @@
+import parallel
+import random
+import ./plain
+import ./samples { Lengths, TinyRoads }
+
+test "the format, worked by hand" {
+  // With no sample, junctions 0 and 1 are 10 and 11, and 2 to 5 count up from 000. Segments 0 and 1
+  // are 110 and 111, and 2 to 13 count up from 0000.
+  var codec = Codec.train(samples.two_blocks(), [])
+  expect codec.encode([]) == [0] and codec.decode([0]) == []
+  expect codec.encode([8, 4, 6]) == [0b1_10_0_011_0]
+  expect codec.encode([0, 10, 6]) == [0b1_10_1_1000, 0b0_011_0000]
+  expect codec.decode([0b1_10_1_1000, 0b0_011_0000]) == [0, 10, 6]
+}
+
+test "an aimless trip comes back" (roads: TinyRoads, turns: List<u8>, sample: List<List<u8>>) {
+  network = samples.tiny_network(roads)
+  var codec = Codec.train(network, sample.map(others => samples.wander(network, others)))
+  trip = samples.wander(network, turns)
+  expect codec.decode(codec.encode(trip)) == trip
+}
+
+test "trips come back from another codec, in another order" (seed: u32, lengths: Lengths) {
+  var rng = random.new(seed)
+  network = samples.town(10, lengths, edit rng)
+  trips = List.filled_by(6, _ => samples.errands(network, edit rng))
+  var encoder = Codec.train(network, trips[..3]), decoder = Codec.train(network, trips[..3])
+  encoded = trips.map(trip => encoder.encode(trip))
+  for i in reverse 0..trips.size { expect decoder.decode(encoded[i]) == trips[i] }
+}
+
+test "copies of a codec work side by side" {
+  var rng = random.new(1)
+  network = samples.town(10, :close, edit rng)
+  trips = List.filled_by(16, _ => samples.errands(network, edit rng))
+  codec = Codec.train(network, trips)
+  decoded = parallel.map(trips.chunks(4).list(), batch => {
+    var own = copy codec
+    batch.map(trip => own.decode(own.encode(trip)))
+  })
+
+  expect decoded.flatten() == trips
+}
+
+test "the shortest path is the one without waypoints" {
+  var codec = Codec.train(samples.two_blocks(), [])
+  expect codec.shortest_path(0, 5) == [8, 4, 6]
+  expect codec.waypoints([8, 4, 6]) == [] and codec.waypoints([0, 10, 6]) == [10]
+  expect codec.shortest_path(0, 6) is none and codec.shortest_path(6, 6) is none
+}
+
+test "a popular detour takes fewer bytes" {
+  laps = [u32(10), 11].repeat(9)
+  var trained = Codec.train(samples.two_blocks(), [laps])
+  var untrained = Codec.train(samples.two_blocks(), [])
+  expect trained.waypoint_bits(11) == 1 and untrained.waypoint_bits(11) == 4
+  expect trained.encode(laps).size == 3 and untrained.encode(laps).size == 7
+  expect trained.waypoint_bits(14) is none
+}
+
+test "a waypoint that's used more never has a longer code" (roads: TinyRoads, all: List<List<u8>>) {
+  network = samples.tiny_network(roads)
+  sample = all.map(turns => samples.wander(network, turns))
+  codec = Codec.train(network, sample)
+  used = sample.flat_map(trip => plain.waypoints(network.segments, trip))
+  codes = List.filled_by(roads.size, n => {
+    (used.count(waypoint => waypoint == n), codec.waypoint_bits(u32(n)) else panic("no code"))
+  })
+
+  for (uses, size) in codes {
+    expect codes.all(((other_uses, other_size)) => uses <= other_uses or size <= other_size)
+  }
+}
+
+test "a trip that can't be driven is refused" {
+  var codec = Codec.train(samples.two_blocks(), [])
+  expect codec.encode([0, 4]) fails :gap(1)
+  expect codec.waypoints([14]) fails :unknown_segment(0)
+  expect Codec.train(samples.two_blocks(), [[0], [], [0, 4]]) fails BadSample {
+    trip: 2,
+    problem: :gap(1),
+  }
+}
+
+test "bytes that are cut short, or go on too long, are refused" {
+  var codec = Codec.train(samples.two_blocks(), [])
+  encoded = codec.encode([8, 4, 11, 1, 8, 4, 11, 1])
+  for size in 0..encoded.size { expect codec.decode(encoded[..size]) fails :truncated }
+  expect codec.decode(encoded + [0]) fails :trailing_data
+  expect codec.decode([1]) fails :trailing_data
+}
+
+test "a trip the wrong way down a one-way street is refused" {
+  var codec = Codec.train(Network.new(2, [Segment { from: 0, to: 1, length: 1 }]), [])
+  expect codec.decode([0b1_0_0_1_0000]) == [0]
+  expect codec.decode([0b1_1_0_0_0000]) fails :no_path
+}
+
+test "a network without segments has only the empty trip" {
+  var codec = Codec.train(Network.new(each(0, 1, 3), []), [[]])
+  expect codec.decode(codec.encode([])) == []
+  expect codec.decode([0xff, 0xff]) fails :no_path
+}
+
+test "damaged bytes are refused, or give a trip that can be driven" (
+  roads: TinyRoads,
+  turns: List<u8>,
+) {
+  network = samples.tiny_network(roads)
+  trip = samples.wander(network, turns)
+  var codec = Codec.train(network, [trip])
+  encoded = codec.encode(trip)
+  for bit in 0..8 * encoded.size {
+    var damaged = copy encoded
+    damaged[bit / 8] ^= u8(1) << (bit % 8)
+    other = codec.decode(damaged) catch _ { continue }
+    expect network.check_trip(other) succeeds
+  }
+
+  expect codec.decode(encoded) == trip
+}
