@@ -8,12 +8,27 @@
 //   0, a junction's code   where it ends
 //
 // There's no checksum, since one would be a large part of a trip's few bytes.
+//
+// A saved codebook has the counts that its codes are made from. Its numbers are little-endian:
+//
+//   4 bytes    "DTR1"
+//   8 bytes    the network's fingerprint
+//   varints    for the ends and then the waypoints: how many were used, and for each of those, how
+//              many unused ones come just before it, and how often it was used
+//   4 bytes    the CRC-32 of all of the above
 
+import crc
 import cursor
+import leb128
 import cursor/bits
 import ./code { Code }
 import ./network { Network }
 import ./route { Route }
+
+// This has to change if the format, the rule for ties or the way that codes are made from counts
+// does.
+const signature = "DTR1"
+const header_size = 12
 
 // `no_path` means that the bytes describe a trip that can't be driven in this network.
 pub type Damaged = truncated | trailing_data | no_path
@@ -24,6 +39,18 @@ Damaged is Shown {
       :truncated => "the trip's bytes are cut short"
       :trailing_data => "there's more data after the end of the trip"
       :no_path => "the network has no way between two of the trip's points"
+    }
+  }
+}
+
+pub type BadCodebook = unknown_format | corrupt | other_network
+
+BadCodebook is Shown {
+  fn text(self) -> Text {
+    match self {
+      :unknown_format => "this isn't a codebook that this version can read"
+      :corrupt => "the codebook is damaged"
+      :other_network => "the codebook was made for a different network"
     }
   }
 }
@@ -81,3 +108,50 @@ fn Codebook.read_fields(self, edit input: bits.Reader) -> Route? {
 fn read_point(code: Code, edit input: bits.Reader) -> u32 {
   code.read(edit input) else fail Damaged.no_path
 }
+
+pub fn Codebook.save(self, network: Network) -> List<u8> {
+  var saved = copy signature.bytes
+  saved.put_le64(network.fingerprint())
+  put_uses(@ends.uses, edit saved)
+  put_uses(@waypoints.uses, edit saved)
+  saved.put_le32(crc.crc32(0, saved))
+  saved
+}
+
+pub fn Codebook.load(network: Network, saved: [u8]) -> Codebook fails BadCodebook {
+  if not saved.starts_with(signature) { fail :unknown_format }
+  body = saved[..saved.size - 4]
+  if body.size < header_size or saved.le32(body.size) != crc.crc32(0, body) { fail :corrupt }
+  if body.le64(signature.size) != network.fingerprint() { fail :other_network }
+
+  var at = header_size
+  ends = read_uses(body, edit at, network.junction_count) else fail :corrupt
+  waypoints = read_uses(body, edit at, network.segments.size) else fail :corrupt
+  if at < body.size { fail :corrupt }
+  Codebook { ends: Code.new(ends), waypoints: Code.new(waypoints) }
+}
+
+fn put_uses(uses: [u32], edit output: List<u8>) {
+  leb128.put(edit output, u64(uses.count(n => n > 0)))
+  var next = 0
+  for symbol, count in uses {
+    if count == 0 { continue }
+    leb128.put(edit output, u64(symbol - next))
+    leb128.put(edit output, count)
+    next = symbol + 1
+  }
+}
+
+fn read_uses(input: [u8], edit at: Int, symbol_count: Size) -> List<u32>? {
+  var uses = List.filled(symbol_count, u32(0)), next = 0
+  for _ in 0..try read_u32(input, edit at) {
+    symbol = next + try read_u32(input, edit at)
+    if symbol >= symbol_count { return none }
+    uses[symbol] = try read_u32(input, edit at)
+    next = symbol + 1
+  }
+
+  uses
+}
+
+fn read_u32(input: [u8], edit at: Int) -> u32? { u32.of(try leb128.read(input, edit at)) }

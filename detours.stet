@@ -14,6 +14,7 @@ pub type Network = network.Network
 pub type BadNetwork = network.BadNetwork
 pub type BadTrip = network.BadTrip
 pub type Damaged = codebook.Damaged
+pub type BadCodebook = codebook.BadCodebook
 
 // `trip` is the position in the sample of a trip that can't be driven.
 pub data BadSample { trip: Int, problem: BadTrip }
@@ -41,6 +42,17 @@ pub fn Codec.train(take network: Network, sample: [List<u32>]) -> Codec fails Ba
   }
 
   codebook = Frozen.of(Codebook.train(network, routes))
+  Codec { network: Frozen.of(network), codebook, search }
+}
+
+// Returns the codes as bytes. Keep them, and the network, for as long as any trip that was encoded.
+pub fn Codec.save_codebook(self) -> List<u8> { @codebook.save(@network.value) }
+
+// Makes a codec with the codes that `save_codebook` returned. The network has to be the same in
+// every number, since a change to one length could change where a trip's bytes lead.
+pub fn Codec.load(take network: Network, saved: [u8]) -> Codec fails BadCodebook {
+  codebook = Frozen.of(Codebook.load(network, saved))
+  search = Search.new(network)
   Codec { network: Frozen.of(network), codebook, search }
 }
 

@@ -24,7 +24,8 @@ test "trips come back from another codec, in another order" (seed: u32, lengths:
   var rng = random.new(seed)
   network = samples.town(10, lengths, edit rng)
   trips = List.filled_by(6, _ => samples.errands(network, edit rng))
-  var encoder = Codec.train(network, trips[..3]), decoder = Codec.train(network, trips[..3])
+  var encoder = Codec.train(network, trips[..3])
+  var decoder = Codec.load(network, encoder.save_codebook())
   encoded = trips.map(trip => encoder.encode(trip))
   for i in reverse 0..trips.size { expect decoder.decode(encoded[i]) == trips[i] }
 }

@@ -1,5 +1,7 @@
 // The road network: numbered junctions, and the one-way segments between them.
 
+import xxh
+
 // Junctions and segments are numbered by u32s. This many of each also keeps the length of any path
 // that visits no junction twice inside an Int.
 pub const max_count = 1 << 30
@@ -80,6 +82,16 @@ fn check_segments(junction_count: Size, segments: [Segment]) fails BadNetwork {
 
 internal inline fn Network.exits_of(self, junction: u32) -> [Exit] {
   @exits[@first_exit[junction]..@first_exit[Int(junction) + 1]]
+}
+
+// A hash of all that decides what a trip's bytes mean.
+internal fn Network.fingerprint(self) -> u64 {
+  var hash = xxh.Xxh64.new(seed: u64(@junction_count))
+  for segment in @segments {
+    for field in [segment.from, segment.to, segment.length] { hash.add(field.le_bytes()) }
+  }
+
+  hash.digest()
 }
 
 // Fails unless a car could drive these segments in this order.
