@@ -10,6 +10,7 @@ import ./route { Route }
 import ./search { Search }
 
 pub type Segment = network.Segment
+pub type Exit = network.Exit
 pub type Network = network.Network
 pub type BadNetwork = network.BadNetwork
 pub type BadTrip = network.BadTrip

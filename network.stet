@@ -80,7 +80,10 @@ fn check_segments(junction_count: Size, segments: [Segment]) fails BadNetwork {
   }
 }
 
-internal inline fn Network.exits_of(self, junction: u32) -> [Exit] {
+// Returns the segments that leave a junction, in order of their numbers.
+pub inline fn Network.exits_of(self, junction: u32) -> [Exit] {
+  require junction < @junction_count
+
   @exits[@first_exit[junction]..@first_exit[Int(junction) + 1]]
 }
 
