@@ -2,9 +2,9 @@
 
 import xxh
 
-// Junctions and segments are numbered by u32s. This many of each also keeps the length of any path
-// that visits no junction twice inside an Int.
-pub const max_count = 1 << 30
+// With this many junctions, and every segment as long as it can be, a search's sums of distances
+// still fit in an Int.
+pub const max_count = 1 << 28
 
 // A one-way road. A two-way street is two segments. The length can be in any unit, such as meters
 // or tenths of a second.
@@ -49,7 +49,15 @@ pub type Network {
 // Junctions are numbered from 0, and a segment's number is its position in the list.
 pub fn Network.new(junction_count: Size, take segments: List<Segment>) -> Network fails BadNetwork {
   check_segments(junction_count, segments)
+  build(junction_count, segments)
+}
 
+// The same network with every segment turned around.
+internal fn Network.reversed(self) -> Network {
+  build(@junction_count, @segments.map(each => Segment { ..each, from: each.to, to: each.from }))
+}
+
+fn build(junction_count: Size, take segments: List<Segment>) -> Network {
   var first_exit = List.filled(junction_count + 1, u32(0))
   for segment in segments { first_exit[Int(segment.from) + 1] += 1 }
   for junction in 0..junction_count { first_exit[junction + 1] += first_exit[junction] }
@@ -67,7 +75,7 @@ pub fn Network.new(junction_count: Size, take segments: List<Segment>) -> Networ
 
 fn check_segments(junction_count: Size, segments: [Segment]) fails BadNetwork {
   claim succeeds
-    == (junction_count <= 1 << 30 and segments.size <= 1 << 30 and every segment in segments {
+    == (junction_count <= 1 << 28 and segments.size <= 1 << 28 and every segment in segments {
       segment.from < junction_count and segment.to < junction_count and segment.length > 0
     })
 

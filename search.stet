@@ -4,6 +4,7 @@
 // then whose last but one has, and so on. The rule is about the paths alone, so it doesn't matter
 // in what order a search comes across them. Every part of a chosen path is a chosen path too.
 
+import ./bounds { Bounds }
 import ./network { Network }
 
 const unreached = Int.max_value()
@@ -20,17 +21,27 @@ inline fn is_better(distance: Int, via: u32, other_distance: Int, other_via: u32
   distance < other_distance or (distance == other_distance and via < other_via)
 }
 
-// A junction whose exits haven't been tried since it was reached at this distance.
-data Open { distance: Int, junction: u32 }
+// A junction whose exits haven't been tried since it was reached at this distance. No way through
+// it reaches the target in less than `estimate`.
+data Open { estimate: Int, distance: Int, junction: u32 }
 
-fn is_nearer(a: Open, b: Open) -> Bool { a.distance < b.distance }
+fn is_nearer(a: Open, b: Open) -> Bool { a.estimate < b.estimate }
 
 // Scratch space for searches in one network. A search only resets what the one before it touched,
 // so a short one is cheap however large the network is.
-pub type Search { labels: List<Label>, touched: List<u32> = [], open: Heap<Open> }
+pub type Search {
+  bounds: Frozen<Bounds>,
+  labels: List<Label>,
+  touched: List<u32> = [],
+  open: Heap<Open>,
+}
 
 pub fn Search.new(network: Network) -> Search {
-  Search { labels: List.filled(network.junction_count, Label {}), open: Heap() }
+  Search {
+    bounds: Frozen.of(Bounds.new(network)),
+    labels: List.filled(network.junction_count, Label {}),
+    open: Heap(),
+  }
 }
 
 // Appends the chosen path to `path`. If there's no path, it returns false and appends nothing.
@@ -94,13 +105,23 @@ fn Search.start(edit self, source: u32) {
 
   @labels[source].distance = 0
   @touched.push(source)
-  @open.push(Open { distance: 0, junction: source }, is_nearer)
+  @open.push(Open { estimate: 0, distance: 0, junction: source }, is_nearer)
 }
 
-// Searches until the labels are final along every shortest path to the target.
-fn Search.reach(edit self, network: Network, target: u32) {
-  while @open.peek() is some(first) and first.distance <= @labels[target].distance {
-    Open { distance, junction } = first
+// Searches until the labels are final along every shortest path to the target. This is A*, except
+// that it goes on through the estimates that equal the target's distance, since those may be ties.
+// It can be called again for another target, and carries on from what it has found.
+simd fn Search.reach(edit self, network: Network, target: u32) {
+  aim = @bounds.row(target)
+  var waiting = replace(edit @open, Heap()).into_list()
+  for edit each in waiting {
+    each.estimate = each.distance + @bounds.at_least(each.junction, aim)
+  }
+
+  @open = Heap.of(waiting, is_nearer)
+
+  while @open.peek() is some(first) and first.estimate <= @labels[target].distance {
+    Open { distance, junction, .. } = first
     @open.pop(is_nearer)
     if distance > @labels[junction].distance { continue }  // A shorter way has been found since.
 
@@ -112,7 +133,8 @@ fn Search.reach(edit self, network: Network, target: u32) {
       @labels[exit.to] = Label { distance: further, via: exit.segment, previous: junction }
       if known.distance == unreached { @touched.push(exit.to) }
       if further < known.distance {
-        @open.push(Open { distance: further, junction: exit.to }, is_nearer)
+        estimate = further + @bounds.at_least(exit.to, aim)
+        @open.push(Open { estimate, distance: further, junction: exit.to }, is_nearer)
       }
     }
   }

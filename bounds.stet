@@ -1,0 +1,124 @@
+// Lower bounds on the distance between any two junctions, which steer a search toward its target.
+//
+// They come from the distances to and from a few landmarks. If a landmark is 9 from here and 2 from
+// the target, then the target is at least 7 away. Bounds only affect speed, so they can change
+// without changing any trip's bytes.
+
+import parallel
+import ./network { Network }
+
+const landmark_count = 16
+const center_tries = 4
+const unreached = Int.max_value()
+
+// Distances are stored in 16 bits, so that a junction's row is the size of a cache line. This value
+// stands for any greater distance too, and for no path at all, which only makes a bound lower.
+const far = 0xffff
+
+// A junction's distance to each landmark, and `far` minus its distance from each. In either kind of
+// column, driving some length lowers the value by at most that length.
+pub type Row = [u16; 2 * landmark_count]
+
+// Each distance was divided by `unit`, and rounded down.
+pub type Bounds { rows: List<Row>, unit: Int }
+
+// A junction that could be the next landmark, with its round trips to those chosen so far.
+data Candidate { junction: u32, nearest: Int, mean: Int = 0 }
+
+pub fn Bounds.new(network: Network) -> Bounds {
+  var rows = List.filled(network.junction_count, [u16(0); 2 * landmark_count])
+  if rows.is_empty() { return Bounds { rows, unit: 1 } }
+
+  backward = network.reversed()
+  var candidates = mainland(network, backward)
+
+  // A way between two candidates through the center is at most twice the longest round trip.
+  unit = candidates[candidates.size - 1].nearest / (far / 2) + 1
+
+  for k in 0..landmark_count {
+    // The first term spreads the landmarks out, and the second keeps them near the edge.
+    best = candidates.max_by(each => each.nearest + each.mean / 2) else panic("no candidates")
+    survey = Survey.of(network, backward, best.junction)
+    for junction, edit row in rows {
+      row[2 * k] = in_units(survey.inward[junction], unit)
+      row[2 * k + 1] = far - in_units(survey.outward[junction], unit)
+    }
+
+    for edit candidate in candidates {
+      distance = survey.inward[candidate.junction] + survey.outward[candidate.junction]
+      candidate.nearest = if k == 0 { distance } else { min(candidate.nearest, distance) }
+      candidate.mean += (distance - candidate.mean) / (k + 1)
+    }
+  }
+
+  Bounds { rows, unit }
+}
+
+pub inline fn Bounds.row(self, junction: u32) -> Row { @rows[junction] }
+
+// No path from the junction to the one whose row is `target` is shorter than this.
+pub inline fn Bounds.at_least(self, junction: u32, target: Row) -> Int {
+  row = @rows[junction]
+  var gap = u16(0)
+  for k in 0..2 * landmark_count { gap = max(gap, row[k].saturating_sub(target[k])) }
+
+  // Rounding may have widened the gap by just under a unit.
+  max((Int(gap) - 1) * @unit + 1, 0)
+}
+
+// Returns the junctions that have a round trip to a well-connected center, nearest first. A
+// landmark on an island would say nothing about the rest of the network.
+fn mainland(network: Network, backward: Network) -> List<Candidate> {
+  var best = List<Candidate>()
+  for k in 0..center_tries {
+    survey = Survey.of(network, backward, u32(k * network.junction_count / center_tries))
+    var connected = List<Candidate>()
+    for junction, inward in survey.inward {
+      outward = survey.outward[junction]
+      if max(inward, outward) == unreached { continue }
+      connected.push(Candidate { junction: u32(junction), nearest: inward + outward })
+    }
+
+    if connected.size > best.size { best = connected }
+    if 2 * best.size > network.junction_count { break }
+  }
+
+  // A few junctions behind very long segments, such as closed roads, would make the unit too
+  // coarse.
+  best.sort_by_int(candidate => candidate.nearest)
+  best.truncate(best.size - best.size / 200)
+  best
+}
+
+// The distances between one junction and all of the others.
+type Survey { inward: List<Int>, outward: List<Int> }
+
+fn Survey.of(network: Network, backward: Network, junction: u32) -> Survey {
+  (inward, outward) = parallel.both_complete(
+    () => distances_from(backward, junction),
+    () => distances_from(network, junction),
+  )
+
+  Survey { inward, outward }
+}
+
+fn distances_from(network: Network, source: u32) -> List<Int> {
+  var distances = List.filled(network.junction_count, unreached), open = Heap<(Int, u32)>()
+  distances[source] = 0
+  open.push((0, source), (a, b) => a.0 < b.0)
+  while open.pop((a, b) => a.0 < b.0) is some((distance, junction)) {
+    if distance > distances[junction] { continue }
+    for exit in network.exits_of(junction) {
+      further = distance + exit.length
+      if further >= distances[exit.to] { continue }
+      distances[exit.to] = further
+      open.push((further, exit.to), (a, b) => a.0 < b.0)
+    }
+  }
+
+  distances
+}
+
+fn in_units(distance: Int, unit: Int) -> u16 {
+  if distance == unreached { far } else { u16(min(distance / unit, far)) }
+}

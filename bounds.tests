@@ -1,0 +1,41 @@
+import random
+import ./network { Segment }
+import ./plain
+import ./samples { Lengths, TinyRoads }
+
+fn expect_sound_from(network: Network, bounds: Bounds, from: u32) {
+  for to, distance in plain.distances_from(network.segments, from) {
+    expect 0 <= bounds.at_least(from, bounds.row(to)) <= distance
+  }
+}
+
+test "no bound in a tiny network is more than the distance" (roads: TinyRoads) {
+  network = samples.tiny_network(roads)
+  bounds = Bounds.new(network)
+  for from in 0..network.junction_count { expect_sound_from(network, bounds, u32(from)) }
+}
+
+test "no bound in a town is more than the distance" (seed: u32, lengths: Lengths) {
+  var rng = random.new(seed)
+  network = samples.town(9, lengths, edit rng)
+  bounds = Bounds.new(network)
+  for _ in 0..4 {
+    expect_sound_from(network, bounds, u32(rng.below(network.junction_count)))
+  }
+}
+
+test "bounds along a road are exact, despite an island and a closed road" {
+  // Junction 0 is the island, 1 to 300 are the road, and 301 is behind the closed road.
+  var segments = List<Segment>()
+  for from in u32(1)..301 {
+    length = if from == 300 { u32.max_value() } else { 10 }
+    segments.push(Segment { from, to: from + 1, length })
+    segments.push(Segment { from: from + 1, to: from, length })
+  }
+
+  network = Network.new(302, segments)
+  bounds = Bounds.new(network)
+  expect bounds.at_least(20, bounds.row(270)) == 2500
+  expect bounds.at_least(270, bounds.row(20)) == 2500
+  expect_sound_from(network, bounds, each(0, 1, 300, 301))
+}
