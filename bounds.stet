@@ -56,6 +56,8 @@ pub fn Bounds.new(network: Network) -> Bounds {
 
 pub inline fn Bounds.row(self, junction: u32) -> Row { @rows[junction] }
 
+pub inline fn Bounds.prefetch(self, junction: u32) { @rows.prefetch(junction) }
+
 // No path from the junction to the one whose row is `target` is shorter than this.
 pub inline fn Bounds.at_least(self, junction: u32, target: Row) -> Int {
   row = @rows[junction]

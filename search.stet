@@ -5,6 +5,7 @@
 // in what order a search comes across them. Every part of a chosen path is a chosen path too.
 
 import ./bounds { Bounds }
+import ./frontier { Frontier, Open }
 import ./network { Network }
 
 const unreached = Int.max_value()
@@ -21,26 +22,22 @@ inline fn is_better(distance: Int, via: u32, other_distance: Int, other_via: u32
   distance < other_distance or (distance == other_distance and via < other_via)
 }
 
-// A junction whose exits haven't been tried since it was reached at this distance. No way through
-// it reaches the target in less than `estimate`.
-data Open { estimate: Int, distance: Int, junction: u32 }
-
-fn is_nearer(a: Open, b: Open) -> Bool { a.estimate < b.estimate }
-
 // Scratch space for searches in one network. A search only resets what the one before it touched,
 // so a short one is cheap however large the network is.
 pub type Search {
   bounds: Frozen<Bounds>,
   labels: List<Label>,
+  source: u32 = 0,
   touched: List<u32> = [],
-  open: Heap<Open>,
+  frontier: Frontier,
+  waiting: List<Open> = [],  // The frontier's entries, while there's no target to order them by.
 }
 
 pub fn Search.new(network: Network) -> Search {
   Search {
     bounds: Frozen.of(Bounds.new(network)),
     labels: List.filled(network.junction_count, Label {}),
-    open: Heap(),
+    frontier: Frontier.for_network(network),
   }
 }
 
@@ -101,11 +98,12 @@ fn Search.first_beaten(self, network: Network, trip: [u32]) -> Size? {
 fn Search.start(edit self, source: u32) {
   for junction in @touched { @labels[junction] = Label {} }
   @touched.clear()
-  @open.clear()
+  @frontier.reset(0)
 
+  @source = source
   @labels[source].distance = 0
   @touched.push(source)
-  @open.push(Open { estimate: 0, distance: 0, junction: source }, is_nearer)
+  @frontier.push(0, Open { distance: 0, junction: source })
 }
 
 // Searches until the labels are final along every shortest path to the target. This is A*, except
@@ -113,19 +111,20 @@ fn Search.start(edit self, source: u32) {
 // It can be called again for another target, and carries on from what it has found.
 simd fn Search.reach(edit self, network: Network, target: u32) {
   aim = @bounds.row(target)
-  var waiting = replace(edit @open, Heap()).into_list()
-  for edit each in waiting {
-    each.estimate = each.distance + @bounds.at_least(each.junction, aim)
+  @waiting.clear()
+  @frontier.each(open => @waiting.push(open))
+  @frontier.reset(@bounds.at_least(@source, aim))
+  for open in @waiting {
+    if open.distance > @labels[open.junction].distance { continue }
+    @frontier.push(open.distance + @bounds.at_least(open.junction, aim), open)
   }
 
-  @open = Heap.of(waiting, is_nearer)
-
-  while @open.peek() is some(first) and first.estimate <= @labels[target].distance {
-    Open { distance, junction, .. } = first
-    @open.pop(is_nearer)
+  while @frontier.pop(@labels[target].distance) is some(Open { distance, junction }) {
     if distance > @labels[junction].distance { continue }  // A shorter way has been found since.
 
-    for exit in network.exits_of(junction) {
+    exits = network.exits_of(junction)
+    for exit in exits { @bounds.prefetch(exit.to) }
+    for exit in exits {
       further = distance + exit.length
       known = @labels[exit.to]
       if not is_better(further, exit.segment, known.distance, known.via) { continue }
@@ -133,8 +132,9 @@ simd fn Search.reach(edit self, network: Network, target: u32) {
       @labels[exit.to] = Label { distance: further, via: exit.segment, previous: junction }
       if known.distance == unreached { @touched.push(exit.to) }
       if further < known.distance {
+        network.exits_of(exit.to).prefetch(0)
         estimate = further + @bounds.at_least(exit.to, aim)
-        @open.push(Open { estimate, distance: further, junction: exit.to }, is_nearer)
+        @frontier.push(estimate, Open { distance: further, junction: exit.to })
       }
     }
   }
