@@ -5,6 +5,7 @@
 // without changing any trip's bytes.
 
 import parallel
+import ./frontier { Frontier, Open }
 import ./network { Network }
 
 const landmark_count = 16
@@ -29,8 +30,9 @@ pub fn Bounds.new(network: Network) -> Bounds {
   var rows = List.filled(network.junction_count, [u16(0); 2 * landmark_count])
   if rows.is_empty() { return Bounds { rows, unit: 1 } }
 
-  backward = network.reversed()
-  var candidates = mainland(network, backward)
+  frontier = Frontier.for_network(network)
+  surveyor = Surveyor { forward: network, backward: network.reversed(), frontier }
+  var candidates = mainland(surveyor)
 
   // A way between two candidates through the center is at most twice the longest round trip.
   unit = candidates[candidates.size - 1].nearest / (far / 2) + 1
@@ -38,7 +40,7 @@ pub fn Bounds.new(network: Network) -> Bounds {
   for k in 0..landmark_count {
     // The first term spreads the landmarks out, and the second keeps them near the edge.
     best = candidates.max_by(each => each.nearest + each.mean / 2) else panic("no candidates")
-    survey = Survey.of(network, backward, best.junction)
+    survey = surveyor.survey(best.junction)
     for junction, edit row in rows {
       row[2 * k] = in_units(survey.inward[junction], unit)
       row[2 * k + 1] = far - in_units(survey.outward[junction], unit)
@@ -70,10 +72,11 @@ pub inline fn Bounds.at_least(self, junction: u32, target: Row) -> Int {
 
 // Returns the junctions that have a round trip to a well-connected center, nearest first. A
 // landmark on an island would say nothing about the rest of the network.
-fn mainland(network: Network, backward: Network) -> List<Candidate> {
+fn mainland(surveyor: Surveyor) -> List<Candidate> {
+  junction_count = surveyor.forward.junction_count
   var best = List<Candidate>()
   for k in 0..center_tries {
-    survey = Survey.of(network, backward, u32(k * network.junction_count / center_tries))
+    survey = surveyor.survey(u32(k * junction_count / center_tries))
     var connected = List<Candidate>()
     for junction, inward in survey.inward {
       outward = survey.outward[junction]
@@ -82,7 +85,7 @@ fn mainland(network: Network, backward: Network) -> List<Candidate> {
     }
 
     if connected.size > best.size { best = connected }
-    if 2 * best.size > network.junction_count { break }
+    if 2 * best.size > junction_count { break }
   }
 
   // A few junctions behind very long segments, such as closed roads, would make the unit too
@@ -95,26 +98,30 @@ fn mainland(network: Network, backward: Network) -> List<Candidate> {
 // The distances between one junction and all of the others.
 type Survey { inward: List<Int>, outward: List<Int> }
 
-fn Survey.of(network: Network, backward: Network, junction: u32) -> Survey {
+// `frontier` is an empty one, for each of the two searches to copy.
+type Surveyor { forward: read Network, backward: Network, frontier: Frontier }
+
+fn Surveyor.survey(self, junction: u32) -> Survey {
   (inward, outward) = parallel.both_complete(
-    () => distances_from(backward, junction),
-    () => distances_from(network, junction),
+    () => distances_from(@backward, junction, @frontier),
+    () => distances_from(@forward, junction, @frontier),
   )
 
   Survey { inward, outward }
 }
 
-fn distances_from(network: Network, source: u32) -> List<Int> {
-  var distances = List.filled(network.junction_count, unreached), open = Heap<(Int, u32)>()
+fn distances_from(network: Network, source: u32, take frontier: Frontier) -> List<Int> {
+  var distances = List.filled(network.junction_count, unreached)
   distances[source] = 0
-  open.push((0, source), (a, b) => a.0 < b.0)
-  while open.pop((a, b) => a.0 < b.0) is some((distance, junction)) {
+  frontier.push(0, Open { distance: 0, junction: source })
+  while frontier.pop(unreached) is some(Open { distance, junction }) {
     if distance > distances[junction] { continue }
     for exit in network.exits_of(junction) {
       further = distance + exit.length
       if further >= distances[exit.to] { continue }
       distances[exit.to] = further
-      open.push((further, exit.to), (a, b) => a.0 < b.0)
+      network.exits_of(exit.to).prefetch(0)
+      frontier.push(further, Open { distance: further, junction: exit.to })
     }
   }
 
