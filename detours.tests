@@ -1,3 +1,4 @@
+import codec { from_hex }
 import parallel
 import random
 import ./plain
@@ -119,4 +120,29 @@ test "damaged bytes are refused, or give a trip that can be driven" (
   }
 
   expect codec.decode(encoded) == trip
+}
+
+test "a network of one segment needs no bits for its codes" {
+  var codec = Codec.train(Network.new(1, [Segment { from: 0, to: 0, length: 1 }]), [])
+  expect codec.encode([0, 0, 0]) == [0b1_111_0_000]
+  expect codec.decode([0b1_111_0_000]) == [0, 0, 0]
+}
+
+test "the empty trip has no waypoints, and a one-way street has no way back" {
+  var codec = Codec.train(Network.new(2, [Segment { from: 0, to: 1, length: 1 }]), [])
+  expect codec.waypoints([]) == []
+  expect codec.shortest_path(1, 0) is none
+}
+
+// If this fails, the change would garble or lock out trips that users have stored.
+test "what the first version stored can still be read" {
+  saved = from_hex("44545231307728d3ffd864e60200030401030801010100024c47367f") else panic("not hex")
+  var loaded = Codec.load(samples.two_blocks(), saved)
+  expect loaded.decode([0xef, 0xc4, 0x00]) == [0, 10, 11, 1, 8, 9, 0, 2, 3]
+}
+
+test "a failure's message says where the problem is" {
+  expect "{BadSample { trip: 2, problem: :gap(1) }}"
+    == "in trip 2 of the sample, the segment at position 1 of the trip doesn't start where the last one ended"
+  expect "{BadNetwork.zero_length(4)}" == "segment 4 has length 0"
 }
