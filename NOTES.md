@@ -19,3 +19,11 @@
 5. A trip that no car could drive is refused, and never stored as some other trip.
 6. Damaged bytes never crash the decoder. It refuses them, or returns a trip that a car could drive.
 7. A saved codebook is refused if it's damaged, or was made for another network.
+
+## Other rules
+- The empty trip is a trip. It takes one byte, and has no waypoints.
+- After a waypoint, the shortest path starts again from the end of that waypoint's segment.
+- One trip in a sample that can't be driven fails the training, and the failure says which it is.
+- The decoder accepts a waypoint that wasn't needed, since such bytes still mean only one trip.
+- `shortest_path` returns none for a junction that isn't in the network, and the empty trip from a
+  junction to itself. Passing an unknown junction to `exits_of` is a caller's bug, and panics.
