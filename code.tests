@@ -1,4 +1,4 @@
-fn Code.lengths(self) -> List<Int> { List.filled_by(@uses.size, symbol => @length(u32(symbol))) }
+fn Code.lengths(self) -> List<Int> { List.filled_by(@size, symbol => @length(u32(symbol))) }
 
 fn Code.encode(self, symbols: [u32]) -> List<u8> {
   var output = bits.Writer.new()
@@ -7,7 +7,7 @@ fn Code.encode(self, symbols: [u32]) -> List<u8> {
 }
 
 fn expect_every_symbol_back(code: Code) {
-  symbols = List.filled_by(code.uses.size, symbol => u32(symbol))
+  symbols = List.filled_by(code.size, symbol => u32(symbol))
   encoded = code.encode(symbols)
   var input = bits.reader(encoded)
   for symbol in symbols { expect code.read(edit input) == symbol }
@@ -52,7 +52,7 @@ test "the tree is as good as joining the two lightest weights each time" (sample
   }
 
   var cost = 0, left = copy weights
-  for depth, leaves in leaves_by_depth(weights) {
+  for depth, leaves in leaves_by_depth(weights.map(weight => Run { weight, count: 1 })) {
     for _ in 0..leaves { cost += depth * (left.pop() else panic("too many leaves")) }
   }
 
@@ -66,4 +66,51 @@ test "codes of more than 32 bits are read back" {
   code = Code.new(uses)
   expect code.length(1999) > 40
   expect_every_symbol_back(code)
+}
+
+// Builds the tree a node at a time. Stored trips depend on how this breaks ties.
+fn plain_leaves_by_depth(weights: [Int]) -> List<Int> {
+  if weights.is_empty() { return [] }
+
+  // The nodes are the leaves and then the joins, which are also made in rising order. So the
+  // lightest node without a parent is always the next leaf or the next join.
+  node_count = 2 * weights.size - 1
+  var nodes = weights.list(), parents = List.filled(node_count, 0)
+  var next_leaf = 0, next_join = weights.size
+  for join in weights.size..node_count {
+    var weight = 0
+    for _ in 0..2 {
+      is_leaf =
+        next_leaf < weights.size and (next_join == join or nodes[next_leaf] <= nodes[next_join])
+      child = if is_leaf { next_leaf } else { next_join }
+      if is_leaf { next_leaf += 1 } else { next_join += 1 }
+      parents[child] = join
+      weight += nodes[child]
+    }
+
+    nodes.push(weight)
+  }
+
+  var depths = List.filled(node_count, 0), leaves = List<Int>()
+  for node in reverse 0..node_count - 1 { depths[node] = depths[parents[node]] + 1 }
+  for depth in depths[..weights.size] {
+    leaves.grow_to(depth + 1, 0)
+    leaves[depth] += 1
+  }
+
+  leaves
+}
+
+test "ranks and lengths are those of a tree with a leaf for every symbol" (gaps: List<(u8, u8)>) {
+  uses = gaps.flat_map(((gap, count)) => List.filled(gap % 80, u32(0)) + [u32(count % 7)])
+  ranked = List.filled_by(uses.size, symbol => u32(symbol)).sorted_by(symbol => -Int(uses[symbol]))
+  weight_of_use = uses.size / max(uses.count(n => n > 0), 1)
+  weights = ranked.reversed().map(symbol => Int(uses[symbol]) * weight_of_use + 1)
+
+  code = Code.new(uses)
+  expect code.levels.map(level => level.end_rank - level.first_rank)
+    == plain_leaves_by_depth(weights)
+  for rank, symbol in ranked {
+    expect code.rank(symbol) == rank and code.symbol(rank) == symbol
+  }
 }

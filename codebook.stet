@@ -21,7 +21,7 @@ import crc
 import cursor
 import leb128
 import cursor/bits
-import ./code { Code }
+import ./code { Code, Used }
 import ./network { Network }
 import ./route { Route }
 
@@ -112,8 +112,8 @@ fn read_point(code: Code, edit input: bits.Reader) -> u32 {
 pub fn Codebook.save(self, network: Network) -> List<u8> {
   var saved = copy signature.bytes
   saved.put_le64(network.fingerprint())
-  put_uses(@ends.uses, edit saved)
-  put_uses(@waypoints.uses, edit saved)
+  put_uses(@ends.used, edit saved)
+  put_uses(@waypoints.used, edit saved)
   saved.put_le32(crc.crc32(0, saved))
   saved
 }
@@ -131,11 +131,10 @@ pub fn Codebook.load(network: Network, saved: [u8]) -> Codebook fails BadCodeboo
   Codebook { ends: Code.new(ends), waypoints: Code.new(waypoints) }
 }
 
-fn put_uses(uses: [u32], edit output: List<u8>) {
-  leb128.put(edit output, u64(uses.count(n => n > 0)))
+fn put_uses(used: [Used], edit output: List<u8>) {
+  leb128.put(edit output, u64(used.size))
   var next = 0
-  for symbol, count in uses {
-    if count == 0 { continue }
+  for Used { symbol, count } in used {
     leb128.put(edit output, u64(symbol - next))
     leb128.put(edit output, count)
     next = symbol + 1

@@ -98,8 +98,15 @@ pub inline fn Network.exits_of(self, junction: u32) -> [Exit] {
 // A hash of all that decides what a trip's bytes mean.
 internal fn Network.fingerprint(self) -> u64 {
   var hash = xxh.Xxh64.new(seed: u64(@junction_count))
-  for segment in @segments {
-    for field in [segment.from, segment.to, segment.length] { hash.add(field.le_bytes()) }
+  var bytes = [u8(0); 12 * 256]
+  for batch in @segments.chunks(256) {
+    for k, segment in batch {
+      bytes.store_le32(12 * k, segment.from)
+      bytes.store_le32(12 * k + 4, segment.to)
+      bytes.store_le32(12 * k + 8, segment.length)
+    }
+
+    hash.add(bytes[..12 * batch.size])
   }
 
   hash.digest()
