@@ -6,7 +6,7 @@
 
 import parallel
 import ./frontier { Frontier, Open }
-import ./network { Network }
+import ./graph { Graph }
 
 const landmark_count = 16
 const center_tries = 4
@@ -26,12 +26,12 @@ pub type Bounds { rows: List<Row>, unit: Int }
 // A junction that could be the next landmark, with its round trips to those chosen so far.
 data Candidate { junction: u32, nearest: Int, mean: Int = 0 }
 
-pub fn Bounds.new(network: Network) -> Bounds {
-  var rows = List.filled(network.junction_count, [u16(0); 2 * landmark_count])
+pub fn Bounds.new(graph: Graph) -> Bounds {
+  var rows = List.filled(graph.junction_count, [u16(0); 2 * landmark_count])
   if rows.is_empty() { return Bounds { rows, unit: 1 } }
 
-  frontier = Frontier.for_network(network)
-  surveyor = Surveyor { forward: network, backward: network.reversed(), frontier }
+  frontier = Frontier.for_graph(graph)
+  surveyor = Surveyor { forward: graph, backward: graph.reversed(), frontier }
   var candidates = mainland(surveyor)
 
   // A way between two candidates through the center is at most twice the longest round trip.
@@ -99,7 +99,7 @@ fn mainland(surveyor: Surveyor) -> List<Candidate> {
 type Survey { inward: List<Int>, outward: List<Int> }
 
 // `frontier` is an empty one, for each of the two searches to copy.
-type Surveyor { forward: read Network, backward: Network, frontier: Frontier }
+type Surveyor { forward: read Graph, backward: Graph, frontier: Frontier }
 
 fn Surveyor.survey(self, junction: u32) -> Survey {
   (inward, outward) = parallel.both_complete(
@@ -110,17 +110,17 @@ fn Surveyor.survey(self, junction: u32) -> Survey {
   Survey { inward, outward }
 }
 
-fn distances_from(network: Network, source: u32, take frontier: Frontier) -> List<Int> {
-  var distances = List.filled(network.junction_count, unreached)
+fn distances_from(graph: Graph, source: u32, take frontier: Frontier) -> List<Int> {
+  var distances = List.filled(graph.junction_count, unreached)
   distances[source] = 0
   frontier.push(0, Open { distance: 0, junction: source })
   while frontier.pop(unreached) is some(Open { distance, junction }) {
     if distance > distances[junction] { continue }
-    for exit in network.exits_of(junction) {
+    for exit in graph.exits_of(junction) {
       further = distance + exit.length
       if further >= distances[exit.to] { continue }
       distances[exit.to] = further
-      network.exits_of(exit.to).prefetch(0)
+      graph.exits_of(exit.to).prefetch(0)
       frontier.push(further, Open { distance: further, junction: exit.to })
     }
   }

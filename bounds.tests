@@ -1,26 +1,26 @@
 import random
-import ./network { Segment }
+import ./graph { Segment }
 import ./plain
 import ./samples { Lengths, TinyRoads }
 
-fn expect_sound_from(network: Network, bounds: Bounds, from: u32) {
-  for to, distance in plain.distances_from(network.segments, from) {
+fn expect_sound_from(graph: Graph, bounds: Bounds, from: u32) {
+  for to, distance in plain.distances_from(graph.segments, from) {
     expect 0 <= bounds.at_least(from, bounds.row(to)) <= distance
   }
 }
 
 test "no bound in a tiny network is more than the distance" (roads: TinyRoads) {
-  network = samples.tiny_network(roads)
-  bounds = Bounds.new(network)
-  for from in 0..network.junction_count { expect_sound_from(network, bounds, u32(from)) }
+  graph = samples.tiny_network(roads).graph
+  bounds = Bounds.new(graph)
+  for from in 0..graph.junction_count { expect_sound_from(graph, bounds, u32(from)) }
 }
 
 test "no bound in a town is more than the distance" (seed: u32, lengths: Lengths) {
   var rng = random.new(seed)
-  network = samples.town(9, lengths, edit rng)
-  bounds = Bounds.new(network)
+  graph = samples.town(9, lengths, edit rng).graph
+  bounds = Bounds.new(graph)
   for _ in 0..4 {
-    expect_sound_from(network, bounds, u32(rng.below(network.junction_count)))
+    expect_sound_from(graph, bounds, u32(rng.below(graph.junction_count)))
   }
 }
 
@@ -33,9 +33,9 @@ test "bounds along a road are exact, despite an island and a closed road" {
     segments.push(Segment { from: from + 1, to: from, length })
   }
 
-  network = Network.new(302, segments)
-  bounds = Bounds.new(network)
+  graph = Graph.new(302, segments)
+  bounds = Bounds.new(graph)
   expect bounds.at_least(20, bounds.row(270)) == 2500
   expect bounds.at_least(270, bounds.row(20)) == 2500
-  expect_sound_from(network, bounds, each(0, 1, 300, 301))
+  expect_sound_from(graph, bounds, each(0, 1, 300, 301))
 }

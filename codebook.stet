@@ -22,7 +22,7 @@ import cursor
 import leb128
 import cursor/bits
 import ./code { Code, Used }
-import ./network { Network }
+import ./graph { Graph }
 import ./route { Route }
 
 // This has to change if the format, the rule for ties or the way that codes are made from counts
@@ -58,9 +58,9 @@ BadCodebook is Shown {
 // One code is for the junctions where trips start or end, and one is for waypoints.
 pub type Codebook { ends: Code, waypoints: Code }
 
-pub fn Codebook.train(network: Network, sample: [Route]) -> Codebook {
-  var ends = List.filled(network.junction_count, u32(0))
-  var waypoints = List.filled(network.segments.size, u32(0))
+pub fn Codebook.train(graph: Graph, sample: [Route]) -> Codebook {
+  var ends = List.filled(graph.junction_count, u32(0))
+  var waypoints = List.filled(graph.segments.size, u32(0))
   for route in sample {
     ends[route.start] += 1
     ends[route.end] += 1
@@ -109,24 +109,24 @@ fn read_point(code: Code, edit input: bits.Reader) -> u32 {
   code.read(edit input) else fail Damaged.no_path
 }
 
-pub fn Codebook.save(self, network: Network) -> List<u8> {
+pub fn Codebook.save(self, graph: Graph) -> List<u8> {
   var saved = copy signature.bytes
-  saved.put_le64(network.fingerprint())
+  saved.put_le64(graph.fingerprint())
   put_uses(@ends.used, edit saved)
   put_uses(@waypoints.used, edit saved)
   saved.put_le32(crc.crc32(0, saved))
   saved
 }
 
-pub fn Codebook.load(network: Network, saved: [u8]) -> Codebook fails BadCodebook {
+pub fn Codebook.load(graph: Graph, saved: [u8]) -> Codebook fails BadCodebook {
   if not saved.starts_with(signature) { fail :unknown_format }
   body = saved[..saved.size - 4]
   if body.size < header_size or saved.le32(body.size) != crc.crc32(0, body) { fail :corrupt }
-  if body.le64(signature.size) != network.fingerprint() { fail :other_network }
+  if body.le64(signature.size) != graph.fingerprint() { fail :other_network }
 
   var at = header_size
-  ends = read_uses(body, edit at, network.junction_count) else fail :corrupt
-  waypoints = read_uses(body, edit at, network.segments.size) else fail :corrupt
+  ends = read_uses(body, edit at, graph.junction_count) else fail :corrupt
+  waypoints = read_uses(body, edit at, graph.segments.size) else fail :corrupt
   if at < body.size { fail :corrupt }
   Codebook { ends: Code.new(ends), waypoints: Code.new(waypoints) }
 }

@@ -1,55 +1,56 @@
-import ./network { Segment }
+import ./graph { Segment }
 import ./samples
 
 fn saved_sample() -> List<u8> {
   route = Route { start: 0, waypoints: [10, 11, 11], end: 5 }
-  Codebook.train(samples.two_blocks(), [route]).save(samples.two_blocks())
+  Codebook.train(samples.two_blocks().graph, [route]).save(samples.two_blocks().graph)
 }
 
 // Puts a correct header and checksum around any counts.
 fn sealed(counts: [u8]) -> List<u8> {
-  var saved = concat(["DTR1", samples.two_blocks().fingerprint().le_bytes(), counts])
+  var saved = concat(["DTR1", samples.two_blocks().graph.fingerprint().le_bytes(), counts])
   saved.put_le32(crc.crc32(0, saved))
   saved
 }
 
 test "a saved codebook, worked by hand" {
   expect saved_sample() == sealed([2, 0, 1, 4, 1, 2, 10, 1, 0, 2])
-  loaded = Codebook.load(samples.two_blocks(), saved_sample())
+  loaded = Codebook.load(samples.two_blocks().graph, saved_sample())
   expect loaded.ends.used == [Used { symbol: 0, count: 1 }, Used { symbol: 5, count: 1 }]
   expect loaded.waypoints.used == [Used { symbol: 10, count: 1 }, Used { symbol: 11, count: 2 }]
 }
 
 test "a codebook that's cut short, or has any bit flipped, is refused" {
-  network = samples.two_blocks()
+  graph = samples.two_blocks().graph
   saved = saved_sample()
   for at in 0..saved.size {
     expected: BadCodebook = if at < 4 { :unknown_format } else { :corrupt }
-    expect Codebook.load(network, saved[..at]) fails expected
+    expect Codebook.load(graph, saved[..at]) fails expected
     for bit in 0..8 {
       var damaged = copy saved
       damaged[at] ^= u8(1) << bit
-      expect Codebook.load(network, damaged) fails expected
+      expect Codebook.load(graph, damaged) fails expected
     }
   }
 }
 
 test "impossible counts are refused, even with a correct checksum" {
-  network = samples.two_blocks()
-  expect Codebook.load(network, sealed([0, 0])) succeeds
-  expect Codebook.load(network, sealed([0])) fails :corrupt
-  expect Codebook.load(network, sealed([0, 0, 0])) fails :corrupt
-  expect Codebook.load(network, sealed([1, 6, 1, 0])) fails :corrupt  // There's no junction 6.
-  expect Codebook.load(network, sealed([1, 0, 0x80, 0x80, 0x80, 0x80, 0x10, 0])) fails :corrupt
+  graph = samples.two_blocks().graph
+  expect Codebook.load(graph, sealed([0, 0])) succeeds
+  expect Codebook.load(graph, sealed([0])) fails :corrupt
+  expect Codebook.load(graph, sealed([0, 0, 0])) fails :corrupt
+  expect Codebook.load(graph, sealed([1, 6, 1, 0])) fails :corrupt  // There's no junction 6.
+  expect Codebook.load(graph, sealed([1, 0, 0x80, 0x80, 0x80, 0x80, 0x10, 0])) fails :corrupt
 }
 
 test "no counts crash the loader" (counts: List<u8>) {
-  expect (Codebook.load(samples.two_blocks(), sealed(counts)).ends.size catch :corrupt { 6 }) == 6
+  expect (Codebook.load(samples.two_blocks().graph, sealed(counts)).ends.size catch :corrupt { 6 })
+    == 6
 }
 
 test "a codebook is refused by a network that differs in any way" {
-  segments = samples.two_blocks().segments
-  expect Codebook.load(Network.new(7, segments), saved_sample()) fails :other_network
+  segments = samples.two_blocks().graph.segments
+  expect Codebook.load(Graph.new(7, segments), saved_sample()) fails :other_network
 
   var changed = copy segments
   changed[0] = each(
@@ -58,5 +59,5 @@ test "a codebook is refused by a network that differs in any way" {
     Segment { ..segments[0], length: 101 },
   )
 
-  expect Codebook.load(Network.new(6, changed), saved_sample()) fails :other_network
+  expect Codebook.load(Graph.new(6, changed), saved_sample()) fails :other_network
 }

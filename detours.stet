@@ -5,15 +5,16 @@
 pub module
 
 import ./codebook { Codebook }
+import ./graph { Graph }
 import ./network
 import ./route { Route }
 import ./search { Search }
 
-pub type Segment = network.Segment
-pub type Exit = network.Exit
+pub type Segment = graph.Segment
+pub type Exit = graph.Exit
 pub type Network = network.Network
-pub type BadNetwork = network.BadNetwork
-pub type BadTrip = network.BadTrip
+pub type BadNetwork = graph.BadNetwork
+pub type BadTrip = graph.BadTrip
 pub type Damaged = codebook.Damaged
 pub type BadCodebook = codebook.BadCodebook
 
@@ -27,67 +28,67 @@ BadSample is Shown {
 // Encodes and decodes the trips of one network. Its methods edit only its scratch space, so an
 // answer never depends on the calls before it. A copy has its own scratch space and shares the
 // rest, so give each thread one.
-pub type Codec { network: Frozen<Network>, codebook: Frozen<Codebook>, search: Search }
+pub type Codec { graph: Frozen<Graph>, codebook: Frozen<Codebook>, search: Search }
 
 // Makes a codec that gives shorter codes to the places that the sample's trips use most. It can
 // encode any trip, even if the sample is empty. Only a codec with the same codes can decode what it
 // writes.
-pub fn Codec.train(take network: Network, sample: [List<u32>]) -> Codec fails BadSample {
-  var search = Search.new(network), routes = List<Route>()
+pub fn Codec.train(network: Network, sample: [List<u32>]) -> Codec fails BadSample {
+  var search = Search.new(network.graph), routes = List<Route>()
   for position, trip in sample {
-    found = route.of_trip(network, trip, edit search) catch problem {
+    found = route.of_trip(network.graph, trip, edit search) catch problem {
       fail BadSample { trip: position, problem }
     }
 
     routes.push(found else continue)
   }
 
-  codebook = Frozen.of(Codebook.train(network, routes))
-  Codec { network: Frozen.of(network), codebook, search }
+  codebook = Frozen.of(Codebook.train(network.graph, routes))
+  Codec { graph: network.graph, codebook, search }
 }
 
 // Returns the codes as bytes. Keep them, and the network, for as long as any trip that was encoded.
-pub fn Codec.save_codebook(self) -> List<u8> { @codebook.save(@network.value) }
+pub fn Codec.save_codebook(self) -> List<u8> { @codebook.save(@graph) }
 
 // Makes a codec with the codes that `save_codebook` returned. The network has to be the same in
 // every number, since a change to one length could change where a trip's bytes lead.
-pub fn Codec.load(take network: Network, saved: [u8]) -> Codec fails BadCodebook {
-  codebook = Frozen.of(Codebook.load(network, saved))
-  search = Search.new(network)
-  Codec { network: Frozen.of(network), codebook, search }
+pub fn Codec.load(network: Network, saved: [u8]) -> Codec fails BadCodebook {
+  codebook = Frozen.of(Codebook.load(network.graph, saved))
+  search = Search.new(network.graph)
+  Codec { graph: network.graph, codebook, search }
 }
 
 pub fn Codec.encode(edit self, trip: [u32]) -> List<u8> fails BadTrip {
   claim succeeds == (old self).can_drive(trip)
 
-  @codebook.encode(route.of_trip(@network.value, trip, edit @search))
+  @codebook.encode(route.of_trip(@graph, trip, edit @search))
 }
 
 // Damage isn't always noticed, but what's returned is always a trip that can be driven.
 pub fn Codec.decode(edit self, bytes: [u8]) -> List<u32> fails Damaged {
   found = @codebook.decode(bytes) else return []
-  found.trip(@network.value, edit @search) else fail :no_path
+  found.trip(@graph, edit @search) else fail :no_path
 }
 
 // Returns the segments by which a trip left the shortest path. They're what `encode` stores, along
 // with the trip's two ends.
 pub fn Codec.waypoints(edit self, trip: [u32]) -> List<u32> fails BadTrip {
-  route.of_trip(@network.value, trip, edit @search)?.waypoints else []
+  route.of_trip(@graph, trip, edit @search)?.waypoints else []
 }
 
 // Returns the length of a segment's code as a waypoint, or none if there's no such segment.
 pub fn Codec.waypoint_bits(self, segment: u32) -> Size? {
-  if segment < @network.segments.size { @codebook.waypoint_bits(segment) } else { none }
+  if segment < @graph.segments.size { @codebook.waypoint_bits(segment) } else { none }
 }
 
 // Returns the trip between two junctions that needs no waypoints, or none if there's no way between
 // them in the network. Of equally short paths, it's the one whose last segment has the lowest
 // number, then whose last but one has, and so on.
 pub fn Codec.shortest_path(edit self, from: u32, to: u32) -> List<u32>? {
-  if max(from, to) >= @network.junction_count { return none }
+  if max(from, to) >= @graph.junction_count { return none }
 
   var path = List<u32>()
-  if @search.append_path(@network.value, from, to, edit path) { path } else { none }
+  if @search.append_path(@graph, from, to, edit path) { path } else { none }
 }
 
-pub spec fn Codec.can_drive(self, trip: [u32]) -> Bool { @network.can_drive(trip) }
+pub spec fn Codec.can_drive(self, trip: [u32]) -> Bool { @graph.can_drive(trip) }

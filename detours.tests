@@ -16,15 +16,15 @@ test "the format, worked by hand" {
 
 test "an aimless trip comes back" (roads: TinyRoads, turns: List<u8>, sample: List<List<u8>>) {
   network = samples.tiny_network(roads)
-  var codec = Codec.train(network, sample.map(others => samples.wander(network, others)))
-  trip = samples.wander(network, turns)
+  var codec = Codec.train(network, sample.map(others => samples.wander(network.graph, others)))
+  trip = samples.wander(network.graph, turns)
   expect codec.decode(codec.encode(trip)) == trip
 }
 
 test "trips come back from another codec, in another order" (seed: u32, lengths: Lengths) {
   var rng = random.new(seed)
   network = samples.town(10, lengths, edit rng)
-  trips = List.filled_by(6, _ => samples.errands(network, edit rng))
+  trips = List.filled_by(6, _ => samples.errands(network.graph, edit rng))
   var encoder = Codec.train(network, trips[..3])
   var decoder = Codec.load(network, encoder.save_codebook())
   encoded = trips.map(trip => encoder.encode(trip))
@@ -34,7 +34,7 @@ test "trips come back from another codec, in another order" (seed: u32, lengths:
 test "copies of a codec work side by side" {
   var rng = random.new(1)
   network = samples.town(10, :close, edit rng)
-  trips = List.filled_by(16, _ => samples.errands(network, edit rng))
+  trips = List.filled_by(16, _ => samples.errands(network.graph, edit rng))
   codec = Codec.train(network, trips)
   decoded = parallel.map(trips.chunks(4).list(), batch => {
     var own = copy codec
@@ -62,7 +62,7 @@ test "a popular detour takes fewer bytes" {
 
 test "a waypoint that's used more never has a longer code" (roads: TinyRoads, all: List<List<u8>>) {
   network = samples.tiny_network(roads)
-  sample = all.map(turns => samples.wander(network, turns))
+  sample = all.map(turns => samples.wander(network.graph, turns))
   codec = Codec.train(network, sample)
   used = sample.flat_map(trip => plain.waypoints(network.segments, trip))
   codes = List.filled_by(roads.size, n => {
@@ -109,7 +109,7 @@ test "damaged bytes are refused, or give a trip that can be driven" (
   turns: List<u8>,
 ) {
   network = samples.tiny_network(roads)
-  trip = samples.wander(network, turns)
+  trip = samples.wander(network.graph, turns)
   var codec = Codec.train(network, [trip])
   encoded = codec.encode(trip)
   for bit in 0..8 * encoded.size {

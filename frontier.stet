@@ -4,7 +4,7 @@
 // takes a few instructions. That's twice as fast as a heap over a whole search. The price is that a
 // search sometimes finds a better way to a junction that it has already gone beyond.
 
-import ./network { Network }
+import ./graph { Graph }
 
 const max_buckets = 4096
 const buckets_per_segment = 32
@@ -35,8 +35,8 @@ pub type Frontier {
 }
 
 // The width of a bucket suits the network's median segment. It only affects speed.
-pub fn Frontier.for_network(network: Network) -> Frontier {
-  var lengths = network.segments.map(segment => segment.length)
+pub fn Frontier.for_graph(graph: Graph) -> Frontier {
+  var lengths = graph.segments.map(segment => segment.length)
   lengths.sort_by_int(length => Int(length))
   median = if lengths.is_empty() { 0 } else { lengths[lengths.size / 2] }
   Frontier { shift: u64(median / buckets_per_segment).bit_width(), distant: Heap() }

@@ -1,125 +1,33 @@
-// The road network: numbered junctions, and the one-way segments between them.
+// The road network, as callers see it.
 
-import xxh
+import ./graph { BadNetwork, BadTrip, Exit, Graph, Segment }
 
-// With this many junctions, and every segment as long as it can be, a search's sums of distances
-// still fit in an Int.
-pub const max_count = 1 << 28
-
-// A one-way road. A two-way street is two segments. The length can be in any unit, such as meters
-// or tenths of a second.
-pub data Segment { from: u32, to: u32, length: u32 }
-
-// A case that holds a number has that of the segment at fault.
-pub type BadNetwork = too_large | unknown_junction(Int) | zero_length(Int)
-
-BadNetwork is Shown {
-  fn text(self) -> Text {
-    match self {
-      :too_large => "a network can have at most {max_count} junctions, and as many segments"
-      :unknown_junction(segment) => "segment {segment} meets a junction that isn't in the network"
-      :zero_length(segment) => "segment {segment} has length 0"
-    }
-  }
-}
-
-// Each case has the position in the trip of the segment at fault.
-pub type BadTrip = unknown_segment(Int) | gap(Int)
-
-BadTrip is Shown {
-  fn text(self) -> Text {
-    match self {
-      :unknown_segment(at) => "the segment at position {at} of the trip isn't in the network"
-      :gap(at) => "the segment at position {at} of the trip doesn't start where the last one ended"
-    }
-  }
-}
-
-// A segment, as it's seen from the junction that it leaves.
-pub data Exit { to: u32, length: u32, segment: u32 }
-
+// All but `segments` is shared with the network's copies, and with its codecs.
 pub type Network {
   pub readonly junction_count: Size,
   pub readonly segments: List<Segment>,
-  // The exits of junction j are exits[first_exit[j]..first_exit[j + 1]].
-  first_exit: List<u32>,
-  exits: List<Exit>,
+  internal readonly graph: Frozen<Graph>,
 }
+  claim @segments == @graph.segments
 
 // Junctions are numbered from 0, and a segment's number is its position in the list.
 pub fn Network.new(junction_count: Size, take segments: List<Segment>) -> Network fails BadNetwork {
-  check_segments(junction_count, segments)
-  build(junction_count, segments)
-}
-
-// The same network with every segment turned around.
-internal fn Network.reversed(self) -> Network {
-  build(@junction_count, @segments.map(each => Segment { ..each, from: each.to, to: each.from }))
-}
-
-fn build(junction_count: Size, take segments: List<Segment>) -> Network {
-  var first_exit = List.filled(junction_count + 1, u32(0))
-  for segment in segments { first_exit[Int(segment.from) + 1] += 1 }
-  for junction in 0..junction_count { first_exit[junction + 1] += first_exit[junction] }
-
-  var next_free = copy first_exit
-  var exits = List.filled(segments.size, Exit { to: 0, length: 0, segment: 0 })
-  for number, segment in segments {
-    edit slot = next_free[segment.from]
-    exits[slot] = Exit { to: segment.to, length: segment.length, segment: u32(number) }
-    slot += 1
-  }
-
-  Network { junction_count, segments, first_exit, exits }
-}
-
-fn check_segments(junction_count: Size, segments: [Segment]) fails BadNetwork {
-  claim succeeds
-    == (junction_count <= 1 << 28 and segments.size <= 1 << 28 and every segment in segments {
-      segment.from < junction_count and segment.to < junction_count and segment.length > 0
-    })
-
-  if junction_count > max_count or segments.size > max_count { fail :too_large }
-  for number, segment in segments {
-    if max(segment.from, segment.to) >= junction_count { fail :unknown_junction(number) }
-
-    // A ring of segments without length would send the rule for ties around in circles.
-    if segment.length == 0 { fail :zero_length(number) }
-  }
+  graph = Frozen.of(Graph.new(junction_count, segments))
+  Network { junction_count, segments, graph }
 }
 
 // Returns the segments that leave a junction, in order of their numbers.
 pub inline fn Network.exits_of(self, junction: u32) -> [Exit] {
   require junction < @junction_count
 
-  @exits[@first_exit[junction]..@first_exit[Int(junction) + 1]]
-}
-
-// A hash of all that decides what a trip's bytes mean.
-internal fn Network.fingerprint(self) -> u64 {
-  var hash = xxh.Xxh64.new(seed: u64(@junction_count))
-  var bytes = [u8(0); 12 * 256]
-  for batch in @segments.chunks(256) {
-    for k, segment in batch {
-      bytes.store_le32(12 * k, segment.from)
-      bytes.store_le32(12 * k + 4, segment.to)
-      bytes.store_le32(12 * k + 8, segment.length)
-    }
-
-    hash.add(bytes[..12 * batch.size])
-  }
-
-  hash.digest()
+  @graph.exits_of(junction)
 }
 
 // Fails unless a car could drive these segments in this order.
 pub fn Network.check_trip(self, trip: [u32]) fails BadTrip {
   claim succeeds == @can_drive(trip)
 
-  for at, segment in trip {
-    if segment >= @segments.size { fail :unknown_segment(at) }
-    if at > 0 and @segments[trip[at - 1]].to != @segments[segment].from { fail :gap(at) }
-  }
+  @graph.check_trip(trip)
 }
 
 pub spec fn Network.can_drive(self, trip: [u32]) -> Bool {

@@ -1,3 +1,5 @@
+import xxh
+
 fn road(from: u32, to: u32, length: u32 = 1) -> Segment { Segment { from, to, length } }
 
 test "each junction has the segments that leave it" {
@@ -11,7 +13,7 @@ test "a bad network is refused, with the segment at fault" {
   expect Network.new(2, [road(0, 1), road(1, 2)]) fails :unknown_junction(1)
   expect Network.new(2, [road(2, 1)]) fails :unknown_junction(0)
   expect Network.new(2, [road(0, 1), road(1, 0, 0)]) fails :zero_length(1)
-  expect Network.new(max_count + 1, []) fails :too_large
+  expect Network.new(graph.max_count + 1, []) fails :too_large
   expect Network.new(0, []) succeeds
 }
 
@@ -26,5 +28,5 @@ test "a trip that can't be driven is refused, with the position at fault" {
 test "the fingerprint is the hash of every segment's fields in turn" {
   segments = List.filled_by(each(0, 256, 700), n => road(u32(n % 9), u32(n % 7), u32(n + 1)))
   bytes = segments.flat_map(s => concat([s.from.le_bytes(), s.to.le_bytes(), s.length.le_bytes()]))
-  expect Network.new(9, segments).fingerprint() == xxh.xxh64(bytes, 9)
+  expect Network.new(9, segments).graph.fingerprint() == xxh.xxh64(bytes, 9)
 }

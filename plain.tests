@@ -1,7 +1,7 @@
 // Slow and obvious versions of the rules, for the tests to compare against. They call none of the
 // package's code.
 
-import ./network { Segment }
+import ./graph { Segment }
 
 // Tries every path that visits no junction twice, so it only suits a handful of junctions.
 pub fn best_of_all_paths(segments: [Segment], from: u32, to: u32) -> List<u32>? {

@@ -1,6 +1,6 @@
 // Turns a trip into its waypoints, and back.
 
-import ./network { Network }
+import ./graph { Graph }
 import ./search { Search }
 
 // A trip of at least one segment. The car takes the chosen shortest path from the junction `start`
@@ -11,14 +11,14 @@ import ./search { Search }
 pub data Route { start: u32, waypoints: List<u32>, end: u32 }
 
 // Returns none for the empty trip. It fails if the trip can't be driven.
-pub fn of_trip(network: Network, trip: [u32], edit search: Search) -> Route? {
-  network.check_trip(trip)
-  start = network.segments[try trip.first()].from
-  end = network.segments[trip[trip.size - 1]].to
+pub fn of_trip(graph: Graph, trip: [u32], edit search: Search) -> Route? {
+  graph.check_trip(trip)
+  start = graph.segments[try trip.first()].from
+  end = graph.segments[trip[trip.size - 1]].to
 
   var waypoints = List<u32>(), at = 0
   loop {
-    at += search.matching_size(network, trip[at..])
+    at += search.matching_size(graph, trip[at..])
     waypoints.push(trip.get(at) else break)
     at += 1
   }
@@ -27,14 +27,14 @@ pub fn of_trip(network: Network, trip: [u32], edit search: Search) -> Route? {
 }
 
 // Returns none if there's no way from one of the route's points to the next.
-pub fn Route.trip(self, network: Network, edit search: Search) -> List<u32>? {
+pub fn Route.trip(self, graph: Graph, edit search: Search) -> List<u32>? {
   var trip = List<u32>(), here = @start
   for waypoint in @waypoints {
-    exit = network.segments[waypoint]
-    if not search.append_path(network, here, exit.from, edit trip) { return none }
+    exit = graph.segments[waypoint]
+    if not search.append_path(graph, here, exit.from, edit trip) { return none }
     trip.push(waypoint)
     here = exit.to
   }
 
-  if search.append_path(network, here, @end, edit trip) { trip } else { none }
+  if search.append_path(graph, here, @end, edit trip) { trip } else { none }
 }

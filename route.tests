@@ -1,83 +1,83 @@
 import random
-import ./network { Segment }
+import ./graph { Segment }
 import ./plain
 import ./samples { Lengths, TinyRoads }
 
 // Returns a trip's waypoints, having checked that they lead back to the trip.
-fn round_trip(network: Network, trip: [u32], edit search: Search) -> List<u32> {
-  route = of_trip(network, trip, edit search) else {
+fn round_trip(graph: Graph, trip: [u32], edit search: Search) -> List<u32> {
+  route = of_trip(graph, trip, edit search) else {
     expect trip.is_empty()
     return []
   }
 
-  expect route.trip(network, edit search) == trip.list()
+  expect route.trip(graph, edit search) == trip.list()
   route.waypoints
 }
 
 test "a waypoint is the segment by which the car left the chosen path" {
-  network = samples.two_blocks()
-  var search = Search.new(network)
-  expect of_trip(network, [8, 4, 6], edit search) == Route { start: 0, waypoints: [], end: 5 }
-  expect round_trip(network, [0, 10, 6], edit search) == [10]  // As short, but not chosen.
-  expect round_trip(network, [0, 1], edit search) == [1]       // A U-turn.
-  expect round_trip(network, [0, 1, 0, 1, 0], edit search) == [1, 1]
-  expect round_trip(network, [8, 4, 11, 1, 8, 4, 11, 1], edit search) == [11, 8, 11]  // Two laps.
+  graph = samples.two_blocks().graph
+  var search = Search.new(graph)
+  expect of_trip(graph, [8, 4, 6], edit search) == Route { start: 0, waypoints: [], end: 5 }
+  expect round_trip(graph, [0, 10, 6], edit search) == [10]  // As short, but not chosen.
+  expect round_trip(graph, [0, 1], edit search) == [1]       // A U-turn.
+  expect round_trip(graph, [0, 1, 0, 1, 0], edit search) == [1, 1]
+  expect round_trip(graph, [8, 4, 11, 1, 8, 4, 11, 1], edit search) == [11, 8, 11]  // Two laps.
 }
 
 test "parallel segments, and ones that end where they start, come back" {
-  network = Network.new(2, [
+  graph = Graph.new(2, [
     Segment { from: 0, to: 1, length: 9 },
     Segment { from: 0, to: 1, length: 5 },
     Segment { from: 0, to: 1, length: 5 },
     Segment { from: 1, to: 1, length: 1 },
   ])
 
-  var search = Search.new(network)
-  expect round_trip(network, [0], edit search) == [0]
-  expect round_trip(network, [1], edit search) == []
-  expect round_trip(network, [2], edit search) == [2]
-  expect round_trip(network, [1, 3, 3], edit search) == [3, 3]
-  expect Route { start: 1, waypoints: [], end: 0 }.trip(network, edit search) is none
-  expect Route { start: 1, waypoints: [0], end: 1 }.trip(network, edit search) is none
+  var search = Search.new(graph)
+  expect round_trip(graph, [0], edit search) == [0]
+  expect round_trip(graph, [1], edit search) == []
+  expect round_trip(graph, [2], edit search) == [2]
+  expect round_trip(graph, [1, 3, 3], edit search) == [3, 3]
+  expect Route { start: 1, waypoints: [], end: 0 }.trip(graph, edit search) is none
+  expect Route { start: 1, waypoints: [0], end: 1 }.trip(graph, edit search) is none
 }
 
 test "an aimless trip has the plain version's waypoints" (roads: TinyRoads, turns: List<u8>) {
-  network = samples.tiny_network(roads)
-  trip = samples.wander(network, turns)
-  var search = Search.new(network)
-  expect round_trip(network, trip, edit search) == plain.waypoints(network.segments, trip)
+  graph = samples.tiny_network(roads).graph
+  trip = samples.wander(graph, turns)
+  var search = Search.new(graph)
+  expect round_trip(graph, trip, edit search) == plain.waypoints(graph.segments, trip)
 }
 
 test "a trip across a town has the plain version's waypoints" (seed: u32, lengths: Lengths) {
   var rng = random.new(seed)
-  network = samples.town(12, lengths, edit rng)
-  var search = Search.new(network)
-  trip = samples.errands(network, edit rng)
-  expect round_trip(network, trip, edit search) == plain.waypoints(network.segments, trip)
+  graph = samples.town(12, lengths, edit rng).graph
+  var search = Search.new(graph)
+  trip = samples.errands(graph, edit rng)
+  expect round_trip(graph, trip, edit search) == plain.waypoints(graph.segments, trip)
 }
 
 test "a shortest path has no waypoints" (seed: u32, lengths: Lengths) {
   var rng = random.new(seed)
-  network = samples.town(12, lengths, edit rng)
-  var search = Search.new(network)
-  distances = plain.distances_from(network.segments, u32(rng.below(network.junction_count)))
+  graph = samples.town(12, lengths, edit rng).graph
+  var search = Search.new(graph)
+  distances = plain.distances_from(graph.segments, u32(rng.below(graph.junction_count)))
   for _ in 0..10 {
-    to = u32(rng.below(network.junction_count))
-    trip = plain.chosen_path(network.segments, distances, to) else continue
-    expect round_trip(network, trip, edit search) == []
+    to = u32(rng.below(graph.junction_count))
+    trip = plain.chosen_path(graph.segments, distances, to) else continue
+    expect round_trip(graph, trip, edit search) == []
   }
 }
 
 test "a U-turn is found wherever it is on a long road" {
   // Segment 2k leads from junction k to the next, and segment 2k + 1 leads back.
-  network = Network.new(101, List.filled_by(200, n => {
+  graph = Graph.new(101, List.filled_by(200, n => {
     Segment { from: u32((n + 1) / 2), to: u32(n / 2 + 1 - n % 2), length: 10 }
   }))
 
-  var search = Search.new(network)
+  var search = Search.new(graph)
   for size in 1..=100 {
     out = List.filled_by(size, k => u32(2 * k))
     back = out.reversed().map(number => number + 1)
-    expect round_trip(network, out + back, edit search) == [back[0]]
+    expect round_trip(graph, out + back, edit search) == [back[0]]
   }
 }

@@ -1,7 +1,8 @@
 // Networks and trips for the tests.
 
 import random
-import ./network { Network, Segment }
+import ./graph { Graph, Segment }
+import ./network { Network }
 import ./plain
 
 // A tiny network has so few junctions and lengths that a generated one is full of ties, parallel
@@ -69,26 +70,26 @@ pub fn two_blocks() -> Network {
 }
 
 // Starts on any segment, and takes the exits that `turns` picks, until they run out or a dead end.
-pub fn wander(network: Network, turns: [u8]) -> List<u32> {
-  var trip = List<u32>(), choices = List.filled_by(network.segments.size, number => u32(number))
+pub fn wander(graph: Graph, turns: [u8]) -> List<u32> {
+  var trip = List<u32>(), choices = List.filled_by(graph.segments.size, number => u32(number))
   for turn in turns {
     if choices.is_empty() { break }
     number = choices[Int(turn) % choices.size]
     trip.push(number)
-    choices = network.exits_of(network.segments[number].to).map(exit => exit.segment)
+    choices = graph.exits_of(graph.segments[number].to).map(exit => exit.segment)
   }
 
   trip
 }
 
 // Drives by shortest paths to a few junctions in turn, and takes a turn at random after each.
-pub fn errands(network: Network, edit rng: random.Rng) -> List<u32> {
-  var trip = List<u32>(), here = u32(rng.below(network.junction_count))
+pub fn errands(graph: Graph, edit rng: random.Rng) -> List<u32> {
+  var trip = List<u32>(), here = u32(rng.below(graph.junction_count))
   for _ in 0..rng.between(1, 4) {
-    distances = plain.distances_from(network.segments, here)
-    stop = u32(rng.below(network.junction_count))
-    trip.append(plain.chosen_path(network.segments, distances, stop) else continue)
-    exit = rng.choice(network.exits_of(stop)) else break
+    distances = plain.distances_from(graph.segments, here)
+    stop = u32(rng.below(graph.junction_count))
+    trip.append(plain.chosen_path(graph.segments, distances, stop) else continue)
+    exit = rng.choice(graph.exits_of(stop)) else break
     trip.push(exit.segment)
     here = exit.to
   }

@@ -6,7 +6,7 @@
 
 import ./bounds { Bounds }
 import ./frontier { Frontier, Open }
-import ./network { Network }
+import ./graph { Graph }
 
 const unreached = Int.max_value()
 
@@ -33,24 +33,24 @@ pub type Search {
   waiting: List<Open> = [],  // The frontier's entries, while there's no target to order them by.
 }
 
-pub fn Search.new(network: Network) -> Search {
+pub fn Search.new(graph: Graph) -> Search {
   Search {
-    bounds: Frozen.of(Bounds.new(network)),
-    labels: List.filled(network.junction_count, Label {}),
-    frontier: Frontier.for_network(network),
+    bounds: Frozen.of(Bounds.new(graph)),
+    labels: List.filled(graph.junction_count, Label {}),
+    frontier: Frontier.for_graph(graph),
   }
 }
 
 // Appends the chosen path to `path`. If there's no path, it returns false and appends nothing.
 pub fn Search.append_path(
   edit self,
-  network: Network,
+  graph: Graph,
   from: u32,
   to: u32,
   edit path: List<u32>,
 ) -> Bool {
   @start(from)
-  @reach(network, to)
+  @reach(graph, to)
   if @labels[to].distance == unreached { return false }
 
   first = path.size
@@ -65,17 +65,17 @@ pub fn Search.append_path(
 }
 
 // Returns how many of a trip's first segments are the chosen path to where they lead.
-pub fn Search.matching_size(edit self, network: Network, trip: [u32]) -> Size {
+pub fn Search.matching_size(edit self, graph: Graph, trip: [u32]) -> Size {
   first = trip.first() else return 0
-  @start(network.segments[first].from)
+  @start(graph.segments[first].from)
 
   // The answer is always between these two. One search serves for every goal, and the goals move on
   // a little at a time, since searching beyond the detour is wasted work.
   var matched: Size = 0, limit = trip.size
   while matched < limit {
     goal = min(matched + min_stride + matched / 4, limit)
-    @reach(network, network.segments[trip[goal - 1]].to)
-    if @first_beaten(network, trip[..goal]) is some(at) { limit = at } else { matched = goal }
+    @reach(graph, graph.segments[trip[goal - 1]].to)
+    if @first_beaten(graph, trip[..goal]) is some(at) { limit = at } else { matched = goal }
   }
 
   matched
@@ -83,10 +83,10 @@ pub fn Search.matching_size(edit self, network: Network, trip: [u32]) -> Size {
 
 // Returns the position of the first segment of a trip whose end the search has reached in a better
 // way. Once the trip's own end has been reached, there's one unless the trip is the chosen path.
-fn Search.first_beaten(self, network: Network, trip: [u32]) -> Size? {
+fn Search.first_beaten(self, graph: Graph, trip: [u32]) -> Size? {
   var driven = 0
   for at, number in trip {
-    segment = network.segments[number]
+    segment = graph.segments[number]
     driven += segment.length
     label = @labels[segment.to]
     if is_better(label.distance, label.via, driven, number) { return at }
@@ -109,7 +109,7 @@ fn Search.start(edit self, source: u32) {
 // Searches until the labels are final along every shortest path to the target. This is A*, except
 // that it goes on through the estimates that equal the target's distance, since those may be ties.
 // It can be called again for another target, and carries on from what it has found.
-simd fn Search.reach(edit self, network: Network, target: u32) {
+simd fn Search.reach(edit self, graph: Graph, target: u32) {
   aim = @bounds.row(target)
   @waiting.clear()
   @frontier.each(open => @waiting.push(open))
@@ -122,7 +122,7 @@ simd fn Search.reach(edit self, network: Network, target: u32) {
   while @frontier.pop(@labels[target].distance) is some(Open { distance, junction }) {
     if distance > @labels[junction].distance { continue }  // A shorter way has been found since.
 
-    exits = network.exits_of(junction)
+    exits = graph.exits_of(junction)
     for exit in exits { @bounds.prefetch(exit.to) }
     for exit in exits {
       further = distance + exit.length
@@ -132,7 +132,7 @@ simd fn Search.reach(edit self, network: Network, target: u32) {
       @labels[exit.to] = Label { distance: further, via: exit.segment, previous: junction }
       if known.distance == unreached { @touched.push(exit.to) }
       if further < known.distance {
-        network.exits_of(exit.to).prefetch(0)
+        graph.exits_of(exit.to).prefetch(0)
         estimate = further + @bounds.at_least(exit.to, aim)
         @frontier.push(estimate, Open { distance: further, junction: exit.to })
       }
