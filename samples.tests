@@ -30,6 +30,7 @@ pub table Lengths | longest: Int {
   equal           | 1
   close           | 3
   varied          | 1000
+  long            | 0x1000_0000  // Only some paths fit in the hierarchy's distances.
   huge            | 0xffff_ffff
 }
 
@@ -50,6 +51,46 @@ pub fn town(side: Size, lengths: Lengths, edit rng: random.Rng) -> Network {
   })
 
   Network.new(side * side, segments)
+}
+
+// A town whose roads are split at up to three bends. Some are one-way, and a few are dead ends,
+// come back to where they began, or run beside another. One ring of bends is joined to nothing.
+pub fn winding_town(side: Size, lengths: Lengths, edit rng: random.Rng) -> Network {
+  var ends = List<(Int, Int)>(), count = side * side + 1
+  ends.push((side * side, side * side))
+  for here in 0..side * side {
+    if here % side > 0 {
+      ends.grow_by([0, 1, 1, 1, 1, 1, 1, 2][rng.below(8)], (here, here - 1))
+    }
+
+    if here >= side {
+      ends.push(if rng.chance(0.5) { (here, here - side) } else { (here - side, here) })
+    }
+
+    if rng.chance(0.05) { ends.push((here, here)) }
+    if rng.chance(0.1) {
+      ends.push((here, count))
+      count += 1
+    }
+  }
+
+  var pairs = List<(Int, Int)>()
+  for (start, end) in ends {
+    (bends, is_two_way) = (rng.below(4), rng.chance(0.8))
+    stops = List.filled(1, start) + List.filled_by(bends, k => count + k) + [end]
+    count += bends
+    for k in 0..=bends {
+      pairs.push((stops[k], stops[k + 1]))
+      if is_two_way { pairs.push((stops[k + 1], stops[k])) }
+    }
+  }
+
+  var numbers = List.filled_by(count, junction => u32(junction))
+  rng.shuffle(edit numbers)
+  rng.shuffle(edit pairs)
+  Network.new(count, pairs.map(((from, to)) => {
+    Segment { from: numbers[from], to: numbers[to], length: u32(1 + rng.below(lengths.longest)) }
+  }))
 }
 
 // Two blocks of two-way streets, all of the same length. Segment 2k runs right or down, and segment
