@@ -10,6 +10,7 @@ import ./graph { Exit, Graph }
 // Distances are kept in 32 bits, where three of these still add up. A path of this length or more
 // counts as no path, and is left to search.stet.
 pub const far: u32 = 1 << 30
+pub type Distance = u32 where it <= far
 
 // A junction's place is its number as a node, or this plus its number as a bend.
 pub const first_bend: u32 = 1 << 31
@@ -21,7 +22,7 @@ pub data Piece { start: u32 = 0, size: u32 = 0 }
 
 pub inline fn Piece.of(self, segments: [u32]) -> [u32] { segments[@start..@start + @size] }
 
-pub data Link { from: u32, to: u32, length: u32, piece: Piece }
+pub data Link { from: u32, to: u32, length: Distance, piece: Piece }
 
 // The road between a bend and the node on one side of it, which is `size` segments. A direction
 // that can't be driven has the length `far`. The outward segments begin at `start`.

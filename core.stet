@@ -1,0 +1,133 @@
+// The distances between all of the core's nodes, and the chosen paths between them.
+
+import parallel
+import ./roads { Distance, Link, Piece, far }
+import ./ties
+
+// The most links that can arrive at one node, since a byte says which a path takes.
+const max_arrivals = 256
+
+// The distances from this many nodes are worked out side by side.
+const lanes = 16
+type Lanes = [Distance; lanes]
+
+// The tables have a row for each start, and a column for each end.
+pub type Core {
+  pub readonly size: Size,
+  distances: List<Distance>,
+  last_links: List<u8>,  // Which of the end's arrivals the chosen path takes.
+  // The links that arrive at node n are arrivals[first_arrival[n]..first_arrival[n + 1]].
+  first_arrival: List<u32>,
+  arrivals: List<Link>,
+}
+
+// No link may pass through a core node. This returns none if too many arrive at one.
+pub fn Core.new(size: Size, links: [Link], segments: [u32]) -> Core? {
+  var arrivals = links.list(), departures = links.list()
+  first_arrival = group(edit arrivals, size, link => link.to)
+  first_departure = group(edit departures, size, link => link.from)
+  for node in 0..size {
+    if first_arrival[node + 1] - first_arrival[node] > max_arrivals { return none }
+  }
+
+  // Of the links that end a shortest path, the chosen path's is then the first.
+  parallel.parts(edit arrivals, first_arrival.map(at => Int(at)), (_, edit rivals) => {
+    rivals.sort_with((a, b) => ties.is_chosen(a.piece.of(segments), b.piece.of(segments)))
+  })
+
+  var distances = List<Distance>.filled(size * size, 0)
+  var last_links = List.filled(size * size, u8(0))
+  parallel.each_index(size.ceil_div(lanes), band => {
+    columns = distances_from(band * lanes, first_departure, departures)
+    copy_rows(columns, edit distances.chunk_up_to(band, lanes * size))
+    copy_rows(
+      choose_arrivals(columns, first_arrival, arrivals),
+      edit last_links.chunk_up_to(band, lanes * size),
+    )
+  })
+
+  Core { size, distances, last_links, first_arrival, arrivals }
+}
+
+// Sorts the links by one of their nodes, and returns where each node's begin.
+fn group(edit links: [Link], size: Size, node_of: fn(Link) -> u32) -> List<u32> {
+  links.sort_by_int(link => Int(node_of(link)))
+  List.filled_by(size + 1, node => u32(links.partition_point(link => node_of(link) < node)))
+}
+
+// Returns each node's distances from `first_source` and the nodes after it. Those are close
+// together, so a search that's in order for one of them is nearly in order for the rest.
+simd fn distances_from(first_source: Int, first: [u32], departures: [Link]) -> List<Lanes> {
+  size = first.size - 1
+  var found = List<Lanes>.filled(size, [far; lanes]), is_queued = List.filled(size, false)
+  var queue = List<u32>(), next_queue = List.filled(size + 1, u32(0))
+  for source in first_source..min(first_source + lanes, size) {
+    found[source][source - first_source] = 0
+    is_queued[source] = true
+    queue.push(u32(source))
+  }
+
+  while not queue.is_empty() {
+    var count = 0
+    for node in queue {
+      is_queued[node] = false
+      here = found[node]
+      for link in departures[first[node]..first[Int(node) + 1]] {
+        var there = found[link.to], gain = u32(0)
+        for k in 0..lanes {
+          better = min(there[k], here[k] + link.length)
+          gain |= better ^ there[k]
+          there[k] = better
+        }
+
+        found[link.to] = there
+        next_queue[count] = link.to
+        count += Int((gain != 0) & (not is_queued[link.to]))
+        is_queued[link.to] |= gain != 0
+      }
+    }
+
+    queue.clear()
+    queue.extend(next_queue[..count])
+  }
+
+  found
+}
+
+simd fn choose_arrivals(distances: [Lanes], first: [u32], arrivals: [Link]) -> List<[u8; lanes]> {
+  var all = List.filled(distances.size, [u8(0); lanes])
+  for node, here in distances {
+    var chosen = [u8(0); lanes]
+    for position, link in reverse arrivals[first[node]..first[node + 1]] {
+      (before, choice) = (distances[link.from], u8(position))
+      for k in 0..lanes {
+        chosen[k] = if before[k] + link.length == here[k] { choice } else { chosen[k] }
+      }
+    }
+
+    all[node] = chosen
+  }
+
+  all
+}
+
+fn copy_rows<T: Plain>(columns: [[T; lanes]], edit rows: [T]) {
+  for k in 0..rows.size / columns.size {
+    for node, edit cell in rows.chunk(k, columns.size) { cell = columns[node][k] }
+  }
+}
+
+// Returns the distance from a node to each of the others, which is `far` if there's no path.
+pub inline fn Core.distances_from(self, from: u32) -> [Distance] { @distances.chunk(from, @size) }
+
+// Calls `visit` with each piece of the chosen path, which has to exist, from the last to the first.
+pub inline fn Core.walk_back(self, from: u32, to: u32, visit: fn(Piece)) {
+  last_links = @last_links.chunk(from, @size)
+  last_links.prefetch(from)
+  var here = to
+  while here != from {
+    link = @arrivals[@first_arrival[here] + last_links[here]]
+    visit(link.piece)
+    here = link.from
+  }
+}
