@@ -1,0 +1,124 @@
+// All that's worked out once for a network, so that its searches can be short.
+//
+// Nodes are numbered by rank here, starting with the core's. Every chosen path climbs from its
+// start, may cross the core, and descends to its end.
+
+import ./contraction { Arc, Contraction, no_half }
+import ./core { Core }
+import ./graph { Graph }
+import ./layout
+import ./roads { Bend, Link, Piece, Roads, first_bend }
+import ./slope { Slope }
+
+pub type Hierarchy {
+  pub readonly places: List<u32>,
+  pub readonly bends: List<Bend>,
+  pub readonly segments: List<u32>,  // What every piece refers to.
+  pub readonly core: Core,
+  pub readonly up: Slope,
+  pub readonly down: Slope,
+}
+
+// A larger core makes searches shorter, and its tables grow with its square.
+fn usual_core_size(node_count: Size) -> Size {
+  min(min(9 * node_count.isqrt(), node_count / 8), 20_000)
+}
+
+// Returns none for a network that's too unlike roads. `core_size` only affects speed.
+pub fn Hierarchy.new(graph: Graph, core_size: Size? = none) -> Hierarchy? {
+  var roads = Roads.new(graph)
+  node_count = roads.node_count
+  points = layout.points(node_count, roads.links)
+  var order = List.filled_by(node_count, node => u32(node))
+  order.sort_by_int(node => points[node].key())
+  done = try contraction.contract(roads, order, core_size else usual_core_size(node_count))
+
+  var ranked = copy done.core, level_ends = List<Int>()
+  for level in reverse done.levels {
+    ranked.extend(level)
+    level_ends.push(ranked.size)
+  }
+
+  var ranks = List.filled(node_count, u32(0))
+  for rank, node in ranked { ranks[node] = u32(rank) }
+  for edit place in roads.places {
+    if place < first_bend { place = ranks[place] }
+  }
+
+  for edit bend in roads.bends {
+    for edit arm in bend.arms { arm.node = ranks[arm.node] }
+  }
+
+  pieces = spell_out(done.arcs, edit roads)
+  var across = List<Link>(), rising = List<Link>(), falling = List<Link>()
+  for number, arc in done.arcs {
+    link = Link {
+      from: ranks[arc.from],
+      to: ranks[arc.to],
+      length: arc.length,
+      piece: pieces[number],
+    }
+
+    if max(link.from, link.to) < done.core.size {
+      across.push(link)
+    } else if link.to < link.from {
+      rising.push(link)
+    } else {
+      falling.push(Link { ..link, from: link.to, to: link.from })
+    }
+  }
+
+  core = try Core.new(done.core.size, across, roads.segments)
+  var up = Slope.new(:up, node_count, core.size, rising)
+  var down = Slope.new(:down, node_count, core.size, falling)
+  ranked_points = ranked.map(node => points[node])
+  up.find_gates(core, level_ends, ranked_points, roads.segments)
+  down.find_gates(core, level_ends, ranked_points, roads.segments)
+  Hierarchy { places: roads.places, bends: roads.bends, segments: roads.segments, core, up, down }
+}
+
+// Adds the shortcuts' segments to the roads' list, and returns where each arc's are. An arc that's
+// half of a longer one needs no room of its own.
+fn spell_out(arcs: [Arc], edit roads: Roads) -> List<Piece> {
+  var pieces = List<Piece>()
+  pieces.reserve_exact(arcs.size)
+  for arc in arcs {
+    pieces.push(
+      if arc.second == no_half {
+        roads.links[arc.first].piece
+      } else {
+        Piece { start: unplaced, size: pieces[arc.first].size + pieces[arc.second].size }
+      }
+    )
+  }
+
+  var end = u32(roads.segments.size)
+  for number, arc in reverse arcs {
+    if arc.second == no_half { continue }
+    if pieces[number].start == unplaced {
+      pieces[number].start = end
+      end += pieces[number].size
+    }
+
+    start = pieces[number].start
+    if pieces[arc.first].start == unplaced { pieces[arc.first].start = start }
+    if pieces[arc.second].start == unplaced {
+      pieces[arc.second].start = start + pieces[arc.first].size
+    }
+  }
+
+  roads.segments.reserve_exact(end - roads.segments.size)
+  roads.segments.grow_to(end, 0)
+  for number, arc in arcs {
+    if arc.second == no_half { continue }
+    var at = pieces[number].start
+    for half in [pieces[arc.first], pieces[arc.second]] {
+      if half.start != at { roads.segments.copy_items(half.start, at, half.size) }
+      at += half.size
+    }
+  }
+
+  pieces
+}
+
+const unplaced = u32.max_value()
