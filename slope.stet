@@ -84,6 +84,12 @@ pub inline fn Slope.steps_of(self, node: u32) -> [Step] {
   @steps[@first_step[node]..@first_step[Int(node) + 1]]
 }
 
+pub inline fn Slope.prefetch_steps(self, node: u32) { @steps.prefetch(@first_step[node]) }
+
+pub inline fn Slope.gates_of(self, node: u32) -> [Gate] {
+  @gates[@outlooks[node].first_gate..@outlooks[node].end_gate]
+}
+
 pub fn Slope.piece_between(self, lower: u32, higher: u32) -> Piece {
   position = @steps_of(lower).find_where(step => step.node == higher) else panic("no such step")
   @pieces[@first_step[lower] + position]

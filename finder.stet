@@ -1,0 +1,199 @@
+// Finds the chosen path between two junctions, by searching up the hierarchy from both.
+//
+// The best way through the core is a bound on the distance. The searches then only have to look
+// below the core, and no farther than that bound.
+
+import ./climb { Climb, Start }
+import ./hierarchy { Hierarchy }
+import ./roads { Piece, far, first_bend }
+import ./slope { Area, Direction, Gate, overlap, union }
+import ./ties
+
+// A gate, with its distance from one end of the path by way of the start `start`.
+data Access { gate: Gate, start: u32 }
+
+// One end of a path, which is at `place`.
+type End {
+  place: u32 = 0,
+  starts: [Start; 2] = [Start {}; 2],
+  area: Area = [0; 8],
+  accesses: List<Access> = [],
+}
+
+inline fn End.move_to(edit self, hierarchy: Hierarchy, direction: Direction, place: u32) {
+  slope = if direction == :up { hierarchy.up } else { hierarchy.down }
+  @place = place
+  @starts = starts_at(hierarchy, direction, place)
+  @area = [0; 8]
+  @accesses.clear()
+  for k, start in @starts {
+    if start.distance == far { continue }
+    @area = union(@area, slope.outlooks[start.node].area)
+    slope.prefetch_steps(start.node)
+    for gate in slope.gates_of(start.node) {
+      @accesses.push(Access {
+        gate: Gate { ..gate, distance: min(gate.distance + start.distance, far) },
+        start: u32(k),
+      })
+    }
+  }
+}
+
+inline fn starts_at(hierarchy: Hierarchy, direction: Direction, place: u32) -> [Start; 2] {
+  if place < first_bend { return [Start { node: place, distance: 0 }, Start {}] }
+
+  bend = hierarchy.bends[place - first_bend]
+  var starts = [Start {}; 2]
+  for k, arm in bend.arms {
+    starts[k] = match direction {
+      :up => Start { node: arm.node, distance: arm.outward, piece: bend.outward_piece(k) }
+      :down if arm.inward == far => Start {}
+      :down => Start { node: arm.node, distance: arm.inward, piece: bend.inward_piece(k) }
+    }
+  }
+
+  starts
+}
+
+// The kinds of path. One goes through the core by two accesses, one turns at a node below the core,
+// and one stays on the road between two bends.
+type Way = through(u32, u32) | over(u32) | along(Piece)
+
+// Scratch space for finding paths from one source.
+pub type Finder {
+  source: End = End {},
+  target: End = End {},
+  rising: Climb,
+  falling: Climb,
+  risen: u32? = none,    // The bound of the search from this source, if there's been one.
+  ways: List<Way> = [],  // All the shortest ways that the last search found.
+  distance: u32 = far,
+}
+
+pub fn Finder.new(hierarchy: Hierarchy) -> Finder {
+  node_count = hierarchy.up.outlooks.size
+  Finder { rising: Climb.new(node_count), falling: Climb.new(node_count) }
+}
+
+pub fn Finder.start_at(edit self, hierarchy: Hierarchy, place: u32) {
+  @source.move_to(hierarchy, :up, place)
+  @risen = none
+}
+
+// Returns whether there's a path from the source to a place that's no longer than `bound`.
+pub fn Finder.search(edit self, hierarchy: Hierarchy, place: u32, bound: u32 = far - 1) -> Bool {
+  @ways.clear()
+  @distance = bound
+  if place == @source.place {
+    @offer(0, :along(Piece {}))
+    return true
+  }
+
+  @target.move_to(hierarchy, :down, place)
+  @try_core(hierarchy)
+  if min(place, @source.place) >= first_bend { @try_same_road(hierarchy) }
+  if overlap(@source.area, @target.area) { @try_below_core(hierarchy) }
+  not @ways.is_empty()
+}
+
+inline fn Finder.offer(edit self, distance: Int, way: Way) {
+  if distance > @distance { return }
+  if distance < @distance { @ways.clear() }
+  @distance = u32(distance)
+  @ways.push_unique(way)
+}
+
+fn Finder.try_core(edit self, hierarchy: Hierarchy) {
+  // The first pass doesn't branch on what it reads, so that its waits for memory overlap.
+  var shortest = far
+  for entry in @source.accesses {
+    row = hierarchy.core.distances_from(entry.gate.node)
+    for exit in @target.accesses {
+      shortest = min(shortest, entry.gate.distance + row[exit.gate.node] + exit.gate.distance)
+    }
+  }
+
+  if shortest > @distance { return }
+  @distance = shortest
+  for i, entry in @source.accesses {
+    row = hierarchy.core.distances_from(entry.gate.node)
+    for j, exit in @target.accesses {
+      if entry.gate.distance + row[exit.gate.node] + exit.gate.distance == shortest {
+        @ways.push(:through(u32(i), u32(j)))
+      }
+    }
+  }
+}
+
+fn Finder.try_same_road(edit self, hierarchy: Hierarchy) {
+  for from in hierarchy.bends[@source.place - first_bend].arms {
+    for to in hierarchy.bends[@target.place - first_bend].arms {
+      is_same_link =
+        from.start + from.size == to.start + to.size and max(from.outward, to.outward) < far
+      if is_same_link and from.start < to.start {
+        @offer(from.outward - to.outward, :along(Piece {
+          start: from.start,
+          size: to.start - from.start,
+        }))
+      }
+    }
+  }
+}
+
+fn Finder.try_below_core(edit self, hierarchy: Hierarchy) {
+  if not (@risen is some(bound) and bound >= @distance) {
+    @rising.search(hierarchy.up, @source.starts, @distance)
+    @risen = @distance
+  }
+
+  @falling.search(hierarchy.down, @target.starts, @distance)
+  for at in 0..@falling.reached().size {
+    node = @falling.reached()[at]
+    distance = Int(@rising.distance(node)) + @falling.distance(node)
+    if distance <= @distance and node >= hierarchy.core.size { @offer(distance, :over(node)) }
+  }
+}
+
+// Adds the pieces of the chosen path that the last search found.
+pub fn Finder.add_path(edit self, hierarchy: Hierarchy, edit pieces: List<Piece>) {
+  @add_way(hierarchy, if @ways.size == 1 { @ways[0] } else { @chosen_way(hierarchy) }, edit pieces)
+}
+
+fn Finder.chosen_way(edit self, hierarchy: Hierarchy) -> Way {
+  var chosen = 0, chosen_path = List<u32>(), path = List<u32>(), pieces = List<Piece>()
+  for at in 0..@ways.size {
+    pieces.clear()
+    path.clear()
+    @add_way(hierarchy, @ways[at], edit pieces)
+    for piece in pieces { path.extend(piece.of(hierarchy.segments)) }
+    if at == 0 or ties.is_chosen(path, chosen_path) {
+      chosen = at
+      swap(edit path, edit chosen_path)
+    }
+  }
+
+  @ways[chosen]
+}
+
+fn Finder.add_way(edit self, hierarchy: Hierarchy, way: Way, edit pieces: List<Piece>) {
+  first = pieces.size
+  match way {
+    :along(piece) => pieces.push(piece)
+    :over(node) => {
+      @rising.add_way(hierarchy.up, hierarchy.segments, node, edit pieces)
+      pieces[first..].reverse()
+      @falling.add_way(hierarchy.down, hierarchy.segments, node, edit pieces)
+    }
+    :through(i, j) => {
+      (entry, exit) = (@source.accesses[i], @target.accesses[j])
+      pieces.push(@source.starts[entry.start].piece)
+      hierarchy.up.walk_up(entry.gate, piece => pieces.push(piece))
+
+      top = pieces.size
+      pieces.push(@target.starts[exit.start].piece)
+      hierarchy.down.walk_up(exit.gate, piece => pieces.push(piece))
+      hierarchy.core.walk_back(entry.gate.node, exit.gate.node, piece => pieces.push(piece))
+      pieces[top..].reverse()
+    }
+  }
+}
