@@ -8,7 +8,7 @@ import ./codebook { Codebook }
 import ./graph { Graph }
 import ./network
 import ./route { Route }
-import ./search { Search }
+import ./navigator { Navigator }
 
 pub type Segment = graph.Segment
 pub type Exit = graph.Exit
@@ -28,15 +28,15 @@ BadSample is Shown {
 // Encodes and decodes the trips of one network. Its methods edit only its scratch space, so an
 // answer never depends on the calls before it. A copy has its own scratch space and shares the
 // rest, so give each thread one.
-pub type Codec { graph: Frozen<Graph>, codebook: Frozen<Codebook>, search: Search }
+pub type Codec { graph: Frozen<Graph>, codebook: Frozen<Codebook>, navigator: Navigator }
 
 // Makes a codec that gives shorter codes to the places that the sample's trips use most. It can
 // encode any trip, even if the sample is empty. Only a codec with the same codes can decode what it
 // writes.
 pub fn Codec.train(network: Network, sample: [List<u32>]) -> Codec fails BadSample {
-  var search = Search.new(network.graph), routes = List<Route>()
+  var navigator = Navigator.new(network), routes = List<Route>()
   for position, trip in sample {
-    found = route.of_trip(network.graph, trip, edit search) catch problem {
+    found = route.of_trip(network.graph, trip, edit navigator) catch problem {
       fail BadSample { trip: position, problem }
     }
 
@@ -44,7 +44,7 @@ pub fn Codec.train(network: Network, sample: [List<u32>]) -> Codec fails BadSamp
   }
 
   codebook = Frozen.of(Codebook.train(network.graph, routes))
-  Codec { graph: network.graph, codebook, search }
+  Codec { graph: network.graph, codebook, navigator }
 }
 
 // Returns the codes as bytes. Keep them, and the network, for as long as any trip that was encoded.
@@ -54,26 +54,26 @@ pub fn Codec.save_codebook(self) -> List<u8> { @codebook.save(@graph) }
 // every number, since a change to one length could change where a trip's bytes lead.
 pub fn Codec.load(network: Network, saved: [u8]) -> Codec fails BadCodebook {
   codebook = Frozen.of(Codebook.load(network.graph, saved))
-  search = Search.new(network.graph)
-  Codec { graph: network.graph, codebook, search }
+  navigator = Navigator.new(network)
+  Codec { graph: network.graph, codebook, navigator }
 }
 
 pub fn Codec.encode(edit self, trip: [u32]) -> List<u8> fails BadTrip {
   claim succeeds == (old self).can_drive(trip)
 
-  @codebook.encode(route.of_trip(@graph, trip, edit @search))
+  @codebook.encode(route.of_trip(@graph, trip, edit @navigator))
 }
 
 // Damage isn't always noticed, but what's returned is always a trip that can be driven.
 pub fn Codec.decode(edit self, bytes: [u8]) -> List<u32> fails Damaged {
   found = @codebook.decode(bytes) else return []
-  found.trip(@graph, edit @search) else fail :no_path
+  found.trip(@graph, edit @navigator) else fail :no_path
 }
 
 // Returns the segments by which a trip left the shortest path. They're what `encode` stores, along
 // with the trip's two ends.
 pub fn Codec.waypoints(edit self, trip: [u32]) -> List<u32> fails BadTrip {
-  route.of_trip(@graph, trip, edit @search)?.waypoints else []
+  route.of_trip(@graph, trip, edit @navigator)?.waypoints else []
 }
 
 // Returns the length of a segment's code as a waypoint, or none if there's no such segment.
@@ -88,7 +88,7 @@ pub fn Codec.shortest_path(edit self, from: u32, to: u32) -> List<u32>? {
   if max(from, to) >= @graph.junction_count { return none }
 
   var path = List<u32>()
-  if @search.append_path(@graph, from, to, edit path) { path } else { none }
+  if @navigator.append_path(@graph, from, to, edit path) { path } else { none }
 }
 
 pub spec fn Codec.can_drive(self, trip: [u32]) -> Bool { @graph.can_drive(trip) }

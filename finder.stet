@@ -80,6 +80,31 @@ pub fn Finder.start_at(edit self, hierarchy: Hierarchy, place: u32) {
   @risen = none
 }
 
+// Returns the length of a way from the source to a place through the core, or `far`. It's the
+// distance if the chosen path goes through the core.
+pub fn Finder.distance_through_core(self, hierarchy: Hierarchy, place: u32) -> u32 {
+  if place < first_bend { return @distance_to_node(hierarchy, place) }
+
+  var shortest = far
+  for arm in hierarchy.bends[place - first_bend].arms {
+    shortest = min(shortest, @distance_to_node(hierarchy, arm.node) + arm.inward)
+  }
+
+  shortest
+}
+
+inline fn Finder.distance_to_node(self, hierarchy: Hierarchy, node: u32) -> u32 {
+  var shortest = far
+  for exit in hierarchy.down.gates_of(node) {
+    for entry in @source.accesses {
+      across = hierarchy.core.distances_from(entry.gate.node)[exit.node]
+      shortest = min(shortest, entry.gate.distance + across + exit.distance)
+    }
+  }
+
+  shortest
+}
+
 // Returns whether there's a path from the source to a place that's no longer than `bound`.
 pub fn Finder.search(edit self, hierarchy: Hierarchy, place: u32, bound: u32 = far - 1) -> Bool {
   @ways.clear()

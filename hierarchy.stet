@@ -7,7 +7,7 @@ import ./contraction { Arc, Contraction, no_half }
 import ./core { Core }
 import ./graph { Graph }
 import ./layout
-import ./roads { Bend, Link, Piece, Roads, first_bend }
+import ./roads { Bend, Link, Piece, Roads, far, first_bend }
 import ./slope { Slope }
 
 pub type Hierarchy {
@@ -17,6 +17,8 @@ pub type Hierarchy {
   pub readonly core: Core,
   pub readonly up: Slope,
   pub readonly down: Slope,
+  // Whether it's certain that no chosen path is as long as `far`.
+  pub readonly has_every_path: Bool,
 }
 
 // A larger core makes searches shorter, and its tables grow with its square.
@@ -74,7 +76,28 @@ pub fn Hierarchy.new(graph: Graph, core_size: Size? = none) -> Hierarchy? {
   ranked_points = ranked.map(node => points[node])
   up.find_gates(core, level_ends, ranked_points, roads.segments)
   down.find_gates(core, level_ends, ranked_points, roads.segments)
-  Hierarchy { places: roads.places, bends: roads.bends, segments: roads.segments, core, up, down }
+  Hierarchy {
+    places: roads.places,
+    bends: roads.bends,
+    segments: roads.segments,
+    core,
+    up,
+    down,
+    has_every_path: graph.segments.sum(segment => Int(segment.length)) < far,
+  }
+}
+
+// Appends the pieces' segments to a path.
+pub fn Hierarchy.spell(self, pieces: [Piece], edit path: List<u32>) {
+  var size = 0
+  for piece in pieces {
+    @segments.prefetch(piece.start)
+    @segments.prefetch(piece.start + piece.size)
+    size += piece.size
+  }
+
+  path.reserve(size)
+  for piece in pieces { path.extend(piece.of(@segments)) }
 }
 
 // Adds the shortcuts' segments to the roads' list, and returns where each arc's are. An arc that's

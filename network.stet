@@ -1,19 +1,22 @@
 // The road network, as callers see it.
 
 import ./graph { BadNetwork, BadTrip, Exit, Graph, Segment }
+import ./hierarchy { Hierarchy }
 
 // All but `segments` is shared with the network's copies, and with its codecs.
 pub type Network {
   pub readonly junction_count: Size,
   pub readonly segments: List<Segment>,
   internal readonly graph: Frozen<Graph>,
+  internal readonly hierarchy: Frozen<Hierarchy>?,
 }
   claim @segments == @graph.segments
 
 // Junctions are numbered from 0, and a segment's number is its position in the list.
 pub fn Network.new(junction_count: Size, take segments: List<Segment>) -> Network fails BadNetwork {
   graph = Frozen.of(Graph.new(junction_count, segments))
-  Network { junction_count, segments, graph }
+  hierarchy = if Hierarchy.new(graph) is some(built) { Frozen.of(built) } else { none }
+  Network { junction_count, segments, graph, hierarchy }
 }
 
 // Returns the segments that leave a junction, in order of their numbers.

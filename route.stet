@@ -1,7 +1,7 @@
 // Turns a trip into its waypoints, and back.
 
 import ./graph { Graph }
-import ./search { Search }
+import ./navigator { Navigator }
 
 // A trip of at least one segment. The car takes the chosen shortest path from the junction `start`
 // to the first waypoint, from there to the next, and at last to the junction `end`.
@@ -11,30 +11,22 @@ import ./search { Search }
 pub data Route { start: u32, waypoints: List<u32>, end: u32 }
 
 // Returns none for the empty trip. It fails if the trip can't be driven.
-pub fn of_trip(graph: Graph, trip: [u32], edit search: Search) -> Route? {
+pub fn of_trip(graph: Graph, trip: [u32], edit navigator: Navigator) -> Route? {
   graph.check_trip(trip)
   start = graph.segments[try trip.first()].from
   end = graph.segments[trip[trip.size - 1]].to
-
-  var waypoints = List<u32>(), at = 0
-  loop {
-    at += search.matching_size(graph, trip[at..])
-    waypoints.push(trip.get(at) else break)
-    at += 1
-  }
-
-  Route { start, waypoints, end }
+  Route { start, waypoints: navigator.waypoints(graph, trip), end }
 }
 
 // Returns none if there's no way from one of the route's points to the next.
-pub fn Route.trip(self, graph: Graph, edit search: Search) -> List<u32>? {
+pub fn Route.trip(self, graph: Graph, edit navigator: Navigator) -> List<u32>? {
   var trip = List<u32>(), here = @start
   for waypoint in @waypoints {
     exit = graph.segments[waypoint]
-    if not search.append_path(graph, here, exit.from, edit trip) { return none }
+    if not navigator.append_path(graph, here, exit.from, edit trip) { return none }
     trip.push(waypoint)
     here = exit.to
   }
 
-  if search.append_path(graph, here, @end, edit trip) { trip } else { none }
+  if navigator.append_path(graph, here, @end, edit trip) { trip } else { none }
 }

@@ -1,83 +1,101 @@
 import random
 import ./graph { Segment }
+import ./network { Network }
 import ./plain
 import ./samples { Lengths, TinyRoads }
 
 // Returns a trip's waypoints, having checked that they lead back to the trip.
-fn round_trip(graph: Graph, trip: [u32], edit search: Search) -> List<u32> {
-  route = of_trip(graph, trip, edit search) else {
+fn round_trip(graph: Graph, trip: [u32], edit navigator: Navigator) -> List<u32> {
+  route = of_trip(graph, trip, edit navigator) else {
     expect trip.is_empty()
     return []
   }
 
-  expect route.trip(graph, edit search) == trip.list()
+  expect route.trip(graph, edit navigator) == trip.list()
   route.waypoints
 }
 
 test "a waypoint is the segment by which the car left the chosen path" {
-  graph = samples.two_blocks().graph
-  var search = Search.new(graph)
-  expect of_trip(graph, [8, 4, 6], edit search) == Route { start: 0, waypoints: [], end: 5 }
-  expect round_trip(graph, [0, 10, 6], edit search) == [10]  // As short, but not chosen.
-  expect round_trip(graph, [0, 1], edit search) == [1]       // A U-turn.
-  expect round_trip(graph, [0, 1, 0, 1, 0], edit search) == [1, 1]
-  expect round_trip(graph, [8, 4, 11, 1, 8, 4, 11, 1], edit search) == [11, 8, 11]  // Two laps.
+  network = samples.two_blocks()
+  graph = network.graph
+  var navigator = Navigator.new(network)
+  expect of_trip(graph, [8, 4, 6], edit navigator) == Route { start: 0, waypoints: [], end: 5 }
+  expect round_trip(graph, [0, 10, 6], edit navigator) == [10]  // As short, but not chosen.
+  expect round_trip(graph, [0, 1], edit navigator) == [1]       // A U-turn.
+  expect round_trip(graph, [0, 1, 0, 1, 0], edit navigator) == [1, 1]
+  expect round_trip(graph, [8, 4, 11, 1, 8, 4, 11, 1], edit navigator) == [11, 8, 11]  // Two laps.
 }
 
 test "parallel segments, and ones that end where they start, come back" {
-  graph = Graph.new(2, [
+  network = Network.new(2, [
     Segment { from: 0, to: 1, length: 9 },
     Segment { from: 0, to: 1, length: 5 },
     Segment { from: 0, to: 1, length: 5 },
     Segment { from: 1, to: 1, length: 1 },
   ])
 
-  var search = Search.new(graph)
-  expect round_trip(graph, [0], edit search) == [0]
-  expect round_trip(graph, [1], edit search) == []
-  expect round_trip(graph, [2], edit search) == [2]
-  expect round_trip(graph, [1, 3, 3], edit search) == [3, 3]
-  expect Route { start: 1, waypoints: [], end: 0 }.trip(graph, edit search) is none
-  expect Route { start: 1, waypoints: [0], end: 1 }.trip(graph, edit search) is none
+  graph = network.graph
+  var navigator = Navigator.new(network)
+  expect round_trip(graph, [0], edit navigator) == [0]
+  expect round_trip(graph, [1], edit navigator) == []
+  expect round_trip(graph, [2], edit navigator) == [2]
+  expect round_trip(graph, [1, 3, 3], edit navigator) == [3, 3]
+  expect Route { start: 1, waypoints: [], end: 0 }.trip(graph, edit navigator) is none
+  expect Route { start: 1, waypoints: [0], end: 1 }.trip(graph, edit navigator) is none
 }
 
 test "an aimless trip has the plain version's waypoints" (roads: TinyRoads, turns: List<u8>) {
-  graph = samples.tiny_network(roads).graph
+  network = samples.tiny_network(roads)
+  graph = network.graph
   trip = samples.wander(graph, turns)
-  var search = Search.new(graph)
-  expect round_trip(graph, trip, edit search) == plain.waypoints(graph.segments, trip)
+  var navigator = Navigator.new(network)
+  expect round_trip(graph, trip, edit navigator) == plain.waypoints(graph.segments, trip)
 }
 
 test "a trip across a town has the plain version's waypoints" (seed: u32, lengths: Lengths) {
   var rng = random.new(seed)
-  graph = samples.town(12, lengths, edit rng).graph
-  var search = Search.new(graph)
+  network = samples.town(12, lengths, edit rng)
+  graph = network.graph
+  var navigator = Navigator.new(network)
   trip = samples.errands(graph, edit rng)
-  expect round_trip(graph, trip, edit search) == plain.waypoints(graph.segments, trip)
+  expect round_trip(graph, trip, edit navigator) == plain.waypoints(graph.segments, trip)
 }
 
 test "a shortest path has no waypoints" (seed: u32, lengths: Lengths) {
   var rng = random.new(seed)
-  graph = samples.town(12, lengths, edit rng).graph
-  var search = Search.new(graph)
+  network = samples.town(12, lengths, edit rng)
+  graph = network.graph
+  var navigator = Navigator.new(network)
   distances = plain.distances_from(graph.segments, u32(rng.below(graph.junction_count)))
   for _ in 0..10 {
     to = u32(rng.below(graph.junction_count))
     trip = plain.chosen_path(graph.segments, distances, to) else continue
-    expect round_trip(graph, trip, edit search) == []
+    expect round_trip(graph, trip, edit navigator) == []
   }
 }
 
 test "a U-turn is found wherever it is on a long road" {
   // Segment 2k leads from junction k to the next, and segment 2k + 1 leads back.
-  graph = Graph.new(101, List.filled_by(200, n => {
+  network = Network.new(101, List.filled_by(200, n => {
     Segment { from: u32((n + 1) / 2), to: u32(n / 2 + 1 - n % 2), length: 10 }
   }))
 
-  var search = Search.new(graph)
+  graph = network.graph
+  var navigator = Navigator.new(network)
   for size in 1..=100 {
     out = List.filled_by(size, k => u32(2 * k))
     back = out.reversed().map(number => number + 1)
-    expect round_trip(graph, out + back, edit search) == [back[0]]
+    expect round_trip(graph, out + back, edit navigator) == [back[0]]
+  }
+}
+
+test "a trip along winding roads has the plain version's waypoints" (seed: u32, lengths: Lengths) {
+  var rng = random.new(seed)
+  network = samples.winding_town(7, lengths, edit rng)
+  var navigator = Navigator.new(network)
+  aimless = samples.wander(network.graph, List.filled_by(12, _ => u8(rng.below(256))))
+  for trip in [samples.errands(network.graph, edit rng), aimless] {
+    expect round_trip(network.graph, trip, edit navigator)
+      == plain.waypoints(network.segments, trip)
   }
 }

@@ -90,6 +90,10 @@ pub inline fn Slope.gates_of(self, node: u32) -> [Gate] {
   @gates[@outlooks[node].first_gate..@outlooks[node].end_gate]
 }
 
+pub inline fn Slope.prefetch_gates(self, node: u32) {
+  for ahead in [0, 4, 8] { @gates.prefetch(@outlooks[node].first_gate + ahead) }
+}
+
 pub fn Slope.piece_between(self, lower: u32, higher: u32) -> Piece {
   position = @steps_of(lower).find_where(step => step.node == higher) else panic("no such step")
   @pieces[@first_step[lower] + position]
