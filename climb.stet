@@ -1,126 +1,191 @@
 // A search up one slope of the hierarchy, from one end of a path.
+//
+// Steps only lead up, and a search reaches a few dozen nodes, so a plain queue is faster than a
+// heap would be. Its labels are in a small hash table, which stays in the processor's nearest
+// cache.
 
 import ./roads { Piece, far }
-import ./slope { Slope }
+import ./slopes { Direction, Slopes, Span }
 import ./ties
 
-// A label has a node's distance in its high half, and the node before it in its low half. If
-// there's no node before it, the low half is `first_start` plus the position of a start.
-const unreached = u64.max_value()
-const first_start: u32 = 1 << 31
+const unreached = u32.max_value()
+
+// A label's `previous` is this if its `step` is the position of a start.
+const no_label = u32.max_value()
 
 // A node next to the end of a path, and the road between the two. Its distance is `far` if that
 // can't be driven.
 pub data Start { node: u32 = 0, distance: u32 = far, piece: Piece = Piece {} }
 
-inline fn label(distance: u32, previous: u32) -> u64 { (u64(distance) << 32) | previous }
+// The best way to a node so far, which is by `step` from the label `previous`. `turn` is its place
+// in the queue, counting from 1.
+data Label {
+  node: Span = Span {},
+  distance: u32 = unreached,
+  step: u32 = 0,
+  previous: u32 = no_label,
+  turn: u32 = 0,
+}
 
-// A second way to `node`, which was as short as the best when it was found.
-data Tie { node: u32, label: u64 }
+// A second way to the node of the label `slot`, which was as short as the best when it was found.
+data Tie { slot: u32, label: Label }
 
 // Scratch space. A search only resets what the one before it touched.
 pub type Climb {
+  direction: Direction,
   starts: [Start; 2] = [Start {}; 2],
-  labels: List<u64>,
-  is_queued: List<Bool>,
-  queue: List<u32> = [],
-  queued: Int = 0,  // How much of `queue` has been used.
+  labels: List<Label>,  // Its size is a power of two.
+  queue: List<u32>,     // Positions in `labels`.
+  queued: Int = 0,
+  scanned: Int = 0,
   ties: List<Tie> = [],
 }
 
-pub fn Climb.new(node_count: Size) -> Climb {
-  Climb { labels: List.filled(node_count, unreached), is_queued: List.filled(node_count, false) }
+pub fn Climb.new(direction: Direction) -> Climb {
+  Climb { direction, labels: List.filled(16, Label {}), queue: [0, 0] }
 }
 
-// The nodes that the last search reached. Some are listed more than once.
-pub inline fn Climb.reached(self) -> [u32] { @queue[..@queued] }
+// Returns where a node's label is, or would go.
+inline fn slot_of(labels: [Label], node: Span) -> Int {
+  mask = labels.size - 1
+  var slot = Int((u64(node.first) *% 0x9e37_79b9_7f4a_7c15) >> 32) & mask
+  while (labels[slot].node.first != node.first) & (labels[slot].distance != unreached) {
+    slot = (slot + 1) & mask
+  }
 
-// It's more than `far` for a node that wasn't reached.
-pub inline fn Climb.distance(self, node: u32) -> u32 { u32(@labels[node] >> 32) }
+  slot
+}
 
-// Finds the distances from the nearer of the starts to the nodes above them, outside the core and
-// no farther than `bound`. Steps only lead up, so a plain queue does this faster than a heap would.
-pub fn Climb.search(edit self, slope: Slope, starts: [Start; 2], bound: u32) {
-  for node in @queue[..@queued] { @labels[node] = unreached }
+pub inline fn Climb.is_done(self) -> Bool { @scanned == @queued }
+
+// Begins a search from the nearer of two starts.
+pub fn Climb.begin(edit self, slopes: Slopes, starts: [Start; 2], bound: u32) {
+  for slot in @queue[..@queued] { @labels[slot] = Label {} }
   @ties.clear()
-  @queue.grow_to(starts.size, 0)
-  var size = 0, next = 0
-  @starts = starts
+  (@starts, @queued, @scanned) = (starts, 0, 0)
   for k, start in starts {
     if start.distance > bound { continue }
-    way = label(start.distance, first_start + u32(k))
-    if start.distance == @distance(start.node) { @ties.push(Tie { node: start.node, label: way }) }
-    @labels[start.node] = min(@labels[start.node], way)
-    @is_queued[start.node] = true
-    @queue[size] = start.node
-    size += 1
-  }
-
-  edit labels = @labels[..]
-  edit is_queued = @is_queued[..labels.size]
-  while next < size {
-    node = @queue[next]
-    next += 1
-    is_queued[node] = false
-    here = u32(labels[node] >> 32)
-    steps = slope.steps_of(node)
-    @queue.grow_to(size + steps.size, 0)
-    for step in steps {
-      (further, known) = (here + step.length, labels[step.node])
-      if further == known >> 32 {
-        @ties.push(Tie { node: step.node, label: label(further, node) })
-      }
-
-      is_shorter = (further < known >> 32) & (further <= bound)
-      labels[step.node] = if is_shorter { label(further, node) } else { known }
-      @queue[size] = step.node
-      size += Int(is_shorter & (not is_queued[step.node]))
-      is_queued[step.node] |= is_shorter
-      slope.prefetch_steps(step.node)
+    label = Label {
+      node: slopes.outlooks[start.node].steps,
+      distance: start.distance,
+      step: u32(k),
+      turn: u32(@queued + 1),
     }
+
+    slot = slot_of(@labels, label.node)
+    known = @labels[slot].distance
+    if label.distance == known { @ties.push(Tie { slot: u32(slot), label }) }
+    if label.distance >= known { continue }
+    @labels[slot] = label
+    @queue[@queued] = u32(slot)
+    @queued += 1
+  }
+}
+
+// Returns the next node in the queue, and the length of the path that turns there. That's more than
+// `far` if the other search hasn't reached it.
+pub inline fn Climb.meeting(self, other: Climb) -> (Span, Int) {
+  Label { node, distance, .. } = @labels[@queue[@scanned]]
+  (node, Int(distance) + other.labels[slot_of(other.labels, node)].distance)
+}
+
+// Takes the steps from the next node in the queue, as far as `bound`.
+pub inline fn Climb.advance(edit self, slopes: Slopes, bound: u32) {
+  previous = @queue[@scanned]
+  Label { node, distance, .. } = @labels[previous]
+  first = node.start(@direction)
+  steps = slopes.steps[first..node.end(@direction)]
+  if @queued + steps.size > @queue.size { return @begin_with_more_room(slopes, bound) }
+
+  @scanned += 1
+  edit labels = @labels[..]
+  edit queue = @queue[..]
+  var queued = @queued
+  for k, step in steps {
+    further = distance + step.length
+    if further > bound { continue }
+    slot = slot_of(labels, step.node)
+    known = labels[slot]
+    if further > known.distance { continue }
+    is_new = known.turn <= @scanned
+    label = Label {
+      node: step.node,
+      distance: further,
+      step: u32(first + k),
+      previous,
+      turn: if is_new { u32(queued + 1) } else { known.turn },
+    }
+
+    if further == known.distance {
+      @ties.push(Tie { slot: u32(slot), label })
+      continue
+    }
+
+    slopes.prefetch_steps(step.node)
+    labels[slot] = label
+    queue[queued] = u32(slot)
+    queued += Int(is_new)
   }
 
-  @queued = size
+  @queued = queued
+}
+
+// The table is kept nearly empty, so that a node's label is almost always in the first place tried.
+fn Climb.begin_with_more_room(edit self, slopes: Slopes, bound: u32) {
+  @queue = List.filled(2 * @queue.size, 0)
+  @labels = List.filled(8 * @queue.size, Label {})
+  @queued = 0
+  @begin(slopes, @starts, bound)
 }
 
 // Adds the pieces of the chosen way to a node that was reached, from the top down.
-pub fn Climb.add_way(edit self, slope: Slope, segments: [u32], top: u32, edit pieces: List<Piece>) {
-  size = pieces.size
-  if not @walk_down(slope, top, u32.wrap(@labels[top]), edit pieces) { return }
-
-  pieces.truncate(size)
-  @settle_ties(slope, segments)
-  _ = @walk_down(slope, top, u32.wrap(@labels[top]), edit pieces)
+pub fn Climb.add_way(
+  edit self,
+  slopes: Slopes,
+  segments: [u32],
+  node: Span,
+  edit pieces: List<Piece>,
+) {
+  slot = u32(slot_of(@labels, node))
+  if @passes_tie(slot) { @settle_ties(slopes, segments) }
+  @walk_down(slopes, @labels[slot], edit pieces)
 }
 
-// Returns whether the way passes a node that has a tie to settle.
-fn Climb.walk_down(self, slope: Slope, top: u32, below_top: u32, edit pieces: List<Piece>) -> Bool {
-  var node = top, previous = below_top, is_tied = false
-  loop {
-    is_tied |= @ties.any(tie => tie.node == node and tie.label >> 32 == @distance(node))
-    if previous >= first_start { break }
-    pieces.push(slope.piece_between(previous, node))
-    (node, previous) = (previous, u32.wrap(@labels[previous]))
+fn Climb.passes_tie(self, top: u32) -> Bool {
+  if @ties.is_empty() { return false }
+
+  var slot = top
+  while slot != no_label {
+    label = @labels[slot]
+    if @ties.any(tie => tie.slot == slot and tie.label.distance == label.distance) { return true }
+    slot = label.previous
   }
 
-  pieces.push(@starts[previous - first_start].piece)
-  is_tied
+  false
+}
+
+fn Climb.walk_down(self, slopes: Slopes, top: Label, edit pieces: List<Piece>) {
+  var label = top
+  while label.previous != no_label {
+    pieces.push(slopes.pieces[label.step])
+    label = @labels[label.previous]
+  }
+
+  pieces.push(@starts[label.step].piece)
 }
 
 // The lowest nodes go first, since the ways to the others pass through them.
-fn Climb.settle_ties(edit self, slope: Slope, segments: [u32]) {
-  for tie in @ties.take().sorted_by(tie => -Int(tie.node)) {
-    if tie.label >> 32 != @distance(tie.node) { continue }
-    path = @path_to(slope, segments, tie.node, tie.label)
-    if ties.is_chosen(path, @path_to(slope, segments, tie.node, @labels[tie.node])) {
-      @labels[tie.node] = tie.label
-    }
+fn Climb.settle_ties(edit self, slopes: Slopes, segments: [u32]) {
+  for Tie { slot, label } in @ties.take().sorted_by(tie => -Int(tie.label.node.first)) {
+    if label.distance != @labels[slot].distance { continue }
+    path = @path_to(slopes, segments, label)
+    if ties.is_chosen(path, @path_to(slopes, segments, @labels[slot])) { @labels[slot] = label }
   }
 }
 
-fn Climb.path_to(self, slope: Slope, segments: [u32], node: u32, way: u64) -> List<u32> {
+fn Climb.path_to(self, slopes: Slopes, segments: [u32], label: Label) -> List<u32> {
   var pieces = List<Piece>()
-  _ = @walk_down(slope, node, u32.wrap(way), edit pieces)
+  @walk_down(slopes, label, edit pieces)
   pieces.reverse()
-  slope.join(pieces, segments)
+  @direction.join(pieces, segments)
 }

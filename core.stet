@@ -120,10 +120,14 @@ fn copy_rows<T: Plain>(columns: [[T; lanes]], edit rows: [T]) {
 // Returns the distance from a node to each of the others, which is `far` if there's no path.
 pub inline fn Core.distances_from(self, from: u32) -> [Distance] { @distances.chunk(from, @size) }
 
+pub inline fn Core.prefetch_path(self, from: u32, to: u32) {
+  for column in [from, to] { @last_links.prefetch(from * @size + column) }
+  @arrivals.prefetch(@first_arrival[to])
+}
+
 // Calls `visit` with each piece of the chosen path, which has to exist, from the last to the first.
 pub inline fn Core.walk_back(self, from: u32, to: u32, visit: fn(Piece)) {
   last_links = @last_links.chunk(from, @size)
-  last_links.prefetch(from)
   var here = to
   while here != from {
     link = @arrivals[@first_arrival[here] + last_links[here]]

@@ -87,8 +87,7 @@ pub fn Codec.waypoint_bits(self, segment: u32) -> Size? {
 pub fn Codec.shortest_path(edit self, from: u32, to: u32) -> List<u32>? {
   if max(from, to) >= @graph.junction_count { return none }
 
-  var path = List<u32>()
-  if @navigator.append_path(@graph, from, to, edit path) { path } else { none }
+  @navigator.trip(@graph, from, [], to)
 }
 
 pub spec fn Codec.can_drive(self, trip: [u32]) -> Bool { @graph.can_drive(trip) }

@@ -6,11 +6,12 @@
 import ./climb { Climb, Start }
 import ./hierarchy { Hierarchy }
 import ./roads { Piece, far, first_bend }
-import ./slope { Area, Direction, Gate, overlap, union }
+import ./layout { Area, overlap, union }
+import ./slopes { Direction, Gate, Span }
 import ./ties
 
 // A gate, with its distance from one end of the path by way of the start `start`.
-data Access { gate: Gate, start: u32 }
+data Access { gate: Gate, trail: u32, start: u32 }
 
 // One end of a path, which is at `place`.
 type End {
@@ -21,20 +22,23 @@ type End {
 }
 
 inline fn End.move_to(edit self, hierarchy: Hierarchy, direction: Direction, place: u32) {
-  slope = if direction == :up { hierarchy.up } else { hierarchy.down }
+  slopes = hierarchy.slopes
   @place = place
   @starts = starts_at(hierarchy, direction, place)
   @area = [0; 8]
   @accesses.clear()
+  for start in @starts { slopes.prefetch_above(start.node) }
   for k, start in @starts {
     if start.distance == far { continue }
-    @area = union(@area, slope.outlooks[start.node].area)
-    slope.prefetch_steps(start.node)
-    for gate in slope.gates_of(start.node) {
-      @accesses.push(Access {
-        gate: Gate { ..gate, distance: min(gate.distance + start.distance, far) },
-        start: u32(k),
-      })
+    @area = union(@area, slopes.outlooks[start.node].area)
+    span = slopes.outlooks[start.node].gates
+    for at in span.start(direction)..span.end(direction) {
+      gate = Gate {
+        ..slopes.gates[at],
+        distance: min(slopes.gates[at].distance + start.distance, far),
+      }
+
+      @accesses.push(Access { gate, trail: u32(at), start: u32(k) })
     }
   }
 }
@@ -57,7 +61,7 @@ inline fn starts_at(hierarchy: Hierarchy, direction: Direction, place: u32) -> [
 
 // The kinds of path. One goes through the core by two accesses, one turns at a node below the core,
 // and one stays on the road between two bends.
-type Way = through(u32, u32) | over(u32) | along(Piece)
+type Way = through(u32, u32) | over(Span) | along(Piece)
 
 // Scratch space for finding paths from one source.
 pub type Finder {
@@ -70,10 +74,7 @@ pub type Finder {
   distance: u32 = far,
 }
 
-pub fn Finder.new(hierarchy: Hierarchy) -> Finder {
-  node_count = hierarchy.up.outlooks.size
-  Finder { rising: Climb.new(node_count), falling: Climb.new(node_count) }
-}
+pub fn Finder.new() -> Finder { Finder { rising: Climb.new(:up), falling: Climb.new(:down) } }
 
 pub fn Finder.start_at(edit self, hierarchy: Hierarchy, place: u32) {
   @source.move_to(hierarchy, :up, place)
@@ -95,7 +96,7 @@ pub fn Finder.distance_through_core(self, hierarchy: Hierarchy, place: u32) -> u
 
 inline fn Finder.distance_to_node(self, hierarchy: Hierarchy, node: u32) -> u32 {
   var shortest = far
-  for exit in hierarchy.down.gates_of(node) {
+  for exit in hierarchy.slopes.gates_of(node, :down) {
     for entry in @source.accesses {
       across = hierarchy.core.distances_from(entry.gate.node)[exit.node]
       shortest = min(shortest, entry.gate.distance + across + exit.distance)
@@ -145,6 +146,9 @@ fn Finder.try_core(edit self, hierarchy: Hierarchy) {
     for j, exit in @target.accesses {
       if entry.gate.distance + row[exit.gate.node] + exit.gate.distance == shortest {
         @ways.push(:through(u32(i), u32(j)))
+        hierarchy.slopes.trails.prefetch(entry.trail)
+        hierarchy.slopes.trails.prefetch(exit.trail)
+        hierarchy.core.prefetch_path(entry.gate.node, exit.gate.node)
       }
     }
   }
@@ -165,18 +169,28 @@ fn Finder.try_same_road(edit self, hierarchy: Hierarchy) {
   }
 }
 
+// The two searches take turns, so that each lowers the other's bound. The one from the source
+// serves for later targets too, if it went far enough.
 fn Finder.try_below_core(edit self, hierarchy: Hierarchy) {
-  if not (@risen is some(bound) and bound >= @distance) {
-    @rising.search(hierarchy.up, @source.starts, @distance)
-    @risen = @distance
+  slopes = hierarchy.slopes
+  is_reused = @risen is some(bound) and bound >= @distance
+  if not is_reused { @rising.begin(slopes, @source.starts, @distance) }
+  @falling.begin(slopes, @target.starts, @distance)
+  while not (@rising.is_done() and @falling.is_done()) {
+    if not @falling.is_done() {
+      (node, distance) = @falling.meeting(@rising)
+      @offer(distance, :over(node))
+      @falling.advance(slopes, @distance)
+    }
+
+    if not @rising.is_done() {
+      (node, distance) = @rising.meeting(@falling)
+      @offer(distance, :over(node))
+      @rising.advance(slopes, @distance)
+    }
   }
 
-  @falling.search(hierarchy.down, @target.starts, @distance)
-  for at in 0..@falling.reached().size {
-    node = @falling.reached()[at]
-    distance = Int(@rising.distance(node)) + @falling.distance(node)
-    if distance <= @distance and node >= hierarchy.core.size { @offer(distance, :over(node)) }
-  }
+  if not is_reused { @risen = @distance }
 }
 
 // Adds the pieces of the chosen path that the last search found.
@@ -205,18 +219,18 @@ fn Finder.add_way(edit self, hierarchy: Hierarchy, way: Way, edit pieces: List<P
   match way {
     :along(piece) => pieces.push(piece)
     :over(node) => {
-      @rising.add_way(hierarchy.up, hierarchy.segments, node, edit pieces)
+      @rising.add_way(hierarchy.slopes, hierarchy.segments, node, edit pieces)
       pieces[first..].reverse()
-      @falling.add_way(hierarchy.down, hierarchy.segments, node, edit pieces)
+      @falling.add_way(hierarchy.slopes, hierarchy.segments, node, edit pieces)
     }
     :through(i, j) => {
       (entry, exit) = (@source.accesses[i], @target.accesses[j])
       pieces.push(@source.starts[entry.start].piece)
-      hierarchy.up.walk_up(entry.gate, piece => pieces.push(piece))
+      hierarchy.slopes.walk_up(hierarchy.slopes.trails[entry.trail], piece => pieces.push(piece))
 
       top = pieces.size
       pieces.push(@target.starts[exit.start].piece)
-      hierarchy.down.walk_up(exit.gate, piece => pieces.push(piece))
+      hierarchy.slopes.walk_up(hierarchy.slopes.trails[exit.trail], piece => pieces.push(piece))
       hierarchy.core.walk_back(entry.gate.node, exit.gate.node, piece => pieces.push(piece))
       pieces[top..].reverse()
     }

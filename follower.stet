@@ -104,7 +104,7 @@ fn Follower.narrow(
   take bad: Int,
   tested: Int,
 ) -> Int {
-  for at in @nodes[tested..] { hierarchy.down.prefetch_gates(@stops[at].place) }
+  for at in @nodes[tested..] { hierarchy.slopes.prefetch_above(@stops[at].place) }
   while good + 1 < bad {
     middle = @halfway(good, bad)
     if @is_beaten(hierarchy, finder, start, middle) { bad = middle } else { good = middle }
@@ -150,6 +150,7 @@ fn Follower.compare(
   @pieces.clear()
   finder.add_path(hierarchy, edit @pieces)
   @path.clear()
+  @path.reserve(hierarchy.prefetch_segments(@pieces))
   hierarchy.spell(@pieces, edit @path)
   leg = trip[start..end]
   if @path == leg { return (end, end) }

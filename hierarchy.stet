@@ -8,15 +8,14 @@ import ./core { Core }
 import ./graph { Graph }
 import ./layout
 import ./roads { Bend, Link, Piece, Roads, far, first_bend }
-import ./slope { Slope }
+import ./slopes { Slopes }
 
 pub type Hierarchy {
   pub readonly places: List<u32>,
   pub readonly bends: List<Bend>,
   pub readonly segments: List<u32>,  // What every piece refers to.
   pub readonly core: Core,
-  pub readonly up: Slope,
-  pub readonly down: Slope,
+  pub readonly slopes: Slopes,
   // Whether it's certain that no chosen path is as long as `far`.
   pub readonly has_every_path: Bool,
 }
@@ -52,7 +51,7 @@ pub fn Hierarchy.new(graph: Graph, core_size: Size? = none) -> Hierarchy? {
   }
 
   pieces = spell_out(done.arcs, edit roads)
-  var across = List<Link>(), rising = List<Link>(), falling = List<Link>()
+  var across = List<Link>(), below = List<Link>()
   for number, arc in done.arcs {
     link = Link {
       from: ranks[arc.from],
@@ -61,42 +60,51 @@ pub fn Hierarchy.new(graph: Graph, core_size: Size? = none) -> Hierarchy? {
       piece: pieces[number],
     }
 
-    if max(link.from, link.to) < done.core.size {
-      across.push(link)
-    } else if link.to < link.from {
-      rising.push(link)
-    } else {
-      falling.push(Link { ..link, from: link.to, to: link.from })
-    }
+    if max(link.from, link.to) < done.core.size { across.push(link) } else { below.push(link) }
   }
 
   core = try Core.new(done.core.size, across, roads.segments)
-  var up = Slope.new(:up, node_count, core.size, rising)
-  var down = Slope.new(:down, node_count, core.size, falling)
-  ranked_points = ranked.map(node => points[node])
-  up.find_gates(core, level_ends, ranked_points, roads.segments)
-  down.find_gates(core, level_ends, ranked_points, roads.segments)
+  slopes = Slopes.new(core, below, level_ends, ranked.map(node => points[node]), roads.segments)
   Hierarchy {
     places: roads.places,
     bends: roads.bends,
     segments: roads.segments,
     core,
-    up,
-    down,
+    slopes,
     has_every_path: graph.segments.sum(segment => Int(segment.length)) < far,
   }
 }
 
-// Appends the pieces' segments to a path.
-pub fn Hierarchy.spell(self, pieces: [Piece], edit path: List<u32>) {
+// Calls `visit` with the node at a place, or with those on either side of it.
+pub inline fn Hierarchy.each_node(self, place: u32, visit: fn(u32)) {
+  if place < first_bend { return visit(place) }
+  for arm in @bends[place - first_bend].arms { visit(arm.node) }
+}
+
+// Prefetches what searches from these places begin by reading. Each read depends on the one before,
+// so this takes them a stage at a time, where the waits for all the places overlap.
+pub fn Hierarchy.prefetch(self, places: [u32]) {
+  for place in places { @bends.prefetch(max(Int(place) - first_bend, 0)) }
+  for place in places { @each_node(place, node => @slopes.outlooks.prefetch(node)) }
+  for place in places { @each_node(place, node => @slopes.prefetch_above(node)) }
+}
+
+// Returns how many segments the pieces have.
+pub fn Hierarchy.prefetch_segments(self, pieces: [Piece]) -> Int {
   var size = 0
   for piece in pieces {
-    @segments.prefetch(piece.start)
-    @segments.prefetch(piece.start + piece.size)
+    for ahead in 0..piece.size + 15 by 16 {
+      @segments.prefetch(piece.start + min(ahead, piece.size))
+    }
+
     size += piece.size
   }
 
-  path.reserve(size)
+  size
+}
+
+// Appends the pieces' segments to a path.
+pub fn Hierarchy.spell(self, pieces: [Piece], edit path: List<u32>) {
   for piece in pieces { path.extend(piece.of(@segments)) }
 }
 

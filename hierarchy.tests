@@ -2,13 +2,14 @@ import random
 import ./plain
 import ./roads { far }
 import ./samples { Lengths, TinyRoads }
+import ./slopes { Direction }
 
-fn Hierarchy.ways_to_gates(self, slope: Slope, junction: u32) -> List<List<u32>> {
-  outlook = slope.outlooks[@places[junction]]
-  slope.gates[outlook.first_gate..outlook.end_gate].map(gate => {
+fn Hierarchy.ways_to_gates(self, direction: Direction, junction: u32) -> List<List<u32>> {
+  span = @slopes.outlooks[@places[junction]].gates
+  @slopes.trails[span.start(direction)..span.end(direction)].map(trail => {
     var pieces = List<Piece>()
-    slope.walk_up(gate, piece => pieces.push(piece))
-    slope.join(pieces, @segments)
+    @slopes.walk_up(trail, piece => pieces.push(piece))
+    direction.join(pieces, @segments)
   })
 }
 
@@ -22,9 +23,9 @@ fn expect_gates_from(graph: Graph, hierarchy: Hierarchy, from: u32) {
     path = plain.chosen_path(graph.segments, distances, to) else panic("no path")
     stops = path.count(number => places[graph.segments[number].to] < core_size)
     if places[from] < core_size {
-      if stops == 0 { expect hierarchy.ways_to_gates(hierarchy.down, to).has(path) }
+      if stops == 0 { expect hierarchy.ways_to_gates(:down, to).has(path) }
     } else if places[to] < core_size and stops == 1 {
-      expect hierarchy.ways_to_gates(hierarchy.up, from).has(path)
+      expect hierarchy.ways_to_gates(:up, from).has(path)
     }
   }
 }

@@ -6,7 +6,7 @@
 import ./roads { Link }
 
 // Two coordinates add up to less than twice this, which fits in 15 bits.
-pub const map_size = 1 << 14
+const map_size = 1 << 14
 
 const unseen = u32.max_value()
 
@@ -23,6 +23,29 @@ fn spread(coordinate: u16) -> Int {
   bits = (bits | (bits << 4)) & 0x0f0f_0f0f
   bits = (bits | (bits << 2)) & 0x3333_3333
   (bits | (bits << 1)) & 0x5555_5555
+}
+
+// An octagon on the map, as the greatest of each of x, y, x + y and x - y, and of their opposites.
+pub type Area = [u16; 8]
+
+pub inline fn Point.area(self) -> Area {
+  (x, y, full) = (@x, @y, u16(2 * map_size))
+  [x, y, x + y, x + map_size - y, full - x, full - y, full - x - y, y + map_size - x]
+}
+
+pub inline fn union(a: Area, b: Area) -> Area {
+  var both = copy a
+  for k in 0..8 { both[k] = max(a[k], b[k]) }
+  both
+}
+
+pub inline fn overlap(a: Area, b: Area) -> Bool {
+  var least = u32.max_value()
+  for k in 0..4 {
+    least = min(least, min(u32(a[k]) + b[k + 4], u32(a[k + 4]) + b[k]))
+  }
+
+  least >= 2 * map_size
 }
 
 // The neighbors of node n are all[first[n]..first[n + 1]].

@@ -13,16 +13,18 @@ type Shortcuts {
   hierarchy: Frozen<Hierarchy>,
   finder: Finder,
   follower: Follower,
+  places: List<u32> = [],
   pieces: List<Piece> = [],
+  leg_ends: List<Int> = [],  // Positions in `pieces`.
 }
 
 // Scratch space for one network. `search` is made when it's first needed, as it seldom is.
-pub type Navigator { shortcuts: Shortcuts?, search: Search? }
+pub type Navigator { shortcuts: Shortcuts?, search: Search?, ends: List<u32> = [] }
 
 pub fn Navigator.new(network: Network) -> Navigator {
   hierarchy = network.hierarchy
     else return Navigator { shortcuts: none, search: Search.new(network.graph) }
-  shortcuts = Shortcuts { hierarchy, finder: Finder.new(hierarchy), follower: Follower.new() }
+  shortcuts = Shortcuts { hierarchy, finder: Finder.new(), follower: Follower.new() }
   Navigator { shortcuts, search: none }
 }
 
@@ -32,27 +34,67 @@ fn Navigator.slowly<T>(edit self, graph: Graph, job: fn(edit Search) -> T) -> T 
   job(edit search)
 }
 
-// Appends the chosen path to `path`. If there's no path, it returns false and appends nothing.
-pub fn Navigator.append_path(
+// Returns the trip that takes the chosen paths from `start` to `end` by way of some segments, or
+// none if one of those paths doesn't exist.
+pub fn Navigator.trip(
   edit self,
   graph: Graph,
-  from: u32,
-  to: u32,
-  edit path: List<u32>,
-) -> Bool {
-  if edit @shortcuts is some(fast) {
-    fast.finder.start_at(fast.hierarchy, fast.hierarchy.places[from])
-    if fast.finder.search(fast.hierarchy, fast.hierarchy.places[to]) {
-      fast.pieces.clear()
-      fast.finder.add_path(fast.hierarchy, edit fast.pieces)
-      fast.hierarchy.spell(fast.pieces, edit path)
-      return true
-    }
-
-    if fast.hierarchy.has_every_path { return false }
+  start: u32,
+  waypoints: [u32],
+  end: u32,
+) -> List<u32>? {
+  @ends.clear()
+  @ends.push(start)
+  for number in waypoints {
+    @ends.extend([graph.segments[number].from, graph.segments[number].to])
   }
 
-  @slowly(graph, (edit search) => search.append_path(graph, from, to, edit path))
+  @ends.push(end)
+  if edit @shortcuts is some(fast) {
+    found = fast.trip(@ends, waypoints)
+    if found is not none or fast.hierarchy.has_every_path { return found }
+  }
+
+  var trip = List<u32>()
+  for leg in 0..=waypoints.size {
+    (from, to) = (@ends[2 * leg], @ends[2 * leg + 1])
+    if not @slowly(graph, (edit search) => search.append_path(graph, from, to, edit trip)) {
+      return none
+    }
+
+    trip.push(waypoints.get(leg) else break)
+  }
+
+  trip
+}
+
+// `ends` has the junctions where each leg starts and ends.
+fn Shortcuts.trip(edit self, ends: [u32], waypoints: [u32]) -> List<u32>? {
+  @places.clear()
+  for junction in ends { @places.push(@hierarchy.places[junction]) }
+  @hierarchy.prefetch(@places)
+
+  @pieces.clear()
+  @leg_ends.clear()
+  var size = waypoints.size
+  for leg in 0..=waypoints.size {
+    @finder.start_at(@hierarchy, @places[2 * leg])
+    if not @finder.search(@hierarchy, @places[2 * leg + 1]) { return none }
+    first = @pieces.size
+    @finder.add_path(@hierarchy, edit @pieces)
+    size += @hierarchy.prefetch_segments(@pieces[first..])
+    @leg_ends.push(@pieces.size)
+  }
+
+  var trip = List<u32>(), first = 0
+  trip.reserve_exact(size)
+  for leg, end in @leg_ends {
+    @hierarchy.spell(@pieces[first..end], edit trip)
+    trip.push(waypoints.get(leg) else break)
+    first = end
+  }
+
+  trip
 }
 
 // Returns the segments by which a trip left the chosen path. It has to be one that can be driven,

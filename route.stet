@@ -20,13 +20,5 @@ pub fn of_trip(graph: Graph, trip: [u32], edit navigator: Navigator) -> Route? {
 
 // Returns none if there's no way from one of the route's points to the next.
 pub fn Route.trip(self, graph: Graph, edit navigator: Navigator) -> List<u32>? {
-  var trip = List<u32>(), here = @start
-  for waypoint in @waypoints {
-    exit = graph.segments[waypoint]
-    if not navigator.append_path(graph, here, exit.from, edit trip) { return none }
-    trip.push(waypoint)
-    here = exit.to
-  }
-
-  if navigator.append_path(graph, here, @end, edit trip) { trip } else { none }
+  navigator.trip(graph, @start, @waypoints, @end)
 }
