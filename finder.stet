@@ -19,6 +19,7 @@ type End {
   starts: [Start; 2] = [Start {}; 2],
   area: Area = [0; 8],
   accesses: List<Access> = [],
+  nearest: List<u32>,  // Scratch space for each core node, which is `far` between uses.
 }
 
 inline fn End.move_to(edit self, hierarchy: Hierarchy, direction: Direction, place: u32) {
@@ -39,8 +40,20 @@ inline fn End.move_to(edit self, hierarchy: Hierarchy, direction: Direction, pla
       }
 
       @accesses.push(Access { gate, trail: u32(at), start: u32(k) })
+      @nearest[gate.node] = min(@nearest[gate.node], gate.distance)
     }
   }
+
+  // The nodes on either side of a bend have mostly the same gates.
+  var kept = 0
+  for at in 0..@accesses.size {
+    access = @accesses[at]
+    @accesses[kept] = access
+    kept += Int(access.gate.distance == @nearest[access.gate.node])
+  }
+
+  @accesses.truncate(kept)
+  for access in @accesses { @nearest[access.gate.node] = far }
 }
 
 inline fn starts_at(hierarchy: Hierarchy, direction: Direction, place: u32) -> [Start; 2] {
@@ -65,45 +78,60 @@ type Way = through(u32, u32) | over(Span) | along(Piece)
 
 // Scratch space for finding paths from one source.
 pub type Finder {
-  source: End = End {},
-  target: End = End {},
+  source: End,
+  target: End,
+  // If `is_aimed`, the distance to the target through the core, and by each of the source's
+  // accesses.
+  is_aimed: Bool = false,
+  core_distance: u32 = far,
+  by_entry: List<u32> = [],
   rising: Climb,
   falling: Climb,
-  risen: u32? = none,    // The bound of the search from this source, if there's been one.
+  risen: u32? = none,  // The bound of the search from this source, if there's been one.
   ways: List<Way> = [],  // All the shortest ways that the last search found.
-  distance: u32 = far,
+  pub readonly distance: u32 = far,  // Their length.
 }
 
-pub fn Finder.new() -> Finder { Finder { rising: Climb.new(:up), falling: Climb.new(:down) } }
+pub fn Finder.new(hierarchy: Hierarchy) -> Finder {
+  end = End { nearest: List.filled(hierarchy.core.size, far) }
+  Finder { source: end, target: end, rising: Climb.new(:up), falling: Climb.new(:down) }
+}
 
 pub fn Finder.start_at(edit self, hierarchy: Hierarchy, place: u32) {
   @source.move_to(hierarchy, :up, place)
-  @risen = none
+  (@is_aimed, @risen) = (false, none)
 }
 
-// Returns the length of a way from the source to a place through the core, or `far`. It's the
-// distance if the chosen path goes through the core.
-pub fn Finder.distance_through_core(self, hierarchy: Hierarchy, place: u32) -> u32 {
-  if place < first_bend { return @distance_to_node(hierarchy, place) }
+// Returns the source's gate for its best way to a place through the core, if that's shorter than
+// `bound`.
+pub fn Finder.gate_within(edit self, hierarchy: Hierarchy, place: u32, bound: Int) -> Gate? {
+  @aim_at(hierarchy, place)
+  if @core_distance >= bound { return none }
+  @source.accesses[try @by_entry.find(@core_distance)].gate
+}
 
-  var shortest = far
-  for arm in hierarchy.bends[place - first_bend].arms {
-    shortest = min(shortest, @distance_to_node(hierarchy, arm.node) + arm.inward)
+// Works out the best way through the core to a new target.
+fn Finder.aim_at(edit self, hierarchy: Hierarchy, place: u32) {
+  if @is_aimed and @target.place == place { return }
+
+  @target.move_to(hierarchy, :down, place)
+  @by_entry.clear()
+  (@is_aimed, @core_distance) = (true, far)
+  for entry in @source.accesses {
+    row = hierarchy.core.distances_from(entry.gate.node)
+    for exit in @target.accesses { row.prefetch(exit.gate.node) }
   }
 
-  shortest
-}
-
-inline fn Finder.distance_to_node(self, hierarchy: Hierarchy, node: u32) -> u32 {
-  var shortest = far
-  for exit in hierarchy.slopes.gates_of(node, :down) {
-    for entry in @source.accesses {
-      across = hierarchy.core.distances_from(entry.gate.node)[exit.node]
-      shortest = min(shortest, entry.gate.distance + across + exit.distance)
+  for entry in @source.accesses {
+    row = hierarchy.core.distances_from(entry.gate.node)
+    var onward = far
+    for exit in @target.accesses {
+      onward = min(onward, row[exit.gate.node] + exit.gate.distance)
     }
-  }
 
-  shortest
+    @by_entry.push(entry.gate.distance + onward)
+    @core_distance = min(@core_distance, entry.gate.distance + onward)
+  }
 }
 
 // Returns whether there's a path from the source to a place that's no longer than `bound`.
@@ -115,7 +143,7 @@ pub fn Finder.search(edit self, hierarchy: Hierarchy, place: u32, bound: u32 = f
     return true
   }
 
-  @target.move_to(hierarchy, :down, place)
+  @aim_at(hierarchy, place)
   @try_core(hierarchy)
   if min(place, @source.place) >= first_bend { @try_same_road(hierarchy) }
   if overlap(@source.area, @target.area) { @try_below_core(hierarchy) }
@@ -130,18 +158,12 @@ inline fn Finder.offer(edit self, distance: Int, way: Way) {
 }
 
 fn Finder.try_core(edit self, hierarchy: Hierarchy) {
-  // The first pass doesn't branch on what it reads, so that its waits for memory overlap.
-  var shortest = far
-  for entry in @source.accesses {
-    row = hierarchy.core.distances_from(entry.gate.node)
-    for exit in @target.accesses {
-      shortest = min(shortest, entry.gate.distance + row[exit.gate.node] + exit.gate.distance)
-    }
-  }
-
+  shortest = @core_distance
   if shortest > @distance { return }
+
   @distance = shortest
   for i, entry in @source.accesses {
+    if @by_entry[i] != shortest { continue }
     row = hierarchy.core.distances_from(entry.gate.node)
     for j, exit in @target.accesses {
       if entry.gate.distance + row[exit.gate.node] + exit.gate.distance == shortest {

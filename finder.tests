@@ -17,7 +17,7 @@ fn unless_far(graph: Graph, path: List<u32>?) -> List<u32>? {
 test "a tiny network's path is the best of all, whatever the size of the core" (roads: TinyRoads) {
   graph = samples.tiny_network(roads).graph
   hierarchy = Hierarchy.new(graph, each(0, 2, 3, 5)) else panic("it gave up")
-  var finder = Finder.new()
+  var finder = Finder.new(hierarchy)
   for from in u32(0)..tiny_size {
     finder.start_at(hierarchy, hierarchy.places[from])
     for to in u32(0)..tiny_size {
@@ -33,7 +33,7 @@ test "a town's paths agree with the plain search" (seed: u32, lengths: Lengths) 
   hierarchy = Hierarchy.new(graph, rng.below(12)) else panic("it gave up")
   from = u32(rng.below(graph.junction_count))
   distances = plain.distances_from(graph.segments, from)
-  var finder = Finder.new()
+  var finder = Finder.new(hierarchy)
   finder.start_at(hierarchy, hierarchy.places[from])
   for to in u32(0)..u32(graph.junction_count) {
     expect finder.path_to(hierarchy, to)

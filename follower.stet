@@ -1,24 +1,30 @@
 // Follows a trip for as long as it's the chosen path, with few searches.
 //
 // Once a trip has left the chosen path, no longer part of it is a chosen path either. So the place
-// can be found by halving. That's first done with the quick test of whether a way through the core
-// is shorter, and then one full search usually shows that the answer is right.
+// can be found by halving. Quick tests, which only notice some of the better ways, first rule out
+// all that they can. One full search then usually shows that the rest is the chosen path.
 
 import ./finder { Finder }
 import ./graph { Graph }
 import ./hierarchy { Hierarchy }
 import ./roads { Piece, far, first_bend }
+import ./slopes { Gate }
 
-// The most nodes between two of the first, coarse tests. It only affects speed.
-const stride = 8
+// These only affect speed. A quick test is made at least every `stride` stops. A leg is first taken
+// to end within `first_horizon` stops, so that short legs stay cheap however long the trip is.
+const stride = 16
+const first_horizon = 1024
+const remembered = 256
 
-// Where the car is after some of a trip's segments, and how far it has come.
-data Stop { place: u32 = 0, driven: Int = 0 }
+// Where the car is after some of a trip's segments, and how far it has come. If it was seen to be
+// in the same place earlier, `lap` is how many stops ago that was.
+data Stop { place: u32 = 0, lap: u32 = u32.max_value(), driven: Int = 0 }
 
 // Scratch space for one trip. Stop k is where its segment k starts.
 pub type Follower {
   stops: List<Stop> = [],
-  nodes: List<Int> = [],  // The positions of the stops at nodes, in the leg that's being followed.
+  visits: [Int; remembered] = [0; remembered],  // The last stop at a place, by its low bits.
+  start: Int = 0,                               // The first stop of the leg that's being followed.
   pieces: List<Piece> = [],
   path: List<u32> = [],
 }
@@ -27,13 +33,21 @@ pub fn Follower.new() -> Follower { Follower {} }
 
 // The trip has to be one that can be driven, and not empty.
 pub fn Follower.load(edit self, graph: Graph, hierarchy: Hierarchy, trip: [u32]) {
+  for number in trip { hierarchy.places.prefetch(graph.segments[number].to) }
   @stops.grow_to(trip.size + 1, Stop {})
-  @stops[0] = Stop { place: hierarchy.places[graph.segments[trip[0]].from] }
+  edit stops = @stops[..]
+  stops[0] = Stop { place: hierarchy.places[graph.segments[trip[0]].from] }
+  @visits.fill(0)
   var driven = 0
   for at, number in trip {
     segment = graph.segments[number]
     driven += segment.length
-    @stops[at + 1] = Stop { place: hierarchy.places[segment.to], driven }
+    place = hierarchy.places[segment.to]
+    stops[at + 1] = Stop { place, driven }
+    earlier = replace(edit @visits[place % remembered], at + 1)
+    if stops[earlier].place == place and u32.of(at + 1 - earlier) is some(lap) {
+      stops[at + 1].lap = lap
+    }
   }
 }
 
@@ -46,81 +60,138 @@ pub fn Follower.leg_end(
   trip: [u32],
   start: Int,
 ) -> Int? {
+  @start = start
   finder.start_at(hierarchy, @stops[start].place)
-  var end = @last_unbeaten(hierarchy, edit finder, start, trip.size)
-
-  var matched = start, goal = end
-  while matched < end {
-    (shared, rejoined) = @compare(hierarchy, edit finder, trip, start, goal)
-    matched = max(matched, shared)
-    if shared < goal { end = rejoined - 1 }
-    goal = @halfway(matched, end + 1)
+  var matched = start, horizon = start
+  while matched == horizon and horizon < trip.size {
+    horizon = min(horizon + first_horizon + (horizon - start), trip.size)
+    end = @last_unbeaten(hierarchy, edit finder, matched, horizon)
+    matched = @last_chosen(hierarchy, edit finder, trip, matched, end)
   }
 
-  if end < trip.size and @driven(start, end + 1) >= far { none } else { end }
+  if matched < trip.size and @driven(matched + 1) >= far { none } else { matched }
 }
 
-inline fn Follower.driven(self, start: Int, end: Int) -> Int {
-  @stops[end].driven - @stops[start].driven
-}
+inline fn Follower.driven(self, at: Int) -> Int { @stops[at].driven - @stops[@start].driven }
 
-// Returns the last stop before the trip turns around, has gone too far, or could have been shorter
+// Returns the last stop before the trip closes a loop, has gone too far, or could have been shorter
 // by way of the core.
 fn Follower.last_unbeaten(
-  edit self,
-  hierarchy: Hierarchy,
-  edit finder: Finder,
-  start: Int,
-  last: Int,
-) -> Int {
-  @nodes.clear()
-  var good = start, bad = start + 1, tested = 0
-  while bad <= last {
-    place = @stops[bad].place
-    if @driven(start, bad) >= far or place == @stops[max(bad - 2, start)].place { break }
-    @nodes.push(bad)
-    @nodes.truncate(@nodes.size - Int(place >= first_bend))
-    if (place < hierarchy.core.size) | (@nodes.size - tested == stride) {
-      if @is_beaten(hierarchy, finder, start, bad) {
-        return @narrow(hierarchy, finder, start, good, bad, tested)
-      }
-
-      (good, tested) = (bad, @nodes.size)
-    }
-
-    bad += 1
-  }
-
-  if good == bad - 1 or not @is_beaten(hierarchy, finder, start, bad - 1) { return bad - 1 }
-  @narrow(hierarchy, finder, start, good, bad - 1, tested)
-}
-
-fn Follower.narrow(
   self,
   hierarchy: Hierarchy,
-  finder: Finder,
-  start: Int,
-  take good: Int,
-  take bad: Int,
-  tested: Int,
+  edit finder: Finder,
+  matched: Int,
+  horizon: Int,
 ) -> Int {
-  for at in @nodes[tested..] { hierarchy.slopes.prefetch_above(@stops[at].place) }
+  var end = @scan(hierarchy, edit finder, matched, horizon)
+  while end > matched and @better_gate(hierarchy, edit finder, end) is some(gate) {
+    var back = stride
+    while end - back > matched and @is_beaten(hierarchy, gate, end - back) {
+      end -= back
+      back *= 2
+    }
+
+    end = @narrow(hierarchy, gate, max(end - back, matched), end)
+  }
+
+  end
+}
+
+inline fn Follower.better_gate(self, hierarchy: Hierarchy, edit finder: Finder, at: Int) -> Gate? {
+  finder.gate_within(hierarchy, @stops[at].place, @driven(at))
+}
+
+inline fn Follower.is_beaten(self, hierarchy: Hierarchy, gate: Gate, at: Int) -> Bool {
+  distance = hierarchy.distance_by(gate, @stops[at].place)
+  distance < @driven(at)
+}
+
+// Goes along the trip with the quickest tests. Once it has passed a core node, they only try the
+// ways from that one, which are a single row of the core's table.
+fn Follower.scan(
+  self,
+  hierarchy: Hierarchy,
+  edit finder: Finder,
+  matched: Int,
+  horizon: Int,
+) -> Int {
+  var passed: Gate? = none, tested = matched
+  for at in matched + 1..=horizon {
+    Stop { place, lap, .. } = @stops[at]
+    if @driven(at) >= far or lap <= at - @start { return at - 1 }
+    is_in_core = place < hierarchy.core.size
+    if not is_in_core and (at - tested < stride or place >= first_bend) { continue }
+
+    if passed is some(gate) {
+      is_beaten = if is_in_core {
+        gate.distance + hierarchy.core.distances_from(gate.node)[place] < @driven(at)
+      } else {
+        @is_beaten(hierarchy, gate, at)
+      }
+
+      if is_beaten { return @narrow(hierarchy, gate, tested, at) }
+    } else if is_in_core {
+      passed = Gate { node: place, distance: u32(@driven(at)) }
+    } else if @better_gate(hierarchy, edit finder, at) is some(gate) {
+      return @narrow(hierarchy, gate, tested, at)
+    }
+
+    tested = at
+  }
+
+  horizon
+}
+
+// Returns the last stop from `good` on that the way through a gate doesn't beat. It beats `bad`.
+fn Follower.narrow(self, hierarchy: Hierarchy, gate: Gate, take good: Int, take bad: Int) -> Int {
+  near = @stops[good..bad + 1].last_items(2 * stride)
+  for stop in near { hierarchy.slopes.outlooks.prefetch(node_or_zero(stop.place)) }
+  for stop in near {
+    hierarchy.slopes.prefetch_gates(node_or_zero(stop.place), :down)
+  }
+
+  for stop in near {
+    hierarchy.bends.prefetch(max(Int(stop.place) - first_bend, 0))
+  }
+
   while good + 1 < bad {
     middle = @halfway(good, bad)
-    if @is_beaten(hierarchy, finder, start, middle) { bad = middle } else { good = middle }
+    if @is_beaten(hierarchy, gate, middle) { bad = middle } else { good = middle }
   }
 
   good
 }
 
-inline fn Follower.is_beaten(
-  self,
+inline fn node_or_zero(place: u32) -> u32 { place * u32(place < first_bend) }
+
+// Returns the last stop to which the trip is the chosen path, which is from `matched` to `end`.
+fn Follower.last_chosen(
+  edit self,
   hierarchy: Hierarchy,
-  finder: Finder,
-  start: Int,
-  end: Int,
-) -> Bool {
-  finder.distance_through_core(hierarchy, @stops[end].place) < @driven(start, end)
+  edit finder: Finder,
+  trip: [u32],
+  take matched: Int,
+  take end: Int,
+) -> Int {
+  var goal = end, tries = 0
+  while matched < end {
+    (shared, rejoined) = @compare(hierarchy, edit finder, trip, goal)
+    matched = max(matched, shared)
+    if shared < goal {
+      // If the car could drive back along the trip, the better way would win half its lead sooner.
+      break_even = @driven(rejoined) - (@driven(goal) - finder.distance) / 2
+      end = rejoined - 1
+      goal = end
+      while goal > matched + 1 and @driven(goal) > break_even { goal -= 1 }
+    } else {
+      goal += 1
+    }
+
+    tries += 1
+    if tries > 4 { goal = @halfway(matched, end + 1) }
+  }
+
+  matched
 }
 
 // Returns a stop about halfway between two others. It prefers a node, which is quicker to test.
@@ -140,10 +211,9 @@ fn Follower.compare(
   hierarchy: Hierarchy,
   edit finder: Finder,
   trip: [u32],
-  start: Int,
   end: Int,
 ) -> (Int, Int) {
-  if not finder.search(hierarchy, @stops[end].place, u32(@driven(start, end))) {
+  if not finder.search(hierarchy, @stops[end].place, u32(@driven(end))) {
     panic("the trip is a path")
   }
 
@@ -152,7 +222,7 @@ fn Follower.compare(
   @path.clear()
   @path.reserve(hierarchy.prefetch_segments(@pieces))
   hierarchy.spell(@pieces, edit @path)
-  leg = trip[start..end]
+  leg = trip[@start..end]
   if @path == leg { return (end, end) }
-  (start + leg.common_prefix(@path).size, end - leg.common_suffix(@path).size)
+  (@start + leg.common_prefix(@path).size, end - leg.common_suffix(@path).size)
 }

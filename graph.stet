@@ -116,6 +116,7 @@ pub fn Graph.fingerprint(self) -> u64 {
 pub fn Graph.check_trip(self, trip: [u32]) fails BadTrip {
   claim succeeds == @can_drive(trip)
 
+  for segment in trip { @segments.prefetch(segment) }
   for at, segment in trip {
     if segment >= @segments.size { fail :unknown_segment(at) }
     if at > 0 and @segments[trip[at - 1]].to != @segments[segment].from { fail :gap(at) }

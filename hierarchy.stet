@@ -7,8 +7,8 @@ import ./contraction { Arc, Contraction, no_half }
 import ./core { Core }
 import ./graph { Graph }
 import ./layout
-import ./roads { Bend, Link, Piece, Roads, far, first_bend }
-import ./slopes { Slopes }
+import ./roads { Bend, Distance, Link, Piece, Roads, far, first_bend }
+import ./slopes { Gate, Slopes }
 
 pub type Hierarchy {
   pub readonly places: List<u32>,
@@ -73,6 +73,26 @@ pub fn Hierarchy.new(graph: Graph, core_size: Size? = none) -> Hierarchy? {
     slopes,
     has_every_path: graph.segments.sum(segment => Int(segment.length)) < far,
   }
+}
+
+// Returns the length of a way to a place that goes through a gate, or at least `far` if there's
+// none.
+pub fn Hierarchy.distance_by(self, gate: Gate, place: u32) -> Int {
+  row = @core.distances_from(gate.node)
+  if place < first_bend { return Int(gate.distance) + @distance_in(row, place) }
+
+  [a, b] = @bends[place - first_bend].arms
+  Int(gate.distance)
+    + min(@distance_in(row, a.node) + a.inward, @distance_in(row, b.node) + b.inward)
+}
+
+inline fn Hierarchy.distance_in(self, row: [Distance], node: u32) -> u32 {
+  var shortest = far
+  for gate in @slopes.gates_of(node, :down) {
+    shortest = min(shortest, row[gate.node] + gate.distance)
+  }
+
+  shortest
 }
 
 // Calls `visit` with the node at a place, or with those on either side of it.

@@ -24,7 +24,7 @@ pub type Navigator { shortcuts: Shortcuts?, search: Search?, ends: List<u32> = [
 pub fn Navigator.new(network: Network) -> Navigator {
   hierarchy = network.hierarchy
     else return Navigator { shortcuts: none, search: Search.new(network.graph) }
-  shortcuts = Shortcuts { hierarchy, finder: Finder.new(), follower: Follower.new() }
+  shortcuts = Shortcuts { hierarchy, finder: Finder.new(hierarchy), follower: Follower.new() }
   Navigator { shortcuts, search: none }
 }
 
