@@ -12,8 +12,12 @@ const worker_count = 8
 // A node with more edges out than this is never removed, since they wouldn't fit in a mask.
 const max_degree = 64
 
-// How many pairs of edges may be tried for each link. Road networks need a few hundred.
+// How many edges the surveys may read for each link. Road networks need a few hundred. The rest of
+// a round counts as `effort_per_edge` for each of its edges.
 const max_effort = 4000
+const effort_per_edge = 16
+
+const removed = u32.max_value()
 
 // An arc's `second` is this if its `first` is the number of a link.
 pub const no_half = u32.max_value()
@@ -28,8 +32,9 @@ pub data Contraction { levels: List<List<u32>> = [], core: List<u32> = [], arcs:
 data Edge { to: u32, length: u32, last: u32, first: u32, second: u32 }
 
 // The nodes that haven't been removed, which are numbered by their positions in `nodes`. The edges
-// from node n are edges[first[n]..first[n + 1]].
-type Remainder { nodes: List<u32>, first: List<u32>, edges: List<Edge> }
+// from node n are edges[first[n]..first[n + 1]]. A node's depth is the most steps that a search can
+// take to climb to it.
+type Remainder { nodes: List<u32>, depths: List<u32>, first: List<u32>, edges: List<Edge> }
 
 inline fn Remainder.edges_of(self, node: Int) -> [Edge] { @edges[@first[node]..@first[node + 1]] }
 
@@ -41,20 +46,19 @@ pub fn contract(roads: Roads, order: [u32], core_size: Size) -> Contraction? {
     best: List.filled(order.size, u64(0)),
   })
 
-  var depths = List.filled(order.size, u32(0))
-  var effort_left = max_effort * (roads.links.size + 100)
+  var effort_left = max_effort * (roads.links.size + 1000)
   while rest.nodes.size > core_size {
-    effort_left -= rest.edges.sum(edge => 1 + min(rest.edges_of(edge.to).size, max_degree))
-    if effort_left < 0 { return none }
-
     share = rest.nodes.size.ceil_div(workers.size)
     workers.parallel_each((k, edit worker) => {
       worker.survey(rest, min(k * share, rest.nodes.size), min((k + 1) * share, rest.nodes.size))
     })
 
-    numbers = choose(rest, workers, depths)
-    if not numbers.has(removed) { return none }
-    done.add_level(edit rest, workers, numbers, edit depths)
+    effort_left -= workers.sum(worker => worker.effort) + effort_per_edge * rest.edges.size
+    effects = rest.apply_surveys(workers)
+    numbers = rest.choose(effects, rest.nodes.size - core_size)
+    if effort_left < 0 or not numbers.has(removed) { return none }
+
+    done.add_level(edit rest, numbers)
     workers.parallel_each((_, edit worker) => worker.rebuild(rest, numbers, done, roads))
     rest.replace_edges(workers, numbers)
   }
@@ -89,7 +93,7 @@ fn Remainder.new(roads: Roads, order: [u32]) -> Remainder {
     }
   }
 
-  Remainder { nodes: order.list(), first, edges }
+  Remainder { nodes: order.list(), depths: List.filled(order.size, 0), first, edges }
 }
 
 // One thread's share of a round, which is the nodes `start..end`.
@@ -98,9 +102,10 @@ type Worker {
   end: Int = 0,
   best: List<u64>,  // Scratch space for each node, which is 0 between uses.
   reached: List<u32> = [],
-  // For each of the share's edges, whether a better way is known, and if not, a mask of the edges
-  // that might follow it on a chosen path.
-  is_beaten: List<Bool> = [],
+  effort: Int = 0,
+  // For each node, a mask of its edges to which no better way is known.
+  unbeaten: List<u64> = [],
+  // For each edge, a mask of the edges that might follow it on a chosen path.
   sequels: List<u64> = [],
   // The share's part of the next round.
   edges: List<Edge> = [],
@@ -109,108 +114,144 @@ type Worker {
 
 // Of two ways between the same nodes, the one with less merit is not the chosen path.
 inline fn merit(length: u64, last: u32) -> u64 { ~((length << 30) | last) }
+inline fn length_in(way: u64) -> u64 { ~way >> 30 }
 
-// Compares all the ways of one or two edges from each node.
+// Compares the ways from each node to those within two edges of it.
 fn Worker.survey(edit self, rest: Remainder, start: Int, end: Int) {
-  (@start, @end) = (start, end)
-  @is_beaten.clear()
+  (@start, @end, @effort) = (start, end, 0)
   @sequels.clear()
-  edit best = @best[..]
+  @unbeaten.clear()
   for node in start..end {
     edges = rest.edges_of(node)
-    @reached.grow_to(edges.size * (max_degree + 1), 0)
-    edit reached = @reached[..]
-    var count = 0
-    best[node] = u64.max_value()
-    for edge in edges {
-      best[edge.to] = max(best[edge.to], merit(edge.length, edge.last))
-      reached[count] = edge.to
-      count += 1
-      for next in rest.edges_of(edge.to).first_items(max_degree) {
-        best[next.to] = max(best[next.to], merit(u64(edge.length) + next.length, next.last))
-        reached[count] = next.to
-        count += 1
-      }
+    @reached.grow_to(edges.size * (max_degree + 1) + 1, 0)
+    @best[node] = u64.max_value()
+    count = reach(rest, edges, edit @best, edit @reached)
+    @effort += improve(rest, @reached[..count], edit @best)
+
+    var unbeaten = u64(0)
+    for k, edge in edges {
+      is_beaten = k < max_degree and @best[edge.to] > merit(edge.length, edge.last)
+      if k < max_degree { unbeaten |= u64(not is_beaten) << k }
+      @sequels.push(if is_beaten { 0 } else { sequels_of(rest, edge, @best) })
     }
 
-    for edge in edges {
-      is_beaten = best[edge.to] > merit(edge.length, edge.last)
-      var mask = u64(0)
-      if not is_beaten {
-        for next in reverse rest.edges_of(edge.to).first_items(max_degree) {
-          mask =
-            (mask <<% 1) | u64(best[next.to] == merit(u64(edge.length) + next.length, next.last))
-        }
-      }
-
-      @is_beaten.push(is_beaten)
-      @sequels.push(mask)
-    }
-
-    best[node] = 0
-    for other in reached[..count] { best[other] = 0 }
+    @unbeaten.push(unbeaten)
+    @best[node] = 0
+    for other in @reached[..count] { @best[other] = 0 }
   }
 }
 
-const removed = u32.max_value()
+// Tries the ways of one or two edges. It lists the nodes that they reach, and returns how many.
+fn reach(rest: Remainder, edges: [Edge], edit best: [u64], edit reached: [u32]) -> Int {
+  var count = 0
+  for edge in edges {
+    reached[count] = edge.to
+    count += Int(best[edge.to] == 0)
+    best[edge.to] = max(best[edge.to], merit(edge.length, edge.last))
+  }
 
-// What removing a node would do.
+  for edge in edges {
+    for next in rest.edges_of(edge.to).first_items(max_degree) {
+      reached[count] = next.to
+      count += Int(best[next.to] == 0)
+      best[next.to] = max(best[next.to], merit(u64(edge.length) + next.length, next.last))
+    }
+  }
+
+  count
+}
+
+// Tries the edges between the reached nodes, and returns how many it read. This costs less than the
+// shortcuts that it saves.
+fn improve(rest: Remainder, reached: [u32], edit best: [u64]) -> Int {
+  var effort = 0
+  for node in reached {
+    length = length_in(best[node])
+    edges = rest.edges_of(node).first_items(max_degree)
+    effort += edges.size
+    for next in edges {
+      known = best[next.to]
+      best[next.to] = max(known, merit(length + next.length, next.last)) * u64(known != 0)
+    }
+  }
+
+  effort
+}
+
+inline fn sequels_of(rest: Remainder, edge: Edge, best: [u64]) -> u64 {
+  var mask = u64(0)
+  for next in reverse rest.edges_of(edge.to).first_items(max_degree) {
+    mask = (mask << 1) | u64(best[next.to] == merit(u64(edge.length) + next.length, next.last))
+  }
+
+  mask
+}
+
+// What removing a node would do to the number of edges.
 data Effect { added: u32 = 0, dropped: u32 = 0 }
 
-// Picks the nodes that matter less than all of their neighbors. It returns each node's number in
-// the next round, or `removed`.
-fn choose(rest: Remainder, workers: [Worker], depths: [u32]) -> List<u32> {
-  var effects = List.filled(rest.nodes.size, Effect {})
-  var alive = List.filled(rest.nodes.size, u64(0))
+// Gives each beaten edge the length `far`, and returns each node's effect.
+fn Remainder.apply_surveys(edit self, workers: [Worker]) -> List<Effect> {
+  var effects = List.filled(@nodes.size, Effect {}), unbeaten = List<u64>()
+  for worker in workers { unbeaten.extend(worker.unbeaten) }
   for worker in workers {
     var at = 0
     for node in worker.start..worker.end {
-      for k, _ in rest.edges_of(node) {
-        alive[node] |= u64(not worker.is_beaten[at]) << min(k, 63)
+      var beaten = ~unbeaten[node], kept = u32(0)
+      for edit edge in @edges[@first[node]..@first[node + 1]] {
+        is_beaten = beaten & 1 == 1
+        edge.length = max(edge.length, far * u32(is_beaten))
+        kept += u32(not is_beaten)
+        effects[edge.to].dropped += u32(not is_beaten)
+        effects[edge.to].added += u32((worker.sequels[at] & unbeaten[edge.to]).count_ones())
+        beaten >>= 1
         at += 1
       }
+
+      effects[node].dropped += kept
     }
   }
 
-  for worker in workers {
-    var at = 0
-    for node in worker.start..worker.end {
-      for edge in rest.edges_of(node) {
-        effects[node].dropped += u32(not worker.is_beaten[at])
-        effects[edge.to].dropped += u32(not worker.is_beaten[at])
-        effects[edge.to].added += u32((worker.sequels[at] & alive[edge.to]).count_ones())
-        at += 1
-      }
+  effects
+}
+
+const never_removed = Int.max_value()
+
+// The weights were found by trial. The low half differs for every node, and looks random, so that
+// many of a row of equal nodes can go at once.
+inline fn Remainder.importance(self, node: Int, effect: Effect) -> Int {
+  Effect { added, dropped } = effect
+  if @edges_of(node).size > max_degree or dropped > 2 * max_degree { return never_removed }
+
+  score = added + 16 * added / max(dropped, 1) + 2 * @depths[node]
+  (Int(score) << 32) | (u32(node) *% 0x9e37_79b1)
+}
+
+// Picks up to `limit` nodes that matter less than all of their neighbors. It returns each node's
+// number in the next round, or `removed`.
+fn Remainder.choose(self, effects: [Effect], limit: Size) -> List<u32> {
+  importance = List.filled_by(effects.size, node => @importance(node, effects[node]))
+  var stays = importance.map(value => value == never_removed)
+  for node, own in importance {
+    var is_higher = false
+    for edge in @edges_of(node) {
+      is_higher |= (own > importance[edge.to]) & (edge.length < far)
+      stays[edge.to] |= (own < importance[edge.to]) & (edge.length < far)
     }
+
+    stays[node] |= is_higher
   }
 
-  importance = List.filled_by(effects.size, node => {
-    Effect { added, dropped } = effects[node]
-    score = if rest.edges_of(node).size > max_degree {
-      1 << 30
-    } else {
-      Int(added) + dropped + 2 * depths[rest.nodes[node]]
-    }
-
-    (score << 32) | (u32(node) *% 0x9e37_79b1)
-  })
-
-  var stays = List.filled_by(effects.size, node => rest.edges_of(node).size > max_degree)
-  for worker in workers {
-    var at = 0
-    for node in worker.start..worker.end {
-      for edge in rest.edges_of(node) {
-        higher = if importance[node] > importance[edge.to] { node } else { edge.to }
-        stays[higher] |= not worker.is_beaten[at]
-        at += 1
-      }
-    }
+  if stays.count(is_kept => not is_kept) > limit {
+    going = List.filled_by(stays.size, node => node).filter(node => not stays[node])
+    for node in going.sorted_by(node => importance[node])[limit..] { stays[node] = true }
   }
 
   var count = u32(0)
   stays.map(is_kept => {
+    number = count | (removed * u32(not is_kept))
     count += u32(is_kept)
-    if is_kept { count - 1 } else { removed }
+    number
   })
 }
 
@@ -219,32 +260,16 @@ fn Contraction.add_arc(edit self, from: u32, to: u32, edge: Edge) {
 }
 
 // Makes an arc of each edge of a removed node, and leaves the arc's number in the edge's `first`.
-fn Contraction.add_level(
-  edit self,
-  edit rest: Remainder,
-  workers: [Worker],
-  numbers: [u32],
-  edit depths: [u32],
-) {
+fn Contraction.add_level(edit self, edit rest: Remainder, numbers: [u32]) {
   var level = List<u32>()
-  for worker in workers {
-    base = rest.first[worker.start]
-    for node in worker.start..worker.end {
-      from = rest.nodes[node]
-      if numbers[node] == removed { level.push(from) }
-      for at in rest.first[node]..rest.first[node + 1] {
-        edge = rest.edges[at]
-        if worker.is_beaten[at - base] { rest.edges[at].length = far }
-        if worker.is_beaten[at - base] | (max(numbers[node], numbers[edge.to]) != removed) {
-          continue
-        }
-
-        to = rest.nodes[edge.to]
-        rest.edges[at].first = u32(@arcs.size)
-        @add_arc(from, to, edge)
-        (lower, higher) = if numbers[node] == removed { (from, to) } else { (to, from) }
-        depths[higher] = max(depths[higher], depths[lower] + 1)
-      }
+  for node, number in numbers {
+    if number == removed { level.push(rest.nodes[node]) }
+    for edit edge in rest.edges[rest.first[node]..rest.first[node + 1]] {
+      if (edge.length == far) | (max(number, numbers[edge.to]) != removed) { continue }
+      @add_arc(rest.nodes[node], rest.nodes[edge.to], edge)
+      edge.first = u32(@arcs.size - 1)
+      (lower, higher) = if number == removed { (u32(node), edge.to) } else { (edge.to, u32(node)) }
+      rest.depths[higher] = max(rest.depths[higher], rest.depths[lower] + 1)
     }
   }
 
@@ -260,8 +285,8 @@ fn Worker.rebuild(edit self, rest: Remainder, numbers: [u32], done: Contraction,
     if numbers[node] == removed { continue }
     first = @edges.size
     for at in rest.first[node]..rest.first[node + 1] {
-      if @is_beaten[at - base] { continue }
       edge = rest.edges[at]
+      if edge.length == far { continue }
       if numbers[edge.to] != removed {
         @offer(Edge { ..edge, to: numbers[edge.to] }, done, roads)
         continue
@@ -317,7 +342,9 @@ fn Remainder.replace_edges(edit self, workers: [Worker], numbers: [u32]) {
   }
 
   for node, number in numbers {
-    if number != removed { @nodes[number] = @nodes[node] }
+    if number != removed {
+      (@nodes[number], @depths[number]) = (@nodes[node], @depths[node])
+    }
   }
 
   @nodes.truncate(@first.size - 1)

@@ -11,6 +11,8 @@ const max_arrivals = 256
 const lanes = 16
 type Lanes = [Distance; lanes]
 
+const not_queued = u32.max_value()
+
 // The tables have a row for each start, and a column for each end.
 pub type Core {
   pub readonly size: Size,
@@ -35,10 +37,11 @@ pub fn Core.new(size: Size, links: [Link], segments: [u32]) -> Core? {
     rivals.sort_with((a, b) => ties.is_chosen(a.piece.of(segments), b.piece.of(segments)))
   })
 
+  width = links.map(link => u32(link.length)).sorted().get(links.size / 2) else 0
   var distances = List<Distance>.filled(size * size, 0)
   var last_links = List.filled(size * size, u8(0))
   parallel.each_index(size.ceil_div(lanes), band => {
-    columns = distances_from(band * lanes, first_departure, departures)
+    columns = distances_from(band * lanes, first_departure, departures, width)
     copy_rows(columns, edit distances.chunk_up_to(band, lanes * size))
     copy_rows(
       choose_arrivals(columns, first_arrival, arrivals),
@@ -56,39 +59,50 @@ fn group(edit links: [Link], size: Size, node_of: fn(Link) -> u32) -> List<u32> 
 }
 
 // Returns each node's distances from `first_source` and the nodes after it. Those are close
-// together, so a search that's in order for one of them is nearly in order for the rest.
-simd fn distances_from(first_source: Int, first: [u32], departures: [Link]) -> List<Lanes> {
+// together, so a search that's in order for one of them is nearly in order for the rest. A queued
+// node's key is about the least of its distances that have improved, and each round takes the keys
+// within `width` of the smallest.
+simd fn distances_from(
+  first_source: Int,
+  first: [u32],
+  departures: [Link],
+  width: u32,
+) -> List<Lanes> {
   size = first.size - 1
-  var found = List<Lanes>.filled(size, [far; lanes]), is_queued = List.filled(size, false)
-  var queue = List<u32>(), next_queue = List.filled(size + 1, u32(0))
+  var found = List<Lanes>.filled(size, [far; lanes]), keys = List.filled(size, not_queued)
+  var queue = List.filled(size + 1, u32(0)), due = copy queue, queued = 0
   for source in first_source..min(first_source + lanes, size) {
-    found[source][source - first_source] = 0
-    is_queued[source] = true
-    queue.push(u32(source))
+    found[source][queued] = 0
+    keys[source] = 0
+    queue[queued] = u32(source)
+    queued += 1
   }
 
-  while not queue.is_empty() {
-    var count = 0
-    for node in queue {
-      is_queued[node] = false
-      here = found[node]
-      for link in departures[first[node]..first[Int(node) + 1]] {
-        var there = found[link.to], gain = u32(0)
-        for k in 0..lanes {
-          better = min(there[k], here[k] + link.length)
-          gain |= better ^ there[k]
-          there[k] = better
-        }
-
-        found[link.to] = there
-        next_queue[count] = link.to
-        count += Int((gain != 0) & (not is_queued[link.to]))
-        is_queued[link.to] |= gain != 0
-      }
+  while queued > 0 {
+    var least = not_queued, due_count = 0
+    for node in queue[..queued] { least = min(least, keys[node]) }
+    for at in 0..queued {
+      node = queue[at]
+      (due[due_count], queue[at - due_count]) = (node, node)
+      due_count += Int(keys[node] <= least + width)
     }
 
-    queue.clear()
-    queue.extend(next_queue[..count])
+    queued -= due_count
+    for node in due[..due_count] {
+      (here, key) = (found[node], min(replace(edit keys[node], not_queued), far))
+      for link in departures[first[node]..first[Int(node) + 1]] {
+        var there = found[link.to], gains = u32(0)
+        for k in 0..lanes {
+          gains |= if here[k] + link.length < there[k] { u32(1) << k } else { 0 }
+        }
+
+        for k in 0..lanes { there[k] = min(there[k], here[k] + link.length) }
+        found[link.to] = there
+        queue[queued] = link.to
+        queued += Int((gains != 0) & (keys[link.to] == not_queued))
+        keys[link.to] = min(keys[link.to], (key + link.length) | (not_queued * u32(gains == 0)))
+      }
+    }
   }
 
   found
