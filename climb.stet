@@ -4,6 +4,7 @@
 // heap would be. Its labels are in a small hash table, which stays in the processor's nearest
 // cache.
 
+import ./plan { Part }
 import ./roads { Piece, far }
 import ./slopes { Direction, Slopes, Span }
 import ./ties
@@ -138,17 +139,22 @@ fn Climb.begin_with_more_room(edit self, slopes: Slopes, bound: u32) {
   @begin(slopes, @starts, bound)
 }
 
-// Adds the pieces of the chosen way to a node that was reached, from the top down.
+// Adds the parts of the chosen way to a node that was reached, from the top down.
 pub fn Climb.add_way(
   edit self,
   slopes: Slopes,
   segments: [u32],
   node: Span,
-  edit pieces: List<Piece>,
+  edit parts: List<Part>,
 ) {
   slot = u32(slot_of(@labels, node))
   if @passes_tie(slot) { @settle_ties(slopes, segments) }
-  @walk_down(slopes, @labels[slot], edit pieces)
+  road = @walk_down(@labels[slot], step => {
+    slopes.pieces.prefetch(step)
+    parts.push(:step(step))
+  })
+
+  parts.push(:road(road))
 }
 
 fn Climb.passes_tie(self, top: u32) -> Bool {
@@ -164,14 +170,16 @@ fn Climb.passes_tie(self, top: u32) -> Bool {
   false
 }
 
-fn Climb.walk_down(self, slopes: Slopes, top: Label, edit pieces: List<Piece>) {
+// Calls `visit` with each step from the top down, and returns the road to the start that they're
+// from.
+fn Climb.walk_down(self, top: Label, visit: fn(u32)) -> Piece {
   var label = top
   while label.previous != no_label {
-    pieces.push(slopes.pieces[label.step])
+    visit(label.step)
     label = @labels[label.previous]
   }
 
-  pieces.push(@starts[label.step].piece)
+  @starts[label.step].piece
 }
 
 // The lowest nodes go first, since the ways to the others pass through them.
@@ -185,7 +193,8 @@ fn Climb.settle_ties(edit self, slopes: Slopes, segments: [u32]) {
 
 fn Climb.path_to(self, slopes: Slopes, segments: [u32], label: Label) -> List<u32> {
   var pieces = List<Piece>()
-  @walk_down(slopes, label, edit pieces)
+  road = @walk_down(label, step => pieces.push(slopes.pieces[step]))
+  pieces.push(road)
   pieces.reverse()
   @direction.join(pieces, segments)
 }

@@ -123,7 +123,15 @@ fn Code.symbol(self, rank: Int) -> u32 {
 
   // Counts the used symbols that have no more unused ones before them than this one has.
   unused_before = rank - @used.size
-  var low = 0, left = @used.size
+
+  // It's no fewer than those before the group of any smaller number, so a few jumps come close.
+  var low = 0
+  for _ in 0..3 { low = @groups[(unused_before + low) / 64].used_before }
+  var left = min(8, @used.size - low)
+  if @used.get(low + left) is some(next) and next.symbol - (low + left) <= unused_before {
+    left = @used.size - low
+  }
+
   while left > 0 {
     middle = low + left / 2
     low += Int(@used[middle].symbol - middle <= unused_before) * (left - left / 2)

@@ -139,12 +139,16 @@ pub inline fn Core.prefetch_path(self, from: u32, to: u32) {
   @arrivals.prefetch(@first_arrival[to])
 }
 
+// The last link of the chosen path between two different nodes, which has to exist.
+pub inline fn Core.last_link(self, from: u32, to: u32) -> Link {
+  @arrivals[@first_arrival[to] + @last_links[from * @size + to]]
+}
+
 // Calls `visit` with each piece of the chosen path, which has to exist, from the last to the first.
 pub inline fn Core.walk_back(self, from: u32, to: u32, visit: fn(Piece)) {
-  last_links = @last_links.chunk(from, @size)
   var here = to
   while here != from {
-    link = @arrivals[@first_arrival[here] + last_links[here]]
+    link = @last_link(from, here)
     visit(link.piece)
     here = link.from
   }

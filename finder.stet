@@ -5,8 +5,9 @@
 
 import ./climb { Climb, Start }
 import ./hierarchy { Hierarchy }
-import ./roads { Piece, far, first_bend }
 import ./layout { Area, overlap, union }
+import ./plan { Crossing, Part, Plan }
+import ./roads { Piece, far, first_bend }
 import ./slopes { Direction, Gate, Span }
 import ./ties
 
@@ -215,18 +216,16 @@ fn Finder.try_below_core(edit self, hierarchy: Hierarchy) {
   if not is_reused { @risen = @distance }
 }
 
-// Adds the pieces of the chosen path that the last search found.
-pub fn Finder.add_path(edit self, hierarchy: Hierarchy, edit pieces: List<Piece>) {
-  @add_way(hierarchy, if @ways.size == 1 { @ways[0] } else { @chosen_way(hierarchy) }, edit pieces)
+// Adds the parts of the chosen path that the last search found.
+pub fn Finder.add_path(edit self, hierarchy: Hierarchy, edit parts: List<Part>) {
+  @add_way(hierarchy, if @ways.size == 1 { @ways[0] } else { @chosen_way(hierarchy) }, edit parts)
 }
 
 fn Finder.chosen_way(edit self, hierarchy: Hierarchy) -> Way {
-  var chosen = 0, chosen_path = List<u32>(), path = List<u32>(), pieces = List<Piece>()
+  var chosen = 0, chosen_path = List<u32>(), path = List<u32>(), plan = Plan.new()
   for at in 0..@ways.size {
-    pieces.clear()
-    path.clear()
-    @add_way(hierarchy, @ways[at], edit pieces)
-    for piece in pieces { path.extend(piece.of(hierarchy.segments)) }
+    @add_way(hierarchy, @ways[at], edit plan.parts)
+    plan.spell(hierarchy, edit path)
     if at == 0 or ties.is_chosen(path, chosen_path) {
       chosen = at
       swap(edit path, edit chosen_path)
@@ -236,25 +235,21 @@ fn Finder.chosen_way(edit self, hierarchy: Hierarchy) -> Way {
   @ways[chosen]
 }
 
-fn Finder.add_way(edit self, hierarchy: Hierarchy, way: Way, edit pieces: List<Piece>) {
-  first = pieces.size
+fn Finder.add_way(edit self, hierarchy: Hierarchy, way: Way, edit parts: List<Part>) {
   match way {
-    :along(piece) => pieces.push(piece)
+    :along(piece) => parts.push(:road(piece))
     :over(node) => {
-      @rising.add_way(hierarchy.slopes, hierarchy.segments, node, edit pieces)
-      pieces[first..].reverse()
-      @falling.add_way(hierarchy.slopes, hierarchy.segments, node, edit pieces)
+      first = parts.size
+      @rising.add_way(hierarchy.slopes, hierarchy.segments, node, edit parts)
+      parts[first..].reverse()
+      @falling.add_way(hierarchy.slopes, hierarchy.segments, node, edit parts)
     }
     :through(i, j) => {
       (entry, exit) = (@source.accesses[i], @target.accesses[j])
-      pieces.push(@source.starts[entry.start].piece)
-      hierarchy.slopes.walk_up(hierarchy.slopes.trails[entry.trail], piece => pieces.push(piece))
-
-      top = pieces.size
-      pieces.push(@target.starts[exit.start].piece)
-      hierarchy.slopes.walk_up(hierarchy.slopes.trails[exit.trail], piece => pieces.push(piece))
-      hierarchy.core.walk_back(entry.gate.node, exit.gate.node, piece => pieces.push(piece))
-      pieces[top..].reverse()
+      (from, to) = (entry.gate.node, exit.gate.node)
+      parts.push(:road(@source.starts[entry.start].piece))
+      parts.push(:crossing(Crossing { up_trail: entry.trail, from, to, down_trail: exit.trail }))
+      parts.push(:road(@target.starts[exit.start].piece))
     }
   }
 }

@@ -5,9 +5,10 @@ import ./samples { Lengths, TinyRoads, tiny_size }
 
 fn Finder.path_to(edit self, hierarchy: Hierarchy, to: u32) -> List<u32>? {
   if not @search(hierarchy, hierarchy.places[to]) { return none }
-  var pieces = List<Piece>()
-  @add_path(hierarchy, edit pieces)
-  pieces.flat_map(piece => piece.of(hierarchy.segments).list())
+  var plan = Plan.new(), path = List<u32>()
+  @add_path(hierarchy, edit plan.parts)
+  plan.spell(hierarchy, edit path)
+  path
 }
 
 fn unless_far(graph: Graph, path: List<u32>?) -> List<u32>? {

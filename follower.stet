@@ -7,7 +7,8 @@
 import ./finder { Finder }
 import ./graph { Graph }
 import ./hierarchy { Hierarchy }
-import ./roads { Piece, far, first_bend }
+import ./plan { Plan }
+import ./roads { far, first_bend }
 import ./slopes { Gate }
 
 // These only affect speed. A quick test is made at least every `stride` stops. A leg is first taken
@@ -20,12 +21,18 @@ const remembered = 256
 // in the same place earlier, `lap` is how many stops ago that was.
 data Stop { place: u32 = 0, lap: u32 = u32.max_value(), driven: Int = 0 }
 
+// The trip is the chosen path between these two stops, and no farther.
+data Leg { start: Int, end: Int }
+
 // Scratch space for one trip. Stop k is where its segment k starts.
 pub type Follower {
   stops: List<Stop> = [],
   visits: [Int; remembered] = [0; remembered],  // The last stop at a place, by its low bits.
-  start: Int = 0,                               // The first stop of the leg that's being followed.
-  pieces: List<Piece> = [],
+  start: Int = 0,  // The first stop of the leg that's being followed.
+  legs: List<Leg> = [],  // Those that `guess_legs` found and the caller hasn't passed, last first.
+  is_guessing: Bool = false,
+  guesses: Plan = Plan.new(),
+  plan: Plan = Plan.new(),
   path: List<u32> = [],
 }
 
@@ -54,6 +61,45 @@ pub fn Follower.load(edit self, graph: Graph, hierarchy: Hierarchy, trip: [u32])
 // Returns the last stop to which the trip is the chosen path from the stop `start`, or none if that
 // may be too far for the hierarchy to tell.
 pub fn Follower.leg_end(
+  edit self,
+  hierarchy: Hierarchy,
+  edit finder: Finder,
+  trip: [u32],
+  start: Int,
+) -> Int? {
+  while @legs.last() is some(leg) and leg.start <= start {
+    @legs.pop()
+    if leg.start == start { return leg.end }
+  }
+
+  @follow(hierarchy, edit finder, trip, start)
+}
+
+// Finds most of a trip's legs at once. It first takes any leg that's as short as the chosen path to
+// be that path, and then keeps those that are, since unpacking them together is faster.
+pub fn Follower.guess_legs(edit self, hierarchy: Hierarchy, edit finder: Finder, trip: [u32]) {
+  @legs.clear()
+  @guesses.clear()
+  @is_guessing = true
+  var start = 0
+  while start < trip.size and @follow(hierarchy, edit finder, trip, start) is some(end) {
+    @legs.push(Leg { start, end })
+    @guesses.end_leg()
+    start = end + 1
+  }
+
+  @is_guessing = false
+  _ = @guesses.unpack(hierarchy)
+  var number = -1
+  @legs.retain(leg => {
+    number += 1
+    @guesses.is_start_of(hierarchy, number, trip[leg.start..])
+  })
+
+  @legs.reverse()
+}
+
+fn Follower.follow(
   edit self,
   hierarchy: Hierarchy,
   edit finder: Finder,
@@ -217,11 +263,14 @@ fn Follower.compare(
     panic("the trip is a path")
   }
 
-  @pieces.clear()
-  finder.add_path(hierarchy, edit @pieces)
-  @path.clear()
-  @path.reserve(hierarchy.prefetch_segments(@pieces))
-  hierarchy.spell(@pieces, edit @path)
+  if @is_guessing and finder.distance == @driven(end) {
+    @guesses.restart_leg()
+    finder.add_path(hierarchy, edit @guesses.parts)
+    return (end, end)
+  }
+
+  finder.add_path(hierarchy, edit @plan.parts)
+  @plan.spell(hierarchy, edit @path)
   leg = trip[@start..end]
   if @path == leg { return (end, end) }
   (@start + leg.common_prefix(@path).size, end - leg.common_suffix(@path).size)

@@ -109,25 +109,6 @@ pub fn Hierarchy.prefetch(self, places: [u32]) {
   for place in places { @each_node(place, node => @slopes.prefetch_above(node)) }
 }
 
-// Returns how many segments the pieces have.
-pub fn Hierarchy.prefetch_segments(self, pieces: [Piece]) -> Int {
-  var size = 0
-  for piece in pieces {
-    for ahead in 0..piece.size + 15 by 16 {
-      @segments.prefetch(piece.start + min(ahead, piece.size))
-    }
-
-    size += piece.size
-  }
-
-  size
-}
-
-// Appends the pieces' segments to a path.
-pub fn Hierarchy.spell(self, pieces: [Piece], edit path: List<u32>) {
-  for piece in pieces { path.extend(piece.of(@segments)) }
-}
-
 // Adds the shortcuts' segments to the roads' list, and returns where each arc's are. An arc that's
 // half of a longer one needs no room of its own.
 fn spell_out(arcs: [Arc], edit roads: Roads) -> List<Piece> {

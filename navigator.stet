@@ -6,7 +6,7 @@ import ./follower { Follower }
 import ./graph { Graph }
 import ./hierarchy { Hierarchy }
 import ./network { Network }
-import ./roads { Piece }
+import ./plan { Plan }
 import ./search { Search }
 
 type Shortcuts {
@@ -14,8 +14,7 @@ type Shortcuts {
   finder: Finder,
   follower: Follower,
   places: List<u32> = [],
-  pieces: List<Piece> = [],
-  leg_ends: List<Int> = [],  // Positions in `pieces`.
+  plan: Plan = Plan.new(),
 }
 
 // Scratch space for one network. `search` is made when it's first needed, as it seldom is.
@@ -74,24 +73,19 @@ fn Shortcuts.trip(edit self, ends: [u32], waypoints: [u32]) -> List<u32>? {
   for junction in ends { @places.push(@hierarchy.places[junction]) }
   @hierarchy.prefetch(@places)
 
-  @pieces.clear()
-  @leg_ends.clear()
-  var size = waypoints.size
+  @plan.clear()
   for leg in 0..=waypoints.size {
     @finder.start_at(@hierarchy, @places[2 * leg])
     if not @finder.search(@hierarchy, @places[2 * leg + 1]) { return none }
-    first = @pieces.size
-    @finder.add_path(@hierarchy, edit @pieces)
-    size += @hierarchy.prefetch_segments(@pieces[first..])
-    @leg_ends.push(@pieces.size)
+    @finder.add_path(@hierarchy, edit @plan.parts)
+    @plan.end_leg()
   }
 
-  var trip = List<u32>(), first = 0
-  trip.reserve_exact(size)
-  for leg, end in @leg_ends {
-    @hierarchy.spell(@pieces[first..end], edit trip)
+  var trip = List<u32>()
+  trip.reserve_exact(@plan.unpack(@hierarchy) + waypoints.size)
+  for leg in 0..=waypoints.size {
+    @plan.append_leg(@hierarchy, leg, edit trip)
     trip.push(waypoints.get(leg) else break)
-    first = end
   }
 
   trip
@@ -100,7 +94,11 @@ fn Shortcuts.trip(edit self, ends: [u32], waypoints: [u32]) -> List<u32>? {
 // Returns the segments by which a trip left the chosen path. It has to be one that can be driven,
 // and not empty.
 pub fn Navigator.waypoints(edit self, graph: Graph, trip: [u32]) -> List<u32> {
-  if edit @shortcuts is some(fast) { fast.follower.load(graph, fast.hierarchy, trip) }
+  if edit @shortcuts is some(fast) {
+    fast.follower.load(graph, fast.hierarchy, trip)
+    fast.follower.guess_legs(fast.hierarchy, edit fast.finder, trip)
+  }
+
   var waypoints = List<u32>(), at = 0
   while at < trip.size {
     at = @leg_end(graph, trip, at)

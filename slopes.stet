@@ -135,6 +135,14 @@ pub inline fn Slopes.prefetch_above(self, node: u32) {
   for ahead in [0, 8, 16, 24] { @gates.prefetch(min(gates.first + ahead, gates.end(:down))) }
 }
 
+// Prefetches what comes after a trail's first step, and returns the next trail.
+pub inline fn Slopes.prefetch_trail(self, trail: u32) -> u32 {
+  Trail { step, next } = @trails[trail]
+  @pieces.prefetch(step)
+  @trails.prefetch(next)
+  next
+}
+
 // Calls `visit` with each piece of the way to a gate, from the bottom up.
 pub inline fn Slopes.walk_up(self, first: Trail, visit: fn(Piece)) {
   var trail = first
