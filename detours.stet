@@ -4,6 +4,7 @@
 
 pub module
 
+import parallel
 import ./codebook { Codebook }
 import ./graph { Graph }
 import ./network
@@ -17,6 +18,10 @@ pub type BadNetwork = graph.BadNetwork
 pub type BadTrip = graph.BadTrip
 pub type Damaged = codebook.Damaged
 pub type BadCodebook = codebook.BadCodebook
+
+// A sample is shared among threads in batches.
+const training_batches = 16
+const min_batch_size = 64
 
 // `trip` is the position in the sample of a trip that can't be driven.
 pub data BadSample { trip: Int, problem: BadTrip }
@@ -34,16 +39,22 @@ pub type Codec { graph: Frozen<Graph>, codebook: Frozen<Codebook>, navigator: Na
 // encode any trip, even if the sample is empty. Only a codec with the same codes can decode what it
 // writes.
 pub fn Codec.train(network: Network, sample: [List<u32>]) -> Codec fails BadSample {
-  var navigator = Navigator.new(network), routes = List<Route>()
-  for position, trip in sample {
-    found = route.of_trip(network.graph, trip, edit navigator) catch problem {
-      fail BadSample { trip: position, problem }
+  navigator = Navigator.new(network)
+  share = max(sample.size.ceil_div(training_batches), min_batch_size)
+  batches = parallel.filled_by(sample.size.ceil_div(share), batch => {
+    var own = copy navigator, routes = List<Route>()
+    for k, trip in sample.chunk_up_to(batch, share) {
+      found = route.of_trip(network.graph, trip, edit own) catch problem {
+        fail BadSample { trip: batch * share + k, problem }
+      }
+
+      routes.push(found else continue)
     }
 
-    routes.push(found else continue)
-  }
+    routes
+  })
 
-  codebook = Frozen.of(Codebook.train(network.graph, routes))
+  codebook = Frozen.of(Codebook.train(network.graph, batches.flatten()))
   Codec { graph: network.graph, codebook, navigator }
 }
 

@@ -146,3 +146,13 @@ test "a failure's message says where the problem is" {
     == "in trip 2 of the sample, the segment at position 1 of the trip doesn't start where the last one ended"
   expect "{BadNetwork.zero_length(4)}" == "segment 4 has length 0"
 }
+
+test "a sample of many batches is counted in full, and fails at its first bad trip" {
+  var sample = List<List<u32>>.filled(300, [0, 10, 6])
+  saved = Codec.train(samples.two_blocks(), sample).save_codebook()
+  expect saved[12..saved.size - 4] == [2, 0, 0xac, 2, 4, 0xac, 2, 1, 10, 0xac, 2]  // 300 is ac 02.
+
+  sample[130] = [0, 4]
+  sample[290] = [14]
+  expect Codec.train(samples.two_blocks(), sample) fails BadSample { trip: 130, problem: :gap(1) }
+}

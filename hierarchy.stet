@@ -10,14 +10,25 @@ import ./layout
 import ./roads { Bend, Distance, Link, Piece, Roads, far, first_bend }
 import ./slopes { Gate, Slopes }
 
+// Which chosen paths are shorter than `far`. Only `every_path` is certain, and the others are
+// guesses.
+pub type Coverage = every_path | most_paths | short_paths
+
+fn coverage_of(graph: Graph) -> Coverage {
+  total = graph.segments.sum(segment => Int(segment.length))
+  if total < far { return :every_path }
+
+  across_town = total / graph.segments.size * 2 * graph.junction_count.isqrt()
+  if across_town < far { :most_paths } else { :short_paths }
+}
+
 pub type Hierarchy {
   pub readonly places: List<u32>,
   pub readonly bends: List<Bend>,
   pub readonly segments: List<u32>,  // What every piece refers to.
   pub readonly core: Core,
   pub readonly slopes: Slopes,
-  // Whether it's certain that no chosen path is as long as `far`.
-  pub readonly has_every_path: Bool,
+  pub readonly coverage: Coverage,
 }
 
 // A larger core makes searches shorter, and its tables grow with its square.
@@ -71,7 +82,7 @@ pub fn Hierarchy.new(graph: Graph, core_size: Size? = none) -> Hierarchy? {
     segments: roads.segments,
     core,
     slopes,
-    has_every_path: graph.segments.sum(segment => Int(segment.length)) < far,
+    coverage: coverage_of(graph),
   }
 }
 

@@ -24,7 +24,10 @@ pub fn Navigator.new(network: Network) -> Navigator {
   hierarchy = network.hierarchy
     else return Navigator { shortcuts: none, search: Search.new(network.graph) }
   shortcuts = Shortcuts { hierarchy, finder: Finder.new(hierarchy), follower: Follower.new() }
-  Navigator { shortcuts, search: none }
+
+  // If long paths are likely, the slower search is made now so that a codec's copies share it.
+  search = if hierarchy.coverage == :short_paths { Search.new(network.graph) } else { none }
+  Navigator { shortcuts, search }
 }
 
 fn Navigator.slowly<T>(edit self, graph: Graph, job: fn(edit Search) -> T) -> T {
@@ -51,7 +54,7 @@ pub fn Navigator.trip(
   @ends.push(end)
   if edit @shortcuts is some(fast) {
     found = fast.trip(@ends, waypoints)
-    if found is not none or fast.hierarchy.has_every_path { return found }
+    if found is not none or fast.hierarchy.coverage == :every_path { return found }
   }
 
   var trip = List<u32>()
