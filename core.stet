@@ -4,6 +4,10 @@ import parallel
 import ./roads { Distance, Link, Piece, far }
 import ./ties
 
+// The tables of a core this large take up to 2 GB.
+pub const max_size = 20_000
+type CoreSize = Int where 0 <= it <= max_size
+
 // The most links that can arrive at one node, since a byte says which a path takes.
 const max_arrivals = 256
 
@@ -11,20 +15,23 @@ const max_arrivals = 256
 const lanes = 16
 type Lanes = [Distance; lanes]
 
+const narrow_far = 0xffff  // What stands for `far` in 16 bits.
 const not_queued = u32.max_value()
 
 // The tables have a row for each start, and a column for each end.
 pub type Core {
-  pub readonly size: Size,
-  distances: List<Distance>,
-  last_links: List<u8>,  // Which of the end's arrivals the chosen path takes.
+  pub readonly size: CoreSize,
+  // The distances are in `narrow` if they all fit, and otherwise in `wide`.
+  narrow: List<u16> = [],
+  wide: List<Distance> = [],
+  last_links: List<u8> = [],  // Which of the end's arrivals the chosen path takes.
   // The links that arrive at node n are arrivals[first_arrival[n]..first_arrival[n + 1]].
   first_arrival: List<u32>,
   arrivals: List<Link>,
 }
 
 // No link may pass through a core node. This returns none if too many arrive at one.
-pub fn Core.new(size: Size, links: [Link], segments: [u32]) -> Core? {
+pub fn Core.new(size: CoreSize, links: [Link], segments: [u32]) -> Core? {
   var arrivals = links.list(), departures = links.list()
   first_arrival = group(edit arrivals, size, link => link.to)
   first_departure = group(edit departures, size, link => link.from)
@@ -38,18 +45,57 @@ pub fn Core.new(size: Size, links: [Link], segments: [u32]) -> Core? {
   })
 
   width = links.map(link => u32(link.length)).sorted().get(links.size / 2) else 0
-  var distances = List<Distance>.filled(size * size, 0)
-  var last_links = List.filled(size * size, u8(0))
-  parallel.each_index(size.ceil_div(lanes), band => {
-    columns = distances_from(band * lanes, first_departure, departures, width)
-    copy_rows(columns, edit distances.chunk_up_to(band, lanes * size))
+  var core = Core { size, first_arrival, arrivals }
+  outward = Departures { first: first_departure, links: departures, width }
+  core.fill_tables(outward, :narrow) catch TooNarrow(_) {
+    core.fill_tables(outward, :wide) catch TooNarrow(_) { panic("any distance fits") }
+  }
+
+  core
+}
+
+// The links that leave node n are links[first[n]..first[n + 1]]. `width` is their median length.
+data Departures { first: List<u32>, links: List<Link>, width: u32 }
+
+type Format = narrow | wide
+type TooNarrow {}
+
+fn Core.fill_tables(edit self, departures: Departures, format: Format) fails TooNarrow {
+  (size, first_arrival, arrivals) = (@size, @first_arrival[..], @arrivals[..])
+  narrow_size = if format == :narrow { size } else { 0 }
+  wide_size = size - narrow_size
+  rows = size.round_up(lanes)
+  var narrow = List.filled(rows * narrow_size, u16(0))
+  var wide = List<Distance>.filled(rows * wide_size, 0)
+  var last_links = List.filled(rows * size, u8(0))
+  parallel.each_index(rows / lanes, band => {
+    columns = distances_from(band * lanes, departures.first, departures.links, departures.width)
+    if format == :narrow {
+      copy_rows(narrowed(columns), edit narrow.chunk(band, lanes * narrow_size))
+    }
+
+    copy_rows(columns, edit wide.chunk(band, lanes * wide_size))
     copy_rows(
       choose_arrivals(columns, first_arrival, arrivals),
-      edit last_links.chunk_up_to(band, lanes * size),
+      edit last_links.chunk(band, lanes * size),
     )
   })
 
-  Core { size, distances, last_links, first_arrival, arrivals }
+  (@narrow, @wide, @last_links) = (narrow, wide, last_links)
+}
+
+simd fn narrowed(columns: [Lanes]) -> List<[u16; lanes]> fails TooNarrow {
+  var all = List.filled(columns.size, [u16(0); lanes]), longest = u32(0)
+  for node, column in columns {
+    for k in 0..lanes {
+      longest = max(longest, if column[k] == far { 0 } else { column[k] })
+    }
+
+    for k in 0..lanes { all[node][k] = u16(min(column[k], narrow_far)) }
+  }
+
+  if longest >= narrow_far { fail TooNarrow {} }
+  all
 }
 
 // Sorts the links by one of their nodes, and returns where each node's begin.
@@ -131,8 +177,21 @@ fn copy_rows<T: Plain>(columns: [[T; lanes]], edit rows: [T]) {
   }
 }
 
-// Returns the distance from a node to each of the others, which is `far` if there's no path.
-pub inline fn Core.distances_from(self, from: u32) -> [Distance] { @distances.chunk(from, @size) }
+// It's `far` if there's no path.
+pub inline fn Core.distance(self, from: u32, to: u32) -> Distance {
+  if @narrow.is_empty() { return @wide[from * @size + to] }
+
+  distance = @narrow[from * @size + to]
+  u32(distance) + u32(distance == narrow_far) * (far - narrow_far)
+}
+
+pub inline fn Core.prefetch_distance(self, from: u32, to: u32) {
+  if @narrow.is_empty() {
+    @wide.prefetch(from * @size + to)
+  } else {
+    @narrow.prefetch(from * @size + to)
+  }
+}
 
 pub inline fn Core.prefetch_path(self, from: u32, to: u32) {
   for column in [from, to] { @last_links.prefetch(from * @size + column) }

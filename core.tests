@@ -22,7 +22,8 @@ fn core_of(graph: Graph) -> Core {
 fn expect_plain_paths_from(graph: Graph, from: u32) {
   core = core_of(graph)
   distances = plain.distances_from(graph.segments, from)
-  for to, distance in core.distances_from(from) {
+  for to in 0..core.size {
+    distance = core.distance(from, u32(to))
     expect distance == min(distances.get(u32(to)) else far, far)
     if distance == far { continue }
     var path = List<u32>()
@@ -45,4 +46,11 @@ test "a node can have only as many arrivals as a byte can count" {
   link = Link { from: 0, to: 1, length: 1, piece: Piece { size: 1 } }
   expect Core.new(2, List.filled(max_arrivals, link), [0]) is not none
   expect Core.new(2, List.filled(max_arrivals + 1, link), [0]) is none
+}
+
+test "distances on either side of 16 bits are exact" {
+  length = each(u32(0xfffe), 0xffff, 0x1_0000, far - 1)
+  core = Core.new(2, [Link { from: 0, to: 1, length, piece: Piece { size: 1 } }], [0])
+    else panic("too many arrivals")
+  expect core.distance(0, 1) == length and core.distance(1, 0) == far
 }

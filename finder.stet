@@ -119,15 +119,15 @@ fn Finder.aim_at(edit self, hierarchy: Hierarchy, place: u32) {
   @by_entry.clear()
   (@is_aimed, @core_distance) = (true, far)
   for entry in @source.accesses {
-    row = hierarchy.core.distances_from(entry.gate.node)
-    for exit in @target.accesses { row.prefetch(exit.gate.node) }
+    from = entry.gate.node
+    for exit in @target.accesses { hierarchy.core.prefetch_distance(from, exit.gate.node) }
   }
 
   for entry in @source.accesses {
-    row = hierarchy.core.distances_from(entry.gate.node)
+    from = entry.gate.node
     var onward = far
     for exit in @target.accesses {
-      onward = min(onward, row[exit.gate.node] + exit.gate.distance)
+      onward = min(onward, hierarchy.core.distance(from, exit.gate.node) + exit.gate.distance)
     }
 
     @by_entry.push(entry.gate.distance + onward)
@@ -165,9 +165,10 @@ fn Finder.try_core(edit self, hierarchy: Hierarchy) {
   @distance = shortest
   for i, entry in @source.accesses {
     if @by_entry[i] != shortest { continue }
-    row = hierarchy.core.distances_from(entry.gate.node)
+    from = entry.gate.node
     for j, exit in @target.accesses {
-      if entry.gate.distance + row[exit.gate.node] + exit.gate.distance == shortest {
+      if entry.gate.distance + hierarchy.core.distance(from, exit.gate.node) + exit.gate.distance
+          == shortest {
         @ways.push(:through(u32(i), u32(j)))
         hierarchy.slopes.trails.prefetch(entry.trail)
         hierarchy.slopes.trails.prefetch(exit.trail)

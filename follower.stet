@@ -170,7 +170,7 @@ fn Follower.scan(
 
     if passed is some(gate) {
       is_beaten = if is_in_core {
-        gate.distance + hierarchy.core.distances_from(gate.node)[place] < @driven(at)
+        gate.distance + hierarchy.core.distance(gate.node, place) < @driven(at)
       } else {
         @is_beaten(hierarchy, gate, at)
       }

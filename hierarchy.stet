@@ -6,9 +6,14 @@
 import ./contraction { Arc, Contraction, no_half }
 import ./core { Core }
 import ./graph { Graph }
-import ./layout
-import ./roads { Bend, Distance, Link, Piece, Roads, far, first_bend }
+import ./layout { Point }
+import ./roads { Bend, Link, Piece, Roads, far, first_bend }
 import ./slopes { Gate, Slopes }
+
+// The shortcuts of a road network have about twice as many segments as it has.
+const max_growth = 50
+
+const unplaced = u32.max_value()
 
 // Which chosen paths are shorter than `far`. Only `every_path` is certain, and the others are
 // guesses.
@@ -33,11 +38,42 @@ pub type Hierarchy {
 
 // A larger core makes searches shorter, and its tables grow with its square.
 fn usual_core_size(node_count: Size) -> Size {
-  min(min(9 * node_count.isqrt(), node_count / 8), 20_000)
+  min(min(9 * node_count.isqrt(), node_count / 8), core.max_size)
 }
 
 // Returns none for a network that's too unlike roads. `core_size` only affects speed.
 pub fn Hierarchy.new(graph: Graph, core_size: Size? = none) -> Hierarchy? {
+  var outline = try outline_of(graph, core_size)
+  (bare, rises) = Slopes.without_gates(outline.points.size, outline.core_size, outline.below.take())
+  var slopes = bare
+  tables = try Core.new(outline.core_size, outline.across, outline.segments)
+  if not slopes.find_gates(tables, rises, outline.level_ends, outline.points, outline.segments) {
+    return none
+  }
+
+  Hierarchy {
+    places: outline.places,
+    bends: outline.bends,
+    segments: outline.segments,
+    core: tables,
+    slopes,
+    coverage: coverage_of(graph),
+  }
+}
+
+// The network with its nodes numbered by rank, and its arcs across and below the core.
+data Outline {
+  places: List<u32>,
+  bends: List<Bend>,
+  segments: List<u32>,
+  points: List<Point>,
+  core_size: Size,
+  level_ends: List<Int>,
+  across: List<Link>,
+  below: List<Link>,
+}
+
+fn outline_of(graph: Graph, core_size: Size?) -> Outline? {
   var roads = Roads.new(graph)
   node_count = roads.node_count
   points = layout.points(node_count, roads.links)
@@ -61,8 +97,9 @@ pub fn Hierarchy.new(graph: Graph, core_size: Size? = none) -> Hierarchy? {
     for edit arm in bend.arms { arm.node = ranks[arm.node] }
   }
 
-  pieces = spell_out(done.arcs, edit roads)
+  pieces = try spell_out(done.arcs, roads.links.take(), edit roads.segments)
   var across = List<Link>(), below = List<Link>()
+  below.reserve_exact(done.arcs.size)
   for number, arc in done.arcs {
     link = Link {
       from: ranks[arc.from],
@@ -74,33 +111,36 @@ pub fn Hierarchy.new(graph: Graph, core_size: Size? = none) -> Hierarchy? {
     if max(link.from, link.to) < done.core.size { across.push(link) } else { below.push(link) }
   }
 
-  core = try Core.new(done.core.size, across, roads.segments)
-  slopes = Slopes.new(core, below, level_ends, ranked.map(node => points[node]), roads.segments)
-  Hierarchy {
+  Outline {
     places: roads.places,
     bends: roads.bends,
     segments: roads.segments,
-    core,
-    slopes,
-    coverage: coverage_of(graph),
+    points: ranked.map(node => points[node]),
+    core_size: done.core.size,
+    level_ends,
+    across,
+    below,
   }
 }
 
 // Returns the length of a way to a place that goes through a gate, or at least `far` if there's
 // none.
 pub fn Hierarchy.distance_by(self, gate: Gate, place: u32) -> Int {
-  row = @core.distances_from(gate.node)
-  if place < first_bend { return Int(gate.distance) + @distance_in(row, place) }
+  if place < first_bend {
+    return Int(gate.distance) + @distance_from_core(gate.node, place)
+  }
 
   [a, b] = @bends[place - first_bend].arms
-  Int(gate.distance)
-    + min(@distance_in(row, a.node) + a.inward, @distance_in(row, b.node) + b.inward)
+  Int(gate.distance) + min(
+    @distance_from_core(gate.node, a.node) + a.inward,
+    @distance_from_core(gate.node, b.node) + b.inward,
+  )
 }
 
-inline fn Hierarchy.distance_in(self, row: [Distance], node: u32) -> u32 {
+inline fn Hierarchy.distance_from_core(self, from: u32, node: u32) -> u32 {
   var shortest = far
   for gate in @slopes.gates_of(node, :down) {
-    shortest = min(shortest, row[gate.node] + gate.distance)
+    shortest = min(shortest, @core.distance(from, gate.node) + gate.distance)
   }
 
   shortest
@@ -121,26 +161,28 @@ pub fn Hierarchy.prefetch(self, places: [u32]) {
 }
 
 // Adds the shortcuts' segments to the roads' list, and returns where each arc's are. An arc that's
-// half of a longer one needs no room of its own.
-fn spell_out(arcs: [Arc], edit roads: Roads) -> List<Piece> {
+// half of a longer one needs no room of its own. This returns none if they would take too much.
+fn spell_out(arcs: [Arc], links: [Link], edit segments: List<u32>) -> List<Piece>? {
+  most_segments = min(max_growth * (segments.size + 1000), 1 << 31)
   var pieces = List<Piece>()
   pieces.reserve_exact(arcs.size)
   for arc in arcs {
     pieces.push(
       if arc.second == no_half {
-        roads.links[arc.first].piece
+        links[arc.first].piece
       } else {
         Piece { start: unplaced, size: pieces[arc.first].size + pieces[arc.second].size }
       }
     )
   }
 
-  var end = u32(roads.segments.size)
+  var end = u32(segments.size)
   for number, arc in reverse arcs {
     if arc.second == no_half { continue }
     if pieces[number].start == unplaced {
       pieces[number].start = end
       end += pieces[number].size
+      if end > most_segments { return none }
     }
 
     start = pieces[number].start
@@ -150,18 +192,16 @@ fn spell_out(arcs: [Arc], edit roads: Roads) -> List<Piece> {
     }
   }
 
-  roads.segments.reserve_exact(end - roads.segments.size)
-  roads.segments.grow_to(end, 0)
+  segments.reserve_exact(end - segments.size)
+  segments.grow_to(end, 0)
   for number, arc in arcs {
     if arc.second == no_half { continue }
     var at = pieces[number].start
     for half in [pieces[arc.first], pieces[arc.second]] {
-      if half.start != at { roads.segments.copy_items(half.start, at, half.size) }
+      if half.start != at { segments.copy_items(half.start, at, half.size) }
       at += half.size
     }
   }
 
   pieces
 }
-
-const unplaced = u32.max_value()

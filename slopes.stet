@@ -12,6 +12,9 @@ import ./ties
 
 const batch_size = 256
 
+// A node of a road network has about ten gates, counting both directions.
+const max_mean_gates = 100
+
 // A core node is its own gate, with this for its step.
 const no_step = u32.max_value()
 
@@ -56,25 +59,20 @@ pub type Slopes {
 data Rise { node: u32 = 0, length: Distance = far, piece: u32 = 0 }
 
 // Node n's rises begin at all[first[2 * n]] going up, and at all[first[2 * n + 1]] going down.
-type Rises { first: List<u32>, all: List<Rise> }
+pub type Rises { first: List<u32>, all: List<Rise> }
 
-// The core's nodes have the lowest numbers. Then come those of each level from the top down, up to
-// the next of `level_ends`. No link may have both of its ends in the core.
-pub fn Slopes.new(
-  core: Core,
-  links: [Link],
-  level_ends: [Int],
-  points: [Point],
-  segments: [u32],
-) -> Slopes {
-  var first = List.filled(2 * points.size + 1, u32(0)), spans = List.filled(points.size, Span {})
+// The core's nodes have the lowest numbers, and no link may have both of its ends there. The slopes
+// are ready once the rises have been passed to `find_gates`. Building the core in between saves
+// memory.
+pub fn Slopes.without_gates(node_count: Size, core_size: Size, links: [Link]) -> (Slopes, Rises) {
+  var first = List.filled(2 * node_count + 1, u32(0)), spans = List.filled(node_count, Span {})
   for link in links {
     (lower, side) = (max(link.from, link.to), Int(link.from < link.to))
     first[2 * lower + side] += 1
-    spans[lower].sizes[side] += u16(min(link.from, link.to) >= core.size)
+    spans[lower].sizes[side] += u16(min(link.from, link.to) >= core_size)
   }
 
-  for group in 0..2 * points.size { first[group + 1] += first[group] }
+  for group in 0..2 * node_count { first[group + 1] += first[group] }
   var step_count = 0
   for edit span in spans {
     span.first = u32(step_count)
@@ -87,14 +85,14 @@ pub fn Slopes.new(
     pieces: [],
   }
 
-  slopes.pieces.reserve_exact(links.size + points.size)
+  slopes.pieces.reserve_exact(step_count + links.count(link => min(link.from, link.to) < core_size))
   slopes.pieces.grow_to(step_count, Piece {})
-  var all = List.filled(links.size, Rise {}), placed = List.filled(2 * points.size, u16(0))
+  var all = List.filled(links.size, Rise {}), placed = List.filled(2 * node_count, u16(0))
   for link in links {
     (lower, higher, side) =
       (max(link.from, link.to), min(link.from, link.to), Int(link.from < link.to))
     var piece = slopes.pieces.size
-    if higher < core.size {
+    if higher < core_size {
       slopes.pieces.push(link.piece)
     } else {
       piece = spans[lower].start(Direction.all[side]) + placed[2 * lower + side]
@@ -107,8 +105,7 @@ pub fn Slopes.new(
     all[first[2 * lower + side]] = Rise { node: higher, length: link.length, piece: u32(piece) }
   }
 
-  slopes.find_gates(core, Rises { first, all }, level_ends, points, segments)
-  slopes
+  (slopes, Rises { first, all })
 }
 
 pub inline fn Slopes.gates_of(self, node: u32, direction: Direction) -> [Gate] {
@@ -155,14 +152,17 @@ pub inline fn Slopes.walk_up(self, first: Trail, visit: fn(Piece)) {
 // The outlooks of a batch of nodes, and the gates that they refer to.
 data Batch { outlooks: List<Outlook> = [], gates: List<Gate> = [], trails: List<Trail> = [] }
 
-fn Slopes.find_gates(
+// After the core's nodes come those of each level from the top down, up to the next of
+// `level_ends`. This returns false if there are too many gates.
+pub fn Slopes.find_gates(
   edit self,
   core: Core,
   rises: Rises,
   level_ends: [Int],
   points: [Point],
   segments: [u32],
-) {
+) -> Bool {
+  most_gates = min(max_mean_gates * (points.size + 1000), 1 << 31)
   for node in u32(0)..u32(core.size) {
     @outlooks[node].gates = Span { first: 2 * node, sizes: [1, 1] }
     @gates.grow_by(2, Gate { node, distance: 0 })
@@ -177,6 +177,11 @@ fn Slopes.find_gates(
       @look_up(first, min(first + batch_size, end), core, rises, points, segments)
     })
 
+    added = batches.sum(batch => batch.gates.size)
+    if @gates.size + added > most_gates { return false }
+
+    @gates.reserve_exact(added)
+    @trails.reserve_exact(added)
     for batch in batches {
       for outlook in batch.outlooks {
         @outlooks[done] = outlook
@@ -189,8 +194,7 @@ fn Slopes.find_gates(
     }
   }
 
-  @gates.shrink_to_fit()
-  @trails.shrink_to_fit()
+  true
 }
 
 // A node's gates are among those of the nodes that it has arcs to.
@@ -251,7 +255,7 @@ inline fn is_bypassed(gate: Offer, others: [Offer], direction: Direction, core: 
   var shortest = u32(gate.distance)
   for other in others {
     (from, to) = if direction == :up { (other.node, gate.node) } else { (gate.node, other.node) }
-    shortest = min(shortest, other.distance + core.distances_from(from)[to])
+    shortest = min(shortest, other.distance + core.distance(from, to))
   }
 
   shortest < gate.distance
