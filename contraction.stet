@@ -61,6 +61,9 @@ pub fn contract(roads: Roads, order: [u32], core_size: Size) -> Contraction? {
     done.add_level(edit rest, numbers)
     workers.parallel_each((_, edit worker) => worker.rebuild(rest, numbers, done, roads))
     rest.replace_edges(workers, numbers)
+
+    // After the first few rounds, roads have fewer edges than they began with.
+    if done.levels.size > 4 and rest.edges.size > roads.links.size + 1000 { return none }
   }
 
   for node, from in rest.nodes {

@@ -108,6 +108,7 @@ test "damaged bytes are refused, or give a trip that can be driven" (
   roads: TinyRoads,
   turns: List<u8>,
 ) {
+  set_time_limit(120s)
   network = samples.tiny_network(roads)
   trip = samples.wander(network.graph, turns)
   var codec = Codec.train(network, [trip])

@@ -11,11 +11,16 @@ import ./plan { Plan }
 import ./roads { far, first_bend }
 import ./slopes { Gate }
 
-// These only affect speed. A quick test is made at least every `stride` stops. A leg is first taken
-// to end within `first_horizon` stops, so that short legs stay cheap however long the trip is.
+// These only affect speed. A quick test is made about every `stride` stops, and a loop is noticed
+// if it has fewer than about `remembered`.
 const stride = 16
-const first_horizon = 1024
 const remembered = 256
+
+// How far ahead a leg is first tried. It's the short horizon after a leg whose end the quick tests
+// missed by more than `wide_miss`, so that a run of such legs stays cheap.
+const long_horizon = 1024
+const short_horizon = 8
+const wide_miss = 128
 
 // Where the car is after some of a trip's segments, and how far it has come. If it was seen to be
 // in the same place earlier, `lap` is how many stops ago that was.
@@ -30,6 +35,7 @@ pub type Follower {
   visits: [Int; remembered] = [0; remembered],  // The last stop at a place, by its low bits.
   start: Int = 0,  // The first stop of the leg that's being followed.
   legs: List<Leg> = [],  // Those that `guess_legs` found and the caller hasn't passed, last first.
+  first_horizon: Int = long_horizon,
   is_guessing: Bool = false,
   guesses: Plan = Plan.new(),
   plan: Plan = Plan.new(),
@@ -45,6 +51,7 @@ pub fn Follower.load(edit self, graph: Graph, hierarchy: Hierarchy, trip: [u32])
   edit stops = @stops[..]
   stops[0] = Stop { place: hierarchy.places[graph.segments[trip[0]].from] }
   @visits.fill(0)
+  @first_horizon = long_horizon
   var driven = 0
   for at, number in trip {
     segment = graph.segments[number]
@@ -110,9 +117,11 @@ fn Follower.follow(
   finder.start_at(hierarchy, @stops[start].place)
   var matched = start, horizon = start
   while matched == horizon and horizon < trip.size {
-    horizon = min(horizon + first_horizon + (horizon - start), trip.size)
+    horizon = min(horizon + @first_horizon + (horizon - start), trip.size)
     end = @last_unbeaten(hierarchy, edit finder, matched, horizon)
     matched = @last_chosen(hierarchy, edit finder, trip, matched, end)
+    if matched == horizon { @first_horizon = long_horizon }
+    if end - matched > wide_miss { @first_horizon = short_horizon }
   }
 
   if matched < trip.size and @driven(matched + 1) >= far { none } else { matched }

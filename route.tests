@@ -99,3 +99,27 @@ test "a trip along winding roads has the plain version's waypoints" (seed: u32, 
       == plain.waypoints(network.segments, trip)
   }
 }
+
+test "a network that has no hierarchy has the plain version's waypoints" {
+  network = Network.new(66, List.filled_by(66 * 66, n => {
+    Segment { from: u32(n / 66), to: u32(n % 66), length: u32(1 + n % 7) }
+  }))
+
+  expect network.hierarchy is none
+  var navigator = Navigator.new(network)
+  trip = samples.wander(network.graph, [7, 14, 3, 3, 60, 21, 9])
+  expect round_trip(network.graph, trip, edit navigator) == plain.waypoints(network.segments, trip)
+}
+
+test "a lost tie is found on either side of a leg's first horizon" {
+  // Segments 2k and 2k + 1 both lead from junction k to the next.
+  network = Network.new(1101, List.filled_by(2200, n => {
+    Segment { from: u32(n / 2), to: u32(n / 2 + 1), length: 10 }
+  }))
+
+  var navigator = Navigator.new(network)
+  for at in 1022..=1026 {
+    trip = List.filled_by(1100, k => u32(2 * k + Int(k == at)))
+    expect round_trip(network.graph, trip, edit navigator) == [trip[at]]
+  }
+}

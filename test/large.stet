@@ -3,6 +3,7 @@
 
 import detours { Codec, Network, Segment }
 import random
+import ../bench/region { Region }
 import ../demo/city
 
 const side = 300
@@ -23,6 +24,51 @@ fn main() {
   size = 200_000
   ring = List.filled_by(size, i => Segment { from: u32(i), to: u32((i + 1) % size), length: 9 })
   check("a ring", Network.new(size, ring), [List.filled_by(3 * size, i => u32(i % size))])
+
+  // Two equal roads join each junction to the next, and the car always takes the one not chosen.
+  twins = List.filled_by(100_000, n => Segment { from: u32(n / 2), to: u32(n / 2 + 1), length: 9 })
+  check("twin roads", Network.new(50_001, twins), [List.filled_by(50_000, k => u32(2 * k + 1))])
+
+  star = List.filled_by(40_000, n => Segment {
+    from: u32(n % 2 * (n / 2 + 1)),
+    to: u32((1 - n % 2) * (n / 2 + 1)),
+    length: 9,
+  })
+
+  check_errands("a star", Network.new(20_001, star), edit rng)
+
+  tangle = List.filled_by(200_000, n => Segment {
+    from: u32(n / 4),
+    to: u32(rng.below(50_000)),
+    length: u32(rng.between(50, 150)),
+  })
+
+  check_errands("roads at random", Network.new(50_000, tangle), edit rng)
+
+  check_against_slower_search(edit rng)
+}
+
+fn check_errands(name: Str, network: Network, edit rng: random.Rng) {
+  check(name, network, city.trips(network, 40, edit rng))
+}
+
+// Multiplying every length changes no chosen path. The first factor needs the core's wider table,
+// and the second makes some legs too long for the hierarchy. The third leaves nearly all to the
+// slower search.
+fn check_against_slower_search(edit rng: random.Rng) {
+  region = Region.new(150, edit rng)
+  trips = region.trips(2000, edit rng)
+  var codec = Codec.train(Network.new(region.junction_count, region.segments), trips[..200])
+  for factor in [u32(1000), 1 << 19, 1 << 24] {
+    longer = region.segments.map(segment => Segment { ..segment, length: segment.length * factor })
+    var other = Codec.train(Network.new(region.junction_count, longer), trips[..200])
+    for i, trip in trips {
+      bytes = codec.encode(trip)
+      if other.encode(trip) != bytes or other.decode(bytes) != trip or codec.decode(bytes) != trip {
+        panic("trip {i} differs with lengths {factor} times as long")
+      }
+    }
+  }
 }
 
 // The trips are errands, and one aimless drive with a waypoint every few segments.
