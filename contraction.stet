@@ -354,17 +354,18 @@ fn Remainder.replace_edges(edit self, workers: [Worker], numbers: [u32]) {
 }
 
 fn Contraction.path_of(self, edge: Edge, roads: Roads) -> List<u32> {
-  var path = List<u32>()
-  @unpack(edge.first, edge.second, roads, edit path)
-  path
+  @unpack(edge.first, edge.second, roads)
 }
 
-fn Contraction.unpack(self, first: u32, second: u32, roads: Roads, edit path: List<u32>) {
-  if second == no_half {
-    return path.extend(roads.links[first].piece.of(roads.segments))
+fn Contraction.unpack(self, first: u32, second: u32, roads: Roads) -> List<u32> {
+  var path = List<u32>(), pending = List.filled(1, (first, second))
+  while pending.pop() is some((early, late)) {
+    if late == no_half {
+      path.extend(roads.links[early].piece.of(roads.segments))
+    } else {
+      for half in [late, early] { pending.push((@arcs[half].first, @arcs[half].second)) }
+    }
   }
 
-  for half in [first, second] {
-    @unpack(@arcs[half].first, @arcs[half].second, roads, edit path)
-  }
+  path
 }

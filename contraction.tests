@@ -15,12 +15,7 @@ fn expect_core_arcs(graph: Graph, core_size: Size) {
   expect (done.levels.flatten() + done.core).sorted()
     == List.filled_by(roads.node_count, n => u32(n))
 
-  paths = done.arcs.map(arc => {
-    var path = List<u32>()
-    done.unpack(arc.first, arc.second, roads, edit path)
-    path
-  })
-
+  paths = done.arcs.map(arc => done.unpack(arc.first, arc.second, roads))
   junctions = done.core.map(node => u32(roads.places.find(node) else panic("no such node")))
   for from in junctions {
     distances = plain.distances_from(graph.segments, from)

@@ -12,7 +12,8 @@ pub type Network {
 }
   claim @segments == @graph.segments
 
-// Junctions are numbered from 0, and a segment's number is its position in the list.
+// Junctions are numbered from 0, and a segment's number is its position in the list. This
+// also prepares the network for fast searches, so make one and use it for every codec.
 pub fn Network.new(junction_count: Size, take segments: List<Segment>) -> Network fails BadNetwork {
   graph = Frozen.of(Graph.new(junction_count, segments))
   hierarchy = if Hierarchy.new(graph) is some(built) { Frozen.of(built) } else { none }

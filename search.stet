@@ -1,4 +1,4 @@
-// Finds the chosen shortest path between two junctions.
+// Finds the chosen shortest path between two junctions, where the hierarchy can't.
 //
 // Of several equally short paths, the chosen one is that whose last segment has the lowest number,
 // then whose last but one has, and so on. The rule is about the paths alone, so it doesn't matter
