@@ -6,13 +6,15 @@
   a junction together with the exit that the car took, and is named by that segment's number.
 - **Can a segment have length 0?** It's refused. Around a ring of such segments, every junction would
   be a shortest way to the next, and the rule for ties would choose no path.
-- **How large is a fleet's city?** SPEC.md gives no sizes. The package is timed on 250,000 junctions
-  and 100,000 trips.
+- **How much may be worked out before a search?** SPEC.md has decoding rerun the searches, with reusable
+  scratch arrays and distance bounds. Here each leg's bound comes from tables that are made with the
+  network, and its search runs over shortcuts, within that bound. The search is skipped when the ends
+  are too far apart for anything to beat the bound. Nothing is remembered from one trip to the next.
 
 ## Rules that must always hold
 1. Every trip comes back segment for segment, including loops and U-turns.
 2. The encoder and the decoder choose the same path among equally short ones, whatever either has
-   done before.
+   done before, and whichever search finds it.
 3. A trip that follows the chosen shortest path has no waypoints. Any other trip gets one only where
    it can't follow that path any further.
 4. A waypoint that the sample trips used more often never has a longer code than one they used less.

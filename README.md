@@ -27,7 +27,7 @@ fn main() {
 
 | Call | What it does |
 |-|-|
-| `Network.new(junction_count, segments)` | Takes up to 2^28 junctions and as many segments. A length is a u32 of at least 1, in any unit. |
+| `Network.new(junction_count, segments)` | Takes up to 2^28 junctions and as many segments. A length is a u32 of at least 1, in any unit. It prepares the network for searching, on all cores. |
 | `Codec.train(network, sample)` | Makes a codec, with shorter codes for the waypoints, starts and ends that the sample uses most. |
 | `encode(trip)`, `decode(bytes)` | Turn a list of segment numbers into bytes, and back. Each trip stands alone. |
 | `save_codebook()`, `Codec.load(network, saved)` | Carry the codes to another program. Loading fails if they're damaged, or the network differs in any number. |
@@ -42,16 +42,24 @@ fn main() {
 demo/main.stet stores a day of a made-up fleet's trips: `stet build demo/main.stet -o tmp/demo && tmp/demo`. The formats are described at the top of codebook.stet.
 
 ## Speed
-The searches are A*, with distance bounds from 16 landmarks and a bucket queue. These times are from `stet build bench/main.stet -o tmp/bench && tmp/bench 500 100000`, which is 100,000 trips over 250,000 junctions and 862,000 segments. The machine was shared, and shorter runs were up to twice as fast when it was quiet.
+`Network.new` joins up the roads that were split at bends, and ranks the other junctions in a contraction hierarchy. It works out the distances between the highest few thousand, which are the core. To find a path, a codec takes the best way through the core as a bound on the distance. If the two ends are near enough for there to be a shorter way, it then searches up from both, within that bound.
+
+These times are from `stet build bench/day.stet -o tmp/day && tmp/day 300 40000 3`, a fleet's day in two towns with 300,000 junctions and 700,000 segments. An average trip has 431 segments and about 7 waypoints. The machine had four cores and was shared, and at busy times a day took up to half as long again.
 
 | Job | Time |
 |-|-|
-| Train on 20,000 other trips, giving a codebook of 86 KB | 11 s |
-| Load the codebook and work out the bounds | 0.23 s |
-| Encode a trip | 0.7 ms |
-| Decode a trip | 0.5 ms, or 0.13 ms on four cores |
+| Build the network | 0.28 s |
+| Train on 5,000 trips, and save the codebook | 42 ms |
+| Load the codebook | 3 ms |
+| Encode 40,000 trips, on one core | 1.07 s, or 27 µs each |
+| Decode them, on one core | 0.50 s, or 13 µs each |
 
-A network and its codec take about 100 bytes a junction and 36 a segment. Each copy of a codec adds 16 bytes a junction, and a little for its largest search.
+That network takes about 100 MB, and 130 MB while it's built. Its codecs share that and add less than 1 MB each, so build a network once and keep it.
+
+- **A network without fast roads gains less.** A grid of 90,000 junctions with nearly equal streets takes about 2 s to build, and 0.15 ms to decode a trip.
+- **Some paths are left to a slower search,** which is A* with bounds from 16 landmarks, and takes about 0.5 ms a trip. Those are paths whose length is 2^30 or more, and all paths in a network that's too unlike roads for a hierarchy, such as a large star or a large grid of exactly equal streets. A codec that needs it takes about 0.4 s and 80 bytes a junction to set it up, which may be in the first call that does. The answers are the same.
+
+bench/main.stet times the demo's city at any size, and decoding on all cores.
 
 ## What's proved and what's tested
 These are proved, for calls that return:
@@ -63,6 +71,6 @@ The rest is only tested:
 - The chosen path is the best of all paths in tiny networks, and the one that a plain search finds in small towns full of ties. The waypoints match a plain version's, and a chosen path has none.
 - A waypoint that the sample used more never has a longer code.
 - Bytes that are cut short or too long are refused, and flipped bits give a failure or a trip that can be driven. A codebook that's damaged or for another network is refused.
-- test/large.stet runs round trips in a large city, and in networks of awkward shapes and lengths.
+- test/large.stet runs round trips in a large city, and in networks of awkward shapes and lengths. It also checks that the hierarchy and the slower search give the same bytes.
 
 Indexes and sums that the compiler couldn't prove safe are checked at run time.
