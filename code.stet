@@ -2,52 +2,55 @@
 
 import cursor
 import cursor/bits
+import ./ranking { Ranking }
 
 // The codes of one length. They're the numbers from `first_code` up, and stand for the symbols
 // whose ranks are `first_rank..end_rank`. The numbers below `first_code` are the starts of longer
 // codes, so no code's value is as large as twice the number of symbols, however long the code is.
 data Level { first_code: Int, first_rank: Int, end_rank: Int }
 
-// A symbol that came up in the sample, and how often.
-pub data Used { symbol: u32, count: u32 }
-
-// Which of 64 symbols in a row were used, and how many were before those.
-data Group { is_used: u64 = 0, used_before: u32 = 0 }
-
 // Some nodes of Huffman's tree that have the same weight.
 data Run { weight: Int, count: Int }
 
-// A code for each of the symbols `0..size`. The most used symbol has rank 0, and the unused ones
-// come last, in order. Most are unused, so their ranks are worked out and not stored.
+// A code for each of the ranking's symbols.
 pub type Code {
-  pub readonly size: Size,
-  pub readonly used: List<Used>,  // In order of their symbols.
-  ranked: List<u32>,              // The used symbols, most used first.
-  ranks: List<u32>,               // The rank of each of `used`.
-  groups: List<Group>,
+  pub readonly ranking: Ranking,
   levels: List<Level>,  // Indexed by length.
+}
+  claim fills_tree(@levels, @ranking.size)
+
+// The levels have each of `size` ranks once, in order, and leave no bits without a meaning.
+spec fn fills_tree(levels: [Level], size: Int) -> Bool {
+  starts_tree(levels, size)
+    and if levels.last() is some(last) {
+      last.first_code == 0 and last.end_rank == size
+    } else {
+      size == 0
+    }
+}
+
+spec fn starts_tree(levels: [Level], size: Int) -> Bool {
+  (every length, level in levels {
+    0 <= level.first_rank <= level.end_rank <= size
+      and 0 <= level.first_code <= size
+      and level.first_rank == if length == 0 { 0 } else { levels[length - 1].end_rank }
+  })
+    and (every length, level in levels {
+      level.first_code + level.end_rank - level.first_rank
+        == if length == 0 { 1 } else { 2 * levels[length - 1].first_code }
+    })
+    and every long in 0..levels.size {
+      every short in 0..long { levels[short].end_rank <= levels[long].first_rank }
+    }
 }
 
 // `uses` says how often each symbol came up in a sample. One that never did still gets a code.
 pub fn Code.new(uses: [u32]) -> Code {
   require uses.size <= 1 << 30
+  claim result.ranking.uses == uses
 
-  var used = List<Used>(), groups = List<Group>()
-  for first in 0..uses.size by 64 {
-    var group = Group { used_before: u32(used.size) }
-    for bit, count in uses[first..].first_items(64) {
-      if count == 0 { continue }
-      group.is_used |= u64(1) << bit
-      used.push(Used { symbol: u32(first + bit), count })
-    }
-
-    groups.push(group)
-  }
-
-  var order = List.filled_by(used.size, at => u32(at))
-  order.sort_by_int(at => -Int(used[at].count))
-  var ranks = List.filled(used.size, u32(0))
-  for rank, at in order { ranks[at] = u32(rank) }
+  ranking = Ranking.new(uses)
+  used = ranking.used[..]
 
   // The more different symbols a sample had, the likelier the next is to be a new one. So, as
   // Witten and Bell do, this shares about one more use for each of those among all of the symbols.
@@ -57,19 +60,34 @@ pub fn Code.new(uses: [u32]) -> Code {
     weights.push(Run { weight: 1, count: uses.size - used.size })
   }
 
-  for at in reverse order {
+  for at in reverse ranking.order {
     weights.push(Run { weight: Int(used[at].count) * weight_of_use + 1, count: 1 })
   }
 
+  levels = levels_of(leaves_by_depth(weights), uses.size) else panic("Huffman's tree isn't whole")
+  Code { ranking, levels }
+}
+
+// Returns none unless a tree of `size` leaves can have this many at each depth, with no room left.
+fn levels_of(leaves_at: [Int], size: Size) -> List<Level>? {
+  claim if result is some(levels) { fills_tree(levels, size) }
+
   var levels = List<Level>(), nodes = 1, rank = 0
-  for leaves in leaves_by_depth(weights) {
+  for leaves in leaves_at {
+    invariant starts_tree(levels, size) and every level in levels { level.end_rank <= rank }
+    invariant if levels.last() is some(last) {
+      nodes == 2 * last.first_code and rank == last.end_rank
+    } else {
+      nodes == 1 and rank == 0
+    }
+
+    if not 0 <= leaves <= nodes <= size - rank { return none }
     levels.push(Level { first_code: nodes - leaves, first_rank: rank, end_rank: rank + leaves })
     nodes = 2 * (nodes - leaves)
     rank += leaves
   }
 
-  ranked = order.map(at => used[at].symbol)
-  Code { size: uses.size, used, ranked, ranks, groups, levels }
+  if rank == size and (nodes == 0 or size == 0) { levels } else { none }
 }
 
 // Builds Huffman's tree for weights in rising order, and counts the leaves at each depth.
@@ -111,45 +129,39 @@ fn leaves_by_depth(leaves: [Run]) -> List<Int> {
   counts
 }
 
-fn Code.rank(self, symbol: u32) -> Int {
-  group = @groups[symbol / 64]
-  bit = u64(1) << (symbol % 64)
-  used_before = Int(group.used_before) + (group.is_used & (bit - 1)).count_ones()
-  if group.is_used & bit != 0 { @ranks[used_before] } else { @used.size + symbol - used_before }
+pub inline fn Code.size(self) -> Size { @ranking.size }
+
+// The number of bits in a symbol's code.
+pub spec fn Code.length_of(self, symbol: Int) -> Int {
+  claim 0 <= result <= @levels.size
+
+  @levels.find_where(level => @ranking.rank_of(symbol) < level.end_rank) else 0
 }
 
-fn Code.symbol(self, rank: Int) -> u32 {
-  if rank < @used.size { return @ranked[rank] }
+// A symbol that was used more never has a longer code.
+pub proof fn Code.favors_used(self, a: Int, b: Int) {
+  require 0 <= a < @size() and 0 <= b < @size()
+  claim if @ranking.uses[a] > @ranking.uses[b] { @length_of(a) <= @length_of(b) }
 
-  // Counts the used symbols that have no more unused ones before them than this one has.
-  unused_before = rank - @used.size
-
-  // It's no fewer than those before the group of any smaller number, so a few jumps come close.
-  var low = 0
-  for _ in 0..3 { low = @groups[(unused_before + low) / 64].used_before }
-  var left = min(8, @used.size - low)
-  if @used.get(low + left) is some(next) and next.symbol - (low + left) <= unused_before {
-    left = @used.size - low
-  }
-
-  while left > 0 {
-    middle = low + left / 2
-    low += Int(@used[middle].symbol - middle <= unused_before) * (left - left / 2)
-    left /= 2
-  }
-
-  u32(unused_before + low)
+  @ranking.compare(a, b)
 }
 
 fn Code.length_at(self, rank: Int) -> Size {
+  proved require 0 <= rank < @size()
+  claim result < @levels.size and @levels[result].first_rank <= rank < @levels[result].end_rank
+
   @levels.partition_point(level => level.end_rank <= rank)
 }
 
-// The number of bits in a symbol's code.
-pub fn Code.length(self, symbol: u32) -> Size { @length_at(@rank(symbol)) }
+pub fn Code.length(self, symbol: u32) -> Size {
+  require symbol < @size()
+  claim result == @length_of(symbol)
+
+  @length_at(@ranking.rank(symbol))
+}
 
 pub fn Code.write(self, symbol: u32, edit output: bits.Writer) {
-  rank = @rank(symbol)
+  rank = @ranking.rank(symbol)
   length = @length_at(rank)
   level = @levels[length]
 
@@ -162,7 +174,10 @@ pub fn Code.write(self, symbol: u32, edit output: bits.Writer) {
 pub fn Code.read(self, edit input: bits.Reader) -> u32? fails cursor.Error {
   var code = 0
   for level in @levels {
-    if code >= level.first_code { return @symbol(level.first_rank + code - level.first_code) }
+    if code >= level.first_code {
+      return @ranking.symbol(level.first_rank + code - level.first_code)
+    }
+
     code = 2 * code + input.unsigned(1)
   }
 

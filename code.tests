@@ -1,4 +1,4 @@
-fn Code.lengths(self) -> List<Int> { List.filled_by(@size, symbol => @length(u32(symbol))) }
+fn Code.lengths(self) -> List<Int> { List.filled_by(@size(), symbol => @length(u32(symbol))) }
 
 fn Code.encode(self, symbols: [u32]) -> List<u8> {
   var output = bits.Writer.new()
@@ -7,7 +7,7 @@ fn Code.encode(self, symbols: [u32]) -> List<u8> {
 }
 
 fn expect_every_symbol_back(code: Code) {
-  symbols = List.filled_by(code.size, symbol => u32(symbol))
+  symbols = List.filled_by(code.size(), symbol => u32(symbol))
   encoded = code.encode(symbols)
   var input = bits.reader(encoded)
   for symbol in symbols { expect code.read(edit input) == symbol }
@@ -111,6 +111,13 @@ test "ranks and lengths are those of a tree with a leaf for every symbol" (gaps:
   expect code.levels.map(level => level.end_rank - level.first_rank)
     == plain_leaves_by_depth(weights)
   for rank, symbol in ranked {
-    expect code.rank(symbol) == rank and code.symbol(rank) == symbol
+    expect code.ranking.rank(symbol) == rank and code.ranking.symbol(rank) == symbol
   }
+}
+
+test "only a whole tree of the right size gives levels" {
+  expect levels_of([0, 1, 2], 3) is not none and levels_of([], 0) is not none
+  expect levels_of([0, 1, 1], 2) is none  // There's room for one more.
+  expect levels_of([0, 1, 3], 4) is none  // There's no room for the last.
+  expect levels_of([0, 1, 2], 4) is none and levels_of([], 1) is none
 }

@@ -21,8 +21,9 @@ import crc
 import cursor
 import leb128
 import cursor/bits
-import ./code { Code, Used }
+import ./code { Code }
 import ./graph { Graph }
+import ./ranking { Used }
 import ./route { Route }
 
 // This has to change if the format, the rule for ties or the way that codes are made from counts
@@ -59,18 +60,54 @@ BadCodebook is Shown {
 pub type Codebook { ends: Code, waypoints: Code }
 
 pub fn Codebook.train(graph: Graph, sample: [Route]) -> Codebook {
+  claim result.fits(graph)
+
+  // A waypoint that the sample used more never has a longer code.
+  claim every a in 0..graph.segments.size {
+    every b in 0..graph.segments.size {
+      if times_used(sample, a) > times_used(sample, b) { result.bits_for(a) <= result.bits_for(b) }
+    }
+  } by {
+    result.waypoints.favors_used(a, b)
+  }
+
   var ends = List.filled(graph.junction_count, u32(0))
   var waypoints = List.filled(graph.segments.size, u32(0))
-  for route in sample {
+  for done, route in sample {
+    invariant every segment, count in waypoints { count == times_used(sample[..done], segment) }
+
     ends[route.start] += 1
     ends[route.end] += 1
-    for waypoint in route.waypoints { waypoints[waypoint] += 1 }
+    for at, waypoint in route.waypoints {
+      invariant every segment, count in waypoints {
+        count
+          == times_used(sample[..done], segment)
+            + route.waypoints[..at].count(each => each == segment)
+      }
+
+      waypoints[waypoint] += 1
+    }
   }
 
   Codebook { ends: Code.new(ends), waypoints: Code.new(waypoints) }
 }
 
-pub fn Codebook.waypoint_bits(self, segment: u32) -> Size { @waypoints.length(segment) }
+spec fn times_used(sample: [Route], segment: Int) -> Int {
+  sample.sum(route => route.waypoints.count(each => each == segment))
+}
+
+// There's a code for each of the network's junctions and segments.
+pub spec fn Codebook.fits(self, graph: Graph) -> Bool {
+  @ends.size() == graph.junction_count and @waypoints.size() == graph.segments.size
+}
+
+pub spec fn Codebook.bits_for(self, segment: Int) -> Int { @waypoints.length_of(segment) }
+
+pub fn Codebook.waypoint_bits(self, segment: u32) -> Size {
+  claim result == @bits_for(segment)
+
+  @waypoints.length(segment)
+}
 
 // The empty trip has no route.
 pub fn Codebook.encode(self, route: Route?) -> List<u8> {
@@ -112,8 +149,8 @@ fn read_point(code: Code, edit input: bits.Reader) -> u32 {
 pub fn Codebook.save(self, graph: Graph) -> List<u8> {
   var saved = copy signature.bytes
   saved.put_le64(graph.fingerprint())
-  put_uses(@ends.used, edit saved)
-  put_uses(@waypoints.used, edit saved)
+  put_uses(@ends.ranking.used, edit saved)
+  put_uses(@waypoints.ranking.used, edit saved)
   saved.put_le32(crc.crc32(0, saved))
   saved
 }

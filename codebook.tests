@@ -16,8 +16,9 @@ fn sealed(counts: [u8]) -> List<u8> {
 test "a saved codebook, worked by hand" {
   expect saved_sample() == sealed([2, 0, 1, 4, 1, 2, 10, 1, 0, 2])
   loaded = Codebook.load(samples.two_blocks().graph, saved_sample())
-  expect loaded.ends.used == [Used { symbol: 0, count: 1 }, Used { symbol: 5, count: 1 }]
-  expect loaded.waypoints.used == [Used { symbol: 10, count: 1 }, Used { symbol: 11, count: 2 }]
+  expect loaded.ends.ranking.used == [Used { symbol: 0, count: 1 }, Used { symbol: 5, count: 1 }]
+  expect loaded.waypoints.ranking.used
+    == [Used { symbol: 10, count: 1 }, Used { symbol: 11, count: 2 }]
 }
 
 test "a codebook that's cut short, or has any bit flipped, is refused" {
@@ -44,8 +45,9 @@ test "impossible counts are refused, even with a correct checksum" {
 }
 
 test "no counts crash the loader" (counts: List<u8>) {
-  expect (Codebook.load(samples.two_blocks().graph, sealed(counts)).ends.size catch :corrupt { 6 })
-    == 6
+  expect (Codebook.load(samples.two_blocks().graph, sealed(counts)).ends.size() catch :corrupt {
+    6
+  }) == 6
 }
 
 test "a codebook is refused by a network that differs in any way" {
