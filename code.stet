@@ -1,7 +1,6 @@
 // A canonical Huffman code, which gives shorter codes to the numbers that are used more.
 
-import cursor
-import cursor/bits
+import ./bit_string { Reader, Writer }
 import ./ranking { Ranking }
 
 // The codes of one length. They're the numbers from `first_code` up, and stand for the symbols
@@ -160,25 +159,124 @@ pub fn Code.length(self, symbol: u32) -> Size {
   @length_at(@ranking.rank(symbol))
 }
 
-pub fn Code.write(self, symbol: u32, edit output: bits.Writer) {
-  rank = @ranking.rank(symbol)
-  length = @length_at(rank)
-  level = @levels[length]
+// A symbol's code.
+pub spec fn Code.bits_of(self, symbol: Int) -> [Bool] {
+  claim result.size == @length_of(symbol)
 
-  // A writer takes 32 bits at a time, and any bits before a code's last 32 are zeros.
-  for _ in 32..length { output.put(0, 1) }
-  output.put(level.first_code + rank - level.first_rank, min(length, 32))
+  range_list(0, @length_of(symbol)).map(at => @start_of(symbol, at + 1) % 2 == 1)
 }
 
-// Any bits begin with some symbol's code, so this returns none only if there are no symbols.
-pub fn Code.read(self, edit input: bits.Reader) -> u32? fails cursor.Error {
+// The first bits of a symbol's code, as a number.
+spec fn Code.start_of(self, symbol: Int, length: Int) -> Int {
+  level = @levels.get(@length_of(symbol)) else return 0
+  halved(
+    level.first_code + @ranking.rank_of(symbol) - level.first_rank,
+    @length_of(symbol) - length,
+  )
+}
+
+spec fn halved(value: Int, times: Int) -> Int {
+  decreases times
+  claim if value >= 0 { result >= 0 }
+
+  if times <= 0 { value } else { halved(value, times - 1) / 2 }
+}
+
+// No code begins with a shorter one.
+proof fn Code.passes_level(self, symbol: Int, length: Int) {
+  require 0 <= symbol < @size() and 0 <= length <= @length_of(symbol)
+  decreases @length_of(symbol) - length
+  claim length < @levels.size
+  claim (@start_of(symbol, length) >= @levels[length].first_code) == (length == @length_of(symbol))
+  claim 0
+    <= @start_of(symbol, length)
+    < if length == 0 { 1 } else { 2 * @levels[length - 1].first_code }
+  claim if length < @length_of(symbol) {
+    @start_of(symbol, length) == @start_of(symbol, length + 1) / 2
+  }
+
+  @ranking.compare(symbol, symbol)
+  if length < @length_of(symbol) { @passes_level(symbol, length + 1) }
+}
+
+pub fn Code.write(self, symbol: u32, edit output: Writer) {
+  require symbol < @size()
+  claim output.bits == old output.bits + @bits_of(symbol)
+
+  rank = @ranking.rank(symbol)
+  length = @length_at(rank)
+  prove length == @length_of(symbol)
+  code = @levels[length].first_code + rank - @levels[length].first_rank
+  for at in 0..length {
+    invariant output.bits == old output.bits + @bits_of(symbol)[..at]
+
+    output.put(bit_of(code, length - 1 - at))
+  }
+}
+
+// Any bits before a code's last 32 are zeros.
+inline fn bit_of(code: Int, k: Int) -> Bool {
+  proved require 0 <= code < 1 << 32 and 0 <= k
+  claim result == (halved(code, k) % 2 == 1) by { halved_is_shifted(code, k) }
+
+  (code >> min(k, 32)) % 2 == 1
+}
+
+proof fn halved_is_shifted(code: Int, k: Int) {
+  require 0 <= code < 1 << 32 and 0 <= k
+  decreases k
+  claim halved(code, k) == code >> min(k, 32)
+
+  if k > 0 { halved_is_shifted(code, k - 1) }
+}
+
+// Any bits begin with some symbol's code, so this returns none only if they run out, or there are
+// no symbols.
+pub fn Code.read(self, edit input: Reader) -> u32? {
+  claim if result is some(symbol) { symbol < @size() }
+  claim every symbol in 0..@size() {
+    if @bits_of(symbol).is_prefix_of((old input).rest()) {
+      result is some(found)
+        and found == symbol
+        and (old input).rest() == @bits_of(symbol) + input.rest()
+    }
+  }
+
+  claim input.bytes == old input.bytes and input.position >= old input.position
+  claim never panics
+  claim terminates
+
+  prove every symbol in 0..@size() { @start_of(symbol, 0) == 0 } by { @passes_level(symbol, 0) }
   var code = 0
-  for level in @levels {
+  for length, level in @levels {
+    invariant input.bytes == old input.bytes and input.position == old input.position + length
+    invariant 0 <= code < if length == 0 { 1 } else { 2 * @levels[length - 1].first_code }
+    invariant every symbol in 0..@size() {
+      if @bits_of(symbol).is_prefix_of((old input).rest()) {
+        length <= @length_of(symbol) and code == @start_of(symbol, length)
+      }
+    }
+
+    prove every symbol in 0..@size() {
+      if @bits_of(symbol).is_prefix_of((old input).rest()) {
+        if code >= level.first_code {
+          length == @length_of(symbol)
+            and @ranking.rank_of(symbol) == level.first_rank + code - level.first_code
+        } else {
+          length < @length_of(symbol)
+            and input.rest().first() is some(bit)
+            and @start_of(symbol, length + 1) == 2 * code + Int(bit)
+        }
+      }
+    } by {
+      @passes_level(symbol, length)
+    }
+
     if code >= level.first_code {
       return @ranking.symbol(level.first_rank + code - level.first_code)
     }
 
-    code = 2 * code + input.unsigned(1)
+    code = 2 * code + Int(try input.next())
   }
 
   none

@@ -1,7 +1,7 @@
 fn Code.lengths(self) -> List<Int> { List.filled_by(@size(), symbol => @length(u32(symbol))) }
 
 fn Code.encode(self, symbols: [u32]) -> List<u8> {
-  var output = bits.Writer.new()
+  var output = Writer.new()
   for symbol in symbols { @write(symbol, edit output) }
   output.finish()
 }
@@ -9,7 +9,7 @@ fn Code.encode(self, symbols: [u32]) -> List<u8> {
 fn expect_every_symbol_back(code: Code) {
   symbols = List.filled_by(code.size(), symbol => u32(symbol))
   encoded = code.encode(symbols)
-  var input = bits.reader(encoded)
+  var input = Reader.new(encoded)
   for symbol in symbols { expect code.read(edit input) == symbol }
   expect input.position == code.lengths().sum()
 }
@@ -28,7 +28,7 @@ test "with no sample, the codes are as even as they can be" {
 }
 
 test "a code without symbols reads nothing" {
-  var input = bits.reader([0])
+  var input = Reader.new([0])
   expect Code.new([]).read(edit input) is none
 }
 

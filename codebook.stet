@@ -18,9 +18,8 @@
 //   4 bytes    the CRC-32 of all of the above
 
 import crc
-import cursor
 import leb128
-import cursor/bits
+import ./bit_string { Reader, Writer, bits_of, is_padding }
 import ./code { Code }
 import ./graph { Graph }
 import ./ranking { Used }
@@ -109,41 +108,114 @@ pub fn Codebook.waypoint_bits(self, segment: u32) -> Size {
   @waypoints.length(segment)
 }
 
+// The route only names junctions and segments that have codes.
+pub spec fn Codebook.has_codes_for(self, route: Route?) -> Bool {
+  some(points) = route else return true
+  max(points.start, points.end) < @ends.size()
+    and every waypoint in points.waypoints { waypoint < @waypoints.size() }
+}
+
+// The bytes are the route's, in the format that's described above.
+pub spec fn Codebook.spells(self, bytes: [u8], route: Route?) -> Bool {
+  @has_codes_for(route)
+    and @fields_of(route).is_prefix_of(bits_of(bytes))
+    and is_padding(bits_of(bytes)[@fields_of(route).size..])
+}
+
+spec fn Codebook.fields_of(self, route: Route?) -> [Bool] {
+  some(points) = route else return [false]
+  [true] + @ends.bits_of(points.start) + @fields_after(points, 0)
+}
+
+// The fields that follow the start and some of the waypoints.
+spec fn Codebook.fields_after(self, route: Route, done: Int) -> [Bool] {
+  decreases route.waypoints.size - done
+
+  waypoint = route.waypoints.get(done) else return [false] + @ends.bits_of(route.end)
+  [true] + @waypoints.bits_of(waypoint) + @fields_after(route, done + 1)
+}
+
 // The empty trip has no route.
 pub fn Codebook.encode(self, route: Route?) -> List<u8> {
-  some(points) = route else return [0]
-  var output = bits.Writer.new()
-  output.put(1, 1)
+  claim @spells(result, route)
+
+  var output = Writer.new()
+  output.put(route is not none)
+  some(points) = route else return output.finish()
   @ends.write(points.start, edit output)
-  for waypoint in points.waypoints {
-    output.put(1, 1)
+  for done, waypoint in points.waypoints {
+    invariant output.bits + @fields_after(points, done) == @fields_of(route)
+    invariant every each in points.waypoints[..done] { each < @waypoints.size() }
+
+    output.put(true)
     @waypoints.write(waypoint, edit output)
   }
 
-  output.put(0, 1)
+  output.put(false)
   @ends.write(points.end, edit output)
+  prove output.bits == @fields_of(route)
   output.finish()
 }
 
 pub fn Codebook.decode(self, bytes: [u8]) -> Route? fails Damaged {
-  var input = bits.reader(bytes)
-  route = @read_fields(edit input) catch cursor.Error(_) { fail Damaged.truncated }
-  if input.align() != 0 or input.remaining() > 0 { fail :trailing_data }
+  claim every route: Route? {
+    if @spells(bytes, route) { succeeds and result == route }
+  }
+
+  claim if succeeds { @has_codes_for(result) }
+  claim never panics
+  claim terminates
+
+  var input = Reader.new(bytes)
+  route = @read_fields(edit input)
+  if not input.is_at_padding() { fail :trailing_data }
   route
 }
 
-fn Codebook.read_fields(self, edit input: bits.Reader) -> Route? {
-  if input.unsigned(1) == 0 { return none }
+fn Codebook.read_fields(self, edit input: Reader) -> Route? {
+  spec all = (old input).rest()
+  claim every route: Route? {
+    if @has_codes_for(route) and @fields_of(route).is_prefix_of(all) {
+      succeeds and result == route and all == @fields_of(route) + input.rest()
+    }
+  }
+
+  claim if succeeds { @has_codes_for(result) }
+
+  if not read_bit(edit input) { return none }
 
   start = read_point(@ends, edit input)
   var waypoints = List<u32>()
-  while input.unsigned(1) == 1 { waypoints.push(read_point(@waypoints, edit input)) }
+  loop {
+    invariant input.bytes == old input.bytes and waypoints.size <= input.position
+    invariant every waypoint in waypoints { waypoint < @waypoints.size() }
+    invariant every route: Route {
+      if @has_codes_for(route) and @fields_of(route).is_prefix_of(all) {
+        start == route.start
+          and waypoints.is_prefix_of(route.waypoints)
+          and @fields_after(route, waypoints.size) + all[@fields_of(route).size..] == input.rest()
+      }
+    }
+
+    decreases 8 * input.bytes.size - input.position
+
+    if not read_bit(edit input) { break }
+    waypoints.push(read_point(@waypoints, edit input))
+  }
+
   Route { start, waypoints, end: read_point(@ends, edit input) }
 }
 
+inline fn read_bit(edit input: Reader) -> Bool { input.next() else fail Damaged.truncated }
+
 // A code has no symbols only if the network has no segments, and so no trips.
-fn read_point(code: Code, edit input: bits.Reader) -> u32 {
-  code.read(edit input) else fail Damaged.no_path
+inline fn read_point(code: Code, edit input: Reader) -> u32 {
+  code.read(edit input) else fail if code.size() == 0 { Damaged.no_path } else { Damaged.truncated }
+}
+
+// Any route's bytes are read back as that route.
+pub proof fn Codebook.reads_back(self, route: Route?) {
+  claim if @encode(route) returns bytes { @decode(bytes) == route }
 }
 
 pub fn Codebook.save(self, graph: Graph) -> List<u8> {
