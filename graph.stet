@@ -1,5 +1,7 @@
 // The roads as the caller gave them: numbered junctions, and the one-way segments between them.
 
+part proofs/graph
+
 import xxh
 
 // With this many junctions, and every segment as long as it can be, a search's sums of distances
@@ -45,32 +47,134 @@ pub type Graph {
   first_exit: List<u32>,
   exits: List<Exit>,
 }
+  claim @junction_count <= max_count and joins_junctions(@segments, @junction_count)
+  claim @first_exit.size == @junction_count + 1
+  claim every junction in 0..@junction_count {
+    @first_exit[junction] <= @first_exit[junction + 1] <= @exits.size
+      and are_exits(@exits[@first_exit[junction]..@first_exit[junction + 1]], @segments, junction)
+  }
+
+spec fn joins_junctions(segments: [Segment], junction_count: Int) -> Bool {
+  segments.size <= max_count and every segment in segments {
+    segment.from < junction_count and segment.to < junction_count and segment.length > 0
+  }
+}
+
+// The exits are all the segments that leave the junction, and no others.
+pub spec fn are_exits(exits: [Exit], segments: [Segment], junction: Int) -> Bool {
+  (every exit in exits { is_exit(exit, segments, junction) })
+    and every number, segment in segments {
+      if segment.from == junction {
+        any exit in exits { exit.segment == number }
+      }
+    }
+}
+
+pub spec fn is_exit(exit: Exit, segments: [Segment], junction: Int) -> Bool {
+  segments.get(exit.segment) is some(segment)
+    and segment.from == junction
+    and segment.to == exit.to
+    and segment.length == exit.length
+}
 
 // Junctions are numbered from 0, and a segment's number is its position in the list.
 pub fn Graph.new(junction_count: Size, take segments: List<Segment>) -> Graph fails BadNetwork {
+  claim if succeeds {
+    result.junction_count == junction_count and result.segments == old segments
+  }
+
   check_segments(junction_count, segments)
   build(junction_count, segments)
 }
 
 // The same network with every segment turned around.
 pub fn Graph.reversed(self) -> Graph {
+  claim result.junction_count == @junction_count and result.segments.size == @segments.size
+  claim every number, each in @segments {
+    result.segments[number] == Segment { ..each, from: each.to, to: each.from }
+  }
+
   build(@junction_count, @segments.map(each => Segment { ..each, from: each.to, to: each.from }))
 }
 
 fn build(junction_count: Size, take segments: List<Segment>) -> Graph {
-  var first_exit = List.filled(junction_count + 1, u32(0))
-  for segment in segments { first_exit[Int(segment.from) + 1] += 1 }
-  for junction in 0..junction_count { first_exit[junction + 1] += first_exit[junction] }
+  proved require junction_count <= max_count and joins_junctions(segments, junction_count)
+  claim result.junction_count == junction_count and result.segments == old segments
 
+  first_exit = count_exits(junction_count, segments)
   var next_free = copy first_exit
   var exits = List.filled(segments.size, Exit { to: 0, length: 0, segment: 0 })
   for number, segment in segments {
+    invariant next_free.size == first_exit.size and exits.size == segments.size
+    invariant every junction in 0..junction_count {
+      next_free[junction] == first_exit[junction] + leaving(segments, number, junction)
+    }
+
+    invariant every junction in 0..junction_count {
+      every at in first_exit[junction]..next_free[junction] {
+        at < exits.size and is_exit(exits[at], segments, junction)
+      }
+    }
+
+    invariant every done in 0..number {
+      slot_of(segments, first_exit, done) < next_free[segments[done].from]
+        and exits.get(slot_of(segments, first_exit, done)) is some(exit)
+        and exit.segment == done
+    }
+
+    prove every junction in 0..junction_count { next_free[junction] <= first_exit[junction + 1] }
+    prove leaving(segments, number + 1, segment.from)
+      <= leaving(segments, segments.size, segment.from)
     edit slot = next_free[segment.from]
     exits[slot] = Exit { to: segment.to, length: segment.length, segment: u32(number) }
     slot += 1
   }
 
+  prove every number, segment in segments {
+    mine = exits[first_exit[segment.from]..first_exit[segment.from + 1]]
+    mine.get(leaving(segments, number, segment.from)) is some(exit) and exit.segment == number
+  } by {
+    prove slot_of(segments, first_exit, number) < next_free[segment.from]
+  }
+
   Graph { junction_count, segments, first_exit, exits }
+}
+
+// Returns how many segments leave the junctions before each one, and then how many there are.
+fn count_exits(junction_count: Size, segments: [Segment]) -> List<u32> {
+  proved require joins_junctions(segments, junction_count)
+  claim result.size == junction_count + 1
+  claim every junction in 0..junction_count {
+    result[junction + 1] == result[junction] + leaving(segments, segments.size, junction)
+  }
+
+  claim every b, end in result {
+    end <= segments.size and every a in 0..b { result[a] <= end }
+  }
+
+  var first_exit = List.filled(junction_count + 1, u32(0))
+  for number, segment in segments {
+    invariant first_exit.size == junction_count + 1 and first_exit[0] == 0
+    invariant every at in 1..first_exit.size { first_exit[at] == leaving(segments, number, at - 1) }
+
+    first_exit[Int(segment.from) + 1] += 1
+  }
+
+  for junction in 0..junction_count {
+    invariant first_exit.size == junction_count + 1
+    invariant every at, count in first_exit {
+      count
+        == if at <= junction {
+          leaving_below(segments, segments.size, at)
+        } else {
+          leaving(segments, segments.size, at - 1)
+        }
+    }
+
+    first_exit[junction + 1] += first_exit[junction]
+  }
+
+  first_exit
 }
 
 fn check_segments(junction_count: Size, segments: [Segment]) fails BadNetwork {
@@ -91,6 +195,7 @@ fn check_segments(junction_count: Size, segments: [Segment]) fails BadNetwork {
 // Returns the segments that leave a junction, in order of their numbers.
 pub inline fn Graph.exits_of(self, junction: u32) -> [Exit] {
   require junction < @junction_count
+  claim are_exits(result, @segments, junction)
 
   @exits[@first_exit[junction]..@first_exit[Int(junction) + 1]]
 }
