@@ -4,6 +4,8 @@
 // takes a few instructions. That's twice as fast as a heap over a whole search. The price is that a
 // search sometimes finds a better way to a junction that it has already gone beyond.
 
+part proofs/frontier
+
 import ./graph { Graph }
 
 const max_buckets = 4096
@@ -33,6 +35,15 @@ pub type Frontier {
   round: u32 = 0,
   distant: Heap<Distant>,  // Entries whose keys are past the last bucket.
 }
+  claim 0 <= @current < @buckets.size and @buckets.size <= max_buckets
+  claim @round <= @links.size and every first in @buckets { first <= @links.size }
+  claim every at, link in @links { link.next <= at }
+  claim is_heap(@distant.items(), is_sooner)
+
+// The entry is in the frontier, and a pop whose limit is at least `key` won't return none.
+pub spec fn Frontier.holds(self, open: Open, key: Int) -> Bool {
+  @has_near(open, key) or (@has_distant(open, key) and key >= @base + (max_buckets << @shift))
+}
 
 // The width of a bucket suits the network's median segment. It only affects speed.
 pub fn Frontier.for_graph(graph: Graph) -> Frontier {
@@ -59,21 +70,71 @@ fn Frontier.reset_buckets(edit self, base: Int) {
 
 // A key can be smaller than ones that have been popped.
 pub inline fn Frontier.push(edit self, key: Int, open: Open) {
-  bucket = max((key - @base) >> @shift, @current)
-  if bucket >= @buckets.size {
-    if bucket >= max_buckets { return @distant.push(Distant { key, open }, is_sooner) }
-    @buckets.grow_to(min(bucket + 64, max_buckets), 0)
+  claim @holds(open, key)
+  claim every other: Open {
+    every at: Int {
+      if (old self).holds(other, at) { @holds(other, at) }
+    }
   }
 
-  @links.push(Link { distance: open.distance, junction: open.junction, next: @buckets[bucket] })
+  bucket = max((key - @base) >> @shift, @current)
+  if bucket < max_buckets { return @push_near(bucket, open) }
+
+  spec before = @distant.items()
+  @distant.push(Distant { key, open }, is_sooner)
+  prove every entry in before + [Distant { key, open }] { @distant.items().has(entry) }
+}
+
+inline fn Frontier.push_near(edit self, bucket: Int, open: Open) {
+  proved require @current <= bucket < max_buckets
+  claim bucket < @buckets.size and is_chained(@links, @buckets[bucket], open)
+  claim every other: Open {
+    every at: Int {
+      if (old self).has_near(other, at) { @has_near(other, at) }
+    }
+  }
+
+  claim @base == old @base and @shift == old @shift and @current == old @current
+  claim identical(@distant, old @distant)
+
+  if bucket >= @buckets.size { @buckets.grow_to(min(bucket + 64, max_buckets), 0) }
+  link = Link { distance: open.distance, junction: open.junction, next: @buckets[bucket] }
+  prove every first: u32 {
+    every other: Open {
+      if is_chained(@links, first, other) { is_chained(@links + [link], first, other) }
+    }
+  } by {
+    stays_chained(@links, link, first, other)
+  }
+
+  @links.push(link)
   @buckets[bucket] = u32(@links.size)
 }
 
 // Removes an entry with one of the smallest keys. It returns none only if every key is more than
 // `limit`, but it may return an entry whose key is.
 pub inline fn Frontier.pop(edit self, limit: Int) -> Open? {
+  claim every open: Open {
+    every key: Int {
+      if (old self).holds(open, key) {
+        if result is some(popped) {
+          popped == open or @holds(open, key)
+        } else {
+          key > limit and @holds(open, key)
+        }
+      }
+    }
+  }
+
   if @round == 0 {
     while @buckets[@current] == 0 {
+      invariant @round == 0
+      invariant every open: Open {
+        every key: Int {
+          if (old self).holds(open, key) { @holds(open, key) }
+        }
+      }
+
       if @current + 1 < @buckets.size {
         if @base + ((@current + 1) << @shift) > limit { return none }
         @current += 1
@@ -92,31 +153,88 @@ pub inline fn Frontier.pop(edit self, limit: Int) -> Open? {
 
 // Moves the empty buckets on to the nearest of the distant entries, if that's within the limit.
 fn Frontier.refill(edit self, limit: Int) -> Bool {
+  proved require @round == 0 and every first in @buckets[@current..] { first == 0 }
+  claim @round == 0
+  claim every open: Open {
+    every key: Int {
+      if (old self).holds(open, key) { @holds(open, key) and (result or key > limit) }
+    }
+  }
+
+  proof first_is_soonest(@distant.items())
   nearest = @distant.peek()?.key else return false
   if nearest > limit { return false }
 
   @reset_buckets(nearest)
   while @distant.peek() is some(first) and (first.key - nearest) >> @shift < max_buckets {
+    invariant @round == 0 and @current == 0 and @base == nearest
+    invariant every open: Open {
+      every key: Int {
+        if (old self).holds(open, key) { @has_near(open, key) or @has_distant(open, key) }
+      }
+    }
+
     Distant { key, open } = first
+    spec before = @distant.items()
     @distant.pop(is_sooner)
-    @push(key, open)
+    prove every entry in before {
+      entry == Distant { key, open } or @distant.items().has(entry)
+    }
+
+    @push_near(max((key - nearest) >> @shift, 0), open)
   }
 
+  proof first_is_soonest(@distant.items())
   true
 }
 
-// Calls visit with each entry, in no particular order.
-pub fn Frontier.each(self, visit: fn(Open)) {
-  @each_from(@round, visit)
-  for first in @buckets[@current..] { @each_from(first, visit) }
-  for entry in @distant.unordered() { visit(entry.open) }
+// Appends each entry, in no particular order.
+pub fn Frontier.list(self, edit all: List<Open>) {
+  claim every open: Open {
+    every key: Int {
+      if @holds(open, key) { all.has(open) }
+    }
+  }
+
+  @list_chain(@round, edit all)
+  for bucket in @current..@buckets.size {
+    invariant every open: Open {
+      if is_chained(@links, @round, open) { all.has(open) }
+    }
+
+    invariant every open: Open {
+      every done in @current..bucket {
+        if is_chained(@links, @buckets[done], open) { all.has(open) }
+      }
+    }
+
+    @list_chain(@buckets[bucket], edit all)
+  }
+
+  spec near = all
+  for at, entry in @distant.unordered() {
+    invariant every open in near { all.has(open) }
+    invariant every done in 0..at { all.has(@distant.items()[done].open) }
+
+    all.push(entry.open)
+  }
 }
 
-inline fn Frontier.each_from(self, first: u32, visit: fn(Open)) {
+inline fn Frontier.list_chain(self, first: u32, edit all: List<Open>) {
+  claim every open: Open {
+    if (old all).has(open) or is_chained(@links, first, open) { all.has(open) }
+  }
+
   var at = first
   while at != 0 {
+    invariant every open: Open {
+      if (old all).has(open) or is_chained(@links, first, open) {
+        all.has(open) or is_chained(@links, at, open)
+      }
+    }
+
     Link { distance, junction, next } = @links[at - 1]
-    visit(Open { distance, junction })
+    all.push(Open { distance, junction })
     at = next
   }
 }

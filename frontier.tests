@@ -25,7 +25,7 @@ test "a frontier agrees with a plain list" (steps: List<Step>, shift: SmallShift
     }
 
     var held = List<Open>()
-    frontier.each(open => held.push(open))
+    frontier.list(edit held)
     expect held.sorted_by(open => open.junction) == model
   }
 }

@@ -112,7 +112,7 @@ fn Search.start(edit self, source: u32) {
 simd fn Search.reach(edit self, graph: Graph, target: u32) {
   aim = @bounds.row(target)
   @waiting.clear()
-  @frontier.each(open => @waiting.push(open))
+  @frontier.list(edit @waiting)
   @frontier.reset(@bounds.at_least(@source, aim))
   for open in @waiting {
     if open.distance > @labels[open.junction].distance { continue }
