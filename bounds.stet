@@ -4,13 +4,18 @@
 // the target, then the target is at least 7 away. Bounds only affect speed, so they can change
 // without changing any trip's bytes.
 
+part proofs/bounds
+
 import parallel
 import ./frontier { Frontier, Open }
-import ./graph { Graph }
+import ./graph { Graph, Segment }
+import ./paths { Path, but_last, leads, length_of }
 
 const landmark_count = 16
 const center_tries = 4
-const unreached = Int.max_value()
+
+pub const unreached = Int.max_value()
+pub type Reached = Int where it < unreached
 
 // Distances are stored in 16 bits, so that a junction's row is the size of a cache line. This value
 // stands for any greater distance too, and for no path at all, which only makes a bound lower.
@@ -23,10 +28,20 @@ pub type Row = [u16; 2 * landmark_count]
 // Each distance was divided by `unit`, and rounded down.
 pub type Bounds { rows: List<Row>, unit: Int }
 
+pub spec fn Bounds.fit(self, graph: Graph) -> Bool {
+  opaque
+
+  @rows.size == graph.junction_count
+    and @unit >= 1
+    and every column in 0..2 * landmark_count { is_sound(graph.segments, @rows, column, @unit) }
+}
+
 // A junction that could be the next landmark, with its round trips to those chosen so far.
 data Candidate { junction: u32, nearest: Int, mean: Int = 0 }
 
 pub fn Bounds.new(graph: Graph) -> Bounds {
+  claim result.fit(graph)
+
   var rows = List.filled(graph.junction_count, [u16(0); 2 * landmark_count])
   if rows.is_empty() { return Bounds { rows, unit: 1 } }
 
@@ -35,17 +50,16 @@ pub fn Bounds.new(graph: Graph) -> Bounds {
   var candidates = mainland(surveyor)
 
   // A way between two candidates through the center is at most twice the longest round trip.
-  unit = candidates[candidates.size - 1].nearest / (far / 2) + 1
+  unit = Size(candidates[candidates.size - 1].nearest / (far / 2)) + 1
 
   for k in 0..landmark_count {
+    invariant rows.size == graph.junction_count
+    invariant every column in 0..2 * k { is_sound(graph.segments, rows, column, unit) }
+
     // The first term spreads the landmarks out, and the second keeps them near the edge.
     best = candidates.max_by(each => each.nearest + each.mean / 2) else panic("no candidates")
     survey = surveyor.survey(best.junction)
-    for junction, edit row in rows {
-      row[2 * k] = in_units(survey.inward[junction], unit)
-      row[2 * k + 1] = far - in_units(survey.outward[junction], unit)
-    }
-
+    add_columns(edit rows, graph, k, survey, unit)
     for edit candidate in candidates {
       distance = survey.inward[candidate.junction] + survey.outward[candidate.junction]
       candidate.nearest = if k == 0 { distance } else { min(candidate.nearest, distance) }
@@ -56,15 +70,44 @@ pub fn Bounds.new(graph: Graph) -> Bounds {
   Bounds { rows, unit }
 }
 
+inline fn add_columns(edit rows: [Row], graph: Graph, k: Int, survey: Survey, unit: Int) {
+  proved require rows.size == graph.junction_count and 0 <= k < landmark_count and unit >= 1
+  proved require survey.fits(graph)
+  proved require every column in 0..2 * k { is_sound(graph.segments, rows, column, unit) }
+  claim every column in 0..2 * k + 2 { is_sound(graph.segments, rows, column, unit) }
+
+  for junction in 0..rows.size {
+    invariant every at, row in rows {
+      every column in 0..2 * k { row[column] == (old rows)[at][column] }
+    }
+
+    invariant every at in 0..junction {
+      rows[at][2 * k] == units_of(survey.inward[at], unit)
+        and rows[at][2 * k + 1] == far - units_of(survey.outward[at], unit)
+    }
+
+    rows[junction][2 * k] = in_units(survey.inward[junction], unit)
+    rows[junction][2 * k + 1] = far - in_units(survey.outward[junction], unit)
+  }
+
+  proof columns_are_sound(graph, survey, rows, 2 * k, unit)
+}
+
 pub inline fn Bounds.row(self, junction: u32) -> Row { @rows[junction] }
 
 pub inline fn Bounds.prefetch(self, junction: u32) { @rows.prefetch(junction) }
 
 // No path from the junction to the one whose row is `target` is shorter than this.
 pub inline fn Bounds.at_least(self, junction: u32, target: Row) -> Int {
+  claim result == @bound(junction, target)
+
   row = @rows[junction]
   var gap = u16(0)
-  for k in 0..2 * landmark_count { gap = max(gap, row[k].saturating_sub(target[k])) }
+  for k in 0..2 * landmark_count {
+    invariant gap == widest_gap(row, target, k)
+
+    gap = max(gap, row[k].saturating_sub(target[k]))
+  }
 
   // Rounding may have widened the gap by just under a unit.
   max((Int(gap) - 1) * @unit + 1, 0)
@@ -102,6 +145,8 @@ type Survey { inward: List<Int>, outward: List<Int> }
 type Surveyor { forward: read Graph, backward: Graph, frontier: Frontier }
 
 fn Surveyor.survey(self, junction: u32) -> Survey {
+  claim is_settled(@backward, result.inward) and is_settled(@forward, result.outward)
+
   (inward, outward) = parallel.both_complete(
     () => distances_from(@backward, junction, @frontier),
     () => distances_from(@forward, junction, @frontier),
@@ -111,17 +156,28 @@ fn Surveyor.survey(self, junction: u32) -> Survey {
 }
 
 fn distances_from(graph: Graph, source: u32, take frontier: Frontier) -> List<Int> {
+  claim is_settled(graph, result)
+
   var distances = List.filled(graph.junction_count, unreached)
   distances[source] = 0
   frontier.push(0, Open { distance: 0, junction: source })
-  while frontier.pop(unreached) is some(Open { distance, junction }) {
-    if distance > distances[junction] { continue }
-    for exit in graph.exits_of(junction) {
-      further = distance + exit.length
+  proof frontier.holds_later(Open { distance: 0, junction: source }, 0, unreached)
+  loop {
+    invariant is_pending(graph, distances, frontier, -1)
+
+    Open { distance, junction } = frontier.pop(unreached) else break
+    if distance != distances[junction] { continue }
+    exits = graph.exits_of(junction)
+    for at, exit in exits {
+      invariant is_pending(graph, distances, frontier, junction) and distances[junction] == distance
+      invariant every done in exits[..at] { is_within(distances[done.to], distance, done.length) }
+
+      further: Reached = distance + exit.length
       if further >= distances[exit.to] { continue }
       distances[exit.to] = further
       graph.exits_of(exit.to).prefetch(0)
       frontier.push(further, Open { distance: further, junction: exit.to })
+      proof frontier.holds_later(Open { distance: further, junction: exit.to }, further, unreached)
     }
   }
 
@@ -129,5 +185,8 @@ fn distances_from(graph: Graph, source: u32, take frontier: Frontier) -> List<In
 }
 
 fn in_units(distance: Int, unit: Int) -> u16 {
+  proved require distance >= 0 and unit >= 1
+  claim result == units_of(distance, unit)
+
   if distance == unreached { far } else { u16(min(distance / unit, far)) }
 }

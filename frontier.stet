@@ -42,7 +42,13 @@ pub type Frontier {
 
 // The entry is in the frontier, and a pop whose limit is at least `key` won't return none.
 pub spec fn Frontier.holds(self, open: Open, key: Int) -> Bool {
+  opaque
+
   @has_near(open, key) or (@has_distant(open, key) and key >= @base + (max_buckets << @shift))
+}
+
+pub proof fn Frontier.holds_later(self, open: Open, key: Int, later: Int) {
+  claim if @holds(open, key) and key <= later { @holds(open, later) }
 }
 
 // The width of a bucket suits the network's median segment. It only affects speed.
