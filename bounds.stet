@@ -93,7 +93,11 @@ inline fn add_columns(edit rows: [Row], graph: Graph, k: Int, survey: Survey, un
   proof columns_are_sound(graph, survey, rows, 2 * k, unit)
 }
 
-pub inline fn Bounds.row(self, junction: u32) -> Row { @rows[junction] }
+pub inline fn Bounds.row(self, junction: u32) -> Row {
+  claim @is_row_of(result, junction)
+
+  @rows[junction]
+}
 
 pub inline fn Bounds.prefetch(self, junction: u32) { @rows.prefetch(junction) }
 
@@ -161,7 +165,6 @@ fn distances_from(graph: Graph, source: u32, take frontier: Frontier) -> List<In
   var distances = List.filled(graph.junction_count, unreached)
   distances[source] = 0
   frontier.push(0, Open { distance: 0, junction: source })
-  proof frontier.holds_later(Open { distance: 0, junction: source }, 0, unreached)
   loop {
     invariant is_pending(graph, distances, frontier, -1)
 
@@ -177,7 +180,6 @@ fn distances_from(graph: Graph, source: u32, take frontier: Frontier) -> List<In
       distances[exit.to] = further
       graph.exits_of(exit.to).prefetch(0)
       frontier.push(further, Open { distance: further, junction: exit.to })
-      proof frontier.holds_later(Open { distance: further, junction: exit.to }, further, unreached)
     }
   }
 

@@ -228,6 +228,8 @@ pub fn Codebook.save(self, graph: Graph) -> List<u8> {
 }
 
 pub fn Codebook.load(graph: Graph, saved: [u8]) -> Codebook fails BadCodebook {
+  claim if succeeds { result.fits(graph) }
+
   if not saved.starts_with(signature) { fail :unknown_format }
   body = saved[..saved.size - 4]
   if body.size < header_size or saved.le32(body.size) != crc.crc32(0, body) { fail :corrupt }

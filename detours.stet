@@ -7,8 +7,10 @@ pub module
 import parallel
 import ./codebook { Codebook }
 import ./graph { Graph }
+import ./legs { are_waypoints }
 import ./network
-import ./route { Route }
+import ./paths { Path, is_chosen, is_direct, leads }
+import ./route { Route, is_route_of }
 import ./navigator { Navigator }
 
 pub type Segment = graph.Segment
@@ -34,16 +36,21 @@ BadSample is Shown {
 // answer never depends on the calls before it. A copy has its own scratch space and shares the
 // rest, so give each thread one.
 pub type Codec { graph: Frozen<Graph>, codebook: Frozen<Codebook>, navigator: Navigator }
+  claim @navigator.is_for(@graph) and @codebook.fits(@graph)
 
 // Makes a codec that gives shorter codes to the places that the sample's trips use most. It can
 // encode any trip, even if the sample is empty. Only a codec with the same codes can decode what it
 // writes.
 pub fn Codec.train(network: Network, sample: [List<u32>]) -> Codec fails BadSample {
+  claim if succeeds { result.is_for(network) }
+
   navigator = Navigator.new(network)
   share = max(sample.size.ceil_div(training_batches), min_batch_size)
   batches = parallel.filled_by(sample.size.ceil_div(share), batch => {
     var own = copy navigator, routes = List<Route>()
     for k, trip in sample.chunk_up_to(batch, share) {
+      invariant own.is_for(network.graph)
+
       found = route.of_trip(network.graph, trip, edit own) catch problem {
         fail BadSample { trip: batch * share + k, problem }
       }
@@ -64,6 +71,8 @@ pub fn Codec.save_codebook(self) -> List<u8> { @codebook.save(@graph) }
 // Makes a codec with the codes that `save_codebook` returned. The network has to be the same in
 // every number, since a change to one length could change where a trip's bytes lead.
 pub fn Codec.load(network: Network, saved: [u8]) -> Codec fails BadCodebook {
+  claim if succeeds { result.is_for(network) }
+
   codebook = Frozen.of(Codebook.load(network.graph, saved))
   navigator = Navigator.new(network)
   Codec { graph: network.graph, codebook, navigator }
@@ -71,24 +80,52 @@ pub fn Codec.load(network: Network, saved: [u8]) -> Codec fails BadCodebook {
 
 pub fn Codec.encode(edit self, trip: [u32]) -> List<u8> fails BadTrip {
   claim succeeds == (old self).can_drive(trip)
+  claim if succeeds and @is_proved() { @is_encoding(result, trip) }
+  claim @matches(old self)
 
   @codebook.encode(route.of_trip(@graph, trip, edit @navigator))
 }
 
 // Damage isn't always noticed, but what's returned is always a trip that can be driven.
 pub fn Codec.decode(edit self, bytes: [u8]) -> List<u32> fails Damaged {
+  claim every trip: List<u32> {
+    if @is_proved() and @is_encoding(bytes, trip) { succeeds and result == trip }
+  }
+
+  claim if succeeds and @is_proved() { @can_drive(result) }
+  claim @matches(old self)
+
   found = @codebook.decode(bytes) else return []
-  found.trip(@graph, edit @navigator) else fail :no_path
+  trip = found.trip(@graph, edit @navigator)
+  proof if @is_proved() { route.comes_back(@graph, found, trip) }
+  trip else fail :no_path
 }
 
 // Returns the segments by which a trip left the shortest path. They're what `encode` stores, along
 // with the trip's two ends.
 pub fn Codec.waypoints(edit self, trip: [u32]) -> List<u32> fails BadTrip {
-  route.of_trip(@graph, trip, edit @navigator)?.waypoints else []
+  claim succeeds == @can_drive(trip)
+  claim if succeeds and @is_proved() {
+    result.is_empty() == @is_chosen_path(trip)
+      and (trip.is_empty() or are_waypoints(@graph.segments, trip, result))
+  }
+
+  claim @matches(old self)
+
+  proof paths.empty_is_chosen(@graph.segments, 0)
+  found = route.of_trip(@graph, trip, edit @navigator) else return []
+  proof if @is_proved() { legs.direct_has_none(@graph.segments, trip, found.waypoints) }
+  found.waypoints
 }
 
 // Returns the length of a segment's code as a waypoint, or none if there's no such segment.
 pub fn Codec.waypoint_bits(self, segment: u32) -> Size? {
+  claim if result is some(bits) {
+    bits == @codebook.bits_for(segment)
+  } else {
+    segment >= @graph.segments.size
+  }
+
   if segment < @graph.segments.size { @codebook.waypoint_bits(segment) } else { none }
 }
 
@@ -96,9 +133,48 @@ pub fn Codec.waypoint_bits(self, segment: u32) -> Size? {
 // them in the network. Of equally short paths, it's the one whose last segment has the lowest
 // number, then whose last but one has, and so on.
 pub fn Codec.shortest_path(edit self, from: u32, to: u32) -> List<u32>? {
+  claim if @is_proved() and result is some(path) {
+    is_chosen(@graph.segments, from, path, to) and @is_chosen_path(path) and @can_drive(path)
+  }
+
+  claim result is none or max(from, to) < @graph.junction_count
+  claim if @is_proved() and result is none and max(from, to) < @graph.junction_count {
+    every way: Path { not leads(@graph.segments, from, way.segments, to) }
+  }
+
+  claim @matches(old self)
+
   if max(from, to) >= @graph.junction_count { return none }
 
-  @navigator.trip(@graph, from, [], to)
+  found = @navigator.trip(@graph, from, [], to)
+  proof if @is_proved() { route.is_one_leg(@graph, from, to, found) }
+  found
 }
 
+pub spec fn Codec.segments(self) -> [Segment] { @graph.segments }
+
 pub spec fn Codec.can_drive(self, trip: [u32]) -> Bool { @graph.can_drive(trip) }
+
+// The trip is the chosen path between its own two ends.
+pub spec fn Codec.is_chosen_path(self, trip: [u32]) -> Bool { is_direct(@graph.segments, trip) }
+
+// The bytes hold the trip's two ends and its waypoints.
+pub spec fn Codec.is_encoding(self, bytes: [u8], trip: [u32]) -> Bool {
+  any found: Route? {
+    @codebook.spells(bytes, found) and is_route_of(@graph.segments, trip, found)
+  }
+}
+
+// The two codecs differ only in their scratch space.
+pub spec fn Codec.matches(self, other: Codec) -> Bool {
+  identical(@graph, other.graph)
+    and identical(@codebook, other.codebook)
+    and @is_proved() == other.is_proved()
+}
+
+pub spec fn Codec.is_for(self, network: Network) -> Bool {
+  identical(@graph, network.graph) and @is_proved() == (network.hierarchy is none)
+}
+
+// Whether the proofs cover all of its searches.
+pub spec fn Codec.is_proved(self) -> Bool { @navigator.is_proved() }

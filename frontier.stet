@@ -48,6 +48,7 @@ pub spec fn Frontier.holds(self, open: Open, key: Int) -> Bool {
 }
 
 pub proof fn Frontier.holds_later(self, open: Open, key: Int, later: Int) {
+  about @holds(open, key), @holds(open, later)
   claim if @holds(open, key) and key <= later { @holds(open, later) }
 }
 

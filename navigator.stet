@@ -3,9 +3,11 @@
 
 import ./finder { Finder }
 import ./follower { Follower }
-import ./graph { Graph }
+import ./graph { Graph, Segment }
 import ./hierarchy { Hierarchy }
+import ./legs { Legs, are_legs, are_waypoints, follows, joined, leg_goal, leg_start }
 import ./network { Network }
+import ./paths { Path, end_of, is_chosen, is_direct, is_direct_for, is_trip, leads, start_of }
 import ./plan { Plan }
 import ./search { Search }
 
@@ -20,7 +22,16 @@ type Shortcuts {
 // Scratch space for one network. `search` is made when it's first needed, as it seldom is.
 pub type Navigator { shortcuts: Shortcuts?, search: Search?, ends: List<u32> = [] }
 
+pub spec fn Navigator.is_for(self, graph: Graph) -> Bool {
+  if @search is some(search) { search.is_for(graph) }
+}
+
+// Whether the proofs cover all of its searches.
+pub spec fn Navigator.is_proved(self) -> Bool { @shortcuts is none }
+
 pub fn Navigator.new(network: Network) -> Navigator {
+  claim result.is_for(network.graph) and result.is_proved() == (network.hierarchy is none)
+
   hierarchy = network.hierarchy
     else return Navigator { shortcuts: none, search: Search.new(network.graph) }
   shortcuts = Shortcuts { hierarchy, finder: Finder.new(hierarchy), follower: Follower.new() }
@@ -30,7 +41,7 @@ pub fn Navigator.new(network: Network) -> Navigator {
   Navigator { shortcuts, search }
 }
 
-fn Navigator.slowly<T>(edit self, graph: Graph, job: fn(edit Search) -> T) -> T {
+inline fn Navigator.slowly<T>(edit self, graph: Graph, job: fn(edit Search) -> T) -> T {
   if @search is none { @search = Search.new(graph) }
   edit search = @search else panic("it was just made")
   job(edit search)
@@ -45,29 +56,86 @@ pub fn Navigator.trip(
   waypoints: [u32],
   end: u32,
 ) -> List<u32>? {
-  @ends.clear()
-  @ends.push(start)
-  for number in waypoints {
-    @ends.extend([graph.segments[number].from, graph.segments[number].to])
-  }
+  proved require @is_for(graph)
+  claim @is_for(graph) and @is_proved() == (old self).is_proved()
+  claim if @is_proved() { is_answer(graph.segments, start, waypoints, end, result) }
 
-  @ends.push(end)
+  @find_ends(graph, start, waypoints, end)
   if edit @shortcuts is some(fast) {
     found = fast.trip(@ends, waypoints)
     if found is not none or fast.hierarchy.coverage == :every_path { return found }
   }
 
   var trip = List<u32>()
-  for leg in 0..=waypoints.size {
+  spec var done = List<Path>()
+  for leg in 0..waypoints.size + 1 {
+    invariant @is_for(graph) and @is_proved() == (old self).is_proved()
+    invariant are_ends(graph.segments, start, waypoints, end, @ends)
+    invariant done.size == leg and are_legs(graph.segments, start, waypoints, end, done)
+    invariant trip == joined(done, waypoints[..min(leg, waypoints.size)])
+
     (from, to) = (@ends[2 * leg], @ends[2 * leg + 1])
+    spec before = trip
     if not @slowly(graph, (edit search) => search.append_path(graph, from, to, edit trip)) {
+      proof legs.needs_leg(graph.segments, start, waypoints, end, leg)
       return none
     }
 
-    trip.push(waypoints.get(leg) else break)
+    proof legs.add_leg(done, waypoints, trip[before.size..])
+    spec done += [Path { segments: trip[before.size..] }]
+    if waypoints.get(leg) is some(waypoint) { trip.push(waypoint) }
   }
 
+  proof legs.all_legs(graph.segments, start, waypoints, end, done)
   trip
+}
+
+// It's the trip that follows the waypoints, or none if no trip does.
+pub spec fn is_answer(
+  map: [Segment],
+  start: Int,
+  waypoints: [u32],
+  end: Int,
+  found: List<u32>?,
+) -> Bool {
+  if found is some(trip) {
+    follows(map, start, waypoints, end, trip)
+  } else {
+    every trip: Path { not follows(map, start, waypoints, end, trip.segments) }
+  }
+}
+
+// Lists the junctions where each leg starts and ends.
+inline fn Navigator.find_ends(edit self, graph: Graph, start: u32, waypoints: [u32], end: u32) {
+  claim are_ends(graph.segments, start, waypoints, end, @ends)
+  claim identical(@search, old @search) and identical(@shortcuts, old @shortcuts)
+
+  @ends.clear()
+  @ends.push(start)
+  for at, number in waypoints {
+    invariant @ends.size == 2 * at + 1
+    invariant every k in 0..=at {
+      @ends[2 * k] == leg_start(graph.segments, start, waypoints, k)
+    }
+
+    invariant every k in 0..at {
+      waypoints[k] < graph.segments.size
+        and @ends[2 * k + 1] == leg_goal(graph.segments, waypoints, end, k)
+    }
+
+    @ends.extend([graph.segments[number].from, graph.segments[number].to])
+  }
+
+  @ends.push(end)
+}
+
+spec fn are_ends(map: [Segment], start: Int, waypoints: [u32], end: Int, ends: [u32]) -> Bool {
+  ends.size == 2 * waypoints.size + 2
+    and (every waypoint in waypoints { waypoint < map.size })
+    and every leg in 0..=waypoints.size {
+      ends[2 * leg] == leg_start(map, start, waypoints, leg)
+        and ends[2 * leg + 1] == leg_goal(map, waypoints, end, leg)
+    }
 }
 
 // `ends` has the junctions where each leg starts and ends.
@@ -97,27 +165,44 @@ fn Shortcuts.trip(edit self, ends: [u32], waypoints: [u32]) -> List<u32>? {
 // Returns the segments by which a trip left the chosen path. It has to be one that can be driven,
 // and not empty.
 pub fn Navigator.waypoints(edit self, graph: Graph, trip: [u32]) -> List<u32> {
+  spec map = graph.segments
+  proved require @is_for(graph) and is_trip(map, trip)
+  claim @is_for(graph) and @is_proved() == (old self).is_proved()
+  claim if @is_proved() { are_waypoints(map, trip, result) }
+
   if edit @shortcuts is some(fast) {
     fast.follower.load(graph, fast.hierarchy, trip)
     fast.follower.guess_legs(fast.hierarchy, edit fast.finder, trip)
   }
 
   var waypoints = List<u32>(), at = 0
+  spec var done = List<Path>()
   while at < trip.size {
-    at = @leg_end(graph, trip, at)
-    waypoints.push(trip.get(at) else break)
-    at += 1
+    invariant @is_for(graph) and @is_proved() == (old self).is_proved() and at >= 0
+    invariant if @is_proved() { legs.is_split_to(map, trip, at, done, waypoints) }
+
+    end = @leg_end(graph, trip, at)
+    proof if @is_proved() { legs.split_again(map, trip, at, done, waypoints, end) }
+    spec done += [Path { segments: trip[at..min(max(at, end), trip.size)] }]
+    waypoints.push(trip.get(end) else return waypoints)
+    at = end + 1
   }
 
+  proof if @is_proved() { legs.split_again(map, trip, at, done, waypoints, at) }
   waypoints
 }
 
-fn Navigator.leg_end(edit self, graph: Graph, trip: [u32], start: Int) -> Int {
+fn Navigator.leg_end(edit self, graph: Graph, trip: [u32], start: Int) -> Size {
+  proved require @is_for(graph) and is_trip(graph.segments, trip) and 0 <= start < trip.size
+  claim @is_for(graph) and @is_proved() == (old self).is_proved()
+  claim if @is_proved() { is_direct_for(graph.segments, trip[start..], result - start) }
+
   if edit @shortcuts is some(fast) {
     if fast.follower.leg_end(fast.hierarchy, edit fast.finder, trip, start) is some(end) {
       return end
     }
   }
 
+  proof paths.start_is_trip(graph.segments, trip, start)
   start + @slowly(graph, (edit search) => search.matching_size(graph, trip[start..]))
 }

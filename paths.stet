@@ -4,7 +4,7 @@
 // then whose last but one has, and so on. The rule is about the paths alone, so it doesn't matter
 // in what order a search comes across them. `map` is always a network's segments.
 
-import ./graph { Segment }
+import ./graph { Graph, Segment }
 
 // Any list of segment numbers, however long.
 pub spec data Path { segments: List<u32> }
@@ -121,5 +121,123 @@ pub proof fn start_is_chosen(map: [Segment], from: Int, path: [u32], to: Int, si
     }
 
     start_is_chosen(map, from, but_last(path), before, size)
+  }
+}
+
+// Where a trip starts.
+pub spec fn start_of(map: [Segment], trip: [u32]) -> Int {
+  first = trip.first() else return 0
+  map.get(first)?.from else 0
+}
+
+pub spec fn is_trip(map: [Segment], trip: [u32]) -> Bool {
+  leads(map, start_of(map, trip), trip, end_of(map, start_of(map, trip), trip))
+}
+
+// The trip is the chosen path between its own two ends.
+pub spec fn is_direct(map: [Segment], trip: [u32]) -> Bool {
+  is_chosen(map, start_of(map, trip), trip, end_of(map, start_of(map, trip), trip))
+}
+
+// The trip is the chosen path for `size` segments, and no more.
+pub spec fn is_direct_for(map: [Segment], trip: [u32], size: Int) -> Bool {
+  0 <= size <= trip.size
+    and is_direct(map, trip[..size])
+    and (size == trip.size or not is_direct(map, trip[..size + 1]))
+}
+
+pub proof fn splits(map: [Segment], from: Int, path: [u32], to: Int, size: Int) {
+  require leads(map, from, path, to) and 0 <= size <= path.size
+  claim leads(map, from, path[..size], end_of(map, from, path[..size]))
+  claim leads(map, end_of(map, from, path[..size]), path[size..], to)
+  claim length_of(map, path) == length_of(map, path[..size]) + length_of(map, path[size..])
+  claim size == path.size
+    or (map.get(path[size]) is some(next) and next.from == end_of(map, from, path[..size]))
+
+  prove path == path[..size] + path[size..]
+
+  joins(map, from, path[..size], path[size..], to)
+  if size < path.size {
+    prove path == path[..size + 1] + path[size + 1..] and but_last(path[..size + 1]) == path[..size]
+    joins(map, from, path[..size + 1], path[size + 1..], to)
+  }
+}
+
+pub proof fn is_a_trip(map: [Segment], from: Int, path: [u32], to: Int) {
+  require leads(map, from, path, to)
+  claim is_trip(map, path) and end_of(map, from, path) == to
+  claim path.is_empty() or start_of(map, path) == from
+  claim is_direct(map, path) == is_chosen(map, from, path, to)
+
+  splits(map, from, path, to, 0)
+}
+
+pub proof fn start_is_trip(map: [Segment], trip: [u32], size: Int) {
+  require is_trip(map, trip) and 0 <= size <= trip.size
+  claim is_trip(map, trip[..size]) and is_trip(map, trip[size..])
+
+  spec (from, to) = (start_of(map, trip), end_of(map, start_of(map, trip), trip))
+  splits(map, from, trip, to, size)
+  is_a_trip(map, from, trip[..size], end_of(map, from, trip[..size]))
+  is_a_trip(map, end_of(map, from, trip[..size]), trip[size..], to)
+}
+
+// Once a trip has left the chosen path, no longer part of it is a chosen path either.
+pub proof fn stays_indirect(map: [Segment], trip: [u32], short: Int, long: Int) {
+  require 0 <= short and long <= trip.size
+  claim if short <= long and is_direct(map, trip[..long]) { is_direct(map, trip[..short]) }
+
+  empty_is_chosen(map, 0)
+  if 0 < short <= long and is_direct(map, trip[..long]) {
+    spec from = start_of(map, trip)
+    prove trip[..long][..short] == trip[..short]
+    start_is_chosen(map, from, trip[..long], end_of(map, from, trip[..long]), short)
+  }
+}
+
+pub proof fn trips_can_be_driven(graph: Graph, trip: [u32]) {
+  decreases trip.size
+  claim graph.can_drive(trip) == is_trip(graph.segments, trip)
+
+  if trip.size > 1 { trips_can_be_driven(graph, but_last(trip)) }
+}
+
+// If there's any way between two junctions, one is chosen.
+pub proof fn some_is_chosen(map: [Segment], from: Int, path: [u32], to: Int) {
+  require leads(map, from, path, to)
+  decreases (length_of(map, path), path.last() else 0)
+  claim any best: Path { is_chosen(map, from, best.segments, to) }
+
+  empty_is_chosen(map, from)
+  prove Path { segments: [] }.segments == []
+  if path.last() is some(last) {
+    spec before = map[last].from
+    some_is_chosen(map, from, but_last(path), before)
+    prove every start: Path {
+      if is_chosen(map, from, start.segments, before) {
+        any best: Path { is_chosen(map, from, best.segments, to) }
+      }
+    } by {
+      spec mine = start.segments + [last]
+      prove but_last(mine) == start.segments and Path { segments: mine }.segments == mine
+      chosen_beats(map, from, start.segments, but_last(path), before)
+      prove every other: Path {
+        if leads(map, from, other.segments, to)
+            and other.segments != mine
+            and not beats(map, mine, other.segments) {
+          any best: Path { is_chosen(map, from, best.segments, to) }
+        }
+      } by {
+        if other.segments.last() == last {
+          prove other.segments == but_last(other.segments) + [last]
+          chosen_beats(map, from, start.segments, but_last(other.segments), before)
+        } else {
+          some_is_chosen(map, from, other.segments, to)
+        }
+      }
+
+      prove is_chosen(map, from, mine, to)
+        or any best: Path { is_chosen(map, from, best.segments, to) }
+    }
   }
 }

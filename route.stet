@@ -1,7 +1,9 @@
 // Turns a trip into its waypoints, and back.
 
-import ./graph { Graph }
-import ./navigator { Navigator }
+import ./graph { Graph, Segment }
+import ./legs { are_waypoints }
+import ./navigator { Navigator, is_answer }
+import ./paths { Path, end_of, is_chosen, is_direct, leads, start_of }
 
 // A trip of at least one segment. The car takes the chosen shortest path from the junction `start`
 // to the first waypoint, from there to the next, and at last to the junction `end`.
@@ -10,9 +12,24 @@ import ./navigator { Navigator }
 // it's stored as the number of that segment. The junction alone couldn't tell parallel roads apart.
 pub data Route { start: u32, waypoints: List<u32>, end: u32 }
 
+// It's the trip's route, or none if the trip is empty.
+pub spec fn is_route_of(map: [Segment], trip: [u32], found: Route?) -> Bool {
+  some(route) = found else return trip.is_empty()
+  not trip.is_empty()
+    and route.start == start_of(map, trip)
+    and route.end == end_of(map, route.start, trip)
+    and are_waypoints(map, trip, route.waypoints)
+}
+
 // Returns none for the empty trip. It fails if the trip can't be driven.
 pub fn of_trip(graph: Graph, trip: [u32], edit navigator: Navigator) -> Route? {
+  proved require navigator.is_for(graph)
+  claim navigator.is_for(graph) and navigator.is_proved() == (old navigator).is_proved()
+  claim succeeds == graph.can_drive(trip)
+  claim if succeeds and navigator.is_proved() { is_route_of(graph.segments, trip, result) }
+
   graph.check_trip(trip)
+  proof paths.trips_can_be_driven(graph, trip)
   start = graph.segments[try trip.first()].from
   end = graph.segments[trip[trip.size - 1]].to
   Route { start, waypoints: navigator.waypoints(graph, trip), end }
@@ -20,5 +37,63 @@ pub fn of_trip(graph: Graph, trip: [u32], edit navigator: Navigator) -> Route? {
 
 // Returns none if there's no way from one of the route's points to the next.
 pub fn Route.trip(self, graph: Graph, edit navigator: Navigator) -> List<u32>? {
+  proved require navigator.is_for(graph)
+  claim navigator.is_for(graph) and navigator.is_proved() == (old navigator).is_proved()
+  claim if navigator.is_proved() { is_answer(graph.segments, @start, @waypoints, @end, result) }
+
   navigator.trip(graph, @start, @waypoints, @end)
+}
+
+// The trip that's found for a route can be driven, and is any trip that has that route.
+pub proof fn comes_back(graph: Graph, route: Route, found: List<u32>?) {
+  spec map = graph.segments
+
+  require is_answer(map, route.start, route.waypoints, route.end, found)
+
+  claim if found is some(trip) { graph.can_drive(trip) }
+  claim every trip: List<u32> {
+    if is_route_of(map, trip, route) { found == trip }
+  } by {
+    legs.waypoints_are_followed(map, trip, route.waypoints)
+    prove Path { segments: trip }.segments == trip
+    if found is some(other) {
+      legs.one_follows(map, route.start, route.waypoints, route.end, trip, other)
+    }
+  }
+
+  if found is some(trip) {
+    legs.follower_leads(map, route.start, route.waypoints, route.end, trip)
+    paths.is_a_trip(map, route.start, trip, route.end)
+    paths.trips_can_be_driven(graph, trip)
+  }
+}
+
+// With no waypoints, it's the chosen path, or none if there's no path at all.
+pub proof fn is_one_leg(graph: Graph, from: Int, to: Int, found: List<u32>?) {
+  spec map = graph.segments
+
+  require is_answer(map, from, [], to, found)
+
+  claim if found is some(path) {
+    is_chosen(map, from, path, to) and is_direct(map, path) and graph.can_drive(path)
+  } else {
+    every way: Path { not leads(map, from, way.segments, to) }
+  }
+
+  if found is some(path) {
+    prove is_chosen(map, from, path, to)
+    paths.is_a_trip(map, from, path, to)
+    paths.trips_can_be_driven(graph, path)
+  } else {
+    prove every way: Path { not is_chosen(map, from, way.segments, to) } by {
+      if is_chosen(map, from, way.segments, to) {
+        legs.all_legs(map, from, [], to, [way])
+        prove Path { segments: legs.joined([way], []) }.segments == legs.joined([way], [])
+      }
+    }
+
+    prove every way: Path { not leads(map, from, way.segments, to) } by {
+      if leads(map, from, way.segments, to) { paths.some_is_chosen(map, from, way.segments, to) }
+    }
+  }
 }

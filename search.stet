@@ -1,14 +1,14 @@
 // Finds the chosen shortest path between two junctions, where the hierarchy can't.
-//
-// Of several equally short paths, the chosen one is that whose last segment has the lowest number,
-// then whose last but one has, and so on. The rule is about the paths alone, so it doesn't matter
-// in what order a search comes across them. Every part of a chosen path is a chosen path too.
 
-import ./bounds { Bounds }
+part proofs/search
+
+import ./bounds { Bounds, Reached, Row, unreached }
 import ./frontier { Frontier, Open }
-import ./graph { Graph }
-
-const unreached = Int.max_value()
+import ./graph { Exit, Graph, Segment, is_exit }
+import ./paths {
+  Path, beats, but_last, end_of, is_chosen, is_direct, is_direct_for, is_trip, leads, length_of,
+  start_of,
+}
 
 // The fewest segments by which the goal moves along a trip. It only affects speed.
 const min_stride = 8
@@ -33,7 +33,15 @@ pub type Search {
   waiting: List<Open> = [],  // The frontier's entries, while there's no target to order them by.
 }
 
+pub spec fn Search.is_for(self, graph: Graph) -> Bool {
+  @bounds.fit(graph) and @labels.size == graph.junction_count and every junction, label in @labels {
+    label.distance == unreached or any each in @touched { each == junction }
+  }
+}
+
 pub fn Search.new(graph: Graph) -> Search {
+  claim result.is_for(graph)
+
   Search {
     bounds: Frozen.of(Bounds.new(graph)),
     labels: List.filled(graph.junction_count, Label {}),
@@ -49,33 +57,62 @@ pub fn Search.append_path(
   to: u32,
   edit path: List<u32>,
 ) -> Bool {
-  @start(from)
+  proved require @is_for(graph)
+  claim @is_for(graph) and (old path).is_prefix_of(path)
+  claim if result {
+    is_chosen(graph.segments, from, path[old path.size..], to)
+  } else {
+    path == old path and every way: Path { not leads(graph.segments, from, way.segments, to) }
+  }
+
+  @start(proof_only(graph), from)
   @reach(graph, to)
+  proof found_best(graph.segments, @labels, from, to)
   if @labels[to].distance == unreached { return false }
 
   first = path.size
   var junction = to
   while junction != from {
+    invariant junction < @labels.size and @labels[junction].distance < unreached
+    invariant (old path).is_prefix_of(path)
+    invariant way_to(@labels, to) == way_to(@labels, junction) + path[first..].reversed()
+
     path.push(@labels[junction].via)
     junction = @labels[junction].previous
   }
 
   path[first..].reverse()
+  prove path[first..] == way_to(@labels, to)
   true
 }
 
 // Returns how many of a trip's first segments are the chosen path to where they lead.
 pub fn Search.matching_size(edit self, graph: Graph, trip: [u32]) -> Size {
+  proved require @is_for(graph) and is_trip(graph.segments, trip)
+  claim @is_for(graph) and is_direct_for(graph.segments, trip, result)
+
+  proof paths.empty_is_chosen(graph.segments, 0)
   first = trip.first() else return 0
-  @start(graph.segments[first].from)
+  @start(proof_only(graph), graph.segments[first].from)
 
   // The answer is always between these two. One search serves for every goal, and the goals move on
   // a little at a time, since searching beyond the detour is wasted work.
   var matched: Size = 0, limit = trip.size
   while matched < limit {
+    invariant @is_under_way(graph) and @source == start_of(graph.segments, trip)
+    invariant matched <= limit <= trip.size and is_direct(graph.segments, trip[..matched])
+    invariant limit == trip.size or not is_direct(graph.segments, trip[..limit + 1])
+
     goal = min(matched + min_stride + matched / 4, limit)
     @reach(graph, graph.segments[trip[goal - 1]].to)
-    if @first_beaten(graph, trip[..goal]) is some(at) { limit = at } else { matched = goal }
+    proof paths.start_is_trip(graph.segments, trip, goal)
+    if @first_beaten(graph, trip[..goal]) is some(at) {
+      prove trip[..goal][..at + 1] == trip[..at + 1]
+      proof paths.stays_indirect(graph.segments, trip, at + 1, matched)
+      limit = at
+    } else {
+      matched = goal
+    }
   }
 
   matched
@@ -84,19 +121,47 @@ pub fn Search.matching_size(edit self, graph: Graph, trip: [u32]) -> Size {
 // Returns the position of the first segment of a trip whose end the search has reached in a better
 // way. Once the trip's own end has been reached, there's one unless the trip is the chosen path.
 fn Search.first_beaten(self, graph: Graph, trip: [u32]) -> Size? {
-  var driven = 0
+  spec map = graph.segments
+  proved require is_trip(map, trip) and @source == start_of(map, trip)
+  proved require is_final(map, @labels, @source, end_of(map, @source, trip))
+  claim if result is some(at) {
+    at < trip.size and not is_direct(map, trip[..at + 1])
+  } else {
+    is_direct(map, trip)
+  }
+
+  var driven: Reached = 0
   for at, number in trip {
+    invariant driven == length_of(map, trip[..at]) and is_unbeaten(map, @labels, trip[..at])
+
+    prove but_last(trip[..at + 1]) == trip[..at]
     segment = graph.segments[number]
     driven += segment.length
     label = @labels[segment.to]
-    if is_better(label.distance, label.via, driven, number) { return at }
+    if is_better(label.distance, label.via, driven, number) {
+      proof paths.start_is_trip(map, trip, at + 1)
+      proof beaten_is_not_chosen(map, @labels, @source, trip[..at + 1], segment.to)
+      return at
+    }
   }
 
+  proof unbeaten_is_chosen(map, @labels, @source, trip, end_of(map, @source, trip))
   none
 }
 
-fn Search.start(edit self, source: u32) {
-  for junction in @touched { @labels[junction] = Label {} }
+fn Search.start(edit self, graph: ProofOnly<Graph>, source: u32) {
+  proved require @is_for(graph)
+  claim @is_under_way(graph) and @source == source
+
+  for at, junction in @touched {
+    invariant @labels.size == old @labels.size
+    invariant every other, label in @labels {
+      label.distance == unreached or any k in at..@touched.size { @touched[k] == other }
+    }
+
+    @labels[junction] = Label {}
+  }
+
   @touched.clear()
   @frontier.reset(0)
 
@@ -110,32 +175,74 @@ fn Search.start(edit self, source: u32) {
 // that it goes on through the estimates that equal the target's distance, since those may be ties.
 // It can be called again for another target, and carries on from what it has found.
 simd fn Search.reach(edit self, graph: Graph, target: u32) {
-  aim = @bounds.row(target)
-  @waiting.clear()
-  @frontier.list(edit @waiting)
-  @frontier.reset(@bounds.at_least(@source, aim))
-  for open in @waiting {
-    if open.distance > @labels[open.junction].distance { continue }
-    @frontier.push(open.distance + @bounds.at_least(open.junction, aim), open)
-  }
+  proved require @is_under_way(graph)
+  claim @is_under_way(graph) and @source == old @source
+  claim is_final(graph.segments, @labels, @source, target)
 
-  while @frontier.pop(@labels[target].distance) is some(Open { distance, junction }) {
-    if distance > @labels[junction].distance { continue }  // A shorter way has been found since.
+  aim = @bounds.row(target)
+  @aim_at(proof_only(graph), aim)
+  loop {
+    invariant @is_aimed(graph, aim, -1)
+      and @source == old @source
+      and @bounds.is_row_of(aim, target)
+
+    Open { distance, junction } = @frontier.pop(@labels[target].distance) else break
+    if distance != @labels[junction].distance { continue }  // A shorter way has been found since.
 
     exits = graph.exits_of(junction)
     for exit in exits { @bounds.prefetch(exit.to) }
-    for exit in exits {
-      further = distance + exit.length
-      known = @labels[exit.to]
-      if not is_better(further, exit.segment, known.distance, known.via) { continue }
+    for at, exit in exits {
+      invariant @is_aimed(graph, aim, junction)
+        and @source == old @source
+        and @bounds.is_row_of(aim, target)
+      invariant @labels[junction].distance == distance
+      invariant every done in exits[..at] { is_tried(graph.segments, @labels, done.segment) }
 
-      @labels[exit.to] = Label { distance: further, via: exit.segment, previous: junction }
-      if known.distance == unreached { @touched.push(exit.to) }
-      if further < known.distance {
-        graph.exits_of(exit.to).prefetch(0)
-        estimate = further + @bounds.at_least(exit.to, aim)
-        @frontier.push(estimate, Open { distance: further, junction: exit.to })
-      }
+      @try_exit(graph, aim, junction, distance, exit)
     }
+  }
+
+  proof @is_done(graph, aim, target)
+}
+
+// Sorts the frontier by the estimates for a new target.
+inline fn Search.aim_at(edit self, graph: ProofOnly<Graph>, aim: Row) {
+  proved require @is_under_way(graph)
+  claim @is_aimed(graph, aim, -1) and @source == old @source and identical(@bounds, old @bounds)
+
+  @waiting.clear()
+  @frontier.list(edit @waiting)
+  @frontier.reset(@bounds.at_least(@source, aim))
+  for at, open in @waiting {
+    invariant every done in @waiting[..at] {
+      if @labels.get(done.junction)?.distance == done.distance { @is_waiting(done.junction, aim) }
+    }
+
+    if open.distance > @labels[open.junction].distance { continue }
+    @frontier.push(open.distance + @bounds.at_least(open.junction, aim), open)
+  }
+}
+
+inline fn Search.try_exit(edit self, graph: Graph, aim: Row, from: u32, distance: Int, exit: Exit) {
+  proved require @is_aimed(graph, aim, from) and is_exit(exit, graph.segments, from)
+  proved require @labels[from].distance == distance
+  claim @is_aimed(graph, aim, from) and @source == old @source and identical(@bounds, old @bounds)
+  claim @labels[from].distance == distance and is_tried(graph.segments, @labels, exit.segment)
+  claim every number, segment in graph.segments {
+    if segment.from == from and is_tried(graph.segments, old @labels, number) {
+      is_tried(graph.segments, @labels, number)
+    }
+  }
+
+  further: Reached = distance + exit.length
+  known = @labels[exit.to]
+  if not is_better(further, exit.segment, known.distance, known.via) { return }
+
+  @labels[exit.to] = Label { distance: further, via: exit.segment, previous: from }
+  if known.distance == unreached { @touched.push(exit.to) }
+  if further < known.distance {
+    graph.exits_of(exit.to).prefetch(0)
+    estimate = further + @bounds.at_least(exit.to, aim)
+    @frontier.push(estimate, Open { distance: further, junction: exit.to })
   }
 }

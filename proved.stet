@@ -1,0 +1,35 @@
+// The spec's three rules, as claims about the calls that a user makes. A codec here can be in any
+// state, so each holds whatever the codec was used for before.
+
+import ./detours { Codec }
+import ./paths
+
+// Every trip that can be driven comes back segment for segment, and any other is refused.
+pub fn comes_back(edit encoder: Codec, edit decoder: Codec, trip: List<u32>) -> List<u32> {
+  proved require encoder.matches(decoder) and encoder.is_proved()
+  claim if encoder.can_drive(trip) { succeeds and result == trip } else { fails }
+
+  decoder.decode(encoder.encode(trip))
+}
+
+// Any two codecs break a tie in the same way.
+pub fn choose_alike(edit one: Codec, edit other: Codec, from: u32, to: u32) -> Bool {
+  proved require one.matches(other) and one.is_proved()
+  claim result
+
+  (mine, yours) = (one.shortest_path(from, to), other.shortest_path(from, to))
+  proof if (mine, yours) is (some(a), some(b)) {
+    paths.one_is_chosen(one.segments(), from, a, b, to)
+  }
+
+  mine == yours
+}
+
+// A trip that follows the chosen shortest path has no waypoints.
+pub fn needs_no_waypoints(edit planner: Codec, edit encoder: Codec, from: u32, to: u32) -> Bool {
+  proved require planner.matches(encoder) and planner.is_proved()
+  claim succeeds and result
+
+  path = planner.shortest_path(from, to) else return true
+  encoder.waypoints(path).is_empty()
+}
