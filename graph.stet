@@ -1,8 +1,7 @@
 // The roads as the caller gave them: numbered junctions, and the one-way segments between them.
 
-part proofs/graph
-
 import xxh
+import ./groups { Groups }
 
 // With this many junctions, and every segment as long as it can be, a search's sums of distances
 // still fit in an Int.
@@ -101,80 +100,12 @@ fn build(junction_count: Size, take segments: List<Segment>) -> Graph {
   proved require junction_count <= max_count and joins_junctions(segments, junction_count)
   claim result.junction_count == junction_count and result.segments == old segments
 
-  first_exit = count_exits(junction_count, segments)
-  var next_free = copy first_exit
-  var exits = List.filled(segments.size, Exit { to: 0, length: 0, segment: 0 })
-  for number, segment in segments {
-    invariant next_free.size == first_exit.size and exits.size == segments.size
-    invariant every junction in 0..junction_count {
-      next_free[junction] == first_exit[junction] + leaving(segments, number, junction)
-    }
+  Groups { first, members } = Groups.new(segments.map(segment => segment.from), junction_count)
+  exits = members.map(number => {
+    Exit { to: segments[number].to, length: segments[number].length, segment: number }
+  })
 
-    invariant every junction in 0..junction_count {
-      every at in first_exit[junction]..next_free[junction] {
-        at < exits.size and is_exit(exits[at], segments, junction)
-      }
-    }
-
-    invariant every done in 0..number {
-      slot_of(segments, first_exit, done) < next_free[segments[done].from]
-        and exits.get(slot_of(segments, first_exit, done)) is some(exit)
-        and exit.segment == done
-    }
-
-    prove every junction in 0..junction_count { next_free[junction] <= first_exit[junction + 1] }
-    prove leaving(segments, number + 1, segment.from)
-      <= leaving(segments, segments.size, segment.from)
-    edit slot = next_free[segment.from]
-    exits[slot] = Exit { to: segment.to, length: segment.length, segment: u32(number) }
-    slot += 1
-  }
-
-  prove every number, segment in segments {
-    mine = exits[first_exit[segment.from]..first_exit[segment.from + 1]]
-    mine.get(leaving(segments, number, segment.from)) is some(exit) and exit.segment == number
-  } by {
-    prove slot_of(segments, first_exit, number) < next_free[segment.from]
-  }
-
-  Graph { junction_count, segments, first_exit, exits }
-}
-
-// Returns how many segments leave the junctions before each one, and then how many there are.
-fn count_exits(junction_count: Size, segments: [Segment]) -> List<u32> {
-  proved require joins_junctions(segments, junction_count)
-  claim result.size == junction_count + 1
-  claim every junction in 0..junction_count {
-    result[junction + 1] == result[junction] + leaving(segments, segments.size, junction)
-  }
-
-  claim every b, end in result {
-    end <= segments.size and every a in 0..b { result[a] <= end }
-  }
-
-  var first_exit = List.filled(junction_count + 1, u32(0))
-  for number, segment in segments {
-    invariant first_exit.size == junction_count + 1 and first_exit[0] == 0
-    invariant every at in 1..first_exit.size { first_exit[at] == leaving(segments, number, at - 1) }
-
-    first_exit[Int(segment.from) + 1] += 1
-  }
-
-  for junction in 0..junction_count {
-    invariant first_exit.size == junction_count + 1
-    invariant every at, count in first_exit {
-      count
-        == if at <= junction {
-          leaving_below(segments, segments.size, at)
-        } else {
-          leaving(segments, segments.size, at - 1)
-        }
-    }
-
-    first_exit[junction + 1] += first_exit[junction]
-  }
-
-  first_exit
+  Graph { junction_count, segments, first_exit: first, exits }
 }
 
 fn check_segments(junction_count: Size, segments: [Segment]) fails BadNetwork {
