@@ -3,9 +3,11 @@
 // Nodes are numbered by rank here, starting with the core's. Every chosen path climbs from its
 // start, may cross the core, and descends to its end.
 
+import parallel
 import ./contraction { Arc, Contraction, no_half }
 import ./core { Core }
 import ./graph { Graph }
+import ./inspection
 import ./layout { Point }
 import ./roads { Bend, Link, Piece, Roads, far, first_bend }
 import ./slopes { Gate, Slopes }
@@ -76,7 +78,13 @@ data Outline {
 fn outline_of(graph: Graph, core_size: Size?) -> Outline? {
   var roads = Roads.new(graph)
   node_count = roads.node_count
-  points = layout.points(node_count, roads.links)
+  (points, is_sound) = parallel.both_complete(
+    () => layout.points(node_count, roads.links),
+    () => inspection.passes(graph, roads),
+  )
+
+  if not is_sound { return none }
+
   var order = List.filled_by(node_count, node => u32(node))
   order.sort_by_int(node => points[node].key())
   done = try contraction.contract(roads, order, core_size else usual_core_size(node_count))

@@ -20,7 +20,17 @@ const batch_size = 1024
 // Where some segments are in a list of them.
 pub data Piece { start: u32 = 0, size: u32 = 0 }
 
-pub inline fn Piece.of(self, segments: [u32]) -> [u32] { segments[@start..@start + @size] }
+pub inline fn Piece.of(self, segments: [u32]) -> [u32] {
+  claim result == @path(segments) and @start + @size <= segments.size
+
+  segments[@start..@start + @size]
+}
+
+pub spec fn Piece.path(self, segments: [u32]) -> [u32] { run_of(segments, @start, @size) }
+
+pub spec fn run_of(segments: [u32], start: Int, size: Int) -> [u32] {
+  if 0 <= start <= start + size <= segments.size { segments[start..start + size] } else { [] }
+}
 
 pub data Link { from: u32, to: u32, length: Distance, piece: Piece }
 
@@ -37,6 +47,23 @@ pub inline fn Bend.outward_piece(self, k: Int) -> Piece {
 // The link that comes in by one arm goes out by the other.
 pub inline fn Bend.inward_piece(self, k: Int) -> Piece {
   Piece { start: @arms[1 - k].start - @arms[k].size, size: @arms[k].size }
+}
+
+pub spec fn Bend.outward_path(self, k: Int, segments: [u32]) -> [u32] {
+  arm = @arms.get(k) else return []
+  run_of(segments, arm.start, arm.size)
+}
+
+pub spec fn Bend.inward_path(self, k: Int, segments: [u32]) -> [u32] {
+  arm = @arms.get(k) else return []
+  run_of(segments, @arms[1 - k].start - arm.size, arm.size)
+}
+
+// Two arms lead out along the same link, and the first has farther to go.
+pub spec fn is_behind(first: Arm, last: Arm) -> Bool {
+  first.start + first.size == last.start + last.size
+    and max(first.outward, last.outward) < far
+    and first.start < last.start
 }
 
 pub data Roads {
