@@ -4,7 +4,7 @@ import ./plain
 import ./samples { Lengths, TinyRoads }
 
 fn contract_in_order(roads: Roads, core_size: Size) -> Contraction? {
-  contract(roads, List.filled_by(roads.node_count, node => u32(node)), core_size)
+  contract(roads, List.filled_by(roads.node_count, node => u32(node)), core_size, proof_only([]))
 }
 
 // Checks that each chosen path from a core node to the next one along is an arc.

@@ -6,8 +6,8 @@
 import parallel
 import ./contraction { Arc, Contraction, no_half }
 import ./core { Core }
-import ./graph { Graph }
-import ./inspection
+import ./graph { Graph, Segment }
+import ./inspection { map_of }
 import ./layout { Point }
 import ./roads { Bend, Link, Piece, Roads, far, first_bend }
 import ./slopes { Gate, Slopes }
@@ -85,9 +85,13 @@ fn outline_of(graph: Graph, core_size: Size?) -> Outline? {
 
   if not is_sound { return none }
 
-  var order = List.filled_by(node_count, node => u32(node))
-  order.sort_by_int(node => points[node].key())
-  done = try contraction.contract(roads, order, core_size else usual_core_size(node_count))
+  map: ProofOnly<List<Segment>> = proof_only(map_of(graph.segments, roads.places))
+  done = try contraction.contract(
+    roads,
+    nearby_first(points, node_count),
+    core_size else usual_core_size(node_count),
+    map,
+  )
 
   var ranked = copy done.core, level_ends = List<Int>()
   for level in reverse done.levels {
@@ -129,6 +133,18 @@ fn outline_of(graph: Graph, core_size: Size?) -> Outline? {
     across,
     below,
   }
+}
+
+// Lists the nodes so that neighbors are close together.
+fn nearby_first(points: [Point], node_count: Size) -> List<u32> {
+  proved require node_count < first_bend
+  claim contraction.lists_nodes(result, node_count)
+
+  var order = List.filled_by(node_count, node => u32(node))
+  spec unsorted = order
+  order.sort_by_int(node => points[node].key())
+  prove every node in 0..node_count { order.has(u32(node)) } by { prove unsorted[node] == node }
+  order
 }
 
 // Returns the length of a way to a place that goes through a gate, or at least `far` if there's

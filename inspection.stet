@@ -46,11 +46,12 @@ pub spec fn is_road(map: [Segment], from: Int, path: [u32], to: Int) -> Bool {
 pub spec fn are_links(map: [Segment], segments: [u32], links: [Link], node_count: Int) -> Bool {
   opaque
 
-  (every link in links {
-    is_link(map, segments, link)
-      and max(link.from, link.to) < node_count
-      and stays_under(map, link.piece.path(segments), first_bend)
-  })
+  (every segment in map { segment.to < node_count or segment.to >= first_bend })
+    and (every link in links {
+      is_link(map, segments, link)
+        and max(link.from, link.to) < node_count
+        and stays_under(map, link.piece.path(segments), first_bend)
+    })
     and every from in 0..node_count {
       every to in 0..node_count {
         every road: Path {
