@@ -3,14 +3,18 @@
 // Nodes are numbered by rank here, starting with the core's. Every chosen path climbs from its
 // start, may cross the core, and descends to its end.
 
+part proofs/hierarchy
+
 import parallel
-import ./contraction { Arc, Contraction, no_half }
-import ./core { Core }
+import ./contraction { Arc, Contraction, Stage, no_half, still_left }
+import ./core { Core, are_across, is_across }
 import ./graph { Graph, Segment }
-import ./inspection { map_of }
+import ./inspection { are_bends, are_places, is_link, is_road, map_of }
 import ./layout { Point }
-import ./roads { Bend, Link, Piece, Roads, far, first_bend }
-import ./slopes { Gate, Slopes }
+import ./paths { Path, is_chosen, leads, length_of }
+import ./roads { Arm, Bend, Link, Piece, Roads, far, first_bend, run_of }
+import ./slopes { Gate, Slopes, are_below, is_below }
+import ./ways { head, is_renamed, is_sought, stays_under }
 
 // The shortcuts of a road network have about twice as many segments as it has.
 const max_growth = 50
@@ -46,9 +50,10 @@ fn usual_core_size(node_count: Size) -> Size {
 // Returns none for a network that's too unlike roads. `core_size` only affects speed.
 pub fn Hierarchy.new(graph: Graph, core_size: Size? = none) -> Hierarchy? {
   var outline = try outline_of(graph, core_size)
+  map: ProofOnly<List<Segment>> = proof_only(map_of(graph.segments, outline.places))
   (bare, rises) = Slopes.without_gates(outline.points.size, outline.core_size, outline.below.take())
   var slopes = bare
-  tables = try Core.new(outline.core_size, outline.across, outline.segments)
+  tables = try Core.new(outline.core_size, outline.across, outline.segments, map)
   if not slopes.find_gates(tables, rises, outline.level_ends, outline.points, outline.segments) {
     return none
   }
@@ -76,6 +81,8 @@ data Outline {
 }
 
 fn outline_of(graph: Graph, core_size: Size?) -> Outline? {
+  claim if result is some(outline) { outline.fits(graph) }
+
   var roads = Roads.new(graph)
   node_count = roads.node_count
   (points, is_sound) = parallel.both_complete(
@@ -93,35 +100,18 @@ fn outline_of(graph: Graph, core_size: Size?) -> Outline? {
     map,
   )
 
-  var ranked = copy done.core, level_ends = List<Int>()
-  for level in reverse done.levels {
-    ranked.extend(level)
-    level_ends.push(ranked.size)
-  }
+  Ranks { ranked, ranks, level_ends } = try rank(done, node_count)
+  spec before = roads
+  pieces = try spell_out(done.arcs, roads.links.take(), edit roads.segments, done.stage)
+  renumber(edit roads.places, edit roads.bends, ranks)
 
-  var ranks = List.filled(node_count, u32(0))
-  for rank, node in ranked { ranks[node] = u32(rank) }
-  for edit place in roads.places {
-    if place < first_bend { place = ranks[place] }
-  }
-
-  for edit bend in roads.bends {
-    for edit arm in bend.arms { arm.node = ranks[arm.node] }
-  }
-
-  pieces = try spell_out(done.arcs, roads.links.take(), edit roads.segments)
-  var across = List<Link>(), below = List<Link>()
-  below.reserve_exact(done.arcs.size)
-  for number, arc in done.arcs {
-    link = Link {
-      from: ranks[arc.from],
-      to: ranks[arc.to],
-      length: arc.length,
-      piece: pieces[number],
-    }
-
-    if max(link.from, link.to) < done.core.size { across.push(link) } else { below.push(link) }
-  }
+  spec renamed = map_of(graph.segments, roads.places)
+  proof keeps_places(graph, before.places, roads.places, ranked, ranks, roads.bends.size)
+  proof keeps_bends(
+    map, renamed, ranked, ranks, before.segments, roads.segments, before.bends, roads.bends,
+  )
+  (across, below) = sort_arcs(done.arcs, pieces, ranks, done.core.size)
+  proof keeps_arcs(done, before, renamed, ranked, ranks, pieces, roads.segments, across, below)
 
   Outline {
     places: roads.places,
@@ -133,6 +123,92 @@ fn outline_of(graph: Graph, core_size: Size?) -> Outline? {
     across,
     below,
   }
+}
+
+// `ranked` has the nodes from the highest down, and `ranks` says where each is.
+data Ranks { ranked: List<u32>, ranks: List<u32>, level_ends: List<Int> }
+
+// This returns none unless the contraction has each node once.
+fn rank(done: Contraction, node_count: Size) -> Ranks? {
+  proved require every node in done.core { done.stage.height_of(node) == still_left }
+  proved require every height, level in done.levels {
+    every node in level { done.stage.height_of(node) == height }
+  }
+
+  claim if result is some(found) {
+    found.ranks.size == node_count
+      and are_inverse(found.ranked, found.ranks)
+      and descends(done.stage, found.ranked, done.core.size)
+  }
+
+  var ranked = copy done.core, level_ends = List<Int>()
+  for height, level in reverse done.levels {
+    invariant descends(done.stage, ranked, done.core.size)
+      and every node in ranked { done.stage.height_of(node) >= height }
+
+    ranked.extend(level)
+    level_ends.push(ranked.size)
+  }
+
+  var ranks = List.filled(node_count, unplaced)
+  for at, node in ranked {
+    invariant ranks.size == node_count
+      and every earlier in 0..at { ranks.get(ranked[earlier]) == earlier and earlier < unplaced }
+    invariant every each, found in ranks { found == unplaced or ranked.get(found) == each }
+
+    if ranks[node] != unplaced or at >= unplaced { return none }
+    ranks[node] = u32(at)
+  }
+
+  if ranked.size != node_count or ranks.has(unplaced) {
+    none
+  } else {
+    Ranks { ranked, ranks, level_ends }
+  }
+}
+
+fn renumber(edit places: [u32], edit bends: [Bend], ranks: [u32]) {
+  proved require ranks.size < first_bend
+  claim every at, place in old places { places[at] == rename(ranks, place) }
+  claim every at, bend in old bends { is_renumbered(bend, bends[at], ranks) }
+
+  for edit place in places {
+    if place < first_bend { place = ranks[place] }
+  }
+
+  for edit bend in bends {
+    (bend.arms[0].node, bend.arms[1].node) = (ranks[bend.arms[0].node], ranks[bend.arms[1].node])
+  }
+}
+
+// Returns the arcs that are across the core and those that are below it, between their nodes'
+// ranks.
+fn sort_arcs(
+  arcs: [Arc],
+  pieces: [Piece],
+  ranks: [u32],
+  core_size: Size,
+) -> (List<Link>, List<Link>) {
+  claim are_sorted(arcs, pieces, ranks, core_size, arcs.size, result.0, result.1)
+
+  var across = List<Link>(), below = List<Link>()
+  below.reserve_exact(arcs.size)
+  for number, arc in arcs {
+    invariant are_sorted(arcs, pieces, ranks, core_size, number, across, below)
+
+    link = Link {
+      from: ranks[arc.from],
+      to: ranks[arc.to],
+      length: arc.length,
+      piece: pieces[number],
+    }
+
+    prove is_link_for(arcs, pieces, ranks, number, link)
+    if link.from == link.to { continue }
+    if max(link.from, link.to) < core_size { across.push(link) } else { below.push(link) }
+  }
+
+  (across, below)
 }
 
 // Lists the nodes so that neighbors are close together.
@@ -186,8 +262,67 @@ pub fn Hierarchy.prefetch(self, places: [u32]) {
 
 // Adds the shortcuts' segments to the roads' list, and returns where each arc's are. An arc that's
 // half of a longer one needs no room of its own. This returns none if they would take too much.
-fn spell_out(arcs: [Arc], links: [Link], edit segments: List<u32>) -> List<Piece>? {
-  most_segments = min(max_growth * (segments.size + 1000), 1 << 31)
+fn spell_out(
+  arcs: [Arc],
+  links: [Link],
+  edit segments: List<u32>,
+  stage: ProofOnly<Stage>,
+) -> List<Piece>? {
+  proved require are_made_of(arcs, links, segments, stage)
+  claim (old segments).is_prefix_of(segments)
+  claim if result is some(pieces) {
+    pieces.size == arcs.size
+      and every number, piece in pieces { piece.path(segments) == stage.arcs[number].segments }
+  }
+
+  (pieces, end) = try lay_out(arcs, links, segments.size)
+  first_free = segments.size
+  segments.reserve_exact(end - segments.size)
+  segments.grow_to(end, 0)
+  for number, arc in arcs {
+    invariant (old segments).is_prefix_of(segments)
+
+    if arc.second == no_half { continue }
+    var at = pieces[number].start
+    for half in [pieces[arc.first], pieces[arc.second]] {
+      invariant (old segments).is_prefix_of(segments)
+
+      if at < first_free { return none }
+      if half.start != at { segments.copy_items(half.start, at, half.size) }
+      at += half.size
+    }
+  }
+
+  // The pieces overlap, so it's simpler to check them than to prove that no copy spoils another.
+  for number, arc in arcs {
+    invariant every done in 0..number {
+      pieces.get(done) is some(piece) and piece.path(segments) == stage.arcs[done].segments
+    }
+
+    if arc.second == no_half {
+      if pieces[number] != links[arc.first].piece { return none }
+    } else if not is_joined(pieces[number], pieces[arc.first], pieces[arc.second], segments) {
+      return none
+    }
+  }
+
+  if pieces.size == arcs.size { pieces } else { none }
+}
+
+inline fn is_joined(whole: Piece, first: Piece, second: Piece, segments: [u32]) -> Bool {
+  claim if result {
+    whole.path(segments) == first.path(segments) + second.path(segments)
+  }
+
+  (all, middle) = (whole.of(segments), whole.start + first.size)
+  all.size == first.size + second.size
+    and (first.start == whole.start or first.of(segments) == all[..first.size])
+    and (second.start == middle or second.of(segments) == all[first.size..])
+}
+
+// Returns where each arc's segments go, and where the last of those ends.
+fn lay_out(arcs: [Arc], links: [Link], first_free: Size) -> (List<Piece>, u32)? {
+  most_segments = min(max_growth * (first_free + 1000), 1 << 31)
   var pieces = List<Piece>()
   pieces.reserve_exact(arcs.size)
   for arc in arcs {
@@ -200,7 +335,7 @@ fn spell_out(arcs: [Arc], links: [Link], edit segments: List<u32>) -> List<Piece
     )
   }
 
-  var end = u32(segments.size)
+  var end = u32(first_free)
   for number, arc in reverse arcs {
     if arc.second == no_half { continue }
     if pieces[number].start == unplaced {
@@ -216,16 +351,5 @@ fn spell_out(arcs: [Arc], links: [Link], edit segments: List<u32>) -> List<Piece
     }
   }
 
-  segments.reserve_exact(end - segments.size)
-  segments.grow_to(end, 0)
-  for number, arc in arcs {
-    if arc.second == no_half { continue }
-    var at = pieces[number].start
-    for half in [pieces[arc.first], pieces[arc.second]] {
-      if half.start != at { segments.copy_items(half.start, at, half.size) }
-      at += half.size
-    }
-  }
-
-  pieces
+  (pieces, end)
 }

@@ -20,6 +20,7 @@ pub spec fn map_of(segments: [Segment], places: [u32]) -> [Segment] {
 pub spec fn are_places(places: [u32], graph: Graph, node_count: Int, bend_count: Int) -> Bool {
   places.size == graph.junction_count
     and 0 <= node_count <= graph.junction_count
+    and bend_count <= graph.junction_count
     and (every place in places { is_place(place, node_count, bend_count) })
     and every b, place in places {
       every a in 0..b { places[a] != place }

@@ -80,7 +80,7 @@ inline fn add_pieces(hierarchy: Hierarchy, part: Part, edit pieces: List<Piece>)
       slopes.walk_up(slopes.trails[crossing.up_trail], piece => pieces.push(piece))
       top = pieces.size
       slopes.walk_up(slopes.trails[crossing.down_trail], piece => pieces.push(piece))
-      hierarchy.core.walk_back(crossing.from, crossing.to, piece => pieces.push(piece))
+      hierarchy.core.walk_back(crossing.from, crossing.to, edit pieces)
       pieces[top..].reverse()
     }
   }

@@ -6,9 +6,13 @@
 
 import parallel
 import ./core { Core }
+import ./graph { Segment }
+import ./inspection { is_link }
 import ./layout { Area, Point }
+import ./paths { Path }
 import ./roads { Distance, Link, Piece, far }
 import ./ties
+import ./ways { is_sought, stays_under }
 
 const batch_size = 256
 
@@ -60,6 +64,42 @@ data Rise { node: u32 = 0, length: Distance = far, piece: u32 = 0 }
 
 // Node n's rises begin at all[first[2 * n]] going up, and at all[first[2 * n + 1]] going down.
 pub type Rises { first: List<u32>, all: List<Rise> }
+
+// The links are paths that have an end outside the core. They have every sought one that passes
+// nothing above its lower end.
+pub spec fn are_below(
+  map: [Segment],
+  segments: [u32],
+  links: [Link],
+  core_size: Int,
+  node_count: Int,
+) -> Bool {
+  (every link in links { is_below(map, segments, link, core_size, node_count) })
+    and every from in 0..node_count {
+      every to in 0..node_count {
+        every path: Path {
+          if from != to
+              and max(from, to) >= core_size
+              and is_sought(map, from, path.segments, to)
+              and stays_under(map, path.segments, max(from, to)) {
+            any link in links { link.piece.path(segments) == path.segments }
+          }
+        }
+      }
+    }
+}
+
+pub spec fn is_below(
+  map: [Segment],
+  segments: [u32],
+  link: Link,
+  core_size: Int,
+  node_count: Int,
+) -> Bool {
+  is_link(map, segments, link)
+    and link.from != link.to
+    and core_size <= max(link.from, link.to) < node_count
+}
 
 // The core's nodes have the lowest numbers, and no link may have both of its ends there. The slopes
 // are ready once the rises have been passed to `find_gates`. Building the core in between saves

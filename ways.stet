@@ -5,7 +5,8 @@
 
 import ./graph { Segment }
 import ./paths { Path, beats, but_last, is_chosen, is_direct, leads, length_of, wins_tie }
-import ./roads { far }
+import ./roads { Piece, far }
+import ./slopes { Direction }
 
 pub spec fn is_way(map: [Segment], from: Int, path: [u32], to: Int, length: Int) -> Bool {
   leads(map, from, path, to) and length_of(map, path) == length
@@ -225,5 +226,220 @@ proof fn renames_way(
 
   if path.last() is some(last) {
     renames_way(map, other, name, from, but_last(path), map.get(last)?.from else 0)
+  }
+}
+
+// ## Slopes
+// A path on a slope is seen from its low end, which is where it starts if it goes up, and otherwise
+// where it ends.
+
+pub spec fn glue(direction: Direction, lower: [u32], upper: [u32]) -> [u32] {
+  if direction == :up { lower + upper } else { upper + lower }
+}
+
+pub spec fn rises(map: [Segment], direction: Direction, low: Int, path: [u32], high: Int) -> Bool {
+  if direction == :up { leads(map, low, path, high) } else { leads(map, high, path, low) }
+}
+
+pub spec fn is_sought_rise(
+  map: [Segment],
+  direction: Direction,
+  low: Int,
+  path: [u32],
+  high: Int,
+) -> Bool {
+  if direction == :up { is_sought(map, low, path, high) } else { is_sought(map, high, path, low) }
+}
+
+pub proof fn stack_up(
+  map: [Segment],
+  direction: Direction,
+  low: Int,
+  lower: [u32],
+  middle: Int,
+  upper: [u32],
+  high: Int,
+) {
+  require rises(map, direction, low, lower, middle) and rises(map, direction, middle, upper, high)
+
+  spec path = glue(direction, lower, upper)
+  claim rises(map, direction, low, path, high)
+    and length_of(map, path) == length_of(map, lower) + length_of(map, upper)
+  claim if is_direct(map, path) { is_direct(map, lower) and is_direct(map, upper) }
+
+  spec (from, to) = if direction == :up { (low, high) } else { (high, low) }
+  spec (first, second) = if direction == :up { (lower, upper) } else { (upper, lower) }
+  add_up(map, from, first, middle, second, to)
+  paths.is_a_trip(map, from, path, to)
+  if is_direct(map, path) {
+    halves_are_chosen(map, from, first, middle, second, to)
+    chosen_leads(map, from, first, middle)
+    chosen_leads(map, middle, second, to)
+  }
+}
+
+// A chosen path is no longer than another with the same ends, and wins any tie with it.
+pub proof fn rivals(
+  map: [Segment],
+  direction: Direction,
+  low: Int,
+  path: [u32],
+  other: [u32],
+  high: Int,
+) {
+  require rises(map, direction, low, path, high) and rises(map, direction, low, other, high)
+  claim if is_direct(map, path) {
+    not beats(map, other, path) and (other == path or beats(map, path, other))
+  }
+
+  spec (from, to) = if direction == :up { (low, high) } else { (high, low) }
+  paths.is_a_trip(map, from, path, to)
+  is_best(map, from, path, other, to)
+}
+
+pub proof fn sought_rises(map: [Segment], direction: Direction, low: Int, path: [u32], high: Int) {
+  require is_sought_rise(map, direction, low, path, high)
+  claim rises(map, direction, low, path, high)
+    and is_direct(map, path)
+    and (low == high) == path.is_empty()
+
+  if direction == :up {
+    chosen_leads(map, low, path, high)
+  } else {
+    chosen_leads(map, high, path, low)
+  }
+}
+
+// A path that isn't empty has only one pair of ends.
+pub proof fn has_its_ends(
+  map: [Segment],
+  direction: Direction,
+  low: Int,
+  path: [u32],
+  high: Int,
+  bottom: Int,
+  top: Int,
+) {
+  require rises(map, direction, low, path, high) and rises(map, direction, bottom, path, top)
+  claim (low == bottom and high == top) or (path.is_empty() and low == high and bottom == top)
+
+  if direction == :up {
+    paths.is_a_trip(map, low, path, high)
+  } else {
+    paths.is_a_trip(map, high, path, low)
+  }
+
+  if direction == :up {
+    paths.is_a_trip(map, bottom, path, top)
+  } else {
+    paths.is_a_trip(map, top, path, bottom)
+  }
+}
+
+// A path in two parts, which meet at `middle`.
+pub spec data Split { lower: List<u32>, middle: Int, upper: List<u32> }
+
+// Splits a path where it first comes above `top`, after leaving its low end.
+pub spec fn split(map: [Segment], direction: Direction, path: [u32], high: Int, top: Int) -> Split {
+  opaque
+
+  size = lower_size(map, direction, path, top, 1)
+  if not 0 < size < path.size { return Split { lower: path, middle: high, upper: [] } }
+  if direction == :up {
+    Split { lower: path[..size], middle: head(map, path[size - 1]), upper: path[size..] }
+  } else {
+    count = path.size - size
+    Split { lower: path[count..], middle: head(map, path[count - 1]), upper: path[..count] }
+  }
+}
+
+spec fn lower_size(map: [Segment], direction: Direction, path: [u32], top: Int, least: Int) -> Int {
+  decreases path.size - least
+  claim result >= least
+    and (least < 1 or result >= path.size or stop_of(map, direction, path, result) < top)
+  claim least < 1
+    or every size in least..min(result, path.size) { stop_of(map, direction, path, size) >= top }
+
+  if least >= path.size or stop_of(map, direction, path, least) < top {
+    least
+  } else {
+    lower_size(map, direction, path, top, least + 1)
+  }
+}
+
+spec fn stop_of(map: [Segment], direction: Direction, path: [u32], size: Int) -> Int {
+  place_at(map, 0, path, if direction == :up { size } else { path.size - size })
+}
+
+pub proof fn splits_at(
+  map: [Segment],
+  direction: Direction,
+  low: Int,
+  path: [u32],
+  high: Int,
+  top: Int,
+) {
+  require is_sought_rise(map, direction, low, path, high) and low != high
+
+  spec parts = split(map, direction, path, high, top)
+  claim path == glue(direction, parts.lower, parts.upper) and not parts.lower.is_empty()
+  claim is_sought_rise(map, direction, low, parts.lower, parts.middle)
+    and stays_under(map, parts.lower, top)
+  claim is_sought_rise(map, direction, parts.middle, parts.upper, high)
+  claim length_of(map, path) == length_of(map, parts.lower) + length_of(map, parts.upper)
+  claim if parts.upper.is_empty() { parts.middle == high } else { 0 <= parts.middle < top }
+  claim every roof: Int {
+    if stays_under(map, path, roof) {
+      stays_under(map, parts.upper, roof) and (parts.upper.is_empty() or parts.middle >= roof)
+    }
+  }
+
+  spec size = lower_size(map, direction, path, top, 1)
+  sought_rises(map, direction, low, path, high)
+  paths.empty_is_chosen(map, high)
+  prove every at in 0..path.size - 1 {
+    head(map, path[at])
+      == stop_of(map, direction, path, if direction == :up { at + 1 } else { path.size - at - 1 })
+  }
+
+  if size < path.size {
+    if direction == :up {
+      cut_chosen(map, low, path, high, size)
+    } else {
+      cut_chosen(map, high, path, low, path.size - size)
+    }
+  }
+}
+
+// The segments of some pieces, which are listed from the bottom up.
+pub spec fn stacked(direction: Direction, pieces: [Piece], segments: [u32]) -> [u32] {
+  decreases pieces.size
+
+  top = pieces.last() else return []
+  glue(direction, stacked(direction, pieces[..pieces.size - 1], segments), top.path(segments))
+}
+
+pub proof fn stack_more(direction: Direction, lower: [Piece], upper: [Piece], segments: [u32]) {
+  decreases upper.size
+  claim stacked(direction, lower + upper, segments)
+    == glue(direction, stacked(direction, lower, segments), stacked(direction, upper, segments))
+
+  if upper.size > 0 {
+    prove (lower + upper)[..lower.size + upper.size - 1] == lower + upper[..upper.size - 1]
+    stack_more(direction, lower, upper[..upper.size - 1], segments)
+  }
+}
+
+pub proof fn turns_over(pieces: [Piece], segments: [u32]) {
+  decreases pieces.size
+  claim stacked(:up, pieces.reversed(), segments) == stacked(:down, pieces, segments)
+  claim stacked(:down, pieces.reversed(), segments) == stacked(:up, pieces, segments)
+
+  if pieces.last() is some(top) {
+    spec rest = pieces[..pieces.size - 1]
+    turns_over(rest, segments)
+    prove pieces.reversed() == [top] + rest.reversed()
+    stack_more(:up, [top], rest.reversed(), segments)
+    stack_more(:down, [top], rest.reversed(), segments)
   }
 }
