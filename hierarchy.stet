@@ -26,6 +26,8 @@ const unplaced = u32.max_value()
 pub type Coverage = every_path | most_paths | short_paths
 
 fn coverage_of(graph: Graph) -> Coverage {
+  claim (result == :every_path) == (graph.segments.sum(segment => Int(segment.length)) < far)
+
   total = graph.segments.sum(segment => Int(segment.length))
   if total < far { return :every_path }
 
@@ -41,6 +43,23 @@ pub type Hierarchy {
   pub readonly slopes: Slopes,
   pub readonly coverage: Coverage,
 }
+  claim @slopes.is_ready(@slopes.outlooks.size) and @core.segments == @segments
+  claim @slopes.stairs.is_of(@core.map, @segments, @core.size, @slopes.outlooks.size)
+  claim are_bends(@core.map, @segments, @bends) and @slopes.outlooks.size < first_bend
+  claim every segment in @core.map { @has_place(segment.from) and @has_place(segment.to) }
+
+// The network's segments, with each junction renamed as its place.
+pub spec fn Hierarchy.map(self) -> [Segment] { @core.map }
+
+pub spec fn Hierarchy.has_place(self, place: Int) -> Bool {
+  inspection.is_place(place, @slopes.outlooks.size, @bends.size)
+}
+
+pub spec fn Hierarchy.is_for(self, graph: Graph) -> Bool {
+  are_places(@places, graph, @slopes.outlooks.size, @bends.size)
+    and @map() == map_of(graph.segments, @places)
+    and if @coverage == :every_path { graph.segments.sum(segment => Int(segment.length)) < far }
+}
 
 // A larger core makes searches shorter, and its tables grow with its square.
 fn usual_core_size(node_count: Size) -> Size {
@@ -49,9 +68,17 @@ fn usual_core_size(node_count: Size) -> Size {
 
 // Returns none for a network that's too unlike roads. `core_size` only affects speed.
 pub fn Hierarchy.new(graph: Graph, core_size: Size? = none) -> Hierarchy? {
+  claim if result is some(hierarchy) { hierarchy.is_for(graph) }
+
   var outline = try outline_of(graph, core_size)
   map: ProofOnly<List<Segment>> = proof_only(map_of(graph.segments, outline.places))
-  (bare, rises) = Slopes.without_gates(outline.points.size, outline.core_size, outline.below.take())
+  (bare, rises) = Slopes.without_gates(
+    outline.points.size,
+    outline.core_size,
+    outline.below.take(),
+    map,
+    proof_only(outline.segments),
+  )
   var slopes = bare
   tables = try Core.new(outline.core_size, outline.across, outline.segments, map)
   if not slopes.find_gates(tables, rises, outline.level_ends, outline.points, outline.segments) {

@@ -8,7 +8,7 @@ fn Hierarchy.ways_to_gates(self, direction: Direction, junction: u32) -> List<Li
   span = @slopes.outlooks[@places[junction]].gates
   @slopes.trails[span.start(direction)..span.end(direction)].map(trail => {
     var pieces = List<Piece>()
-    @slopes.walk_up(trail, piece => pieces.push(piece))
+    @slopes.walk_up(trail, edit pieces)
     direction.join(pieces, @segments)
   })
 }

@@ -28,18 +28,33 @@ fn spread(coordinate: u16) -> Int {
 // An octagon on the map, as the greatest of each of x, y, x + y and x - y, and of their opposites.
 pub type Area = [u16; 8]
 
+pub spec fn covers(area: Area, part: Area) -> Bool {
+  every k in 0..8 { area[k] >= part[k] }
+}
+
+// An area meets itself unless it's empty.
+pub spec fn meets(a: Area, b: Area) -> Bool {
+  every k in 0..4 { min(a[k] + b[k + 4], a[k + 4] + b[k]) >= 2 * map_size }
+}
+
 pub inline fn Point.area(self) -> Area {
+  claim meets(result, result)
+
   (x, y, full) = (@x, @y, u16(2 * map_size))
   [x, y, x + y, x + map_size - y, full - x, full - y, full - x - y, y + map_size - x]
 }
 
 pub inline fn union(a: Area, b: Area) -> Area {
+  claim covers(result, a) and covers(result, b)
+
   var both = copy a
   for k in 0..8 { both[k] = max(a[k], b[k]) }
   both
 }
 
 pub inline fn overlap(a: Area, b: Area) -> Bool {
+  claim result == meets(a, b)
+
   var least = u32.max_value()
   for k in 0..4 {
     least = min(least, min(u32(a[k]) + b[k + 4], u32(a[k + 4]) + b[k]))

@@ -77,9 +77,9 @@ inline fn add_pieces(hierarchy: Hierarchy, part: Part, edit pieces: List<Piece>)
     :road(piece) => pieces.push(piece)
     :step(step) => pieces.push(slopes.pieces[step])
     :crossing(crossing) => {
-      slopes.walk_up(slopes.trails[crossing.up_trail], piece => pieces.push(piece))
+      slopes.walk_up(slopes.trails[crossing.up_trail], edit pieces)
       top = pieces.size
-      slopes.walk_up(slopes.trails[crossing.down_trail], piece => pieces.push(piece))
+      slopes.walk_up(slopes.trails[crossing.down_trail], edit pieces)
       hierarchy.core.walk_back(crossing.from, crossing.to, edit pieces)
       pieces[top..].reverse()
     }
