@@ -80,7 +80,7 @@ pub fn Codec.load(network: Network, saved: [u8]) -> Codec fails BadCodebook {
 
 pub fn Codec.encode(edit self, trip: [u32]) -> List<u8> fails BadTrip {
   claim succeeds == (old self).can_drive(trip)
-  claim if succeeds and @is_proved() { @is_encoding(result, trip) }
+  claim if succeeds { @is_encoding(result, trip) }
   claim @matches(old self)
 
   @codebook.encode(route.of_trip(@graph, trip, edit @navigator))
@@ -89,15 +89,15 @@ pub fn Codec.encode(edit self, trip: [u32]) -> List<u8> fails BadTrip {
 // Damage isn't always noticed, but what's returned is always a trip that can be driven.
 pub fn Codec.decode(edit self, bytes: [u8]) -> List<u32> fails Damaged {
   claim every trip: List<u32> {
-    if @is_proved() and @is_encoding(bytes, trip) { succeeds and result == trip }
+    if @is_encoding(bytes, trip) { succeeds and result == trip }
   }
 
-  claim if succeeds and @is_proved() { @can_drive(result) }
+  claim if succeeds { @can_drive(result) }
   claim @matches(old self)
 
   found = @codebook.decode(bytes) else return []
   trip = found.trip(@graph, edit @navigator)
-  proof if @is_proved() { route.comes_back(@graph, found, trip) }
+  proof route.comes_back(@graph, found, trip)
   trip else fail :no_path
 }
 
@@ -105,7 +105,7 @@ pub fn Codec.decode(edit self, bytes: [u8]) -> List<u32> fails Damaged {
 // with the trip's two ends.
 pub fn Codec.waypoints(edit self, trip: [u32]) -> List<u32> fails BadTrip {
   claim succeeds == @can_drive(trip)
-  claim if succeeds and @is_proved() {
+  claim if succeeds {
     result.is_empty() == @is_chosen_path(trip)
       and (trip.is_empty() or are_waypoints(@graph.segments, trip, result))
   }
@@ -114,7 +114,7 @@ pub fn Codec.waypoints(edit self, trip: [u32]) -> List<u32> fails BadTrip {
 
   proof paths.empty_is_chosen(@graph.segments, 0)
   found = route.of_trip(@graph, trip, edit @navigator) else return []
-  proof if @is_proved() { legs.direct_has_none(@graph.segments, trip, found.waypoints) }
+  proof legs.direct_has_none(@graph.segments, trip, found.waypoints)
   found.waypoints
 }
 
@@ -133,12 +133,12 @@ pub fn Codec.waypoint_bits(self, segment: u32) -> Size? {
 // them in the network. Of equally short paths, it's the one whose last segment has the lowest
 // number, then whose last but one has, and so on.
 pub fn Codec.shortest_path(edit self, from: u32, to: u32) -> List<u32>? {
-  claim if @is_proved() and result is some(path) {
+  claim if result is some(path) {
     is_chosen(@graph.segments, from, path, to) and @is_chosen_path(path) and @can_drive(path)
   }
 
   claim result is none or max(from, to) < @graph.junction_count
-  claim if @is_proved() and result is none and max(from, to) < @graph.junction_count {
+  claim if result is none and max(from, to) < @graph.junction_count {
     every way: Path { not leads(@graph.segments, from, way.segments, to) }
   }
 
@@ -147,7 +147,7 @@ pub fn Codec.shortest_path(edit self, from: u32, to: u32) -> List<u32>? {
   if max(from, to) >= @graph.junction_count { return none }
 
   found = @navigator.trip(@graph, from, [], to)
-  proof if @is_proved() { route.is_one_leg(@graph, from, to, found) }
+  proof route.is_one_leg(@graph, from, to, found)
   found
 }
 
@@ -167,14 +167,7 @@ pub spec fn Codec.is_encoding(self, bytes: [u8], trip: [u32]) -> Bool {
 
 // The two codecs differ only in their scratch space.
 pub spec fn Codec.matches(self, other: Codec) -> Bool {
-  identical(@graph, other.graph)
-    and identical(@codebook, other.codebook)
-    and @is_proved() == other.is_proved()
+  identical(@graph, other.graph) and identical(@codebook, other.codebook)
 }
 
-pub spec fn Codec.is_for(self, network: Network) -> Bool {
-  identical(@graph, network.graph) and @is_proved() == (network.hierarchy is none)
-}
-
-// Whether the proofs cover all of its searches.
-pub spec fn Codec.is_proved(self) -> Bool { @navigator.is_proved() }
+pub spec fn Codec.is_for(self, network: Network) -> Bool { identical(@graph, network.graph) }

@@ -6,7 +6,7 @@ import ./samples { Lengths, TinyRoads, tiny_size }
 fn Finder.path_to(edit self, hierarchy: Hierarchy, to: u32) -> List<u32>? {
   if not @search(hierarchy, hierarchy.places[to]) { return none }
   var plan = Plan.new(), path = List<u32>()
-  @add_path(hierarchy, edit plan.parts)
+  @add_path(hierarchy, edit plan, proof_only(0))
   plan.spell(hierarchy, edit path)
   path
 }

@@ -4,12 +4,16 @@
 // can be found by halving. Quick tests, which only notice some of the better ways, first rule out
 // all that they can. One full search then usually shows that the rest is the chosen path.
 
-import ./finder { Finder }
+part proofs/follower
+
+import ./finder { Finder, is_gate_from }
 import ./graph { Graph }
 import ./hierarchy { Hierarchy }
+import ./paths { Path, is_chosen, is_direct, is_trip, leads, length_of, start_of }
 import ./plan { Plan }
 import ./roads { far, first_bend }
 import ./slopes { Gate }
+import ./ways { is_within, place_at }
 
 // These only affect speed. A quick test is made about every `stride` stops, and a loop is noticed
 // if it has fewer than about `remembered`.
@@ -35,17 +39,21 @@ pub type Follower {
   visits: [Int; remembered] = [0; remembered],  // The last stop at a place, by its low bits.
   start: Int = 0,  // The first stop of the leg that's being followed.
   legs: List<Leg> = [],  // Those that `guess_legs` found and the caller hasn't passed, last first.
-  first_horizon: Int = long_horizon,
+  first_horizon: Size = long_horizon,
   is_guessing: Bool = false,
   guesses: Plan = Plan.new(),
   plan: Plan = Plan.new(),
   path: List<u32> = [],
 }
+  claim @plan.is_empty()
 
 pub fn Follower.new() -> Follower { Follower {} }
 
 // The trip has to be one that can be driven, and not empty.
 pub fn Follower.load(edit self, graph: Graph, hierarchy: Hierarchy, trip: [u32]) {
+  proved require hierarchy.is_for(graph) and is_trip(hierarchy.map(), trip)
+  claim @has_stops(hierarchy, trip)
+
   for number in trip { hierarchy.places.prefetch(graph.segments[number].to) }
   @stops.grow_to(trip.size + 1, Stop {})
   edit stops = @stops[..]
@@ -54,6 +62,11 @@ pub fn Follower.load(edit self, graph: Graph, hierarchy: Hierarchy, trip: [u32])
   @first_horizon = long_horizon
   var driven = 0
   for at, number in trip {
+    invariant are_stops(hierarchy, trip, stops, at)
+      and driven == stops[at].driven
+      and every visit in @visits { 0 <= visit <= at }
+
+    prove paths.but_last(trip[..at + 1]) == trip[..at]
     segment = graph.segments[number]
     driven += segment.length
     place = hierarchy.places[segment.to]
@@ -74,7 +87,13 @@ pub fn Follower.leg_end(
   trip: [u32],
   start: Int,
 ) -> Int? {
+  proved require @is_following(hierarchy, trip) and 0 <= start <= trip.size
+  claim @is_following(hierarchy, trip)
+    and if result is some(end) { is_leg(hierarchy, trip, start, end) }
+
   while @legs.last() is some(leg) and leg.start <= start {
+    invariant @is_following(hierarchy, trip)
+
     @legs.pop()
     if leg.start == start { return leg.end }
   }
@@ -85,24 +104,44 @@ pub fn Follower.leg_end(
 // Finds most of a trip's legs at once. It first takes any leg that's as short as the chosen path to
 // be that path, and then keeps those that are, since unpacking them together is faster.
 pub fn Follower.guess_legs(edit self, hierarchy: Hierarchy, edit finder: Finder, trip: [u32]) {
+  proved require @has_stops(hierarchy, trip)
+  claim @is_following(hierarchy, trip)
+
   @legs.clear()
   @guesses.clear()
   @is_guessing = true
   var start = 0
-  while start < trip.size and @follow(hierarchy, edit finder, trip, start) is some(end) {
+  while start < trip.size {
+    invariant @has_stops(hierarchy, trip)
+      and @is_guessing
+      and start >= 0
+      and @has_guesses(hierarchy, trip)
+    invariant @guesses.open_leg(hierarchy) == []
+
+    end = @follow(hierarchy, edit finder, trip, start) else break
     @legs.push(Leg { start, end })
-    @guesses.end_leg()
+    @guesses.end_leg(proof_only(hierarchy))
     start = end + 1
   }
 
   @is_guessing = false
+  spec (guessed, guesses) = (@legs, @guesses.legs(hierarchy))
   _ = @guesses.unpack(hierarchy)
-  var number = -1
-  @legs.retain(leg => {
-    number += 1
-    @guesses.is_start_of(hierarchy, number, trip[leg.start..])
-  })
+  var kept = 0
+  for number in 0..@legs.size {
+    invariant 0 <= kept <= number
+      and @legs.size == guessed.size
+      and every later in number..@legs.size { @legs[later] == guessed[later] }
+    invariant every k in 0..kept { is_leg(hierarchy, trip, @legs[k].start, @legs[k].end) }
 
+    leg = @legs[number]
+    if not @guesses.is_start_of(hierarchy, number, trip[leg.start..]) { continue }
+    proof was_right(hierarchy, trip, leg.start, leg.end, guesses[number].segments)
+    @legs[kept] = leg
+    kept += 1
+  }
+
+  @legs.truncate(kept)
   @legs.reverse()
 }
 
@@ -113,12 +152,30 @@ fn Follower.follow(
   trip: [u32],
   start: Int,
 ) -> Int? {
+  proved require @has_stops(hierarchy, trip) and 0 <= start <= trip.size
+  proved require if @is_guessing { @guesses.is_valid(hierarchy) }
+  claim @keeps(old self, hierarchy)
+    and if result is some(end) {
+      @start == start
+        and @has_matched(hierarchy, trip, end)
+        and (end == trip.size or not is_direct(hierarchy.map(), trip[start..end + 1]))
+    }
+
   @start = start
   finder.start_at(hierarchy, @stops[start].place)
+  proof @starts_direct(hierarchy, trip)
   var matched = start, horizon = start
   while matched == horizon and horizon < trip.size {
+    invariant @keeps(old self, hierarchy)
+      and @start == start
+      and @is_set_up(hierarchy, finder, trip)
+    invariant matched <= horizon <= trip.size
+      and @has_matched(hierarchy, trip, matched)
+      and @is_near(matched)
+    invariant matched == horizon or @is_ruled_out(hierarchy, trip, matched + 1)
+
     horizon = min(horizon + @first_horizon + (horizon - start), trip.size)
-    end = @last_unbeaten(hierarchy, edit finder, matched, horizon)
+    end = @last_unbeaten(hierarchy, edit finder, matched, horizon, proof_only(trip))
     matched = @last_chosen(hierarchy, edit finder, trip, matched, end)
     if matched == horizon { @first_horizon = long_horizon }
     if end - matched > wide_miss { @first_horizon = short_horizon }
@@ -137,27 +194,67 @@ fn Follower.last_unbeaten(
   edit finder: Finder,
   matched: Int,
   horizon: Int,
+  trip: ProofOnly<List<u32>>,
 ) -> Int {
-  var end = @scan(hierarchy, edit finder, matched, horizon)
-  while end > matched and @better_gate(hierarchy, edit finder, end) is some(gate) {
+  proved require @is_set_up(hierarchy, finder, trip)
+    and @start <= matched <= horizon <= trip.size
+    and @is_near(matched)
+  claim @is_set_up(hierarchy, finder, trip) and @is_limit(hierarchy, trip, matched, result, horizon)
+
+  var end = @scan(hierarchy, edit finder, matched, horizon, trip)
+  while end > matched {
+    invariant @is_set_up(hierarchy, finder, trip)
+      and @is_limit(hierarchy, trip, matched, end, horizon)
+
+    gate = @better_gate(hierarchy, edit finder, end, trip) else break
     var back = stride
-    while end - back > matched and @is_beaten(hierarchy, gate, end - back) {
+    while end - back > matched and @is_beaten(hierarchy, gate, end - back, trip) {
+      invariant back > 0
+        and matched < end <= horizon
+        and @is_near(end)
+        and @is_ruled_out(hierarchy, trip, end)
+
       end -= back
       back *= 2
     }
 
-    end = @narrow(hierarchy, gate, max(end - back, matched), end)
+    end = @narrow(hierarchy, gate, max(end - back, matched), end, trip)
   }
 
   end
 }
 
-inline fn Follower.better_gate(self, hierarchy: Hierarchy, edit finder: Finder, at: Int) -> Gate? {
+inline fn Follower.better_gate(
+  self,
+  hierarchy: Hierarchy,
+  edit finder: Finder,
+  at: Int,
+  trip: ProofOnly<List<u32>>,
+) -> Gate? {
+  proved require @is_set_up(hierarchy, finder, trip) and @start <= at <= trip.size and @is_near(at)
+  claim @is_set_up(hierarchy, finder, trip)
+  claim if result is some(gate) {
+    @has_gate(hierarchy, gate) and @is_ruled_out(hierarchy, trip, at)
+  }
+
+  proof @loses_to(hierarchy, trip, at, @driven(at) - 1)
   finder.gate_within(hierarchy, @stops[at].place, @driven(at))
 }
 
-inline fn Follower.is_beaten(self, hierarchy: Hierarchy, gate: Gate, at: Int) -> Bool {
+inline fn Follower.is_beaten(
+  self,
+  hierarchy: Hierarchy,
+  gate: Gate,
+  at: Int,
+  trip: ProofOnly<List<u32>>,
+) -> Bool {
+  proved require @has_stops(hierarchy, trip)
+    and 0 <= @start <= at <= trip.size
+    and @has_gate(hierarchy, gate)
+  claim if result { @is_ruled_out(hierarchy, trip, at) }
+
   distance = hierarchy.distance_by(gate, @stops[at].place)
+  proof @loses_by(hierarchy, trip, at, gate, distance - gate.distance)
   distance < @driven(at)
 }
 
@@ -169,26 +266,37 @@ fn Follower.scan(
   edit finder: Finder,
   matched: Int,
   horizon: Int,
+  trip: ProofOnly<List<u32>>,
 ) -> Int {
+  proved require @is_set_up(hierarchy, finder, trip)
+    and @start <= matched <= horizon <= trip.size
+    and @is_near(matched)
+  claim @is_set_up(hierarchy, finder, trip) and @is_limit(hierarchy, trip, matched, result, horizon)
+
   var passed: Gate? = none, tested = matched
-  for at in matched + 1..=horizon {
+  for at in matched + 1..horizon + 1 {
+    invariant @is_set_up(hierarchy, finder, trip) and matched <= tested < at and @is_near(at - 1)
+    invariant if passed is some(gate) { @has_gate(hierarchy, gate) }
+
     Stop { place, lap, .. } = @stops[at]
+    proof @passes_stop(hierarchy, trip, at)
     if @driven(at) >= far or lap <= at - @start { return at - 1 }
     is_in_core = place < hierarchy.core.size
     if not is_in_core and (at - tested < stride or place >= first_bend) { continue }
 
     if passed is some(gate) {
       is_beaten = if is_in_core {
+        proof @loses_across(hierarchy, trip, at, gate)
         gate.distance + hierarchy.core.distance(gate.node, place) < @driven(at)
       } else {
-        @is_beaten(hierarchy, gate, at)
+        @is_beaten(hierarchy, gate, at, trip)
       }
 
-      if is_beaten { return @narrow(hierarchy, gate, tested, at) }
+      if is_beaten { return @narrow(hierarchy, gate, tested, at, trip) }
     } else if is_in_core {
       passed = Gate { node: place, distance: u32(@driven(at)) }
-    } else if @better_gate(hierarchy, edit finder, at) is some(gate) {
-      return @narrow(hierarchy, gate, tested, at)
+    } else if @better_gate(hierarchy, edit finder, at, trip) is some(gate) {
+      return @narrow(hierarchy, gate, tested, at, trip)
     }
 
     tested = at
@@ -198,7 +306,18 @@ fn Follower.scan(
 }
 
 // Returns the last stop from `good` on that the way through a gate doesn't beat. It beats `bad`.
-fn Follower.narrow(self, hierarchy: Hierarchy, gate: Gate, take good: Int, take bad: Int) -> Int {
+fn Follower.narrow(
+  self,
+  hierarchy: Hierarchy,
+  gate: Gate,
+  take good: Int,
+  take bad: Int,
+  trip: ProofOnly<List<u32>>,
+) -> Int {
+  proved require @has_stops(hierarchy, trip) and 0 <= @start <= good < bad <= trip.size
+  proved require @has_gate(hierarchy, gate) and @is_ruled_out(hierarchy, trip, bad)
+  claim old good <= result < old bad and @is_ruled_out(hierarchy, trip, result + 1)
+
   near = @stops[good..bad + 1].last_items(2 * stride)
   for stop in near { hierarchy.slopes.outlooks.prefetch(node_or_zero(stop.place)) }
   for stop in near {
@@ -210,8 +329,10 @@ fn Follower.narrow(self, hierarchy: Hierarchy, gate: Gate, take good: Int, take 
   }
 
   while good + 1 < bad {
+    invariant old good <= good < bad <= old bad and @is_ruled_out(hierarchy, trip, bad)
+
     middle = @halfway(good, bad)
-    if @is_beaten(hierarchy, gate, middle) { bad = middle } else { good = middle }
+    if @is_beaten(hierarchy, gate, middle, trip) { bad = middle } else { good = middle }
   }
 
   good
@@ -228,8 +349,21 @@ fn Follower.last_chosen(
   take matched: Int,
   take end: Int,
 ) -> Int {
+  proved require @is_set_up(hierarchy, finder, trip) and @has_matched(hierarchy, trip, matched)
+  proved require matched <= end <= trip.size and @is_near(end)
+  claim @keeps(old self, hierarchy) and @start == old @start and @is_set_up(hierarchy, finder, trip)
+  claim old matched <= result <= old end and @has_matched(hierarchy, trip, result)
+  claim result == old end or @is_ruled_out(hierarchy, trip, result + 1)
+
   var goal = end, tries = 0
   while matched < end {
+    invariant @keeps(old self, hierarchy)
+      and @start == old @start
+      and @is_set_up(hierarchy, finder, trip)
+    invariant old matched <= matched <= old end and @has_matched(hierarchy, trip, matched)
+    invariant @start <= end <= old end and (matched >= end or matched < goal <= end)
+    invariant end == old end or not is_direct(hierarchy.map(), trip[@start..end + 1])
+
     (shared, rejoined) = @compare(hierarchy, edit finder, trip, goal)
     matched = max(matched, shared)
     if shared < goal {
@@ -237,7 +371,11 @@ fn Follower.last_chosen(
       break_even = @driven(rejoined) - (@driven(goal) - finder.distance) / 2
       end = rejoined - 1
       goal = end
-      while goal > matched + 1 and @driven(goal) > break_even { goal -= 1 }
+      while goal > matched + 1 and @driven(goal) > break_even {
+        invariant goal <= end and (matched >= end or matched < goal)
+
+        goal -= 1
+      }
     } else {
       goal += 1
     }
@@ -246,11 +384,17 @@ fn Follower.last_chosen(
     if tries > 4 { goal = @halfway(matched, end + 1) }
   }
 
+  proof if end < matched < old end {
+    stays_indirect(hierarchy, trip, @start, end + 1, matched + 1)
+  }
+
   matched
 }
 
 // Returns a stop about halfway between two others. It prefers a node, which is quicker to test.
 fn Follower.halfway(self, low: Int, high: Int) -> Int {
+  claim if 0 <= low < high - 1 { low < result < high }
+
   middle = (low + high) / 2
   for at in [middle, middle + 1, middle - 1] {
     if low < at < high and @stops[at].place < first_bend { return at }
@@ -268,19 +412,36 @@ fn Follower.compare(
   trip: [u32],
   end: Int,
 ) -> (Int, Int) {
-  if not finder.search(hierarchy, @stops[end].place, u32(@driven(end))) {
-    panic("the trip is a path")
-  }
+  spec shared = result.0
+  spec rejoined = result.1
+  proved require @is_set_up(hierarchy, finder, trip)
+    and @start <= end <= trip.size
+    and @is_near(end)
+  proved require if @is_guessing { @guesses.is_valid(hierarchy) }
+  claim @keeps(old self, hierarchy) and @start == old @start and @is_set_up(hierarchy, finder, trip)
+  claim shared <= end and @has_matched(hierarchy, trip, shared)
+  claim shared == end
+    or (identical(@guesses, old @guesses)
+      and @start < rejoined <= end
+      and not is_direct(hierarchy.map(), trip[@start..rejoined]))
 
+  goal = @stops[end].place
+  if not finder.search(hierarchy, goal, u32(@driven(end))) { panic("the trip is a path") }
+
+  proof @drives(hierarchy, trip, end)
   if @is_guessing and finder.distance == @driven(end) {
-    @guesses.restart_leg()
-    finder.add_path(hierarchy, edit @guesses.parts)
+    @guesses.restart_leg(proof_only(hierarchy))
+    finder.add_path(hierarchy, edit @guesses, proof_only(goal))
     return (end, end)
   }
 
-  finder.add_path(hierarchy, edit @plan.parts)
+  finder.add_path(hierarchy, edit @plan, proof_only(goal))
   @plan.spell(hierarchy, edit @path)
   leg = trip[@start..end]
   if @path == leg { return (end, end) }
-  (@start + leg.common_prefix(@path).size, end - leg.common_suffix(@path).size)
+  (same_start, same_end) = (leg.common_prefix(@path).size, leg.common_suffix(@path).size)
+  proof parts_from(hierarchy, @stops[@start].place, leg, @path, goal, same_start, same_end)
+  prove leg[..same_start] == trip[@start..@start + same_start]
+    and leg[..leg.size - same_end] == trip[@start..end - same_end]
+  (@start + same_start, end - same_end)
 }

@@ -13,8 +13,8 @@ import ./inspection { are_bends, are_places, is_link, is_road, map_of }
 import ./layout { Point }
 import ./paths { Path, is_chosen, leads, length_of }
 import ./roads { Arm, Bend, Link, Piece, Roads, far, first_bend, run_of }
-import ./slopes { Gate, Slopes, are_below, is_below }
-import ./ways { head, is_renamed, is_sought, stays_under }
+import ./slopes { Direction, Gate, Slopes, are_below, is_below }
+import ./ways { head, is_sought, is_within, stays_under }
 
 // The shortcuts of a road network have about twice as many segments as it has.
 const max_growth = 50
@@ -253,20 +253,29 @@ fn nearby_first(points: [Point], node_count: Size) -> List<u32> {
 // Returns the length of a way to a place that goes through a gate, or at least `far` if there's
 // none.
 pub fn Hierarchy.distance_by(self, gate: Gate, place: u32) -> Int {
+  proved require gate.node < @core.size
+  claim result >= far or is_within(@map(), gate.node, place, result - gate.distance)
+
   if place < first_bend {
     return Int(gate.distance) + @distance_from_core(gate.node, place)
   }
 
   [a, b] = @bends[place - first_bend].arms
-  Int(gate.distance) + min(
-    @distance_from_core(gate.node, a.node) + a.inward,
-    @distance_from_core(gate.node, b.node) + b.inward,
-  )
+  (to_a, to_b) = (@distance_from_core(gate.node, a.node), @distance_from_core(gate.node, b.node))
+  proof @comes_in(gate.node, to_a, place, 0)
+  proof @comes_in(gate.node, to_b, place, 1)
+  Int(gate.distance) + min(to_a + a.inward, to_b + b.inward)
 }
 
 inline fn Hierarchy.distance_from_core(self, from: u32, node: u32) -> u32 {
+  proved require from < @core.size
+  claim result >= far or is_within(@map(), from, node, result)
+
   var shortest = far
-  for gate in @slopes.gates_of(node, :down) {
+  for k, gate in @slopes.gates_of(node, :down) {
+    invariant shortest >= far or is_within(@map(), from, node, shortest)
+
+    proof @comes_down(from, node, @slopes.outlooks[node].gates.start(:down) + k)
     shortest = min(shortest, @core.distance(from, gate.node) + gate.distance)
   }
 

@@ -1,12 +1,16 @@
 // Finds chosen paths in any network. It uses the hierarchy where it can, and otherwise the slower
 // search, which works at any distance and for any shape of network.
 
+part proofs/navigator
+
 import ./finder { Finder }
-import ./follower { Follower }
+import ./follower { Follower, is_leg }
 import ./graph { Graph, Segment }
 import ./hierarchy { Hierarchy }
 import ./legs { Legs, are_legs, are_waypoints, follows, joined, leg_goal, leg_start }
 import ./network { Network }
+import ./ways { is_within }
+import ./roads { far }
 import ./paths { Path, end_of, is_chosen, is_direct, is_direct_for, is_trip, leads, start_of }
 import ./plan { Plan }
 import ./search { Search }
@@ -23,14 +27,12 @@ type Shortcuts {
 pub type Navigator { shortcuts: Shortcuts?, search: Search?, ends: List<u32> = [] }
 
 pub spec fn Navigator.is_for(self, graph: Graph) -> Bool {
-  if @search is some(search) { search.is_for(graph) }
+  (if @search is some(search) { search.is_for(graph) })
+    and if @shortcuts is some(fast) { fast.hierarchy.is_for(graph) }
 }
 
-// Whether the proofs cover all of its searches.
-pub spec fn Navigator.is_proved(self) -> Bool { @shortcuts is none }
-
 pub fn Navigator.new(network: Network) -> Navigator {
-  claim result.is_for(network.graph) and result.is_proved() == (network.hierarchy is none)
+  claim result.is_for(network.graph)
 
   hierarchy = network.hierarchy
     else return Navigator { shortcuts: none, search: Search.new(network.graph) }
@@ -57,19 +59,20 @@ pub fn Navigator.trip(
   end: u32,
 ) -> List<u32>? {
   proved require @is_for(graph)
-  claim @is_for(graph) and @is_proved() == (old self).is_proved()
-  claim if @is_proved() { is_answer(graph.segments, start, waypoints, end, result) }
+  claim @is_for(graph)
+  claim is_answer(graph.segments, start, waypoints, end, result)
 
   @find_ends(graph, start, waypoints, end)
   if edit @shortcuts is some(fast) {
     found = fast.trip(@ends, waypoints)
+    proof is_hierarchys_answer(graph, fast.hierarchy, start, waypoints, end, @ends, found)
     if found is not none or fast.hierarchy.coverage == :every_path { return found }
   }
 
   var trip = List<u32>()
   spec var done = List<Path>()
   for leg in 0..waypoints.size + 1 {
-    invariant @is_for(graph) and @is_proved() == (old self).is_proved()
+    invariant @is_for(graph)
     invariant are_ends(graph.segments, start, waypoints, end, @ends)
     invariant done.size == leg and are_legs(graph.segments, start, waypoints, end, done)
     invariant trip == joined(done, waypoints[..min(leg, waypoints.size)])
@@ -140,23 +143,47 @@ spec fn are_ends(map: [Segment], start: Int, waypoints: [u32], end: Int, ends: [
 
 // `ends` has the junctions where each leg starts and ends.
 fn Shortcuts.trip(edit self, ends: [u32], waypoints: [u32]) -> List<u32>? {
+  proved require ends.size == 2 * waypoints.size + 2
+  claim identical(@hierarchy, old @hierarchy) and is_found(@hierarchy, ends, waypoints, result)
+
   @places.clear()
-  for junction in ends { @places.push(@hierarchy.places[junction]) }
+  for at, junction in ends {
+    invariant @places.size == at
+      and every done in 0..at { @hierarchy.places.get(ends[done]) == @places[done] }
+
+    @places.push(@hierarchy.places[junction])
+  }
+
   @hierarchy.prefetch(@places)
 
   @plan.clear()
-  for leg in 0..=waypoints.size {
-    @finder.start_at(@hierarchy, @places[2 * leg])
-    if not @finder.search(@hierarchy, @places[2 * leg + 1]) { return none }
-    @finder.add_path(@hierarchy, edit @plan.parts)
-    @plan.end_leg()
+  for leg in 0..waypoints.size + 1 {
+    invariant @plan.is_valid(@hierarchy)
+      and @plan.open_leg(@hierarchy) == []
+      and @plan.legs(@hierarchy).size == leg
+    invariant join_ends(@hierarchy, ends, @plan.legs(@hierarchy))
+
+    (from, to) = (@places[2 * leg], @places[2 * leg + 1])
+    @finder.start_at(@hierarchy, from)
+    if not @finder.search(@hierarchy, to) { return none }
+    @finder.add_path(@hierarchy, edit @plan, proof_only(to))
+    @plan.end_leg(proof_only(@hierarchy.value))
   }
 
+  spec found = @plan.legs(@hierarchy)
   var trip = List<u32>()
   trip.reserve_exact(@plan.unpack(@hierarchy) + waypoints.size)
-  for leg in 0..=waypoints.size {
+  for leg in 0..waypoints.size + 1 {
+    invariant trip == joined(found[..leg], waypoints[..min(leg, waypoints.size)])
+
     @plan.append_leg(@hierarchy, leg, edit trip)
-    trip.push(waypoints.get(leg) else break)
+    proof legs.add_leg(found[..leg], waypoints, found[leg].segments)
+    prove found[..leg + 1] == found[..leg] + [Path { segments: found[leg].segments }]
+    if waypoints.get(leg) is some(waypoint) { trip.push(waypoint) }
+  }
+
+  prove trip == joined(Legs { all: found }.all, waypoints) by {
+    prove found[..found.size] == found and waypoints[..waypoints.size] == waypoints
   }
 
   trip
@@ -167,10 +194,11 @@ fn Shortcuts.trip(edit self, ends: [u32], waypoints: [u32]) -> List<u32>? {
 pub fn Navigator.waypoints(edit self, graph: Graph, trip: [u32]) -> List<u32> {
   spec map = graph.segments
   proved require @is_for(graph) and is_trip(map, trip)
-  claim @is_for(graph) and @is_proved() == (old self).is_proved()
-  claim if @is_proved() { are_waypoints(map, trip, result) }
+  claim @is_for(graph)
+  claim are_waypoints(map, trip, result)
 
   if edit @shortcuts is some(fast) {
+    proof keeps_trip(graph, fast.hierarchy, trip)
     fast.follower.load(graph, fast.hierarchy, trip)
     fast.follower.guess_legs(fast.hierarchy, edit fast.finder, trip)
   }
@@ -178,27 +206,29 @@ pub fn Navigator.waypoints(edit self, graph: Graph, trip: [u32]) -> List<u32> {
   var waypoints = List<u32>(), at = 0
   spec var done = List<Path>()
   while at < trip.size {
-    invariant @is_for(graph) and @is_proved() == (old self).is_proved() and at >= 0
-    invariant if @is_proved() { legs.is_split_to(map, trip, at, done, waypoints) }
+    invariant @is_for(graph) and @is_following(trip) and at >= 0
+    invariant legs.is_split_to(map, trip, at, done, waypoints)
 
     end = @leg_end(graph, trip, at)
-    proof if @is_proved() { legs.split_again(map, trip, at, done, waypoints, end) }
+    proof legs.split_again(map, trip, at, done, waypoints, end)
     spec done += [Path { segments: trip[at..min(max(at, end), trip.size)] }]
     waypoints.push(trip.get(end) else return waypoints)
     at = end + 1
   }
 
-  proof if @is_proved() { legs.split_again(map, trip, at, done, waypoints, at) }
+  proof legs.split_again(map, trip, at, done, waypoints, at)
   waypoints
 }
 
 fn Navigator.leg_end(edit self, graph: Graph, trip: [u32], start: Int) -> Size {
   proved require @is_for(graph) and is_trip(graph.segments, trip) and 0 <= start < trip.size
-  claim @is_for(graph) and @is_proved() == (old self).is_proved()
-  claim if @is_proved() { is_direct_for(graph.segments, trip[start..], result - start) }
+  proved require @is_following(trip)
+  claim @is_for(graph) and @is_following(trip)
+  claim is_direct_for(graph.segments, trip[start..], result - start)
 
   if edit @shortcuts is some(fast) {
     if fast.follower.leg_end(fast.hierarchy, edit fast.finder, trip, start) is some(end) {
+      proof keeps_leg(graph, fast.hierarchy, trip, start, end)
       return end
     }
   }

@@ -11,6 +11,7 @@ pub type Network {
   internal readonly hierarchy: Frozen<Hierarchy>?,
 }
   claim @segments == @graph.segments
+  claim if @hierarchy is some(built) { built.is_for(@graph) }
 
 // Junctions are numbered from 0, and a segment's number is its position in the list. This
 // also prepares the network for fast searches, so make one and use it for every codec.

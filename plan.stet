@@ -3,8 +3,13 @@
 // Following a trail or crossing the core waits for memory at every step. So the legs of a whole
 // trip are collected first, and then followed side by side.
 
+part proofs/plan
+
 import ./hierarchy { Hierarchy }
+import ./paths { Path }
 import ./roads { Piece }
+import ./slopes { Direction, append_pieces }
+import ./ways { glue, stacked }
 
 // A way up a trail to the core node `from`, across to `to`, and down another trail.
 pub data Crossing { up_trail: u32, from: u32, to: u32, down_trail: u32 }
@@ -19,27 +24,69 @@ pub type Plan {
   trails: List<u32> = [],
   crossings: List<Crossing> = [],
 }
+  claim @bounds.first() == 0
 
-pub fn Plan.new() -> Plan { Plan {} }
+pub fn Plan.new() -> Plan {
+  claim result.is_empty()
+
+  Plan {}
+}
 
 pub fn Plan.clear(edit self) {
+  claim @is_empty()
+
   @parts.clear()
   @bounds.truncate(1)
 }
 
-pub fn Plan.end_leg(edit self) { @bounds.push(@parts.size) }
+pub fn Plan.end_leg(edit self, hierarchy: ProofOnly<Hierarchy>) {
+  proved require @is_valid(hierarchy)
+  claim @is_valid(hierarchy) and @open_leg(hierarchy) == []
+  claim @legs(hierarchy)
+    == (old self).legs(hierarchy) + [Path { segments: (old self).open_leg(hierarchy) }]
+
+  @bounds.push(@parts.size)
+}
 
 // Takes back the parts that were added since the last leg ended.
-pub fn Plan.restart_leg(edit self) { @parts.truncate(@bounds[@bounds.size - 1]) }
+pub fn Plan.restart_leg(edit self, hierarchy: ProofOnly<Hierarchy>) {
+  proved require @is_valid(hierarchy)
+  claim @is_valid(hierarchy)
+    and @open_leg(hierarchy) == []
+    and @legs(hierarchy) == (old self).legs(hierarchy)
+
+  @parts.truncate(@bounds[@bounds.size - 1])
+  prove every leg in 0..@bounds.size - 1 {
+    run_at(@parts, @bounds, leg) == run_at(old @parts, @bounds, leg)
+  }
+}
 
 // Returns how many segments the legs have in all.
 pub fn Plan.unpack(edit self, hierarchy: Hierarchy) -> Int {
+  proved require @is_valid(hierarchy)
+  claim @unpacked(hierarchy) == (old self).legs(hierarchy)
+
   @prefetch(hierarchy)
   @pieces.clear()
   var start = 0, size = 0
   for leg in 1..@bounds.size {
-    for part in @parts[start..@bounds[leg]] { add_pieces(hierarchy, part, edit @pieces) }
+    invariant @parts == old @parts and @bounds.size == old @bounds.size and @bounds[0] == 0
+    invariant start == (old @bounds)[leg - 1] and @bounds[leg - 1] == @pieces.size
+    invariant every later in leg..@bounds.size { @bounds[later] == (old @bounds)[later] }
+    invariant every done in 0..leg - 1 {
+      0 <= @bounds[done] <= @bounds[done + 1] <= @pieces.size
+        and stacked(:up, run_at(@pieces, @bounds, done), hierarchy.segments)
+          == spell(hierarchy, run_at(@parts, old @bounds, done))
+    }
+
+    spec (pieces, bounds) = (@pieces, @bounds)
+    add_leg(hierarchy, @parts[start..@bounds[leg]], edit @pieces)
     start = replace(edit @bounds[leg], @pieces.size)
+    prove every done in 0..leg - 1 {
+      run_at(@pieces, @bounds, done) == run_at(pieces, bounds, done)
+    }
+
+    prove run_at(@pieces, @bounds, leg - 1) == @pieces[pieces.size..]
   }
 
   for piece in @pieces {
@@ -71,7 +118,31 @@ fn Plan.prefetch(edit self, hierarchy: Hierarchy) {
   }
 }
 
+inline fn add_leg(hierarchy: Hierarchy, parts: [Part], edit pieces: List<Piece>) {
+  proved require every part in parts { part.is_valid(hierarchy) }
+  claim (old pieces).is_prefix_of(pieces)
+    and stacked(:up, pieces[old pieces.size..], hierarchy.segments) == spell(hierarchy, parts)
+
+  for at, part in parts {
+    invariant (old pieces).is_prefix_of(pieces)
+      and stacked(:up, pieces[old pieces.size..], hierarchy.segments)
+        == spell(hierarchy, parts[..at])
+
+    spec before = pieces
+    add_pieces(hierarchy, part, edit pieces)
+    prove pieces[old pieces.size..] == before[old pieces.size..] + pieces[before.size..]
+      and parts[..at + 1][..at] == parts[..at]
+    proof ways.stack_more(:up, before[old pieces.size..], pieces[before.size..], hierarchy.segments)
+  }
+
+  prove parts[..parts.size] == parts
+}
+
 inline fn add_pieces(hierarchy: Hierarchy, part: Part, edit pieces: List<Piece>) {
+  proved require part.is_valid(hierarchy)
+  claim (old pieces).is_prefix_of(pieces)
+    and stacked(:up, pieces[old pieces.size..], hierarchy.segments) == part.path(hierarchy)
+
   slopes = hierarchy.slopes
   match part {
     :road(piece) => pieces.push(piece)
@@ -79,9 +150,15 @@ inline fn add_pieces(hierarchy: Hierarchy, part: Part, edit pieces: List<Piece>)
     :crossing(crossing) => {
       slopes.walk_up(slopes.trails[crossing.up_trail], edit pieces)
       top = pieces.size
+      spec up = pieces[old pieces.size..]
       slopes.walk_up(slopes.trails[crossing.down_trail], edit pieces)
+      spec down = pieces[top..]
       hierarchy.core.walk_back(crossing.from, crossing.to, edit pieces)
+      spec across = pieces[top + down.size..]
+      prove pieces[top..] == down + across
       pieces[top..].reverse()
+      prove pieces[old pieces.size..] == up + (down + across).reversed()
+      proof turns_around(up, down, across, hierarchy.segments)
     }
   }
 }
@@ -89,21 +166,34 @@ inline fn add_pieces(hierarchy: Hierarchy, part: Part, edit pieces: List<Piece>)
 inline fn Plan.pieces_of(self, leg: Int) -> [Piece] { @pieces[@bounds[leg]..@bounds[leg + 1]] }
 
 pub fn Plan.append_leg(self, hierarchy: Hierarchy, leg: Int, edit path: List<u32>) {
-  for piece in @pieces_of(leg) { path.extend(piece.of(hierarchy.segments)) }
+  claim @unpacked(hierarchy).get(leg) is some(found) and path == old path + found.segments
+
+  append_pieces(@pieces_of(leg), hierarchy.segments, edit path)
 }
 
 pub fn Plan.is_start_of(self, hierarchy: Hierarchy, leg: Int, trip: [u32]) -> Bool {
+  claim @unpacked(hierarchy).get(leg) is some(found)
+    and if result { found.segments.is_prefix_of(trip) }
+
+  pieces = @pieces_of(leg)
   var rest = trip
-  for piece in @pieces_of(leg) {
+  for at, piece in pieces {
+    invariant trip == stacked(:up, pieces[..at], hierarchy.segments) + rest
+
+    prove pieces[..at + 1][..at] == pieces[..at]
     rest = rest.strip_prefix(piece.of(hierarchy.segments)) else return false
   }
 
+  prove pieces[..pieces.size] == run_at(@pieces, @bounds, leg)
   true
 }
 
 // Sets `path` to the segments of the parts that were added, and clears the plan.
 pub fn Plan.spell(edit self, hierarchy: Hierarchy, edit path: List<u32>) {
-  @end_leg()
+  proved require @is_valid(hierarchy) and @legs(hierarchy).is_empty()
+  claim @is_empty() and path == (old self).open_leg(hierarchy)
+
+  @end_leg(proof_only(hierarchy))
   path.clear()
   path.reserve(@unpack(hierarchy))
   @append_leg(hierarchy, 0, edit path)

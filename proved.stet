@@ -6,7 +6,7 @@ import ./paths
 
 // Every trip that can be driven comes back segment for segment, and any other is refused.
 pub fn comes_back(edit encoder: Codec, edit decoder: Codec, trip: List<u32>) -> List<u32> {
-  proved require encoder.matches(decoder) and encoder.is_proved()
+  proved require encoder.matches(decoder)
   claim if encoder.can_drive(trip) { succeeds and result == trip } else { fails }
 
   decoder.decode(encoder.encode(trip))
@@ -14,7 +14,7 @@ pub fn comes_back(edit encoder: Codec, edit decoder: Codec, trip: List<u32>) -> 
 
 // Any two codecs break a tie in the same way.
 pub fn choose_alike(edit one: Codec, edit other: Codec, from: u32, to: u32) -> Bool {
-  proved require one.matches(other) and one.is_proved()
+  proved require one.matches(other)
   claim result
 
   (mine, yours) = (one.shortest_path(from, to), other.shortest_path(from, to))
@@ -27,7 +27,7 @@ pub fn choose_alike(edit one: Codec, edit other: Codec, from: u32, to: u32) -> B
 
 // A trip that follows the chosen shortest path has no waypoints.
 pub fn needs_no_waypoints(edit planner: Codec, edit encoder: Codec, from: u32, to: u32) -> Bool {
-  proved require planner.matches(encoder) and planner.is_proved()
+  proved require planner.matches(encoder)
   claim succeeds and result
 
   path = planner.shortest_path(from, to) else return true

@@ -24,9 +24,9 @@ pub spec fn is_route_of(map: [Segment], trip: [u32], found: Route?) -> Bool {
 // Returns none for the empty trip. It fails if the trip can't be driven.
 pub fn of_trip(graph: Graph, trip: [u32], edit navigator: Navigator) -> Route? {
   proved require navigator.is_for(graph)
-  claim navigator.is_for(graph) and navigator.is_proved() == (old navigator).is_proved()
+  claim navigator.is_for(graph)
   claim succeeds == graph.can_drive(trip)
-  claim if succeeds and navigator.is_proved() { is_route_of(graph.segments, trip, result) }
+  claim if succeeds { is_route_of(graph.segments, trip, result) }
 
   graph.check_trip(trip)
   proof paths.trips_can_be_driven(graph, trip)
@@ -38,8 +38,8 @@ pub fn of_trip(graph: Graph, trip: [u32], edit navigator: Navigator) -> Route? {
 // Returns none if there's no way from one of the route's points to the next.
 pub fn Route.trip(self, graph: Graph, edit navigator: Navigator) -> List<u32>? {
   proved require navigator.is_for(graph)
-  claim navigator.is_for(graph) and navigator.is_proved() == (old navigator).is_proved()
-  claim if navigator.is_proved() { is_answer(graph.segments, @start, @waypoints, @end, result) }
+  claim navigator.is_for(graph)
+  claim is_answer(graph.segments, @start, @waypoints, @end, result)
 
   navigator.trip(graph, @start, @waypoints, @end)
 }

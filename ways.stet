@@ -175,6 +175,59 @@ pub proof fn goes_on(map: [Segment], from: Int, first: Int, middle: Int, second:
   }
 }
 
+pub proof fn is_long_enough(map: [Segment], from: Int, path: [u32], to: Int) {
+  require leads(map, from, path, to)
+  decreases path.size
+  claim length_of(map, path) >= path.size
+
+  if path.last() is some(last) { is_long_enough(map, from, but_last(path), map[last].from) }
+}
+
+// A chosen path has no segment twice, so it's no longer than all of them together.
+pub proof fn is_at_most_all(map: [Segment], from: Int, path: [u32], to: Int) {
+  require is_chosen(map, from, path, to)
+  claim length_of(map, path) <= map.sum(segment => Int(segment.length))
+
+  prove every b in 0..path.size {
+    every a in 0..b { path[a] != path[b] }
+  } by {
+    spec (early, late) = (head(map, path[a]), head(map, path[b]))
+    cut_chosen(map, from, path, to, b + 1)
+    cut_chosen(map, from, path[..b + 1], late, a + 1)
+    chosen_leads(map, early, path[..b + 1][a + 1..], late)
+  }
+
+  uses_each_once(map, path)
+}
+
+proof fn uses_each_once(map: [Segment], path: [u32]) {
+  require every b in 0..path.size {
+    every a in 0..b { path[a] != path[b] }
+  }
+
+  decreases path.size
+  claim length_of(map, path) <= map.sum(segment => Int(segment.length))
+
+  if path.last() is some(last) {
+    spec rest = if last < map.size {
+      map.with_item_at(last, Segment { ..map[last], length: 0 })
+    } else {
+      map
+    }
+
+    uses_each_once(rest, but_last(path))
+    ignores_others(map, rest, but_last(path))
+  }
+}
+
+proof fn ignores_others(map: [Segment], other: [Segment], path: [u32]) {
+  require every number in path { map.get(number) == other.get(number) }
+  decreases path.size
+  claim length_of(map, path) == length_of(other, path)
+
+  if path.size > 0 { ignores_others(map, other, but_last(path)) }
+}
+
 // `other` is the same roads, with each junction renamed.
 pub spec fn is_renamed(map: [Segment], other: [Segment], name: fn(Int) -> Int) -> Bool {
   other.size == map.size

@@ -266,3 +266,58 @@ proof fn keeps_arcs(
     }
   }
 }
+
+// ## What the searches read
+
+pub proof fn Hierarchy.has_gates(self, direction: Direction, node: Int) {
+  require 0 <= node < @slopes.outlooks.size
+
+  spec span = @slopes.outlooks[node].gates
+  claim @slopes.stairs.are_gates(
+    direction,
+    node,
+    @slopes.gates,
+    @slopes.routes,
+    span.start(direction),
+    span.end(direction),
+  )
+}
+
+pub proof fn Hierarchy.has_arms(self, place: Int) {
+  require @bends.get(place - first_bend) is not none
+  claim every k in 0..2 {
+    inspection.is_arm(@map(), @segments, place, @bends[place - first_bend], k)
+  }
+}
+
+proof fn Hierarchy.comes_down(self, from: Int, node: Int, at: Int) {
+  require 0 <= from < @core.size and 0 <= node < @slopes.outlooks.size
+  require @slopes.outlooks[node].gates.start(:down) <= at < @slopes.outlooks[node].gates.end(:down)
+  claim @slopes.gates.get(at) is some(gate)
+    and (@core.distance_of(from, gate.node) == far
+      or is_within(@map(), from, node, @core.distance_of(from, gate.node) + gate.distance))
+
+  @has_gates(:down, node)
+  spec gate = @slopes.gates[at].node
+  if @core.joins(from, gate) {
+    @core.is_sound(from, gate)
+    ways.add_up(@map(), from, @core.path(from, gate), gate, @slopes.routes[at].down, node)
+    ways.has_way(@map(), from, @core.path(from, gate) + @slopes.routes[at].down, node)
+  }
+}
+
+proof fn Hierarchy.comes_in(self, from: Int, distance: Int, place: Int, k: Int) {
+  require @bends.get(place - first_bend) is not none and 0 <= k < 2
+
+  spec bend = @bends[place - first_bend]
+  spec arm = bend.arms[k]
+  claim if arm.inward < far and is_within(@map(), from, arm.node, distance) {
+    is_within(@map(), from, place, distance + arm.inward)
+  }
+
+  @has_arms(place)
+  if arm.inward < far and is_within(@map(), from, arm.node, distance) {
+    ways.has_way(@map(), arm.node, bend.inward_path(k, @segments), place)
+    ways.goes_on(@map(), from, distance, arm.node, arm.inward, place)
+  }
+}
