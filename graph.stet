@@ -131,6 +131,8 @@ pub inline fn Graph.exits_of(self, junction: u32) -> [Exit] {
   @exits[@first_exit[junction]..@first_exit[Int(junction) + 1]]
 }
 
+pub inline fn Graph.prefetch_first_exit(self, junction: u32) { @first_exit.prefetch(junction) }
+
 // A hash of all that decides what a trip's bytes mean.
 pub fn Graph.fingerprint(self) -> u64 {
   var hash = xxh.Xxh64.new(seed: u64(@junction_count))

@@ -330,19 +330,31 @@ fn spell_out(
   }
 
   // The pieces overlap, so it's simpler to check them than to prove that no copy spoils another.
-  for number, arc in arcs {
-    invariant every done in 0..number {
-      pieces.get(done) is some(piece) and piece.path(segments) == stage.arcs[done].segments
-    }
-
-    if arc.second == no_half {
-      if pieces[number] != links[arc.first].piece { return none }
-    } else if not is_joined(pieces[number], pieces[arc.first], pieces[arc.second], segments) {
-      return none
-    }
+  are_right = parallel.filled_by(
+    arcs.size,
+    number => is_spelled(arcs[number], pieces[number], pieces, links, segments),
+  )
+  if pieces.size != arcs.size or are_right.has(false) { return none }
+  prove every number in 0..arcs.size {
+    pieces[number].path(segments) == stage.arcs[number].segments
+  } by {
+    has_its_path(arcs, links, old segments, stage, pieces, segments, number)
   }
 
-  if pieces.size == arcs.size { pieces } else { none }
+  pieces
+}
+
+inline fn is_spelled(
+  arc: Arc,
+  piece: Piece,
+  pieces: [Piece],
+  links: [Link],
+  segments: [u32],
+) -> Bool {
+  claim if result { has_halves(arc, piece, pieces, links, segments) }
+
+  if arc.second == no_half { return piece == links[arc.first].piece }
+  is_joined(piece, pieces[arc.first], pieces[arc.second], segments)
 }
 
 inline fn is_joined(whole: Piece, first: Piece, second: Piece, segments: [u32]) -> Bool {

@@ -7,6 +7,8 @@ import ./paths { Path, but_last, length_of }
 import ./roads { Bend, Link, Roads, far, first_bend, is_behind, run_of }
 import ./ways { head, is_sought, is_way, stays_under }
 
+const batch_size = 64
+
 // The network's segments, with each junction renamed as its place.
 pub spec fn map_of(segments: [Segment], places: [u32]) -> [Segment] {
   segments.map(each => Segment {
@@ -133,6 +135,10 @@ pub fn passes(graph: Graph, roads: Roads) -> Bool {
     invariant passed.is_from(graph, roads, done)
     invariant every at in 0..done { is_traced(map, roads, roads.links[at]) }
 
+    if done % batch_size == 0 {
+      prefetch(graph, roads, roads.links[done..].first_items(batch_size))
+    }
+
     if not traces(graph, roads, link) { return false }
     passed.add(graph, roads, done)
   }
@@ -156,6 +162,23 @@ pub fn passes(graph: Graph, roads: Roads) -> Bool {
 
   proof concludes(graph, roads, passed)
   true
+}
+
+// Each read depends on the one before, so this takes them a stage at a time for many links.
+fn prefetch(graph: Graph, roads: Roads, links: [Link]) {
+  last = links[links.size - 1].piece
+  numbers = roads.segments.slice(links[0].piece.start, last.start + last.size) else return
+  for number in numbers { graph.segments.prefetch(number) }
+  for number in numbers {
+    roads.places.prefetch(graph.segments[number].to)
+    graph.prefetch_first_exit(graph.segments[number].to)
+  }
+
+  for number in numbers {
+    junction = graph.segments[number].to
+    roads.bends.prefetch(max(Int(roads.places[junction]) - first_bend, 0))
+    graph.exits_of(junction).prefetch(0)
+  }
 }
 
 inline fn is_closed(bend: Bend, k: Int) -> Bool {

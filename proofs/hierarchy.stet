@@ -49,6 +49,42 @@ spec fn are_made_of(arcs: [Arc], links: [Link], segments: [u32], stage: Stage) -
   }
 }
 
+spec fn has_halves(
+  arc: Arc,
+  piece: Piece,
+  pieces: [Piece],
+  links: [Link],
+  segments: [u32],
+) -> Bool {
+  if arc.second == no_half { return links.get(arc.first)?.piece == piece }
+  pieces.get(arc.first) is some(first)
+    and pieces.get(arc.second) is some(second)
+    and piece.path(segments) == first.path(segments) + second.path(segments)
+}
+
+proof fn has_its_path(
+  arcs: [Arc],
+  links: [Link],
+  before: [u32],
+  stage: Stage,
+  pieces: [Piece],
+  segments: [u32],
+  number: Int,
+) {
+  require are_made_of(arcs, links, before, stage)
+    and before.is_prefix_of(segments)
+    and 0 <= number < arcs.size
+    and pieces.size == arcs.size
+  require every at, arc in arcs { has_halves(arc, pieces[at], pieces, links, segments) }
+  decreases number
+  claim pieces[number].path(segments) == stage.arcs[number].segments
+
+  if arcs[number].second != no_half {
+    has_its_path(arcs, links, before, stage, pieces, segments, arcs[number].first)
+    has_its_path(arcs, links, before, stage, pieces, segments, arcs[number].second)
+  }
+}
+
 spec fn is_link_for(arcs: [Arc], pieces: [Piece], ranks: [u32], number: Int, link: Link) -> Bool {
   arc = arcs.get(number) else return false
   ranks.get(arc.from) == link.from
