@@ -22,7 +22,7 @@ import leb128
 import ./bit_string { Reader, Writer, bits_of, is_padding }
 import ./code { Code }
 import ./graph { Graph }
-import ./ranking { Used }
+import ./ranking { Ranking, Used }
 import ./route { Route }
 
 // This has to change if the format, the rule for ties or the way that codes are made from counts
@@ -57,6 +57,12 @@ BadCodebook is Shown {
 
 // One code is for the junctions where trips start or end, and one is for waypoints.
 pub type Codebook { ends: Code, waypoints: Code }
+  // Nothing but the counts decides the codes.
+  claim is_from_counts(@ends) and is_from_counts(@waypoints)
+
+spec fn is_from_counts(code: Code) -> Bool {
+  if Code.new(code.ranking.uses) returns made { identical(made, code) }
+}
 
 pub fn Codebook.train(graph: Graph, sample: [Route]) -> Codebook {
   claim result.fits(graph)
@@ -218,17 +224,53 @@ pub proof fn Codebook.reads_back(self, route: Route?) {
   claim if @encode(route) returns bytes { @decode(bytes) == route }
 }
 
+// The bytes are this codebook's, for this network.
+pub spec fn Codebook.is_saved_as(self, graph: Graph, saved: [u8]) -> Bool {
+  is_sealed(graph, saved)
+    and saved[header_size..saved.size - 4]
+      == counts_of(@ends.ranking.used) + counts_of(@waypoints.ranking.used)
+}
+
+// The bytes have the signature, the network's fingerprint and their own checksum.
+pub spec fn is_sealed(graph: Graph, saved: [u8]) -> Bool {
+  header_size + 4 <= saved.size <= 1 << 48
+    and saved.starts_with(signature)
+    and saved.le64(signature.size) == graph.fingerprint()
+    and saved.le32(saved.size - 4) == crc.crc32(0, saved[..saved.size - 4])
+}
+
+spec fn counts_of(used: [Used]) -> [u8] { leb128.encoding(used.size) + counts_from(used, 0) }
+
+spec fn counts_from(used: [Used], at: Int) -> [u8] {
+  decreases used.size - at
+
+  each = used.get(at) else return []
+  leb128.encoding(max(each.symbol - symbol_after(used, at), 0))
+    + leb128.encoding(each.count)
+    + counts_from(used, at + 1)
+}
+
+// The symbol after the first `count` that were used.
+spec fn symbol_after(used: [Used], count: Int) -> Int { (used.get(count - 1)?.symbol else -1) + 1 }
+
 pub fn Codebook.save(self, graph: Graph) -> List<u8> {
+  claim @is_saved_as(graph, result)
+
   var saved = copy signature.bytes
   saved.put_le64(graph.fingerprint())
   put_uses(@ends.ranking.used, edit saved)
   put_uses(@waypoints.ranking.used, edit saved)
+  spec body = saved
   saved.put_le32(crc.crc32(0, saved))
+  prove saved[..saved.size - 4] == body
   saved
 }
 
 pub fn Codebook.load(graph: Graph, saved: [u8]) -> Codebook fails BadCodebook {
-  claim if succeeds { result.fits(graph) }
+  claim if succeeds { result.fits(graph) and is_sealed(graph, saved) }
+  claim every book: Codebook {
+    if book.fits(graph) and book.is_saved_as(graph, saved) { succeeds and identical(result, book) }
+  }
 
   if not saved.starts_with(signature) { fail :unknown_format }
   body = saved[..saved.size - 4]
@@ -243,9 +285,14 @@ pub fn Codebook.load(graph: Graph, saved: [u8]) -> Codebook fails BadCodebook {
 }
 
 fn put_uses(used: [Used], edit output: List<u8>) {
+  claim output == old output + counts_of(used)
+
   leb128.put(edit output, u64(used.size))
   var next = 0
-  for Used { symbol, count } in used {
+  for at, Used { symbol, count } in used {
+    invariant next == symbol_after(used, at)
+      and output + counts_from(used, at) == old output + counts_of(used)
+
     leb128.put(edit output, u64(symbol - next))
     leb128.put(edit output, count)
     next = symbol + 1
@@ -253,15 +300,46 @@ fn put_uses(used: [Used], edit output: List<u8>) {
 }
 
 fn read_uses(input: [u8], edit at: Int, symbol_count: Size) -> List<u32>? {
+  claim if result is some(uses) { uses.size == symbol_count }
+  claim every saved: Ranking {
+    if saved.size == symbol_count and appears_at(input, counts_of(saved.used), old at) {
+      result is some(uses) and uses == saved.uses and at == old at + counts_of(saved.used).size
+    }
+  }
+
   var uses = List.filled(symbol_count, u32(0)), next = 0
-  for _ in 0..try read_u32(input, edit at) {
+  count = try read_u32(input, edit at)
+  for done in 0..count {
+    invariant uses.size == symbol_count
+    invariant every saved: Ranking {
+      if saved.size == symbol_count and appears_at(input, counts_of(saved.used), old at) {
+        count == saved.used.size
+          and next == symbol_after(saved.used, done)
+          and appears_at(input, counts_from(saved.used, done), at)
+          and at + counts_from(saved.used, done).size == old at + counts_of(saved.used).size
+          and every symbol, each in uses {
+            each == if symbol < next { saved.uses[symbol] } else { 0 }
+          }
+      }
+    }
+
+    prove every saved: Ranking { saved.skips_unused(done) } by { saved.has_gap(done) }
     symbol = next + try read_u32(input, edit at)
     if symbol >= symbol_count { return none }
     uses[symbol] = try read_u32(input, edit at)
     next = symbol + 1
   }
 
+  prove every saved: Ranking { saved.skips_unused(count) } by { saved.has_gap(count) }
   uses
 }
 
-fn read_u32(input: [u8], edit at: Int) -> u32? { u32.of(try leb128.read(input, edit at)) }
+fn read_u32(input: [u8], edit at: Int) -> u32? {
+  claim every n: u32 {
+    if appears_at(input, leb128.encoding(n), old at) {
+      result == n and at == old at + leb128.encoding(n).size
+    }
+  }
+
+  u32.of(try leb128.read(input, edit at))
+}

@@ -5,7 +5,7 @@
 pub module
 
 import parallel
-import ./codebook { Codebook }
+import ./codebook { Codebook, is_sealed }
 import ./graph { Graph }
 import ./legs { are_waypoints }
 import ./network
@@ -66,12 +66,19 @@ pub fn Codec.train(network: Network, sample: [List<u32>]) -> Codec fails BadSamp
 }
 
 // Returns the codes as bytes. Keep them, and the network, for as long as any trip that was encoded.
-pub fn Codec.save_codebook(self) -> List<u8> { @codebook.save(@graph) }
+pub fn Codec.save_codebook(self) -> List<u8> {
+  claim @is_saved_as(result)
+
+  @codebook.save(@graph)
+}
 
 // Makes a codec with the codes that `save_codebook` returned. The network has to be the same in
 // every number, since a change to one length could change where a trip's bytes lead.
 pub fn Codec.load(network: Network, saved: [u8]) -> Codec fails BadCodebook {
-  claim if succeeds { result.is_for(network) }
+  claim if succeeds { result.is_for(network) and is_sealed(network.graph, saved) }
+  claim every saver: Codec {
+    if saver.is_for(network) and saver.is_saved_as(saved) { succeeds and result.matches(saver) }
+  }
 
   codebook = Frozen.of(Codebook.load(network.graph, saved))
   navigator = Navigator.new(network)
@@ -171,3 +178,5 @@ pub spec fn Codec.matches(self, other: Codec) -> Bool {
 }
 
 pub spec fn Codec.is_for(self, network: Network) -> Bool { identical(@graph, network.graph) }
+
+pub spec fn Codec.is_saved_as(self, saved: [u8]) -> Bool { @codebook.is_saved_as(@graph, saved) }

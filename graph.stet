@@ -78,6 +78,7 @@ pub spec fn is_exit(exit: Exit, segments: [Segment], junction: Int) -> Bool {
 
 // Junctions are numbered from 0, and a segment's number is its position in the list.
 pub fn Graph.new(junction_count: Size, take segments: List<Segment>) -> Graph fails BadNetwork {
+  claim succeeds == (junction_count <= max_count and joins_junctions(old segments, junction_count))
   claim if succeeds {
     result.junction_count == junction_count and result.segments == old segments
   }

@@ -16,6 +16,17 @@ pub type Network {
 // Junctions are numbered from 0, and a segment's number is its position in the list. This
 // also prepares the network for fast searches, so make one and use it for every codec.
 pub fn Network.new(junction_count: Size, take segments: List<Segment>) -> Network fails BadNetwork {
+  claim succeeds
+    == (junction_count <= 1 << 28
+      and old segments.size <= 1 << 28
+      and every segment in old segments {
+        segment.from < junction_count and segment.to < junction_count and segment.length > 0
+      })
+
+  claim if succeeds {
+    result.junction_count == junction_count and result.segments == old segments
+  }
+
   graph = Frozen.of(Graph.new(junction_count, segments))
   hierarchy = if Hierarchy.new(graph) is some(built) { Frozen.of(built) } else { none }
   Network { junction_count, segments, graph, hierarchy }

@@ -1,7 +1,7 @@
 // The spec's three rules, as claims about the calls that a user makes. A codec here can be in any
 // state, so each holds whatever the codec was used for before.
 
-import ./detours { Codec }
+import ./detours { Codec, Network }
 import ./paths
 
 // Every trip that can be driven comes back segment for segment, and any other is refused.
@@ -10,6 +10,16 @@ pub fn comes_back(edit encoder: Codec, edit decoder: Codec, trip: List<u32>) -> 
   claim if encoder.can_drive(trip) { succeeds and result == trip } else { fails }
 
   decoder.decode(encoder.encode(trip))
+}
+
+// It comes back from a codec that was loaded from the encoder's codebook, too.
+pub fn comes_back_later(network: Network, edit encoder: Codec, trip: List<u32>) -> List<u32> {
+  proved require encoder.is_for(network)
+  claim if network.can_drive(trip) { succeeds and result == trip } else { fails }
+
+  bytes = encoder.encode(trip)
+  var decoder = Codec.load(network, encoder.save_codebook())
+  decoder.decode(bytes)
 }
 
 // Any two codecs break a tie in the same way.

@@ -159,6 +159,16 @@ fn most_used_first(used: [Used]) -> (List<u32>, List<u32>) {
   (order, ranks)
 }
 
+// No symbol was used between `used[at]` and the one before it.
+pub spec fn Ranking.skips_unused(self, at: Int) -> Bool {
+  (first, end) = ((@used.get(at - 1)?.symbol else -1) + 1, @used.get(at)?.symbol else @size)
+  if 0 <= at <= @used.size {
+    first <= end and every symbol in first..end { @uses.get(symbol) == 0 }
+  }
+}
+
+pub proof fn Ranking.has_gap(self, at: Int) { claim @skips_unused(at) }
+
 pub spec fn Ranking.rank_of(self, symbol: Int) -> Int {
   if not 0 <= symbol < @size { return -1 }
 
