@@ -123,6 +123,27 @@ test "damaged bytes are refused, or give a trip that can be driven" (
   expect codec.decode(encoded) == trip
 }
 
+test "in a winding town, any bytes are refused or give a trip that comes back" (
+  seed: u32,
+  lengths: Lengths,
+) {
+  var rng = random.new(seed)
+  network = samples.winding_town(6, lengths, edit rng)
+  var codec = Codec.train(network, [samples.errands(network.graph, edit rng)])
+  for _ in 0..30 {
+    // Few random bytes end where a route does, so this tries each length with its last bits
+    // cleared.
+    noise = rng.bytes(8)
+    for bits in 1..=64 {
+      var bytes = noise[..bits.ceil_div(8)].list()
+      bytes[bytes.size - 1] &= u8(0xff) <<% (8 * bytes.size - bits)
+      trip = codec.decode(bytes) catch _ { continue }
+      expect network.check_trip(trip) succeeds
+      expect codec.decode(codec.encode(trip)) == trip
+    }
+  }
+}
+
 test "a network of one segment needs no bits for its codes" {
   var codec = Codec.train(Network.new(1, [Segment { from: 0, to: 0, length: 1 }]), [])
   expect codec.encode([0, 0, 0]) == [0b1_111_0_000]

@@ -107,5 +107,19 @@ fn check(name: Str, network: Network, trips: [List<u32>]) {
     if not encoder.waypoints(direct).is_empty() { panic("{name}: path {i} has waypoints") }
   }
 
+  for trip in trips.first_items(10) {
+    check_damage(name, network, edit decoder, encoder.encode(trip))
+  }
+
   Console.print("{name}: {trips.size} trips in {Clock.monotonic() - start}")
+}
+
+// Flips each of a trip's last bits, which sends the searches to junctions that no trip chose.
+fn check_damage(name: Str, network: Network, edit decoder: Codec, bytes: [u8]) {
+  for bit in 0..8 * min(bytes.size, 3) {
+    var damaged = bytes.list()
+    damaged[bytes.size - 1 - bit / 8] ^= u8(1) << (bit % 8)
+    trip = decoder.decode(damaged) catch _ { continue }
+    network.check_trip(trip) catch problem { panic("{name}: in damaged bytes, {problem}") }
+  }
 }
