@@ -73,7 +73,6 @@ pub inline fn Reader.next(edit self) -> Bool? {
 
   byte = try @bytes.get(@position / 8)
   bit = (byte >> (7 - @position % 8)) & 1 == 1
-  prove bit == bit_at(@bytes, @position)
   @position += 1
   bit
 }
@@ -86,7 +85,6 @@ pub fn Reader.is_at_padding(take self) -> Bool {
 
   if 8 * @bytes.size - @position >= 8 { return false }
   while @next() is some(bit) {
-    invariant @bytes == old @bytes and @position >= old @position
     invariant is_padding(@rest()) == is_padding((old self).rest())
     decreases 8 * @bytes.size - @position
 

@@ -53,9 +53,6 @@ pub fn Bounds.new(graph: Graph) -> Bounds {
   unit = Size(candidates[candidates.size - 1].nearest / (far / 2)) + 1
 
   for k in 0..landmark_count {
-    invariant rows.size == graph.junction_count
-    invariant every column in 0..2 * k { is_sound(graph.segments, rows, column, unit) }
-
     // The first term spreads the landmarks out, and the second keeps them near the edge.
     best = candidates.max_by(each => each.nearest + each.mean / 2) else panic("no candidates")
     survey = surveyor.survey(best.junction)
@@ -77,15 +74,6 @@ inline fn add_columns(edit rows: [Row], graph: Graph, k: Int, survey: Survey, un
   claim every column in 0..2 * k + 2 { is_sound(graph.segments, rows, column, unit) }
 
   for junction in 0..rows.size {
-    invariant every at, row in rows {
-      every column in 0..2 * k { row[column] == (old rows)[at][column] }
-    }
-
-    invariant every at in 0..junction {
-      rows[at][2 * k] == units_of(survey.inward[at], unit)
-        and rows[at][2 * k + 1] == far - units_of(survey.outward[at], unit)
-    }
-
     rows[junction][2 * k] = in_units(survey.inward[junction], unit)
     rows[junction][2 * k + 1] = far - in_units(survey.outward[junction], unit)
   }

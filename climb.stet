@@ -75,9 +75,6 @@ inline fn slot_of(labels: [Label], node: Span) -> Int {
   mask = labels.size - 1
   var slot = home_of(node.first, labels.size)
   while (labels[slot].node.first != node.first) & (labels[slot].distance != unreached) {
-    invariant 0 <= slot < labels.size and probes_to(labels, node, slot)
-
-    prove (slot + 1) & mask == if slot == mask { 0 } else { slot + 1 }
     slot = (slot + 1) & mask
   }
 
@@ -109,7 +106,6 @@ pub fn Climb.begin(
     and every label: Label { not @has_scanned(label) }
 
   for at, slot in @queue[..@queued] {
-    invariant @labels.size == old @labels.size
     invariant every each, label in @labels {
       label == Label {}
         or (label == (old @labels)[each] and (not label.is_set() or label.turn > at))
@@ -121,8 +117,6 @@ pub fn Climb.begin(
   @ties.clear()
   (@starts, @queued, @scanned) = (starts, 0, 0)
   for k, start in starts {
-    invariant @is_sound(hill) and @scanned == 0 and @has_starts(hill, bound, k)
-
     if start.distance > bound { continue }
     @offer(
       slopes,
@@ -153,7 +147,6 @@ pub inline fn Climb.meeting(self, other: Climb) -> (Span, Int) {
 
   Label { node, distance, .. } = @labels[@queue[@scanned]]
   found = other.labels[slot_of(other.labels, node)]
-  prove other.has_label(found) == found.is_set()
   (node, Int(distance) + found.distance)
 }
 
@@ -173,7 +166,6 @@ pub inline fn Climb.advance(edit self, slopes: Slopes, bound: u32, hill: ProofOn
 
   @scanned += 1
   for k, step in steps {
-    invariant @is_sound(hill) and @scanned == old @scanned + 1 and @follows(old self, @scanned)
     invariant @labels[previous] == (old @labels)[previous]
       and @has_steps(hill, bound, previous, first + k)
 
@@ -209,7 +201,6 @@ inline fn Climb.offer(edit self, slopes: Slopes, label: Label, hill: ProofOnly<H
     @labels[slot] = Label { ..label, turn: if is_new { u32(@queued + 1) } else { known.turn } }
     @queue[@queued] = u32(slot)
     @queued += Int(is_new)
-    proof stays_table(old @labels, slot, @labels[slot])
   }
 
   proof @has_offered(old self, hill, label, slot)
@@ -296,9 +287,6 @@ fn Climb.passes_tie(self, top: u32, hill: ProofOnly<Hill>) -> Bool {
 
     label = @labels[slot]
     if @ties.any(tie => tie.slot == slot and tie.label.distance == label.distance) { return true }
-    proof if label.previous != no_label {
-      hill.takes_step(@labels[label.previous].node, label.step)
-    }
 
     slot = label.previous
   }
@@ -325,8 +313,6 @@ fn Climb.settle_ties(
     and have_same_nodes(@labels, old @labels)
 
   pending = @ties.take().sorted_by(tie => -Int(tie.label.node.first))
-  prove (every tie in old @ties { pending.has(tie) })
-    and every tie in pending { (old @ties).has(tie) }
   proof hill.ignores_order(@labels, old @ties, pending, bound)
   for at, Tie { slot, label } in pending {
     invariant have_same_nodes(@labels, old @labels) and hill.is_final(@labels, pending[at..], bound)
@@ -340,13 +326,8 @@ fn Climb.settle_ties(
       (@labels[slot].step, @labels[slot].previous) = (label.step, label.previous)
     }
 
-    prove pending[at..][1..] == pending[at + 1..]
     proof hill.settles(before, @labels, pending[at..], bound)
-    proof keeps_table(old @labels, @labels)
   }
-
-  proof keeps_table(old @labels, @labels)
-  prove pending[pending.size..] == @ties
 }
 
 fn Climb.path_to(

@@ -73,13 +73,6 @@ fn levels_of(leaves_at: [Int], size: Size) -> List<Level>? {
 
   var levels = List<Level>(), nodes = 1, rank = 0
   for leaves in leaves_at {
-    invariant starts_tree(levels, size) and every level in levels { level.end_rank <= rank }
-    invariant if levels.last() is some(last) {
-      nodes == 2 * last.first_code and rank == last.end_rank
-    } else {
-      nodes == 1 and rank == 0
-    }
-
     if not 0 <= leaves <= nodes <= size - rank { return none }
     levels.push(Level { first_code: nodes - leaves, first_rank: rank, end_rank: rank + leaves })
     nodes = 2 * (nodes - leaves)
@@ -141,8 +134,6 @@ pub spec fn Code.length_of(self, symbol: Int) -> Int {
 pub proof fn Code.favors_used(self, a: Int, b: Int) {
   require 0 <= a < @size() and 0 <= b < @size()
   claim if @ranking.uses[a] > @ranking.uses[b] { @length_of(a) <= @length_of(b) }
-
-  @ranking.compare(a, b)
 }
 
 fn Code.length_at(self, rank: Int) -> Size {
@@ -195,7 +186,6 @@ proof fn Code.passes_level(self, symbol: Int, length: Int) {
     @start_of(symbol, length) == @start_of(symbol, length + 1) / 2
   }
 
-  @ranking.compare(symbol, symbol)
   if length < @length_of(symbol) { @passes_level(symbol, length + 1) }
 }
 
@@ -207,11 +197,7 @@ pub fn Code.write(self, symbol: u32, edit output: Writer) {
   length = @length_at(rank)
   prove length == @length_of(symbol)
   code = @levels[length].first_code + rank - @levels[length].first_rank
-  for at in 0..length {
-    invariant output.bits == old output.bits + @bits_of(symbol)[..at]
-
-    output.put(bit_of(code, length - 1 - at))
-  }
+  for at in 0..length { output.put(bit_of(code, length - 1 - at)) }
 }
 
 // Any bits before a code's last 32 are zeros.

@@ -79,8 +79,6 @@ pub fn Codebook.train(graph: Graph, sample: [Route]) -> Codebook {
   var ends = List.filled(graph.junction_count, u32(0))
   var waypoints = List.filled(graph.segments.size, u32(0))
   for done, route in sample {
-    invariant every segment, count in waypoints { count == times_used(sample[..done], segment) }
-
     ends[route.start] += 1
     ends[route.end] += 1
     for at, waypoint in route.waypoints {
@@ -159,7 +157,6 @@ pub fn Codebook.encode(self, route: Route?) -> List<u8> {
 
   output.put(false)
   @ends.write(points.end, edit output)
-  prove output.bits == @fields_of(route)
   output.finish()
 }
 
@@ -260,9 +257,7 @@ pub fn Codebook.save(self, graph: Graph) -> List<u8> {
   saved.put_le64(graph.fingerprint())
   put_uses(@ends.ranking.used, edit saved)
   put_uses(@waypoints.ranking.used, edit saved)
-  spec body = saved
   saved.put_le32(crc.crc32(0, saved))
-  prove saved[..saved.size - 4] == body
   saved
 }
 

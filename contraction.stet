@@ -73,12 +73,8 @@ pub fn contract(
     best: List.filled(order.size, u64(0)),
   })
 
-  proof done.begins(map, roads, order)
   var effort_left = max_effort * (roads.links.size + 1000)
   while rest.nodes.size > core_size {
-    invariant done.is_under_way(map, roads) and rest.fits(done.stage)
-    invariant workers.size > 0 and every worker in workers { is_clear(worker.best) }
-
     round: ProofOnly<Round> = proof_only(Round { before: done.stage, surveyed: rest })
     survey_all(edit workers, rest, done.stage)
     effort_left -= workers.sum(worker => worker.effort) + effort_per_edge * rest.edges.size
@@ -125,8 +121,6 @@ fn survey_all(edit workers: [Worker], rest: Remainder, stage: ProofOnly<Stage>) 
         and workers[done].end == min((done + 1) * share, size)
     }
 
-    invariant every later in k..workers.size { is_clear(workers[later].best) }
-
     worker.survey(rest, min(k * share, size), min((k + 1) * share, size), stage)
   })
 }
@@ -146,12 +140,7 @@ fn rebuild_all(
     and every worker in workers { worker.has_rebuilt(done.stage, numbers) }
 
   workers.parallel_each((k, edit worker) => {
-    invariant every at, each in workers {
-      each.start == (old workers)[at].start and each.end == (old workers)[at].end
-    }
-
     invariant every at in 0..k { workers[at].has_rebuilt(done.stage, numbers) }
-    invariant every at in k..workers.size { workers[at].has_surveyed(round.before, round.surveyed) }
 
     worker.rebuild(rest, numbers, done, roads, round)
   })
@@ -165,12 +154,7 @@ fn Remainder.new(roads: Roads, order: [u32], stage: ProofOnly<Stage>) -> Remaind
   claim result.fits(stage)
 
   var numbers = List.filled(order.size, u32(0))
-  for number, node in order {
-    invariant numbers.size == order.size
-      and every done in 0..number { numbers[order[done]] == done }
-
-    numbers[node] = u32(number)
-  }
+  for number, node in order { numbers[node] = u32(number) }
 
   // A link that comes back to its own node is no use, and goes in a group after the nodes'.
   keys =
@@ -234,9 +218,6 @@ fn Worker.survey(edit self, rest: Remainder, start: Int, end: Int, stage: ProofO
   @sequels.clear()
   @unbeaten.clear()
   for node in start..end {
-    invariant @start == start and @end == end and is_clear(@best)
-    invariant are_surveys(stage, rest, start, node, @unbeaten, @sequels)
-
     edges = rest.edges_of(node)
     @reached.grow_to(edges.size * (max_degree + 1) + 1, 0)
     count = reach(rest, node, edit @best, edit @reached, stage)
@@ -272,11 +253,6 @@ inline fn judge(
 
   var unbeaten = u64(0)
   for k, edge in rest.edges_of(node) {
-    invariant (old sequels).is_prefix_of(sequels) and sequels.size == old sequels.size + k
-    invariant every done in 0..k {
-      has_sequels(stage, rest, rest.row(node)[done], sequels[old sequels.size + done])
-    }
-
     invariant every done in 0..min(k, max_degree) {
       has_bit(unbeaten, done) or not stage.is_chosen(rest.row(node)[done])
     }
@@ -285,7 +261,6 @@ inline fn judge(
     mask = if is_beaten { 0 } else { sequels_of(rest, edge, best) }
     proof is_judged(stage, rest, node, k, best, mask)
     if k < max_degree {
-      proof set_bit_if(unbeaten, k, not is_beaten)
       unbeaten |= if not is_beaten { u64(1) <<% k } else { 0 }
     }
 
@@ -311,8 +286,6 @@ fn reach(
   best[node] = u64.max_value()
   proof stays_put(stage, node)
   for edge in rest.edges_of(node) {
-    invariant are_real(stage, node, best) and are_listed(best, node, reached, count)
-
     proof takes_edge(stage, rest, node, edge)
     note(
       edge.to,
@@ -325,10 +298,6 @@ fn reach(
   }
 
   for k, edge in rest.edges_of(node) {
-    invariant are_real(stage, node, best)
-      and are_listed(best, node, reached, count)
-      and has_tried(rest, node, best, k)
-
     for j, next in rest.edges_of(edge.to).first_items(max_degree) {
       invariant are_real(stage, node, best)
         and are_listed(best, node, reached, count)
@@ -376,15 +345,11 @@ fn improve(
 
   var effort = 0
   for node in reached {
-    invariant are_real(stage, source, best) and has_risen(old best, best)
-
     spec way = best.get(node) else 0
     length = length_in(best[node])
     edges = rest.edges_of(node).first_items(max_degree)
     effort += edges.size
     for next in edges {
-      invariant are_real(stage, source, best) and has_risen(old best, best)
-
       proof goes_on(stage, rest, source, node, way, length, next)
       known = best[next.to]
       best[next.to] = max(known, merit(length + next.length, next.last)) * u64(known != 0)
@@ -398,9 +363,7 @@ inline fn sequels_of(rest: Remainder, edge: Edge, best: [u64]) -> u64 {
   claim marks_best(rest, edge, best, 0, result)
 
   var mask = u64(0)
-  for j, next in reverse rest.edges_of(edge.to).first_items(max_degree) {
-    invariant marks_best(rest, edge, best, j, mask)
-
+  for next in reverse rest.edges_of(edge.to).first_items(max_degree) {
     mask = shift_in(mask, best[next.to] == merit(u64(edge.length) + next.length, next.last))
   }
 
@@ -433,17 +396,11 @@ fn Remainder.apply_surveys(edit self, workers: [Worker], round: ProofOnly<Round>
   }
 
   for worker in workers {
-    invariant round.is_pruned(self) and effects.size == @nodes.size
-
     base = @first[worker.start]
     for node in worker.start..worker.end {
-      invariant round.is_pruned(self) and effects.size == @nodes.size
-
       var kept = u32(0)
       (first, mask) = (@first[node], unbeaten[node])
       for at in first..@first[node + 1] {
-        invariant round.is_pruned(self) and effects.size == @nodes.size
-
         proof reads_unbeaten(round.before, round.surveyed, node, at, mask)
         is_beaten = at - first < max_degree and (mask >> (at - first)) & 1 == 0
         edit edge = @edges[at]
@@ -517,20 +474,9 @@ fn number_kept(stays: [Bool]) -> List<u32> {
   var numbers = List.filled(stays.size, removed), count = u32(0)
   for node, is_kept in stays {
     invariant numbers.size == stays.size and count == kept_below(numbers, node)
-    invariant every done in 0..node {
-      if stays[done] {
-        numbers[done] == kept_below(numbers, done) and numbers[done] != removed
-      } else {
-        numbers[done] == removed
-      }
-    }
 
-    spec before = numbers
     numbers[node] = if is_kept { count } else { removed }
     count += u32(is_kept)
-    prove every end in 0..=node { kept_below(numbers, end) == kept_below(before, end) } by {
-      ignores_later(numbers, before, end)
-    }
   }
 
   numbers
@@ -554,11 +500,6 @@ fn Contraction.add_core(edit self, rest: Remainder, roads: ProofOnly<Roads>) {
   claim @is_finished(old @stage.map, roads)
 
   for node, from in rest.nodes {
-    invariant @has_arcs(roads) and @levels == old @levels and @stage.extends(old @stage)
-    invariant every done in 0..node {
-      every edge in rest.row(done) { @stage.has_arc((old @stage).path(edge)) }
-    }
-
     for k, edge in rest.edges_of(node) {
       invariant @has_arcs(roads) and @levels == old @levels and @stage.extends(old @stage)
       invariant every done in 0..node {
@@ -596,7 +537,6 @@ fn Contraction.add_level(
   var level = List<u32>()
   for node, number in numbers {
     invariant @has_arcs(roads) and @levels == old @levels and @stage.extends(next)
-    invariant round.has_arcs_to(old rest, rest, numbers, @stage, node, rest.first[node])
     invariant every gone in level { next.height_of(gone) == @levels.size }
 
     if number == removed { level.push(rest.nodes[node]) }
@@ -637,17 +577,11 @@ fn Worker.rebuild(
   @first.clear()
   @first.push(0)
   for node in @start..@end {
-    invariant @start == old @start
-      and @end == old @end
-      and @sequels == old @sequels
-      and is_clear(@best)
     invariant fills_rows(done.stage, base, kept_below(numbers, node) - base, @first, @edges)
 
     if numbers[node] == removed { continue }
-    spec before = @edges
     sequels = @sequels[rest.first[node] - rest.first[@start]..]
     rebuild_row(edit @edges, edit @best, node, sequels, rest, numbers, done, roads, round)
-    proof adds_row(done.stage, base, @first, before, @edges, u32.wrap(@edges.size))
     @first.push(u32(@edges.size))
   }
 }
@@ -680,13 +614,6 @@ inline fn rebuild_row(
 
   first = edges.size
   for k, edge in rest.edges_of(node) {
-    invariant is_filling(stage, from, old edges, edges, slots)
-    invariant every path: Path {
-      if round.gives_before(numbers, node, k, path.segments) {
-        stage.has_edge(edges, first, path.segments)
-      }
-    }
-
     proof round.knows_edge(rest, numbers, stage, node, k)
     if edge.length == far { continue }
     if numbers[edge.to] != removed {
@@ -783,7 +710,6 @@ inline fn offer(
   if slots[edge.to] == 0 {
     edges.push(edge)
     slots[edge.to] = u64(edges.size)
-    prove edges[edges.size - 1] == edge
     return
   }
 
@@ -795,8 +721,6 @@ inline fn offer(
         and ties.is_chosen(done.path_of(edge, roads), done.path_of(rival, roads))) {
     edges[at] = edge
   }
-
-  prove edges[at] == edge or edges[at] == rival
 }
 
 fn Remainder.replace_edges(edit self, workers: [Worker], numbers: [u32], stage: ProofOnly<Stage>) {
@@ -814,9 +738,6 @@ fn Remainder.replace_edges(edit self, workers: [Worker], numbers: [u32], stage: 
     spec before = @first
     for at, end in worker.first[1..] {
       invariant @first.size == before.size + at and before.is_prefix_of(@first)
-      invariant every done in 0..at {
-        @first[before.size + done] == @edges.size + worker.first[done + 1]
-      }
 
       @first.push(u32(@edges.size) + end)
     }

@@ -104,22 +104,11 @@ fn Arrivals.new(
 
     unsorted = groups.members[groups.first[node]..groups.first[node + 1]].map(at => links[at])
     if unsorted.size > max_arrivals { return none }
-    prove every link in links { link.to != node or unsorted.has(link) } by {
-      prove every at in groups.first[node]..groups.first[node + 1] {
-        unsorted[at - groups.first[node]] == links[groups.members[at]]
-      }
-    }
 
     rivals = try in_tie_order(unsorted, segments)
     proof are_all_rivals(map, segments, links, size, node, rivals)
-    spec before = all
     all.extend(rivals)
     first.push(u32(all.size))
-    prove every done in 0..node {
-      all[first[done]..first[done + 1]] == before[first[done]..first[done + 1]]
-    }
-
-    prove all[first[node]..first[node + 1]] == rivals
   }
 
   Arrivals { first, links: all }
@@ -133,8 +122,6 @@ fn in_tie_order(take links: List<Link>, segments: [u32]) -> List<Link>? {
 
   links.sort_with((a, b) => ties.is_chosen(a.piece.of(segments), b.piece.of(segments)))
   for at in 1..links.size {
-    invariant every done in 1..at { comes_first(segments, links[done - 1], links[done]) }
-
     (a, b) = (links[at - 1].piece.of(segments), links[at].piece.of(segments))
     if a != b and not ties.is_chosen(a, b) { return none }
   }
@@ -241,7 +228,6 @@ fn fill_band(
     has_row(arrivals, size, first_source + k, narrow, wide, last_links, k * size)
   } by {
     prove distances_at(narrow, wide, k * size, size) == distances_in(columns, k)
-    prove choices_at(last_links, k * size, size) == choices_in(choices, k)
   }
 
   true
@@ -256,11 +242,6 @@ simd fn narrowed(columns: [Lanes]) -> List<[u16; lanes]>? {
 
   var all = List.filled(columns.size, [u16(0); lanes]), longest = u32(0)
   for node, column in columns {
-    invariant all.size == columns.size
-    invariant longest >= narrow_far or every done in 0..node {
-      every k in 0..lanes { widened(all[done][k]) == columns[done][k] }
-    }
-
     spec before = longest
     var short = [u16(0); lanes]
     for k in 0..lanes {
@@ -342,7 +323,6 @@ simd fn choose_arrivals(
 
   var all = List.filled(distances.size, [u8(0); lanes])
   for node, here in distances {
-    invariant all.size == distances.size
     invariant every done in 0..node {
       every k in 0..lanes {
         is_cell(
@@ -363,38 +343,15 @@ simd fn choose_arrivals(
       }
 
       (before, choice) = (distances[link.from], u8(position))
-      spec (was_chosen, was_least) = (chosen, least)
       for k in 0..lanes {
-        invariant every lane in 0..lanes {
-          chosen[lane]
-            == if lane < k and before[lane] + link.length == here[lane] {
-              choice
-            } else {
-              was_chosen[lane]
-            }
-        }
-
         chosen[k] = if before[k] + link.length == here[k] { choice } else { chosen[k] }
       }
 
-      for k in 0..lanes {
-        invariant every lane in 0..lanes {
-          least[lane]
-            == if lane < k {
-              min(was_least[lane], before[lane] + link.length)
-            } else {
-              was_least[lane]
-            }
-        }
-
-        least[k] = min(least[k], before[k] + link.length)
-      }
+      for k in 0..lanes { least[k] = min(least[k], before[k] + link.length) }
     }
 
     if 0 <= node - first_source < lanes { least[node - first_source] = 0 }
     for k in 0..lanes {
-      invariant every lane in 0..k { least[lane] == here[lane] }
-
       if least[k] != here[k] { return none }
     }
 
@@ -411,10 +368,6 @@ fn copy_rows<T: Plain>(columns: [[T; lanes]], edit rows: [T]) {
   }
 
   for k in 0..lanes {
-    invariant every done in 0..k {
-      every node, column in columns { identical(rows[done * columns.size + node], column[done]) }
-    }
-
     for node, edit cell in rows.chunk(k, columns.size) { cell = columns[node][k] }
   }
 }
@@ -458,7 +411,6 @@ pub inline fn Core.walk_back(self, from: u32, to: u32, edit pieces: List<Piece>)
 
   var here = to
   while here != from {
-    invariant (old pieces).is_prefix_of(pieces)
     invariant if @joins(from, to) {
       @joins(from, here)
         and @path(from, to)
@@ -467,9 +419,7 @@ pub inline fn Core.walk_back(self, from: u32, to: u32, edit pieces: List<Piece>)
 
     link = @last_link(from, here)
     proof if @joins(from, here) { @steps_back(from, here) }
-    spec before = pieces[old pieces.size..]
     pieces.push(link.piece)
-    prove pieces[old pieces.size..][..before.size] == before
     here = link.from
   }
 }
@@ -502,7 +452,6 @@ pub proof fn Core.is_sound(self, from: Int, to: Int) {
   @reads_cell(from, to)
   if from != to {
     spec link = @link_of(from, to)
-    @steps_back(from, to)
     @is_sound(from, link.from)
     ways.add_up(@map, from, @path(from, link.from), link.from, link.piece.path(@segments), to)
   }
@@ -516,12 +465,10 @@ pub proof fn Core.is_complete(self, from: Int, path: [u32], to: Int) {
     and @path(from, to) == path
     and @distance_of(from, to) == length_of(@map, path)
 
-  ways.chosen_leads(@map, from, path, to)
   @reads_cell(from, to)
   if from != to {
     spec parts = ways.split(@map, :down, path, from, @size)
     ways.splits_at(@map, :down, to, path, from, @size)
-    ways.chosen_leads(@map, parts.middle, parts.lower, to)
     @is_complete(from, parts.upper, parts.middle)
     @ends_alike(from, parts.upper, parts.middle, parts.lower, to)
   }

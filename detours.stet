@@ -49,8 +49,6 @@ pub fn Codec.train(network: Network, sample: [List<u32>]) -> Codec fails BadSamp
   batches = parallel.filled_by(sample.size.ceil_div(share), batch => {
     var own = copy navigator, routes = List<Route>()
     for k, trip in sample.chunk_up_to(batch, share) {
-      invariant own.is_for(network.graph)
-
       found = route.of_trip(network.graph, trip, edit own) catch problem {
         fail BadSample { trip: batch * share + k, problem }
       }
@@ -119,7 +117,6 @@ pub fn Codec.waypoints(edit self, trip: [u32]) -> List<u32> fails BadTrip {
 
   claim @matches(old self)
 
-  proof paths.empty_is_chosen(@graph.segments, 0)
   found = route.of_trip(@graph, trip, edit @navigator) else return []
   proof legs.direct_has_none(@graph.segments, trip, found.waypoints)
   found.waypoints

@@ -85,14 +85,6 @@ inline fn keep_nearest(edit accesses: List<Access>, nearest: [u32]) {
 
   var kept = 0
   for at in 0..accesses.size {
-    invariant 0 <= kept <= at
-      and accesses.size == old accesses.size
-      and every later in at..accesses.size { accesses[later] == (old accesses)[later] }
-    invariant every k in 0..kept { (old accesses).has(accesses[k]) }
-    invariant every done in (old accesses)[..at] {
-      nearest.get(done.gate.node) != done.gate.distance or any k in 0..kept { accesses[k] == done }
-    }
-
     access = accesses[at]
     accesses[kept] = access
     kept += Int(access.gate.distance == nearest[access.gate.node])
@@ -190,11 +182,7 @@ fn Finder.aim_at(edit self, hierarchy: Hierarchy, place: u32) {
     for exit in @target.accesses { hierarchy.core.prefetch_distance(from, exit.gate.node) }
   }
 
-  for i, entry in @source.accesses {
-    invariant are_totals(
-      hierarchy, @source.accesses, i, @target.accesses, @by_entry, @core_distance,
-    )
-
+  for entry in @source.accesses {
     from = entry.gate.node
     var onward = far
     for j, exit in @target.accesses {
@@ -205,7 +193,6 @@ fn Finder.aim_at(edit self, hierarchy: Hierarchy, place: u32) {
 
     @by_entry.push(entry.gate.distance + onward)
     @core_distance = min(@core_distance, entry.gate.distance + onward)
-    prove @by_entry[i] == entry.gate.distance + onward
   }
 }
 
@@ -274,7 +261,6 @@ fn Finder.try_core(edit self, hierarchy: Hierarchy) {
       if entry.gate.distance + hierarchy.core.distance(from, exit.gate.node) + exit.gate.distance
           == shortest {
         @ways.push(:through(u32(i), u32(j)))
-        prove @ways[@ways.size - 1].is_through(i, j)
         hierarchy.slopes.trails.prefetch(entry.trail)
         hierarchy.slopes.trails.prefetch(exit.trail)
         hierarchy.core.prefetch_path(entry.gate.node, exit.gate.node)
@@ -296,14 +282,7 @@ fn Finder.try_same_road(edit self, hierarchy: Hierarchy, bound: ProofOnly<Int>) 
   (first, last) =
     (hierarchy.bends[@source.place - first_bend], hierarchy.bends[@target.place - first_bend])
   for j, from in first.arms {
-    invariant identical(self, Finder { ..old self, distance: @distance, ways: @ways })
-    invariant @is_searching(hierarchy, bound) and @keeps_offers(old self) and not @has_ways_over()
-    invariant every done in 0..j {
-      every to in last.arms { @has_tried_arms(first.arms[done], to) }
-    }
-
     for k, to in last.arms {
-      invariant identical(self, Finder { ..old self, distance: @distance, ways: @ways })
       invariant @is_searching(hierarchy, bound) and @keeps_offers(old self) and not @has_ways_over()
       invariant every done in 0..j {
         every each in last.arms { @has_tried_arms(first.arms[done], each) }
@@ -342,7 +321,6 @@ fn Finder.try_below_core(edit self, hierarchy: Hierarchy, bound: ProofOnly<Int>)
       and @is_searching(hierarchy, bound)
       and @keeps_offers(old self)
     invariant @rising.is_on(up, @distance) and @falling.is_on(down, @distance) and @has_met()
-    invariant not is_reused or identical(@rising, old @rising)
 
     if not @falling.is_done() {
       (node, distance) = @falling.meeting(@rising)
@@ -447,10 +425,7 @@ fn Finder.add_way(
   claim (old self).is_spelling(hierarchy, way, spell(hierarchy, parts[old parts.size..]), goal)
 
   match way {
-    :along(piece) => {
-      parts.push(:road(piece))
-      prove spell(hierarchy, parts[old parts.size..]) == piece.path(hierarchy.segments)
-    }
+    :along(piece) => { parts.push(:road(piece)) }
     :over(node) => {
       spec (up, down) = (@source.hill(hierarchy, :up), @target.hill(hierarchy, :down))
       spec before = self
@@ -458,7 +433,6 @@ fn Finder.add_way(
       @rising.add_way(hierarchy, node, edit parts, proof_only(up), proof_only(@risen else 0))
       spec lower = parts
       @falling.add_way(hierarchy, node, edit parts, proof_only(down), proof_only(@distance))
-      prove parts[old parts.size..] == lower[old parts.size..] + parts[lower.size..]
       proof spell_more(hierarchy, lower[old parts.size..], parts[lower.size..])
       proof before.turns_at(
         hierarchy,
@@ -475,8 +449,6 @@ fn Finder.add_way(
       parts.push(:road(@source.starts[entry.start].piece))
       parts.push(:crossing(Crossing { up_trail: entry.trail, from, to, down_trail: exit.trail }))
       parts.push(:road(@target.starts[exit.start].piece))
-      proof spells_three(hierarchy, parts[old parts.size..])
-      prove spell(hierarchy, parts[old parts.size..]) == @path_through(hierarchy, i, j)
     }
   }
 }

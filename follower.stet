@@ -66,7 +66,6 @@ pub fn Follower.load(edit self, graph: Graph, hierarchy: Hierarchy, trip: [u32])
       and driven == stops[at].driven
       and every visit in @visits { 0 <= visit <= at }
 
-    prove paths.but_last(trip[..at + 1]) == trip[..at]
     segment = graph.segments[number]
     driven += segment.length
     place = hierarchy.places[segment.to]
@@ -92,8 +91,6 @@ pub fn Follower.leg_end(
     and if result is some(end) { is_leg(hierarchy, trip, start, end) }
 
   while @legs.last() is some(leg) and leg.start <= start {
-    invariant @is_following(hierarchy, trip)
-
     @legs.pop()
     if leg.start == start { return leg.end }
   }
@@ -116,7 +113,6 @@ pub fn Follower.guess_legs(edit self, hierarchy: Hierarchy, edit finder: Finder,
       and @is_guessing
       and start >= 0
       and @has_guesses(hierarchy, trip)
-    invariant @guesses.open_leg(hierarchy) == []
 
     end = @follow(hierarchy, edit finder, trip, start) else break
     @legs.push(Leg { start, end })
@@ -132,7 +128,6 @@ pub fn Follower.guess_legs(edit self, hierarchy: Hierarchy, edit finder: Finder,
     invariant 0 <= kept <= number
       and @legs.size == guessed.size
       and every later in number..@legs.size { @legs[later] == guessed[later] }
-    invariant every k in 0..kept { is_leg(hierarchy, trip, @legs[k].start, @legs[k].end) }
 
     leg = @legs[number]
     if not @guesses.is_start_of(hierarchy, number, trip[leg.start..]) { continue }
@@ -166,12 +161,6 @@ fn Follower.follow(
   proof @starts_direct(hierarchy, trip)
   var matched = start, horizon = start
   while matched == horizon and horizon < trip.size {
-    invariant @keeps(old self, hierarchy)
-      and @start == start
-      and @is_set_up(hierarchy, finder, trip)
-    invariant matched <= horizon <= trip.size
-      and @has_matched(hierarchy, trip, matched)
-      and @is_near(matched)
     invariant matched == horizon or @is_ruled_out(hierarchy, trip, matched + 1)
 
     horizon = min(horizon + @first_horizon + (horizon - start), trip.size)
@@ -203,9 +192,6 @@ fn Follower.last_unbeaten(
 
   var end = @scan(hierarchy, edit finder, matched, horizon, trip)
   while end > matched {
-    invariant @is_set_up(hierarchy, finder, trip)
-      and @is_limit(hierarchy, trip, matched, end, horizon)
-
     gate = @better_gate(hierarchy, edit finder, end, trip) else break
     var back = stride
     while end - back > matched and @is_beaten(hierarchy, gate, end - back, trip) {
@@ -357,10 +343,6 @@ fn Follower.last_chosen(
 
   var goal = end, tries = 0
   while matched < end {
-    invariant @keeps(old self, hierarchy)
-      and @start == old @start
-      and @is_set_up(hierarchy, finder, trip)
-    invariant old matched <= matched <= old end and @has_matched(hierarchy, trip, matched)
     invariant @start <= end <= old end and (matched >= end or matched < goal <= end)
     invariant end == old end or not is_direct(hierarchy.map(), trip[@start..end + 1])
 
@@ -371,11 +353,7 @@ fn Follower.last_chosen(
       break_even = @driven(rejoined) - (@driven(goal) - finder.distance) / 2
       end = rejoined - 1
       goal = end
-      while goal > matched + 1 and @driven(goal) > break_even {
-        invariant goal <= end and (matched >= end or matched < goal)
-
-        goal -= 1
-      }
+      while goal > matched + 1 and @driven(goal) > break_even { goal -= 1 }
     } else {
       goal += 1
     }
@@ -441,7 +419,5 @@ fn Follower.compare(
   if @path == leg { return (end, end) }
   (same_start, same_end) = (leg.common_prefix(@path).size, leg.common_suffix(@path).size)
   proof parts_from(hierarchy, @stops[@start].place, leg, @path, goal, same_start, same_end)
-  prove leg[..same_start] == trip[@start..@start + same_start]
-    and leg[..leg.size - same_end] == trip[@start..end - same_end]
   (@start + same_start, end - same_end)
 }

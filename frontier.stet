@@ -87,9 +87,7 @@ pub inline fn Frontier.push(edit self, key: Int, open: Open) {
   bucket = max((key - @base) >> @shift, @current)
   if bucket < max_buckets { return @push_near(bucket, open) }
 
-  spec before = @distant.items()
   @distant.push(Distant { key, open }, is_sooner)
-  prove every entry in before + [Distant { key, open }] { @distant.items().has(entry) }
 }
 
 inline fn Frontier.push_near(edit self, bucket: Int, open: Open) {
@@ -106,13 +104,6 @@ inline fn Frontier.push_near(edit self, bucket: Int, open: Open) {
 
   if bucket >= @buckets.size { @buckets.grow_to(min(bucket + 64, max_buckets), 0) }
   link = Link { distance: open.distance, junction: open.junction, next: @buckets[bucket] }
-  prove every first: u32 {
-    every other: Open {
-      if is_chained(@links, first, other) { is_chained(@links + [link], first, other) }
-    }
-  } by {
-    stays_chained(@links, link, first, other)
-  }
 
   @links.push(link)
   @buckets[bucket] = u32(@links.size)
@@ -135,7 +126,6 @@ pub inline fn Frontier.pop(edit self, limit: Int) -> Open? {
 
   if @round == 0 {
     while @buckets[@current] == 0 {
-      invariant @round == 0
       invariant every open: Open {
         every key: Int {
           if (old self).holds(open, key) { @holds(open, key) }
@@ -168,13 +158,11 @@ fn Frontier.refill(edit self, limit: Int) -> Bool {
     }
   }
 
-  proof first_is_soonest(@distant.items())
   nearest = @distant.peek()?.key else return false
   if nearest > limit { return false }
 
   @reset_buckets(nearest)
   while @distant.peek() is some(first) and (first.key - nearest) >> @shift < max_buckets {
-    invariant @round == 0 and @current == 0 and @base == nearest
     invariant every open: Open {
       every key: Int {
         if (old self).holds(open, key) { @has_near(open, key) or @has_distant(open, key) }
@@ -182,16 +170,11 @@ fn Frontier.refill(edit self, limit: Int) -> Bool {
     }
 
     Distant { key, open } = first
-    spec before = @distant.items()
     @distant.pop(is_sooner)
-    prove every entry in before {
-      entry == Distant { key, open } or @distant.items().has(entry)
-    }
 
     @push_near(max((key - nearest) >> @shift, 0), open)
   }
 
-  proof first_is_soonest(@distant.items())
   true
 }
 
@@ -206,10 +189,6 @@ pub fn Frontier.list(self, edit all: List<Open>) {
   @list_chain(@round, edit all)
   for bucket in @current..@buckets.size {
     invariant every open: Open {
-      if is_chained(@links, @round, open) { all.has(open) }
-    }
-
-    invariant every open: Open {
       every done in @current..bucket {
         if is_chained(@links, @buckets[done], open) { all.has(open) }
       }
@@ -218,13 +197,7 @@ pub fn Frontier.list(self, edit all: List<Open>) {
     @list_chain(@buckets[bucket], edit all)
   }
 
-  spec near = all
-  for at, entry in @distant.unordered() {
-    invariant every open in near { all.has(open) }
-    invariant every done in 0..at { all.has(@distant.items()[done].open) }
-
-    all.push(entry.open)
-  }
+  for entry in @distant.unordered() { all.push(entry.open) }
 }
 
 inline fn Frontier.list_chain(self, first: u32, edit all: List<Open>) {

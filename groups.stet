@@ -10,7 +10,6 @@ pub fn Groups.new(keys: [u32], count: Size) -> Groups {
   first = starts_of(keys, count)
   var next_free = copy first, members = List.filled(keys.size, u32(0))
   for number, key in keys {
-    invariant next_free.size == first.size and members.size == keys.size
     invariant every group in 0..count {
       next_free[group] == first[group] + equal(keys, number, group)
     }
@@ -26,17 +25,10 @@ pub fn Groups.new(keys: [u32], count: Size) -> Groups {
         and members.get(slot_of(keys, first, done)) == done
     }
 
-    prove every group in 0..count { next_free[group] <= first[group + 1] }
     prove equal(keys, number + 1, key) <= equal(keys, keys.size, key)
     edit slot = next_free[key]
     members[slot] = u32(number)
     slot += 1
-  }
-
-  prove every number, key in keys {
-    any at in first[key]..first[key + 1] { members[at] == number }
-  } by {
-    prove slot_of(keys, first, number) < next_free[key]
   }
 
   Groups { first, members }
@@ -72,13 +64,11 @@ fn starts_of(keys: [u32], count: Size) -> List<u32> {
     invariant first.size == count + 1
       and first[0] == 0
       and every done in keys[..number] { done < count }
-    invariant every at in 1..first.size { first[at] == equal(keys, number, at - 1) }
 
     first[Int(key) + 1] += 1
   }
 
   for group in 0..count {
-    invariant first.size == count + 1
     invariant every at, size in first {
       size == if at <= group { lower(keys, keys.size, at) } else { equal(keys, keys.size, at - 1) }
     }

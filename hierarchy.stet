@@ -179,8 +179,6 @@ fn rank(done: Contraction, node_count: Size) -> Ranks? {
 
   var ranks = List.filled(node_count, unplaced)
   for at, node in ranked {
-    invariant ranks.size == node_count
-      and every earlier in 0..at { ranks.get(ranked[earlier]) == earlier and earlier < unplaced }
     invariant every each, found in ranks { found == unplaced or ranked.get(found) == each }
 
     if ranks[node] != unplaced or at >= unplaced { return none }
@@ -221,8 +219,6 @@ fn sort_arcs(
   var across = List<Link>(), below = List<Link>()
   below.reserve_exact(arcs.size)
   for number, arc in arcs {
-    invariant are_sorted(arcs, pieces, ranks, core_size, number, across, below)
-
     link = Link {
       from: ranks[arc.from],
       to: ranks[arc.to],
@@ -230,7 +226,6 @@ fn sort_arcs(
       piece: pieces[number],
     }
 
-    prove is_link_for(arcs, pieces, ranks, number, link)
     if link.from == link.to { continue }
     if max(link.from, link.to) < core_size { across.push(link) } else { below.push(link) }
   }
@@ -244,9 +239,7 @@ fn nearby_first(points: [Point], node_count: Size) -> List<u32> {
   claim contraction.lists_nodes(result, node_count)
 
   var order = List.filled_by(node_count, node => u32(node))
-  spec unsorted = order
   order.sort_by_int(node => points[node].key())
-  prove every node in 0..node_count { order.has(u32(node)) } by { prove unsorted[node] == node }
   order
 }
 
@@ -273,8 +266,6 @@ inline fn Hierarchy.distance_from_core(self, from: u32, node: u32) -> u32 {
 
   var shortest = far
   for k, gate in @slopes.gates_of(node, :down) {
-    invariant shortest >= far or is_within(@map(), from, node, shortest)
-
     proof @comes_down(from, node, @slopes.outlooks[node].gates.start(:down) + k)
     shortest = min(shortest, @core.distance(from, gate.node) + gate.distance)
   }
@@ -316,13 +307,9 @@ fn spell_out(
   segments.reserve_exact(end - segments.size)
   segments.grow_to(end, 0)
   for number, arc in arcs {
-    invariant (old segments).is_prefix_of(segments)
-
     if arc.second == no_half { continue }
     var at = pieces[number].start
     for half in [pieces[arc.first], pieces[arc.second]] {
-      invariant (old segments).is_prefix_of(segments)
-
       if at < first_free { return none }
       if half.start != at { segments.copy_items(half.start, at, half.size) }
       at += half.size

@@ -133,7 +133,6 @@ pub fn passes(graph: Graph, roads: Roads) -> Bool {
 
   for done, link in roads.links {
     invariant passed.is_from(graph, roads, done)
-    invariant every at in 0..done { is_traced(map, roads, roads.links[at]) }
 
     if done % batch_size == 0 {
       prefetch(graph, roads, roads.links[done..].first_items(batch_size))
@@ -144,18 +143,10 @@ pub fn passes(graph: Graph, roads: Roads) -> Bool {
   }
 
   for number, segment in graph.segments {
-    invariant every done in 0..number {
-      graph.segments[done].length >= far or passed.segments[done]
-    }
-
     if segment.length < far and not passed.segments[number] { return false }
   }
 
   for number, bend in roads.bends {
-    invariant every done in 0..number {
-      every k in 0..2 { passed.arms[done][k] or is_closed(roads.bends[done], k) }
-    }
-
     if not (passed.arms[number][0] or is_closed(bend, 0)) { return false }
     if not (passed.arms[number][1] or is_closed(bend, 1)) { return false }
   }
@@ -219,7 +210,6 @@ fn traces(graph: Graph, roads: Roads, link: Link) -> Bool {
   for at, number in path {
     invariant is_way(map, link.from, path[..at], here, driven)
     invariant at == 0 or (path[at - 1] < map.size and graph.segments[path[at - 1]].from == behind)
-    invariant every done in 1..at { passes_bend(map, roads, link, done) }
 
     segment = graph.segments[number]
     if roads.places[segment.from] != here { return false }
@@ -233,12 +223,10 @@ fn traces(graph: Graph, roads: Roads, link: Link) -> Bool {
       }
     }
 
-    prove but_last(path[..at + 1]) == path[..at]
     (here, behind) = (roads.places[segment.to], segment.from)
     driven += segment.length
   }
 
-  prove path[..path.size] == link.piece.path(roads.segments)
   not path.is_empty()
     and here == link.to
     and driven == link.length
@@ -267,9 +255,6 @@ fn Passed.add(edit self, graph: Graph, roads: Roads, done: Int) {
 
   link = roads.links[done]
   for at, number in link.piece.of(roads.segments) {
-    invariant @is_from(graph, roads, done + 1)
-
-    prove link.piece.path(roads.segments)[at] == number
     @segments[number] = true
     if at > 0 {
       bend = roads.places[graph.segments[number].from] - first_bend

@@ -112,7 +112,6 @@ pub proof fn follower_leads(map: [Segment], start: Int, waypoints: [u32], end: I
     }
   } by {
     legs_lead(map, start, waypoints, end, legs.all, waypoints.size)
-    prove legs.all[..waypoints.size + 1] == legs.all and waypoints[..waypoints.size] == waypoints
   }
 }
 
@@ -130,16 +129,8 @@ proof fn legs_lead(map: [Segment], start: Int, waypoints: [u32], end: Int, legs:
   )
 
   spec before = joined(legs[..k], waypoints[..k])
-  prove legs[..k + 1][..k] == legs[..k] and waypoints[..k][..k] == waypoints[..k]
-  prove joined(legs[..k + 1], waypoints[..k]) == before + legs[k].segments
-  if k > 0 {
-    legs_lead(map, start, waypoints, end, legs, k - 1)
-    prove waypoints[..k][..k - 1] == waypoints[..k - 1]
-      and waypoints[..k - 1][..k - 1] == waypoints[..k - 1]
-    prove paths.but_last(before) == joined(legs[..k], waypoints[..k - 1])
-  }
+  if k > 0 { legs_lead(map, start, waypoints, end, legs, k - 1) }
 
-  prove paths.leads(map, start, before, leg_start(map, start, waypoints, k))
   paths.joins(map, start, before, legs[k].segments, leg_goal(map, waypoints, end, k))
 }
 
@@ -157,8 +148,6 @@ pub proof fn direct_has_none(map: [Segment], trip: [u32], waypoints: [u32]) {
   } by {
     starts_with_first(legs.all, waypoints)
     paths.stays_indirect(map, trip, legs.all[0].segments.size + 1, trip.size)
-    prove trip[..trip.size] == trip
-      and trip[..legs.all[0].segments.size + 1] == legs.all[0].segments + [waypoints[0]]
   }
 }
 
@@ -192,17 +181,12 @@ pub proof fn add_leg(done: [Path], waypoints: [u32], leg: [u32]) {
   spec count = min(done.size + 1, waypoints.size)
   claim joined(done + [Path { segments: leg }], waypoints[..count])
     == joined(done, waypoints[..done.size]) + leg + waypoints[done.size..count]
-
-  prove (done + [Path { segments: leg }])[..done.size] == done
-    and waypoints[..count][..done.size] == waypoints[..done.size]
 }
 
 pub proof fn all_legs(map: [Segment], start: Int, waypoints: [u32], end: Int, legs: [Path]) {
   require legs.size == waypoints.size + 1 and are_legs(map, start, waypoints, end, legs)
   require every waypoint in waypoints { map.get(waypoint) is some(segment) and segment.length > 0 }
   claim follows(map, start, waypoints, end, joined(legs, waypoints))
-
-  prove Legs { all: legs }.all == legs
 }
 
 // The trip's first `at` segments are these legs, each with its waypoint.
@@ -247,19 +231,13 @@ pub proof fn split_again(
 
   spec (start, goal) = (start_of(map, trip), end_of(map, start_of(map, trip), trip))
   spec (from, to) = (end_of(map, start, trip[..at]), end_of(map, start, trip[..end]))
-  prove trip[..end][..at] == trip[..at]
-    and trip[..end][at..] == trip[at..end]
-    and trip[at..][..end - at] == trip[at..end]
   paths.splits(map, start, trip, goal, end)
   paths.splits(map, start, trip[..end], to, at)
-  paths.is_a_trip(map, from, trip[at..end], to)
   paths.empty_is_chosen(map, from)
   prove is_chosen(map, from, trip[at..end], to)
   prove legs[..done.size] == done
   if end == trip.size {
-    prove waypoints[..done.size] == waypoints and trip[..end] == trip
     prove trip == joined(legs, waypoints) and are_legs(map, start, waypoints, goal, legs)
-    prove Legs { all: legs }.all == legs
   } else {
     spec more = waypoints + [trip[end]]
     paths.splits(map, start, trip, goal, end + 1)

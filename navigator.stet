@@ -72,19 +72,15 @@ pub fn Navigator.trip(
   var trip = List<u32>()
   spec var done = List<Path>()
   for leg in 0..waypoints.size + 1 {
-    invariant @is_for(graph)
-    invariant are_ends(graph.segments, start, waypoints, end, @ends)
     invariant done.size == leg and are_legs(graph.segments, start, waypoints, end, done)
     invariant trip == joined(done, waypoints[..min(leg, waypoints.size)])
 
     (from, to) = (@ends[2 * leg], @ends[2 * leg + 1])
     spec before = trip
     if not @slowly(graph, (edit search) => search.append_path(graph, from, to, edit trip)) {
-      proof legs.needs_leg(graph.segments, start, waypoints, end, leg)
       return none
     }
 
-    proof legs.add_leg(done, waypoints, trip[before.size..])
     spec done += [Path { segments: trip[before.size..] }]
     if waypoints.get(leg) is some(waypoint) { trip.push(waypoint) }
   }
@@ -115,17 +111,7 @@ inline fn Navigator.find_ends(edit self, graph: Graph, start: u32, waypoints: [u
 
   @ends.clear()
   @ends.push(start)
-  for at, number in waypoints {
-    invariant @ends.size == 2 * at + 1
-    invariant every k in 0..=at {
-      @ends[2 * k] == leg_start(graph.segments, start, waypoints, k)
-    }
-
-    invariant every k in 0..at {
-      waypoints[k] < graph.segments.size
-        and @ends[2 * k + 1] == leg_goal(graph.segments, waypoints, end, k)
-    }
-
+  for number in waypoints {
     @ends.extend([graph.segments[number].from, graph.segments[number].to])
   }
 
@@ -177,13 +163,7 @@ fn Shortcuts.trip(edit self, ends: [u32], waypoints: [u32]) -> List<u32>? {
     invariant trip == joined(found[..leg], waypoints[..min(leg, waypoints.size)])
 
     @plan.append_leg(@hierarchy, leg, edit trip)
-    proof legs.add_leg(found[..leg], waypoints, found[leg].segments)
-    prove found[..leg + 1] == found[..leg] + [Path { segments: found[leg].segments }]
     if waypoints.get(leg) is some(waypoint) { trip.push(waypoint) }
-  }
-
-  prove trip == joined(Legs { all: found }.all, waypoints) by {
-    prove found[..found.size] == found and waypoints[..waypoints.size] == waypoints
   }
 
   trip
@@ -206,9 +186,6 @@ pub fn Navigator.waypoints(edit self, graph: Graph, trip: [u32]) -> List<u32> {
   var waypoints = List<u32>(), at = 0
   spec var done = List<Path>()
   while at < trip.size {
-    invariant @is_for(graph) and @is_following(trip) and at >= 0
-    invariant legs.is_split_to(map, trip, at, done, waypoints)
-
     end = @leg_end(graph, trip, at)
     proof legs.split_again(map, trip, at, done, waypoints, end)
     spec done += [Path { segments: trip[at..min(max(at, end), trip.size)] }]

@@ -65,15 +65,12 @@ pub proof fn one_is_chosen(map: [Segment], from: Int, a: [u32], b: [u32], to: In
   claim a == b
 
   chosen_beats(map, from, a, b, to)
-  chosen_beats(map, from, b, a, to)
 }
 
 pub proof fn chosen_beats(map: [Segment], from: Int, path: [u32], other: [u32], to: Int) {
   require is_chosen(map, from, path, to) and leads(map, from, other, to)
   claim other == path or beats(map, path, other)
   claim not beats(map, other, path)
-
-  prove Path { segments: other }.segments == other
 
   one_wins_tie(path, other)
 }
@@ -93,7 +90,6 @@ pub proof fn joins(map: [Segment], from: Int, first: [u32], second: [u32], to: I
       and leads(map, end_of(map, from, first), second, to))
 
   if second.last() is some(last) {
-    prove but_last(first + second) == first + but_last(second)
     joins(map, from, first, but_last(second), map.get(last)?.from else 0)
   }
 }
@@ -116,7 +112,6 @@ pub proof fn start_is_chosen(map: [Segment], from: Int, path: [u32], to: Int, si
         beats(map, but_last(path), other.segments)
       }
     } by {
-      prove but_last(other.segments + [last]) == other.segments
       chosen_beats(map, from, path, other.segments + [last], to)
     }
 
@@ -153,14 +148,6 @@ pub proof fn splits(map: [Segment], from: Int, path: [u32], to: Int, size: Int) 
   claim length_of(map, path) == length_of(map, path[..size]) + length_of(map, path[size..])
   claim size == path.size
     or (map.get(path[size]) is some(next) and next.from == end_of(map, from, path[..size]))
-
-  prove path == path[..size] + path[size..]
-
-  joins(map, from, path[..size], path[size..], to)
-  if size < path.size {
-    prove path == path[..size + 1] + path[size + 1..] and but_last(path[..size + 1]) == path[..size]
-    joins(map, from, path[..size + 1], path[size + 1..], to)
-  }
 }
 
 pub proof fn is_a_trip(map: [Segment], from: Int, path: [u32], to: Int) {
@@ -168,18 +155,11 @@ pub proof fn is_a_trip(map: [Segment], from: Int, path: [u32], to: Int) {
   claim is_trip(map, path) and end_of(map, from, path) == to
   claim path.is_empty() or start_of(map, path) == from
   claim is_direct(map, path) == is_chosen(map, from, path, to)
-
-  splits(map, from, path, to, 0)
 }
 
 pub proof fn start_is_trip(map: [Segment], trip: [u32], size: Int) {
   require is_trip(map, trip) and 0 <= size <= trip.size
   claim is_trip(map, trip[..size]) and is_trip(map, trip[size..])
-
-  spec (from, to) = (start_of(map, trip), end_of(map, start_of(map, trip), trip))
-  splits(map, from, trip, to, size)
-  is_a_trip(map, from, trip[..size], end_of(map, from, trip[..size]))
-  is_a_trip(map, end_of(map, from, trip[..size]), trip[size..], to)
 }
 
 // Once a trip has left the chosen path, no longer part of it is a chosen path either.
@@ -187,10 +167,8 @@ pub proof fn stays_indirect(map: [Segment], trip: [u32], short: Int, long: Int) 
   require 0 <= short and long <= trip.size
   claim if short <= long and is_direct(map, trip[..long]) { is_direct(map, trip[..short]) }
 
-  empty_is_chosen(map, 0)
   if 0 < short <= long and is_direct(map, trip[..long]) {
     spec from = start_of(map, trip)
-    prove trip[..long][..short] == trip[..short]
     start_is_chosen(map, from, trip[..long], end_of(map, from, trip[..long]), short)
   }
 }
@@ -208,8 +186,6 @@ pub proof fn some_is_chosen(map: [Segment], from: Int, path: [u32], to: Int) {
   decreases (length_of(map, path), path.last() else 0)
   claim any best: Path { is_chosen(map, from, best.segments, to) }
 
-  empty_is_chosen(map, from)
-  prove Path { segments: [] }.segments == []
   if path.last() is some(last) {
     spec before = map[last].from
     some_is_chosen(map, from, but_last(path), before)
@@ -219,8 +195,6 @@ pub proof fn some_is_chosen(map: [Segment], from: Int, path: [u32], to: Int) {
       }
     } by {
       spec mine = start.segments + [last]
-      prove but_last(mine) == start.segments and Path { segments: mine }.segments == mine
-      chosen_beats(map, from, start.segments, but_last(path), before)
       prove every other: Path {
         if leads(map, from, other.segments, to)
             and other.segments != mine
@@ -228,12 +202,7 @@ pub proof fn some_is_chosen(map: [Segment], from: Int, path: [u32], to: Int) {
           any best: Path { is_chosen(map, from, best.segments, to) }
         }
       } by {
-        if other.segments.last() == last {
-          prove other.segments == but_last(other.segments) + [last]
-          chosen_beats(map, from, start.segments, but_last(other.segments), before)
-        } else {
-          some_is_chosen(map, from, other.segments, to)
-        }
+        if other.segments.last() == last {} else { some_is_chosen(map, from, other.segments, to) }
       }
 
       prove is_chosen(map, from, mine, to)

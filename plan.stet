@@ -56,9 +56,6 @@ pub fn Plan.restart_leg(edit self, hierarchy: ProofOnly<Hierarchy>) {
     and @legs(hierarchy) == (old self).legs(hierarchy)
 
   @parts.truncate(@bounds[@bounds.size - 1])
-  prove every leg in 0..@bounds.size - 1 {
-    run_at(@parts, @bounds, leg) == run_at(old @parts, @bounds, leg)
-  }
 }
 
 // Returns how many segments the legs have in all.
@@ -72,7 +69,6 @@ pub fn Plan.unpack(edit self, hierarchy: Hierarchy) -> Int {
   for leg in 1..@bounds.size {
     invariant @parts == old @parts and @bounds.size == old @bounds.size and @bounds[0] == 0
     invariant start == (old @bounds)[leg - 1] and @bounds[leg - 1] == @pieces.size
-    invariant every later in leg..@bounds.size { @bounds[later] == (old @bounds)[later] }
     invariant every done in 0..leg - 1 {
       0 <= @bounds[done] <= @bounds[done + 1] <= @pieces.size
         and stacked(:up, run_at(@pieces, @bounds, done), hierarchy.segments)
@@ -85,8 +81,6 @@ pub fn Plan.unpack(edit self, hierarchy: Hierarchy) -> Int {
     prove every done in 0..leg - 1 {
       run_at(@pieces, @bounds, done) == run_at(pieces, bounds, done)
     }
-
-    prove run_at(@pieces, @bounds, leg - 1) == @pieces[pieces.size..]
   }
 
   for piece in @pieces {
@@ -123,19 +117,11 @@ inline fn add_leg(hierarchy: Hierarchy, parts: [Part], edit pieces: List<Piece>)
   claim (old pieces).is_prefix_of(pieces)
     and stacked(:up, pieces[old pieces.size..], hierarchy.segments) == spell(hierarchy, parts)
 
-  for at, part in parts {
-    invariant (old pieces).is_prefix_of(pieces)
-      and stacked(:up, pieces[old pieces.size..], hierarchy.segments)
-        == spell(hierarchy, parts[..at])
-
+  for part in parts {
     spec before = pieces
     add_pieces(hierarchy, part, edit pieces)
-    prove pieces[old pieces.size..] == before[old pieces.size..] + pieces[before.size..]
-      and parts[..at + 1][..at] == parts[..at]
     proof ways.stack_more(:up, before[old pieces.size..], pieces[before.size..], hierarchy.segments)
   }
-
-  prove parts[..parts.size] == parts
 }
 
 inline fn add_pieces(hierarchy: Hierarchy, part: Part, edit pieces: List<Piece>) {
@@ -155,9 +141,7 @@ inline fn add_pieces(hierarchy: Hierarchy, part: Part, edit pieces: List<Piece>)
       spec down = pieces[top..]
       hierarchy.core.walk_back(crossing.from, crossing.to, edit pieces)
       spec across = pieces[top + down.size..]
-      prove pieces[top..] == down + across
       pieces[top..].reverse()
-      prove pieces[old pieces.size..] == up + (down + across).reversed()
       proof turns_around(up, down, across, hierarchy.segments)
     }
   }
@@ -180,11 +164,9 @@ pub fn Plan.is_start_of(self, hierarchy: Hierarchy, leg: Int, trip: [u32]) -> Bo
   for at, piece in pieces {
     invariant trip == stacked(:up, pieces[..at], hierarchy.segments) + rest
 
-    prove pieces[..at + 1][..at] == pieces[..at]
     rest = rest.strip_prefix(piece.of(hierarchy.segments)) else return false
   }
 
-  prove pieces[..pieces.size] == run_at(@pieces, @bounds, leg)
   true
 }
 

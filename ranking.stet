@@ -90,7 +90,6 @@ pub fn Ranking.new(uses: [u32]) -> Ranking {
   var used = List<Used>(), groups = List<Group>()
   for number in 0..uses.size.ceil_div(64) {
     invariant lists_used(used, uses, min(64 * number, uses.size))
-    invariant has_groups(groups, uses, min(64 * number, uses.size))
 
     groups.push(gather(uses, 64 * number, edit used))
   }
@@ -112,29 +111,12 @@ inline fn gather(uses: [u32], first: Int, edit used: List<Used>) -> Group {
     invariant lists_used(used, uses, first + bit)
     invariant every k in 0..64 { has_bit(is_used, k) == (k < bit and uses[first + k] > 0) }
 
-    prove used_below(uses, first + bit + 1) == used_below(uses, first + bit) + Int(count > 0)
     if count == 0 { continue }
-    proof set_bit_if(is_used, bit, true)
     is_used |= u64(1) << bit
     used.push(Used { symbol: u32(first + bit), count })
   }
 
-  prove every bit in 0..min(64, uses.size - first) {
-    used_before + count_ones(is_used, bit) == used_below(uses, first + bit)
-  } by {
-    ones_are_used(is_used, uses, first, bit)
-  }
-
   Group { is_used, used_before }
-}
-
-proof fn ones_are_used(is_used: u64, uses: [u32], first: Int, bit: Int) {
-  require 0 <= first and 0 <= bit <= 64 and first + bit <= uses.size
-  require every k in 0..bit { has_bit(is_used, k) == (uses[first + k] > 0) }
-  decreases bit
-  claim used_below(uses, first) + count_ones(is_used, bit) == used_below(uses, first + bit)
-
-  if bit > 0 { ones_are_used(is_used, uses, first, bit - 1) }
 }
 
 fn most_used_first(used: [Used]) -> (List<u32>, List<u32>) {
@@ -142,13 +124,10 @@ fn most_used_first(used: [Used]) -> (List<u32>, List<u32>) {
   claim is_in_order(used, result.0, result.1) and every at in result.0 { at < used.size }
 
   var order = List.filled_by(used.size, at => u32(at))
-  spec unsorted = order
   order.sort_by_int(at => -Int(used[at].count))
-  prove every at in 0..used.size { order.has(u32(at)) } by { prove unsorted[at] == at }
 
   var ranks = List.filled(used.size, u32(0))
   for rank, at in order {
-    invariant ranks.size == used.size
     invariant every k in 0..rank {
       ranks[order[k]] < rank and order[ranks[order[k]]] == order[k]
     }
@@ -191,9 +170,7 @@ pub fn Ranking.rank(self, symbol: u32) -> Int {
 
   group = @groups[symbol / 64]
   bit = u64(1) << (symbol % 64)
-  prove describes(group, @uses, symbol)
   proof ones_below(group.is_used, symbol % 64)
-  proof @compare(symbol, symbol)
   used_before = Int(group.used_before) + (group.is_used & (bit - 1)).count_ones()
   if group.is_used & bit != 0 { @ranks[used_before] } else { @used.size + symbol - used_before }
 }
@@ -223,7 +200,6 @@ pub fn Ranking.symbol(self, rank: Int) -> u32 {
   for _ in 0..3 {
     invariant 0 <= low <= @used.size and @has_used_below(rank, low, @used.size)
 
-    prove describes(@groups[(unused_before + low) / 64], @uses, unused_before + low)
     low = @groups[(unused_before + low) / 64].used_before
   }
 
@@ -233,7 +209,6 @@ pub fn Ranking.symbol(self, rank: Int) -> u32 {
   }
 
   while left > 0 {
-    invariant 0 <= low and 0 <= left and low + left <= @used.size
     invariant @has_used_below(rank, low, low + left)
 
     middle = low + left / 2

@@ -55,7 +55,6 @@ pub proof fn comes_back(graph: Graph, route: Route, found: List<u32>?) {
     if is_route_of(map, trip, route) { found == trip }
   } by {
     legs.waypoints_are_followed(map, trip, route.waypoints)
-    prove Path { segments: trip }.segments == trip
     if found is some(other) {
       legs.one_follows(map, route.start, route.waypoints, route.end, trip, other)
     }
@@ -81,15 +80,11 @@ pub proof fn is_one_leg(graph: Graph, from: Int, to: Int, found: List<u32>?) {
   }
 
   if found is some(path) {
-    prove is_chosen(map, from, path, to)
     paths.is_a_trip(map, from, path, to)
     paths.trips_can_be_driven(graph, path)
   } else {
     prove every way: Path { not is_chosen(map, from, way.segments, to) } by {
-      if is_chosen(map, from, way.segments, to) {
-        legs.all_legs(map, from, [], to, [way])
-        prove Path { segments: legs.joined([way], []) }.segments == legs.joined([way], [])
-      }
+      if is_chosen(map, from, way.segments, to) { legs.all_legs(map, from, [], to, [way]) }
     }
 
     prove every way: Path { not leads(map, from, way.segments, to) } by {

@@ -74,7 +74,6 @@ pub fn Search.append_path(
   var junction = to
   while junction != from {
     invariant junction < @labels.size and @labels[junction].distance < unreached
-    invariant (old path).is_prefix_of(path)
     invariant way_to(@labels, to) == way_to(@labels, junction) + path[first..].reversed()
 
     path.push(@labels[junction].via)
@@ -82,7 +81,6 @@ pub fn Search.append_path(
   }
 
   path[first..].reverse()
-  prove path[first..] == way_to(@labels, to)
   true
 }
 
@@ -91,7 +89,6 @@ pub fn Search.matching_size(edit self, graph: Graph, trip: [u32]) -> Size {
   proved require @is_for(graph) and is_trip(graph.segments, trip)
   claim @is_for(graph) and is_direct_for(graph.segments, trip, result)
 
-  proof paths.empty_is_chosen(graph.segments, 0)
   first = trip.first() else return 0
   @start(proof_only(graph), graph.segments[first].from)
 
@@ -99,15 +96,12 @@ pub fn Search.matching_size(edit self, graph: Graph, trip: [u32]) -> Size {
   // a little at a time, since searching beyond the detour is wasted work.
   var matched: Size = 0, limit = trip.size
   while matched < limit {
-    invariant @is_under_way(graph) and @source == start_of(graph.segments, trip)
-    invariant matched <= limit <= trip.size and is_direct(graph.segments, trip[..matched])
     invariant limit == trip.size or not is_direct(graph.segments, trip[..limit + 1])
 
     goal = min(matched + min_stride + matched / 4, limit)
     @reach(graph, graph.segments[trip[goal - 1]].to)
     proof paths.start_is_trip(graph.segments, trip, goal)
     if @first_beaten(graph, trip[..goal]) is some(at) {
-      prove trip[..goal][..at + 1] == trip[..at + 1]
       proof paths.stays_indirect(graph.segments, trip, at + 1, matched)
       limit = at
     } else {
@@ -134,7 +128,6 @@ fn Search.first_beaten(self, graph: Graph, trip: [u32]) -> Size? {
   for at, number in trip {
     invariant driven == length_of(map, trip[..at]) and is_unbeaten(map, @labels, trip[..at])
 
-    prove but_last(trip[..at + 1]) == trip[..at]
     segment = graph.segments[number]
     driven += segment.length
     label = @labels[segment.to]
@@ -154,7 +147,6 @@ fn Search.start(edit self, graph: ProofOnly<Graph>, source: u32) {
   claim @is_under_way(graph) and @source == source
 
   for at, junction in @touched {
-    invariant @labels.size == old @labels.size
     invariant every other, label in @labels {
       label.distance == unreached or any k in at..@touched.size { @touched[k] == other }
     }
@@ -195,7 +187,6 @@ simd fn Search.reach(edit self, graph: Graph, target: u32) {
       invariant @is_aimed(graph, aim, junction)
         and @source == old @source
         and @bounds.is_row_of(aim, target)
-      invariant @labels[junction].distance == distance
       invariant every done in exits[..at] { is_tried(graph.segments, @labels, done.segment) }
 
       @try_exit(graph, aim, junction, distance, exit)

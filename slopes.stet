@@ -204,24 +204,10 @@ inline fn add_steps(
     and steps.size == pieces.size
   claim are_steps_for(arcs, core_size, spans, steps, pieces, old steps.size, steps.size)
 
-  for done, arc in arcs {
-    invariant (old steps).is_prefix_of(steps)
-      and (old pieces).is_prefix_of(pieces)
-      and steps.size == pieces.size
-    invariant are_steps_for(
-      arcs[..done],
-      core_size,
-      spans,
-      steps,
-      pieces,
-      old steps.size,
-      steps.size,
-    )
-
+  for arc in arcs {
     if arc.node < core_size { continue }
     steps.push(Step { node: spans[arc.node], length: arc.length })
     pieces.push(arc.piece)
-    prove is_step_for(arcs[..done + 1][done], core_size, spans, steps, pieces, steps.size - 1)
   }
 }
 
@@ -239,9 +225,6 @@ fn rises_of(
   var all = List<Rise>(), node = 0, step = 0
   all.reserve_exact(arcs.size)
   for at, arc in arcs {
-    invariant (old pieces).is_prefix_of(pieces) and all.size == at
-    invariant every done, rise in all { is_rise_for(arcs[done], rise, pieces) }
-
     while first[2 * node + 2] <= at {
       node += 1
       step = spans[node].first
@@ -299,7 +282,6 @@ pub inline fn Slopes.walk_up(self, first: Trail, edit pieces: List<Piece>) {
 
   var trail = first
   while trail.step != no_step {
-    invariant (old pieces).is_prefix_of(pieces) and @can_follow(trail)
     invariant every direction: Direction {
       glue(
         direction,
@@ -308,9 +290,7 @@ pub inline fn Slopes.walk_up(self, first: Trail, edit pieces: List<Piece>) {
       ) == @routes_of(first).going(direction)
     }
 
-    spec before = pieces[old pieces.size..]
     pieces.push(@pieces[trail.step])
-    prove pieces[old pieces.size..][..before.size] == before
     trail = @trails[trail.next]
   }
 }
@@ -343,8 +323,6 @@ pub fn Slopes.find_gates(
 
   most_gates = min(max_mean_gates * (points.size + 1000), 1 << 31)
   for node in u32(0)..u32(core.size) {
-    invariant @stairs == old @stairs and @is_ready(node)
-
     var own = Batch {
       outlooks: [Outlook { steps: @outlooks[node].steps, gates: Span { sizes: [1, 1] } }],
     }
@@ -373,10 +351,6 @@ pub fn Slopes.find_gates(
     @trails.reserve_exact(added)
     spec above = self
     for k, batch in batches {
-      invariant @stairs == old @stairs
-        and @is_ready(done)
-        and done >= start
-        and @extends(above, start)
       invariant k == batches.size or done == start + k * batch_size
 
       @adopt(batch, done, proof_only(above), proof_only(start))
@@ -403,9 +377,6 @@ fn Slopes.adopt(
 
   base = u32(@gates.size)
   for k, outlook in batch.outlooks {
-    invariant identical(self, Slopes { ..old self, outlooks: @outlooks })
-    invariant are_moved(old @outlooks, batch.outlooks[..k], first, base, @outlooks)
-
     @outlooks[first + k] = Outlook {
       ..outlook,
       gates: Span { ..outlook.gates, first: base + outlook.gates.first },
@@ -415,7 +386,6 @@ fn Slopes.adopt(
   @gates.extend(batch.gates)
   @trails.extend(batch.trails)
   @routes = proof_only(@routes + batch.routes)
-  prove batch.outlooks[..batch.outlooks.size] == batch.outlooks
   proof @has_adopted(old self, batch, first, above, top)
 }
 
@@ -599,7 +569,6 @@ inline fn Slopes.offer(
   if slots[offer.node] == 0 {
     offers.push(offer)
     slots[offer.node] = u16(offers.size)
-    prove offers[offers.size - 1] == offer
     return
   }
 
@@ -622,7 +591,6 @@ inline fn Slopes.offer(
     offer.node,
   )
   if @is_better(direction, offer, offers[at], segments) { offers[at] = offer }
-  prove offers[at] == offer or offers[at] == rival
 }
 
 // A gate is no use if there's a shorter way to it through another.
@@ -641,8 +609,6 @@ inline fn Slopes.is_bypassed(
 
   var shortest = u32(gate.distance)
   for other in others {
-    invariant shortest >= gate.distance or not is_direct(core.map, @way_of(direction, gate))
-
     (from, to) = if direction == :up { (other.node, gate.node) } else { (gate.node, other.node) }
     proof @may_bypass(direction, node, gate, other, core, from, to)
     shortest = min(shortest, other.distance + core.distance(from, to))
@@ -680,7 +646,6 @@ fn Slopes.path_to(self, direction: Direction, trail: Trail, segments: [u32]) -> 
 
   var pieces = List<Piece>()
   @walk_up(trail, edit pieces)
-  prove pieces[0..] == pieces
   direction.join(pieces, segments)
 }
 
@@ -698,12 +663,5 @@ pub fn Direction.join(self, take pieces: List<Piece>, segments: [u32]) -> List<u
 pub inline fn append_pieces(pieces: [Piece], segments: [u32], edit path: List<u32>) {
   claim path == old path + stacked(:up, pieces, segments)
 
-  for at, piece in pieces {
-    invariant path == old path + stacked(:up, pieces[..at], segments)
-
-    prove pieces[..at + 1][..at] == pieces[..at]
-    path.extend(piece.of(segments))
-  }
-
-  prove pieces[..pieces.size] == pieces
+  for piece in pieces { path.extend(piece.of(segments)) }
 }

@@ -43,16 +43,12 @@ pub proof fn chosen_leads(map: [Segment], from: Int, path: [u32], to: Int) {
   claim leads(map, from, path, to) and (from == to) == path.is_empty()
   claim is_direct(map, path)
 
-  paths.chosen_beats(map, from, path, path, to)
-  if from == to { paths.chosen_beats(map, from, path, [], to) }
   paths.is_a_trip(map, from, path, to)
 }
 
 pub proof fn add_up(map: [Segment], from: Int, first: [u32], middle: Int, second: [u32], to: Int) {
   require leads(map, from, first, middle) and leads(map, middle, second, to)
   claim is_way(map, from, first + second, to, length_of(map, first) + length_of(map, second))
-
-  paths.joins(map, from, first, second, to)
 }
 
 pub proof fn cut(map: [Segment], from: Int, path: [u32], to: Int, count: Int) {
@@ -63,8 +59,6 @@ pub proof fn cut(map: [Segment], from: Int, path: [u32], to: Int, count: Int) {
   claim length_of(map, path) == length_of(map, path[..count]) + length_of(map, path[count..])
   claim count == 0 or path[count - 1] < map.size
   claim count == path.size or map.get(path[count])?.from == middle
-
-  paths.splits(map, from, path, to, count)
 }
 
 // Every part of a chosen path is a chosen path too.
@@ -78,15 +72,12 @@ pub proof fn cut_chosen(map: [Segment], from: Int, path: [u32], to: Int, count: 
   spec (first, second) = (path[..count], path[count..])
   cut(map, from, path, to, count)
   paths.start_is_chosen(map, from, path, to, count)
-  prove path == first + second
   prove every other: Path {
     if leads(map, middle, other.segments, to) and other.segments != second {
       beats(map, second, other.segments)
     }
   } by {
     add_up(map, from, first, middle, other.segments, to)
-    paths.chosen_beats(map, from, path, first + other.segments, to)
-    prove (first + other.segments)[count..] == other.segments
     if length_of(map, second) == length_of(map, other.segments) {
       tie_ignores_start(map, first, middle, second, other.segments, to)
     }
@@ -101,8 +92,6 @@ proof fn tie_ignores_start(map: [Segment], start: [u32], from: Int, a: [u32], b:
   claim a == b or wins_tie(start + a, start + b) == wins_tie(a, b)
 
   if a.last() is some(last) and b.last() == last {
-    prove but_last(start + a) == start + but_last(a) and but_last(start + b) == start + but_last(b)
-    prove a == but_last(a) + [last] and b == but_last(b) + [last]
     tie_ignores_start(map, start, from, but_last(a), but_last(b), map[last].from)
   }
 }
@@ -119,8 +108,6 @@ pub proof fn halves_are_chosen(
   require is_chosen(map, from, first + second, to) and leads(map, from, first, middle)
   claim is_chosen(map, from, first, middle) and is_chosen(map, middle, second, to)
   claim length_of(map, first + second) == length_of(map, first) + length_of(map, second)
-
-  prove (first + second)[..first.size] == first and (first + second)[first.size..] == second
 
   cut_chosen(map, from, first + second, to, first.size)
 }
@@ -142,21 +129,11 @@ pub proof fn is_shortest(map: [Segment], from: Int, path: [u32], to: Int, length
   claim if is_chosen(map, from, path, to) and is_within(map, from, to, length) {
     length_of(map, path) <= length
   }
-
-  prove every way: Path {
-    if leads(map, from, way.segments, to) and is_chosen(map, from, path, to) {
-      length_of(map, path) <= length_of(map, way.segments)
-    }
-  } by {
-    is_best(map, from, path, way.segments, to)
-  }
 }
 
 pub proof fn has_way(map: [Segment], from: Int, path: [u32], to: Int) {
   require leads(map, from, path, to)
   claim is_within(map, from, to, length_of(map, path))
-
-  prove Path { segments: path }.segments == path
 }
 
 pub proof fn goes_on(map: [Segment], from: Int, first: Int, middle: Int, second: Int, to: Int) {
@@ -171,7 +148,6 @@ pub proof fn goes_on(map: [Segment], from: Int, first: Int, middle: Int, second:
     }
   } by {
     add_up(map, from, a.segments, middle, b.segments, to)
-    has_way(map, from, a.segments + b.segments, to)
   }
 }
 
@@ -194,7 +170,6 @@ pub proof fn is_at_most_all(map: [Segment], from: Int, path: [u32], to: Int) {
     spec (early, late) = (head(map, path[a]), head(map, path[b]))
     cut_chosen(map, from, path, to, b + 1)
     cut_chosen(map, from, path[..b + 1], late, a + 1)
-    chosen_leads(map, early, path[..b + 1][a + 1..], late)
   }
 
   uses_each_once(map, path)
@@ -216,16 +191,7 @@ proof fn uses_each_once(map: [Segment], path: [u32]) {
     }
 
     uses_each_once(rest, but_last(path))
-    ignores_others(map, rest, but_last(path))
   }
-}
-
-proof fn ignores_others(map: [Segment], other: [Segment], path: [u32]) {
-  require every number in path { map.get(number) == other.get(number) }
-  decreases path.size
-  claim length_of(map, path) == length_of(other, path)
-
-  if path.size > 0 { ignores_others(map, other, but_last(path)) }
 }
 
 // `other` is the same roads, with each junction renamed.
@@ -255,7 +221,6 @@ pub proof fn renames(
   claim length_of(map, path) == length_of(other, path)
   claim is_chosen(map, from, path, to) == is_chosen(other, name(from), path, name(to))
 
-  renames_way(map, other, name, from, path, to)
   prove every way: Path {
     leads(map, from, way.segments, to) == leads(other, name(from), way.segments, name(to))
       and length_of(map, way.segments) == length_of(other, way.segments)
@@ -326,7 +291,6 @@ pub proof fn stack_up(
   paths.is_a_trip(map, from, path, to)
   if is_direct(map, path) {
     halves_are_chosen(map, from, first, middle, second, to)
-    chosen_leads(map, from, first, middle)
     chosen_leads(map, middle, second, to)
   }
 }
@@ -375,18 +339,6 @@ pub proof fn has_its_ends(
 ) {
   require rises(map, direction, low, path, high) and rises(map, direction, bottom, path, top)
   claim (low == bottom and high == top) or (path.is_empty() and low == high and bottom == top)
-
-  if direction == :up {
-    paths.is_a_trip(map, low, path, high)
-  } else {
-    paths.is_a_trip(map, high, path, low)
-  }
-
-  if direction == :up {
-    paths.is_a_trip(map, bottom, path, top)
-  } else {
-    paths.is_a_trip(map, top, path, bottom)
-  }
 }
 
 // A path in two parts, which meet at `middle`.
@@ -448,8 +400,6 @@ pub proof fn splits_at(
   }
 
   spec size = lower_size(map, direction, path, top, 1)
-  sought_rises(map, direction, low, path, high)
-  paths.empty_is_chosen(map, high)
   prove every at in 0..path.size - 1 {
     head(map, path[at])
       == stop_of(map, direction, path, if direction == :up { at + 1 } else { path.size - at - 1 })
@@ -478,7 +428,6 @@ pub proof fn stack_more(direction: Direction, lower: [Piece], upper: [Piece], se
     == glue(direction, stacked(direction, lower, segments), stacked(direction, upper, segments))
 
   if upper.size > 0 {
-    prove (lower + upper)[..lower.size + upper.size - 1] == lower + upper[..upper.size - 1]
     stack_more(direction, lower, upper[..upper.size - 1], segments)
   }
 }
@@ -491,7 +440,6 @@ pub proof fn turns_over(pieces: [Piece], segments: [u32]) {
   if pieces.last() is some(top) {
     spec rest = pieces[..pieces.size - 1]
     turns_over(rest, segments)
-    prove pieces.reversed() == [top] + rest.reversed()
     stack_more(:up, [top], rest.reversed(), segments)
     stack_more(:down, [top], rest.reversed(), segments)
   }

@@ -25,8 +25,6 @@ pub spec fn Bounds.is_row_of(self, row: Row, junction: Int) -> Bool { @rows.get(
 pub proof fn Bounds.never_too_high(self, graph: Graph, from: Int, path: [u32], to: Int, row: Row) {
   require @fit(graph) and @is_row_of(row, to) and leads(graph.segments, from, path, to)
   claim @bound(from, row) <= length_of(graph.segments, path)
-
-  prove Path { segments: path }.segments == path
 }
 
 // No path lowers a column by more than its length, give or take the rounding.
@@ -124,6 +122,5 @@ proof fn columns_are_sound(graph: Graph, survey: Survey, rows: [Row], first: Int
     spec length = length_of(graph.segments, path.segments)
     holds_along(graph, survey, from, path.segments, to)
     rounding_adds_little(survey.inward[from], survey.inward[to], length, unit)
-    rounding_adds_little(survey.outward[to], survey.outward[from], length, unit)
   }
 }

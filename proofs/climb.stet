@@ -87,8 +87,6 @@ pub proof fn Hill.takes_step(self, node: Span, at: Int) {
 pub proof fn Hill.steps_up(self, low: Int, lower: [u32], at: Int, node: Int) {
   require @climbs(low, lower) and @has_step(low, at, node)
   claim @climbs(node, glue(@direction, lower, @stairs.path(at)))
-
-  prove @before_step(glue(@direction, lower, @stairs.path(at)), at) == lower
 }
 
 pub proof fn Hill.climb_rises(self, node: Int, path: [u32]) {
@@ -110,7 +108,6 @@ pub proof fn Hill.climb_rises(self, node: Int, path: [u32]) {
     }
   } by {
     @climb_rises(low, @before_step(path, at))
-    prove @stairs.is_step(@direction, low, at)
     ways.stack_up(
       @stairs.map,
       @direction,
@@ -133,7 +130,6 @@ proof fn Hill.has_parts(self, low: Int, lower: [u32], at: Int, node: Int) {
   claim is_direct(@stairs.map, lower) or not is_direct(@stairs.map, path)
 
   @climb_rises(low, lower)
-  prove @stairs.is_step(@direction, low, at)
   ways.stack_up(@stairs.map, @direction, @origin, lower, low, @stairs.path(at), node)
 }
 
@@ -166,27 +162,10 @@ spec fn has_each_once(labels: [Label]) -> Bool {
   }
 }
 
-proof fn stays_table(labels: [Label], slot: Int, label: Label) {
-  require is_table(labels)
-    and 0 <= slot < labels.size
-    and label.is_set()
-    and probes_to(labels, label.node, slot)
-  require every at, each in labels {
-    not each.is_set() or (each.node.first == label.node.first) == (at == slot)
-  }
-
-  claim is_table(labels.with_item_at(slot, label))
-}
-
 spec fn have_same_nodes(labels: [Label], before: [Label]) -> Bool {
   labels.size == before.size and every slot, label in labels {
     label == Label { ..before[slot], step: label.step, previous: label.previous }
   }
-}
-
-proof fn keeps_table(before: [Label], labels: [Label]) {
-  require is_table(before) and have_same_nodes(labels, before)
-  claim is_table(labels)
 }
 
 // ## The labels
@@ -274,7 +253,6 @@ proof fn Hill.way_climbs(self, labels: [Label], ties: [Tie], label: Label) {
       label.step,
       @stairs.node_of(label.node),
     )
-    prove @before_step(way, label.step) == @way(labels, lower)
   }
 }
 
@@ -293,7 +271,6 @@ proof fn Hill.compares(self, labels: [Label], ties: [Tie], label: Label, path: [
   spec node = @stairs.node_of(label.node)
   @way_climbs(labels, ties, label)
   @climb_rises(node, path)
-  @climb_rises(node, way)
   ways.rivals(@stairs.map, @direction, @origin, path, way, node)
 }
 
@@ -411,8 +388,6 @@ proof fn Climb.has_offered(self, before: Climb, hill: Hill, label: Label, slot: 
     and every arrival: Arrival { @knows(arrival) or not before.knows(arrival) }
 
   prove not known.is_set() or known.node == label.node
-  prove @labels[slot].node == label.node and every tie in before.ties { @ties.has(tie) }
-  prove label.distance != known.distance or @ties[@ties.size - 1].label == label
 }
 
 proof fn Climb.has_advanced(self, before: Climb, hill: Hill, bound: Int) {
@@ -429,7 +404,6 @@ proof fn Climb.has_advanced(self, before: Climb, hill: Hill, bound: Int) {
 
   claim @is_on(hill, bound)
 
-  prove before.is_running(hill, bound)
   @goes_on(hill, bound)
 }
 
@@ -494,7 +468,6 @@ proof fn Climb.finds(self, hill: Hill, bound: Int, node: Int, path: [u32]) {
 
   claim is_found
 
-  hill.climb_rises(node, path)
   prove hill.stairs.node_of(hill.stairs.spans[node]) == node
   prove every label in @labels {
     if label.is_set()
@@ -508,13 +481,6 @@ proof fn Climb.finds(self, hill: Hill, bound: Int, node: Int, path: [u32]) {
 
   prove every k, start in hill.starts {
     if start.distance < far and start.node == node and path == hill.start_path(k) { is_found }
-  } by {
-    prove @knows(Arrival {
-      node: hill.stairs.spans[node],
-      distance: start.distance,
-      step: k,
-      previous: no_label,
-    })
   }
 
   prove every low in node + 1..hill.stairs.spans.size {
@@ -525,12 +491,9 @@ proof fn Climb.finds(self, hill: Hill, bound: Int, node: Int, path: [u32]) {
     spec (step, lower) = (hill.stairs.steps[at], hill.before_step(path, at))
     hill.has_parts(low, lower, at, node)
     @finds(hill, bound, low, lower)
-    prove step.node == hill.stairs.spans[node]
     prove every slot, label in @labels {
       if hill.is_found(@labels, @ties, slot, low, lower) { is_found }
     } by {
-      prove @has_steps(hill, bound, slot, label.node.end(hill.direction))
-        and label.node == hill.stairs.spans[low]
       prove @knows(Arrival {
         node: step.node,
         distance: label.distance + step.length,
@@ -554,7 +517,6 @@ pub proof fn Climb.has_way_to(self, hill: Hill, bound: Int, label: Label) {
   claim hill.reaches(label.node, label.distance)
 
   hill.way_climbs(@labels, @ties, label)
-  prove Path { segments: hill.way(@labels, label) }.segments == hill.way(@labels, label)
 }
 
 pub proof fn Climb.has_scanned_all(self, hill: Hill, bound: Int, node: Int, path: [u32]) {
@@ -569,8 +531,6 @@ pub proof fn Climb.has_scanned_all(self, hill: Hill, bound: Int, node: Int, path
   }
 
   hill.climb_rises(node, path)
-  prove Path { segments: path }.segments == path
-    and every label in @labels { @has_scanned(label) == label.is_set() }
 }
 
 proof fn Climb.has_reached(self, hill: Hill, bound: Int, node: Span, slot: Int) {
@@ -603,10 +563,7 @@ proof fn is_untied_below(hill: Hill, labels: [Label], ties: [Tie], slot: Int) {
   claim is_untied(labels, ties, slot)
 
   spec top = labels[slot]
-  if top.previous != no_label {
-    hill.takes_step(labels[top.previous].node, top.step)
-    is_untied_below(hill, labels, ties, top.previous)
-  }
+  if top.previous != no_label { is_untied_below(hill, labels, ties, top.previous) }
 }
 
 // With no ties below it, a label that ends like a chosen way up is that way.
@@ -691,12 +648,8 @@ proof fn Hill.settles(self, before: [Label], labels: [Label], ties: [Tie], bound
     is_untied_below(self, before, ties, tie.previous)
   }
 
-  if known.previous != no_label {
-    @takes_step(before[known.previous].node, known.step)
-    is_untied_below(self, before, ties, known.previous)
-  }
+  if known.previous != no_label { @takes_step(before[known.previous].node, known.step) }
 
-  prove have_same_nodes(labels, before) and @are_labels(labels, ties[1..])
   prove every node in 0..@stairs.spans.size {
     every path: Path {
       every at in 0..labels.size {
@@ -708,7 +661,6 @@ proof fn Hill.settles(self, before: [Label], labels: [Label], ties: [Tie], bound
       }
     }
   } by {
-    prove every k in 1..ties.size { ties[1..][k - 1] == ties[k] }
     if at == slot and is_direct(@stairs.map, path.segments) {
       @compares(before, ties, tie, path.segments)
       @compares(before, ties, known, path.segments)

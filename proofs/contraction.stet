@@ -185,19 +185,10 @@ pub spec fn Contraction.is_finished(self, map: [Segment], roads: Roads) -> Bool 
     and every node in @core { @stage.height_of(node) == still_left }
 }
 
-proof fn Contraction.begins(self, map: [Segment], roads: Roads, order: [u32]) {
-  require @stage == first_stage(map, roads, order) and @levels.is_empty() and @arcs.is_empty()
-  require lists_nodes(order, roads.node_count) and map.size <= 1 << 28
-  claim @is_under_way(map, roads)
-}
-
 // Two paths with the same segments have the same ends.
 proof fn has_same_ends(map: [Segment], from: Int, path: [u32], to: Int, start: Int, end: Int) {
   require leads(map, from, path, to) and leads(map, start, path, end) and not path.is_empty()
   claim from == start and to == end
-
-  paths.is_a_trip(map, from, path, to)
-  paths.is_a_trip(map, start, path, end)
 }
 
 proof fn links_are_row(
@@ -235,13 +226,11 @@ proof fn links_are_row(
 
   spec row = edges[groups.first[node]..groups.first[node + 1]]
   prove every each, number in numbers { order.get(number) == each }
-  prove every at in groups.first[node]..groups.first[node + 1] { stage.is_edge(node, edges[at]) }
   prove every to in order {
     every path: Path {
       if stage.is_needed(order[node], path.segments, to) { stage.has_edge(row, 0, path.segments) }
     }
   } by {
-    ways.chosen_leads(stage.map, order[node], path.segments, to)
     prove every at in 0..path.segments.size - 1 {
       head(stage.map, path.segments[at]) >= first_bend
     } by {
@@ -399,19 +388,12 @@ spec fn Worker.has_surveyed(self, stage: Stage, rest: Remainder) -> Bool {
   is_clear(@best) and are_surveys(stage, rest, @start, @end, @unbeaten, @sequels)
 }
 
-proof fn stays_put(stage: Stage, node: Int) {
-  claim is_real(stage, node, node, u64.max_value())
-
-  prove leads(stage.map, stage.node(node), Path { segments: [] }.segments, stage.node(node))
-}
+proof fn stays_put(stage: Stage, node: Int) { claim is_real(stage, node, node, u64.max_value()) }
 
 proof fn takes_edge(stage: Stage, rest: Remainder, node: Int, edge: Edge) {
   require rest.fits(stage) and rest.row(node).has(edge)
   claim stage.is_edge(node, edge)
     and is_real(stage, node, edge.to, merit_of(edge.length, edge.last))
-
-  prove stage.is_row(node, rest.row(node))
-  prove Path { segments: stage.path(edge) }.segments == stage.path(edge)
 }
 
 proof fn goes_on(
@@ -436,7 +418,6 @@ proof fn goes_on(
       is_real(stage, from, next.to, merit_of(length + next.length, next.last))
     }
   } by {
-    spec both = path.segments + stage.path(next)
     ways.add_up(
       stage.map,
       stage.node(from),
@@ -445,26 +426,6 @@ proof fn goes_on(
       stage.path(next),
       stage.node(next.to),
     )
-    prove Path { segments: both }.segments == both and both.last() == next.last
-  }
-}
-
-proof fn has_most_merit(stage: Stage, from: Int, path: [u32], to: Int, way: Int) {
-  require is_chosen(stage.map, stage.node(from), path, stage.node(to))
-    and not path.is_empty()
-    and stage.map.size <= 1 << 28
-  claim if is_real(stage, from, to, way) {
-    way <= merit_of(length_of(stage.map, path), path[path.size - 1])
-  }
-
-  ways.chosen_leads(stage.map, stage.node(from), path, stage.node(to))
-  prove every other: Path {
-    if leads(stage.map, stage.node(from), other.segments, stage.node(to)) {
-      merit_of(length_of(stage.map, other.segments), other.segments.last() else 0)
-        <= merit_of(length_of(stage.map, path), path[path.size - 1])
-    }
-  } by {
-    ways.is_best(stage.map, stage.node(from), path, other.segments, stage.node(to))
   }
 }
 
@@ -484,9 +445,6 @@ proof fn is_judged(stage: Stage, rest: Remainder, node: Int, k: Int, best: [u64]
   spec (map, from, middle) = (stage.map, stage.node(node), stage.node(edge.to))
   takes_edge(stage, rest, node, edge)
   paths.is_a_trip(map, from, stage.path(edge), middle)
-  if stage.is_chosen(edge) {
-    has_most_merit(stage, node, stage.path(edge), edge.to, best.get(edge.to) else 0)
-  }
 
   prove every j, next in rest.row(edge.to) {
     if j < max_degree and is_direct(map, stage.path(edge) + stage.path(next)) {
@@ -497,10 +455,7 @@ proof fn is_judged(stage: Stage, rest: Remainder, node: Int, k: Int, best: [u64]
   } by {
     spec (both, to) = (stage.path(edge) + stage.path(next), stage.node(next.to))
     takes_edge(stage, rest, edge.to, next)
-    ways.add_up(map, from, stage.path(edge), middle, stage.path(next), to)
-    paths.is_a_trip(map, from, both, to)
     ways.halves_are_chosen(map, from, stage.path(edge), middle, stage.path(next), to)
-    has_most_merit(stage, node, both, next.to, best.get(next.to) else 0)
   }
 }
 
@@ -511,9 +466,6 @@ proof fn reads_unbeaten(stage: Stage, rest: Remainder, node: Int, at: Int, mask:
   spec k = at - rest.first[node]
   claim rest.edges[at].length < far
     and (k >= max_degree or has_bit(mask, k) or not stage.is_chosen(rest.edges[at]))
-
-  prove rest.row(node)[k] == rest.edges[at]
-  takes_edge(stage, rest, node, rest.edges[at])
 }
 
 // ## Removing nodes
@@ -557,14 +509,6 @@ spec fn kept_below(numbers: [u32], end: Int) -> Int {
 
   number = numbers.get(end - 1) else return 0
   kept_below(numbers, end - 1) + Int(number != removed)
-}
-
-proof fn ignores_later(a: [u32], b: [u32], end: Int) {
-  require a.size == b.size and end <= a.size and every at in 0..end { a[at] == b[at] }
-  decreases end
-  claim kept_below(a, end) == kept_below(b, end)
-
-  if end > 0 { ignores_later(a, b, end - 1) }
 }
 
 spec fn is_numbering(numbers: [u32]) -> Bool {
@@ -704,9 +648,6 @@ proof fn Round.still_spans(self, numbers: [u32], stage: Stage, node: Int, at: In
     and stage.has_halves(edge.first, edge.second)
     and stage.path(edge) == @before.path(edge)
   claim stage.is_span(@before.node(node), stage.path(edge), @before.node(edge.to), edge.length)
-
-  prove @surveyed.row(node)[at - @surveyed.first[node]] == edge
-  takes_edge(@before, @surveyed, node, edge)
 }
 
 spec fn Round.is_ready_edge(
@@ -751,17 +692,7 @@ proof fn Round.gets_ready(self, pruned: Remainder, rest: Remainder, numbers: [u3
       rest.row(node).get(k) is some(now) and @is_ready_edge(was, now, numbers, node, stage)
     }
   } by {
-    spec at = rest.first[node] + k
     takes_edge(@before, @surveyed, node, was)
-    prove was == @surveyed.edges[at]
-      and pruned.row(node)[k] == pruned.edges[at]
-      and rest.row(node)[k] == rest.edges[at]
-    prove @has_arc_for(
-      pruned.edges[at],
-      rest.edges[at],
-      touches(numbers, node, pruned.edges[at]),
-      stage,
-    )
   }
 }
 
@@ -792,7 +723,6 @@ proof fn Round.is_one_edge(
   } by {
     if head(stage.map, path[at]) == node {
       ways.cut_chosen(stage.map, start, path, end, at + 1)
-      prove numbers[middle] == removed
       if numbers[from] == removed {
         @is_one_edge(rest, numbers, stage, from, path[..at + 1], middle)
       } else {
@@ -801,7 +731,6 @@ proof fn Round.is_one_edge(
     }
   }
 
-  prove @before.passes_none(path)
   finds_edge(@before, @surveyed, from, path, to)
 }
 
@@ -825,12 +754,8 @@ proof fn Round.stays_complete(self, rest: Remainder, numbers: [u32], stage: Stag
       }
     }
   } by {
-    ways.chosen_leads(stage.map, a, path.segments, b)
     @is_one_edge(rest, numbers, stage, from, path.segments, to)
     finds_edge(@before, @surveyed, from, path.segments, to)
-    prove every was in @surveyed.row(from) { was.length < far } by {
-      takes_edge(@before, @surveyed, from, was)
-    }
   }
 
   prove every from, a in stage.heights {
@@ -843,11 +768,6 @@ proof fn Round.stays_complete(self, rest: Remainder, numbers: [u32], stage: Stag
           stage.has_arc(path.segments)
         }
       }
-    }
-  } by {
-    spec low = min(@before.heights[from], @before.heights[to])
-    if low < still_left {
-      prove @before.stays_at(path.segments, low) and @before.has_arc(path.segments)
     }
   }
 }
@@ -867,16 +787,6 @@ spec fn Worker.has_rebuilt(self, stage: Stage, numbers: [u32]) -> Bool {
   is_clear(@best) and fills_rows(stage, base, kept_below(numbers, @end) - base, @first, @edges)
 }
 
-proof fn adds_row(stage: Stage, base: Int, first: [u32], before: [Edge], edges: [Edge], end: u32) {
-  require fills_rows(stage, base, first.size - 1, first, before) and before.is_prefix_of(edges)
-  require stage.is_row(base + first.size - 1, edges[before.size..])
-  claim if end == edges.size { fills_rows(stage, base, first.size, first + [end], edges) }
-
-  prove every k in 0..first.size - 1 {
-    edges[first[k]..first[k + 1]] == before[first[k]..first[k + 1]]
-  }
-}
-
 proof fn adds_rows(
   stage: Stage,
   first: [u32],
@@ -893,18 +803,6 @@ proof fn adds_rows(
   }
 
   claim fills_rows(stage, 0, all.size - 1, all, edges + more)
-
-  spec base = first.size - 1
-  prove every k in base..all.size { all[k] == edges.size + more_first[k - base] }
-  prove are_bounds(all, all.size - 1, edges.size + more.size)
-  prove every k in 0..all.size - 1 { stage.is_row(k, (edges + more)[all[k]..all[k + 1]]) } by {
-    if k < base {
-      prove (edges + more)[all[k]..all[k + 1]] == edges[first[k]..first[k + 1]]
-    } else {
-      prove (edges + more)[all[k]..all[k + 1]]
-        == more[more_first[k - base]..more_first[k - base + 1]]
-    }
-  }
 }
 
 // The edges after `earlier` are from one node, and the slots say where they are.
@@ -953,8 +851,6 @@ proof fn Round.knows_edge(self, rest: Remainder, numbers: [u32], stage: Stage, n
     stage.is_edge(numbers[node], Edge { ..now, to: numbers[now.to] })
       and stage.path(now) == @before.path(was)
   }
-
-  @still_spans(numbers, stage, node, @surveyed.first[node] + k)
 }
 
 proof fn Round.knows_shortcut(
@@ -1003,7 +899,6 @@ proof fn Round.knows_shortcut(
     @before.node(next.to),
   )
   prove stage.passes_none(first + second)
-  prove next.length == far or stage.path(shortcut) == first + second
 }
 
 proof fn Stage.compares(self, from: Int, edge: Edge, rival: Edge) {
@@ -1016,7 +911,6 @@ proof fn Stage.compares(self, from: Int, edge: Edge, rival: Edge) {
   spec (start, end) = (@node(from), @node(edge.to))
   paths.is_a_trip(@map, start, @path(edge), end)
   paths.is_a_trip(@map, start, @path(rival), end)
-  ways.is_best(@map, start, @path(edge), @path(rival), end)
   ways.is_best(@map, start, @path(rival), @path(edge), end)
 }
 
@@ -1046,11 +940,7 @@ proof fn Round.gives_needed(
       prove numbers[middle] == removed and path == first + second
       @is_one_edge(rest, numbers, stage, from, first, middle)
       @is_one_edge(rest, numbers, stage, middle, second, to)
-      finds_edge(@before, @surveyed, from, first, middle)
       finds_edge(@before, @surveyed, middle, second, to)
-      prove any k, edge in @surveyed.row(from) {
-        edge.to == middle and any j in 0..@surveyed.row(middle).size { @joins(from, k, j, path) }
-      }
     }
   }
 
@@ -1087,6 +977,5 @@ proof fn Round.gives_row(
     }
   } by {
     @gives_needed(rest, numbers, stage, node, path.segments, to)
-    prove every at in first..edges.size { edges[first..][at - first] == edges[at] }
   }
 }

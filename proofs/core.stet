@@ -69,8 +69,6 @@ proof fn wins_after(first: [u32], a: [u32], other: [u32], b: [u32]) {
   decreases a.size
   claim wins_tie(first + a, other + b)
 
-  prove but_last(first + a) == first + but_last(a) and but_last(other + b) == other + but_last(b)
-
   if a.last() == b.last() { wins_after(first, but_last(a), other, but_last(b)) }
 }
 
@@ -88,18 +86,6 @@ proof fn are_all_rivals(
   require every link in rivals { link.to == node and is_across(map, segments, link, size) }
   require every link in links { link.to != node or rivals.has(link) }
   claim are_rivals(map, segments, size, node, rivals)
-
-  prove every from in 0..size {
-    every path: Path {
-      if from != node
-          and is_sought(map, from, path.segments, node)
-          and stays_under(map, path.segments, size) {
-        any link in rivals { link.piece.path(segments) == path.segments }
-      }
-    }
-  } by {
-    ways.chosen_leads(map, from, path.segments, node)
-  }
 }
 
 // ## The tables
@@ -232,15 +218,9 @@ proof fn is_in_band(
 
   claim has_row(arrivals, size, from, narrow, wide, last_links, from * size)
 
-  prove has_row(arrivals, size, band * lanes + k, narrow_band, wide_band, links_band, k * size)
   prove from * size == band * (lanes * size) + k * size
     and 0 <= k * size
     and k * size + size <= lanes * size
-  prove 0 <= band * (lanes * size)
-    and band * (lanes * size) + lanes * size <= bands * (lanes * size)
-  prove distances_at(narrow, wide, from * size, size)
-    == distances_at(narrow_band, wide_band, k * size, size)
-  prove choices_at(last_links, from * size, size) == choices_at(links_band, k * size, size)
 }
 
 // ## The paths
@@ -273,13 +253,7 @@ proof fn Core.reads_cell(self, from: Int, to: Int) {
       and distance == @distance_of(from, rivals[choice].from) + rivals[choice].length)
 
   spec row = distances_at(@narrow, @wide, from * @size, @size)
-  prove @has_row(from) and are_rivals(@map, @segments, @size, to, rivals)
-  prove every node in 0..@size { row[node] == @distance_of(from, node) }
-  prove choices_at(@last_links, from * @size, @size)[to] == choice
   prove is_cell(rivals, to == from, row, distance, choice)
-  prove every link in rivals {
-    by_way_of(link, row) == @distance_of(from, link.from) + link.length
-  }
 }
 
 proof fn Core.steps_back(self, from: Int, to: Int) {
@@ -313,9 +287,7 @@ proof fn Core.ends_alike(self, from: Int, start: [u32], middle: Int, last: [u32]
   spec (rivals, link) = (@arrivals.at(to), @link_of(from, to))
   @reads_cell(from, to)
   @is_sound(from, middle)
-  ways.chosen_leads(@map, middle, last, to)
   ways.add_up(@map, from, start, middle, last, to)
-  prove are_rivals(@map, @segments, @size, to, rivals) and Path { segments: last }.segments == last
   prove every each in rivals { each.piece.path(@segments) != last or each.from == middle } by {
     if each.piece.path(@segments) == last {
       ways.has_its_ends(@map, :up, middle, last, to, each.from, to)

@@ -78,13 +78,6 @@ proof fn starts_at_bend(
       }
     }
   } by {
-    spec (from, to) = if direction == :up { (place, u32(node)) } else { (u32(node), place) }
-    ways.sought_rises(map, direction, place, path.segments, node)
-    prove inspection.is_road(map, from, path.segments, to)
-    prove any start in starts {
-      start.distance < far and start.piece.path(hierarchy.segments) == path.segments
-    }
-
     prove every start in starts {
       if start.distance < far and start.piece.path(hierarchy.segments) == path.segments {
         start.node == node
@@ -137,7 +130,6 @@ proof fn leaves_by_start(hierarchy: Hierarchy, hill: Hill, path: [u32], high: In
 
   if hill.origin >= first_bend {
     ways.splits_at(map, direction, hill.origin, path, high, first_bend)
-    prove Path { segments: parts.lower }.segments == parts.lower
   }
 }
 
@@ -231,7 +223,6 @@ proof fn is_an_access(hierarchy: Hierarchy, hill: Hill, access: Access) {
   claim is_access(hierarchy, hill, access)
 
   spec node = hill.starts[access.start].node
-  hierarchy.has_gates(hill.direction, node)
   ways.stack_up(
     hierarchy.map(),
     hill.direction,
@@ -356,15 +347,11 @@ proof fn climbs_on(
   claim hill.climbs(top, glue(direction, lower, rest)) and covers(area, outlooks[top].area)
 
   ways.sought_rises(map, direction, node, rest, top)
-  if node == top {
-    prove glue(direction, lower, rest) == lower
-  } else {
+  if node == top {} else {
     spec parts = ways.split(map, direction, rest, top, node)
     spec span = hill.stairs.spans[node]
     ways.splits_at(map, direction, node, rest, top, node)
     ways.sought_rises(map, direction, node, parts.lower, parts.middle)
-    prove hill.stairs.is_arc(direction, node, Path { segments: parts.lower }.segments, parts.middle)
-      and parts.middle >= top
     prove hierarchy.slopes.holds_above(direction, node, outlooks[node].area, outlooks.size)
       and hill.stairs.is_whole()
     prove any at in span.start(direction)..span.end(direction) {
@@ -398,8 +385,6 @@ proof fn climbs_on(
       parts.upper,
       top,
     )
-    prove glue(direction, glue(direction, lower, parts.lower), parts.upper)
-      == glue(direction, lower, rest)
   }
 }
 
@@ -420,20 +405,12 @@ proof fn End.enters(self, hierarchy: Hierarchy, direction: Direction, path: [u32
     access.gate.node == parts.middle and access_path(hierarchy, hill, access) == parts.lower
   }
 
-  if @place < hierarchy.core.size {
-    paths.empty_is_chosen(map, @place)
-  } else {
+  if @place < hierarchy.core.size {} else {
     ways.splits_at(map, direction, @place, path, high, hierarchy.core.size)
   }
 
   ways.sought_rises(map, direction, @place, parts.lower, parts.middle)
   ways.sought_rises(map, direction, parts.middle, parts.upper, high)
-  prove hill.stairs.enters_core(
-    direction,
-    @place,
-    Path { segments: parts.lower }.segments,
-    parts.middle,
-  )
 }
 
 // ## Ways through the core
@@ -529,10 +506,8 @@ proof fn Finder.goes_through(self, hierarchy: Hierarchy, i: Int, j: Int) {
     access_path(hierarchy, @target.hill(hierarchy, :down), exit),
   )
   hierarchy.core.is_sound(from, to)
-  ways.has_way(map, @origin(), up, from)
   ways.add_up(map, @origin(), up, from, hierarchy.core.path(from, to), to)
   ways.add_up(map, @origin(), up + hierarchy.core.path(from, to), to, down, @target.place)
-  ways.has_way(map, @origin(), @path_through(hierarchy, i, j), @target.place)
 }
 
 proof fn Finder.enters_by(self, hierarchy: Hierarchy, i: Int) {
@@ -685,9 +660,6 @@ proof fn goes_along(hierarchy: Hierarchy, source: Int, j: Int, target: Int, k: I
     first.outward_path(j, hierarchy.segments),
     last.outward_path(k, hierarchy.segments),
   )
-  hierarchy.has_arms(source)
-  hierarchy.has_arms(target)
-  prove whole.size == from.size and rest.size == to.size and to.size > 0
   prove whole[size..] == rest
     and whole[..size] == roads.run_of(hierarchy.segments, from.start, size)
   ways.cut(map, source, whole, from.node, size)
@@ -877,11 +849,8 @@ proof fn Finder.stays_put(self, hierarchy: Hierarchy, bound: Int) {
 
   paths.empty_is_chosen(hierarchy.map(), @origin())
   ways.has_way(hierarchy.map(), @origin(), [], @origin())
-  prove Path { segments: [] }.segments == []
   prove every best: Path {
     if is_chosen(hierarchy.map(), @origin(), best.segments, @origin()) { best.segments == [] }
-  } by {
-    ways.chosen_leads(hierarchy.map(), @origin(), best.segments, @origin())
   }
 }
 
@@ -908,11 +877,8 @@ proof fn joins_slopes(up: Hill, down: Hill, node: Int, first: [u32], second: [u3
   }
 
   up.climb_rises(node, first)
-  down.climb_rises(node, second)
   ways.stack_up(map, :up, up.origin, first, node, second, down.origin)
-  ways.has_way(map, up.origin, first + second, down.origin)
   paths.is_a_trip(map, up.origin, first + second, down.origin)
-  prove Path { segments: first }.segments == first and Path { segments: second }.segments == second
 }
 
 proof fn Finder.way_is_within(self, hierarchy: Hierarchy, way: Way) {
@@ -922,9 +888,6 @@ proof fn Finder.way_is_within(self, hierarchy: Hierarchy, way: Way) {
   claim is_within(hierarchy.map(), @origin(), @target.place, @distance)
 
   spec (up, down) = (@source.hill(hierarchy, :up), @target.hill(hierarchy, :down))
-  if way is :along(piece) {
-    ways.has_way(hierarchy.map(), @origin(), piece.path(hierarchy.segments), @target.place)
-  }
 
   if way is :through(i, j) { @goes_through(hierarchy, i, j) }
   if way is :over(span) {
@@ -993,11 +956,7 @@ proof fn Finder.has_sought(self, hierarchy: Hierarchy, path: [u32]) {
 
   spec count = peak(hierarchy, from, path, path.size)
   spec (top, first, second) = (place_at(map, from, path, count), path[..count], path[count..])
-  ways.chosen_leads(map, from, path, to)
   ways.cut_chosen(map, from, path, to, count)
-  prove every at in 0..path.size {
-    ways.head(map, path[at]) == place_at(map, from, path, at + 1)
-  }
 
   prove path == first + second
     and top <= place_at(map, from, path, 0)
@@ -1012,7 +971,6 @@ proof fn Finder.has_sought(self, hierarchy: Hierarchy, path: [u32]) {
     spec outlook = hierarchy.slopes.outlooks[top]
     prove meets(outlook.area, outlook.area)
       and hierarchy.slopes.stairs.node_of(outlook.steps) == top
-    prove meets(@source.area, @target.area)
     prove @has_offer(
       :over(outlook.steps),
       length_of(map, Path { segments: first }.segments)
@@ -1095,8 +1053,6 @@ proof fn Finder.has_tried_all(self, hierarchy: Hierarchy, bound: Int) {
           and any way in @ways { @spells(hierarchy, way, best.segments) }
       }
     } by {
-      ways.is_shortest(map, from, best.segments, to, bound)
-      ways.is_shortest(map, from, best.segments, to, @distance)
       @has_sought(hierarchy, best.segments)
     }
   }
@@ -1143,7 +1099,5 @@ proof fn Finder.turns_at(
     }
   } by {
     joins_slopes(up, down, node, a.segments, b.segments)
-    prove length_of(hierarchy.map(), Path { segments: a.segments + b.segments }.segments)
-      == @distance
   }
 }

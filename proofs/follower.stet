@@ -123,8 +123,6 @@ proof fn is_between(hierarchy: Hierarchy, trip: [u32], start: Int, end: Int) {
   spec first = start_of(map, trip)
   ways.cut(map, first, trip, paths.end_of(map, first, trip), end)
   ways.cut(map, first, trip[..end], to, start)
-  prove trip[..end][..start] == trip[..start] and trip[..end][start..] == trip[start..end]
-  paths.is_a_trip(map, from, trip[start..end], to)
   ways.is_long_enough(map, from, trip[start..end], to)
 }
 
@@ -147,10 +145,6 @@ proof fn Follower.drives(self, hierarchy: Hierarchy, trip: [u32], at: Int) {
 proof fn Follower.starts_direct(self, hierarchy: Hierarchy, trip: [u32]) {
   require 0 <= @start <= trip.size
   claim is_direct(hierarchy.map(), trip[@start..@start])
-
-  prove trip[@start..@start] == []
-
-  paths.empty_is_chosen(hierarchy.map(), 0)
 }
 
 proof fn stays_indirect(hierarchy: Hierarchy, trip: [u32], start: Int, short: Int, long: Int) {
@@ -159,8 +153,6 @@ proof fn stays_indirect(hierarchy: Hierarchy, trip: [u32], start: Int, short: In
     or not is_direct(hierarchy.map(), trip[start..long])
 
   paths.stays_indirect(hierarchy.map(), trip[start..], short - start, long - start)
-  prove trip[start..][..short - start] == trip[start..short]
-    and trip[start..][..long - start] == trip[start..long]
 }
 
 // A stop that closes a loop is ruled out, and the trip is a way to any other.
@@ -174,12 +166,10 @@ proof fn Follower.passes_stop(self, hierarchy: Hierarchy, trip: [u32], at: Int) 
   claim is_within(map, from, stop.place, stop.driven - @stops[@start].driven)
 
   @drives(hierarchy, trip, at)
-  ways.has_way(map, from, trip[@start..at], stop.place)
   if stop.lap <= at - @start and stop.lap != u32.max_value() {
     spec earlier = at - stop.lap
     @drives(hierarchy, trip, earlier)
     is_between(hierarchy, trip, earlier, at)
-    ways.is_best(map, from, trip[@start..at], trip[@start..earlier], stop.place)
   }
 }
 
@@ -194,7 +184,6 @@ proof fn Follower.loses_to(self, hierarchy: Hierarchy, trip: [u32], at: Int, len
   }
 
   @drives(hierarchy, trip, at)
-  ways.is_shortest(hierarchy.map(), from, trip[@start..at], to, length)
 }
 
 proof fn Follower.loses_by(
@@ -237,7 +226,6 @@ proof fn Follower.loses_across(self, hierarchy: Hierarchy, trip: [u32], at: Int,
 
   if across < far {
     hierarchy.core.is_sound(gate.node, to)
-    ways.has_way(hierarchy.map(), gate.node, hierarchy.core.path(gate.node, to), to)
     @loses_by(hierarchy, trip, at, gate, across)
   }
 }
@@ -266,16 +254,11 @@ proof fn parts_from(
 
   spec (mine, its) = (leg.size - same_end, best.size - same_end)
   spec middle = place_at(map, from, leg, mine)
-  ways.chosen_leads(map, from, best, to)
   ways.cut_chosen(map, from, best, to, same_start)
-  ways.chosen_leads(map, from, best[..same_start], place_at(map, from, best, same_start))
   ways.cut(map, from, leg, to, mine)
   ways.cut(map, from, best, to, its)
   ways.cut_chosen(map, from, best, to, its)
-  ways.has_its_ends(map, :up, middle, leg[mine..], to, place_at(map, from, best, its), to)
   paths.is_a_trip(map, from, leg[..mine], middle)
-  paths.empty_is_chosen(map, from)
-  prove leg == leg[..mine] + leg[mine..] and best == best[..its] + best[its..]
   if is_chosen(map, from, leg[..mine], middle) {
     paths.one_is_chosen(map, from, leg[..mine], best[..its], middle)
   }
@@ -288,7 +271,6 @@ proof fn was_right(hierarchy: Hierarchy, trip: [u32], start: Int, end: Int, gues
   claim is_leg(hierarchy, trip, start, end)
 
   spec other = start + guess.size
-  prove guess == trip[start..other]
   is_between(hierarchy, trip, start, end)
   is_between(hierarchy, trip, start, other)
   is_between(hierarchy, trip, min(end, other), max(end, other))

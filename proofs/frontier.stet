@@ -20,27 +20,3 @@ spec fn is_chained(links: [Link], first: Int, open: Open) -> Bool {
   (link.distance == open.distance and link.junction == open.junction)
     or (link.next < first and is_chained(links, link.next, open))
 }
-
-proof fn stays_chained(links: [Link], added: Link, first: Int, open: Open) {
-  require is_chained(links, first, open)
-  decreases first
-  claim is_chained(links + [added], first, open)
-
-  next = links[first - 1].next
-  if next < first and is_chained(links, next, open) { stays_chained(links, added, next, open) }
-}
-
-proof fn first_is_soonest(items: [Distant]) {
-  require is_heap(items, is_sooner)
-  claim every entry in items { items[0].key <= entry.key }
-
-  prove every at in 0..items.size { items[0].key <= items[at].key } by { root_is_sooner(items, at) }
-}
-
-proof fn root_is_sooner(items: [Distant], at: Int) {
-  require is_heap(items, is_sooner) and 0 <= at < items.size
-  decreases at
-  claim items[0].key <= items[at].key
-
-  if at > 0 { root_is_sooner(items, (at - 1) / 2) }
-}

@@ -170,8 +170,6 @@ proof fn keeps_path(
 
   claim every at in 0..path.size {
     if leads(map, start, path, end) { path[at] < map.size }
-  } by {
-    ways.cut(map, start, path, end, at + 1)
   }
 
   ways.renames(map, renamed, place => rename(ranks, place), u32(start), path, u32(end))
@@ -202,9 +200,6 @@ proof fn keeps_bends(
   } by {
     spec (was, place, node) = (were[number], first_bend + number, bend.arms[k].node)
     prove inspection.is_arm(map, before, place, was, k) and is_renumbered(was, bend, ranks)
-    prove was.arms[k].outward == far
-      or bend.outward_path(k, segments) == was.outward_path(k, before)
-    prove was.arms[k].inward == far or bend.inward_path(k, segments) == was.inward_path(k, before)
     keeps_path(map, renamed, ranked, ranks, place, was.outward_path(k, before), node)
     keeps_path(map, renamed, ranked, ranks, node, was.inward_path(k, before), place)
   }
@@ -220,8 +215,6 @@ proof fn keeps_bends(
   } by {
     spec (start, end) = (u32(rename(ranked, from)), u32(rename(ranked, to)))
     keeps_path(map, renamed, ranked, ranks, from, road.segments, to)
-    ways.chosen_leads(map, start, road.segments, end)
-    prove is_road(map, start, road.segments, end)
     prove inspection.has_arm(before, were, start, road.segments, end)
     prove every first in 0..before.size {
       every size in 1..=before.size - first {
@@ -264,12 +257,6 @@ proof fn keeps_arcs(
     }
   } by {
     keeps_path(stage.map, renamed, ranked, ranks, link.from, stage.arcs[number].segments, link.to)
-    prove stage.is_span(
-      done.arcs[number].from,
-      stage.arcs[number].segments,
-      done.arcs[number].to,
-      link.length,
-    )
   }
 
   prove every from in 0..ranks.size {
@@ -287,11 +274,6 @@ proof fn keeps_arcs(
   } by {
     spec (start, end) = (ranked[from], ranked[to])
     keeps_path(stage.map, renamed, ranked, ranks, from, path.segments, to)
-    ways.chosen_leads(stage.map, start, path.segments, end)
-    prove stage.stays_at(
-      path.segments,
-      min(min(stage.heights[start], stage.heights[end]), still_left - 1),
-    )
     prove stage.has_arc(path.segments)
     prove every number, arc in done.arcs {
       stage.arcs[number].segments != path.segments or (arc.from == start and arc.to == end)
@@ -338,7 +320,6 @@ proof fn Hierarchy.comes_down(self, from: Int, node: Int, at: Int) {
   if @core.joins(from, gate) {
     @core.is_sound(from, gate)
     ways.add_up(@map(), from, @core.path(from, gate), gate, @slopes.routes[at].down, node)
-    ways.has_way(@map(), from, @core.path(from, gate) + @slopes.routes[at].down, node)
   }
 }
 
@@ -351,9 +332,7 @@ proof fn Hierarchy.comes_in(self, from: Int, distance: Int, place: Int, k: Int) 
     is_within(@map(), from, place, distance + arm.inward)
   }
 
-  @has_arms(place)
   if arm.inward < far and is_within(@map(), from, arm.node, distance) {
-    ways.has_way(@map(), arm.node, bend.inward_path(k, @segments), place)
     ways.goes_on(@map(), from, distance, arm.node, arm.inward, place)
   }
 }

@@ -78,7 +78,6 @@ proof fn has_halves(map: [Segment], roads: Roads, link: Link, at: Int) {
     and is_way_through(map, roads.segments, place, bend, side_of(bend, link, at))
     and 0 <= length_of(map, path[..at]) < link.length
 
-  prove passes_bend(map, roads, link, at)
   ways.cut(map, link.from, path, link.to, at)
 }
 
@@ -104,13 +103,6 @@ proof fn keeps_to(
     ways.chosen_leads(map, from, road, to)
     ways.cut_chosen(map, from, road, to, size)
     keeps_to(map, roads, link, at, from, road[..size], head(map, came))
-    prove path[at + size - 1] == road[..size][size - 1] and head(map, came) >= first_bend
-    prove passes_bend(map, roads, link, at + size)
-    ways.cut(map, from, road, to, size)
-    ways.cut(map, from, road, to, size - 1)
-    ways.cut_chosen(map, from, road, to, size - 1)
-    ways.chosen_leads(map, map[came].from, road[size - 1..], to)
-    prove road[size] == path[at + size] and road == road[..size] + [road[size]]
   }
 }
 
@@ -135,14 +127,12 @@ proof fn is_along(
 
   spec end = at + road.size
   keeps_to(map, roads, link, at, from, road, to)
-  ways.chosen_leads(map, from, road, to)
   ways.cut(map, from, road, to, 0)
   ways.cut(map, link.from, path, link.to, at)
   prove to == head(map, path[end - 1])
   if at > 0 { has_halves(map, roads, link, at) }
   if end < path.size { has_halves(map, roads, link, end) }
   prove (at == 0) == (from < first_bend) and (end == path.size) == (to < first_bend)
-  prove road == run_of(roads.segments, link.piece.start + at, road.size)
 }
 
 proof fn concludes(graph: Graph, roads: Roads, passed: Passed) {
@@ -166,8 +156,6 @@ proof fn concludes(graph: Graph, roads: Roads, passed: Passed) {
     every at in 0..link.piece.path(roads.segments).size - 1 {
       head(map, link.piece.path(roads.segments)[at]) >= first_bend
     }
-  } by {
-    has_halves(map, roads, link, at + 1)
   }
 
   prove every number, bend in roads.bends {
@@ -186,12 +174,6 @@ proof fn concludes(graph: Graph, roads: Roads, passed: Passed) {
     }
   }
 
-  prove every number, bend in roads.bends {
-    every k in 0..2 { is_arm(map, roads.segments, first_bend + number, bend, k) }
-  } by {
-    prove is_way_through(map, roads.segments, first_bend + number, bend, 1 - k)
-  }
-
   prove every from: u32 {
     every to: u32 {
       every road: Path {
@@ -199,26 +181,13 @@ proof fn concludes(graph: Graph, roads: Roads, passed: Passed) {
       }
     }
   } by {
-    ways.chosen_leads(map, from, road.segments, to)
     ways.cut(map, from, road.segments, to, 1)
-    prove length_of(map, road.segments[..1]) == map[road.segments[0]].length
-      and passed.segments[road.segments[0]]
     prove every link in roads.links {
       every at, each in link.piece.path(roads.segments) {
         if each == road.segments[0] { has_road(roads, from, road.segments, to) }
       }
     } by {
       is_along(map, roads, link, at, from, road.segments, to)
-    }
-  }
-
-  prove every from in 0..roads.node_count {
-    every to in 0..roads.node_count {
-      every road: Path {
-        if is_road(map, from, road.segments, to) {
-          has_road(roads, u32(from), road.segments, u32(to))
-        }
-      }
     }
   }
 }

@@ -80,12 +80,6 @@ proof fn keeps_leg(graph: Graph, hierarchy: Hierarchy, trip: [u32], start: Int, 
   paths.start_is_trip(graph.segments, trip, start)
   paths.start_is_trip(graph.segments, rest, size)
   keeps_trip(graph, hierarchy, rest[..size])
-  prove rest[..size] == trip[start..end]
-  if end < trip.size {
-    paths.start_is_trip(graph.segments, rest, size + 1)
-    keeps_trip(graph, hierarchy, rest[..size + 1])
-    prove rest[..size + 1] == trip[start..end + 1]
-  }
 }
 
 // If the hierarchy finds no trip and covers every path, there's none.
@@ -118,8 +112,6 @@ proof fn is_hierarchys_answer(
     } by {
       keeps_path(graph, hierarchy, ends[2 * k], leg.segments, ends[2 * k + 1])
     }
-
-    legs.all_legs(map, start, waypoints, end, all.all)
   }
 
   prove every k in 0..=waypoints.size {
@@ -138,11 +130,8 @@ proof fn is_hierarchys_answer(
     } by {
       if is_chosen(map, ends[2 * k], way.segments, ends[2 * k + 1]) {
         keeps_path(graph, hierarchy, ends[2 * k], way.segments, ends[2 * k + 1])
-        ways.chosen_leads(map, ends[2 * k], way.segments, ends[2 * k + 1])
         ways.is_at_most_all(map, ends[2 * k], way.segments, ends[2 * k + 1])
       }
     }
-
-    legs.needs_leg(map, start, waypoints, end, k)
   }
 }

@@ -75,11 +75,7 @@ pub proof fn Plan.has_grown(self, hierarchy: Hierarchy, before: Plan) {
     == before.open_leg(hierarchy) + spell(hierarchy, @parts[before.parts.size..])
 
   spec open = run_at(before.parts, @bounds, @bounds.size - 1)
-  prove every leg in 0..@bounds.size - 1 {
-    run_at(@parts, @bounds, leg) == run_at(before.parts, @bounds, leg)
-  }
 
-  prove run_at(@parts, @bounds, @bounds.size - 1) == open + @parts[before.parts.size..]
   spell_more(hierarchy, open, @parts[before.parts.size..])
 }
 
@@ -87,18 +83,13 @@ pub proof fn spell_more(hierarchy: Hierarchy, first: [Part], second: [Part]) {
   decreases second.size
   claim spell(hierarchy, first + second) == spell(hierarchy, first) + spell(hierarchy, second)
 
-  if second.size > 0 {
-    prove (first + second)[..first.size + second.size - 1] == first + second[..second.size - 1]
-    spell_more(hierarchy, first, second[..second.size - 1])
-  }
+  if second.size > 0 { spell_more(hierarchy, first, second[..second.size - 1]) }
 }
 
 pub proof fn spells_three(hierarchy: Hierarchy, parts: [Part]) {
   require parts.size == 3
   claim spell(hierarchy, parts)
-      == parts[0].path(hierarchy) + parts[1].path(hierarchy) + parts[2].path(hierarchy) by {
-    unfold spell(hierarchy, parts) 4
-  }
+    == parts[0].path(hierarchy) + parts[1].path(hierarchy) + parts[2].path(hierarchy)
 }
 
 pub proof fn spells_lower(
@@ -112,11 +103,7 @@ pub proof fn spells_lower(
   claim spell_down(hierarchy, direction, (parts + [lower])[first..])
     == glue(direction, lower.path(hierarchy), spell_down(hierarchy, direction, parts[first..]))
 
-  prove (parts + [lower])[first..] == parts[first..] + [lower]
-    and (parts[first..] + [lower]).reversed() == [lower] + parts[first..].reversed()
-
   spell_more(hierarchy, [lower], parts[first..].reversed())
-  spell_more(hierarchy, parts[first..], [lower])
 }
 
 proof fn turns_around(up: [Piece], down: [Piece], across: [Piece], segments: [u32]) {

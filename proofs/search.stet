@@ -118,10 +118,7 @@ proof fn way_leads(map: [Segment], labels: [Label], source: Int, junction: Int) 
   claim leads(map, source, way_to(labels, junction), junction)
   claim length_of(map, way_to(labels, junction)) <= labels[junction].distance
 
-  if junction != source {
-    way_leads(map, labels, source, labels[junction].previous)
-    prove but_last(way_to(labels, junction)) == way_to(labels, labels[junction].previous)
-  }
+  if junction != source { way_leads(map, labels, source, labels[junction].previous) }
 }
 
 // `path + rest` is as short as the target's label, and they meet at `here`.
@@ -147,15 +144,9 @@ proof fn way_wins(
   if path.last() is some(last) {
     spec before = map[last].from
     paths.joins(map, before, [last], rest, target)
-    prove leads(map, before, [last], here) and length_of(map, [last]) == map[last].length
     way_wins(map, labels, source, but_last(path), before, [last] + rest, target)
-    prove Path { segments: [last] + rest }.segments == [last] + rest
     prove is_tried(map, labels, last)
     way_leads(map, labels, source, here)
-    prove path == but_last(path) + [last]
-    prove if here != source {
-      but_last(way_to(labels, here)) == way_to(labels, labels[here].previous)
-    }
   }
 }
 
@@ -216,7 +207,4 @@ proof fn beaten_is_not_chosen(map: [Segment], labels: [Label], source: Int, path
   claim not is_chosen(map, source, path, end)
 
   way_leads(map, labels, source, end)
-  if is_chosen(map, source, path, end) {
-    paths.chosen_beats(map, source, path, way_to(labels, end), end)
-  }
 }

@@ -419,10 +419,6 @@ proof fn Stairs.keeps_gates(
   }
 
   claim @are_gates(direction, node, all_gates, all_routes, base + first, base + end)
-
-  prove every at in base + first..base + end {
-    all_gates[at] == gates[at - base] and all_routes[at] == routes[at - base]
-  }
 }
 
 // The area covers that of each node that an arc leads to, and those are all before `top`.
@@ -505,15 +501,6 @@ proof fn Slopes.is_own_gate(self, node: u32, own: Batch) {
   require every gate in own.gates { gate.node == node and gate.distance == 0 }
   claim every direction: Direction {
     @stairs.are_gates(direction, node, own.gates, own.routes, Int(direction), Int(direction) + 1)
-  } by {
-    prove own.routes[Int(direction)].going(direction) == []
-    prove every path: Path {
-      if is_sought_rise(@stairs.map, direction, node, path.segments, node) {
-        path.segments.is_empty()
-      }
-    } by {
-      ways.sought_rises(@stairs.map, direction, node, path.segments, node)
-    }
   }
 }
 
@@ -574,18 +561,6 @@ proof fn Slopes.adds_outlook(
       0,
     )
   }
-
-  @stairs.keeps_gates(
-    :up,
-    node,
-    halfway.gates,
-    halfway.routes,
-    outlook.gates.start(:up),
-    outlook.gates.end(:up),
-    batch.gates,
-    batch.routes,
-    0,
-  )
 }
 
 spec fn are_moved(
@@ -643,7 +618,6 @@ proof fn Slopes.has_adopted(
   } by {
     if node < first {
       spec span = before.outlooks[node].gates
-      prove before.holds_above(direction, node, @outlooks[node].area, first)
       @stairs.keeps_gates(
         direction,
         node,
@@ -656,20 +630,8 @@ proof fn Slopes.has_adopted(
         0,
       )
     } else {
-      spec span = batch.outlooks[node - first].gates
       prove above.is_outlook(node, batch.outlooks[node - first], batch.gates, batch.routes, top)
       prove above.holds_above(direction, node, @outlooks[node].area, top)
-      @stairs.keeps_gates(
-        direction,
-        node,
-        batch.gates,
-        batch.routes,
-        span.start(direction),
-        span.end(direction),
-        @gates,
-        @routes,
-        before.gates.size,
-      )
     }
   }
 }
@@ -819,8 +781,6 @@ proof fn Slopes.has_all_offers(
       @routes[next].going(direction) == parts.upper
     }
   }
-
-  prove @stairs.are_rises(direction, node, mine)
 }
 
 proof fn Slopes.may_bypass(
