@@ -75,6 +75,9 @@ pub fn contract(
 
   var effort_left = max_effort * (roads.links.size + 1000)
   while rest.nodes.size > core_size {
+    // Each sought path from a node to the next one that's left is an edge.
+    invariant done.is_under_way(map, roads) and rest.fits(done.stage)
+
     round: ProofOnly<Round> = proof_only(Round { before: done.stage, surveyed: rest })
     survey_all(edit workers, rest, done.stage)
     effort_left -= workers.sum(worker => worker.effort) + effort_per_edge * rest.edges.size

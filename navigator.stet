@@ -186,6 +186,9 @@ pub fn Navigator.waypoints(edit self, graph: Graph, trip: [u32]) -> List<u32> {
   var waypoints = List<u32>(), at = 0
   spec var done = List<Path>()
   while at < trip.size {
+    // So far, each waypoint is where the trip left the chosen path.
+    invariant legs.is_split_to(map, trip, at, done, waypoints)
+
     end = @leg_end(graph, trip, at)
     proof legs.split_again(map, trip, at, done, waypoints, end)
     spec done += [Path { segments: trip[at..min(max(at, end), trip.size)] }]

@@ -96,6 +96,8 @@ pub fn Search.matching_size(edit self, graph: Graph, trip: [u32]) -> Size {
   // a little at a time, since searching beyond the detour is wasted work.
   var matched: Size = 0, limit = trip.size
   while matched < limit {
+    // The trip is the chosen path up to `matched`, and isn't beyond `limit`.
+    invariant matched <= limit <= trip.size and is_direct(graph.segments, trip[..matched])
     invariant limit == trip.size or not is_direct(graph.segments, trip[..limit + 1])
 
     goal = min(matched + min_stride + matched / 4, limit)

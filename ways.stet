@@ -12,7 +12,7 @@ pub spec fn is_way(map: [Segment], from: Int, path: [u32], to: Int, length: Int)
   leads(map, from, path, to) and length_of(map, path) == length
 }
 
-// It's a chosen path that's short enough for the hierarchy.
+// A sought path is a chosen one that's short enough for the hierarchy.
 pub spec fn is_sought(map: [Segment], from: Int, path: [u32], to: Int) -> Bool {
   is_chosen(map, from, path, to) and length_of(map, path) < far
 }
@@ -123,12 +123,6 @@ pub proof fn is_best(map: [Segment], from: Int, path: [u32], other: [u32], to: I
   }
 
   if is_chosen(map, from, path, to) { paths.chosen_beats(map, from, path, other, to) }
-}
-
-pub proof fn is_shortest(map: [Segment], from: Int, path: [u32], to: Int, length: Int) {
-  claim if is_chosen(map, from, path, to) and is_within(map, from, to, length) {
-    length_of(map, path) <= length
-  }
 }
 
 pub proof fn has_way(map: [Segment], from: Int, path: [u32], to: Int) {

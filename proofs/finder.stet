@@ -347,7 +347,7 @@ proof fn climbs_on(
   claim hill.climbs(top, glue(direction, lower, rest)) and covers(area, outlooks[top].area)
 
   ways.sought_rises(map, direction, node, rest, top)
-  if node == top {} else {
+  if node != top {
     spec parts = ways.split(map, direction, rest, top, node)
     spec span = hill.stairs.spans[node]
     ways.splits_at(map, direction, node, rest, top, node)
@@ -405,7 +405,7 @@ proof fn End.enters(self, hierarchy: Hierarchy, direction: Direction, path: [u32
     access.gate.node == parts.middle and access_path(hierarchy, hill, access) == parts.lower
   }
 
-  if @place < hierarchy.core.size {} else {
+  if @place >= hierarchy.core.size {
     ways.splits_at(map, direction, @place, path, high, hierarchy.core.size)
   }
 
