@@ -21,6 +21,7 @@
 5. A trip that no car could drive is refused, and never stored as some other trip.
 6. Damaged bytes never crash the decoder. It refuses them, or returns a trip that a car could drive.
 7. A saved codebook is refused if it's damaged, or was made for another network.
+8. A codebook and trips that any version stored are read as the same trips by every later one.
 
 ## Other rules
 - The empty trip is a trip. It takes one byte, and has no waypoints.

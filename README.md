@@ -48,7 +48,7 @@ These times are from `stet build bench/day.stet -o tmp/day && tmp/day 300 40000 
 
 | Job | Time |
 |-|-|
-| Build the network | 0.28 s |
+| Build the network | 0.31 s |
 | Train on 5,000 trips, and save the codebook | 42 ms |
 | Load the codebook | 3 ms |
 | Encode 40,000 trips, on one core | 1.07 s, or 27 µs each |
@@ -62,15 +62,26 @@ That network takes about 100 MB, and 130 MB while it's built. Its codecs share t
 bench/main.stet times the demo's city at any size, and decoding on all cores.
 
 ## What's proved and what's tested
-These are proved, for calls that return:
-- `encode` and `check_trip` accept exactly the trips whose segments are all in the network, and each start where the one before ended.
-- The check that `Network.new` makes accepts exactly the networks within the size limit whose segments have a length and join its junctions.
+**Proved.** These hold for every network, whichever search finds a path, and whatever a codec was used for before. They're about calls that return, so they don't rule out a panic or a call that never ends.
+- Every trip that can be driven comes back segment for segment. It does from the codec that encoded it, from a copy, and from one that's loaded from its saved codebook with the same network. `encode` and `check_trip` refuse every other trip.
+- `shortest_path` returns the shortest of all paths, with ties broken by the rule above, so any two codecs choose the same one. Between two junctions of the network, it returns none only if there's no path at all.
+- A trip has no waypoints exactly when it's that path between its own ends. Any other has one only where it can't follow the chosen path any further.
+- Whatever bytes `decode` is given, a trip that it returns can be driven. The part that reads the bits never panics, and always ends.
+- A waypoint that was used more in the sample's routes never has a longer code. That `Codec.train` counts the route of each trip of its sample once is only tested.
+- A saved codebook loads as the same codes. Loading succeeds only if the bytes have their own checksum and the network's fingerprint. That those two notice damage or another network is only tested, and a hash can't notice every change.
+- `Network.new` accepts exactly the networks within the size limit whose segments have a length and join its junctions, and keeps them as they were given.
 
-The rest is only tested:
-- Trips come back exactly, from another codec and in another order.
-- The chosen path is the best of all paths in tiny networks, and the one that a plain search finds in small towns full of ties. The waypoints match a plain version's, and a chosen path has none.
-- A waypoint that the sample used more never has a longer code.
-- Bytes that are cut short or too long are refused, and flipped bits give a failure or a trip that can be driven. A codebook that's damaged or for another network is refused.
-- test/large.stet runs round trips in a large city, and in networks of awkward shapes and lengths. It also checks that the hierarchy and the slower search give the same bytes.
+proved.stet states the spec's three rules as calls that a user makes. paths.stet and legs.stet define the chosen path and the waypoints, and share no code with the searches. The lemmas are mostly in proofs/, and `stet doc FILE --code` prints a module without its proof.
 
-Indexes and sums that the compiler couldn't prove safe are checked at run time.
+**Checked at run time.** Some tables are checked as they're made, and the proofs start from those checks. That the checks pass is only tested.
+- `Network.new` checks the joined roads, the nodes' ranks, the shortcuts' segments and the order of the core's links. If one failed, the network would use the slower search, and give the same answers.
+- It also checks the core's distances, and that every arc below the core leads to a higher level. `Codec.train` and `Codec.load` check that Huffman's tree is whole. If one of those failed, the call would panic.
+- Indexes and sums that the compiler couldn't prove safe are checked where they're used.
+
+**Only tested.**
+- The searches don't panic, and they end, even for the junctions that damaged bytes name. The tests try flipped bits and random bytes, and paths on either side of the length 2^30.
+- Bytes that are cut short or too long are refused.
+- What the first version stored is still read, and written, byte for byte. The proofs don't cover this, since other codes would read back too. golden/ has a codebook and 120 trips for a town of 11,839 segments, with bends, ties and a core.
+- Huffman's tree is as good as any for its weights.
+- Networks like roads get a hierarchy. Paths and waypoints also match those of plain versions, which checks the claims' definitions from another side.
+- test/large.stet runs round trips and damaged bytes in a large city, and in networks of awkward shapes and lengths. It also checks that the hierarchy and the slower search give the same bytes.
