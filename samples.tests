@@ -137,3 +137,17 @@ pub fn errands(graph: Graph, edit rng: random.Rng) -> List<u32> {
 
   trip
 }
+
+// A square grid of two-way streets. `length` is given the lower of the junctions that each joins.
+pub fn grid(side: Size, length: fn(Int) -> u32) -> List<Segment> {
+  var segments = List<Segment>()
+  for here in 0..side * side {
+    for (has_neighbor, step) in [(here % side < side - 1, 1), (here / side < side - 1, side)] {
+      if not has_neighbor { continue }
+      street = Segment { from: u32(here), to: u32(here + step), length: length(here) }
+      segments.extend([street, Segment { ..street, from: street.to, to: street.from }])
+    }
+  }
+
+  segments
+}

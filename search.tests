@@ -37,3 +37,11 @@ test "a search across a town agrees with the plain one" (seed: u32, lengths: Len
     expect search.path(graph, from, to) == plain.chosen_path(graph.segments, distances, to)
   }
 }
+
+test "a search for the next junction stays nearby, though most of the map is closed" {
+  // The fleet may only drive in the first 24 rows of 60.
+  graph = Graph.new(3600, samples.grid(60, here => if here < 1440 { 100 } else { u32.max_value() }))
+  var search = Search.new(graph)
+  expect search.path(graph, 630, 631)?.size == 1
+  expect search.touched.size < 20
+}
