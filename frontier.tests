@@ -1,3 +1,7 @@
+import random
+import ./graph { Segment }
+import ./samples
+
 // Keys are made of two parts, so that they fall in the same bucket, in others, and past the last.
 data Key { thousands: Thousands, ones: u8 }
 type Thousands = Int where 0 <= it <= 20
@@ -55,4 +59,69 @@ test "a pop stops at the limit" {
   frontier.push(key, Open { distance: 1, junction: 2 })
   expect frontier.pop(key - 1) is none
   expect frontier.pop(key) == Open { distance: 1, junction: 2 }
+}
+
+// A fan is a street with a road from its start to each junction, which is a little longer than the
+// street is. A search that takes those roads first finds a better way at every step.
+type Shape = grid | fan
+type Side = Int where 2 <= it <= 24
+type Scale = Int where 0 <= it <= 21
+
+data District { shape: Shape, side: Side, scale: Scale }
+type Districts = List<District> where 1 <= it.size <= 4
+
+fn District.segments(self, edit rng: random.Rng) -> List<Segment> {
+  unit = u32(1) << @scale
+  match @shape {
+    :grid => samples.grid(@side, _ => unit * u32(rng.between(1, 100)))
+    :fan => List.filled_by(@side * @side - 1, at => u32(at)).flat_map(at => [
+      Segment { from: at, to: at + 1, length: unit },
+      Segment { from: 0, to: at + 1, length: 2 * (at + 1) * unit },
+    ])
+  }
+}
+
+// Each district starts at the last junction of the one before.
+fn joined(districts: Districts, edit rng: random.Rng) -> Graph {
+  var segments = List<Segment>(), first = u32(0)
+  for district in districts {
+    for segment in district.segments(edit rng) {
+      segments.push(Segment { ..segment, from: first + segment.from, to: first + segment.to })
+    }
+
+    first += u32(district.side * district.side - 1)
+  }
+
+  rng.shuffle(edit segments)
+  Graph.new(first + 1, segments)
+}
+
+// Searches all of a network from junction 0, and counts the times that it finds a better way.
+fn count_improvements(graph: Graph) -> Int {
+  var frontier = Frontier.for_graph(graph), count = 0
+  var distances = List.filled(graph.junction_count, Int.max_value())
+  distances[0] = 0
+  frontier.push(0, Open { distance: 0, junction: 0 })
+  while frontier.pop(Int.max_value()) is some(Open { distance, junction }) {
+    if distance != distances[junction] { continue }
+    for exit in graph.exits_of(junction) {
+      further = distance + exit.length
+      if further >= distances[exit.to] { continue }
+      distances[exit.to] = further
+      frontier.push(further, Open { distance: further, junction: exit.to })
+      count += 1
+    }
+  }
+
+  count
+}
+
+// With a heap, each segment would give a better way at most once.
+test "a search's work is in proportion to the network, whatever the mix of lengths" (
+  districts: Districts,
+  seed: u32,
+) {
+  var rng = random.new(seed)
+  graph = joined(districts, edit rng)
+  expect count_improvements(graph) <= 4 * graph.segments.size
 }
