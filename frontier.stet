@@ -6,10 +6,14 @@
 
 part proofs/frontier
 
+import graph as graphs { UnionFind }
 import ./graph { Graph }
 
 const max_buckets = 4096
 const buckets_per_segment = 32
+
+// How often a search may try a segment, on average, because its buckets are wide.
+const max_tries = 4
 
 // A junction, and the distance at which it was reached.
 pub data Open { distance: Int, junction: u32 }
@@ -52,12 +56,46 @@ pub proof fn Frontier.holds_later(self, open: Open, key: Int, later: Int) {
   claim if @holds(open, key) and key <= later { @holds(open, later) }
 }
 
-// The width of a bucket suits the network's median segment. It only affects speed.
+// The width of a bucket suits the network's median segment, unless some part of the network has far
+// shorter ones. It only affects speed.
 pub fn Frontier.for_graph(graph: Graph) -> Frontier {
   var lengths = graph.segments.map(segment => segment.length)
   lengths.sort_by_int(length => Int(length))
   median = if lengths.is_empty() { 0 } else { lengths[lengths.size / 2] }
-  Frontier { shift: u64(median / buckets_per_segment).bit_width(), distant: Heap() }
+  typical = crowded_length(graph, u32(1) << shift_for(median)) else median
+  Frontier { shift: shift_for(typical), distant: Heap() }
+}
+
+fn shift_for(length: u32) -> Shift { u64(length / buckets_per_segment).bit_width() }
+
+// Some junctions that are joined by segments shorter than a bucket's width. They're searched in no
+// order, so each of their exits may be tried once for each of them.
+data Crowd { size: Int, exits: Int }
+
+fn Crowd.work(self) -> Int { @size * @exits }
+
+// Returns the length of the segments that make the crowds too much work, or none if those that are
+// shorter than `width` don't.
+fn crowded_length(graph: Graph, width: u32) -> u32? {
+  var short = graph.segments.filter(segment => segment.length < width)
+  short.sort_by_int(segment => Int(segment.length))
+
+  var sets = UnionFind.new(), work = graph.segments.size
+  var crowds = List.filled_by(graph.junction_count, junction => {
+    Crowd { size: 1, exits: graph.exits_of(u32(junction)).size }
+  })
+
+  for segment in short {
+    (a, b) = (crowds[sets.find(segment.from)], crowds[sets.find(segment.to)])
+    if not sets.union(segment.from, segment.to) { continue }
+
+    both = Crowd { size: a.size + b.size, exits: a.exits + b.exits }
+    crowds[sets.find(segment.from)] = both
+    work += both.work() - a.work() - b.work()
+    if work > max_tries * graph.segments.size { return segment.length }
+  }
+
+  none
 }
 
 // Removes every entry. `base` should be about the smallest key that will be pushed.

@@ -125,3 +125,16 @@ test "a search's work is in proportion to the network, whatever the mix of lengt
   graph = joined(districts, edit rng)
   expect count_improvements(graph) <= 4 * graph.segments.size
 }
+
+test "a junction with many exits isn't gone beyond once for each short segment before it" {
+  var rng = random.new(0)
+  (near, wide) =
+    (District { shape: :fan, side: 4, scale: 0 }, District { shape: :fan, side: 12, scale: 9 })
+  graph = joined([near, wide], edit rng)
+  expect count_improvements(graph) <= 4 * graph.segments.size
+}
+
+test "a few very short segments don't make the buckets narrow" {
+  segments = samples.grid(20, here => if here % 23 == 0 { 1 } else { 50_000 })
+  expect Frontier.for_graph(Graph.new(400, segments)).shift == shift_for(50_000)
+}
