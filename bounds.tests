@@ -39,3 +39,15 @@ test "bounds along a road are exact, despite an island and a closed road" {
   expect bounds.at_least(270, bounds.row(20)) == 2500
   expect_sound_from(graph, bounds, each(0, 1, 300, 301))
 }
+
+test "bounds along a road are exact, though it has several closed side roads" {
+  // Junctions 0 to 299 are the road, and 300 to 305 are each behind a closed road.
+  var segments = List<Segment>()
+  for to in u32(1)..306 {
+    (from, length) = if to < 300 { (to - 1, u32(10)) } else { (to - 150, u32.max_value()) }
+    segments.extend([Segment { from, to, length }, Segment { from: to, to: from, length }])
+  }
+
+  bounds = Bounds.new(Graph.new(306, segments))
+  expect bounds.at_least(20, bounds.row(270)) == 2500
+}
