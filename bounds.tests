@@ -51,3 +51,28 @@ test "bounds along a road are exact, though it has several closed side roads" {
   bounds = Bounds.new(Graph.new(306, segments))
   expect bounds.at_least(20, bounds.row(270)) == 2500
 }
+
+// `near` is where it leaves the road. It has to be dearer than any drive to count as closed.
+data ClosedRoad { near: OnRoad, length: Prohibitive }
+type OnRoad = Int where 0 <= it < 300
+type Prohibitive = u32 where it >= 1 << 20
+type ClosedRoads = List<ClosedRoad> where it.size <= 200
+
+test "closed roads don't weaken the bounds on the open ones, however they're numbered" (
+  closed: ClosedRoads,
+  rotation: u8,
+) {
+  // The road's 300 junctions come first, but with a rotation, 0 may be behind a closed road.
+  count = 300 + closed.size
+  numbers = List.filled_by(count, at => u32((at + rotation) % count))
+  streets = List.filled_by(299, at => (at, at + 1, u32(10)))
+    + List.filled_by(closed.size, k => (closed[k].near, 300 + k, u32(closed[k].length)))
+  segments = streets.flat_map(((a, b, length)) => [
+    Segment { from: numbers[a], to: numbers[b], length },
+    Segment { from: numbers[b], to: numbers[a], length },
+  ])
+
+  bounds = Bounds.new(Graph.new(count, segments))
+  expect bounds.at_least(numbers[20], bounds.row(numbers[270])) == 2500
+  expect bounds.at_least(numbers[270], bounds.row(numbers[20])) == 2500
+}
