@@ -14,6 +14,9 @@ import ./paths { Path, but_last, leads, length_of }
 const landmark_count = 16
 const center_tries = 4
 
+// How many times farther from the center than the median junction a landmark can be.
+const max_remoteness = 64
+
 pub const unreached = Int.max_value()
 pub type Reached = Int where it < unreached
 
@@ -111,21 +114,16 @@ fn mainland(surveyor: Surveyor) -> List<Candidate> {
   junction_count = surveyor.forward.junction_count
   var best = List<Candidate>()
   for k in 0..center_tries {
-    survey = surveyor.survey(u32(k * junction_count / center_tries))
-    var connected = List<Candidate>()
-    for junction, inward in survey.inward {
-      outward = survey.outward[junction]
-      if max(inward, outward) == unreached { continue }
-      connected.push(Candidate { junction: u32(junction), nearest: inward + outward })
-    }
-
+    connected = surveyor.round_trips(u32(k * junction_count / center_tries))
     if connected.size > best.size { best = connected }
     if 2 * best.size > junction_count { break }
   }
 
-  // A few junctions behind very long segments, such as closed roads, would make the unit too
-  // coarse.
-  best.sort_by_int(candidate => candidate.nearest)
+  // Junctions behind very long segments, such as closed roads, would make the unit too coarse. The
+  // first center may be one of them, but the junction at the median distance from it isn't.
+  best = surveyor.round_trips(best[best.size / 2].junction)
+  median = best[best.size / 2].nearest
+  best.retain(candidate => candidate.nearest / max_remoteness <= median)
   best.truncate(best.size - best.size / 200)
   best
 }
@@ -145,6 +143,20 @@ fn Surveyor.survey(self, junction: u32) -> Survey {
   )
 
   Survey { inward, outward }
+}
+
+// Lists the junctions that have a round trip to the center, nearest first.
+fn Surveyor.round_trips(self, center: u32) -> List<Candidate> {
+  survey = @survey(center)
+  var connected = List<Candidate>()
+  for junction, inward in survey.inward {
+    outward = survey.outward[junction]
+    if max(inward, outward) == unreached { continue }
+    connected.push(Candidate { junction: u32(junction), nearest: inward + outward })
+  }
+
+  connected.sort_by_int(candidate => candidate.nearest)
+  connected
 }
 
 fn distances_from(graph: Graph, source: u32, take frontier: Frontier) -> List<Int> {
