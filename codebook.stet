@@ -64,7 +64,7 @@ spec fn is_from_counts(code: Code) -> Bool {
   if Code.new(code.ranking.uses) returns made { identical(made, code) }
 }
 
-pub fn Codebook.train(graph: Graph, sample: [Route]) -> Codebook {
+pub fn Codebook.train(graph: Graph, sample: [Route?]) -> Codebook {
   claim result.fits(graph)
 
   // A waypoint that the sample used more never has a longer code.
@@ -78,7 +78,8 @@ pub fn Codebook.train(graph: Graph, sample: [Route]) -> Codebook {
 
   var ends = List.filled(graph.junction_count, u32(0))
   var waypoints = List.filled(graph.segments.size, u32(0))
-  for done, route in sample {
+  for done, found in sample {
+    route = found else continue
     ends[route.start] += 1
     ends[route.end] += 1
     for at, waypoint in route.waypoints {
@@ -95,8 +96,20 @@ pub fn Codebook.train(graph: Graph, sample: [Route]) -> Codebook {
   Codebook { ends: Code.new(ends), waypoints: Code.new(waypoints) }
 }
 
-spec fn times_used(sample: [Route], segment: Int) -> Int {
-  sample.sum(route => route.waypoints.count(each => each == segment))
+pub spec fn Codebook.favors(self, graph: Graph, sample: [Route?]) -> Bool {
+  every a in 0..graph.segments.size {
+    every b in 0..graph.segments.size {
+      if times_used(sample, a) > times_used(sample, b) { @bits_for(a) <= @bits_for(b) }
+    }
+  }
+}
+
+spec fn times_used(sample: [Route?], segment: Int) -> Int {
+  sample.sum(found => if found is some(route) {
+    route.waypoints.count(each => each == segment)
+  } else {
+    0
+  })
 }
 
 // There's a code for each of the network's junctions and segments.

@@ -4,33 +4,23 @@
 
 pub module
 
-import parallel
 import ./codebook { Codebook, is_sealed }
 import ./graph { Graph }
 import ./legs { are_waypoints }
 import ./network
 import ./paths { Path, is_chosen, is_direct, leads }
-import ./route { Route, is_route_of }
+import ./route { Route, Routes, are_routes_of, is_route_of }
 import ./navigator { Navigator }
+import ./training
 
 pub type Segment = graph.Segment
 pub type Exit = graph.Exit
 pub type Network = network.Network
 pub type BadNetwork = graph.BadNetwork
 pub type BadTrip = graph.BadTrip
+pub type BadSample = training.BadSample
 pub type Damaged = codebook.Damaged
 pub type BadCodebook = codebook.BadCodebook
-
-// A sample is shared among threads in batches.
-const training_batches = 16
-const min_batch_size = 64
-
-// `trip` is the position in the sample of a trip that can't be driven.
-pub data BadSample { trip: Int, problem: BadTrip }
-
-BadSample is Shown {
-  fn text(self) -> Text { "in trip {@trip} of the sample, {@problem}" }
-}
 
 // Encodes and decodes the trips of one network. Its methods edit only its scratch space, so an
 // answer never depends on the calls before it. A copy has its own scratch space and shares the
@@ -42,24 +32,13 @@ pub type Codec { graph: Frozen<Graph>, codebook: Frozen<Codebook>, navigator: Na
 // encode any trip, even if the sample is empty. Only a codec with the same codes can decode what it
 // writes.
 pub fn Codec.train(network: Network, sample: [List<u32>]) -> Codec fails BadSample {
-  claim if succeeds { result.is_for(network) }
+  claim succeeds == every trip in sample { network.can_drive(trip) }
+  claim if succeeds { result.is_for(network) and result.is_trained_on(sample) }
 
   navigator = Navigator.new(network)
-  share = max(sample.size.ceil_div(training_batches), min_batch_size)
-  batches = parallel.filled_by(sample.size.ceil_div(share), batch => {
-    var own = copy navigator, routes = List<Route>()
-    for k, trip in sample.chunk_up_to(batch, share) {
-      found = route.of_trip(network.graph, trip, edit own) catch problem {
-        fail BadSample { trip: batch * share + k, problem }
-      }
-
-      routes.push(found else continue)
-    }
-
-    routes
-  })
-
-  codebook = Frozen.of(Codebook.train(network.graph, batches.flatten()))
+  routes = training.routes_of(network.graph, sample, navigator)
+  codebook = Frozen.of(Codebook.train(network.graph, routes))
+  prove are_routes_of(network.graph.segments, sample, Routes { all: routes }.all)
   Codec { graph: network.graph, codebook, navigator }
 }
 
@@ -166,6 +145,13 @@ pub spec fn Codec.is_chosen_path(self, trip: [u32]) -> Bool { is_direct(@graph.s
 pub spec fn Codec.is_encoding(self, bytes: [u8], trip: [u32]) -> Bool {
   any found: Route? {
     @codebook.spells(bytes, found) and is_route_of(@graph.segments, trip, found)
+  }
+}
+
+// A waypoint that the trips have more often never has a longer code.
+pub spec fn Codec.is_trained_on(self, sample: [List<u32>]) -> Bool {
+  any routes: Routes {
+    are_routes_of(@graph.segments, sample, routes.all) and @codebook.favors(@graph, routes.all)
   }
 }
 

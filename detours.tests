@@ -178,3 +178,19 @@ test "a sample of many batches is counted in full, and fails at its first bad tr
   sample[290] = [14]
   expect Codec.train(samples.two_blocks(), sample) fails BadSample { trip: 130, problem: :gap(1) }
 }
+
+test "each trip's ends and waypoints are counted once, wherever the batches meet" {
+  var rng = random.new(1)
+  network = samples.two_blocks()
+  sample = List.filled_by(each(63, 64, 65, 1024, 1025), _ => {
+    samples.wander(network.graph, rng.bytes(rng.below(5)))
+  })
+
+  routes: List<Route?> = sample.map(trip => {
+    (first, last) = (network.segments[try trip.first()], network.segments[try trip.last()])
+    Route { start: first.from, waypoints: plain.waypoints(network.segments, trip), end: last.to }
+  })
+
+  expect Codec.train(network, sample).save_codebook()
+    == Codebook.train(network.graph, routes).save(network.graph)
+}

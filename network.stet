@@ -10,7 +10,7 @@ pub type Network {
   internal readonly graph: Frozen<Graph>,
   internal readonly hierarchy: Frozen<Hierarchy>?,
 }
-  claim @segments == @graph.segments
+  claim @junction_count == @graph.junction_count and @segments == @graph.segments
   claim if @hierarchy is some(built) { built.is_for(@graph) }
 
 // Junctions are numbered from 0, and a segment's number is its position in the list. This

@@ -23,6 +23,13 @@ pub spec fn is_route_of(map: [Segment], trip: [u32], found: Route?) -> Bool {
     and are_waypoints(map, trip, route.waypoints)
 }
 
+pub spec data Routes { all: List<Route?> }
+
+// Each trip's route is there once, in its place.
+pub spec fn are_routes_of(map: [Segment], trips: [List<u32>], routes: [Route?]) -> Bool {
+  routes.size == trips.size and every at, trip in trips { is_route_of(map, trip, routes[at]) }
+}
+
 // Returns none for the empty trip. It fails if the trip can't be driven.
 pub fn of_trip(graph: Graph, trip: [u32], edit navigator: Navigator) -> Route? {
   proved require navigator.is_for(graph)
