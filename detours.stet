@@ -38,6 +38,8 @@ pub fn Codec.train(network: Network, sample: [List<u32>]) -> Codec fails BadSamp
   navigator = Navigator.new(network)
   routes = training.routes_of(network.graph, sample, navigator)
   codebook = Frozen.of(Codebook.train(network.graph, routes))
+
+  // These are the routes that `is_trained_on` asks for.
   prove are_routes_of(network.graph.segments, sample, Routes { all: routes }.all)
   Codec { graph: network.graph, codebook, navigator }
 }

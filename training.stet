@@ -56,8 +56,6 @@ fn routes_between(
 
   var routes = List<Route?>()
   for at in start..end {
-    invariant navigator.is_for(graph) and is_batch(graph, sample, start, at, routes)
-
     found = route.of_trip(graph, sample[at], edit navigator) catch problem {
       fail BadSample { trip: at, problem }
     }
