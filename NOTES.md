@@ -10,6 +10,13 @@
   scratch arrays and distance bounds. Here each leg's bound comes from tables that are made with the
   network, and its search runs over shortcuts, within that bound. The search is skipped when the ends
   are too far apart for anything to beat the bound. Nothing is remembered from one trip to the next.
+- **Should a trip's bytes be checked?** They aren't, since a check would be a large part of a few bytes.
+  In bench/'s towns, 63% of single flipped bits gave a different trip with no error. So did 45% of trips
+  that were read with a codebook whose sample of 5,000 lacked one trip. One more byte a trip, from a hash
+  of the trip and its codebook, would catch all but 1 in 256, but it would be a new format.
+- **Should `decode` take a limit on a trip's size?** It has none, so a caller can only limit the bytes,
+  and each waypoint can stand for the network's longest path. The alternative is an optional limit in
+  segments, with a failure of its own.
 
 ## Rules that must always hold
 1. Every trip comes back segment for segment, including loops and U-turns.

@@ -35,8 +35,8 @@ fn main() {
 | `waypoints(trip)`, `waypoint_bits(segment)` | Show the segments by which a trip left the shortest path, and how long each one's code is. |
 | `network.check_trip(trip)`, `network.exits_of(junction)` | Say why a trip can't be driven, and list the segments that leave a junction. |
 
-- **A trip's bytes have no checksum, and don't name their codebook.** With a flipped bit or another codebook, they may decode as a different trip. Store which codebook a batch used.
-- **A few bits can stand for a drive across the whole network,** so limit the size of bytes that come from strangers.
+- **A trip's bytes have no checksum, and don't name their codebook.** With a flipped bit or another codebook, they often decode as a different trip, with no error. Store which codebook a batch used.
+- **A few bits can stand for a drive across the whole network,** so limit the size of bytes that come from strangers. In the towns below, 5 KB can decode as a million segments.
 - **A codec holds scratch space, so give each thread a copy.** Copies share everything else.
 
 demo/main.stet stores a day of a made-up fleet's trips: `stet build demo/main.stet -o tmp/demo && tmp/demo`. The formats are described at the top of codebook.stet.
@@ -54,10 +54,12 @@ These times are from `stet build bench/day.stet -o tmp/day && tmp/day 300 40000 
 | Encode 40,000 trips, on one core | 1.07 s, or 27 µs each |
 | Decode them, on one core | 0.50 s, or 13 µs each |
 
-That network takes about 100 MB, and 130 MB while it's built. Its codecs share that and add less than 1 MB each, so build a network once and keep it.
+That network takes about 100 MB, and 130 MB while it's built. Its codecs share that and add less than 1 MB each, so build a network once and keep it. Junction numbers that no segment uses cost memory too: 2^26 of them take 9 GB.
 
 - **A network without fast roads gains less.** A grid of 90,000 junctions with nearly equal streets takes about 2 s to build, and 0.15 ms to decode a trip.
-- **Some paths are left to a slower search,** which is A* with bounds from 16 landmarks, and takes about 0.5 ms a trip. Those are paths whose length is 2^30 or more, and all paths in a network that's too unlike roads for a hierarchy, such as a large star or a large grid of exactly equal streets. A codec that needs it takes about 0.4 s and 80 bytes a junction to set it up, which may be in the first call that does. The answers are the same.
+- **Some paths are left to a slower search,** which is A* with bounds from 16 landmarks, and takes about 0.5 ms a trip. Those are paths whose length is 2^30 or more, and all paths in a network that's too unlike roads for a hierarchy, such as a large grid of exactly equal streets, or one with a depot that has its own roads to 100 places. The answers are the same.
+- **A codec that needs the slower search takes about 0.5 s and 80 bytes a junction to set it up.** That may be in the first call that does, and then each copy that was made earlier sets up its own, as do training's 16 batches.
+- **A road can be closed by giving it a huge length,** and trips that avoid it stay fast. A path that has to take it may search all of the open roads, which is about 40 ms in those towns.
 
 bench/main.stet times the demo's city at any size, and decoding on all cores.
 
@@ -67,7 +69,7 @@ bench/main.stet times the demo's city at any size, and decoding on all cores.
 - `shortest_path` returns the shortest of all paths, with ties broken by the rule above, so any two codecs choose the same one. Between two junctions of the network, it returns none only if there's no path at all.
 - A trip has no waypoints exactly when it's that path between its own ends. Any other has one only where it can't follow the chosen path any further.
 - Whatever bytes `decode` is given, a trip that it returns can be driven. The part that reads the bits never panics, and always ends.
-- A waypoint that was used more in the sample's routes never has a longer code. That `Codec.train` counts the route of each trip of its sample once is only tested.
+- `Codec.train` accepts a sample exactly when all of its trips can be driven. A waypoint that those trips have more often never has a longer code.
 - A saved codebook loads as the same codes. Loading succeeds only if the bytes have their own checksum and the network's fingerprint. That those two notice damage or another network is only tested, and a hash can't notice every change.
 - `Network.new` accepts exactly the networks within the size limit whose segments have a length and join its junctions, and keeps them as they were given.
 
@@ -82,6 +84,8 @@ proved.stet states the spec's three rules as calls that a user makes. paths.stet
 - The searches don't panic, and they end, even for the junctions that damaged bytes name. The tests try flipped bits and random bytes, and paths on either side of the length 2^30.
 - Bytes that are cut short or too long are refused.
 - What the first version stored is still read, and written, byte for byte. The proofs don't cover this, since other codes would read back too. golden/ has a codebook and 120 trips for a town of 11,839 segments, with bends, ties and a core.
-- Huffman's tree is as good as any for its weights.
+- Popular waypoints, starts and ends get shorter codes, by a Huffman tree that's as good as any for its weights. The proofs would allow codes that were all the same length.
+- A failure names the right trip, position or segment.
+- The slower search's work stays in proportion to the network, whatever the mix of lengths, and closed roads don't weaken its bounds while most junctions are on open ones.
 - Networks like roads get a hierarchy. Paths and waypoints also match those of plain versions, which checks the claims' definitions from another side.
 - test/large.stet runs round trips and damaged bytes in a large city, and in networks of awkward shapes and lengths. It also checks that the hierarchy and the slower search give the same bytes.
