@@ -1,22 +1,7 @@
 # Notes
 
 ## Open questions about the spec
-- **What is a waypoint?** SPEC.md speaks of junctions, but a junction alone can't say that a car took
-  the longer of two parallel roads, or a road that loops back to where it began. So a waypoint here is
-  a junction together with the exit that the car took, and is named by that segment's number.
-- **Can a segment have length 0?** It's refused. Around a ring of such segments, every junction would
-  be a shortest way to the next, and the rule for ties would choose no path.
-- **How much may be worked out before a search?** SPEC.md has decoding rerun the searches, with reusable
-  scratch arrays and distance bounds. Here each leg's bound comes from tables that are made with the
-  network, and its search runs over shortcuts, within that bound. The search is skipped when the ends
-  are too far apart for anything to beat the bound. Nothing is remembered from one trip to the next.
-- **Should a trip's bytes be checked?** They aren't, since a check would be a large part of a few bytes.
-  In bench/'s towns, 63% of single flipped bits gave a different trip with no error. So did 45% of trips
-  that were read with a codebook whose sample of 5,000 lacked one trip. One more byte a trip, from a hash
-  of the trip and its codebook, would catch all but 1 in 256, but it would be a new format.
-- **Should `decode` take a limit on a trip's size?** It has none, so a caller can only limit the bytes,
-  and each waypoint can stand for the network's longest path. The alternative is an optional limit in
-  segments, with a failure of its own.
+None.
 
 ## Rules that must always hold
 1. Every trip comes back segment for segment, including loops and U-turns.
@@ -29,8 +14,22 @@
 6. Damaged bytes never crash the decoder. It refuses them, or returns a trip that a car could drive.
 7. A saved codebook is refused if it's damaged, or was made for another network.
 8. A codebook and trips that any version stored are read as the same trips by every later one.
+9. Every trip that can be driven comes back from its checked form, also from a copy of the codec or
+   one that's loaded from its saved codebook.
+10. A checked form with one byte changed, cut short or with bytes added is never returned as a trip.
+    Nor does `decode_checked` accept what `encode` wrote with the same codebook.
+11. For each pair of codebooks or networks, one refuses all but about 1 in 256 of the other's varied
+    checked trips.
+12. Programs that use the package still compile after a change, and get the same answers and bytes.
+    So a failure's type gets no new case, which would break a caller's `match`.
 
 ## Other rules
+- A waypoint is a junction together with the exit that the car took, and is named by that segment's
+  number. A junction alone couldn't tell parallel roads apart.
+- A segment of length 0 is refused. Around a ring of them, the rule for ties would choose no path.
+- Tables that are made with the network may bound or skip a search, so long as no answer depends on an
+  earlier call.
+- Decoding takes no limit in segments. A caller limits the bytes.
 - The empty trip is a trip. It takes one byte, and has no waypoints.
 - After a waypoint, the shortest path starts again from the end of that waypoint's segment.
 - One trip in a sample that can't be driven fails the training, and the failure says which it is.
