@@ -11,6 +11,7 @@ import ./network
 import ./paths { Path, is_chosen, is_direct, leads }
 import ./route { Route, Routes, are_routes_of, is_route_of }
 import ./navigator { Navigator }
+import ./search
 import ./training
 
 pub type Segment = graph.Segment
@@ -34,6 +35,9 @@ pub type Codec { graph: Frozen<Graph>, codebook: Frozen<Codebook>, navigator: Na
 pub fn Codec.train(network: Network, sample: [List<u32>]) -> Codec fails BadSample {
   claim succeeds == every trip in sample { network.can_drive(trip) }
   claim if succeeds { result.is_for(network) and result.is_trained_on(sample) }
+
+  // The slower search is costly to set up, so that's done at most once.
+  claim search.Search.new.calls.size <= 1
 
   navigator = Navigator.new(network)
   routes = training.routes_of(network.graph, sample, navigator)
