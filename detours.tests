@@ -186,6 +186,33 @@ test "each trip's ends and waypoints are counted once, wherever the batches meet
     samples.wander(network.graph, rng.bytes(rng.below(5)))
   })
 
+  expect_plain_counts(network, sample)
+}
+
+test "trips on a closed road are counted once, wherever they are in a sample" {
+  var rng = random.new(1), segments = samples.grid(6, junction => u32(10 + junction % 7))
+  segments[0].length = 1 << 30
+  network = Network.new(36, segments)
+
+  // With this coverage, a codec doesn't start with the slower search.
+  expect network.hierarchy?.coverage == :most_paths
+
+  spacing = each(1, 2, 100)
+  var sample = List.filled_by(300, at => {
+    first: u8 = if at % spacing == 0 { 0 } else { 100 }
+    samples.wander(network.graph, concat([[first], rng.bytes(rng.below(5))]))
+  })
+
+  sample[7] = []
+  expect sample.any(trip => trip.has(0))
+  expect_plain_counts(network, sample)
+
+  sample[130] = [0, 0]
+  sample[290] = [999]
+  expect Codec.train(network, sample) fails BadSample { trip: 130, problem: :gap(1) }
+}
+
+fn expect_plain_counts(network: Network, sample: [List<u32>]) {
   routes: List<Route?> = sample.map(trip => {
     (first, last) = (network.segments[try trip.first()], network.segments[try trip.last()])
     Route { start: first.from, waypoints: plain.waypoints(network.segments, trip), end: last.to }

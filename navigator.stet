@@ -43,10 +43,14 @@ pub fn Navigator.new(network: Network) -> Navigator {
   Navigator { shortcuts, search }
 }
 
-inline fn Navigator.slowly<T>(edit self, graph: Graph, job: fn(edit Search) -> T) -> T {
+pub spec fn Navigator.has_search(self) -> Bool { @search is not none }
+
+// This surveys the whole network, unless it's been done. Copies that are made later share the work.
+pub fn Navigator.set_up_search(edit self, graph: Graph) {
+  proved require @is_for(graph)
+  claim @is_for(graph) and @has_search()
+
   if @search is none { @search = Search.new(graph) }
-  edit search = @search else panic("it was just made")
-  job(edit search)
 }
 
 // Returns the trip that takes the chosen paths from `start` to `end` by way of some segments, or
@@ -69,6 +73,8 @@ pub fn Navigator.trip(
     if found is not none or fast.hierarchy.coverage == :every_path { return found }
   }
 
+  @set_up_search(graph)
+  edit search = @search else panic("it was just set up")
   var trip = List<u32>()
   spec var done = List<Path>()
   for leg in 0..waypoints.size + 1 {
@@ -77,9 +83,7 @@ pub fn Navigator.trip(
 
     (from, to) = (@ends[2 * leg], @ends[2 * leg + 1])
     spec before = trip
-    if not @slowly(graph, (edit search) => search.append_path(graph, from, to, edit trip)) {
-      return none
-    }
+    if not search.append_path(graph, from, to, edit trip) { return none }
 
     spec done += [Path { segments: trip[before.size..] }]
     if waypoints.get(leg) is some(waypoint) { trip.push(waypoint) }
@@ -170,12 +174,12 @@ fn Shortcuts.trip(edit self, ends: [u32], waypoints: [u32]) -> List<u32>? {
 }
 
 // Returns the segments by which a trip left the chosen path. It has to be one that can be driven,
-// and not empty.
-pub fn Navigator.waypoints(edit self, graph: Graph, trip: [u32]) -> List<u32> {
+// and not empty. Returns none if it needs the slower search, and that hasn't been set up.
+pub fn Navigator.waypoints(edit self, graph: Graph, trip: [u32]) -> List<u32>? {
   spec map = graph.segments
   proved require @is_for(graph) and is_trip(map, trip)
-  claim @is_for(graph)
-  claim are_waypoints(map, trip, result)
+  claim @is_for(graph) and @has_search() == (old self).has_search()
+  claim if result is some(found) { are_waypoints(map, trip, found) } else { not @has_search() }
 
   if edit @shortcuts is some(fast) {
     proof keeps_trip(graph, fast.hierarchy, trip)
@@ -189,7 +193,7 @@ pub fn Navigator.waypoints(edit self, graph: Graph, trip: [u32]) -> List<u32> {
     // So far, each waypoint is where the trip left the chosen path.
     invariant legs.is_split_to(map, trip, at, done, waypoints)
 
-    end = @leg_end(graph, trip, at)
+    end = try @leg_end(graph, trip, at)
     proof legs.split_again(map, trip, at, done, waypoints, end)
     spec done += [Path { segments: trip[at..min(max(at, end), trip.size)] }]
     waypoints.push(trip.get(end) else return waypoints)
@@ -200,11 +204,15 @@ pub fn Navigator.waypoints(edit self, graph: Graph, trip: [u32]) -> List<u32> {
   waypoints
 }
 
-fn Navigator.leg_end(edit self, graph: Graph, trip: [u32], start: Int) -> Size {
+fn Navigator.leg_end(edit self, graph: Graph, trip: [u32], start: Int) -> Size? {
   proved require @is_for(graph) and is_trip(graph.segments, trip) and 0 <= start < trip.size
   proved require @is_following(trip)
-  claim @is_for(graph) and @is_following(trip)
-  claim is_direct_for(graph.segments, trip[start..], result - start)
+  claim @is_for(graph) and @is_following(trip) and @has_search() == (old self).has_search()
+  claim if result is some(end) {
+    is_direct_for(graph.segments, trip[start..], end - start)
+  } else {
+    not @has_search()
+  }
 
   if edit @shortcuts is some(fast) {
     if fast.follower.leg_end(fast.hierarchy, edit fast.finder, trip, start) is some(end) {
@@ -214,5 +222,6 @@ fn Navigator.leg_end(edit self, graph: Graph, trip: [u32], start: Int) -> Size {
   }
 
   proof paths.start_is_trip(graph.segments, trip, start)
-  start + @slowly(graph, (edit search) => search.matching_size(graph, trip[start..]))
+  edit search = @search else return none
+  start + search.matching_size(graph, trip[start..])
 }

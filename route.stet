@@ -37,11 +37,32 @@ pub fn of_trip(graph: Graph, trip: [u32], edit navigator: Navigator) -> Route? {
   claim succeeds == graph.can_drive(trip)
   claim if succeeds { is_route_of(graph.segments, trip, result) }
 
+  found = attempt(graph, trip, edit navigator)
+  if found is not none or trip.is_empty() { return found }
+
+  navigator.set_up_search(graph)
+  attempt(graph, trip, edit navigator)
+}
+
+// Like `of_trip`, but it returns none where that would set up the slower search.
+pub fn attempt(graph: Graph, trip: [u32], edit navigator: Navigator) -> Route? {
+  proved require navigator.is_for(graph)
+  claim navigator.is_for(graph) and navigator.has_search() == (old navigator).has_search()
+  claim succeeds == graph.can_drive(trip)
+  claim if succeeds {
+    is_attempt(graph.segments, trip, result, navigator.has_search())
+  }
+
   graph.check_trip(trip)
   proof paths.trips_can_be_driven(graph, trip)
   start = graph.segments[try trip.first()].from
   end = graph.segments[trip[trip.size - 1]].to
-  Route { start, waypoints: navigator.waypoints(graph, trip), end }
+  Route { start, waypoints: try navigator.waypoints(graph, trip), end }
+}
+
+// It's the trip's route, except that a navigator without the slower search may have found none.
+pub spec fn is_attempt(map: [Segment], trip: [u32], found: Route?, has_search: Bool) -> Bool {
+  is_route_of(map, trip, found) or (found is none and not has_search)
 }
 
 // Returns none if there's no way from one of the route's points to the next.

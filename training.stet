@@ -3,7 +3,7 @@
 import parallel
 import ./graph { BadTrip, Graph }
 import ./navigator { Navigator }
-import ./route { Route, are_routes_of, is_route_of }
+import ./route { Route, are_routes_of, is_attempt, is_route_of }
 
 // A sample is shared among threads in batches.
 const training_batches = 16
@@ -16,47 +16,86 @@ BadSample is Shown {
   fn text(self) -> Text { "in trip {@trip} of the sample, {@problem}" }
 }
 
-pub fn routes_of(graph: Graph, sample: [List<u32>], navigator: Navigator) -> List<Route?> {
+// Each batch has its own copy of the navigator. So the trips that need the slower search are put
+// off until it has been set up, once, for all of the copies to share.
+pub fn routes_of(graph: Graph, sample: [List<u32>], take navigator: Navigator) -> List<Route?> {
   proved require navigator.is_for(graph)
   claim succeeds == every trip in sample { graph.can_drive(trip) }
   claim if succeeds { are_routes_of(graph.segments, sample, result) }
 
-  share = max(sample.size.ceil_div(training_batches), min_batch_size)
-  count = sample.size.ceil_div(share)
-  starts = List.filled_by(count + 1, batch => min(batch * share, sample.size))
-  batches = parallel.filled_by(count, batch => {
-    routes_between(graph, sample, starts[batch], starts[batch + 1], navigator)
-  })
+  all = List.filled_by(sample.size, at => at)
+  var routes = attempt_in_batches(graph, sample, all, min_batch_size, navigator)
+  put_off = all.filter(at => routes[at] is none and not sample[at].is_empty())
+  if put_off.is_empty() { return routes }
 
-  var routes = List<Route?>()
-  for done, batch in batches {
-    invariant routes.size == starts[done] and is_batch(graph, sample, 0, starts[done], routes)
+  navigator.set_up_search(graph)
 
-    prove is_batch(graph, sample, starts[done], starts[done + 1], batch)
-    routes.extend(batch)
+  // Even one of these trips may be worth a thread.
+  retries = attempt_in_batches(graph, sample, put_off, 1, navigator)
+  for done, at in put_off {
+    invariant routes.size == sample.size and every other, trip in sample {
+      is_route_of(graph.segments, trip, routes[other]) or put_off[done..].has(other)
+    }
+
+    routes[at] = retries[done]
   }
 
   routes
 }
 
-fn routes_between(
+// `picks` has the positions in the sample of the trips to try.
+fn attempt_in_batches(
   graph: Graph,
   sample: [List<u32>],
-  start: Int,
-  end: Int,
+  picks: [Int],
+  min_size: Size,
+  navigator: Navigator,
+) -> List<Route?> {
+  spec has_search = navigator.has_search()
+  proved require navigator.is_for(graph) and min_size > 0
+  proved require every at in picks { 0 <= at < sample.size }
+  claim if succeeds {
+    is_batch(graph, sample, picks, result, has_search)
+  } else {
+    any at in picks { not graph.can_drive(sample[at]) }
+  }
+
+  share = max(picks.size.ceil_div(training_batches), min_size)
+  count = picks.size.ceil_div(share)
+  starts = List.filled_by(count + 1, batch => min(batch * share, picks.size))
+  batches = parallel.filled_by(count, batch => {
+    attempt_each(graph, sample, picks[starts[batch]..starts[batch + 1]], navigator)
+  })
+
+  var routes = List<Route?>()
+  routes.reserve_exact(picks.size)
+  for done, batch in take batches {
+    invariant is_batch(graph, sample, picks[..starts[done]], routes, has_search)
+
+    prove is_batch(graph, sample, picks[starts[done]..starts[done + 1]], batch, has_search)
+    routes.append(batch)
+  }
+
+  routes
+}
+
+fn attempt_each(
+  graph: Graph,
+  sample: [List<u32>],
+  picks: [Int],
   take navigator: Navigator,
 ) -> List<Route?> {
   proved require navigator.is_for(graph)
-  require 0 <= start <= end <= sample.size
+  proved require every at in picks { 0 <= at < sample.size }
   claim if succeeds {
-    is_batch(graph, sample, start, end, result)
+    is_batch(graph, sample, picks, result, (old navigator).has_search())
   } else {
-    any at in start..end { not graph.can_drive(sample[at]) }
+    any at in picks { not graph.can_drive(sample[at]) }
   }
 
   var routes = List<Route?>()
-  for at in start..end {
-    found = route.of_trip(graph, sample[at], edit navigator) catch problem {
+  for at in picks {
+    found = route.attempt(graph, sample[at], edit navigator) catch problem {
       fail BadSample { trip: at, problem }
     }
 
@@ -66,15 +105,17 @@ fn routes_between(
   routes
 }
 
-// The sample's trips `start..end` can be driven, and these are their routes.
+// The trips that were picked can be driven, and these are the attempts at their routes.
 spec fn is_batch(
   graph: Graph,
   sample: [List<u32>],
-  start: Int,
-  end: Int,
+  picks: [Int],
   routes: [Route?],
+  has_search: Bool,
 ) -> Bool {
-  0 <= start <= end <= sample.size and routes.size == end - start and every at in start..end {
-    graph.can_drive(sample[at]) and is_route_of(graph.segments, sample[at], routes[at - start])
+  routes.size == picks.size and every k, at in picks {
+    0 <= at < sample.size
+      and graph.can_drive(sample[at])
+      and is_attempt(graph.segments, sample[at], routes[k], has_search)
   }
 }
