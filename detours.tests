@@ -2,7 +2,7 @@ import codec { from_hex }
 import parallel
 import random
 import ./plain
-import ./samples { Lengths, TinyRoads }
+import ./samples { Lengths, TinyRoads, readme_sample, readme_segments }
 
 test "the format, worked by hand" {
   // With no sample, junctions 0 and 1 are 10 and 11, and 2 to 5 count up from 000. Segments 0 and 1
@@ -161,6 +161,19 @@ test "what the first version stored can still be read" {
   saved = from_hex("44545231307728d3ffd864e60200030401030801010100024c47367f") else panic("not hex")
   var loaded = Codec.load(samples.two_blocks(), saved)
   expect loaded.decode([0xef, 0xc4, 0x00]) == [0, 10, 11, 1, 8, 9, 0, 2, 3]
+}
+
+test "a codebook is refused by a network that differs only in a number's high bits" {
+  (junction_count, first) = each(
+    (3, Segment { from: 0, to: 1, length: 65_576 }),
+    (70_000, Segment { from: 0, to: 65_537, length: 40 }),
+    (70_000, Segment { from: 65_536, to: 1, length: 40 }),
+  )
+
+  saved = Codec.train(Network.new(junction_count, readme_segments), readme_sample).save_codebook()
+  var changed = copy readme_segments
+  changed[0] = first
+  expect Codec.load(Network.new(junction_count, changed), saved) fails :other_network
 }
 
 test "a failure's message says where the problem is" {

@@ -136,19 +136,60 @@ pub inline fn Graph.prefetch_first_exit(self, junction: u32) { @first_exit.prefe
 
 // A hash of all that decides what a trip's bytes mean.
 pub fn Graph.fingerprint(self) -> u64 {
-  var hash = xxh.Xxh64.new(seed: u64(@junction_count))
-  var bytes = [u8(0); 12 * 256]
-  for batch in @segments.chunks(256) {
+  claim result == xxh.xxh64_spec(bytes_of(@segments), u64(@junction_count))
+
+  fingerprint_of(@junction_count, @segments)
+}
+
+fn fingerprint_of(junction_count: Size, segments: [Segment]) -> u64 {
+  claim result == xxh.xxh64_spec(bytes_of(segments), u64(junction_count))
+
+  var hash = xxh.Xxh64.new(seed: u64(junction_count))
+  proof xxh.new_matches_spec64(hash, u64(junction_count), bytes_of(segments))
+  var bytes = [u8(0); 12 * 256], rest = segments
+  while not rest.is_empty() {
+    invariant hash.hash_after(bytes_of(rest))
+      == xxh.xxh64_spec(bytes_of(segments), u64(junction_count))
+
+    batch = rest.first_items(256)
     for k, segment in batch {
+      invariant every at in 0..12 * k { bytes[at] == byte_at(batch, at) }
+
       bytes.store_le32(12 * k, segment.from)
       bytes.store_le32(12 * k + 4, segment.to)
       bytes.store_le32(12 * k + 8, segment.length)
     }
 
+    spec before = hash
     hash.add(bytes[..12 * batch.size])
+    prove bytes_of(rest) == bytes[..12 * batch.size] + bytes_of(rest[batch.size..])
+    rest = rest[batch.size..]
+    proof xxh.adds_concatenate64(before, hash, bytes[..12 * batch.size], bytes_of(rest))
   }
 
   hash.digest()
+}
+
+// Each segment's three numbers in turn, as four little-endian bytes each.
+spec fn bytes_of(segments: [Segment]) -> [u8] {
+  range_list(0, 12 * segments.size).map(at => byte_at(segments, at))
+}
+
+spec fn byte_at(segments: [Segment], at: Int) -> u8 {
+  Segment { from, to, length } = segments.get(at / 12) else return 0
+  [from, to, length][at.floor_mod(12) / 4].le_bytes()[at.floor_mod(4)]
+}
+
+// The bytes that are hashed leave out no bit of any segment.
+pub proof fn bytes_tell_segments_apart(a: [Segment], b: [Segment]) {
+  require bytes_of(a) == bytes_of(b)
+  claim a == b
+
+  prove every k in 0..a.size { a[k] == b[k] } by {
+    prove every j in 0..12 { byte_at(a, 12 * k + j) == byte_at(b, 12 * k + j) } by {
+      prove bytes_of(a)[12 * k + j] == bytes_of(b)[12 * k + j]
+    }
+  }
 }
 
 // Fails unless a car could drive these segments in this order.

@@ -110,6 +110,17 @@ pub fn two_blocks() -> Network {
   Network.new(6, segments)
 }
 
+// The segments of README.md's example, which has three junctions, and the sample that it's trained
+// on.
+pub const readme_segments: List<Segment> = [
+  Segment { from: 0, to: 1, length: 40 },
+  Segment { from: 1, to: 2, length: 30 },
+  Segment { from: 0, to: 2, length: 90 },
+  Segment { from: 1, to: 0, length: 40 },
+]
+
+pub const readme_sample: List<List<u32>> = [[0, 1], [0, 3, 2]]
+
 // Starts on any segment, and takes the exits that `turns` picks, until they run out or a dead end.
 pub fn wander(graph: Graph, turns: [u8]) -> List<u32> {
   var trip = List<u32>(), choices = List.filled_by(graph.segments.size, number => u32(number))
