@@ -245,7 +245,7 @@ pub spec fn Codebook.is_saved_as(self, graph: Graph, saved: [u8]) -> Bool {
 pub spec fn is_sealed(graph: Graph, saved: [u8]) -> Bool {
   header_size + 4 <= saved.size <= 1 << 48
     and saved.starts_with(signature)
-    and saved.le64(signature.size) == graph.fingerprint()
+    and saved.le64(signature.size) == graph.fingerprint
     and saved.le32(saved.size - 4) == crc.crc32(0, saved[..saved.size - 4])
 }
 
@@ -267,7 +267,7 @@ pub fn Codebook.save(self, graph: Graph) -> List<u8> {
   claim @is_saved_as(graph, result)
 
   var saved = copy signature.bytes
-  saved.put_le64(graph.fingerprint())
+  saved.put_le64(graph.fingerprint)
   put_uses(@ends.ranking.used, edit saved)
   put_uses(@waypoints.ranking.used, edit saved)
   saved.put_le32(crc.crc32(0, saved))
@@ -283,7 +283,7 @@ pub fn Codebook.load(graph: Graph, saved: [u8]) -> Codebook fails BadCodebook {
   if not saved.starts_with(signature) { fail :unknown_format }
   body = saved[..saved.size - 4]
   if body.size < header_size or saved.le32(body.size) != crc.crc32(0, body) { fail :corrupt }
-  if body.le64(signature.size) != graph.fingerprint() { fail :other_network }
+  if body.le64(signature.size) != graph.fingerprint { fail :other_network }
 
   var at = header_size
   ends = read_uses(body, edit at, graph.junction_count) else fail :corrupt

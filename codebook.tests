@@ -8,7 +8,7 @@ fn saved_sample() -> List<u8> {
 
 // Puts a correct header and checksum around any counts.
 fn sealed(counts: [u8]) -> List<u8> {
-  var saved = concat(["DTR1", samples.two_blocks().graph.fingerprint().le_bytes(), counts])
+  var saved = concat(["DTR1", samples.two_blocks().graph.fingerprint.le_bytes(), counts])
   saved.put_le32(crc.crc32(0, saved))
   saved
 }

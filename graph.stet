@@ -42,11 +42,13 @@ pub data Exit { to: u32, length: u32, segment: u32 }
 pub type Graph {
   pub readonly junction_count: Size,
   pub readonly segments: List<Segment>,
+  pub readonly fingerprint: u64,  // A hash of all that decides what a trip's bytes mean.
   // The exits of junction j are exits[first_exit[j]..first_exit[j + 1]].
   first_exit: List<u32>,
   exits: List<Exit>,
 }
   claim @junction_count <= max_count and joins_junctions(@segments, @junction_count)
+  claim @fingerprint == hash_of(@junction_count, @segments)
   claim @first_exit.size == @junction_count + 1
   claim every junction in 0..@junction_count {
     @first_exit[junction] <= @first_exit[junction + 1] <= @exits.size
@@ -106,7 +108,8 @@ fn build(junction_count: Size, take segments: List<Segment>) -> Graph {
     Exit { to: segments[number].to, length: segments[number].length, segment: number }
   })
 
-  Graph { junction_count, segments, first_exit: first, exits }
+  fingerprint = fingerprint_of(junction_count, segments)
+  Graph { junction_count, segments, fingerprint, first_exit: first, exits }
 }
 
 fn check_segments(junction_count: Size, segments: [Segment]) fails BadNetwork {
@@ -134,22 +137,14 @@ pub inline fn Graph.exits_of(self, junction: u32) -> [Exit] {
 
 pub inline fn Graph.prefetch_first_exit(self, junction: u32) { @first_exit.prefetch(junction) }
 
-// A hash of all that decides what a trip's bytes mean.
-pub fn Graph.fingerprint(self) -> u64 {
-  claim result == xxh.xxh64_spec(bytes_of(@segments), u64(@junction_count))
-
-  fingerprint_of(@junction_count, @segments)
-}
-
 fn fingerprint_of(junction_count: Size, segments: [Segment]) -> u64 {
-  claim result == xxh.xxh64_spec(bytes_of(segments), u64(junction_count))
+  claim result == hash_of(junction_count, segments)
 
   var hash = xxh.Xxh64.new(seed: u64(junction_count))
   proof xxh.new_matches_spec64(hash, u64(junction_count), bytes_of(segments))
   var bytes = [u8(0); 12 * 256], rest = segments
   while not rest.is_empty() {
-    invariant hash.hash_after(bytes_of(rest))
-      == xxh.xxh64_spec(bytes_of(segments), u64(junction_count))
+    invariant hash.hash_after(bytes_of(rest)) == hash_of(junction_count, segments)
 
     batch = rest.first_items(256)
     for k, segment in batch {
@@ -168,6 +163,12 @@ fn fingerprint_of(junction_count: Size, segments: [Segment]) -> u64 {
   }
 
   hash.digest()
+}
+
+spec fn hash_of(junction_count: Size, segments: [Segment]) -> u64 {
+  opaque
+
+  xxh.xxh64_spec(bytes_of(segments), u64(junction_count))
 }
 
 // Each segment's three numbers in turn, as four little-endian bytes each.

@@ -28,5 +28,5 @@ test "a trip that can't be driven is refused, with the position at fault" {
 test "the fingerprint is the hash of every segment's fields in turn" {
   segments = List.filled_by(each(0, 256, 700), n => road(u32(n % 9), u32(n % 7), u32(n + 1)))
   bytes = segments.flat_map(s => concat([s.from.le_bytes(), s.to.le_bytes(), s.length.le_bytes()]))
-  expect Network.new(9, segments).graph.fingerprint() == xxh.xxh64(bytes, 9)
+  expect Network.new(9, segments).graph.fingerprint == xxh.xxh64(bytes, 9)
 }
