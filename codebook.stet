@@ -7,7 +7,8 @@
 //   1, a segment's code    for each waypoint
 //   0, a junction's code   where it ends
 //
-// There's no checksum, since one would be a large part of a trip's few bytes.
+// There's no checksum, since one would be a large part of a trip's few bytes. A trip's checked form
+// is those bytes and one more, which is described at the top of check_byte.stet.
 //
 // A saved codebook has the counts that its codes are made from. Its numbers are little-endian:
 //
@@ -19,6 +20,7 @@
 
 import crc
 import leb128
+import xxh
 import ./bit_string { Reader, Writer, bits_of, is_padding }
 import ./code { Code }
 import ./graph { Graph }
@@ -39,6 +41,18 @@ Damaged is Shown {
       :truncated => "the trip's bytes are cut short"
       :trailing_data => "there's more data after the end of the trip"
       :no_path => "the network has no way between two of the trip's points"
+    }
+  }
+}
+
+// With `damaged`, the check byte was right by chance, but the bytes before it aren't a trip.
+pub type BadCheckedTrip = wrong_check | damaged(Damaged)
+
+BadCheckedTrip is Shown {
+  fn text(self) -> Text {
+    match self {
+      :wrong_check => "the bytes are damaged or were written with another codebook"
+      :damaged(problem) => "{problem}"
     }
   }
 }
@@ -273,6 +287,9 @@ pub fn Codebook.save(self, graph: Graph) -> List<u8> {
   saved.put_le32(crc.crc32(0, saved))
   saved
 }
+
+// The key for trips' check bytes.
+pub fn Codebook.check_key(self, graph: Graph) -> u64 { xxh.xxh64(@save(graph)) }
 
 pub fn Codebook.load(graph: Graph, saved: [u8]) -> Codebook fails BadCodebook {
   claim if succeeds { result.fits(graph) and is_sealed(graph, saved) }

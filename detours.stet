@@ -4,6 +4,7 @@
 
 pub module
 
+import ./check_byte { but_last, is_right }
 import ./codebook { Codebook, is_sealed }
 import ./graph { Graph }
 import ./legs { are_waypoints }
@@ -21,13 +22,20 @@ pub type BadNetwork = graph.BadNetwork
 pub type BadTrip = graph.BadTrip
 pub type BadSample = training.BadSample
 pub type Damaged = codebook.Damaged
+pub type BadCheckedTrip = codebook.BadCheckedTrip
 pub type BadCodebook = codebook.BadCodebook
 
 // Encodes and decodes the trips of one network. Its methods edit only its scratch space, so an
 // answer never depends on the calls before it. A copy has its own scratch space and shares the
 // rest, so give each thread one.
-pub type Codec { graph: Frozen<Graph>, codebook: Frozen<Codebook>, navigator: Navigator }
+pub type Codec {
+  graph: Frozen<Graph>,
+  codebook: Frozen<Codebook>,
+  check_key: u64,
+  navigator: Navigator,
+}
   claim @navigator.is_for(@graph) and @codebook.fits(@graph)
+  claim if @codebook.check_key(@graph) returns key { @check_key == key }
 
 // Makes a codec that gives shorter codes to the places that the sample's trips use most. It can
 // encode any trip, even if the sample is empty. Only a codec with the same codes can decode what it
@@ -45,7 +53,7 @@ pub fn Codec.train(network: Network, sample: [List<u32>]) -> Codec fails BadSamp
 
   // These are the routes that `is_trained_on` asks for.
   prove are_routes_of(network.graph.segments, sample, Routes { all: routes }.all)
-  Codec { graph: network.graph, codebook, navigator }
+  Codec { graph: network.graph, codebook, check_key: codebook.check_key(network.graph), navigator }
 }
 
 // Returns the codes as bytes. Keep them, and the network, for as long as any trip that was encoded.
@@ -65,7 +73,7 @@ pub fn Codec.load(network: Network, saved: [u8]) -> Codec fails BadCodebook {
 
   codebook = Frozen.of(Codebook.load(network.graph, saved))
   navigator = Navigator.new(network)
-  Codec { graph: network.graph, codebook, navigator }
+  Codec { graph: network.graph, codebook, check_key: codebook.check_key(network.graph), navigator }
 }
 
 pub fn Codec.encode(edit self, trip: [u32]) -> List<u8> fails BadTrip {
@@ -89,6 +97,37 @@ pub fn Codec.decode(edit self, bytes: [u8]) -> List<u32> fails Damaged {
   trip = found.trip(@graph, edit @navigator)
   proof route.comes_back(@graph, found, trip)
   trip else fail :no_path
+}
+
+// Returns what `encode` does, and then a check byte that depends on the codebook and the network
+// too.
+pub fn Codec.encode_checked(edit self, trip: [u32]) -> List<u8> fails BadTrip {
+  claim succeeds == (old self).can_drive(trip)
+  claim if succeeds { @is_checked_form(result, trip) }
+  claim @matches(old self)
+
+  bytes = @encode(trip)
+  check_byte.append(@check_key, bytes)
+}
+
+// Reads what `encode_checked` wrote. It always refuses that if it has one byte changed, is cut
+// short or has bytes added. With worse damage, or another codebook or network, up to about 1 trip
+// in 256 gets through.
+pub fn Codec.decode_checked(edit self, bytes: [u8]) -> List<u32> fails BadCheckedTrip {
+  claim every trip: List<u32> {
+    if @is_checked_form(bytes, trip) { succeeds and result == trip }
+  }
+
+  claim if succeeds { @can_drive(result) }
+  claim @matches(old self)
+
+  // A wrong check byte is refused before any path is searched for.
+  claim if not (old self).has_check_byte(bytes) {
+    fails :wrong_check and Navigator.trip never called
+  }
+
+  plain = check_byte.strip(@check_key, bytes) else fail :wrong_check
+  @decode(plain) catch problem { fail :damaged(problem) }
 }
 
 // Returns the segments by which a trip left the shortest path. They're what `encode` stores, along
@@ -154,6 +193,15 @@ pub spec fn Codec.is_encoding(self, bytes: [u8], trip: [u32]) -> Bool {
   }
 }
 
+pub spec fn Codec.is_checked_form(self, bytes: [u8], trip: [u32]) -> Bool {
+  @is_encoding(but_last(bytes), trip) and @has_check_byte(bytes)
+}
+
+// The last byte is this codec's check byte for the others.
+pub spec fn Codec.has_check_byte(self, bytes: [u8]) -> Bool { is_right(@key(), bytes) }
+
+internal spec fn Codec.key(self) -> u64 { @check_key }
+
 // A waypoint that the trips have more often never has a longer code.
 pub spec fn Codec.is_trained_on(self, sample: [List<u32>]) -> Bool {
   any routes: Routes {
@@ -163,7 +211,9 @@ pub spec fn Codec.is_trained_on(self, sample: [List<u32>]) -> Bool {
 
 // The two codecs differ only in their scratch space.
 pub spec fn Codec.matches(self, other: Codec) -> Bool {
-  identical(@graph, other.graph) and identical(@codebook, other.codebook)
+  identical(@graph, other.graph)
+    and identical(@codebook, other.codebook)
+    and @check_key == other.check_key
 }
 
 pub spec fn Codec.is_for(self, network: Network) -> Bool { identical(@graph, network.graph) }
