@@ -1,9 +1,10 @@
-// Users keep trips for years. The files in golden/ were written by the first version, which had
-// only the slower search. If one of these tests fails, the change would garble or lock out stored
-// trips, so never write those files again, or change the town.
+// Users keep trips for years. The codebook and trips in golden/ were written by the first version,
+// which had only the slower search. If one of these tests fails, the change would garble or lock
+// out stored trips, so never write those files again, or change the town.
 //
 // Each line of trips.txt has a trip's number of segments, its checksum and its bytes. The first 60
-// were the codebook's sample.
+// were the codebook's sample. check_bytes.hex has each trip's check byte, as another program worked
+// it out from the description in check_byte.stet.
 
 import codec { from_hex }
 import crc
@@ -12,6 +13,7 @@ import ./detours { Codec, Network, Segment }
 
 const codebook_hex: [u8] = embed "golden/codebook.hex"
 const trip_lines: [u8] = embed "golden/trips.txt"
+const check_bytes_hex: [u8] = embed "golden/check_bytes.hex"
 const sample_size = 60
 const side = 40
 
@@ -81,6 +83,16 @@ test "a town's stored trips are read, and written, as the first version did" {
   expect trained.save_codebook() == stored_codebook()
   expect loaded.save_codebook() == stored_codebook()
   for (trip, bytes) in stored { expect trained.encode(trip) == bytes }
+}
+
+test "their checked forms are read and written as they first were" {
+  set_time_limit(120s)
+  var loaded = Codec.load(town(1), stored_codebook())
+  check_bytes = from_hex(check_bytes_hex.replace("\n", "")) else panic("not hex")
+  for at, (trip, bytes) in read_stored_trips(edit loaded) {
+    checked = bytes + [check_bytes[at]]
+    expect loaded.encode_checked(trip) == checked and loaded.decode_checked(checked) == trip
+  }
 }
 
 // The factors need the core's wider table, both searches, and mostly the slower search.

@@ -48,6 +48,20 @@ fn run_day(region: Region, sample: [List<u32>], trips: [List<u32>]) {
   Console.print(
     "{watch.laps}day {(watch.last - start).ms()} ms; {stored.size} bytes, checksum {checksum}"
   )
+
+  time_checked(edit codec, trips)
+}
+
+fn time_checked(edit codec: Codec, trips: [List<u32>]) {
+  var watch = Stopwatch { last: Clock.monotonic() }
+  encoded = trips.map(trip => codec.encode_checked(trip))
+  watch.lap("encode")
+  for i, bytes in encoded {
+    if codec.decode_checked(bytes) != trips[i] { panic("checked trip {i} was changed") }
+  }
+
+  watch.lap("decode")
+  Console.print("  checked: {watch.laps}{encoded.sum(bytes => bytes.size)} bytes")
 }
 
 type Stopwatch { last: MonotonicTime, laps: Text = "" }

@@ -109,6 +109,8 @@ fn check(name: Str, network: Network, trips: [List<u32>]) {
 
   for trip in trips.first_items(10) {
     check_damage(name, network, edit decoder, encoder.encode(trip))
+    checked = encoder.encode_checked(trip)
+    if decoder.decode_checked(checked) != trip { panic("{name}: a checked trip was changed") }
   }
 
   Console.print("{name}: {trips.size} trips in {Clock.monotonic() - start}")
