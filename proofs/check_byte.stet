@@ -33,11 +33,7 @@ pub proof fn notices_one_byte(key: u64, checked: [u8], damaged: [u8], at: Int) {
   require is_right(key, checked) and differ_only_at(checked, damaged, at)
   claim not is_right(key, damaged)
 
-  if at < checked.size - 1 {
-    stay_apart(key, but_last(checked), but_last(damaged), at)
-  } else {
-    prove but_last(checked) == but_last(damaged)
-  }
+  if at < checked.size - 1 { stay_apart(key, but_last(checked), but_last(damaged), at) }
 }
 
 proof fn stay_apart(key: u64, a: [u8], b: [u8], at: Int) {
@@ -46,11 +42,7 @@ proof fn stay_apart(key: u64, a: [u8], b: [u8], at: Int) {
   claim byte_after(key, a) != byte_after(key, b)
 
   spec end = a.size - 1
-  if at < end {
-    stay_apart(key, but_last(a), but_last(b), at)
-  } else {
-    prove but_last(a) == but_last(b)
-  }
+  if at < end { stay_apart(key, but_last(a), but_last(b), at) }
 
   spec masks = masks_at(key, u64.wrap(end))
   shuffles_apart(
