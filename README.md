@@ -30,16 +30,27 @@ fn main() {
 | `Network.new(junction_count, segments)` | Takes up to 2^28 junctions and as many segments. A length is a u32 of at least 1, in any unit. It prepares the network for searching, on all cores. |
 | `Codec.train(network, sample)` | Makes a codec, with shorter codes for the waypoints, starts and ends that the sample uses most. |
 | `encode(trip)`, `decode(bytes)` | Turn a list of segment numbers into bytes, and back. Each trip stands alone. |
+| `encode_checked(trip)`, `decode_checked(bytes)` | The same with one more byte, which notices damage, another codebook or another network. |
 | `save_codebook()`, `Codec.load(network, saved)` | Carry the codes to another program. Loading fails if they're damaged, or the network differs in any number. |
 | `shortest_path(from, to)` | Returns the trip that needs no waypoints. Of equally short paths, it's the one whose last segment has the lowest number, then whose last but one has, and so on. |
 | `waypoints(trip)`, `waypoint_bits(segment)` | Show the segments by which a trip left the shortest path, and how long each one's code is. |
 | `network.check_trip(trip)`, `network.exits_of(junction)` | Say why a trip can't be driven, and list the segments that leave a junction. |
 
-- **A trip's bytes have no checksum, and don't name their codebook.** With a flipped bit or another codebook, they often decode as a different trip, with no error. Store which codebook a batch used.
+- **A trip's bytes don't name their codebook, or say whether they're checked.** Store both facts with each batch.
 - **A few bits can stand for a drive across the whole network,** so limit the size of bytes that come from strangers. In the towns below, 5 KB can decode as a million segments.
 - **A codec holds scratch space, so give each thread a copy.** Copies share everything else.
 
-demo/main.stet stores a day of a made-up fleet's trips: `stet build demo/main.stet -o tmp/demo && tmp/demo`. The formats are described at the top of codebook.stet.
+demo/main.stet stores a day of a made-up fleet's trips: `stet build demo/main.stet -o tmp/demo && tmp/demo`. The formats are described at the top of codebook.stet and check_byte.stet.
+
+## Plain or checked
+**Choose the checked calls where a wrong trip would matter,** as in a disputed fare. With a flipped bit or another codebook, plain bytes often decode as a different trip, with no error. Choose the plain calls where a byte a trip counts, and your storage already notices damage and keeps each batch with its codebook.
+
+The checked form is what `encode` gives, and then a check byte that depends only on those bytes, the codebook and the network. `decode_checked` always refuses one that has any one byte changed, is cut short or has bytes added, and what `encode` wrote with the same codebook. Its failure is a `BadCheckedTrip`. That's `wrong_check`, before any path is searched for, or `damaged` with `decode`'s failure if the check byte was right by chance.
+
+The check can miss these:
+- **Another codebook or network, for up to about 1 trip in 256.** That goes for each pair of codebooks, so a day of varied trips shows the mistake at once. If most of a batch is refused, don't trust the rest. Copies of one trip pass or fail together.
+- **Damage to two or more bytes,** up to about 1 time in 256.
+- **A forged trip, or one in another's place.** Anyone who has the codebook can work out a check byte.
 
 ## Speed
 `Network.new` joins up the roads that were split at bends, and ranks the other junctions in a contraction hierarchy. It works out the distances between the highest few thousand, which are the core. To find a path, a codec takes the best way through the core as a bound on the distance. If the two ends are near enough for there to be a shorter way, it then searches up from both, within that bound.
@@ -50,15 +61,15 @@ These times are from `stet build bench/day.stet -o tmp/day && tmp/day 300 40000 
 |-|-|
 | Build the network | 0.31 s |
 | Train on 5,000 trips, and save the codebook | 42 ms |
-| Load the codebook | 3 ms |
+| Load the codebook | 2 ms |
 | Encode 40,000 trips, on one core | 1.07 s, or 27 µs each |
 | Decode them, on one core | 0.50 s, or 13 µs each |
 
-That network takes about 100 MB, and 130 MB while it's built. Its codecs share that and add less than 1 MB each, so build a network once and keep it. Junction numbers that no segment uses cost memory too: 2^26 of them take 9 GB.
+The checked calls take under 1 µs more for each trip. That network takes about 100 MB, and 130 MB while it's built. Its codecs share that and add less than 1 MB each, so build a network once and keep it. Junction numbers that no segment uses cost memory too: 2^26 of them take 9 GB.
 
 - **A network without fast roads gains less.** A grid of 90,000 junctions with nearly equal streets takes about 2 s to build, and 0.15 ms to decode a trip.
 - **Some paths are left to a slower search,** which is A* with bounds from 16 landmarks, and takes about 0.5 ms a trip. Those are paths whose length is 2^30 or more, and all paths in a network that's too unlike roads for a hierarchy, such as a large grid of exactly equal streets, or one with a depot that has its own roads to 100 places. The answers are the same.
-- **A codec that needs the slower search takes about 0.5 s and 80 bytes a junction to set it up.** That may be in the first call that does, and then each copy that was made earlier sets up its own, as do training's 16 batches.
+- **A codec that needs the slower search takes about 0.5 s and 80 bytes a junction to set it up.** That may be in the first call that does, and then each copy that was made earlier sets up its own. Training sets it up at most once, however large the sample.
 - **A road can be closed by giving it a huge length,** and trips that avoid it stay fast. A path that has to take it may search all of the open roads, which is about 40 ms in those towns.
 
 bench/main.stet times the demo's city at any size, and decoding on all cores.
@@ -66,14 +77,15 @@ bench/main.stet times the demo's city at any size, and decoding on all cores.
 ## What's proved and what's tested
 **Proved.** These hold for every network, whichever search finds a path, and whatever a codec was used for before. They're about calls that return, so they don't rule out a panic or a call that never ends.
 - Every trip that can be driven comes back segment for segment. It does from the codec that encoded it, from a copy, and from one that's loaded from its saved codebook with the same network. `encode` and `check_trip` refuse every other trip.
+- The same goes for the checked form. One that has any one byte changed is never returned as a trip, and a wrong check byte is refused before any path is searched for.
 - `shortest_path` returns the shortest of all paths, with ties broken by the rule above, so any two codecs choose the same one. Between two junctions of the network, it returns none only if there's no path at all.
 - A trip has no waypoints exactly when it's that path between its own ends. Any other has one only where it can't follow the chosen path any further.
-- Whatever bytes `decode` is given, a trip that it returns can be driven. The part that reads the bits never panics, and always ends.
-- `Codec.train` accepts a sample exactly when all of its trips can be driven. A waypoint that those trips have more often never has a longer code.
-- A saved codebook loads as the same codes. Loading succeeds only if the bytes have their own checksum and the network's fingerprint. That those two notice damage or another network is only tested, and a hash can't notice every change.
+- Whatever bytes `decode` or `decode_checked` is given, a trip that it returns can be driven. The part that reads the bits never panics, and always ends.
+- `Codec.train` accepts a sample exactly when all of its trips can be driven. A waypoint that those trips have more often never has a longer code. Training sets up the slower search at most once.
+- A saved codebook loads as the same codes. Loading succeeds only if the bytes have their own checksum and the network's fingerprint. The fingerprint is a hash of every bit of every number in the network. That those two notice damage or another network is only tested, and a hash can't notice every change.
 - `Network.new` accepts exactly the networks within the size limit whose segments have a length and join its junctions, and keeps them as they were given.
 
-proved.stet states the spec's three rules as calls that a user makes. paths.stet and legs.stet define the chosen path and the waypoints, and share no code with the searches. The lemmas are mostly in proofs/, and `stet doc FILE --code` prints a module without its proof.
+proved.stet states the spec's three rules, and those for checked trips, as calls that a user makes. paths.stet and legs.stet define the chosen path and the waypoints, and share no code with the searches. The lemmas are mostly in proofs/, and `stet doc FILE --code` prints a module without its proof.
 
 **Checked at run time.** Some tables are checked as they're made, and the proofs start from those checks. That the checks pass is only tested.
 - `Network.new` checks the joined roads, the nodes' ranks, the shortcuts' segments and the order of the core's links. If one failed, the network would use the slower search, and give the same answers.
@@ -82,8 +94,10 @@ proved.stet states the spec's three rules as calls that a user makes. paths.stet
 
 **Only tested.**
 - The searches don't panic, and they end, even for the junctions that damaged bytes name. The tests try flipped bits and random bytes, and paths on either side of the length 2^30.
-- Bytes that are cut short or too long are refused.
-- What the first version stored is still read, and written, byte for byte. The proofs don't cover this, since other codes would read back too. golden/ has a codebook and 120 trips for a town of 11,839 segments, with bends, ties and a core.
+- Bytes that are cut short or too long are refused, even if they end in the right check byte. `decode_checked` refuses what `encode` wrote.
+- Another codebook or network accepts only about 1 checked trip in 256. The tests try thousands of pairs, on trips that are much alike.
+- A sample that avoids a closed road doesn't set up the slower search, and 5,000 trips along one cost about what one does. test/closed_road.stet times those.
+- What the first version stored is still read, and written, byte for byte. The proofs don't cover this, since other codes would read back too. golden/ has a codebook, 120 trips and their check bytes for a town of 11,839 segments, with bends, ties and a core.
 - Popular waypoints, starts and ends get shorter codes, by a Huffman tree that's as good as any for its weights. The proofs would allow codes that were all the same length.
 - A failure names the right trip, position or segment.
 - The slower search's work stays in proportion to the network, whatever the mix of lengths, and closed roads don't weaken its bounds while most junctions are on open ones.
