@@ -103,3 +103,4 @@ proved.stet states the spec's three rules, and those for checked trips, as calls
 - The slower search's work stays in proportion to the network, whatever the mix of lengths, and closed roads don't weaken its bounds while most junctions are on open ones.
 - Networks like roads get a hierarchy. Paths and waypoints also match those of plain versions, which checks the claims' definitions from another side.
 - test/large.stet runs round trips and damaged bytes in a large city, and in networks of awkward shapes and lengths. It also checks that the hierarchy and the slower search give the same bytes.
+- The example above runs and proves in a project that adds the package. slow/user_project.sh tries that, outside the gate.

@@ -28,6 +28,11 @@ pub fn routes_of(graph: Graph, sample: [List<u32>], take navigator: Navigator) -
   put_off = all.filter(at => routes[at] is none and not sample[at].is_empty())
   if put_off.is_empty() { return routes }
 
+  // The trips that can't be driven have no route either.
+  for at in put_off {
+    graph.check_trip(sample[at]) catch problem { fail BadSample { trip: at, problem } }
+  }
+
   navigator.set_up_search(graph)
 
   // Even one of these trips may be worth a thread.
@@ -54,11 +59,7 @@ fn attempt_in_batches(
   spec has_search = navigator.has_search()
   proved require navigator.is_for(graph) and min_size > 0
   proved require every at in picks { 0 <= at < sample.size }
-  claim if succeeds {
-    is_batch(graph, sample, picks, result, has_search)
-  } else {
-    any at in picks { not graph.can_drive(sample[at]) }
-  }
+  claim is_batch(graph, sample, picks, result, has_search)
 
   share = max(picks.size.ceil_div(training_batches), min_size)
   count = picks.size.ceil_div(share)
@@ -79,6 +80,8 @@ fn attempt_in_batches(
   routes
 }
 
+// This leaves failing to `routes_of`. A user's `stet prove` proves the parallel loop again, and
+// gives up if a batch can fail.
 fn attempt_each(
   graph: Graph,
   sample: [List<u32>],
@@ -87,25 +90,18 @@ fn attempt_each(
 ) -> List<Route?> {
   proved require navigator.is_for(graph)
   proved require every at in picks { 0 <= at < sample.size }
-  claim if succeeds {
-    is_batch(graph, sample, picks, result, (old navigator).has_search())
-  } else {
-    any at in picks { not graph.can_drive(sample[at]) }
-  }
+  claim is_batch(graph, sample, picks, result, (old navigator).has_search())
 
   var routes = List<Route?>()
   for at in picks {
-    found = route.attempt(graph, sample[at], edit navigator) catch problem {
-      fail BadSample { trip: at, problem }
-    }
-
+    found = route.attempt(graph, sample[at], edit navigator) catch _ { none }
     routes.push(found)
   }
 
   routes
 }
 
-// The trips that were picked can be driven, and these are the attempts at their routes.
+// These are the attempts at the picked trips' routes, with none for each that can't be driven.
 spec fn is_batch(
   graph: Graph,
   sample: [List<u32>],
@@ -115,7 +111,10 @@ spec fn is_batch(
 ) -> Bool {
   routes.size == picks.size and every k, at in picks {
     0 <= at < sample.size
-      and graph.can_drive(sample[at])
-      and is_attempt(graph.segments, sample[at], routes[k], has_search)
+      and if graph.can_drive(sample[at]) {
+        is_attempt(graph.segments, sample[at], routes[k], has_search)
+      } else {
+        routes[k] is none
+      }
   }
 }
