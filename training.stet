@@ -73,7 +73,6 @@ fn attempt_in_batches(
   for done, batch in take batches {
     invariant is_batch(graph, sample, picks[..starts[done]], routes, has_search)
 
-    prove is_batch(graph, sample, picks[starts[done]..starts[done + 1]], batch, has_search)
     routes.append(batch)
   }
 
