@@ -1,7 +1,10 @@
 # Notes
 
 ## Open questions about the spec
-None.
+- An archive has to fetch a trip quickly after the first read from its batch, and yet not keep all of
+  its networks. Those clash when reads go back and forth between networks. It keeps one network, so
+  reading from a batch on another one makes the next read a first read again. A caller can keep a
+  copy of the archive for each network. Should it keep more than one itself?
 
 ## Rules that must always hold
 1. Every trip comes back segment for segment, including loops and U-turns.
@@ -22,6 +25,13 @@ None.
     checked trips.
 12. Programs that use the package still compile after a change, and get the same answers and bytes.
     So a failure's type gets no new case, which would break a caller's `match`.
+13. Every trip that's added to an archive comes back segment for segment, with the network that it was
+    driven on, whatever is added later.
+14. An archive that's cut short, or has one changed byte, never gives a wrong trip or network. A
+    changed byte is always noticed, and never taken for a cut. No bytes crash opening.
+15. An archive's earlier bytes never change, and the same additions give the same bytes, whether or not
+    it was reopened. An addition that fails changes nothing.
+16. An archive that any version stored is read the same by every later one.
 
 ## Other rules
 - A waypoint is a junction together with the exit that the car took, and is named by that segment's
@@ -36,3 +46,9 @@ None.
 - The decoder accepts a waypoint that wasn't needed, since such bytes still mean only one trip.
 - `shortest_path` returns none for a junction that isn't in the network, and the empty trip from a
   junction to itself. Passing an unknown junction to `exits_of` is a caller's bug, and panics.
+- An archive takes two networks for the same only if every number is. A fingerprint isn't enough.
+- A changed byte in an archive's signature is damage. Bytes aren't an archive only if they start with
+  neither the signature nor a header that has the right checksum.
+- An archive that's both damaged and cut short is damaged. Being damaged comes before a bad trip as
+  the reason that an addition fails, and so does being cut short.
+- Bytes after an archive's last batch are a cut only if they could be the start of another.
