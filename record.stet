@@ -1,0 +1,128 @@
+// The bytes of one batch in an archive, which is nothing but these records, one after another. It's
+// a stored format, so it can't change. A record is a header of 84 bytes and then three parts, and
+// its numbers are little-endian:
+//
+//   4 bytes    "DTA1"
+//   4 bytes    the CRC-32 of the header's other 76 bytes, continued from the previous record's
+//   8 bytes    the number of trips
+//   8 bytes    the number of the batch whose record has the codebook, which may be this one
+//   8 bytes    the same for the network
+//   8 bytes    the network's fingerprint
+//   4 bytes    its number of junctions
+//   4 bytes    its number of segments
+//   3 times    a part's size in 8 bytes, and its CRC-32 in 4
+//
+//   network    nothing if an earlier record has it. Otherwise it's the whole list of segments, or a
+//              patch on the previous batch's if that's shorter. Its size tells which, and
+//              patch.stet describes both.
+//   codebook   nothing if an earlier record has it, and otherwise what `save_codebook` returns
+//   trips      what `encode` returns for each trip in turn. A trip's bits show where it ends.
+//
+// A header has a fixed size and its own checksum, so a changed size can't pass for a cut. Each part
+// has its own too, so damage to some trips spares the network and codebook that later batches
+// share. The headers' checksums are chained, so a record that's repeated or out of its place is
+// noticed.
+
+import crc
+
+const signature = "DTA1"
+const fields_start = 8
+const parts_start = 48
+const header_size = 84
+
+// `home` is the number of the batch whose record has the network's segments.
+pub data NetworkId { home: u64, fingerprint: u64, junction_count: u32, segment_count: u32 }
+
+pub data Header { trip_count: u64, codebook_home: u64, network: NetworkId }
+
+// A part is none if it's damaged. Copies of an archive share the bytes.
+pub type Part = Frozen<List<u8>>?
+
+pub data Record { header: Header, network: Part, codebook: Part, trips: Part }
+
+pub fn Record.is_intact(self) -> Bool {
+  @network is not none and @codebook is not none and @trips is not none
+}
+
+// `checksum` is the header's, and `size` is the whole record's.
+pub data Found { record: Record, checksum: u32, size: Size }
+
+// With `foreign`, both the signature and the checksum are wrong, which one changed byte can't do.
+pub type Unreadable = cut_short | damaged | foreign
+
+// `previous` is the checksum of the header before this one, or 0.
+pub fn write(
+  previous: u32,
+  header: Header,
+  network: [u8],
+  codebook: [u8],
+  trips: [u8],
+) -> List<u8> {
+  var fields = List<u8>()
+  fields.put_le64(header.trip_count)
+  fields.put_le64(header.codebook_home)
+  fields.put_le64(header.network.home)
+  fields.put_le64(header.network.fingerprint)
+  fields.put_le32(header.network.junction_count)
+  fields.put_le32(header.network.segment_count)
+  describe_part(edit fields, network)
+  describe_part(edit fields, codebook)
+  describe_part(edit fields, trips)
+
+  var bytes = copy signature.bytes
+  bytes.put_le32(crc.crc32(previous, fields))
+  bytes.extend(fields)
+  bytes.extend(network)
+  bytes.extend(codebook)
+  bytes.extend(trips)
+  bytes
+}
+
+fn describe_part(edit fields: List<u8>, part: [u8]) {
+  fields.put_le64(u64(part.size))
+  fields.put_le32(crc.crc32(0, part))
+}
+
+// Reads the record at the start of some bytes.
+pub fn read(previous: u32, bytes: [u8]) -> Found fails Unreadable {
+  is_signed = signature.starts_with(bytes.first_items(signature.size))
+  if bytes.size < header_size {
+    fail if is_signed { :cut_short } else { :foreign }
+  }
+
+  checksum = crc.crc32(previous, bytes[fields_start..header_size])
+  is_sealed = bytes.load_le32(signature.size) == checksum
+  if not (is_signed and is_sealed) {
+    fail if is_signed or is_sealed { :damaged } else { :foreign }
+  }
+
+  var size = header_size
+  network = read_part(bytes, 0, edit size)
+  codebook = read_part(bytes, 1, edit size)
+  trips = read_part(bytes, 2, edit size)
+  Found { record: Record { header: read_header(bytes), network, codebook, trips }, checksum, size }
+}
+
+fn read_header(bytes: [u8]) -> Header {
+  require bytes.size >= header_size
+
+  network = NetworkId {
+    home: bytes.load_le64(24),
+    fingerprint: bytes.load_le64(32),
+    junction_count: bytes.load_le32(40),
+    segment_count: bytes.load_le32(44),
+  }
+
+  Header { trip_count: bytes.load_le64(8), codebook_home: bytes.load_le64(16), network }
+}
+
+fn read_part(bytes: [u8], number: Int, edit at: Int) -> Part fails Unreadable {
+  require 0 <= number < 3 and header_size <= at <= bytes.size
+
+  size = bytes.load_le64(parts_start + 12 * number)
+  if size > u64(bytes.size - at) { fail :cut_short }
+  part = bytes[at..at + Int(size)]
+  at += part.size
+  is_intact = crc.crc32(0, part) == bytes.load_le32(parts_start + 12 * number + 8)
+  if is_intact { Frozen.of(copy part) } else { none }
+}

@@ -1,0 +1,50 @@
+const sample_header = Header {
+  trip_count: 1,
+  codebook_home: 2,
+  network: NetworkId { home: 3, fingerprint: 4, junction_count: 5, segment_count: 6 },
+}
+
+fn sample() -> List<u8> { write(7, sample_header, "net", "book", "trips") }
+
+test "a record comes back, whatever follows it" (
+  previous: u32,
+  header: Header,
+  network: List<u8>,
+  codebook: List<u8>,
+  trips: List<u8>,
+  later: List<u8>,
+) {
+  bytes = write(previous, header, network, codebook, trips)
+  Found { record, checksum, size } = read(previous, bytes + later)
+  expect size == bytes.size and size == 84 + network.size + codebook.size + trips.size
+  expect bytes.le32(4) == checksum and record.header == header
+  expect record.network == Frozen.of(network) and record.codebook == Frozen.of(codebook)
+  expect record.trips == Frozen.of(trips)
+}
+
+test "any start of a record is cut short" {
+  expect read(7, sample()[..each(0..sample().size)]) fails :cut_short
+}
+
+test "a changed byte loses the header, or else just its own part" {
+  at = each(0..sample().size)
+  for flip in u8(1)..=255 {
+    var bytes = sample()
+    bytes[at] ^= flip
+    if at < 84 {
+      expect read(7, bytes) fails :damaged
+      continue
+    }
+
+    record = read(7, bytes).record
+    expect not record.is_intact()
+    expect (record.network is none) == (at < 87) and (record.codebook is none) == (87 <= at < 91)
+    expect (record.trips is none) == (at >= 91)
+  }
+}
+
+test "a record that follows another header is damaged, and other bytes are foreign" {
+  expect read(8, sample()) fails :damaged
+  expect read(0, "DTR1") fails :foreign
+  expect read(0, [u8(0); 100]) fails :foreign
+}
