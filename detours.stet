@@ -4,6 +4,7 @@
 
 pub module
 
+import ./archive
 import ./check_byte { but_last, is_right }
 import ./codebook { Codebook, is_sealed }
 import ./graph { Graph }
@@ -24,12 +25,18 @@ pub type BadSample = training.BadSample
 pub type Damaged = codebook.Damaged
 pub type BadCheckedTrip = codebook.BadCheckedTrip
 pub type BadCodebook = codebook.BadCodebook
+pub type Archive = archive.Archive
+pub type Condition = archive.Condition
+pub type Counts = archive.Counts
+pub type NotAnArchive = archive.NotAnArchive
+pub type BadAddition = archive.BadAddition
+pub type BadRead = archive.BadRead
 
 // Encodes and decodes the trips of one network. Its methods edit only its scratch space, so an
 // answer never depends on the calls before it. A copy has its own scratch space and shares the
 // rest, so give each thread one.
 pub type Codec {
-  graph: Frozen<Graph>,
+  internal readonly graph: Frozen<Graph>,
   codebook: Frozen<Codebook>,
   check_key: u64,
   navigator: Navigator,

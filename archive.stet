@@ -1,0 +1,138 @@
+// Keeps batches of trips with their codebooks and networks. record.stet describes the bytes.
+
+import ./detours { Codec }
+import ./graph { BadTrip }
+import ./maps { Maps }
+import ./record { Found, Header, Record }
+
+// With `cut_short`, the complete batches take `complete_size` bytes. With `damaged`, the batches
+// before `first_batch` are intact, and later ones may be.
+pub type Condition = whole | cut_short(complete_size: Size) | damaged(first_batch: Size)
+
+pub data Counts { trips: Size, junctions: Size, segments: Size }
+
+pub data NotAnArchive {}
+
+NotAnArchive is Shown {
+  fn text(self) -> Text { "this isn't an archive that this version can read" }
+}
+
+// `trip` is the position in the batch of the first trip that can't be driven.
+pub type BadAddition = not_whole | bad_trip(trip: Int, problem: BadTrip)
+
+BadAddition is Shown {
+  fn text(self) -> Text {
+    match self {
+      :not_whole => "an archive that's cut short or damaged can't be added to"
+      :bad_trip(trip, problem) => "in trip {trip} of the batch, {problem}"
+    }
+  }
+}
+
+pub type BadRead = no_such_batch | no_such_trip | damaged
+
+BadRead is Shown {
+  fn text(self) -> Text {
+    match self {
+      :no_such_batch => "the archive has no such batch"
+      :no_such_trip => "the batch has no such trip"
+      :damaged => "that part of the archive is damaged"
+    }
+  }
+}
+
+// A fleet's history. A copy shares the stored bytes, so give each thread one.
+pub type Archive {
+  pub readonly condition: Condition = :whole,
+  records: List<Record> = [],
+  checksum: u32 = 0,           // The last record's header's.
+  has_lost_end: Bool = false,  // A damaged header hides whatever batches come after the records.
+  maps: Maps = Maps.new(),
+}
+
+// Checks all of the bytes, and keeps a copy of them. No bytes at all are an empty archive.
+pub fn Archive.open(bytes: [u8]) -> Archive fails NotAnArchive {
+  var archive = Archive {}, at = 0
+  while at < bytes.size {
+    at += archive.read_record(bytes[at..]) catch problem {
+      if problem == :foreign and at == 0 { fail NotAnArchive {} }
+      archive.has_lost_end = problem != :cut_short
+      archive.note(
+        if problem == :cut_short { :cut_short(at) } else { :damaged(archive.records.size) }
+      )
+      break
+    }
+  }
+
+  archive
+}
+
+// Takes in the record at the start of some bytes, and returns its size.
+fn Archive.read_record(edit self, bytes: [u8]) -> Size fails record.Unreadable {
+  Found { record: found, checksum, size } = record.read(@checksum, bytes)
+  if not can_follow(@records, found) { fail :damaged }
+  if not found.is_intact() { @note(:damaged(@records.size)) }
+  @records.push(found)
+  @checksum = checksum
+  size
+}
+
+// Only the first problem counts, so a cut never hides damage.
+fn Archive.note(edit self, problem: Condition) {
+  if @condition == :whole { @condition = problem }
+}
+
+// Only a forged header, or one whose checksum is right by chance, fails this.
+fn can_follow(records: [Record], next: Record) -> Bool {
+  Header { trip_count, codebook_home, network } = next.header
+  number = u64(records.size)
+  codebook_home <= number
+    and network.home <= number
+    and (network.home == number or records[Int(network.home)].header.network == network)
+    and trip_count <= u64(next.trips?.size else Size.max_items())
+}
+
+// Adds a batch of trips on the codec's network, and returns the bytes to put at the end of the
+// stored archive. If those can't be stored, open the archive again before adding more.
+pub fn Archive.add(edit self, edit codec: Codec, trips: [List<u32>]) -> List<u8> fails BadAddition {
+  if @condition != :whole { fail :not_whole }
+
+  var encoded = List<u8>()
+  for number, trip in trips {
+    encoded.append(codec.encode(trip) catch problem { fail :bad_trip(number, problem) })
+  }
+
+  (network, segments) = @maps.store(@records, codec.graph)
+  saved = codec.save_codebook()
+  earlier = @records.find_where(each => each.codebook is some(stored) and stored.value == saved)
+  codebook = if earlier is none { saved[..] } else { saved[..0] }
+  header = Header {
+    trip_count: u64(trips.size),
+    codebook_home: u64(earlier else @records.size),
+    network,
+  }
+
+  bytes = record.write(@checksum, header, segments, codebook, encoded)
+
+  // Reading it back leaves the archive just as opening it again would.
+  _ = @read_record(bytes) catch _ { panic("a record that was just written can be read") }
+  bytes
+}
+
+// Fails if damage hides how many batches there are.
+pub fn Archive.batch_count(self) -> Size fails BadRead {
+  if @has_lost_end { fail :damaged }
+  @records.size
+}
+
+pub fn Archive.counts(self, batch: Int) -> Counts fails BadRead {
+  some(found) = @records.get(batch) else {
+    fail if @has_lost_end and batch >= 0 { :damaged } else { :no_such_batch }
+  }
+
+  Counts {
+    trips: Int(found.header.trip_count),
+    junctions: found.header.network.junction_count,
+    segments: found.header.network.segment_count,
+  }
+}

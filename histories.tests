@@ -1,0 +1,43 @@
+// Archives for the tests.
+
+import ./detours { Archive, Codec, Network, Segment }
+import ./samples { readme_sample, readme_segments }
+
+pub data Addition { network: Network, sample: List<List<u32>>, trips: List<List<u32>> }
+
+pub fn Addition.add_to(self, edit archive: Archive) -> List<u8> {
+  var codec = Codec.train(@network, @sample)
+  archive.add(edit codec, @trips)
+}
+
+pub fn network_a() -> Network { Network.new(3, readme_segments) }
+
+pub fn network_b() -> Network {
+  var segments = copy readme_segments
+  segments[2].length = 60
+  Network.new(3, segments)
+}
+
+pub fn network_c() -> Network {
+  Network.new(4, readme_segments[1..] + [Segment { from: 2, to: 3, length: 10 }])
+}
+
+// Batches on the networks A, B, C and A.
+pub fn four_days() -> List<Addition> {
+  [
+    Addition {
+      network: network_a(),
+      sample: readme_sample,
+      trips: [[0, 3, 0, 1], [], [0, 1], [0, 1]],
+    },
+    Addition { network: network_b(), sample: readme_sample, trips: [[0, 1], [2]] },
+    Addition { network: network_c(), sample: [], trips: [[2, 1, 3]] },
+    Addition { network: network_a(), sample: readme_sample, trips: [] },
+  ]
+}
+
+// Returns the bytes of each addition to an empty archive.
+pub fn pieces_of(additions: [Addition]) -> List<List<u8>> {
+  var archive = Archive.open([])
+  additions.map(addition => addition.add_to(edit archive))
+}
