@@ -2,7 +2,9 @@
 
 import ./detours { Codec }
 import ./graph { BadTrip }
-import ./maps { Maps }
+import ./maps { Maps, home_of }
+import ./network { Network }
+import ./prepared { Prepared }
 import ./record { Found, Header, Record }
 
 // With `cut_short`, the complete batches take `complete_size` bytes. With `damaged`, the batches
@@ -41,13 +43,15 @@ BadRead is Shown {
   }
 }
 
-// A fleet's history. A copy shares the stored bytes, so give each thread one.
+// A fleet's history. It keeps the network that it last read from, ready for searching. A copy
+// shares the stored bytes and keeps its own, so give each thread one.
 pub type Archive {
   pub readonly condition: Condition = :whole,
   records: List<Record> = [],
   checksum: u32 = 0,           // The last record's header's.
   has_lost_end: Bool = false,  // A damaged header hides whatever batches come after the records.
   maps: Maps = Maps.new(),
+  prepared: Prepared? = none,
 }
 
 // Checks all of the bytes, and keeps a copy of them. No bytes at all are an empty archive.
@@ -135,4 +139,38 @@ pub fn Archive.counts(self, batch: Int) -> Counts fails BadRead {
     junctions: found.header.network.junction_count,
     segments: found.header.network.segment_count,
   }
+}
+
+// Returns the network that a batch's trips were driven on.
+pub fn Archive.network(edit self, batch: Int) -> Network fails BadRead {
+  @prepare(batch)
+  some(ready) = @prepared else panic("it was just prepared")
+  ready.network
+}
+
+pub fn Archive.trips(edit self, batch: Int) -> List<List<u32>> fails BadRead {
+  var trips = List<List<u32>>()
+  for number in 0..@counts(batch).trips { trips.push(@trip(batch, number)) }
+  trips
+}
+
+// The first read from a batch finds where its trips start. Later ones just decode the trip, until a
+// batch on another network is read.
+pub fn Archive.trip(edit self, batch: Int, number: Int) -> List<u32> fails BadRead {
+  if not 0 <= number < @counts(batch).trips { fail :no_such_trip }
+  @prepare(batch)
+  edit ready = @prepared else panic("it was just prepared")
+  ready.trip(@records, batch, number) else fail :damaged
+}
+
+fn Archive.prepare(edit self, batch: Int) fails BadRead {
+  junction_count = @counts(batch).junctions
+  home = home_of(@records, batch)
+  if @prepared?.home == home { return }
+
+  // The old network goes first, so that there are never two.
+  @prepared = none
+  segments = @maps.segments(@records, batch) else fail :damaged
+  @prepared =
+    Prepared.new(home, Network.new(junction_count, segments.value) catch _ { fail :damaged })
 }

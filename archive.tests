@@ -1,8 +1,8 @@
 import ./detours { Network, Segment }
-import ./histories { Addition, four_days, network_a, network_b, network_c, pieces_of }
+import ./histories {
+  Addition, four_days, four_days_bytes, network_a, network_b, network_c, pieces_of,
+}
 import ./samples { readme_sample }
-
-fn four_days_bytes() -> List<u8> { pieces_of(four_days()).flatten() }
 
 test "no bytes are an empty archive" {
   archive = Archive.open([])

@@ -202,6 +202,13 @@ pub fn Codebook.decode(self, bytes: [u8]) -> Route? fails Damaged {
   route
 }
 
+// Returns how many bytes the first route takes, where more may follow it.
+pub fn Codebook.size_of_first(self, bytes: [u8]) -> Size fails Damaged {
+  var input = Reader.new(bytes)
+  _ = @read_fields(edit input)
+  input.position.ceil_div(8)
+}
+
 fn Codebook.read_fields(self, edit input: Reader) -> Route? {
   spec all = (old input).rest()
   claim every route: Route? {

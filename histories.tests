@@ -1,6 +1,6 @@
 // Archives for the tests.
 
-import ./detours { Archive, Codec, Network, Segment }
+import ./detours { Archive, Codec, Counts, Network, Segment }
 import ./samples { readme_sample, readme_segments }
 
 pub data Addition { network: Network, sample: List<List<u32>>, trips: List<List<u32>> }
@@ -40,4 +40,16 @@ pub fn four_days() -> List<Addition> {
 pub fn pieces_of(additions: [Addition]) -> List<List<u8>> {
   var archive = Archive.open([])
   additions.map(addition => addition.add_to(edit archive))
+}
+
+pub fn four_days_bytes() -> List<u8> { pieces_of(four_days()).flatten() }
+
+// The batch has the addition's counts, its network in every number, and its trips.
+pub fn Addition.expect_at(self, edit archive: Archive, batch: Int) {
+  found = archive.network(batch)
+  expect found.junction_count == @network.junction_count and found.segments == @network.segments
+  expect archive.counts(batch)
+    == Counts { trips: @trips.size, junctions: found.junction_count, segments: found.segments.size }
+  for number, trip in reverse @trips { expect archive.trip(batch, number) == trip }
+  expect archive.trips(batch) == @trips
 }
