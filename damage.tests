@@ -1,0 +1,149 @@
+// Archives that are cut short, damaged or forged.
+
+import ./detours { Archive, BadRead, Codec }
+import ./histories { Addition, four_days, four_days_bytes, network_a, pieces_of }
+import ./patch
+import ./record { Header, NetworkId }
+
+// Where each addition starts, and where the last ends.
+fn bounds_of(pieces: [List<u8>]) -> List<Int> {
+  List.filled_by(pieces.size + 1, count => pieces[..count].sum(piece => piece.size))
+}
+
+test "an archive that's cut anywhere keeps its complete batches, and can be carried on" {
+  set_time_limit(120s)
+  days = four_days()
+  pieces = pieces_of(days)
+  (bytes, bounds) = (pieces.flatten(), bounds_of(pieces))
+  var codec = Codec.train(network_a(), [])
+  for size in 0..=bytes.size {
+    count = bounds.count(bound => bound <= size) - 1
+    var archive = Archive.open(bytes[..size])
+    if size == bounds[count] {
+      expect archive.condition == :whole
+    } else {
+      expect archive.condition == :cut_short(bounds[count])
+      expect archive.add(edit codec, []) fails :not_whole
+    }
+
+    expect archive.batch_count() == count and archive.trips(count) fails :no_such_batch
+    for batch in 0..count { days[batch].expect_at(edit archive, batch) }
+
+    var resumed = Archive.open(bytes[..bounds[count]])
+    expect days[count..].map(day => day.add_to(edit resumed)) == pieces[count..]
+  }
+}
+
+// Each read gives the right answer, or fails as damaged.
+fn expect_nothing_wrong(edit archive: Archive, days: [Addition]) {
+  expect (archive.batch_count() catch :damaged { days.size }) == days.size
+  for batch, day in days {
+    expect (archive.counts(batch).trips catch :damaged { day.trips.size }) == day.trips.size
+    expect (archive.trips(batch) catch :damaged { day.trips }) == day.trips
+    found = archive.network(batch) catch :damaged { day.network }
+    expect found.junction_count == day.network.junction_count
+    expect found.segments == day.network.segments
+  }
+}
+
+test "any changed byte is damage, spares the batches before it, and gives nothing wrong" {
+  set_time_limit(120s)
+  days = four_days()
+  pieces = pieces_of(days)
+  bounds = bounds_of(pieces)
+  hit = each(0..4)
+  var codec = Codec.train(days[hit].network, days[hit].sample), bytes = pieces.flatten()
+  trips_start = bounds[hit + 1] - days[hit].trips.sum(trip => codec.encode(trip).size)
+  for at in bounds[hit]..bounds[hit + 1] {
+    for flip in u8(1)..=255 {
+      bytes[at] ^= flip
+      var archive = Archive.open(bytes)
+      bytes[at] ^= flip
+      expect archive.condition == :damaged(hit)
+      expect archive.add(edit codec, []) fails :not_whole
+      expect_nothing_wrong(edit archive, days)
+      if at >= trips_start { expect archive.trips(hit) fails :damaged }
+      for batch, day in days {
+        if batch < hit or (batch > hit and at >= trips_start) { day.expect_at(edit archive, batch) }
+      }
+    }
+  }
+}
+
+test "a cut doesn't hide earlier damage" {
+  pieces = pieces_of(four_days())
+  var bytes = pieces.flatten()
+  bytes[pieces[0].size - 1] ^= 1
+  var archive = Archive.open(bytes[..bytes.size - 1])
+  expect archive.condition == :damaged(0) and archive.trips(2) == [[2, 1, 3]]
+}
+
+test "an addition that's stored twice, or not at all, is damage" {
+  pieces = pieces_of(four_days())
+  archive = Archive.open(pieces[0] + pieces[1] + pieces[each(1, 3)])
+  expect archive.condition == :damaged(2) and archive.counts(1).trips == 2
+  expect archive.batch_count() fails :damaged
+  expect archive.counts(2) fails :damaged
+  expect archive.counts(-1) fails :no_such_batch
+}
+
+test "bytes after the last batch that couldn't start another are damage" {
+  archive = Archive.open(four_days_bytes() + List.filled(each(1, 200), u8(0)))
+  expect archive.condition == :damaged(4)
+}
+
+// Makes every call, and checks that a trip that's read can be driven on its batch's network.
+fn try_everything(bytes: [u8]) {
+  var archive = Archive.open(bytes) catch _ { return }
+  var codec = Codec.train(network_a(), [])
+  expect (archive.add(edit codec, [[2]]) succeeds) == (archive.condition == :whole)
+  for batch in 0..7 {
+    network = archive.network(batch) catch _ { continue }
+    expect archive.counts(batch).segments == network.segments.size
+    for trip in archive.trips(batch) catch _ { continue } {
+      expect network.check_trip(trip) succeeds
+    }
+  }
+}
+
+test "no bytes crash an archive" (keep: Size, rest: List<u8>) {
+  try_everything(four_days_bytes().first_items(keep % 600) + rest)
+}
+
+// Each field is either the right one or a forged one.
+data Forgery {
+  is_first: Bool,
+  trip_count: u64?,
+  codebook_home: u64?,
+  network_home: u64?,
+  junction_count: u8?,
+  segment_count: u32?,
+  network: List<u8>?,
+  trips: List<u8>?,
+}
+
+test "nor does a forged record with the right checksums" (forgery: Forgery) {
+  set_time_limit(120s)
+  var codec = Codec.train(network_a(), [])
+  earlier = if forgery.is_first { List<u8>() } else { pieces_of(four_days())[0] }
+  number = u64(not forgery.is_first)
+  header = Header {
+    trip_count: forgery.trip_count else 1,
+    codebook_home: forgery.codebook_home else number,
+    network: NetworkId {
+      home: forgery.network_home else number,
+      fingerprint: codec.graph.fingerprint,
+      junction_count: forgery.junction_count else 3,
+      segment_count: forgery.segment_count else 4,
+    },
+  }
+
+  network = forgery.network else patch.write_whole(codec.graph.segments)
+  trips = forgery.trips else codec.encode([0, 1])
+  previous = earlier.le32(4) else 0
+  try_everything(earlier + record.write(previous, header, network, codec.save_codebook(), trips))
+}
+
+test "what was lost says so" {
+  expect "{BadRead.damaged}" == "that part of the archive is damaged"
+}
