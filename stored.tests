@@ -4,16 +4,19 @@
 //
 // Each line of trips.txt has a trip's number of segments, its checksum and its bytes. The first 60
 // were the codebook's sample. check_bytes.hex has each trip's check byte, as another program worked
-// it out from the description in check_byte.stet.
+// it out from the description in check_byte.stet. archive.hex has a line for each of five
+// additions, which another program framed from the descriptions in record.stet and patch.stet.
 
 import codec { from_hex }
 import crc
 import random
-import ./detours { Codec, Network, Segment }
+import ./detours { Archive, Codec, Network, Segment }
+import ./histories { Addition }
 
 const codebook_hex: [u8] = embed "golden/codebook.hex"
 const trip_lines: [u8] = embed "golden/trips.txt"
 const check_bytes_hex: [u8] = embed "golden/check_bytes.hex"
+const archive_hex: [u8] = embed "golden/archive.hex"
 const sample_size = 60
 const side = 40
 
@@ -105,4 +108,16 @@ test "they have the same bytes if every road is longer" {
   for (trip, bytes) in stored {
     expect trained.encode(trip) == bytes and trained.decode(bytes) == trip
   }
+}
+
+// The last day's patch is on a network that was stored three batches before the one it follows.
+test "a stored archive is read and written as it first was" {
+  ring = histories.network_a().segments + [Segment { from: 2, to: 0, length: 70_000 }]
+  days = histories.four_days()
+    + [Addition { network: Network.new(3, ring), sample: [], trips: [[2, 4, 0, 1, 4]] }]
+  pieces = archive_hex.words().map(line => from_hex(line) else panic("not hex"))
+  var archive = Archive.open(pieces.flatten())
+  expect archive.condition == :whole and archive.batch_count() == 5
+  for batch, day in days { day.expect_at(edit archive, batch) }
+  expect histories.pieces_of(days) == pieces
 }
