@@ -5,7 +5,7 @@ import ./graph { BadTrip }
 import ./maps { Maps, home_of }
 import ./network { Network }
 import ./prepared { Prepared }
-import ./record { Found, Header, Record }
+import ./record { Header, Record }
 
 // With `cut_short`, the complete batches take `complete_size` bytes. With `damaged`, the batches
 // before `first_batch` are intact, and later ones may be.
@@ -48,7 +48,6 @@ BadRead is Shown {
 pub type Archive {
   pub readonly condition: Condition = :whole,
   records: List<Record> = [],
-  checksum: u32 = 0,           // The last record's header's.
   has_lost_end: Bool = false,  // A damaged header hides whatever batches come after the records.
   maps: Maps = Maps.new(),
   prepared: Prepared? = none,
@@ -73,13 +72,14 @@ pub fn Archive.open(bytes: [u8]) -> Archive fails NotAnArchive {
 
 // Takes in the record at the start of some bytes, and returns its size.
 fn Archive.read_record(edit self, bytes: [u8]) -> Size fails record.Unreadable {
-  Found { record: found, checksum, size } = record.read(@checksum, bytes)
+  found = record.read(last_checksum(@records), bytes)
   if not can_follow(@records, found) { fail :damaged }
   if not found.is_intact() { @note(:damaged(@records.size)) }
   @records.push(found)
-  @checksum = checksum
-  size
+  found.size
 }
+
+fn last_checksum(records: [Record]) -> u32 { records.last()?.checksum else 0 }
 
 // Only the first problem counts, so a cut never hides damage.
 fn Archive.note(edit self, problem: Condition) {
@@ -116,7 +116,7 @@ pub fn Archive.add(edit self, edit codec: Codec, trips: [List<u32>]) -> List<u8>
     network,
   }
 
-  bytes = record.write(@checksum, header, segments, codebook, encoded)
+  bytes = record.write(last_checksum(@records), header, segments, codebook, encoded)
 
   // Reading it back leaves the archive just as opening it again would.
   _ = @read_record(bytes) catch _ { panic("a record that was just written can be read") }

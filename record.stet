@@ -23,7 +23,10 @@
 // share. The headers' checksums are chained, so a record that's repeated or out of its place is
 // noticed.
 
+part proofs/record
+
 import crc
+import ./check_byte { differ_only_at }
 
 const signature = "DTA1"
 const fields_start = 8
@@ -38,14 +41,19 @@ pub data Header { trip_count: u64, codebook_home: u64, network: NetworkId }
 // A part is none if it's damaged. Copies of an archive share the bytes.
 pub type Part = Frozen<List<u8>>?
 
-pub data Record { header: Header, network: Part, codebook: Part, trips: Part }
+// `checksum` is the header's, and `size` is the whole record's.
+pub data Record {
+  header: Header,
+  checksum: u32,
+  size: Size,
+  network: Part,
+  codebook: Part,
+  trips: Part,
+}
 
 pub fn Record.is_intact(self) -> Bool {
   @network is not none and @codebook is not none and @trips is not none
 }
-
-// `checksum` is the header's, and `size` is the whole record's.
-pub data Found { record: Record, checksum: u32, size: Size }
 
 // With `foreign`, both the signature and the checksum are wrong, which one changed byte can't do.
 pub type Unreadable = cut_short | damaged | foreign
@@ -58,6 +66,17 @@ pub fn write(
   codebook: [u8],
   trips: [u8],
 ) -> List<u8> {
+  claim problem_of(previous, result) is none
+  claim every found: Record {
+    if is_read_as(previous, result, found) {
+      found.header == header
+        and found.size == result.size
+        and is_part(found.network, network)
+        and is_part(found.codebook, codebook)
+        and is_part(found.trips, trips)
+    }
+  }
+
   var fields = List<u8>()
   fields.put_le64(header.trip_count)
   fields.put_le64(header.codebook_home)
@@ -84,7 +103,11 @@ fn describe_part(edit fields: List<u8>, part: [u8]) {
 }
 
 // Reads the record at the start of some bytes.
-pub fn read(previous: u32, bytes: [u8]) -> Found fails Unreadable {
+pub fn read(previous: u32, bytes: [u8]) -> Record fails Unreadable {
+  claim if succeeds { is_read_as(previous, bytes, result) }
+  claim succeeds == (problem_of(previous, bytes) is none)
+  claim if fails problem { problem_of(previous, bytes) == problem }
+
   is_signed = signature.starts_with(bytes.first_items(signature.size))
   if bytes.size < header_size {
     fail if is_signed { :cut_short } else { :foreign }
@@ -100,11 +123,12 @@ pub fn read(previous: u32, bytes: [u8]) -> Found fails Unreadable {
   network = read_part(bytes, 0, edit size)
   codebook = read_part(bytes, 1, edit size)
   trips = read_part(bytes, 2, edit size)
-  Found { record: Record { header: read_header(bytes), network, codebook, trips }, checksum, size }
+  Record { header: read_header(bytes), checksum, size, network, codebook, trips }
 }
 
 fn read_header(bytes: [u8]) -> Header {
   require bytes.size >= header_size
+  claim has_header(bytes, result)
 
   network = NetworkId {
     home: bytes.load_le64(24),
@@ -118,6 +142,13 @@ fn read_header(bytes: [u8]) -> Header {
 
 fn read_part(bytes: [u8], number: Int, edit at: Int) -> Part fails Unreadable {
   require 0 <= number < 3 and header_size <= at <= bytes.size
+  claim if old at + part_size(bytes, number) > bytes.size {
+    fails :cut_short
+  } else {
+    succeeds
+      and at == old at + part_size(bytes, number)
+      and is_part_at(bytes, number, old at, result)
+  }
 
   size = bytes.load_le64(parts_start + 12 * number)
   if size > u64(bytes.size - at) { fail :cut_short }

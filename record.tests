@@ -15,9 +15,9 @@ test "a record comes back, whatever follows it" (
   later: List<u8>,
 ) {
   bytes = write(previous, header, network, codebook, trips)
-  Found { record, checksum, size } = read(previous, bytes + later)
-  expect size == bytes.size and size == 84 + network.size + codebook.size + trips.size
-  expect bytes.le32(4) == checksum and record.header == header
+  record = read(previous, bytes + later)
+  expect record.size == bytes.size and bytes.size == 84 + network.size + codebook.size + trips.size
+  expect bytes.le32(4) == record.checksum and record.header == header
   expect record.network == Frozen.of(network) and record.codebook == Frozen.of(codebook)
   expect record.trips == Frozen.of(trips)
 }
@@ -36,7 +36,7 @@ test "a changed byte loses the header, or else just its own part" {
       continue
     }
 
-    record = read(7, bytes).record
+    record = read(7, bytes)
     expect not record.is_intact()
     expect (record.network is none) == (at < 87) and (record.codebook is none) == (87 <= at < 91)
     expect (record.trips is none) == (at >= 91)

@@ -1,0 +1,149 @@
+// What some bytes are read as, and how that changes if they're cut short or one is changed.
+
+part of record
+
+spec fn part_size(bytes: [u8], number: Int) -> Int {
+  claim result >= 0
+
+  bytes.le64(parts_start + 12 * number) else 0
+}
+
+spec fn size_of(bytes: [u8]) -> Int {
+  header_size + part_size(bytes, 0) + part_size(bytes, 1) + part_size(bytes, 2)
+}
+
+spec fn has_signature(bytes: [u8]) -> Bool {
+  every at in 0..min(bytes.size, 4) { bytes[at] == signature.bytes[at] }
+}
+
+spec fn has_checksum(previous: u32, bytes: [u8]) -> Bool {
+  bytes.size >= header_size
+    and bytes.le32(4) == crc.crc32_of(previous, bytes[fields_start..header_size])
+}
+
+pub spec fn problem_of(previous: u32, bytes: [u8]) -> Unreadable? {
+  if not has_signature(bytes) {
+    return if has_checksum(previous, bytes) { :damaged } else { :foreign }
+  }
+
+  if bytes.size >= header_size and not has_checksum(previous, bytes) { return :damaged }
+  if bytes.size < size_of(bytes) { :cut_short } else { none }
+}
+
+spec fn has_header(bytes: [u8], header: Header) -> Bool {
+  bytes.le64(8) == header.trip_count
+    and bytes.le64(16) == header.codebook_home
+    and bytes.le64(24) == header.network.home
+    and bytes.le64(32) == header.network.fingerprint
+    and bytes.le32(40) == header.network.junction_count
+    and bytes.le32(44) == header.network.segment_count
+}
+
+pub spec fn is_part(part: Part, bytes: [u8]) -> Bool {
+  part is some(found) and found.value == bytes
+}
+
+spec fn is_part_at(bytes: [u8], number: Int, start: Int, part: Part) -> Bool {
+  end = start + part_size(bytes, number)
+  0 <= start <= end <= bytes.size
+    and if bytes.le32(parts_start + 12 * number + 8) == crc.crc32_of(0, bytes[start..end]) {
+      is_part(part, bytes[start..end])
+    } else {
+      part is none
+    }
+}
+
+pub spec fn is_read_as(previous: u32, bytes: [u8], found: Record) -> Bool {
+  claim if result {
+    84 <= found.size <= bytes.size and problem_of(previous, bytes) is none
+  }
+
+  problem_of(previous, bytes) is none
+    and has_header(bytes, found.header)
+    and bytes.le32(4) == found.checksum
+    and found.size == size_of(bytes)
+    and is_part_at(bytes, 0, header_size, found.network)
+    and is_part_at(bytes, 1, header_size + part_size(bytes, 0), found.codebook)
+    and is_part_at(bytes, 2, header_size + part_size(bytes, 0) + part_size(bytes, 1), found.trips)
+}
+
+// It's the original, except that it may have lost some parts.
+pub spec fn Record.is_left_of(self, original: Record) -> Bool {
+  @header == original.header
+    and @checksum == original.checksum
+    and @size == original.size
+    and (@network is none or @network == original.network)
+    and (@codebook is none or @codebook == original.codebook)
+    and (@trips is none or @trips == original.trips)
+}
+
+pub proof fn is_read_one_way(previous: u32, bytes: [u8], a: Record, b: Record) {
+  require is_read_as(previous, bytes, a) and is_read_as(previous, bytes, b)
+  claim a == b
+}
+
+// What follows a record makes no difference to it.
+pub proof fn ignores_rest(previous: u32, bytes: [u8], other: [u8], found: Record) {
+  require is_read_as(previous, bytes, found)
+  require other.size >= found.size and other[..found.size] == bytes[..found.size]
+  claim is_read_as(previous, other, found)
+
+  same_header(previous, bytes, other)
+}
+
+proof fn same_header(previous: u32, a: [u8], b: [u8]) {
+  require min(a.size, b.size) >= header_size and every at in 0..header_size { a[at] == b[at] }
+  claim has_signature(a) == has_signature(b)
+    and has_checksum(previous, a) == has_checksum(previous, b)
+  claim part_size(a, 0) == part_size(b, 0)
+    and part_size(a, 1) == part_size(b, 1)
+    and part_size(a, 2) == part_size(b, 2)
+  claim a.le32(4) == b.le32(4)
+    and a.le32(56) == b.le32(56)
+    and a.le32(68) == b.le32(68)
+    and a.le32(80) == b.le32(80)
+  claim every header: Header { has_header(a, header) == has_header(b, header) }
+
+  prove a[fields_start..header_size] == b[fields_start..header_size]
+}
+
+pub proof fn notices_cut(previous: u32, bytes: [u8], cut: [u8], found: Record) {
+  require is_read_as(previous, bytes, found) and cut.is_prefix_of(bytes) and cut.size < found.size
+  claim problem_of(previous, cut) == :cut_short
+
+  if cut.size >= header_size { same_header(previous, bytes, cut) }
+}
+
+// A changed byte loses the header or a part, and never looks like a cut or like other data.
+pub proof fn notices_change(previous: u32, bytes: [u8], changed: [u8], at: Int, found: Record) {
+  require is_read_as(previous, bytes, found) and found.is_intact()
+  require differ_only_at(bytes, changed, at) and at < found.size
+  claim problem_of(previous, changed) == if at < 84 { :damaged } else { none }
+  claim every left: Record {
+    if is_read_as(previous, changed, left) { left.is_left_of(found) and not left.is_intact() }
+  }
+
+  shows_change(previous, bytes, changed, at, fields_start, header_size)
+  if at >= header_size {
+    same_header(previous, bytes, changed)
+    spec codebook_start = header_size + part_size(bytes, 0)
+    spec trips_start = codebook_start + part_size(bytes, 1)
+    shows_change(0, bytes, changed, at, header_size, codebook_start)
+    shows_change(0, bytes, changed, at, codebook_start, trips_start)
+    shows_change(0, bytes, changed, at, trips_start, found.size)
+  }
+}
+
+proof fn shows_change(seed: u32, a: [u8], b: [u8], at: Int, start: Int, end: Int) {
+  require differ_only_at(a, b, at) and 0 <= start <= end <= a.size
+  claim if start <= at < end {
+    crc.crc32_of(seed, a[start..end]) != crc.crc32_of(seed, b[start..end])
+  } else {
+    a[start..end] == b[start..end]
+  }
+
+  if start <= at < end {
+    prove b[start..end] == a[start..end].with_item_at(at - start, b[at])
+    crc.crc32_shows_change(seed, a[start..end], at - start, b[at])
+  }
+}
