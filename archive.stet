@@ -2,7 +2,7 @@
 
 import ./detours { Codec }
 import ./graph { BadTrip }
-import ./maps { Maps, home_of }
+import ./maps { Maps, have_homes, home_of }
 import ./network { Network }
 import ./prepared { Prepared }
 import ./record { Header, Record }
@@ -52,6 +52,7 @@ pub type Archive {
   maps: Maps = Maps.new(),
   prepared: Prepared? = none,
 }
+  claim have_homes(@records) and @maps.is_for(@records)
 
 // Checks all of the bytes, and keeps a copy of them. No bytes at all are an empty archive.
 pub fn Archive.open(bytes: [u8]) -> Archive fails NotAnArchive {
@@ -75,6 +76,7 @@ fn Archive.read_record(edit self, bytes: [u8]) -> Size fails record.Unreadable {
   found = record.read(last_checksum(@records), bytes)
   if not can_follow(@records, found) { fail :damaged }
   if not found.is_intact() { @note(:damaged(@records.size)) }
+  proof @maps.stays_right(@records, @records + [found])
   @records.push(found)
   found.size
 }
@@ -164,13 +166,14 @@ pub fn Archive.trip(edit self, batch: Int, number: Int) -> List<u32> fails BadRe
 }
 
 fn Archive.prepare(edit self, batch: Int) fails BadRead {
-  junction_count = @counts(batch).junctions
+  counts = @counts(batch)
   home = home_of(@records, batch)
   if @prepared?.home == home { return }
 
   // The old network goes first, so that there are never two.
   @prepared = none
   segments = @maps.segments(@records, batch) else fail :damaged
+  if segments.size != counts.segments { fail :damaged }
   @prepared =
-    Prepared.new(home, Network.new(junction_count, segments.value) catch _ { fail :damaged })
+    Prepared.new(home, Network.new(counts.junctions, segments.value) catch _ { fail :damaged })
 }

@@ -1,20 +1,60 @@
 // Finds the lists of segments that an archive's records hold, and decides how to store the next.
 
+part proofs/maps
+
 import ./graph { Graph, Segment }
 import ./patch { segment_size }
-import ./record { NetworkId, Record }
+import ./record { NetworkId, Record, are_left_of }
 
 data Version { home: Size, segments: Frozen<List<Segment>> }
 
 // It keeps the last list that it made, since the next is usually that one or a patch on it.
 pub type Maps { latest: Version? }
 
-pub fn Maps.new() -> Maps { Maps { latest: none } }
+pub fn Maps.new() -> Maps {
+  claim result.is_for([])
+
+  Maps { latest: none }
+}
+
+pub spec fn Maps.is_for(self, records: [Record]) -> Bool {
+  if @latest is some(latest) { segments_of(records, latest.home) == latest.segments.value }
+}
+
+// Each record's network is at home in itself or an earlier one that says the same of it.
+pub spec fn have_homes(records: [Record]) -> Bool {
+  every batch, record in records {
+    record.header.network.home <= batch
+      and records[Int(record.header.network.home)].header.network == record.header.network
+  }
+}
+
+// A batch's segments, as the format defines them.
+pub spec fn segments_of(records: [Record], batch: Int) -> List<Segment>? {
+  decreases batch
+
+  Record { header, network, .. } = try records.get(batch)
+  if header.network.home < batch { return segments_of(records, Int(header.network.home)) }
+  bytes = try network
+  if bytes.size == segment_size * header.network.segment_count { return copy patch.listed(bytes) }
+  if batch == 0 { return none }
+  patch.patched(try segments_of(records, batch - 1), bytes, 0)
+}
 
 // Returns a batch's segments, or none if a record that they depend on is damaged.
 pub fn Maps.segments(edit self, records: [Record], batch: Size) -> Frozen<List<Segment>>? {
+  proved require @is_for(records) and have_homes(records) and batch < records.size
+  claim @is_for(records)
+  claim if result is some(found) {
+    segments_of(records, batch) == found.value
+  } else {
+    segments_of(records, batch) is none
+  }
+
   var home = home_of(records, batch), patched = List<Size>()
   while @latest?.home != home and not is_whole(records[home]) {
+    invariant leads_back(records, home_of(records, batch), patched, home)
+
     if home == 0 { return none }
     patched.push(home)
     home = home_of(records, home - 1)
@@ -25,18 +65,24 @@ pub fn Maps.segments(edit self, records: [Record], batch: Size) -> Frozen<List<S
     else => Frozen.of(patch.read_whole(try records[home].network))
   }
 
-  for next in reverse patched {
+  for at, next in reverse patched {
+    invariant segments_of(records, patched.get(at) else home) == segments.value
+
     segments = Frozen.of(try patch.apply(segments, try records[next].network))
   }
 
-  if segments.size != records[batch].header.network.segment_count { return none }
   @latest = Version { home: home_of(records, batch), segments }
   segments
 }
 
 // Returns what the next record's header says of its network, and that record's part for it.
 pub fn Maps.store(edit self, records: [Record], graph: Graph) -> (NetworkId, List<u8>) {
+  proved require @is_for(records) and have_homes(records)
+  claim @is_for(records) and stores(records, result.0, result.1, graph)
+
   for batch, record in records {
+    invariant @is_for(records)
+
     // Two networks can have the same fingerprint.
     id = id_of(graph, batch)
     if record.header.network == id and @has_segments(records, batch, graph) { return (id, []) }
@@ -46,14 +92,24 @@ pub fn Maps.store(edit self, records: [Record], graph: Graph) -> (NetworkId, Lis
 }
 
 fn Maps.has_segments(edit self, records: [Record], batch: Size, graph: Graph) -> Bool {
+  proved require @is_for(records) and have_homes(records) and batch < records.size
+  claim @is_for(records) and result == (segments_of(records, batch) == graph.segments)
+
   @segments(records, batch) is some(found) and found.value == graph.segments
 }
 
 // Returns a patch on the last batch's network, if there's one that's shorter than the whole list.
 fn Maps.patch_for(edit self, records: [Record], graph: Graph) -> List<u8>? {
+  proved require @is_for(records) and have_homes(records)
+  claim @is_for(records)
+  claim if result is some(found) { is_patch_for(records, found, graph) }
+
   if records.is_empty() { return none }
   before = try @segments(records, records.size - 1)
   found = try patch.between(before, graph.segments)
+
+  // The search isn't proved, and a wrong patch would spoil every later network.
+  if patch.apply(before, found) != graph.segments { panic("a patch makes the new list") }
   if found.size < segment_size * graph.segments.size { found } else { none }
 }
 

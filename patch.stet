@@ -25,18 +25,70 @@ table Edit | removed: Int | inserted: Int {
   insert   | 0            | 1
 }
 
+// The bytes are the whole list.
+pub spec fn lists(bytes: [u8], segments: [Segment]) -> Bool {
+  bytes.size == segment_size * segments.size and segments == listed(bytes)
+}
+
+pub spec fn listed(bytes: [u8]) -> [Segment] {
+  claim result.size == bytes.size / segment_size
+
+  range_list(0, bytes.size / segment_size).map(number => spelled_at(bytes, segment_size * number))
+}
+
+spec fn spelled_at(bytes: [u8], at: Int) -> Segment {
+  Segment {
+    from: bytes.le32(at) else 0,
+    to: bytes.le32(at + 4) else 0,
+    length: bytes.le32(at + 8) else 0,
+  }
+}
+
+// What the edits from `at` on make of the rest of the old list.
+pub spec fn patched(rest: [Segment], patch: [u8], at: Int) -> List<Segment>? {
+  decreases patch.size - at
+
+  if not 0 <= at < patch.size { return copy rest }
+  (code, next) = (Int(leb128.first(patch[at..])), at + leb128.end(patch[at..], 0))
+  (kept, removed) = (code / 4, code % 2)
+  if next == at or kept + removed > rest.size { return none }
+  if code % 4 < 2 {
+    return rest[..kept] + try patched(rest[kept + removed..], patch, next)
+  }
+
+  if next + segment_size > patch.size { return none }
+  rest[..kept]
+    + [spelled_at(patch, next)]
+    + try patched(rest[kept + removed..], patch, next + segment_size)
+}
+
 pub fn write_whole(segments: [Segment]) -> List<u8> {
+  claim lists(result, segments)
+
   var bytes = List<u8>()
   bytes.reserve_exact(segment_size * segments.size)
-  for segment in segments { put_segment(edit bytes, segment) }
+  for done, segment in segments {
+    invariant bytes.size == segment_size * done
+      and every number in 0..done { spelled_at(bytes, segment_size * number) == segments[number] }
+
+    put_segment(edit bytes, segment)
+  }
+
   bytes
 }
 
 pub fn read_whole(bytes: [u8]) -> List<Segment> {
+  claim result == listed(bytes)
+
   List.filled_by(bytes.size / segment_size, number => segment_at(bytes, segment_size * number))
 }
 
 fn put_segment(edit bytes: List<u8>, segment: Segment) {
+  claim bytes.size == old bytes.size + segment_size and spelled_at(bytes, old bytes.size) == segment
+  claim every at in 0..=old bytes.size - segment_size {
+    spelled_at(bytes, at) == spelled_at(old bytes, at)
+  }
+
   bytes.put_le32(segment.from)
   bytes.put_le32(segment.to)
   bytes.put_le32(segment.length)
@@ -44,6 +96,7 @@ fn put_segment(edit bytes: List<u8>, segment: Segment) {
 
 inline fn segment_at(bytes: [u8], at: Size) -> Segment {
   require at + segment_size <= bytes.size
+  claim result == spelled_at(bytes, at)
 
   Segment {
     from: bytes.load_le32(at),
@@ -54,9 +107,18 @@ inline fn segment_at(bytes: [u8], at: Size) -> Segment {
 
 // Returns none if the bytes aren't a patch for this list.
 pub fn apply(before: [Segment], patch: [u8]) -> List<Segment>? {
+  claim result == patched(before, patch, 0)
+
   var after = List<Segment>(), rest = before, at = 0
   after.reserve_exact(before.size + patch.size / segment_size)
   while at < patch.size {
+    invariant 0 <= at
+      and if patched(rest, patch, at) is some(more) {
+        patched(before, patch, 0) == after + more
+      } else {
+        patched(before, patch, 0) is none
+      }
+
     code = try leb128.read(patch, edit at)
     (kept, removed) = (Int(code / 4), Int(code % 2))
     if kept + removed > rest.size { return none }

@@ -16,6 +16,7 @@ pub type Prepared {
   codebooks: Map<Int, Frozen<Codebook>> = Map(),  // By the batch whose record has each.
   batches: Map<Int, Batch> = Map(),
 }
+  claim @navigator.is_for(@network.graph)
 
 pub fn Prepared.new(home: Size, take network: Network) -> Prepared {
   Prepared { home, navigator: Navigator.new(network), network }

@@ -77,6 +77,11 @@ pub spec fn Record.is_left_of(self, original: Record) -> Bool {
     and (@trips is none or @trips == original.trips)
 }
 
+// They're the first of the originals, except for some parts.
+pub spec fn are_left_of(left: [Record], originals: [Record]) -> Bool {
+  left.size <= originals.size and every batch, each in left { each.is_left_of(originals[batch]) }
+}
+
 pub proof fn is_read_one_way(previous: u32, bytes: [u8], a: Record, b: Record) {
   require is_read_as(previous, bytes, a) and is_read_as(previous, bytes, b)
   claim a == b
