@@ -1,11 +1,13 @@
 // Keeps batches of trips with their codebooks and networks. record.stet describes the bytes.
 
+part proofs/archive
+
 import ./detours { Codec }
-import ./graph { BadTrip }
-import ./maps { Maps, have_homes, home_of }
+import ./graph { BadTrip, Graph }
+import ./maps { Maps, have_homes, home_of, segments_of }
 import ./network { Network }
-import ./prepared { Prepared }
-import ./record { Header, Record }
+import ./prepared { Added, Prepared, has_parts }
+import ./record { Header, Record, is_part, is_read_as }
 
 // With `cut_short`, the complete batches take `complete_size` bytes. With `damaged`, the batches
 // before `first_batch` are intact, and later ones may be.
@@ -53,6 +55,7 @@ pub type Archive {
   prepared: Prepared? = none,
 }
   claim have_homes(@records) and @maps.is_for(@records)
+  claim if @prepared is some(ready) { is_ready(ready, @records) }
 
 // Checks all of the bytes, and keeps a copy of them. No bytes at all are an empty archive.
 pub fn Archive.open(bytes: [u8]) -> Archive fails NotAnArchive {
@@ -73,10 +76,16 @@ pub fn Archive.open(bytes: [u8]) -> Archive fails NotAnArchive {
 
 // Takes in the record at the start of some bytes, and returns its size.
 fn Archive.read_record(edit self, bytes: [u8]) -> Size fails record.Unreadable {
+  claim if succeeds {
+    @records.last() is some(last)
+      and @records == old @records + [last]
+      and is_read_as(last_checksum(old @records), bytes, last)
+  }
+
   found = record.read(last_checksum(@records), bytes)
   if not can_follow(@records, found) { fail :damaged }
   if not found.is_intact() { @note(:damaged(@records.size)) }
-  proof @maps.stays_right(@records, @records + [found])
+  proof keeps_caches(@records, found, @maps, @prepared)
   @records.push(found)
   found.size
 }
@@ -101,13 +110,18 @@ fn can_follow(records: [Record], next: Record) -> Bool {
 // Adds a batch of trips on the codec's network, and returns the bytes to put at the end of the
 // stored archive. If those can't be stored, open the archive again before adding more.
 pub fn Archive.add(edit self, edit codec: Codec, trips: [List<u32>]) -> List<u8> fails BadAddition {
-  if @condition != :whole { fail :not_whole }
-
-  var encoded = List<u8>()
-  for number, trip in trips {
-    encoded.append(codec.encode(trip) catch problem { fail :bad_trip(number, problem) })
+  claim succeeds == (old @condition == :whole and every trip in trips { codec.can_drive(trip) })
+  claim if fails { identical(self, old self) }
+  claim codec.matches(old codec)
+  claim if succeeds {
+    @size() == (old self).size() + 1 and @keeps(old self) and every network: Network {
+      if codec.is_for(network) { @holds((old self).size(), network, trips) }
+    }
   }
 
+  if @condition != :whole { fail :not_whole }
+
+  encoded = encode_all(edit codec, trips)
   (network, segments) = @maps.store(@records, codec.graph)
   saved = codec.save_codebook()
   earlier = @records.find_where(each => each.codebook is some(stored) and stored.value == saved)
@@ -122,7 +136,41 @@ pub fn Archive.add(edit self, edit codec: Codec, trips: [List<u32>]) -> List<u8>
 
   // Reading it back leaves the archive just as opening it again would.
   _ = @read_record(bytes) catch _ { panic("a record that was just written can be read") }
+  prove every added: Added {
+    if is_encoded_by(codec, added, encoded) and added.trips == trips {
+      is_driven_on(@records, @records.size - 1, codec.graph)
+        and added.is_in(@records, @records.size - 1)
+    }
+  } by {
+    has_what_was_added(old @records, @records[@records.size - 1], segments, encoded, added)
+  }
+
   bytes
+}
+
+fn encode_all(edit codec: Codec, trips: [List<u32>]) -> List<u8> fails BadAddition {
+  claim succeeds == every trip in trips { codec.can_drive(trip) }
+  claim codec.matches(old codec)
+  claim if succeeds {
+    any added: Added { is_encoded_by(codec, added, result) and added.trips == trips }
+  }
+
+  var encoded = List<u8>()
+  spec var added = Added { graph: codec.graph, codebook: codec.codebook, trips: [], starts: [0] }
+  for number, trip in trips {
+    invariant codec.matches(old codec)
+      and is_encoded_by(codec, added, encoded)
+      and added.trips == trips[..number]
+    invariant every earlier in trips[..number] { codec.can_drive(earlier) }
+
+    piece = codec.encode(trip) catch problem { fail :bad_trip(number, problem) }
+    proof added.takes_one_more(encoded, piece, trip)
+    spec added = added.with_trip(trip, piece.size)
+    encoded.append(piece)
+  }
+
+  prove is_encoded_by(codec, added, encoded)
+  encoded
 }
 
 // Fails if damage hides how many batches there are.
@@ -145,20 +193,67 @@ pub fn Archive.counts(self, batch: Int) -> Counts fails BadRead {
 
 // Returns the network that a batch's trips were driven on.
 pub fn Archive.network(edit self, batch: Int) -> Network fails BadRead {
+  claim @matches(old self)
+  claim every network: Network {
+    if @has_network(batch, network) {
+      succeeds
+        and result.junction_count == network.junction_count
+        and result.segments == network.segments
+    }
+  }
+
+  claim if succeeds { @has_network(batch, result) }
+
   @prepare(batch)
   some(ready) = @prepared else panic("it was just prepared")
   ready.network
 }
 
 pub fn Archive.trips(edit self, batch: Int) -> List<List<u32>> fails BadRead {
+  claim @matches(old self)
+  claim every network: Network {
+    every added: List<List<u32>> {
+      if @holds(batch, network, added) { succeeds and result == added }
+    }
+  }
+
+  claim if succeeds {
+    result.size == @counts(batch).trips and (result.is_empty() or @can_read(batch))
+  }
+
   var trips = List<List<u32>>()
-  for number in 0..@counts(batch).trips { trips.push(@trip(batch, number)) }
+  for number in 0..@counts(batch).trips {
+    invariant @matches(old self) and trips.size == number and (number == 0 or @can_read(batch))
+    invariant every network: Network {
+      every added: List<List<u32>> {
+        if @holds(batch, network, added) { trips.is_prefix_of(added) }
+      }
+    }
+
+    trips.push(@trip(batch, number))
+  }
+
   trips
 }
 
 // The first read from a batch finds where its trips start. Later ones just decode the trip, until a
 // batch on another network is read.
 pub fn Archive.trip(edit self, batch: Int, number: Int) -> List<u32> fails BadRead {
+  claim @matches(old self)
+  claim every network: Network {
+    every trips: List<List<u32>> {
+      if @holds(batch, network, trips) {
+        if trips.get(number) is some(trip) {
+          succeeds and result == trip
+        } else {
+          fails :no_such_trip
+        }
+      }
+    }
+  }
+
+  claim if succeeds { @can_read(batch) }
+
   if not 0 <= number < @counts(batch).trips { fail :no_such_trip }
   @prepare(batch)
   edit ready = @prepared else panic("it was just prepared")
@@ -166,6 +261,15 @@ pub fn Archive.trip(edit self, batch: Int, number: Int) -> List<u32> fails BadRe
 }
 
 fn Archive.prepare(edit self, batch: Int) fails BadRead {
+  claim @matches(old self)
+  claim if succeeds {
+    @prepared is some(ready) and @has_network(batch, ready.network)
+  }
+
+  claim every network: Network {
+    if @has_network(batch, network) { succeeds }
+  }
+
   counts = @counts(batch)
   home = home_of(@records, batch)
   if @prepared?.home == home { return }
@@ -176,4 +280,33 @@ fn Archive.prepare(edit self, batch: Int) fails BadRead {
   if segments.size != counts.segments { fail :damaged }
   @prepared =
     Prepared.new(home, Network.new(counts.junctions, segments.value) catch _ { fail :damaged })
+}
+
+// The number of batches that were found.
+pub spec fn Archive.size(self) -> Int { @records.size }
+
+pub spec fn Archive.has_network(self, batch: Int, network: Network) -> Bool {
+  is_driven_on(@records, batch, network.graph)
+}
+
+// The batch is these trips, on this network.
+pub spec fn Archive.holds(self, batch: Int, network: Network, trips: [List<u32>]) -> Bool {
+  @has_network(batch, network) and any added: Added {
+    added.is_on(network.graph) and added.trips == trips and added.is_in(@records, batch)
+  }
+}
+
+// Nothing that the batch depends on was lost.
+pub spec fn Archive.can_read(self, batch: Int) -> Bool {
+  segments_of(@records, batch) is not none and has_parts(@records, batch)
+}
+
+// It starts with the other's batches.
+pub spec fn Archive.keeps(self, earlier: Archive) -> Bool { earlier.records.is_prefix_of(@records) }
+
+// The two differ only in what they keep ready for reading.
+pub spec fn Archive.matches(self, other: Archive) -> Bool {
+  @records == other.records
+    and @condition == other.condition
+    and @has_lost_end == other.has_lost_end
 }

@@ -204,6 +204,15 @@ pub fn Codebook.decode(self, bytes: [u8]) -> Route? fails Damaged {
 
 // Returns how many bytes the first route takes, where more may follow it.
 pub fn Codebook.size_of_first(self, bytes: [u8]) -> Size fails Damaged {
+  claim every route: Route? {
+    every size in 0..=bytes.size {
+      if @spells(bytes[..size], route) { succeeds and result == size }
+    }
+  }
+
+  claim if succeeds { result <= bytes.size }
+
+  prove every size in 0..=bytes.size { bits_of(bytes[..size]).is_prefix_of(bits_of(bytes)) }
   var input = Reader.new(bytes)
   _ = @read_fields(edit input)
   input.position.ceil_div(8)

@@ -37,7 +37,7 @@ pub type BadRead = archive.BadRead
 // rest, so give each thread one.
 pub type Codec {
   internal readonly graph: Frozen<Graph>,
-  codebook: Frozen<Codebook>,
+  internal readonly codebook: Frozen<Codebook>,
   check_key: u64,
   navigator: Navigator,
 }
