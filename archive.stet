@@ -2,12 +2,13 @@
 
 part proofs/archive
 
+import ./check_byte { differ_only_at }
 import ./detours { Codec }
 import ./graph { BadTrip, Graph }
 import ./maps { Maps, have_homes, home_of, segments_of }
 import ./network { Network }
 import ./prepared { Added, Prepared, has_parts }
-import ./record { Header, Record, is_part, is_read_as }
+import ./record { Header, Record, Unreadable, are_left_of, is_part, is_read_as, problem_of }
 
 // With `cut_short`, the complete batches take `complete_size` bytes. With `damaged`, the batches
 // before `first_batch` are intact, and later ones may be.
@@ -54,13 +55,24 @@ pub type Archive {
   maps: Maps = Maps.new(),
   prepared: Prepared? = none,
 }
-  claim have_homes(@records) and @maps.is_for(@records)
+  claim are_in_place(@records) and @maps.is_for(@records)
   claim if @prepared is some(ready) { is_ready(ready, @records) }
 
 // Checks all of the bytes, and keeps a copy of them. No bytes at all are an empty archive.
 pub fn Archive.open(bytes: [u8]) -> Archive fails NotAnArchive {
+  claim fails == (problem_of(0, bytes) == :foreign)
+  claim if succeeds { result.is_opened_from(bytes) }
+  claim never panics
+  claim terminates
+  claim Network.new never called
+
   var archive = Archive {}, at = 0
   while at < bytes.size {
+    invariant are_read(archive.records, bytes) and at == size_of(archive.records)
+    invariant archive.is_judged(:whole) and not archive.has_lost_end
+    decreases bytes.size - at
+
+    spec before = archive.records
     at += archive.read_record(bytes[at..]) catch problem {
       if problem == :foreign and at == 0 { fail NotAnArchive {} }
       archive.has_lost_end = problem != :cut_short
@@ -69,17 +81,30 @@ pub fn Archive.open(bytes: [u8]) -> Archive fails NotAnArchive {
       )
       break
     }
+
+    proof reads_one_more(before, archive.records[before.size], bytes)
   }
 
   archive
 }
 
 // Takes in the record at the start of some bytes, and returns its size.
-fn Archive.read_record(edit self, bytes: [u8]) -> Size fails record.Unreadable {
+fn Archive.read_record(edit self, bytes: [u8]) -> Size fails Unreadable {
   claim if succeeds {
     @records.last() is some(last)
       and @records == old @records + [last]
       and is_read_as(last_checksum(old @records), bytes, last)
+      and result == last.size
+  }
+
+  claim if fails problem {
+    identical(self, old self) and is_stopped_by(@records, bytes, problem)
+  }
+
+  claim @has_lost_end == old @has_lost_end
+    and if (old self).is_judged(:whole) { @is_judged(:whole) }
+  claim if succeeds and old @condition == :whole and @records[@records.size - 1].is_intact() {
+    @condition == :whole
   }
 
   found = record.read(last_checksum(@records), bytes)
@@ -99,6 +124,8 @@ fn Archive.note(edit self, problem: Condition) {
 
 // Only a forged header, or one whose checksum is right by chance, fails this.
 fn can_follow(records: [Record], next: Record) -> Bool {
+  claim result == is_in_place(records, records.size, next)
+
   Header { trip_count, codebook_home, network } = next.header
   number = u64(records.size)
   codebook_home <= number
@@ -113,6 +140,11 @@ pub fn Archive.add(edit self, edit codec: Codec, trips: [List<u32>]) -> List<u8>
   claim succeeds == (old @condition == :whole and every trip in trips { codec.can_drive(trip) })
   claim if fails { identical(self, old self) }
   claim codec.matches(old codec)
+  claim Network.new never called
+  claim every stored: List<u8> {
+    if succeeds and (old self).is_stored_as(stored) { @is_stored_as(stored + result) }
+  }
+
   claim if succeeds {
     @size() == (old self).size() + 1 and @keeps(old self) and every network: Network {
       if codec.is_for(network) { @holds((old self).size(), network, trips) }
@@ -136,6 +168,12 @@ pub fn Archive.add(edit self, edit codec: Codec, trips: [List<u32>]) -> List<u8>
 
   // Reading it back leaves the archive just as opening it again would.
   _ = @read_record(bytes) catch _ { panic("a record that was just written can be read") }
+  prove every stored: List<u8> {
+    if (old self).is_stored_as(stored) { @is_stored_as(stored + bytes) }
+  } by {
+    appends(old @records, stored, @records[@records.size - 1], bytes)
+  }
+
   prove every added: Added {
     if is_encoded_by(codec, added, encoded) and added.trips == trips {
       is_driven_on(@records, @records.size - 1, codec.graph)
@@ -309,4 +347,14 @@ pub spec fn Archive.matches(self, other: Archive) -> Bool {
   @records == other.records
     and @condition == other.condition
     and @has_lost_end == other.has_lost_end
+}
+
+// It's a whole archive, and these are its bytes.
+pub spec fn Archive.is_stored_as(self, bytes: [u8]) -> Bool {
+  @condition == :whole and not @has_lost_end and are_stored_as(@records, bytes)
+}
+
+// It has the first of the other's batches, though parts of them may be lost.
+pub spec fn Archive.is_left_of(self, original: Archive) -> Bool {
+  are_left_of(@records, original.records)
 }
