@@ -1,8 +1,9 @@
-// The spec's three rules, and those for checked trips, as claims about the calls that a user makes.
-// A codec here can be in any state, so each holds whatever the codec was used for before.
+// The spec's three rules, and those for checked trips and archives, as claims about the calls that
+// a user makes. A codec here can be in any state, so each holds whatever the codec was used for
+// before.
 
 import ./check_byte
-import ./detours { Codec, Network }
+import ./detours { Archive, Codec, Network }
 import ./paths
 
 // Every trip that can be driven comes back segment for segment, and any other is refused.
@@ -83,4 +84,96 @@ pub fn refuses_damaged_byte(
   damaged[at] ^= flipped_bits
   proof check_byte.notices_one_byte(decoder.key(), bytes, damaged, at)
   decoder.decode_checked(damaged)
+}
+
+// No bytes are an archive to start from. `add` claims that its bytes keep the archive stored, and
+// that the new batch holds its trips and network, which is all that the next three need.
+pub fn starts_empty() -> Archive {
+  claim succeeds and result.is_stored_as([]) and result.size() == 0
+
+  Archive.open([])
+}
+
+// Opening an archive's bytes gives the archive that wrote them.
+pub fn reopens(archive: Archive, stored: [u8]) -> Archive {
+  proved require archive.is_stored_as(stored)
+  claim succeeds and result.matches(archive) and result.is_stored_as(stored)
+
+  proof archive.is_recognized(stored, stored)
+  reopened = Archive.open(stored)
+  proof reopened.finds_all(stored, archive, stored)
+  reopened
+}
+
+// A batch's trips come back with their network, from the bytes alone, whatever bytes come after it.
+// Those may be later batches, or be cut short or damaged.
+pub fn comes_back_from_archive(
+  edit archive: Archive,
+  stored: List<u8>,
+  network: Network,
+  edit codec: Codec,
+  trips: [List<u32>],
+  later: [u8],
+) -> (Network, List<List<u32>>) {
+  proved require archive.is_stored_as(stored) and codec.is_for(network)
+  claim succeeds == every trip in trips { network.can_drive(trip) }
+  claim if succeeds { is_same(result.0, network) and result.1 == trips }
+
+  batch = archive.batch_count()
+  var bytes = stored + archive.add(edit codec, trips)
+  spec added = bytes
+  bytes.extend(later)
+  proof archive.is_recognized(added, bytes)
+  var reopened = Archive.open(bytes)
+  proof reopened.finds_all(bytes, archive, added)
+  proof reopened.still_holds(archive, batch, network, trips)
+  (reopened.network(batch), reopened.trips(batch))
+}
+
+// An archive that's cut short opens with the first of its batches, and isn't called damaged.
+pub fn survives_cut(archive: Archive, stored: [u8], size: Size) -> Archive {
+  proved require archive.is_stored_as(stored)
+  claim succeeds and result.is_left_of(archive) and result.condition is not :damaged(_)
+
+  cut = stored.first_items(size)
+  proof archive.is_recognized(stored, cut)
+  opened = Archive.open(cut)
+  proof opened.survives_cut(cut, archive, stored)
+  opened
+}
+
+// One with a changed byte opens too, and is always called damaged.
+pub fn notices_changed_byte(archive: Archive, stored: [u8], at: Size, flipped_bits: u8) -> Archive {
+  proved require archive.is_stored_as(stored) and at < stored.size and flipped_bits != 0
+  claim succeeds and result.is_left_of(archive) and result.condition is :damaged(_)
+
+  var changed = copy stored
+  changed[at] ^= flipped_bits
+  proof archive.is_still_recognized(stored, changed, at)
+  opened = Archive.open(changed)
+  proof opened.notices_change(changed, archive, stored, at)
+  opened
+}
+
+// What's left after either of those never gives a wrong network or trip.
+pub fn is_never_wrong(
+  edit left: Archive,
+  original: Archive,
+  batch: Int,
+  network: Network,
+  trips: [List<u32>],
+  number: Int,
+) -> Bool {
+  proved require left.is_left_of(original) and original.holds(batch, network, trips)
+  claim result
+
+  proof left.is_never_wrong(original, batch, network, trips)
+  is_network_right = is_same(left.network(batch), network) catch _ { true }
+  are_trips_right = (left.trips(batch) == trips) catch _ { true }
+  is_trip_right = (trips.get(number) == left.trip(batch, number)) catch _ { true }
+  is_network_right and are_trips_right and is_trip_right
+}
+
+fn is_same(a: Network, b: Network) -> Bool {
+  a.junction_count == b.junction_count and a.segments == b.segments
 }

@@ -211,3 +211,187 @@ proof fn appends(records: [Record], stored: [u8], next: Record, bytes: [u8]) {
   prove (stored + bytes)[stored.size..] == bytes
   reads_one_more(records, next, stored + bytes)
 }
+
+proof fn are_read_one_way(records: [Record], more: [Record], bytes: [u8], count: Int) {
+  require are_read(records, bytes) and are_read(more, bytes)
+  require 0 <= count <= min(records.size, more.size)
+  decreases count
+  claim start_of(records, count) == start_of(more, count)
+  claim every batch in 0..count { records[batch] == more[batch] }
+
+  if count > 0 {
+    are_read_one_way(records, more, bytes, count - 1)
+    prove is_read(records, bytes, count - 1) and is_read(more, bytes, count - 1)
+    record.is_read_one_way(
+      checksum_before(records, count - 1),
+      bytes[start_of(records, count - 1)..],
+      records[count - 1],
+      more[count - 1],
+    )
+  }
+}
+
+// Opening finds every batch of an archive that the bytes start with.
+pub proof fn Archive.finds_all(self, bytes: [u8], earlier: Archive, stored: [u8]) {
+  require @is_opened_from(bytes) and earlier.is_stored_as(stored) and stored.is_prefix_of(bytes)
+  claim @keeps(earlier)
+  claim if bytes == stored { @is_stored_as(stored) and @matches(earlier) }
+
+  spec count = min(@records.size, earlier.records.size)
+  ignore_rest(earlier.records, stored, bytes)
+  are_read_one_way(@records, earlier.records, bytes, count)
+  if count < earlier.records.size {
+    spec rest = bytes[size_of(@records)..]
+    prove is_read(earlier.records, bytes, count)
+    prove is_in_place(@records, count, earlier.records[count])
+    prove every next: Record {
+      if is_read_as(checksum_before(@records, count), rest, next) { next == earlier.records[count] }
+    } by {
+      record.is_read_one_way(checksum_before(@records, count), rest, next, earlier.records[count])
+    }
+  }
+
+  if count < @records.size { prove is_read(@records, bytes, count) }
+}
+
+// Bytes that start as an archive's do are never refused.
+pub proof fn Archive.is_recognized(self, stored: [u8], bytes: [u8]) {
+  require @is_stored_as(stored)
+  require bytes.is_prefix_of(stored) or (stored.size > 0 and stored.is_prefix_of(bytes))
+  claim problem_of(0, bytes) != :foreign
+
+  if @records.size > 0 {
+    prove is_read(@records, stored, 0)
+    if bytes.size < @records[0].size {
+      record.notices_cut(0, stored, bytes, @records[0])
+    } else {
+      record.ignores_rest(0, stored, bytes, @records[0])
+    }
+  }
+}
+
+// A cut leaves the complete batches, and the size that it reports is theirs.
+pub proof fn Archive.survives_cut(self, cut: [u8], original: Archive, stored: [u8]) {
+  require @is_opened_from(cut) and original.is_stored_as(stored) and cut.is_prefix_of(stored)
+  claim original.keeps(self) and @is_left_of(original)
+  claim match @condition {
+    :whole => @is_stored_as(cut)
+    :cut_short(size) => size < cut.size and are_stored_as(@records, cut[..size])
+    :damaged(_) => false
+  }
+
+  spec count = min(@records.size, original.records.size)
+  spec end = size_of(@records)
+  ignore_rest(@records, cut, stored)
+  ignore_rest(@records, cut, cut[..end])
+  are_read_one_way(@records, original.records, stored, count)
+  if count < @records.size { prove is_read(@records, stored, count) }
+  if end < cut.size {
+    spec (previous, next) = (checksum_before(@records, count), original.records[count])
+    prove is_read(original.records, stored, count)
+    prove is_in_place(@records, count, next)
+    if cut.size - end < next.size {
+      record.notices_cut(previous, stored[end..], cut[end..], next)
+    } else {
+      record.ignores_rest(previous, stored[end..], cut[end..], next)
+      prove every other: Record {
+        if is_read_as(previous, cut[end..], other) { other == next }
+      } by {
+        record.is_read_one_way(previous, cut[end..], other, next)
+      }
+    }
+  }
+}
+
+// How the bytes where one of the originals starts are read, once a byte is changed.
+proof fn reads_changed(originals: [Record], stored: [u8], changed: [u8], at: Int, batch: Int) {
+  spec (start, previous) = (start_of(originals, batch), checksum_before(originals, batch))
+
+  require are_stored_as(originals, stored) and differ_only_at(stored, changed, at)
+  require 0 <= batch < originals.size
+
+  claim start <= changed.size and problem_of(previous, changed[start..]) is none | some(:damaged)
+  claim every left: Record {
+    if is_read_as(previous, changed[start..], left) {
+      left.is_left_of(originals[batch])
+        and if start <= at < start + left.size { not left.is_intact() }
+    }
+  }
+
+  prove is_read(originals, stored, batch)
+  if start <= at < start + originals[batch].size {
+    record.notices_change(previous, stored[start..], changed[start..], at - start, originals[batch])
+  } else {
+    record.ignores_rest(previous, stored[start..], changed[start..], originals[batch])
+    prove every left: Record {
+      if is_read_as(previous, changed[start..], left) { left == originals[batch] }
+    } by {
+      record.is_read_one_way(previous, changed[start..], left, originals[batch])
+    }
+  }
+}
+
+proof fn are_read_alike(
+  left: [Record],
+  originals: [Record],
+  stored: [u8],
+  changed: [u8],
+  at: Int,
+  count: Int,
+) {
+  require are_stored_as(originals, stored) and differ_only_at(stored, changed, at)
+  require are_read(left, changed) and 0 <= count <= left.size
+  decreases count
+  claim count <= originals.size and start_of(left, count) == start_of(originals, count)
+  claim every batch in 0..count { left[batch].is_left_of(originals[batch]) }
+  claim if at < start_of(left, count) { not are_intact(left) }
+
+  if count > 0 {
+    are_read_alike(left, originals, stored, changed, at, count - 1)
+    prove is_read(left, changed, count - 1)
+    reads_changed(originals, stored, changed, at, count - 1)
+  }
+}
+
+// One changed byte is always noticed, and never taken for a cut.
+pub proof fn Archive.notices_change(self, changed: [u8], original: Archive, stored: [u8], at: Int) {
+  require @is_opened_from(changed)
+    and original.is_stored_as(stored)
+    and differ_only_at(stored, changed, at)
+  claim @condition is :damaged(_) and @is_left_of(original)
+
+  are_read_alike(@records, original.records, stored, changed, at, @records.size)
+  if size_of(@records) < changed.size {
+    reads_changed(original.records, stored, changed, at, @records.size)
+  }
+}
+
+pub proof fn Archive.is_still_recognized(self, stored: [u8], changed: [u8], at: Int) {
+  require @is_stored_as(stored) and differ_only_at(stored, changed, at)
+  claim problem_of(0, changed) != :foreign
+
+  reads_changed(@records, stored, changed, at, 0)
+}
+
+// Whatever can still be read of a batch is what was added.
+pub proof fn Archive.is_never_wrong(
+  self,
+  original: Archive,
+  batch: Int,
+  network: Network,
+  trips: [List<u32>],
+) {
+  require @is_left_of(original) and original.holds(batch, network, trips)
+  claim if @can_read(batch) { @holds(batch, network, trips) }
+  claim if @counts(batch) returns counts { counts.trips == trips.size }
+  claim every other: Network {
+    if @has_network(batch, other) {
+      other.junction_count == network.junction_count and other.segments == network.segments
+    }
+  }
+
+  maps.is_right_or_lost(@records, original.records, batch)
+  prove every added: Added {
+    if @can_read(batch) and added.is_in(original.records, batch) { added.is_in(@records, batch) }
+  }
+}
