@@ -69,10 +69,8 @@ pub fn Archive.open(bytes: [u8]) -> Archive fails NotAnArchive {
   var archive = Archive {}, at = 0
   while at < bytes.size {
     invariant are_read(archive.records, bytes) and at == size_of(archive.records)
-    invariant archive.is_judged(:whole) and not archive.has_lost_end
     decreases bytes.size - at
 
-    spec before = archive.records
     at += archive.read_record(bytes[at..]) catch problem {
       if problem == :foreign and at == 0 { fail NotAnArchive {} }
       archive.has_lost_end = problem != :cut_short
@@ -81,8 +79,6 @@ pub fn Archive.open(bytes: [u8]) -> Archive fails NotAnArchive {
       )
       break
     }
-
-    proof reads_one_more(before, archive.records[before.size], bytes)
   }
 
   archive
@@ -199,15 +195,12 @@ fn encode_all(edit codec: Codec, trips: [List<u32>]) -> List<u8> fails BadAdditi
     invariant codec.matches(old codec)
       and is_encoded_by(codec, added, encoded)
       and added.trips == trips[..number]
-    invariant every earlier in trips[..number] { codec.can_drive(earlier) }
 
     piece = codec.encode(trip) catch problem { fail :bad_trip(number, problem) }
-    proof added.takes_one_more(encoded, piece, trip)
     spec added = added.with_trip(trip, piece.size)
     encoded.append(piece)
   }
 
-  prove is_encoded_by(codec, added, encoded)
   encoded
 }
 

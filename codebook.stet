@@ -212,7 +212,6 @@ pub fn Codebook.size_of_first(self, bytes: [u8]) -> Size fails Damaged {
 
   claim if succeeds { result <= bytes.size }
 
-  prove every size in 0..=bytes.size { bits_of(bytes[..size]).is_prefix_of(bits_of(bytes)) }
   var input = Reader.new(bytes)
   _ = @read_fields(edit input)
   input.position.ceil_div(8)

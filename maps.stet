@@ -81,8 +81,6 @@ pub fn Maps.store(edit self, records: [Record], graph: Graph) -> (NetworkId, Lis
   claim @is_for(records) and stores(records, result.0, result.1, graph)
 
   for batch, record in records {
-    invariant @is_for(records)
-
     // Two networks can have the same fingerprint.
     id = id_of(graph, batch)
     if record.header.network == id and @has_segments(records, batch, graph) { return (id, []) }

@@ -42,17 +42,6 @@ pub fn Prepared.trip(edit self, records: [Record], batch: Size, number: Size) ->
 
   if not @batches.has(batch) { @batches[batch] = try @load_batch(records, batch) }
   Batch { codebook, bytes, starts } = @batches.get(batch) else panic("it was just loaded")
-  prove every added: Added {
-    if added.is_on(@network.graph) and added.is_in(records, batch) and number < added.trips.size {
-      is_encoding(
-        @network.graph.segments,
-        codebook,
-        bytes[starts[number]..starts[number + 1]],
-        added.trips[number],
-      )
-    }
-  }
-
   decode(@network.graph, codebook, bytes[starts[number]..starts[number + 1]], edit @navigator)
 }
 

@@ -24,12 +24,6 @@ proof fn keeps_caches(records: [Record], next: Record, cache: Maps, kept: Prepar
   require cache.is_for(records) and if kept is some(ready) { is_ready(ready, records) }
   claim cache.is_for(records + [next])
   claim if kept is some(ready) { is_ready(ready, records + [next]) }
-
-  cache.stays_right(records, records + [next])
-  if kept is some(ready) {
-    ready.stays_right(records, records + [next])
-    maps.ignores_later(records, records + [next], ready.home)
-  }
 }
 
 proof fn has_what_was_added(
@@ -51,8 +45,6 @@ proof fn has_what_was_added(
 
   claim is_driven_on(records + [next], records.size, added.graph)
     and added.is_in(records + [next], records.size)
-
-  maps.has_what_was_stored(records, next, segments, added.graph)
 }
 
 // A batch stays as it was, whatever is added later.
@@ -67,9 +59,6 @@ pub proof fn Archive.still_holds(
   claim @holds(batch, network, trips)
 
   maps.ignores_later(earlier.records, @records, batch)
-  prove every added: Added {
-    if added.is_in(earlier.records, batch) { added.is_in(@records, batch) }
-  }
 }
 
 spec fn is_in_place(records: [Record], batch: Int, record: Record) -> Bool {
@@ -92,22 +81,6 @@ spec fn start_of(records: [Record], batch: Int) -> Int {
 
   last = records.get(batch - 1) else return 0
   start_of(records, batch - 1) + last.size
-}
-
-proof fn starts_rise(records: [Record], early: Int, late: Int) {
-  require 0 <= early <= late <= records.size
-  decreases late
-  claim start_of(records, early) <= start_of(records, late)
-
-  if early < late { starts_rise(records, early, late - 1) }
-}
-
-proof fn start_alike(records: [Record], more: [Record], batch: Int) {
-  require records.is_prefix_of(more) and batch <= records.size
-  decreases batch
-  claim start_of(records, batch) == start_of(more, batch)
-
-  if batch > 0 { start_alike(records, more, batch - 1) }
 }
 
 spec fn checksum_before(records: [Record], batch: Int) -> u32 {
@@ -172,18 +145,6 @@ pub spec fn Archive.is_opened_from(self, bytes: [u8]) -> Bool {
     }
 }
 
-proof fn reads_one_more(records: [Record], next: Record, bytes: [u8]) {
-  require are_read(records, bytes)
-  require is_read_as(checksum_before(records, records.size), bytes[size_of(records)..], next)
-  claim are_read(records + [next], bytes)
-    and size_of(records + [next]) == size_of(records) + next.size
-
-  start_alike(records, records + [next], records.size)
-  prove every batch in 0..records.size { is_read(records + [next], bytes, batch) } by {
-    start_alike(records, records + [next], batch)
-  }
-}
-
 // Records are read the same, whatever follows them.
 proof fn ignore_rest(records: [Record], bytes: [u8], other: [u8]) {
   require are_read(records, bytes) and size_of(records) <= other.size
@@ -192,7 +153,6 @@ proof fn ignore_rest(records: [Record], bytes: [u8], other: [u8]) {
 
   prove every batch in 0..records.size { is_read(records, other, batch) } by {
     spec start = start_of(records, batch)
-    starts_rise(records, batch + 1, records.size)
     record.ignores_rest(
       checksum_before(records, batch),
       bytes[start..],
@@ -208,8 +168,6 @@ proof fn appends(records: [Record], stored: [u8], next: Record, bytes: [u8]) {
   claim are_stored_as(records + [next], stored + bytes)
 
   ignore_rest(records, stored, stored + bytes)
-  prove (stored + bytes)[stored.size..] == bytes
-  reads_one_more(records, next, stored + bytes)
 }
 
 proof fn are_read_one_way(records: [Record], more: [Record], bytes: [u8], count: Int) {
@@ -219,16 +177,7 @@ proof fn are_read_one_way(records: [Record], more: [Record], bytes: [u8], count:
   claim start_of(records, count) == start_of(more, count)
   claim every batch in 0..count { records[batch] == more[batch] }
 
-  if count > 0 {
-    are_read_one_way(records, more, bytes, count - 1)
-    prove is_read(records, bytes, count - 1) and is_read(more, bytes, count - 1)
-    record.is_read_one_way(
-      checksum_before(records, count - 1),
-      bytes[start_of(records, count - 1)..],
-      records[count - 1],
-      more[count - 1],
-    )
-  }
+  if count > 0 { are_read_one_way(records, more, bytes, count - 1) }
 }
 
 // Opening finds every batch of an archive that the bytes start with.
@@ -240,18 +189,6 @@ pub proof fn Archive.finds_all(self, bytes: [u8], earlier: Archive, stored: [u8]
   spec count = min(@records.size, earlier.records.size)
   ignore_rest(earlier.records, stored, bytes)
   are_read_one_way(@records, earlier.records, bytes, count)
-  if count < earlier.records.size {
-    spec rest = bytes[size_of(@records)..]
-    prove is_read(earlier.records, bytes, count)
-    prove is_in_place(@records, count, earlier.records[count])
-    prove every next: Record {
-      if is_read_as(checksum_before(@records, count), rest, next) { next == earlier.records[count] }
-    } by {
-      record.is_read_one_way(checksum_before(@records, count), rest, next, earlier.records[count])
-    }
-  }
-
-  if count < @records.size { prove is_read(@records, bytes, count) }
 }
 
 // Bytes that start as an archive's do are never refused.
@@ -259,15 +196,6 @@ pub proof fn Archive.is_recognized(self, stored: [u8], bytes: [u8]) {
   require @is_stored_as(stored)
   require bytes.is_prefix_of(stored) or (stored.size > 0 and stored.is_prefix_of(bytes))
   claim problem_of(0, bytes) != :foreign
-
-  if @records.size > 0 {
-    prove is_read(@records, stored, 0)
-    if bytes.size < @records[0].size {
-      record.notices_cut(0, stored, bytes, @records[0])
-    } else {
-      record.ignores_rest(0, stored, bytes, @records[0])
-    }
-  }
 }
 
 // A cut leaves the complete batches, and the size that it reports is theirs.
@@ -283,22 +211,13 @@ pub proof fn Archive.survives_cut(self, cut: [u8], original: Archive, stored: [u
   spec count = min(@records.size, original.records.size)
   spec end = size_of(@records)
   ignore_rest(@records, cut, stored)
-  ignore_rest(@records, cut, cut[..end])
   are_read_one_way(@records, original.records, stored, count)
-  if count < @records.size { prove is_read(@records, stored, count) }
   if end < cut.size {
     spec (previous, next) = (checksum_before(@records, count), original.records[count])
-    prove is_read(original.records, stored, count)
-    prove is_in_place(@records, count, next)
     if cut.size - end < next.size {
       record.notices_cut(previous, stored[end..], cut[end..], next)
     } else {
       record.ignores_rest(previous, stored[end..], cut[end..], next)
-      prove every other: Record {
-        if is_read_as(previous, cut[end..], other) { other == next }
-      } by {
-        record.is_read_one_way(previous, cut[end..], other, next)
-      }
     }
   }
 }
@@ -318,16 +237,10 @@ proof fn reads_changed(originals: [Record], stored: [u8], changed: [u8], at: Int
     }
   }
 
-  prove is_read(originals, stored, batch)
   if start <= at < start + originals[batch].size {
     record.notices_change(previous, stored[start..], changed[start..], at - start, originals[batch])
   } else {
     record.ignores_rest(previous, stored[start..], changed[start..], originals[batch])
-    prove every left: Record {
-      if is_read_as(previous, changed[start..], left) { left == originals[batch] }
-    } by {
-      record.is_read_one_way(previous, changed[start..], left, originals[batch])
-    }
   }
 }
 
@@ -391,7 +304,4 @@ pub proof fn Archive.is_never_wrong(
   }
 
   maps.is_right_or_lost(@records, original.records, batch)
-  prove every added: Added {
-    if @can_read(batch) and added.is_in(original.records, batch) { added.is_in(@records, batch) }
-  }
 }

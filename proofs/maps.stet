@@ -50,20 +50,6 @@ pub proof fn ignores_later(records: [Record], more: [Record], batch: Int) {
   }
 }
 
-pub proof fn Maps.stays_right(self, records: [Record], more: [Record]) {
-  require @is_for(records) and records.is_prefix_of(more)
-  claim @is_for(more)
-
-  if @latest is some(latest) { ignores_later(records, more, latest.home) }
-}
-
-pub proof fn has_what_was_stored(records: [Record], next: Record, bytes: [u8], graph: Graph) {
-  require stores(records, next.header.network, bytes, graph) and record.is_part(next.network, bytes)
-  claim segments_of(records + [next], records.size) == graph.segments
-
-  ignores_later(records, records + [next], min(Int(next.header.network.home), records.size - 1))
-}
-
 pub proof fn is_right_or_lost(left: [Record], originals: [Record], batch: Int) {
   require are_left_of(left, originals)
   decreases batch

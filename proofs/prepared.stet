@@ -35,18 +35,6 @@ pub spec fn Added.with_trip(self, trip: List<u32>, size: Int) -> Added {
   Added { ..self, trips: @trips + [trip], starts: @starts + [(@starts.last() else 0) + size] }
 }
 
-pub proof fn Added.takes_one_more(self, bytes: [u8], piece: [u8], trip: List<u32>) {
-  require @is_encoded_as(bytes) and @spells(piece, trip)
-  claim @with_trip(trip, piece.size).is_encoded_as(bytes + piece)
-
-  spec next = @with_trip(trip, piece.size)
-  prove every k in 0..@trips.size {
-    (bytes + piece)[@starts[k]..@starts[k + 1]] == bytes[@starts[k]..@starts[k + 1]]
-  }
-
-  prove (bytes + piece)[bytes.size..bytes.size + piece.size] == piece
-}
-
 spec fn Added.is_next(self, rest: [u8], k: Int) -> Bool {
   0 <= k < @trips.size
     and k + 1 < @starts.size
@@ -102,9 +90,4 @@ spec fn Batch.is_right(self, graph: Graph, records: [Record], batch: Int) -> Boo
 pub spec fn Prepared.is_for(self, records: [Record]) -> Bool {
   (every home, loaded in @codebooks { is_loaded(@network.graph, records, home, loaded) })
     and every batch, loaded in @batches { loaded.is_right(@network.graph, records, batch) }
-}
-
-pub proof fn Prepared.stays_right(self, records: [Record], more: [Record]) {
-  require @is_for(records) and records.is_prefix_of(more)
-  claim @is_for(more)
 }

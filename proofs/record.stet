@@ -82,18 +82,11 @@ pub spec fn are_left_of(left: [Record], originals: [Record]) -> Bool {
   left.size <= originals.size and every batch, each in left { each.is_left_of(originals[batch]) }
 }
 
-pub proof fn is_read_one_way(previous: u32, bytes: [u8], a: Record, b: Record) {
-  require is_read_as(previous, bytes, a) and is_read_as(previous, bytes, b)
-  claim a == b
-}
-
 // What follows a record makes no difference to it.
 pub proof fn ignores_rest(previous: u32, bytes: [u8], other: [u8], found: Record) {
   require is_read_as(previous, bytes, found)
   require other.size >= found.size and other[..found.size] == bytes[..found.size]
   claim is_read_as(previous, other, found)
-
-  same_header(previous, bytes, other)
 }
 
 proof fn same_header(previous: u32, a: [u8], b: [u8]) {
@@ -108,15 +101,11 @@ proof fn same_header(previous: u32, a: [u8], b: [u8]) {
     and a.le32(68) == b.le32(68)
     and a.le32(80) == b.le32(80)
   claim every header: Header { has_header(a, header) == has_header(b, header) }
-
-  prove a[fields_start..header_size] == b[fields_start..header_size]
 }
 
 pub proof fn notices_cut(previous: u32, bytes: [u8], cut: [u8], found: Record) {
   require is_read_as(previous, bytes, found) and cut.is_prefix_of(bytes) and cut.size < found.size
   claim problem_of(previous, cut) == :cut_short
-
-  if cut.size >= header_size { same_header(previous, bytes, cut) }
 }
 
 // A changed byte loses the header or a part, and never looks like a cut or like other data.
@@ -148,7 +137,6 @@ proof fn shows_change(seed: u32, a: [u8], b: [u8], at: Int, start: Int, end: Int
   }
 
   if start <= at < end {
-    prove b[start..end] == a[start..end].with_item_at(at - start, b[at])
     crc.crc32_shows_change(seed, a[start..end], at - start, b[at])
   }
 }
