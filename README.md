@@ -36,7 +36,7 @@ fn main() {
 | `waypoints(trip)`, `waypoint_bits(segment)` | Show the segments by which a trip left the shortest path, and how long each one's code is. |
 | `network.check_trip(trip)`, `network.exits_of(junction)` | Say why a trip can't be driven, and list the segments that leave a junction. |
 
-- **A trip's bytes don't name their codebook, or say whether they're checked.** Store both facts with each batch.
+- **A trip's bytes don't name their codebook, or say whether they're checked.** Store both facts with each batch, or use an archive.
 - **A few bits can stand for a drive across the whole network,** so limit the size of bytes that come from strangers. In the towns below, 5 KB can decode as a million segments.
 - **A codec holds scratch space, so give each thread a copy.** Copies share everything else.
 
@@ -51,6 +51,56 @@ The check can miss these:
 - **Another codebook or network, for up to about 1 trip in 256.** That goes for each pair of codebooks, so a day of varied trips shows the mistake at once. If most of a batch is refused, don't trust the rest. Copies of one trip pass or fail together.
 - **Damage to two or more bytes,** up to about 1 time in 256.
 - **A forged trip, or one in another's place.** Anyone who has the codebook can work out a check byte.
+
+## Archives
+An archive holds batches of trips, with the codebooks and networks that are needed to read them, as the map changes. You store its bytes.
+
+```stet
+import fleet/detours { Archive, Codec, Network, Segment }
+
+// `stored` stands for your file. No bytes at all are an empty archive.
+fn add_day(edit stored: List<u8>, network: Network, trips: [List<u32>]) {
+  var archive = Archive.open(stored)
+  if archive.condition is :cut_short(size) {  // The last addition didn't finish.
+    stored.truncate(size)
+    archive = Archive.open(stored)
+  }
+
+  var codec = Codec.train(network, trips)
+  stored.append(archive.add(edit codec, trips))
+}
+
+fn main() {
+  street = Segment { from: 0, to: 1, length: 40 }
+  way_back = Segment { from: 1, to: 0, length: 40 }
+  var stored = List<u8>()
+  add_day(edit stored, Network.new(2, [street]), [[0]])
+  add_day(edit stored, Network.new(2, [way_back, street]), [[1], [1, 0]])
+
+  var archive = Archive.open(stored)
+  Console.print("{archive.trip(1, 1)} of {archive.batch_count()} days")  // [1, 0] of 2 days
+}
+```
+
+| Call | What it does |
+|-|-|
+| `Archive.open(bytes)` | Checks every byte, and keeps a copy. It fails with `NotAnArchive` for other data. |
+| `condition` | Is `whole`, `cut_short(size)` with the size of the complete batches, or `damaged(batch)` with the first batch that isn't intact. |
+| `add(edit codec, trips)` | Adds a batch on the codec's network, and returns the bytes to put at the end. It fails with `not_whole` or `bad_trip(number, problem)`, and then changes nothing. If you can't store the bytes, open the archive again. |
+| `batch_count()`, `counts(batch)` | Give the number of batches, and one's `trips`, `junctions` and `segments`. |
+| `network(batch)`, `trips(batch)`, `trip(batch, number)` | Read a batch, whose trips have its own network's segment numbers. A failure is `no_such_batch`, `no_such_trip` or `damaged`. |
+
+- **A batch takes 84 bytes and its trips' plain forms,** plus its saved codebook and its network if no earlier batch used them. A network takes 12 bytes a segment. If it's the previous batch's with up to 1,000 segments changed, inserted or removed, it takes at most 17 bytes for each of those. The format is described at the top of record.stet and patch.stet.
+- **An archive keeps one network ready,** with the codebooks and batches that have been read on it. Any of those trips then takes about as long as `decode`. Reading from a batch on another network builds that one instead. So read in order, or keep a copy of the archive for each network or thread. Copies share the stored bytes.
+- **A network is rebuilt from the changes that led to it.** With 700,000 segments that takes 0.6 ms for each version, so after ten years of daily changes, the first addition or read takes 2 s more. Reading on to the next day is one step.
+
+**One changed byte is always noticed,** and the batches before it still read. Among a batch's trips, it loses just those trips. In a codebook or a network, it loses the batches that use it, or a network that's stored as changes to it. In a header, it loses all that follows, and `batch_count` fails. A damaged archive can't be added to, so restore it from a backup, or add what still reads to a new one.
+
+Worse damage is nearly always reported in the same way, as is an addition that was stored twice or left out of the middle. But there are limits:
+- **Each header and part has a 32-bit checksum,** which misses about 1 in 4 billion larger changes. Trips or networks could then be wrong.
+- **Bytes that are lost from the middle can look like a cut,** if what's left is too short to complete their batch. Keep what you cut off, unless you know of a crash. Whole batches that are lost from the end leave an earlier archive.
+- **Damage to both the signature and the rest of the first header** makes the bytes not an archive. A crash that leaves zeros in place of the last bytes looks like damage, and not like a cut.
+- **Anyone can forge an archive.** Opening it is safe, but reading builds its network, and 100 bytes can ask for 2^28 junctions. So check `counts` before you read a stranger's.
 
 ## Speed
 `Network.new` joins up the roads that were split at bends, and ranks the other junctions in a contraction hierarchy. It works out the distances between the highest few thousand, which are the core. To find a path, a codec takes the best way through the core as a bound on the distance. If the two ends are near enough for there to be a shorter way, it then searches up from both, within that bound.
@@ -84,12 +134,16 @@ bench/main.stet times the demo's city at any size, and decoding on all cores.
 - `Codec.train` accepts a sample exactly when all of its trips can be driven. A waypoint that those trips have more often never has a longer code. Training sets up the slower search at most once.
 - A saved codebook loads as the same codes. Loading succeeds only if the bytes have their own checksum and the network's fingerprint. The fingerprint is a hash of every bit of every number in the network. That those two notice damage or another network is only tested, and a hash can't notice every change.
 - `Network.new` accepts exactly the networks within the size limit whose segments have a length and join its junctions, and keeps them as they were given.
+- An archive accepts a batch exactly when it's whole and all of the trips can be driven, and is otherwise unchanged. Those trips come back segment for segment, with their network in every number. They do from the archive itself, and from its bytes, whatever bytes come after that batch.
+- An archive that's cut short opens, and isn't called damaged. One with a changed byte opens, and is always called damaged. Neither gives a wrong trip or network.
+- `Archive.open` never panics and always ends, whatever the bytes. Neither it nor `add` builds a network.
 
-proved.stet states the spec's three rules, and those for checked trips, as calls that a user makes. paths.stet and legs.stet define the chosen path and the waypoints, and share no code with the searches. The lemmas are mostly in proofs/, and `stet doc FILE --code` prints a module without its proof.
+proved.stet states the spec's three rules, and those for checked trips and archives, as calls that a user makes. paths.stet and legs.stet define the chosen path and the waypoints, and share no code with the searches. The lemmas are mostly in proofs/, and `stet doc FILE --code` prints a module without its proof.
 
 **Checked at run time.** Some tables are checked as they're made, and the proofs start from those checks. That the checks pass is only tested.
 - `Network.new` checks the joined roads, the nodes' ranks, the shortcuts' segments and the order of the core's links. If one failed, the network would use the slower search, and give the same answers.
 - It also checks the core's distances, and that every arc below the core leads to a higher level. `Codec.train` and `Codec.load` check that Huffman's tree is whole. If one of those failed, the call would panic.
+- `add` checks that the changes it found make the new network, and that it can read what it wrote. If either failed, it would panic.
 - Indexes and sums that the compiler couldn't prove safe are checked where they're used.
 
 **Only tested.**
@@ -103,4 +157,7 @@ proved.stet states the spec's three rules, and those for checked trips, as calls
 - The slower search's work stays in proportion to the network, whatever the mix of lengths, and closed roads don't weaken its bounds while most junctions are on open ones.
 - Networks like roads get a hierarchy. Paths and waypoints also match those of plain versions, which checks the claims' definitions from another side.
 - test/large.stet runs round trips and damaged bytes in a large city, and in networks of awkward shapes and lengths. It also checks that the hierarchy and the slower search give the same bytes.
-- The example above runs and proves in a project that adds the package. slow/user_project.sh tries that, outside the gate.
+- An archive's counts and sizes, and that the same additions give the same bytes after reopening. golden/ pins the bytes of five additions. The number of changes that's found matches a plain version's.
+- A damaged archive names the right batch, and later batches survive damage to its trips. The tests try every cut and every changed byte of a small archive. Reading from a forged one, of up to 255 junctions, doesn't panic.
+- An archive's time and memory, and that it prepares a network once for the batches on it. test/history.stet checks those on a town of 358,800 segments.
+- The examples above run and prove in a project that adds the package. slow/user_project.sh tries that, outside the gate.

@@ -1,6 +1,6 @@
 #!/bin/sh
-# Adds the package to a new project, and runs and proves README.md's example there, with two claims of
-# a user's own. That proves parts of the package again, and can fail where its own proofs pass.
+# Adds the package to a new project, and runs and proves README.md's examples there, with claims
+# of a user's own. That proves parts of the package again, and can fail where its own proofs pass.
 set -e
 package=$(cd "$(dirname "$0")/.." && pwd)
 project=$(mktemp -d)
@@ -10,7 +10,12 @@ cd "$project"
 stet new user tool empty
 cd user
 stet add "$package" fleet/detours
-sed -n '/^```stet$/,/^```$/p' "$package/README.md" | grep -v '^```' > src/main.stet
+
+example() {
+  awk -v wanted="$1" '/^```$/ { on = 0 } on { print } /^```stet$/ { on = ++seen == wanted }' "$package/README.md"
+}
+
+example 1 > src/main.stet
 cat >> src/main.stet <<'END'
 
 pub fn plain(edit codec: Codec, trip: List<u32>) -> List<u32> {
@@ -28,4 +33,19 @@ pub fn checked(edit codec: Codec, trip: List<u32>) -> List<u32> {
 }
 END
 test "$(stet run src/main.stet)" = "[0, 3, 0, 1] from 1 byte"
+stet prove
+
+example 2 > src/main.stet
+cat >> src/main.stet <<'END'
+
+pub fn archived(network: Network, trip: List<u32>) -> List<u32> {
+  claim if succeeds { result == trip }
+
+  var archive = Archive.open([]), codec = Codec.train(network, [])
+  batch = archive.batch_count()
+  _ = archive.add(edit codec, [trip])
+  archive.trip(batch, 0)
+}
+END
+test "$(stet run src/main.stet)" = "[1, 0] of 2 days"
 stet prove
