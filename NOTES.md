@@ -1,10 +1,14 @@
 # Notes
 
 ## Open questions about the spec
-- An archive has to fetch a trip quickly after the first read from its batch, and yet not keep all of
-  its networks. Those clash when reads go back and forth between networks. It keeps one network, so
-  reading from a batch on another one makes the next read a first read again. A caller can keep a
-  copy of the archive for each network. Should it keep more than one itself?
+- A damaged archive is to take a new batch with the bytes that it would have had anyway. That clashes
+  with rule 13 if those bytes would follow a damaged header, or rely on a lost network or codebook,
+  since the batch couldn't be read. Such an addition is still refused, and so is one where the damage
+  hides whether it would. Storing the network or codebook again would let a fleet go on, but with
+  other bytes, against rule 15. Should it do that instead?
+- An archive that's both damaged and cut short refuses additions, and `condition` names only the
+  damage. So a caller has to know for itself where the last complete batch ends. Should a new call
+  tell it?
 
 ## Rules that must always hold
 1. Every trip comes back segment for segment, including loops and U-turns.
@@ -32,6 +36,7 @@
 15. An archive's earlier bytes never change, and the same additions give the same bytes, whether or not
     it was reopened. An addition that fails changes nothing.
 16. An archive that any version stored is read the same by every later one.
+17. Adding never hides damage, and never changes what an earlier batch reads as.
 
 ## Other rules
 - A waypoint is a junction together with the exit that the car took, and is named by that segment's
@@ -49,6 +54,13 @@
 - An archive takes two networks for the same only if every number is. A fingerprint isn't enough.
 - A changed byte in an archive's signature is damage. Bytes aren't an archive only if they start with
   neither the signature nor a header that has the right checksum.
-- An archive that's both damaged and cut short is damaged. Being damaged comes before a bad trip as
-  the reason that an addition fails, and so does being cut short.
+- An archive that's both damaged and cut short is called damaged, but refuses an addition as any
+  that's cut short does.
+- As the reason that an addition fails, being cut short comes before a bad trip, and a bad trip comes
+  before damage. The text of `not_whole` still speaks of any damage, because of rule 12.
+- A lost network may be the new batch's if it has the same fingerprint and counts, and no network that
+  still reads is the same. If the last batch's is lost, a new network may have been stored as changes
+  to it, unless their numbers of segments rule that out.
+- A lost codebook may be the new batch's if it has the same size and its network has the same
+  fingerprint, unless it's one changed byte away from some other codebook and not from this one.
 - Bytes after an archive's last batch are a cut only if they could be the start of another.
