@@ -14,6 +14,10 @@ import ./record { Header, Record, Unreadable, are_left_of, is_part, is_read_as, 
 // before `first_batch` are intact, and later ones may be.
 pub type Condition = whole | cut_short(complete_size: Size) | damaged(first_batch: Size)
 
+// How the bytes end, even if there's damage before that. With `lost`, a damaged header hides
+// whatever batches come after it.
+type Ending = complete | cut_short | lost
+
 pub data Counts { trips: Size, junctions: Size, segments: Size }
 
 pub data NotAnArchive {}
@@ -51,7 +55,7 @@ BadRead is Shown {
 pub type Archive {
   pub readonly condition: Condition = :whole,
   records: List<Record> = [],
-  has_lost_end: Bool = false,  // A damaged header hides whatever batches come after the records.
+  ending: Ending = :complete,
   maps: Maps = Maps.new(),
   prepared: Prepared? = none,
 }
@@ -73,7 +77,7 @@ pub fn Archive.open(bytes: [u8]) -> Archive fails NotAnArchive {
 
     at += archive.read_record(bytes[at..]) catch problem {
       if problem == :foreign and at == 0 { fail NotAnArchive {} }
-      archive.has_lost_end = problem != :cut_short
+      archive.ending = if problem == :cut_short { :cut_short } else { :lost }
       archive.note(
         if problem == :cut_short { :cut_short(at) } else { :damaged(archive.records.size) }
       )
@@ -97,8 +101,7 @@ fn Archive.read_record(edit self, bytes: [u8]) -> Size fails Unreadable {
     identical(self, old self) and is_stopped_by(@records, bytes, problem)
   }
 
-  claim @has_lost_end == old @has_lost_end
-    and if (old self).is_judged(:whole) { @is_judged(:whole) }
+  claim @ending == old @ending and if (old self).is_judged(:whole) { @is_judged(:whole) }
   claim if succeeds and old @condition == :whole and @records[@records.size - 1].is_intact() {
     @condition == :whole
   }
@@ -132,8 +135,19 @@ fn can_follow(records: [Record], next: Record) -> Bool {
 
 // Adds a batch of trips on the codec's network, and returns the bytes to put at the end of the
 // stored archive. If those can't be stored, open the archive again before adding more.
+//
+// Damage makes no difference to those bytes. It fails the addition only if they might then be
+// unreadable.
 pub fn Archive.add(edit self, edit codec: Codec, trips: [List<u32>]) -> List<u8> fails BadAddition {
-  claim succeeds == (old @condition == :whole and every trip in trips { codec.can_drive(trip) })
+  claim if (old self).is_cut_short() {
+    fails :not_whole
+  } else if not every trip in trips { codec.can_drive(trip) } {
+    fails :bad_trip(_, _)
+  } else if (old self).has_lost_at_most_trips() {
+    succeeds
+  }
+
+  claim @condition == old @condition
   claim if fails { identical(self, old self) }
   claim codec.matches(old codec)
   claim Network.new never called
@@ -147,9 +161,13 @@ pub fn Archive.add(edit self, edit codec: Codec, trips: [List<u32>]) -> List<u8>
     }
   }
 
-  if @condition != :whole { fail :not_whole }
+  if @ending == :cut_short { fail :not_whole }
 
   encoded = encode_all(edit codec, trips)
+  if @ending == :lost or @records.any(each => each.network is none or each.codebook is none) {
+    fail :not_whole
+  }
+
   (network, segments) = @maps.store(@records, codec.graph)
   saved = codec.save_codebook()
   earlier = @records.find_where(each => each.codebook is some(stored) and stored.value == saved)
@@ -206,13 +224,13 @@ fn encode_all(edit codec: Codec, trips: [List<u32>]) -> List<u8> fails BadAdditi
 
 // Fails if damage hides how many batches there are.
 pub fn Archive.batch_count(self) -> Size fails BadRead {
-  if @has_lost_end { fail :damaged }
+  if @ending == :lost { fail :damaged }
   @records.size
 }
 
 pub fn Archive.counts(self, batch: Int) -> Counts fails BadRead {
   some(found) = @records.get(batch) else {
-    fail if @has_lost_end and batch >= 0 { :damaged } else { :no_such_batch }
+    fail if @ending == :lost and batch >= 0 { :damaged } else { :no_such_batch }
   }
 
   Counts {
@@ -316,6 +334,15 @@ fn Archive.prepare(edit self, batch: Int) fails BadRead {
 // The number of batches that were found.
 pub spec fn Archive.size(self) -> Int { @records.size }
 
+// Its last batch is incomplete, whether or not it's damaged too.
+pub spec fn Archive.is_cut_short(self) -> Bool { @ending == :cut_short }
+
+// It's whole, or all of its damage is among its batches' trips.
+pub spec fn Archive.has_lost_at_most_trips(self) -> Bool {
+  @ending == :complete
+    and every each in @records { each.network is not none and each.codebook is not none }
+}
+
 pub spec fn Archive.has_network(self, batch: Int, network: Network) -> Bool {
   is_driven_on(@records, batch, network.graph)
 }
@@ -337,14 +364,12 @@ pub spec fn Archive.keeps(self, earlier: Archive) -> Bool { earlier.records.is_p
 
 // The two differ only in what they keep ready for reading.
 pub spec fn Archive.matches(self, other: Archive) -> Bool {
-  @records == other.records
-    and @condition == other.condition
-    and @has_lost_end == other.has_lost_end
+  @records == other.records and @condition == other.condition and @ending == other.ending
 }
 
 // It's a whole archive, and these are its bytes.
 pub spec fn Archive.is_stored_as(self, bytes: [u8]) -> Bool {
-  @condition == :whole and not @has_lost_end and are_stored_as(@records, bytes)
+  @condition == :whole and @ending == :complete and are_stored_as(@records, bytes)
 }
 
 // It has the first of the other's batches, though parts of them may be lost.

@@ -60,11 +60,16 @@ test "any changed byte is damage, spares the batches before it, and gives nothin
       var archive = Archive.open(bytes)
       bytes[at] ^= flip
       expect archive.condition == :damaged(hit)
-      expect archive.add(edit codec, []) fails :not_whole
       expect_nothing_wrong(edit archive, days)
       if at >= trips_start { expect archive.trips(hit) fails :damaged }
       for batch, day in days {
         if batch < hit or (batch > hit and at >= trips_start) { day.expect_at(edit archive, batch) }
+      }
+
+      if at >= trips_start {
+        expect archive.add(edit codec, []) succeeds
+      } else {
+        expect archive.add(edit codec, []) fails :not_whole
       }
     }
   }
@@ -96,7 +101,14 @@ test "bytes after the last batch that couldn't start another are damage" {
 fn try_everything(bytes: [u8]) {
   var archive = Archive.open(bytes) catch _ { return }
   var codec = Codec.train(network_a(), [])
-  expect (archive.add(edit codec, [[2]]) succeeds) == (archive.condition == :whole)
+  condition = archive.condition
+  if archive.add(edit codec, [[2]]) succeeds {
+    expect condition is not :cut_short(_) and archive.trips(archive.batch_count() - 1) == [[2]]
+  } else {
+    expect condition != :whole
+  }
+
+  expect archive.condition == condition
   for batch in 0..7 {
     network = archive.network(batch) catch _ { continue }
     expect archive.counts(batch).segments == network.segments.size

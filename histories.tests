@@ -22,6 +22,10 @@ pub fn network_c() -> Network {
   Network.new(4, readme_segments[1..] + [Segment { from: 2, to: 3, length: 10 }])
 }
 
+pub fn network_d() -> Network {
+  Network.new(3, readme_segments + [Segment { from: 2, to: 0, length: 25 }])
+}
+
 // Batches on the networks A, B, C and A.
 pub fn four_days() -> List<Addition> {
   [

@@ -129,16 +129,16 @@ pub spec fn Archive.is_opened_from(self, bytes: [u8]) -> Bool {
   spec end = size_of(@records)
   are_read(@records, bytes)
     and if end == bytes.size {
-      @is_judged(:whole) and not @has_lost_end
+      @is_judged(:whole) and @ending == :complete
     } else if is_stopped_by(@records, bytes[end..], :cut_short) {
-      not @has_lost_end
+      @ending == :cut_short
         and if are_intact(@records) {
           @condition is :cut_short(size) and size == end
         } else {
           @condition is :damaged(_)
         }
     } else {
-      @has_lost_end
+      @ending == :lost
         and @condition is :damaged(_)
         and (is_stopped_by(@records, bytes[end..], :damaged)
           or is_stopped_by(@records, bytes[end..], :foreign))
