@@ -164,11 +164,13 @@ pub fn Archive.add(edit self, edit codec: Codec, trips: [List<u32>]) -> List<u8>
   if @ending == :cut_short { fail :not_whole }
 
   encoded = encode_all(edit codec, trips)
-  if @ending == :lost or @records.any(each => each.network is none or each.codebook is none) {
-    fail :not_whole
-  }
+  if @ending == :lost or @records.any(each => each.codebook is none) { fail :not_whole }
 
-  (network, segments) = @maps.store(@records, codec.graph)
+  var cache = copy @maps  // A refusal leaves even this as it was.
+  (network, segments) = cache.store(@records, codec.graph)
+  is_new = network.home == u64(@records.size)
+  if is_new and maps.may_need_lost(@records, codec.graph) { fail :not_whole }
+
   saved = codec.save_codebook()
   earlier = @records.find_where(each => each.codebook is some(stored) and stored.value == saved)
   codebook = if earlier is none { saved[..] } else { saved[..0] }
@@ -178,6 +180,7 @@ pub fn Archive.add(edit self, edit codec: Codec, trips: [List<u32>]) -> List<u8>
     network,
   }
 
+  @maps = cache
   bytes = record.write(last_checksum(@records), header, segments, codebook, encoded)
 
   // Reading it back leaves the archive just as opening it again would.

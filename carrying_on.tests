@@ -1,6 +1,6 @@
 // Adding to an archive that's damaged.
 
-import ./detours { Archive, Codec, Network }
+import ./detours { Archive, Codec, Network, Segment }
 import ./histories {
   Addition, four_days, four_days_bytes, network_a, network_b, network_c, network_d, pieces_of,
 }
@@ -119,4 +119,59 @@ test "an archive that's cut short refuses any addition, whether or not it's dama
 test "a batch isn't added where opening would never find it" {
   var archive = Archive.open(each(flipped([0]), flipped([501]), four_days_bytes() + [u8(0)]))
   expect on_c().add_to(edit archive) fails :not_whole
+}
+
+// The network and codebook of batch 0 start at bytes 84 and 132, those of batch 1 at 246 and 259,
+// and those of batch 2 at 371 and 398. B is stored as changes to A, and C as changes to B.
+const a_network = 84
+const b_network = 246
+const c_network = 371
+
+// The addition gets the bytes that it would have had without the damage, and can be read from them.
+fn expect_taken(days: [Addition], damaged: [u8], addition: Addition) {
+  var archive = Archive.open(damaged)
+  condition = archive.condition
+  piece = addition.add_to(edit archive)
+  expect piece == pieces_of(days + [addition])[days.size]
+
+  var reopened = Archive.open(damaged + piece)
+  expect condition is :damaged(_) and archive.condition == condition
+  expect reopened.condition == condition
+  addition.expect_at(edit archive, days.size)
+  addition.expect_at(edit reopened, days.size)
+}
+
+fn expect_refused(damaged: [u8], addition: Addition) {
+  var archive = Archive.open(damaged)
+  count = archive.batch_count()
+  expect addition.add_to(edit archive) fails :not_whole
+  expect archive.batch_count() == count
+}
+
+test "a lost network only stops the batches that would need it" {
+  expect_refused(flipped([a_network]), each(on_a(), on_b(), on_c(), on_d()))
+  expect_refused(flipped([b_network]), on_b())
+  expect_refused(flipped([b_network]), on_c())
+  expect_refused(flipped([c_network]), on_c())
+  expect_taken(four_days(), flipped([b_network]), on_a())
+  expect_taken(four_days(), flipped([b_network]), on_d())
+  expect_taken(four_days(), flipped([c_network]), on_b())
+}
+
+test "a network that couldn't be changes to the lost one is stored whole, and built on" {
+  segments = List.filled(each(53, 1005), Segment { from: 0, to: 1, length: 5 })
+  large = Addition { network: Network.new(2, segments), sample: [], trips: [[0]] }
+  damaged = flipped([a_network])
+  expect_taken(four_days(), damaged, large)
+
+  next = Addition { ..large, network: Network.new(2, segments[1..]) }
+  expect_taken(four_days() + [large], damaged + usual_bytes(large), next)
+}
+
+test "a lost network doesn't stop an intact one that has its fingerprint" {
+  [lost, intact] = histories.twin_days() else panic("there are two")
+  days = [lost, on_c(), intact].list()
+  var bytes = pieces_of(days).flatten()
+  bytes[a_network] ^= 1
+  expect_taken(days, bytes, intact)
 }

@@ -66,6 +66,7 @@ test "any changed byte is damage, spares the batches before it, and gives nothin
         if batch < hit or (batch > hit and at >= trips_start) { day.expect_at(edit archive, batch) }
       }
 
+      // The batch that was hit has this codec's network and codebook.
       if at >= trips_start {
         expect archive.add(edit codec, []) succeeds
       } else {

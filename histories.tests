@@ -40,6 +40,15 @@ pub fn four_days() -> List<Addition> {
   ]
 }
 
+// Batches on two networks that have the same fingerprint.
+pub fn twin_days() -> List<Addition> {
+  [(u32(2), u32(1)), (3_178_837_440, 849_436_264)].map(((first, fourth)) => {
+    var segments = List.filled(8, Segment { from: 0, to: 1, length: 50 })
+    (segments[0].length, segments[3].length) = (first, fourth)
+    Addition { network: Network.new(2, segments), sample: [], trips: [[0], [1], [3]] }
+  })
+}
+
 // Returns the bytes of each addition to an empty archive.
 pub fn pieces_of(additions: [Addition]) -> List<List<u8>> {
   var archive = Archive.open([])

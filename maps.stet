@@ -111,6 +111,36 @@ fn Maps.patch_for(edit self, records: [Record], graph: Graph) -> List<u8>? {
   if found.size < segment_size * graph.segments.size { found } else { none }
 }
 
+// Returns whether a network that wasn't found might have been stored as a lost one, or as a patch
+// on one, if it weren't for the damage.
+pub fn may_need_lost(records: [Record], graph: Graph) -> Bool {
+  proved require have_homes(records)
+  claim if result {
+    any record in records { record.network is none }
+  }
+
+  for batch, record in records {
+    id = record.header.network
+    may_be_same = id == id_of(graph, batch)
+    may_be_base =
+      batch == records.size - 1 and patch.may_be_shorter(id.segment_count, graph.segments.size)
+    if (may_be_same or may_be_base) and is_lost(records, batch) { return true }
+  }
+
+  false
+}
+
+// Returns whether a batch's network, or one that it's made from, is damaged.
+fn is_lost(records: [Record], batch: Size) -> Bool {
+  var home = home_of(records, batch)
+  while records[home].network is not none {
+    if home == 0 or is_whole(records[home]) { return false }
+    home = home_of(records, home - 1)
+  }
+
+  true
+}
+
 fn id_of(graph: Graph, home: Size) -> NetworkId {
   NetworkId {
     home: u64(home),

@@ -149,6 +149,14 @@ pub fn between(before: [Segment], after: [Segment]) -> List<u8>? {
   none
 }
 
+// Returns whether `between` could find a patch that's shorter than the whole new list, going only
+// by the lists' sizes.
+pub fn may_be_shorter(before_size: Size, after_size: Size) -> Bool {
+  growth = after_size - before_size
+  least = if growth > 0 { (1 + segment_size) * growth } else { -growth }
+  growth.abs() <= max_edits and least < segment_size * after_size
+}
+
 // A shift is how many more segments some edits have inserted than removed. For each number of edits
 // and each shift, `reaches` has how much of `before` they can turn into the start of `after`.
 type Search { before: [Segment], after: [Segment], reaches: List<u32?> = [] }

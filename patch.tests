@@ -80,6 +80,18 @@ test "1,000 edits have a patch, and 1,001 don't" {
   expect between(ones, twos) is none
 }
 
+test "the sizes rule out a shorter patch just where the most alike lists have none" {
+  set_time_limit(120s)
+  sizes = [0, 1, 2, 12, 13, 14, 26, 27, 200, 1200, 1201]
+  for before_size in sizes {
+    for after_size in sizes {
+      patch = between(List.filled(before_size, road(1)), List.filled(after_size, road(1)))
+      is_shorter = patch is some(found) and found.size < 12 * after_size
+      expect may_be_shorter(before_size, after_size) == is_shorter
+    }
+  }
+}
+
 test "a patch that's cut short, or goes past the list's end, is refused" {
   before = [road(1), road(2)]
   expect apply(before, [5]) == [road(1)]

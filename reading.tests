@@ -2,7 +2,7 @@
 
 import parallel
 import random
-import ./detours { Archive, Codec, Network, Segment }
+import ./detours { Archive, Codec, Network }
 import ./histories { Addition, four_days, four_days_bytes, network_b, pieces_of }
 import ./samples { TinyRoad, TinyRoads }
 
@@ -38,12 +38,7 @@ test "a network with nothing in it has empty trips" {
 }
 
 test "two networks with the same fingerprint are kept apart" {
-  days = [(u32(2), u32(1)), (3_178_837_440, 849_436_264)].map(((first, fourth)) => {
-    var segments = List.filled(8, Segment { from: 0, to: 1, length: 50 })
-    (segments[0].length, segments[3].length) = (first, fourth)
-    Addition { network: Network.new(2, segments), sample: [], trips: [[0], [1], [3]] }
-  })
-
+  days = histories.twin_days()
   expect days[0].network.graph.fingerprint == days[1].network.graph.fingerprint
   pieces = pieces_of(days + days)
   var archive = Archive.open(pieces.flatten())
