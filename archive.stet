@@ -3,6 +3,7 @@
 part proofs/archive
 
 import ./check_byte { differ_only_at }
+import ./codebook { may_have_been }
 import ./detours { Codec }
 import ./graph { BadTrip, Graph }
 import ./maps { Maps, have_homes, home_of, segments_of }
@@ -164,7 +165,7 @@ pub fn Archive.add(edit self, edit codec: Codec, trips: [List<u32>]) -> List<u8>
   if @ending == :cut_short { fail :not_whole }
 
   encoded = encode_all(edit codec, trips)
-  if @ending == :lost or @records.any(each => each.codebook is none) { fail :not_whole }
+  if @ending == :lost { fail :not_whole }
 
   var cache = copy @maps  // A refusal leaves even this as it was.
   (network, segments) = cache.store(@records, codec.graph)
@@ -173,6 +174,8 @@ pub fn Archive.add(edit self, edit codec: Codec, trips: [List<u32>]) -> List<u8>
 
   saved = codec.save_codebook()
   earlier = @records.find_where(each => each.codebook is some(stored) and stored.value == saved)
+  if earlier is none and may_have_lost_codebook(@records, codec.graph, saved) { fail :not_whole }
+
   codebook = if earlier is none { saved[..] } else { saved[..0] }
   header = Header {
     trip_count: u64(trips.size),
@@ -201,6 +204,14 @@ pub fn Archive.add(edit self, edit codec: Codec, trips: [List<u32>]) -> List<u8>
   }
 
   bytes
+}
+
+fn may_have_lost_codebook(records: [Record], graph: Graph, saved: [u8]) -> Bool {
+  records.any(each => {
+    each.damaged_codebook is some(damaged)
+      and each.header.network.fingerprint == graph.fingerprint
+      and may_have_been(damaged, saved)
+  })
 }
 
 fn encode_all(edit codec: Codec, trips: [List<u32>]) -> List<u8> fails BadAddition {

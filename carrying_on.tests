@@ -124,8 +124,10 @@ test "a batch isn't added where opening would never find it" {
 // The network and codebook of batch 0 start at bytes 84 and 132, those of batch 1 at 246 and 259,
 // and those of batch 2 at 371 and 398. B is stored as changes to A, and C as changes to B.
 const a_network = 84
+const a_codebook = 132
 const b_network = 246
 const c_network = 371
+const c_codebook = 398
 
 // The addition gets the bytes that it would have had without the damage, and can be read from them.
 fn expect_taken(days: [Addition], damaged: [u8], addition: Addition) {
@@ -174,4 +176,25 @@ test "a lost network doesn't stop an intact one that has its fingerprint" {
   var bytes = pieces_of(days).flatten()
   bytes[a_network] ^= 1
   expect_taken(days, bytes, intact)
+}
+
+// Its codebook has the size of the one that A has in the four days.
+fn retrained_on_a() -> Addition { Addition { ..on_a(), sample: [[0, 1], [0, 1], [0, 3, 2]] } }
+
+test "a lost codebook only stops the batches that would need it" {
+  expect usual_bytes(retrained_on_a()).size == usual_bytes(on_a()).size + 26
+  expect_refused(flipped([a_codebook]), on_a())
+  expect_refused(flipped([c_codebook]), on_c())
+  expect_taken(four_days(), flipped([a_codebook]), retrained_on_a())
+  expect_taken(four_days(), flipped([a_codebook, c_codebook]), on_b())
+  expect_taken(four_days(), flipped([a_codebook, c_codebook]), on_d())
+}
+
+test "a codebook that's wiped out also stops new ones of its size on its network" {
+  var bytes = four_days_bytes()
+  for at in a_codebook..158 { bytes[at] = 0 }
+  expect_refused(bytes, on_a())
+  expect_refused(bytes, retrained_on_a())
+  expect_taken(four_days(), bytes, Addition { ..on_a(), sample: [] })
+  expect_taken(four_days(), bytes, Addition { ..on_d(), sample: readme_sample })
 }

@@ -31,6 +31,7 @@ import ./route { Route }
 // does.
 const signature = "DTR1"
 const header_size = 12
+const crc_polynomial: u32 = 0xedb8_8320
 
 // `no_path` means that the bytes describe a trip that can't be driven in this network.
 pub type Damaged = truncated | trailing_data | no_path
@@ -322,6 +323,33 @@ pub fn Codebook.load(graph: Graph, saved: [u8]) -> Codebook fails BadCodebook {
   waypoints = read_uses(body, edit at, graph.segments.size) else fail :corrupt
   if at < body.size { fail :corrupt }
   Codebook { ends: Code.new(ends), waypoints: Code.new(waypoints) }
+}
+
+// Returns whether some damaged bytes could have been this saved codebook. They're only taken for
+// another if they have another size, or one changed byte would explain them as another.
+pub fn may_have_been(damaged: [u8], saved: [u8]) -> Bool {
+  if damaged.size != saved.size { return false }
+
+  var differences = 0
+  for at, byte in damaged { differences += Int(byte != saved[at]) }
+
+  // Each saved codebook ends in its own CRC-32, which gives all of them the same one as a whole.
+  differences <= 1 or not is_one_byte_off(damaged, crc.crc32(0, saved))
+}
+
+// Returns whether changing at most one of the bytes would give them this CRC-32. It runs the error
+// backward through the CRC's register, where it's a single byte at the place that it came in.
+fn is_one_byte_off(bytes: [u8], checksum: u32) -> Bool {
+  var error = crc.crc32(0, bytes) ^ checksum
+  for _ in bytes {
+    for _ in 0..8 {
+      error = if error >> 31 == 0 { error <<% 1 } else { ((error ^ crc_polynomial) <<% 1) | 1 }
+    }
+
+    if error <= 255 { return true }
+  }
+
+  false
 }
 
 fn put_uses(used: [Used], edit output: List<u8>) {

@@ -63,3 +63,30 @@ test "a codebook is refused by a network that differs in any way" {
 
   expect Codebook.load(Graph.new(6, changed), saved_sample()) fails :other_network
 }
+
+test "a codebook with one changed byte is told from others that are much like it" {
+  counts: List<u8> = [2, 0, 1, 4, 1, 2, 10, 1, 0, 2]
+  saved = sealed(counts)
+  others = [sealed(counts[..9] + [3]), sealed([1, 0, 2, 3, 1, 1, 1, 1, 1, 1]), sealed([0, 0])]
+  for at in 0..saved.size {
+    for flip in u8(1)..=255 {
+      var damaged = copy saved
+      damaged[at] ^= flip
+      expect may_have_been(damaged, saved)
+      for other in others { expect not may_have_been(damaged, other) }
+    }
+  }
+}
+
+test "one with worse damage isn't taken for another" {
+  saved = saved_sample()
+  expect may_have_been(List.filled(saved.size, each(u8(0), 255)), saved)
+  for first in 0..saved.size {
+    for second in 0..first {
+      var damaged = copy saved
+      damaged[first] ^= 1
+      damaged[second] ^= 128
+      expect may_have_been(damaged, saved)
+    }
+  }
+}

@@ -49,6 +49,7 @@ pub data Record {
   network: Part,
   codebook: Part,
   trips: Part,
+  damaged_codebook: Frozen<List<u8>>?,  // What was found in its place, if `codebook` is none.
 }
 
 pub fn Record.is_intact(self) -> Bool {
@@ -121,9 +122,11 @@ pub fn read(previous: u32, bytes: [u8]) -> Record fails Unreadable {
 
   var size = header_size
   network = read_part(bytes, 0, edit size)
+  start = size
   codebook = read_part(bytes, 1, edit size)
+  damaged_codebook = if codebook is none { Frozen.of(copy bytes[start..size]) } else { none }
   trips = read_part(bytes, 2, edit size)
-  Record { header: read_header(bytes), checksum, size, network, codebook, trips }
+  Record { header: read_header(bytes), checksum, size, network, codebook, trips, damaged_codebook }
 }
 
 fn read_header(bytes: [u8]) -> Header {

@@ -40,6 +40,8 @@ test "a changed byte loses the header, or else just its own part" {
     expect not record.is_intact()
     expect (record.network is none) == (at < 87) and (record.codebook is none) == (87 <= at < 91)
     expect (record.trips is none) == (at >= 91)
+    expect record.damaged_codebook
+      == if 87 <= at < 91 { Frozen.of(copy bytes[87..91]) } else { none }
   }
 }
 
