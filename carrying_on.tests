@@ -198,3 +198,81 @@ test "a codebook that's wiped out also stops new ones of its size on its network
   expect_taken(four_days(), bytes, Addition { ..on_a(), sample: [] })
   expect_taken(four_days(), bytes, Addition { ..on_d(), sample: readme_sample })
 }
+
+// What each read of a batch gives, or none if it fails as damaged.
+fn reads_of(edit archive: Archive, batch: Int) -> (List<Segment>?, List<List<u32>>?) {
+  network = archive.network(batch) catch :damaged { return (none, none) }
+  trips = archive.trips(batch) catch :damaged { return (network.segments, none) }
+  (network.segments, trips)
+}
+
+// The plain way to decide is to put the usual bytes after the damaged ones, and try to read them.
+// Returns whether they could be read.
+fn expect_taken_if_readable(
+  edit archive: Archive,
+  damaged: [u8],
+  addition: Addition,
+  batch: Int,
+  usual: [u8],
+) -> Bool {
+  var before = Archive.open(damaged), after = Archive.open(damaged + usual)
+  is_readable = reads_of(edit after, batch) == (addition.network.segments, addition.trips)
+  if is_readable {
+    expect addition.add_to(edit archive) == usual and archive.batch_count() == batch + 1
+    addition.expect_at(edit archive, batch)
+  } else {
+    expect addition.add_to(edit archive) fails :not_whole
+  }
+
+  expect archive.condition == before.condition and after.condition == before.condition
+  for earlier in 0..batch {
+    reads = reads_of(edit before, earlier)
+    expect reads_of(edit archive, earlier) == reads and reads_of(edit after, earlier) == reads
+  }
+
+  is_readable
+}
+
+fn some_additions() -> List<Addition> { [on_a(), on_b(), on_c(), on_d(), retrained_on_a()] }
+
+test "wherever a byte is changed, a batch is taken just if its usual bytes could be read" {
+  set_time_limit(120s)
+  addition = some_additions()[each(0..5)]
+  usual = usual_bytes(addition)
+  var bytes = four_days_bytes()
+  for at in 0..bytes.size {
+    for flip in [u8(1), 3, 128, 255] {
+      bytes[at] ^= flip
+      var archive = Archive.open(bytes)
+      _ = expect_taken_if_readable(edit archive, bytes, addition, 4, usual)
+      bytes[at] ^= flip
+    }
+  }
+}
+
+// A night adds a batch. Before that, a byte may be changed in one of an earlier batch's parts.
+data Night { addition: u8, damage: (u8, u8, u8)? }
+type Nights = List<Night> where it.size <= 10
+
+test "so it goes night after night, as more batches are damaged" (nights: Nights) {
+  set_time_limit(120s)
+  additions = some_additions()
+  var whole = Archive.open([]), archive = Archive.open([])
+  var pieces = List<List<u8>>(), hit = Set<Int>()
+  for night in nights {
+    if night.damage is some((which, at, flip)) and not pieces.is_empty() {
+      batch = Int(which) % pieces.size
+      room = pieces[batch].size - 84
+      if hit.add(batch) { pieces[batch][84 + Int(at) % room] ^= flip }
+      archive = Archive.open(pieces.flatten())
+    }
+
+    addition = additions[Int(night.addition) % additions.size]
+    var next = copy whole
+    usual = addition.add_to(edit next)
+    if expect_taken_if_readable(edit archive, pieces.flatten(), addition, pieces.size, usual) {
+      whole = next
+      pieces.push(usual)
+    }
+  }
+}

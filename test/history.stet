@@ -7,7 +7,9 @@ import unix { Process }
 const side = 300
 
 fn main() {
-  check_month()
+  bytes = month()
+  check_month(bytes)
+  check_damaged_month(bytes)
   check_busy_day()
   check_many_codebooks()
   check_most_edits()
@@ -59,8 +61,7 @@ fn month() -> List<u8> {
   bytes + add(edit archive, edit codec, [], 100)
 }
 
-fn check_month() {
-  bytes = month()
+fn check_month(bytes: [u8]) {
   building = time_of(() => { _ = Network.new(side * side, town()) })
   opening = time_of(() => {
     archive = Archive.open(bytes)
@@ -88,6 +89,36 @@ fn check_month() {
   peaks = "a peak of {early_peak >> 20} MB after 3 batches, and {peak_memory() >> 20} MB after 32"
   check(peak_memory() < early_peak * 3 / 2, peaks)
   Console.print("a month: {bytes.size} bytes, opened in {opening}, {peaks}")
+}
+
+// The month's first batch has the town, and then a codebook of 18 bytes and a trip.
+fn check_damaged_month(bytes: [u8]) {
+  var segments = town()
+  change_map(edit segments, 77)
+  var codec = codec_for(segments), whole = Archive.open(bytes), usual = List<u8>()
+  adding = time_of(() => { usual = whole.add(edit codec, [[0]]) })
+
+  var damaged = copy bytes
+  damaged[84 + 12 * segments.size + 18] ^= 1
+  var archive = Archive.open(damaged), piece = List<u8>()
+  spent = time_of(() => { piece = archive.add(edit codec, [[0]]) })
+  check(piece == usual, "damaged trips changed the new batch's bytes")
+
+  times = "added to in {spent}, and in {adding} when whole"
+  building = time_of(() => { _ = Network.new(side * side, town()) })
+  check(spent * 5 < building, "{times}, and building the town took {building}")
+
+  archive = Archive.open(damaged + piece)
+  check(archive.condition == :damaged(0), "the addition hid the damage")
+  check(archive.trips(32) == [[0]] and archive.network(32).segments == segments, "a day was lost")
+
+  damaged[1_000_000] ^= 1
+  archive = Archive.open(damaged)
+  check(
+    (archive.add(edit codec, []) catch :not_whole { [] }).is_empty(),
+    "a lost town was built on",
+  )
+  Console.print("a damaged month: {times}")
 }
 
 fn check_busy_day() {
