@@ -62,6 +62,8 @@ pub type Archive {
 }
   claim are_in_place(@records) and @maps.is_for(@records)
   claim if @prepared is some(ready) { is_ready(ready, @records) }
+  claim every each in @records { each.codebook is none or each.damaged_codebook is none }
+  claim is_judged(@records, @ending, @condition)
 
 // Checks all of the bytes, and keeps a copy of them. No bytes at all are an empty archive.
 pub fn Archive.open(bytes: [u8]) -> Archive fails NotAnArchive {
@@ -74,12 +76,13 @@ pub fn Archive.open(bytes: [u8]) -> Archive fails NotAnArchive {
   var archive = Archive {}, at = 0
   while at < bytes.size {
     invariant are_read(archive.records, bytes) and at == size_of(archive.records)
+    invariant archive.ending == :complete
     decreases bytes.size - at
 
     at += archive.read_record(bytes[at..]) catch problem {
       if problem == :foreign and at == 0 { fail NotAnArchive {} }
       archive.ending = if problem == :cut_short { :cut_short } else { :lost }
-      archive.note(
+      archive.condition = archive.condition.followed_by(
         if problem == :cut_short { :cut_short(at) } else { :damaged(archive.records.size) }
       )
       break
@@ -91,6 +94,7 @@ pub fn Archive.open(bytes: [u8]) -> Archive fails NotAnArchive {
 
 // Takes in the record at the start of some bytes, and returns its size.
 fn Archive.read_record(edit self, bytes: [u8]) -> Size fails Unreadable {
+  proved require @ending == :complete
   claim if succeeds {
     @records.last() is some(last)
       and @records == old @records + [last]
@@ -102,14 +106,12 @@ fn Archive.read_record(edit self, bytes: [u8]) -> Size fails Unreadable {
     identical(self, old self) and is_stopped_by(@records, bytes, problem)
   }
 
-  claim @ending == old @ending and if (old self).is_judged(:whole) { @is_judged(:whole) }
-  claim if succeeds and old @condition == :whole and @records[@records.size - 1].is_intact() {
-    @condition == :whole
-  }
+  claim @ending == :complete
+  claim if succeeds and @records[@records.size - 1].is_intact() { @condition == old @condition }
 
   found = record.read(last_checksum(@records), bytes)
   if not can_follow(@records, found) { fail :damaged }
-  if not found.is_intact() { @note(:damaged(@records.size)) }
+  if not found.is_intact() { @condition = @condition.followed_by(:damaged(@records.size)) }
   proof keeps_caches(@records, found, @maps, @prepared)
   @records.push(found)
   found.size
@@ -118,8 +120,8 @@ fn Archive.read_record(edit self, bytes: [u8]) -> Size fails Unreadable {
 fn last_checksum(records: [Record]) -> u32 { records.last()?.checksum else 0 }
 
 // Only the first problem counts, so a cut never hides damage.
-fn Archive.note(edit self, problem: Condition) {
-  if @condition == :whole { @condition = problem }
+fn Condition.followed_by(self, problem: Condition) -> Condition {
+  if self == :whole { problem } else { self }
 }
 
 // Only a forged header, or one whose checksum is right by chance, fails this.
@@ -148,6 +150,11 @@ pub fn Archive.add(edit self, edit codec: Codec, trips: [List<u32>]) -> List<u8>
     succeeds
   }
 
+  claim if old @condition == :whole {
+    succeeds == every trip in trips { codec.can_drive(trip) }
+  }
+
+  claim if old @condition is :cut_short(_) { fails :not_whole }
   claim @condition == old @condition
   claim if fails { identical(self, old self) }
   claim codec.matches(old codec)

@@ -120,26 +120,26 @@ spec fn is_stopped_by(records: [Record], rest: [u8], problem: Unreadable) -> Boo
   }
 }
 
-// Its condition is `ending`, unless one of its records is damaged.
-spec fn Archive.is_judged(self, ending: Condition) -> Bool {
-  if are_intact(@records) { @condition == ending } else { @condition is :damaged(_) }
+// The condition names the first thing that's wrong.
+spec fn is_judged(records: [Record], ending: Ending, condition: Condition) -> Bool {
+  match condition {
+    :whole => are_intact(records) and ending == :complete
+    :cut_short(size) => are_intact(records) and ending == :cut_short and size == size_of(records)
+    :damaged(first) => first <= records.size
+      and (every batch in 0..first { records[batch].is_intact() })
+      and if first < records.size { not records[first].is_intact() } else { ending == :lost }
+  }
 }
 
 pub spec fn Archive.is_opened_from(self, bytes: [u8]) -> Bool {
   spec end = size_of(@records)
   are_read(@records, bytes)
     and if end == bytes.size {
-      @is_judged(:whole) and @ending == :complete
+      @ending == :complete
     } else if is_stopped_by(@records, bytes[end..], :cut_short) {
       @ending == :cut_short
-        and if are_intact(@records) {
-          @condition is :cut_short(size) and size == end
-        } else {
-          @condition is :damaged(_)
-        }
     } else {
       @ending == :lost
-        and @condition is :damaged(_)
         and (is_stopped_by(@records, bytes[end..], :damaged)
           or is_stopped_by(@records, bytes[end..], :foreign))
     }

@@ -65,6 +65,12 @@ pub spec fn is_read_as(previous: u32, bytes: [u8], found: Record) -> Bool {
     and is_part_at(bytes, 0, header_size, found.network)
     and is_part_at(bytes, 1, header_size + part_size(bytes, 0), found.codebook)
     and is_part_at(bytes, 2, header_size + part_size(bytes, 0) + part_size(bytes, 1), found.trips)
+    and if found.codebook is none {
+      start = header_size + part_size(bytes, 0)
+      is_part(found.damaged_codebook, bytes[start..start + part_size(bytes, 1)])
+    } else {
+      found.damaged_codebook is none
+    }
 }
 
 // It's the original, except that it may have lost some parts.
