@@ -163,6 +163,11 @@ pub fn Archive.add(edit self, edit codec: Codec, trips: [List<u32>]) -> List<u8>
     if succeeds and (old self).is_stored_as(stored) { @is_stored_as(stored + result) }
   }
 
+  claim every stored: List<u8> {
+    if succeeds and (old self).is_opened_from(stored) { @is_opened_from(stored + result) }
+  }
+
+  claim if succeeds { @has_added(old self, result) }
   claim if succeeds {
     @size() == (old self).size() + 1 and @keeps(old self) and every network: Network {
       if codec.is_for(network) { @holds((old self).size(), network, trips) }
@@ -196,7 +201,7 @@ pub fn Archive.add(edit self, edit codec: Codec, trips: [List<u32>]) -> List<u8>
   // Reading it back leaves the archive just as opening it again would.
   _ = @read_record(bytes) catch _ { panic("a record that was just written can be read") }
   prove every stored: List<u8> {
-    if (old self).is_stored_as(stored) { @is_stored_as(stored + bytes) }
+    if are_all_read(old @records, stored) { are_all_read(@records, stored + bytes) }
   } by {
     appends(old @records, stored, @records[@records.size - 1], bytes)
   }
@@ -354,6 +359,9 @@ fn Archive.prepare(edit self, batch: Int) fails BadRead {
 
 // The number of batches that were found.
 pub spec fn Archive.size(self) -> Int { @records.size }
+
+// Its bytes end with a complete batch, and no damage hides any.
+pub spec fn Archive.is_complete(self) -> Bool { @ending == :complete }
 
 // Its last batch is incomplete, whether or not it's damaged too.
 pub spec fn Archive.is_cut_short(self) -> Bool { @ending == :cut_short }

@@ -174,6 +174,60 @@ pub fn is_never_wrong(
   is_network_right and are_trips_right and is_trip_right
 }
 
+// A batch that's added to any bytes that open, however damaged, comes back from them with its
+// network. The reopened archive has the condition that it had before.
+pub fn carries_on(
+  edit archive: Archive,
+  stored: List<u8>,
+  network: Network,
+  edit codec: Codec,
+  trips: [List<u32>],
+) -> Bool {
+  proved require archive.is_opened_from(stored) and codec.is_for(network)
+  claim succeeds and result
+
+  condition = archive.condition
+  batch = archive.batch_count() catch _ { return true }
+  bytes = stored + (archive.add(edit codec, trips) catch _ { return true })
+  proof archive.is_recognized_once_added_to(bytes, bytes)
+  var reopened = Archive.open(bytes)
+  proof reopened.finds_added(bytes, archive, bytes)
+  reopened.condition == condition
+    and reopened.batch_count() == batch + 1
+    and is_same(reopened.network(batch), network)
+    and reopened.trips(batch) == trips
+}
+
+// An earlier batch keeps its network and trips, and what it had lost stays lost.
+pub fn leaves_earlier_batch(
+  edit archive: Archive,
+  edit codec: Codec,
+  trips: [List<u32>],
+  batch: Int,
+) {
+  proved require batch < archive.size()
+  claim archive.can_read(batch) == (old archive).can_read(batch)
+  claim every network: Network {
+    archive.has_network(batch, network) == (old archive).has_network(batch, network)
+  }
+
+  claim every network: Network {
+    every earlier: List<List<u32>> {
+      if (old archive).holds(batch, network, earlier) { archive.holds(batch, network, earlier) }
+    }
+  }
+
+  _ = archive.add(edit codec, trips) catch _ { return }
+  proof archive.has_same_losses(old archive, batch)
+  prove every network: Network {
+    every earlier: List<List<u32>> {
+      if (old archive).holds(batch, network, earlier) { archive.holds(batch, network, earlier) }
+    }
+  } by {
+    archive.still_holds(old archive, batch, network, earlier)
+  }
+}
+
 fn is_same(a: Network, b: Network) -> Bool {
   a.junction_count == b.junction_count and a.segments == b.segments
 }

@@ -61,6 +61,17 @@ pub proof fn Archive.still_holds(
   maps.ignores_later(earlier.records, @records, batch)
 }
 
+// Nor does what was lost come back as something else.
+pub proof fn Archive.has_same_losses(self, earlier: Archive, batch: Int) {
+  require @keeps(earlier) and batch < earlier.size()
+  claim @can_read(batch) == earlier.can_read(batch)
+  claim every network: Network {
+    @has_network(batch, network) == earlier.has_network(batch, network)
+  }
+
+  maps.ignores_later(earlier.records, @records, batch)
+}
+
 spec fn is_in_place(records: [Record], batch: Int, record: Record) -> Bool {
   Header { trip_count, codebook_home, network } = record.header
   codebook_home <= batch
@@ -107,8 +118,13 @@ spec fn are_intact(records: [Record]) -> Bool {
   every record in records { record.is_intact() }
 }
 
+// The bytes are these records, and nothing more.
+spec fn are_all_read(records: [Record], bytes: [u8]) -> Bool {
+  are_read(records, bytes) and size_of(records) == bytes.size
+}
+
 spec fn are_stored_as(records: [Record], bytes: [u8]) -> Bool {
-  are_read(records, bytes) and size_of(records) == bytes.size and are_intact(records)
+  are_all_read(records, bytes) and are_intact(records)
 }
 
 // The rest of the bytes don't start with a record that could come next.
@@ -145,6 +161,17 @@ pub spec fn Archive.is_opened_from(self, bytes: [u8]) -> Bool {
     }
 }
 
+// It's the earlier archive with one more record, which is intact, and is these bytes.
+pub spec fn Archive.has_added(self, earlier: Archive, bytes: [u8]) -> Bool {
+  earlier.is_complete()
+    and @is_complete()
+    and @records.last() is some(last)
+    and @records == earlier.records + [last]
+    and last.is_intact()
+    and last.size == bytes.size
+    and is_read_as(checksum_before(earlier.records, earlier.records.size), bytes, last)
+}
+
 // Records are read the same, whatever follows them.
 proof fn ignore_rest(records: [Record], bytes: [u8], other: [u8]) {
   require are_read(records, bytes) and size_of(records) <= other.size
@@ -163,9 +190,9 @@ proof fn ignore_rest(records: [Record], bytes: [u8], other: [u8]) {
 }
 
 proof fn appends(records: [Record], stored: [u8], next: Record, bytes: [u8]) {
-  require are_stored_as(records, stored) and next.is_intact() and next.size == bytes.size
+  require are_all_read(records, stored) and next.size == bytes.size
   require is_read_as(checksum_before(records, records.size), bytes, next)
-  claim are_stored_as(records + [next], stored + bytes)
+  claim are_all_read(records + [next], stored + bytes)
 
   ignore_rest(records, stored, stored + bytes)
 }
@@ -180,15 +207,40 @@ proof fn are_read_one_way(records: [Record], more: [Record], bytes: [u8], count:
   if count > 0 { are_read_one_way(records, more, bytes, count - 1) }
 }
 
+proof fn Archive.finds_records(self, bytes: [u8], records: [Record], stored: [u8]) {
+  require @is_opened_from(bytes) and stored.is_prefix_of(bytes)
+  require are_all_read(records, stored) and are_in_place(records)
+  claim records.is_prefix_of(@records)
+  claim if bytes == stored { @records == records and @ending == :complete }
+
+  spec count = min(@records.size, records.size)
+  ignore_rest(records, stored, bytes)
+  are_read_one_way(@records, records, bytes, count)
+}
+
 // Opening finds every batch of an archive that the bytes start with.
 pub proof fn Archive.finds_all(self, bytes: [u8], earlier: Archive, stored: [u8]) {
   require @is_opened_from(bytes) and earlier.is_stored_as(stored) and stored.is_prefix_of(bytes)
   claim @keeps(earlier)
   claim if bytes == stored { @is_stored_as(stored) and @matches(earlier) }
 
-  spec count = min(@records.size, earlier.records.size)
-  ignore_rest(earlier.records, stored, bytes)
-  are_read_one_way(@records, earlier.records, bytes, count)
+  @finds_records(bytes, earlier.records, stored)
+}
+
+// So it does of one that has just been added to, even if that's damaged.
+pub proof fn Archive.finds_added(self, bytes: [u8], added: Archive, stored: [u8]) {
+  require @is_opened_from(bytes) and added.is_opened_from(stored) and stored.is_prefix_of(bytes)
+  require added.is_complete()
+  claim @keeps(added) and if bytes == stored { @matches(added) }
+
+  @finds_records(bytes, added.records, stored)
+}
+
+pub proof fn Archive.is_recognized_once_added_to(self, stored: [u8], bytes: [u8]) {
+  require @is_opened_from(stored) and @size() > 0 and stored.is_prefix_of(bytes)
+  claim problem_of(0, bytes) != :foreign
+
+  prove is_read(@records, stored, 0)
 }
 
 // Bytes that start as an archive's do are never refused.
@@ -272,6 +324,7 @@ pub proof fn Archive.notices_change(self, changed: [u8], original: Archive, stor
     and original.is_stored_as(stored)
     and differ_only_at(stored, changed, at)
   claim @condition is :damaged(_) and @is_left_of(original)
+  claim if @is_complete() { @size() == original.size() }
 
   are_read_alike(@records, original.records, stored, changed, at, @records.size)
   if size_of(@records) < changed.size {
