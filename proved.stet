@@ -146,6 +146,7 @@ pub fn survives_cut(archive: Archive, stored: [u8], size: Size) -> Archive {
 pub fn notices_changed_byte(archive: Archive, stored: [u8], at: Size, flipped_bits: u8) -> Archive {
   proved require archive.is_stored_as(stored) and at < stored.size and flipped_bits != 0
   claim succeeds and result.is_left_of(archive) and result.condition is :damaged(_)
+  claim if succeeds and result.is_complete() { result.size() == archive.size() }
 
   var changed = copy stored
   changed[at] ^= flipped_bits
@@ -226,6 +227,36 @@ pub fn leaves_earlier_batch(
   } by {
     archive.still_holds(old archive, batch, network, earlier)
   }
+}
+
+// If a changed byte is put right after an addition, the archive is whole, with the new batch in it.
+pub fn is_whole_once_mended(
+  original: Archive,
+  stored: List<u8>,
+  at: Size,
+  flipped_bits: u8,
+  network: Network,
+  edit codec: Codec,
+  trips: [List<u32>],
+) -> Archive? {
+  proved require original.is_stored_as(stored) and at < stored.size and flipped_bits != 0
+  proved require codec.is_for(network)
+  claim succeeds
+  claim if succeeds and result is some(mended) {
+    mended.condition == :whole
+      and mended.keeps(original)
+      and mended.holds(original.size(), network, trips)
+  }
+
+  var archive = notices_changed_byte(original, stored, at, flipped_bits)
+  spec damaged = archive
+  added = archive.add(edit codec, trips) catch _ { return none }
+  bytes = concat([stored, added])
+  proof original.is_recognized(stored, bytes)
+  mended = Archive.open(bytes)
+  proof mended.is_mended(original, stored, damaged, archive, added)
+  proof mended.holds_as_damaged(archive, original.size(), network, trips)
+  mended
 }
 
 fn is_same(a: Network, b: Network) -> Bool {

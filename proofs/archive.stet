@@ -358,3 +358,39 @@ pub proof fn Archive.is_never_wrong(
 
   maps.is_right_or_lost(@records, original.records, batch)
 }
+
+// What was added to a damaged archive follows the original's bytes just as well.
+pub proof fn Archive.is_mended(
+  self,
+  original: Archive,
+  stored: [u8],
+  damaged: Archive,
+  added: Archive,
+  bytes: [u8],
+) {
+  require @is_opened_from(stored + bytes) and original.is_stored_as(stored)
+  require damaged.is_left_of(original) and damaged.size() == original.size()
+  require added.has_added(damaged, bytes)
+  claim @is_stored_as(stored + bytes) and @keeps(original)
+  claim added.is_left_of(self) and @size() == added.size()
+
+  spec next = added.records[damaged.size()]
+  appends(original.records, stored, next, bytes)
+  prove is_in_place(added.records, damaged.size(), next)
+  prove are_in_place(original.records + [next])
+  @finds_records(stored + bytes, original.records + [next], stored + bytes)
+}
+
+// Putting damage right takes nothing from a batch that could be read.
+pub proof fn Archive.holds_as_damaged(
+  self,
+  damaged: Archive,
+  batch: Int,
+  network: Network,
+  trips: [List<u32>],
+) {
+  require damaged.is_left_of(self) and damaged.holds(batch, network, trips)
+  claim @holds(batch, network, trips)
+
+  maps.is_right_or_lost(damaged.records, @records, batch)
+}
