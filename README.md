@@ -86,7 +86,7 @@ fn main() {
 |-|-|
 | `Archive.open(bytes)` | Checks every byte, and keeps a copy. It fails with `NotAnArchive` for other data. |
 | `condition` | Is `whole`, `cut_short(size)` with the size of the complete batches, or `damaged(batch)` with the first batch that isn't intact. |
-| `add(edit codec, trips)` | Adds a batch on the codec's network, and returns the bytes to put at the end. It fails with `not_whole` or `bad_trip(number, problem)`, and then changes nothing. If you can't store the bytes, open the archive again. |
+| `add(edit codec, trips)` | Adds a batch on the codec's network, and returns the bytes to put at the end. It fails with `bad_trip(number, problem)`, or with `not_whole` if the archive is cut short or has lost something that the batch may need, and then changes nothing. If you can't store the bytes, open the archive again. |
 | `batch_count()`, `counts(batch)` | Give the number of batches, and one's `trips`, `junctions` and `segments`. |
 | `network(batch)`, `trips(batch)`, `trip(batch, number)` | Read a batch, whose trips have its own network's segment numbers. A failure is `no_such_batch`, `no_such_trip` or `damaged`. |
 
@@ -94,10 +94,23 @@ fn main() {
 - **An archive keeps one network ready,** with the codebooks and batches that have been read on it. Any of those trips then takes about as long as `decode`. Reading from a batch on another network builds that one instead. So read in order, or keep a copy of the archive for each network or thread. Copies share the stored bytes.
 - **A network is rebuilt from the changes that led to it.** With 700,000 segments that takes 0.6 ms for each version, so after ten years of daily changes, the first addition or read takes 2 s more. Reading on to the next day is one step.
 
-**One changed byte is always noticed,** and the batches before it still read. Among a batch's trips, it loses just those trips. In a codebook or a network, it loses the batches that use it, or a network that's stored as changes to it. In a header, it loses all that follows, and `batch_count` fails. A damaged archive can't be added to, so restore it from a backup, or add what still reads to a new one.
+**One changed byte is always noticed,** and the batches before it still read. Among a batch's trips, it loses just those trips. In a codebook or a network, it loses the batches that use it, or a network that's stored as changes to it. In a header, it loses all that follows, and `batch_count` fails.
+
+**You can go on adding to a damaged archive,** and see to the damage later. The new batch gets the number and the bytes that it would have had anyway, and `condition` still names the first damaged batch, so check it to learn of damage. If you then put the damaged bytes right from a backup, the archive is whole, with the new batches in it. Copy over just those bytes, since the backup lacks the new ones.
+
+Damage among trips never stops an addition. Other damage does if the new batch might then be unreadable:
+
+| What's lost | `add` fails with `not_whole` for |
+|-|-|
+| A header | Every batch. |
+| A network | A batch on that network. If it's the last batch's, also one on a new network, unless their numbers of segments are too far apart to store it as changes, as they are beyond 1,000. |
+| A codebook | A batch with that codebook. If more than one of its bytes changed, also one with a new codebook of the same size on that network. |
+
+Then restore the damaged bytes first, or start a new archive for the new days. An archive that's cut short refuses every addition, too. If it's damaged as well, `condition` names only the damage, so put that right, or cut the file back to its size before the addition that didn't finish.
 
 Worse damage is nearly always reported in the same way, as is an addition that was stored twice or left out of the middle. But there are limits:
-- **Each header and part has a 32-bit checksum,** which misses about 1 in 4 billion larger changes. Trips or networks could then be wrong.
+- **Each header and part has a 32-bit checksum,** which misses about 1 in 4 billion larger changes. Trips or networks could then be wrong. It also misses a codebook that's overwritten by another whole one of the same size.
+- **Larger damage to a codebook can make it pass for another,** about 1 time in 500 for one of 30 KB. A batch that uses it then stores it again, so it reads, but its bytes differ from the usual ones.
 - **Bytes that are lost from the middle can look like a cut,** if what's left is too short to complete their batch. Keep what you cut off, unless you know of a crash. Whole batches that are lost from the end leave an earlier archive.
 - **Damage to both the signature and the rest of the first header** makes the bytes not an archive. A crash that leaves zeros in place of the last bytes looks like damage, and not like a cut.
 - **Anyone can forge an archive.** Opening it is safe, but reading builds its network, and 100 bytes can ask for 2^28 junctions. So check `counts` before you read a stranger's.
@@ -134,7 +147,9 @@ bench/main.stet times the demo's city at any size, and decoding on all cores.
 - `Codec.train` accepts a sample exactly when all of its trips can be driven. A waypoint that those trips have more often never has a longer code. Training sets up the slower search at most once.
 - A saved codebook loads as the same codes. Loading succeeds only if the bytes have their own checksum and the network's fingerprint. The fingerprint is a hash of every bit of every number in the network. That those two notice damage or another network is only tested, and a hash can't notice every change.
 - `Network.new` accepts exactly the networks within the size limit whose segments have a length and join its junctions, and keeps them as they were given.
-- An archive accepts a batch exactly when it's whole and all of the trips can be driven, and is otherwise unchanged. Those trips come back segment for segment, with their network in every number. They do from the archive itself, and from its bytes, whatever bytes come after that batch.
+- An archive that's whole, or has lost only trips, accepts a batch exactly when all of the trips can be driven. One that's cut short never does, and any other refuses a trip that can't be driven with `bad_trip`. A refusal changes nothing.
+- The trips of a batch that's accepted come back segment for segment, with their network in every number, however damaged the archive was. They do from the archive itself, and from its bytes. If it was whole, they do whatever bytes come after that batch.
+- Adding leaves the condition as it was, also after reopening. Earlier batches keep their trips and networks, and what they'd lost stays lost. If one changed byte is put right after an addition, the archive is whole, with the new batch in it.
 - An archive that's cut short opens, and isn't called damaged. One with a changed byte opens, and is always called damaged. Neither gives a wrong trip or network.
 - `Archive.open` never panics and always ends, whatever the bytes. Neither it nor `add` builds a network.
 
@@ -159,5 +174,6 @@ proved.stet states the spec's three rules, and those for checked trips and archi
 - test/large.stet runs round trips and damaged bytes in a large city, and in networks of awkward shapes and lengths. It also checks that the hierarchy and the slower search give the same bytes.
 - An archive's counts and sizes, and that the same additions give the same bytes after reopening. golden/ pins the bytes of five additions. The number of changes that's found matches a plain version's.
 - A damaged archive names the right batch, and later batches survive damage to its trips. The tests try every cut and every changed byte of a small archive. Reading from a forged one, of up to 255 junctions, doesn't panic.
+- A batch gets the same bytes in a damaged archive as in a whole one, and a lost network or codebook stops only the batches in the table above. The tests change each byte of a small archive, and check that a batch is accepted just when its usual bytes could be read there.
 - An archive's time and memory, and that it prepares a network once for the batches on it. test/history.stet checks those on a town of 358,800 segments.
 - The examples above run and prove in a project that adds the package. slow/user_project.sh tries that, outside the gate.
