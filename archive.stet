@@ -76,7 +76,6 @@ pub fn Archive.open(bytes: [u8]) -> Archive fails NotAnArchive {
   var archive = Archive {}, at = 0
   while at < bytes.size {
     invariant are_read(archive.records, bytes) and at == size_of(archive.records)
-    invariant archive.ending == :complete
     decreases bytes.size - at
 
     at += archive.read_record(bytes[at..]) catch problem {

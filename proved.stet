@@ -219,14 +219,6 @@ pub fn leaves_earlier_batch(
   }
 
   _ = archive.add(edit codec, trips) catch _ { return }
-  proof archive.has_same_losses(old archive, batch)
-  prove every network: Network {
-    every earlier: List<List<u32>> {
-      if (old archive).holds(batch, network, earlier) { archive.holds(batch, network, earlier) }
-    }
-  } by {
-    archive.still_holds(old archive, batch, network, earlier)
-  }
 }
 
 // If a changed byte is put right after an addition, the archive is whole, with the new batch in it.

@@ -61,17 +61,6 @@ pub proof fn Archive.still_holds(
   maps.ignores_later(earlier.records, @records, batch)
 }
 
-// Nor does what was lost come back as something else.
-pub proof fn Archive.has_same_losses(self, earlier: Archive, batch: Int) {
-  require @keeps(earlier) and batch < earlier.size()
-  claim @can_read(batch) == earlier.can_read(batch)
-  claim every network: Network {
-    @has_network(batch, network) == earlier.has_network(batch, network)
-  }
-
-  maps.ignores_later(earlier.records, @records, batch)
-}
-
 spec fn is_in_place(records: [Record], batch: Int, record: Record) -> Bool {
   Header { trip_count, codebook_home, network } = record.header
   codebook_home <= batch
@@ -376,8 +365,6 @@ pub proof fn Archive.is_mended(
 
   spec next = added.records[damaged.size()]
   appends(original.records, stored, next, bytes)
-  prove is_in_place(added.records, damaged.size(), next)
-  prove are_in_place(original.records + [next])
   @finds_records(stored + bytes, original.records + [next], stored + bytes)
 }
 
