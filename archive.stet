@@ -178,14 +178,17 @@ pub fn Archive.add(edit self, edit codec: Codec, trips: [List<u32>]) -> List<u8>
   encoded = encode_all(edit codec, trips)
   if @ending == :lost { fail :not_whole }
 
+  is_damaged = @condition != :whole
   var cache = copy @maps  // A refusal leaves even this as it was.
   (network, segments) = cache.store(@records, codec.graph)
   is_new = network.home == u64(@records.size)
-  if is_new and maps.may_need_lost(@records, codec.graph) { fail :not_whole }
+  if is_damaged and is_new and maps.may_need_lost(@records, codec.graph) { fail :not_whole }
 
   saved = codec.save_codebook()
   earlier = @records.find_where(each => each.codebook is some(stored) and stored.value == saved)
-  if earlier is none and may_have_lost_codebook(@records, codec.graph, saved) { fail :not_whole }
+  if is_damaged and earlier is none and may_have_lost_codebook(@records, codec.graph, saved) {
+    fail :not_whole
+  }
 
   codebook = if earlier is none { saved[..] } else { saved[..0] }
   header = Header {
