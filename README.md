@@ -175,5 +175,5 @@ proved.stet states the spec's three rules, and those for checked trips and archi
 - An archive's counts and sizes, and that the same additions give the same bytes after reopening. golden/ pins the bytes of five additions. The number of changes that's found matches a plain version's.
 - A damaged archive names the right batch, and later batches survive damage to its trips. The tests try every cut and every changed byte of a small archive. Reading from a forged one, of up to 255 junctions, doesn't panic.
 - A batch gets the same bytes in a damaged archive as in a whole one, and a lost network or codebook stops only the batches in the table above. The tests change each byte of a small archive, and check that a batch is accepted just when its usual bytes could be read there.
-- An archive's time and memory, and that it prepares a network once for the batches on it. test/history.stet checks those on a town of 358,800 segments.
+- An archive's time and memory, and that it prepares a network once for the batches on it. `stet run slow/history.stet` checks those on a town of 358,800 segments, outside the gate.
 - The examples above run and prove in a project that adds the package. slow/user_project.sh tries that, outside the gate.
