@@ -140,17 +140,22 @@ bench/main.stet times the demo's city at any size, and decoding on all cores.
 ## What's proved and what's tested
 **Proved.** These hold for every network, whichever search finds a path, and whatever a codec was used for before. They're about calls that return, so they don't rule out a panic or a call that never ends.
 - Every trip that can be driven comes back segment for segment. It does from the codec that encoded it, from a copy, and from one that's loaded from its saved codebook with the same network. `encode` and `check_trip` refuse every other trip.
-- The same goes for the checked form. One that has any one byte changed is never returned as a trip, and a wrong check byte is refused before any path is searched for.
+- The same goes for the checked form. With the same codebook and network, `decode_checked` refuses one that has any one byte changed. A wrong check byte is refused before any path is searched for.
 - `shortest_path` returns the shortest of all paths, with ties broken by the rule above, so any two codecs choose the same one. Between two junctions of the network, it returns none only if there's no path at all.
 - A trip has no waypoints exactly when it's that path between its own ends. Any other has one only where it can't follow the chosen path any further.
-- Whatever bytes `decode` or `decode_checked` is given, a trip that it returns can be driven. The part that reads the bits never panics, and always ends.
+- Whatever bytes `decode` or `decode_checked` is given, a trip that it returns can be driven, though damaged bytes may give the wrong one. The part that reads the bits never panics, and always ends.
 - `Codec.train` accepts a sample exactly when all of its trips can be driven. A waypoint that those trips have more often never has a longer code. Training sets up the slower search at most once.
-- A saved codebook loads as the same codes. Loading succeeds only if the bytes have their own checksum and the network's fingerprint. The fingerprint is a hash of every bit of every number in the network. That those two notice damage or another network is only tested, and a hash can't notice every change.
+- A saved codebook loads as the same codes. It loads only if its checksum is right and it has the network's fingerprint, which is a hash of the whole network. That those two notice damage or another network is only tested, and a hash can't notice every change.
 - `Network.new` accepts exactly the networks within the size limit whose segments have a length and join its junctions, and keeps them as they were given.
-- An archive that's whole, or has lost only trips, accepts a batch exactly when all of the trips can be driven. One that's cut short never does, and any other refuses a trip that can't be driven with `bad_trip`. A refusal changes nothing.
-- The trips of a batch that's accepted come back segment for segment, with their network in every number, however damaged the archive was. They do from the archive itself, and from its bytes. If it was whole, they do whatever bytes come after that batch.
-- Adding leaves the condition as it was, also after reopening. Earlier batches keep their trips and networks, and what they'd lost stays lost. If one changed byte is put right after an addition, the archive is whole, with the new batch in it.
-- An archive that's cut short opens, and isn't called damaged. One with a changed byte opens, and is always called damaged. Neither gives a wrong trip or network.
+
+For archives:
+- An archive that's whole, or has lost only trips, accepts a batch exactly when all of its trips can be driven. With other damage, which of those batches it accepts is only tested.
+- An archive that ends partway through a batch refuses every addition. Any other refuses a trip that can't be driven with `bad_trip`. A refusal changes nothing.
+- An accepted batch's trips and network come back exactly, however damaged the archive was, both at once and after reopening. If the archive was whole, nothing that happens to the bytes after that batch can spoil it.
+- Adding leaves `condition` as it was, also after reopening. Earlier batches keep their trips and networks, and what they'd lost stays lost. If the only damage was one changed byte, and it's put right after an addition, the archive is whole, with the new batch in it.
+- A whole archive that's then cut short still opens, and isn't called damaged. If the cut falls exactly between two batches, it's called whole.
+- A whole archive that then has one byte changed still opens, and is always called damaged.
+- Neither of those two gives a wrong trip or network. That isn't proved for worse damage, such as two changed bytes, or a changed byte together with a cut. "Archives" above lists what can be missed.
 - `Archive.open` never panics and always ends, whatever the bytes. Neither it nor `add` builds a network.
 
 proved.stet states the spec's three rules, and those for checked trips and archives, as calls that a user makes. paths.stet and legs.stet define the chosen path and the waypoints, and share no code with the searches. The lemmas are mostly in proofs/, and `stet doc FILE --code` prints a module without its proof.
@@ -158,7 +163,7 @@ proved.stet states the spec's three rules, and those for checked trips and archi
 **Checked at run time.** Some tables are checked as they're made, and the proofs start from those checks. That the checks pass is only tested.
 - `Network.new` checks the joined roads, the nodes' ranks, the shortcuts' segments and the order of the core's links. If one failed, the network would use the slower search, and give the same answers.
 - It also checks the core's distances, and that every arc below the core leads to a higher level. `Codec.train` and `Codec.load` check that Huffman's tree is whole. If one of those failed, the call would panic.
-- `add` checks that the changes it found make the new network, and that it can read what it wrote. If either failed, it would panic.
+- On every call, `add` checks that it can read the record that it wrote, and that any changes it stores do make the new network. If either failed, it would panic.
 - Indexes and sums that the compiler couldn't prove safe are checked where they're used.
 
 **Only tested.**
