@@ -77,3 +77,76 @@ README.md's first example, with that example's codec.
    2,000, 28 of 10,000 came back as other trips, which is within README.md's 1 in 256. With no check
    byte, 4 of the 8 flips of a bit in the first example's byte decode without an error.
 7. **A tiny archive can be costly to read.** One of 103 bytes, with 2^24 junctions, took 5 s.
+
+## 2027-01-08, at f1f19e8
+A second review of the same code, looking where the first didn't. Three more bugs, all of speed. No
+wrong trip, lost data or panic turned up outside the gaps that README.md already names.
+
+### What was tried
+All of it through callers that aren't committed. "The towns" are bench/region.stet's
+`Region.new(300, …)` with `random.new(1)`, and their trips come from `region.trips(2000, …)` next.
+- Up to 200 round trips, timed, on each of about 55 large networks. Among them were the towns with
+  turn costs, doubled roads, self-loops, tunnels and up to 1 road in 20 closed, and also one-way
+  grids, strips, ring roads, and maps of up to 9.7 million junctions.
+- How long it takes to get no answer: paths that don't exist, and trips that damage has lost.
+- One archive's copies read on several threads, and its size with three ways of training.
+- Two million checked trips with two bytes swapped or changed, or their ends zeroed. At worst 1 in
+  750 got through, which is within README.md's 1 in 256.
+- slow/user_project.sh, and then `stet release` in that user's project. Both pass.
+- Not counted, since no fleet has such input: with the slower search, encoding a trip that goes out
+  and back takes time that grows with about the square of its length. At 400,000 segments that's
+  4.5 s, against 30 ms straight on. Two networks with a hub of 100,000 roads were stopped at 25 s.
+- Still not tried: networks near the limit of 2^28.
+
+### Bugs
+**1. One flipped bit makes a day take ten minutes to read trip by trip, in place of under a second.**
+- Input: 365 batches on the towns, with codecs trained on nothing. Before batch d, add 1 to segment
+  d's length. The last batch has the 2,000 trips, and the others just the first. Flip the lowest bit
+  of the last batch's byte 84, counting from 0, which is in its changes to the map. Open the bytes,
+  and call `trip(364, k)` for each k, skipping those that fail, as one would to save what still reads.
+- Right answer: 2,000 failures, in no longer than it takes to read the intact batch. README.md says
+  that only "the first addition or read" pays for rebuilding a network.
+- What it did: the calls failed, as they should, but took 0.3 s each. At that rate, README.md's day
+  of 40,000 trips would take over three hours.
+
+| Archive | 2,000 calls |
+|-|-|
+| Whole | 0.8 s |
+| With a bit flipped among that batch's trips | 0.7 s |
+| With the bit above flipped | 608 s |
+| The same, after reading a trip of batch 363 | under 1 ms |
+
+**2. With one closed road, `shortest_path` takes 30 ms in place of 1 µs to say that there's no path.**
+- Input: the towns, plus a copy of segment 0 with the length `u32.max_value()`, which is how README.md
+  says to close a road. Ask for the paths between 20,000 pairs of junctions, each drawn by
+  `below(300_596)` from one `random.new(2)`. Of those, 3,578 have no path, as no road joins the towns.
+- Right answer: about the 0.1 s that it takes without that segment, since no path takes it. README.md
+  leaves to the slower search only paths of length 2^30 or more, and networks that are unlike roads.
+- What it did: it took 107 s, and found as many paths, with as many segments in all.
+
+It needs no closed road. With every length 100 times as large, as in milliseconds, a pair with no path
+takes about 40 ms. In `Region.new(1700, …)` as it comes, one takes over 2 s, and a real path 41 µs.
+
+**3. With 160 closed segments, every `Codec.load` and `Codec.train` takes 0.8 s,** though no trip uses
+a closed one.
+- Input: the towns, with segments 0 to 159 given the length `u32.max_value()`. That's 1 in 4,400.
+  Train on the 1,969 trips that use none of segments 0 to 199, and save the codebook. Then load it and
+  decode one of those trips, 365 times, as for a year of daily codebooks.
+- Right answer: about as long as with 159 closed. README.md gives 2 ms for a load, and says that trips
+  that avoid a closed road stay fast, and that such a sample doesn't set up the slower search.
+- What it did: the trip came back each time, but the loads took 285 s, against 0.8 s with 159 closed.
+  Training took 871 ms, against 24 ms.
+
+### For the owner to decide
+These add to the list above. The first two are gaps that README.md names, and were seen on 365 batches
+of `[0, 1]` on A.
+1. **One flipped bit in the first header loses the whole history.** With byte 0 flipped, which is only
+   the signature, none of the 365 batches reads, and `add` refuses. With the first 8 bytes zeroed, it's
+   "not an archive that this version can read". Every trip is intact, but no call can get at one.
+   Should there be a way to, for a fleet with no backup?
+2. **A lost last day leaves no sign.** Without its last 85 bytes, the archive is `whole` with 364
+   batches, and takes the next day in the lost one's place.
+3. **README.md's `add_day` makes a larger archive than not training at all,** since it stores a new
+   codebook each day. In the towns, five days of 40,000 trips take 5.4 MB besides the network. They
+   take 4.6 MB with a codec trained on nothing, and 4.3 MB with the first day's codec throughout. At
+   1,000 trips a day, it's 47% larger than with no training. Should the example keep its codec?
