@@ -1,0 +1,69 @@
+// Archives that were mended from the wrong copy, so that a part is another's of the same size.
+
+import codec { from_hex }
+import ./detours { Archive, Codec }
+import ./histories { Addition, network_a, pieces_of }
+import ./samples { readme_sample }
+
+// P and Q are two codecs on A whose codebooks have the same size.
+fn with_p(trip: List<u32>) -> Addition {
+  Addition { network: network_a(), sample: readme_sample, trips: [trip] }
+}
+
+fn with_q(trip: List<u32>) -> Addition { Addition { ..with_p(trip), sample: [[3, 0, 3, 2]] } }
+
+fn codebook_of(addition: Addition) -> List<u8> {
+  Codec.train(addition.network, addition.sample).save_codebook()
+}
+
+fn overwritten(bytes: [u8], at: Size, part: [u8]) -> List<u8> {
+  concat([bytes[..at], part, bytes[at + part.size..]])
+}
+
+// Where the first batch's codebook starts.
+const first_codebook = 132
+
+test "a codebook that's overwritten by another is damaged" {
+  bytes = pieces_of([with_p([0, 1])]).flatten()
+  expect bytes.size == 159 and codebook_of(with_q([])).size == 26
+
+  damaged = overwritten(bytes, first_codebook, codebook_of(with_q([])))
+  var archive = Archive.open(damaged)
+  expect archive.condition == :damaged(0)
+  expect archive.trip(0, 0) fails :damaged
+  expect archive.network(0).segments == network_a().segments
+  expect with_p([2]).add_to(edit archive) fails :not_whole
+
+  archive = Archive.open(overwritten(damaged, first_codebook, codebook_of(with_p([]))))
+  expect archive.condition == :whole and archive.trips(0) == [[0, 1]]
+}
+
+// What the first version of archives wrote for [0, 1] with P.
+fn first_versions_bytes() -> List<u8> {
+  hex = "44544131e66f999901000000000000000000000000000000000000000000000075692933ba68ab4003000000"
+    + "040000003000000000000000392a92261a000000000000001cdf442101000000000000003d2d664900000000"
+    + "010000002800000001000000020000001e00000000000000020000005a000000010000000000000028000000"
+    + "4454523175692933ba68ab4002000201020202010001bdbf9c3cc0"
+  from_hex(hex) else panic("not hex")
+}
+
+test "so is one that was added to an archive from the first version" {
+  var bytes = first_versions_bytes()
+  var archive = Archive.open(bytes)
+  expect bytes.size == 159 and archive.condition == :whole
+
+  days = [with_p([0, 1]), with_p([2]), with_q([0, 1])]
+  bytes.append(days[1].add_to(edit archive))
+  expect bytes.size == 159 + 85
+  bytes.append(days[2].add_to(edit archive))
+  expect bytes.size == 159 + 85 + 111
+
+  archive = Archive.open(bytes)
+  expect archive.condition == :whole
+  for batch, day in days { day.expect_at(edit archive, batch) }
+
+  archive = Archive.open(overwritten(bytes, 159 + 85 + 84, codebook_of(days[0])))
+  expect archive.condition == :damaged(2)
+  expect archive.trip(2, 0) fails :damaged
+  for batch in 0..2 { days[batch].expect_at(edit archive, batch) }
+}
