@@ -2,7 +2,7 @@
 
 import codec { from_hex }
 import ./detours { Archive, Codec }
-import ./histories { Addition, network_a, pieces_of }
+import ./histories { Addition, network_a, network_b, pieces_of }
 import ./samples { readme_sample }
 
 // P and Q are two codecs on A whose codebooks have the same size.
@@ -66,4 +66,70 @@ test "so is one that was added to an archive from the first version" {
   expect archive.condition == :damaged(2)
   expect archive.trip(2, 0) fails :damaged
   for batch in 0..2 { days[batch].expect_at(edit archive, batch) }
+}
+
+// These days are so alike that many of their parts have the same size.
+data Day { is_on_b: Bool, sample: Turns, trip: Turns }
+type Turns = List<u8> where it.size <= 4
+type Days = List<Day> where it.size <= 6
+
+fn Day.addition(self) -> Addition {
+  network = if @is_on_b { network_b() } else { network_a() }
+  (sample, trip) = (samples.wander(network.graph, @sample), samples.wander(network.graph, @trip))
+  Addition { network, sample: [sample], trips: [trip] }
+}
+
+data Part { batch: Size, at: Size, bytes: List<u8> }
+
+// Lists each batch's network, codebook and trips, by the sizes in its header.
+fn parts_of(pieces: [List<u8>]) -> List<Part> {
+  var parts = List<Part>()
+  for batch, piece in pieces {
+    start = pieces[..batch].sum(earlier => earlier.size)
+    var at = 84
+    for field in [48, 60, 72] {
+      size = Int(piece.load_le64(field))
+      parts.push(Part { batch, at: start + at, bytes: copy piece[at..at + size] })
+      at += size
+    }
+  }
+
+  parts
+}
+
+// The batch is named, nothing reads wrong, and a day that's added again is refused or gets its
+// usual bytes.
+fn expect_damaged(bytes: [u8], batch: Size, days: [Addition]) {
+  var archive = Archive.open(bytes)
+  expect archive.condition == :damaged(batch)
+  for number, day in days {
+    expect (archive.trips(number) catch :damaged { day.trips }) == day.trips
+    expect (archive.network(number) catch :damaged { day.network }).segments == day.network.segments
+  }
+
+  piece = days[batch].add_to(edit archive) catch :not_whole { return }
+  expect piece == pieces_of(days + [days[batch]])[days.size]
+  days[batch].expect_at(edit archive, days.size)
+}
+
+test "no part of a batch passes for another, even with a byte changed too" (
+  drawn: Days,
+  at: u8,
+  flip: u8,
+) {
+  set_time_limit(120s)
+  days = drawn.map(day => day.addition())
+  pieces = pieces_of(days)
+  others = parts_of(pieces) + parts_of(pieces_of(days.reversed()))
+  for part in parts_of(pieces) {
+    for other in others {
+      if other.bytes.size != part.bytes.size or other.bytes == part.bytes { continue }
+      var wrong = copy other.bytes
+      expect_damaged(overwritten(pieces.flatten(), part.at, wrong), part.batch, days)
+
+      wrong[Int(at) % wrong.size] ^= flip
+      if wrong == part.bytes { continue }
+      expect_damaged(overwritten(pieces.flatten(), part.at, wrong), part.batch, days)
+    }
+  }
 }
