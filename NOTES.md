@@ -37,6 +37,8 @@
     it was reopened. An addition that fails changes nothing.
 16. An archive that any version stored is read the same by every later one.
 17. Adding never hides damage, and never changes what an earlier batch reads as.
+18. An archive never takes another codebook for one that it stored with its own checksum, short of
+    forgery or a checksum's rare chance. Every new codebook is stored that way.
 
 ## Other rules
 - A waypoint is a junction together with the exit that the car took, and is named by that segment's
@@ -62,5 +64,6 @@
   still reads is the same. If the last batch's is lost, a new network may have been stored as changes
   to it, unless their numbers of segments rule that out.
 - A lost codebook may be the new batch's if it has the same size and its network has the same
-  fingerprint, unless it's one changed byte away from some other codebook and not from this one.
+  fingerprint, unless it's one changed byte away from some other codebook and not from this one. It
+  also may if its header has this one's checksum.
 - Bytes after an archive's last batch are a cut only if they could be the start of another.

@@ -109,8 +109,8 @@ Damage among trips never stops an addition. Other damage does if the new batch m
 Then restore the damaged bytes first, or start a new archive for the new days. An archive that's cut short refuses every addition, too. If it's damaged as well, `condition` names only the damage, so put that right, or cut the file back to its size before the addition that didn't finish.
 
 Worse damage is nearly always reported in the same way, as is an addition that was stored twice or left out of the middle. But there are limits:
-- **Each header and part has a 32-bit checksum,** which misses about 1 in 4 billion larger changes. Trips or networks could then be wrong. It also misses a codebook that's overwritten by another whole one of the same size.
-- **Larger damage to a codebook can make it pass for another,** about 1 time in 500 for one of 30 KB. A batch that uses it then stores it again, so it reads, but its bytes differ from the usual ones.
+- **Each header and part has a 32-bit checksum,** which misses about 1 in 4 billion larger changes. Trips or networks could then be wrong.
+- **A codebook that the first version of archives stored can still pass for another.** If it's overwritten by another whole one of the same size, the archive is called whole and may give wrong trips, even in batches that were added later with that codebook. Larger damage to it can also be taken for damage to another, about 1 time in 500 for one of 30 KB. A batch that uses it then stores it again, so it reads, but its bytes differ from the usual ones. Codebooks that are stored now have neither limit, but that version calls their batches damaged, so update the programs that read before those that add.
 - **Bytes that are lost from the middle can look like a cut,** if what's left is too short to complete their batch. Keep what you cut off, unless you know of a crash. Whole batches that are lost from the end leave an earlier archive.
 - **Damage to both the signature and the rest of the first header** makes the bytes not an archive. A crash that leaves zeros in place of the last bytes looks like damage, and not like a cut.
 - **Anyone can forge an archive.** Opening it is safe, but reading builds its network, and 100 bytes can ask for 2^28 junctions. So check `counts` before you read a stranger's.

@@ -224,7 +224,7 @@ fn may_have_lost_codebook(records: [Record], graph: Graph, saved: [u8]) -> Bool 
   records.any(each => {
     each.damaged_codebook is some(damaged)
       and each.header.network.fingerprint == graph.fingerprint
-      and may_have_been(damaged, saved)
+      and (each.codebook_checksum == record.own_checksum(saved) or may_have_been(damaged, saved))
   })
 }
 

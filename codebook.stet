@@ -337,7 +337,7 @@ pub fn may_have_been(damaged: [u8], saved: [u8]) -> Bool {
   differences <= 1 or not is_one_byte_off(damaged, crc.crc32(0, saved))
 }
 
-// Returns whether changing at most one of the bytes would give them this CRC-32. It runs the error
+// Returns whether changing just one of the bytes would give them this CRC-32. It runs the error
 // backward through the CRC's register, where it's a single byte at the place that it came in.
 fn is_one_byte_off(bytes: [u8], checksum: u32) -> Bool {
   var error = crc.crc32(0, bytes) ^ checksum
@@ -346,7 +346,7 @@ fn is_one_byte_off(bytes: [u8], checksum: u32) -> Bool {
       error = if error >> 31 == 0 { error <<% 1 } else { ((error ^ crc_polynomial) <<% 1) | 1 }
     }
 
-    if error <= 255 { return true }
+    if 0 < error <= 255 { return true }
   }
 
   false

@@ -34,6 +34,11 @@ test "a codebook that's overwritten by another is damaged" {
   expect archive.network(0).segments == network_a().segments
   expect with_p([2]).add_to(edit archive) fails :not_whole
 
+  // As with any codebook that has several bytes changed, so are the others of its size.
+  expect with_q([2]).add_to(edit archive) fails :not_whole
+  third = Addition { ..with_p([2]), sample: readme_sample + readme_sample }
+  expect codebook_of(third).size == 26 and third.add_to(edit archive) fails :not_whole
+
   archive = Archive.open(overwritten(damaged, first_codebook, codebook_of(with_p([]))))
   expect archive.condition == :whole and archive.trips(0) == [[0, 1]]
 }

@@ -10,13 +10,17 @@
 //   8 bytes    the network's fingerprint
 //   4 bytes    its number of junctions
 //   4 bytes    its number of segments
-//   3 times    a part's size in 8 bytes, and its CRC-32 in 4
+//   3 times    a part's size in 8 bytes, and its checksum in 4
 //
 //   network    nothing if an earlier record has it. Otherwise it's the whole list of segments, or a
 //              patch on the previous batch's if that's shorter. Its size tells which, and
 //              patch.stet describes both.
 //   codebook   nothing if an earlier record has it, and otherwise what `save_codebook` returns
 //   trips      what `encode` returns for each trip in turn. A trip's bits show where it ends.
+//
+// A part's checksum is its CRC-32, except that a codebook's is the one that it ends in. That ending
+// gives every codebook the same CRC-32 as a whole, so that can't tell them apart. It's what the
+// first version stored, and a record that has it takes any codebook whose own checksum is right.
 //
 // A header has a fixed size and its own checksum, so a changed size can't pass for a cut. Each part
 // has its own too, so damage to some trips spares the network and codebook that later batches
@@ -31,7 +35,11 @@ import ./check_byte { differ_only_at }
 const signature = "DTA1"
 const fields_start = 8
 const parts_start = 48
+const codebook_part = 1
 const header_size = 84
+
+// The CRC-32 of any bytes that end in their own.
+const any_codebook: u32 = 0x2144_df1c
 
 // `home` is the number of the batch whose record has the network's segments.
 pub data NetworkId { home: u64, fingerprint: u64, junction_count: u32, segment_count: u32 }
@@ -49,6 +57,7 @@ pub data Record {
   network: Part,
   codebook: Part,
   trips: Part,
+  codebook_checksum: u32,
   damaged_codebook: Frozen<List<u8>>?,  // What was found in its place, if `codebook` is none.
 }
 
@@ -67,6 +76,7 @@ pub fn write(
   codebook: [u8],
   trips: [u8],
 ) -> List<u8> {
+  proved require ends_in_checksum(codebook)
   claim problem_of(previous, result) is none
   claim every found: Record {
     if is_read_as(previous, result, found) {
@@ -85,9 +95,9 @@ pub fn write(
   fields.put_le64(header.network.fingerprint)
   fields.put_le32(header.network.junction_count)
   fields.put_le32(header.network.segment_count)
-  describe_part(edit fields, network)
-  describe_part(edit fields, codebook)
-  describe_part(edit fields, trips)
+  describe_part(edit fields, network, crc.crc32(0, network))
+  describe_part(edit fields, codebook, own_checksum(codebook))
+  describe_part(edit fields, trips, crc.crc32(0, trips))
 
   var bytes = copy signature.bytes
   bytes.put_le32(crc.crc32(previous, fields))
@@ -98,9 +108,16 @@ pub fn write(
   bytes
 }
 
-fn describe_part(edit fields: List<u8>, part: [u8]) {
+fn describe_part(edit fields: List<u8>, part: [u8], checksum: u32) {
   fields.put_le64(u64(part.size))
-  fields.put_le32(crc.crc32(0, part))
+  fields.put_le32(checksum)
+}
+
+// Returns the checksum that a saved codebook ends in, or 0 for no codebook.
+pub fn own_checksum(codebook: [u8]) -> u32 {
+  claim result == ending_of(codebook)
+
+  codebook.le32(codebook.size - 4) else 0
 }
 
 // Reads the record at the start of some bytes.
@@ -123,10 +140,19 @@ pub fn read(previous: u32, bytes: [u8]) -> Record fails Unreadable {
   var size = header_size
   network = read_part(bytes, 0, edit size)
   start = size
-  codebook = read_part(bytes, 1, edit size)
+  codebook = read_part(bytes, codebook_part, edit size)
   damaged_codebook = if codebook is none { Frozen.of(copy bytes[start..size]) } else { none }
   trips = read_part(bytes, 2, edit size)
-  Record { header: read_header(bytes), checksum, size, network, codebook, trips, damaged_codebook }
+  Record {
+    header: read_header(bytes),
+    checksum,
+    size,
+    network,
+    codebook,
+    trips,
+    codebook_checksum: bytes.load_le32(parts_start + 12 * codebook_part + 8),
+    damaged_codebook,
+  }
 }
 
 fn read_header(bytes: [u8]) -> Header {
@@ -157,6 +183,20 @@ fn read_part(bytes: [u8], number: Int, edit at: Int) -> Part fails Unreadable {
   if size > u64(bytes.size - at) { fail :cut_short }
   part = bytes[at..at + Int(size)]
   at += part.size
-  is_intact = crc.crc32(0, part) == bytes.load_le32(parts_start + 12 * number + 8)
+  checksum = bytes.load_le32(parts_start + 12 * number + 8)
+  is_intact = if number == codebook_part {
+    is_intact_codebook(part, checksum)
+  } else {
+    crc.crc32(0, part) == checksum
+  }
+
   if is_intact { Frozen.of(copy part) } else { none }
+}
+
+fn is_intact_codebook(part: [u8], checksum: u32) -> Bool {
+  claim result == passes(codebook_part, part, checksum)
+
+  own = own_checksum(part)
+  (part.is_empty() or (part.size >= 4 and crc.crc32(0, part[..part.size - 4]) == own))
+    and (checksum == own or checksum == any_codebook)
 }

@@ -4,16 +4,27 @@ const sample_header = Header {
   network: NetworkId { home: 3, fingerprint: 4, junction_count: 5, segment_count: 6 },
 }
 
-fn sample() -> List<u8> { write(7, sample_header, "net", "book", "trips") }
+fn sealed(body: [u8]) -> List<u8> { concat([body, crc.crc32(0, body).le_bytes()]) }
+
+fn sample() -> List<u8> { write(7, sample_header, "net", sealed("book"), "trips") }
+
+// The sample, with the checksum that the first version gave its codebook.
+fn first_versions_sample() -> List<u8> {
+  var bytes = sample()
+  bytes.store_le32(68, crc.crc32(0, sealed("book")))
+  bytes.store_le32(4, crc.crc32(7, bytes[8..84]))
+  bytes
+}
 
 test "a record comes back, whatever follows it" (
   previous: u32,
   header: Header,
   network: List<u8>,
-  codebook: List<u8>,
+  counts: List<u8>?,
   trips: List<u8>,
   later: List<u8>,
 ) {
+  codebook = if counts is some(body) { sealed(body) } else { List<u8>() }
   bytes = write(previous, header, network, codebook, trips)
   record = read(previous, bytes + later)
   expect record.size == bytes.size and bytes.size == 84 + network.size + codebook.size + trips.size
@@ -27,9 +38,11 @@ test "any start of a record is cut short" {
 }
 
 test "a changed byte loses the header, or else just its own part" {
-  at = each(0..sample().size)
+  original = each(sample(), first_versions_sample())
+  expect read(7, original).is_intact()
+  at = each(0..original.size)
   for flip in u8(1)..=255 {
-    var bytes = sample()
+    var bytes = copy original
     bytes[at] ^= flip
     if at < 84 {
       expect read(7, bytes) fails :damaged
@@ -38,10 +51,10 @@ test "a changed byte loses the header, or else just its own part" {
 
     record = read(7, bytes)
     expect not record.is_intact()
-    expect (record.network is none) == (at < 87) and (record.codebook is none) == (87 <= at < 91)
-    expect (record.trips is none) == (at >= 91)
+    expect (record.network is none) == (at < 87) and (record.codebook is none) == (87 <= at < 95)
+    expect (record.trips is none) == (at >= 95)
     expect record.damaged_codebook
-      == if 87 <= at < 91 { Frozen.of(copy bytes[87..91]) } else { none }
+      == if 87 <= at < 95 { Frozen.of(copy bytes[87..95]) } else { none }
   }
 }
 

@@ -6,6 +6,7 @@
 // were the codebook's sample. check_bytes.hex has each trip's check byte, as another program worked
 // it out from the description in check_byte.stet. archive.hex has a line for each of five
 // additions, which another program framed from the descriptions in record.stet and patch.stet.
+// Its codebooks have the first version's checksum, and archive_2.hex is the same with their own.
 
 import codec { from_hex }
 import crc
@@ -17,6 +18,7 @@ const codebook_hex: [u8] = embed "golden/codebook.hex"
 const trip_lines: [u8] = embed "golden/trips.txt"
 const check_bytes_hex: [u8] = embed "golden/check_bytes.hex"
 const archive_hex: [u8] = embed "golden/archive.hex"
+const archive_2_hex: [u8] = embed "golden/archive_2.hex"
 const sample_size = 60
 const side = 40
 
@@ -110,14 +112,37 @@ test "they have the same bytes if every road is longer" {
   }
 }
 
+fn pieces_in(lines: [u8]) -> List<List<u8>> {
+  lines.words().map(line => from_hex(line) else panic("not hex"))
+}
+
 // The last day's patch is on a network that was stored three batches before the one it follows.
-test "a stored archive is read and written as it first was" {
+fn stored_days() -> List<Addition> {
   ring = histories.network_a().segments + [Segment { from: 2, to: 0, length: 70_000 }]
-  days = histories.four_days()
+  histories.four_days()
     + [Addition { network: Network.new(3, ring), sample: [], trips: [[2, 4, 0, 1, 4]] }]
-  pieces = archive_hex.words().map(line => from_hex(line) else panic("not hex"))
-  var archive = Archive.open(pieces.flatten())
+}
+
+test "a stored archive is read as it first was" {
+  var archive = Archive.open(pieces_in(each(archive_hex, archive_2_hex)).flatten())
   expect archive.condition == :whole and archive.batch_count() == 5
-  for batch, day in days { day.expect_at(edit archive, batch) }
-  expect histories.pieces_of(days) == pieces
+  for batch, day in stored_days() { day.expect_at(edit archive, batch) }
+}
+
+test "an archive is written as the stored one was" {
+  expect histories.pieces_of(stored_days()) == pieces_in(archive_2_hex)
+}
+
+test "the first version's archive takes the same additions, but for their headers' checksums" {
+  (days, first, second) = (stored_days(), pieces_in(archive_hex), pieces_in(archive_2_hex))
+  count = each(1..5)
+  var archive = Archive.open(first[..count].flatten())
+  piece = days[count].add_to(edit archive)
+  expect piece[8..] == second[count][8..]
+
+  // This one stores no codebook.
+  if count == 3 { expect piece == first[count] }
+  archive = Archive.open(first[..count].flatten() + piece)
+  expect archive.condition == :whole
+  for batch in 0..=count { days[batch].expect_at(edit archive, batch) }
 }

@@ -43,10 +43,26 @@ pub spec fn is_part(part: Part, bytes: [u8]) -> Bool {
   part is some(found) and found.value == bytes
 }
 
+spec fn ending_of(codebook: [u8]) -> u32 { codebook.le32(codebook.size - 4) else 0 }
+
+// It's empty, or it ends in the CRC-32 of the rest, as a saved codebook does.
+pub spec fn ends_in_checksum(codebook: [u8]) -> Bool {
+  codebook.is_empty()
+    or (codebook.size >= 4
+      and ending_of(codebook) == crc.crc32_of(0, codebook[..codebook.size - 4]))
+}
+
+// The bytes are taken for the part that has this checksum in the header.
+spec fn passes(number: Int, part: [u8], checksum: u32) -> Bool {
+  if number != codebook_part { return checksum == crc.crc32_of(0, part) }
+  ends_in_checksum(part) and (checksum == ending_of(part) or checksum == any_codebook)
+}
+
 spec fn is_part_at(bytes: [u8], number: Int, start: Int, part: Part) -> Bool {
   end = start + part_size(bytes, number)
   0 <= start <= end <= bytes.size
-    and if bytes.le32(parts_start + 12 * number + 8) == crc.crc32_of(0, bytes[start..end]) {
+    and bytes.le32(parts_start + 12 * number + 8) is some(checksum)
+    and if passes(number, bytes[start..end], checksum) {
       is_part(part, bytes[start..end])
     } else {
       part is none
@@ -61,6 +77,7 @@ pub spec fn is_read_as(previous: u32, bytes: [u8], found: Record) -> Bool {
   problem_of(previous, bytes) is none
     and has_header(bytes, found.header)
     and bytes.le32(4) == found.checksum
+    and bytes.le32(68) == found.codebook_checksum
     and found.size == size_of(bytes)
     and is_part_at(bytes, 0, header_size, found.network)
     and is_part_at(bytes, 1, header_size + part_size(bytes, 0), found.codebook)
@@ -129,9 +146,21 @@ pub proof fn notices_change(previous: u32, bytes: [u8], changed: [u8], at: Int, 
     spec codebook_start = header_size + part_size(bytes, 0)
     spec trips_start = codebook_start + part_size(bytes, 1)
     shows_change(0, bytes, changed, at, header_size, codebook_start)
-    shows_change(0, bytes, changed, at, codebook_start, trips_start)
+    breaks_ending(bytes, changed, at, codebook_start, trips_start)
     shows_change(0, bytes, changed, at, trips_start, found.size)
   }
+}
+
+proof fn breaks_ending(a: [u8], b: [u8], at: Int, start: Int, end: Int) {
+  require differ_only_at(a, b, at) and 0 <= start <= end <= a.size
+  require ends_in_checksum(a[start..end])
+  claim if start <= at < end {
+    not ends_in_checksum(b[start..end])
+  } else {
+    a[start..end] == b[start..end]
+  }
+
+  if start < end { shows_change(0, a, b, at, start, end - 4) }
 }
 
 proof fn shows_change(seed: u32, a: [u8], b: [u8], at: Int, start: Int, end: Int) {
