@@ -33,3 +33,33 @@ test "days that only look like an unfinished addition aren't destroyed" {
   expect archive.trips(0) == [[0, 1]]
   expect before.size == 4816 and stored.contains(before)
 }
+
+// Before a night's addition, the file may lose bytes from its end or its middle, or have one
+// changed.
+type Mishap = nothing | cut(u16) | drop(u16, u16) | change(u16, u8)
+data Night { mishap: Mishap, can_be_driven: Bool }
+type Nights = List<Night> where it.size <= 6
+
+fn Mishap.befall(self, edit stored: List<u8>) {
+  match self {
+    :nothing => {}
+    :cut(size) => stored.truncate(size % (stored.size + 1))
+    :drop(at, count) => {
+      start = at % (stored.size + 1)
+      stored.remove_range(start, min(start + count % 600, stored.size))
+    }
+    :change(at, flip) => if not stored.is_empty() { stored[at % stored.size] ^= flip }
+  }
+}
+
+test "adding a day loses no byte, whatever happened to the file and even if it fails" (
+  nights: Nights,
+) {
+  var stored = history([1, 1000, 1, 1])
+  for Night { mishap, can_be_driven } in nights {
+    mishap.befall(edit stored)
+    before = copy stored
+    add_day(edit stored, network_a(), [if can_be_driven { [0, 1] } else { [1, 0] }]) catch _ {}
+    expect stored.starts_with(before)
+  }
+}
