@@ -58,10 +58,18 @@ An archive holds batches of trips, with the codebooks and networks that are need
 ```stet
 import fleet/detours { Archive, Codec, Network, Segment }
 
-// `stored` stands for your file. No bytes at all are an empty archive.
-fn add_day(edit stored: List<u8>, network: Network, trips: [List<u32>]) {
+// `stored` stands for your file, and `set_aside` for a folder. No bytes are an empty archive.
+fn add_day(
+  edit stored: List<u8>,
+  edit set_aside: List<List<u8>>,
+  network: Network,
+  trips: [List<u32>],
+) {
   var archive = Archive.open(stored)
-  if archive.condition is :cut_short(size) {  // The last addition didn't finish.
+  if archive.condition is :cut_short(size) {
+    // The last addition may not have finished, but bytes that were lost from the middle can look
+    // just the same, with intact days after them. So always save the rest before you cut it off.
+    set_aside.push(copy stored[size..])
     stored.truncate(size)
     archive = Archive.open(stored)
   }
@@ -73,9 +81,9 @@ fn add_day(edit stored: List<u8>, network: Network, trips: [List<u32>]) {
 fn main() {
   street = Segment { from: 0, to: 1, length: 40 }
   way_back = Segment { from: 1, to: 0, length: 40 }
-  var stored = List<u8>()
-  add_day(edit stored, Network.new(2, [street]), [[0]])
-  add_day(edit stored, Network.new(2, [way_back, street]), [[1], [1, 0]])
+  var stored = List<u8>(), set_aside = List<List<u8>>()
+  add_day(edit stored, edit set_aside, Network.new(2, [street]), [[0]])
+  add_day(edit stored, edit set_aside, Network.new(2, [way_back, street]), [[1], [1, 0]])
 
   var archive = Archive.open(stored)
   Console.print("{archive.trip(1, 1)} of {archive.batch_count()} days")  // [1, 0] of 2 days
@@ -106,12 +114,12 @@ Damage among trips never stops an addition. Other damage does if the new batch m
 | A network | A batch on that network. If it's the last batch's, also one on a new network, unless their numbers of segments are too far apart to store it as changes, as they are beyond 1,000. |
 | A codebook | A batch with that codebook. If more than one of its bytes changed, also one with a new codebook of the same size on that network. |
 
-Then restore the damaged bytes first, or start a new archive for the new days. An archive that's cut short refuses every addition, too. If it's damaged as well, `condition` names only the damage, so put that right, or cut the file back to its size before the addition that didn't finish.
+Then restore the damaged bytes first, or start a new archive for the new days. An archive that's cut short refuses every addition, too. If it's damaged as well, `condition` names only the damage, so put that right, or cut the file back to its size before the addition that didn't finish, and set aside what you cut off.
 
 Worse damage is nearly always reported in the same way, as is an addition that was stored twice or left out of the middle. But there are limits:
 - **Each header and part has a 32-bit checksum,** which misses about 1 in 4 billion larger changes. Trips or networks could then be wrong.
 - **A codebook that the first version of archives stored can still pass for another.** If it's overwritten by another whole one of the same size, the archive is called whole and may give wrong trips, even in batches that were added later with that codebook. Larger damage to it can also be taken for damage to another, about 1 time in 500 for one of 30 KB. A batch that uses it then stores it again, so it reads, but its bytes differ from the usual ones. Codebooks that are stored now have neither limit, but that version calls their batches damaged, so update the programs that read before those that add.
-- **Bytes that are lost from the middle can look like a cut,** if what's left is too short to complete their batch. Keep what you cut off, unless you know of a crash. Whole batches that are lost from the end leave an earlier archive.
+- **Bytes that are lost from the middle can look like a cut,** if what's left is too short to complete their batch. The bytes can't tell that from a crash, so always set aside what you cut off, as the example does. Whole batches that are lost from the end leave an earlier archive.
 - **Damage to both the signature and the rest of the first header** makes the bytes not an archive. A crash that leaves zeros in place of the last bytes looks like damage, and not like a cut.
 - **Anyone can forge an archive.** Opening it is safe, but reading builds its network, and 100 bytes can ask for 2^28 junctions. So check `counts` before you read a stranger's.
 

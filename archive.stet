@@ -11,8 +11,9 @@ import ./network { Network }
 import ./prepared { Added, Prepared, has_parts }
 import ./record { Header, Record, Unreadable, are_left_of, is_part, is_read_as, problem_of }
 
-// With `cut_short`, the complete batches take `complete_size` bytes. With `damaged`, the batches
-// before `first_batch` are intact, and later ones may be.
+// With `cut_short`, the complete batches take `complete_size` bytes. Set the rest aside before you
+// cut it off, since it may hold intact batches if bytes were lost from the middle. With `damaged`,
+// the batches before `first_batch` are intact, and later ones may be.
 pub type Condition = whole | cut_short(complete_size: Size) | damaged(first_batch: Size)
 
 // How the bytes end, even if there's damage before that. With `lost`, a damaged header hides

@@ -22,16 +22,16 @@ fn history(counts: [Size]) -> List<u8> {
 }
 
 test "days that only look like an unfinished addition aren't destroyed" {
-  var stored = history([5000, 1, 1])
+  var stored = history([5000, 1, 1]), set_aside = List<List<u8>>()
   expect stored.size == 5328
   stored.remove_range(512, 1024)
   before = copy stored
 
-  add_day(edit stored, network_a(), [[0, 1]])
+  add_day(edit stored, edit set_aside, network_a(), [[0, 1]])
   var archive = Archive.open(stored)
   expect archive.condition == :whole and archive.batch_count() == 1
   expect archive.trips(0) == [[0, 1]]
-  expect before.size == 4816 and stored.contains(before)
+  expect before.size == 4816 and set_aside == [before]
 }
 
 // Before a night's addition, the file may lose bytes from its end or its middle, or have one
@@ -55,11 +55,14 @@ fn Mishap.befall(self, edit stored: List<u8>) {
 test "adding a day loses no byte, whatever happened to the file and even if it fails" (
   nights: Nights,
 ) {
-  var stored = history([1, 1000, 1, 1])
+  var stored = history([1, 1000, 1, 1]), set_aside = List<List<u8>>()
   for Night { mishap, can_be_driven } in nights {
     mishap.befall(edit stored)
-    before = copy stored
-    add_day(edit stored, network_a(), [if can_be_driven { [0, 1] } else { [1, 0] }]) catch _ {}
-    expect stored.starts_with(before)
+    (before, earlier) = (copy stored, copy set_aside)
+    trip: List<u32> = if can_be_driven { [0, 1] } else { [1, 0] }
+    add_day(edit stored, edit set_aside, network_a(), [trip]) catch _ {}
+    expect set_aside.first_items(earlier.size) == earlier
+    cut_off = set_aside[earlier.size..].flatten()
+    expect before.strip_suffix(cut_off) is some(left) and stored.starts_with(left)
   }
 }
