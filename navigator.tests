@@ -1,0 +1,60 @@
+import random
+import ./plain
+import ./samples { Lengths, TinyRoads }
+
+// Asks for each junction that can't be reached. To use the slower search, it would have to set it
+// up.
+fn expect_no_search_from(network: Network, from: u32) {
+  distances = plain.distances_from(network.segments, from)
+  var navigator = Navigator { ..Navigator.new(network), search: none }
+  for to in u32(0)..u32(network.junction_count) {
+    if distances.has(to) { continue }
+    expect navigator.trip(network.graph, from, [], to) is none
+  }
+
+  // So is a later leg that has no path, as damaged bytes may ask for.
+  for number, segment in network.segments.first_items(20) {
+    if distances.has(segment.from) { continue }
+    first = network.exits_of(from).first() else break
+    expect navigator.trip(network.graph, from, [first.segment, u32(number)], segment.to) is none
+  }
+
+  expect navigator.search is none
+}
+
+test "it takes no search to learn that a tiny network has no path" (roads: TinyRoads) {
+  network = samples.tiny_network(roads)
+  for from in 0..network.junction_count { expect_no_search_from(network, u32(from)) }
+}
+
+// What joins two towns, from the first to the second. With a depot, there may be no hierarchy.
+type Join = nothing | one_way | closed_one_way | depot
+
+test "nor in towns that have dead ends, whatever their lengths and whatever joins them" (
+  seed: u32,
+  lengths: Lengths,
+  join: Join,
+) {
+  var rng = random.new(seed)
+  (first, second) = (samples.winding_town(4, lengths, edit rng), samples.town(9, lengths, edit rng))
+  (offset, count) = (u32(first.junction_count), u32(first.junction_count + second.junction_count))
+  var segments = first.segments + second.segments.map(segment => {
+    Segment { ..segment, from: segment.from + offset, to: segment.to + offset }
+  })
+
+  match join {
+    :nothing => {}
+    :one_way => segments.push(Segment { from: 0, to: offset, length: 1 })
+    :closed_one_way => segments.push(Segment { from: 0, to: offset, length: u32.max_value() })
+    :depot => for to in offset..count {
+      segments.extend([
+        Segment { from: count, to, length: 9 },
+        Segment { from: to, to: count, length: 9 },
+      ])
+    }
+  }
+
+  network = Network.new(count + 1, segments)
+  if join == :depot and lengths == :varied { expect network.hierarchy is none }
+  for _ in 0..3 { expect_no_search_from(network, u32(rng.below(count + 1))) }
+}
