@@ -140,6 +140,7 @@ The checked calls take under 1 µs more for each trip. That network takes about 
 
 - **A network without fast roads gains less.** A grid of 90,000 junctions with nearly equal streets takes about 2 s to build, and 0.15 ms to decode a trip.
 - **Some paths are left to a slower search,** which is A* with bounds from 16 landmarks, and takes about 0.5 ms a trip. Those are paths whose length is 2^30 or more, and all paths in a network that's too unlike roads for a hierarchy, such as a large grid of exactly equal streets, or one with a depot that has its own roads to 100 places. The answers are the same.
+- **Learning that there's no path never takes the slower search.** A network that may need that search also maps its districts, which are the sets of junctions that can all reach each other. That adds about 50 ms to building the towns, and the answer then takes microseconds. It can take a few ms where most junctions are districts of their own, as in a large grid whose streets all lead one way.
 - **A codec that needs the slower search takes about 0.5 s and 80 bytes a junction to set it up.** That may be in the first call that does, and then each copy that was made earlier sets up its own. Training sets it up at most once, however large the sample.
 - **A road can be closed by giving it a huge length,** and trips that avoid it stay fast. A path that has to take it may search all of the open roads, which is about 40 ms in those towns.
 
@@ -182,6 +183,7 @@ proved.stet states the spec's three rules, and those for checked trips and archi
 - What the first version stored is still read, and written, byte for byte. The proofs don't cover this, since other codes would read back too. golden/ has a codebook, 120 trips and their check bytes for a town of 11,839 segments, with bends, ties and a core.
 - Popular waypoints, starts and ends get shorter codes, by a Huffman tree that's as good as any for its weights. The proofs would allow codes that were all the same length.
 - A failure names the right trip, position or segment.
+- It takes no slower search to learn that there's no path. test/towns.stet times that.
 - The slower search's work stays in proportion to the network, whatever the mix of lengths, and closed roads don't weaken its bounds while most junctions are on open ones.
 - Networks like roads get a hierarchy. Paths and waypoints also match those of plain versions, which checks the claims' definitions from another side.
 - test/large.stet runs round trips and damaged bytes in a large city, and in networks of awkward shapes and lengths. It also checks that the hierarchy and the slower search give the same bytes.

@@ -3,6 +3,7 @@
 
 part proofs/navigator
 
+import ./districts { Scout }
 import ./finder { Finder }
 import ./follower { Follower, is_leg }
 import ./graph { Graph, Segment }
@@ -24,23 +25,25 @@ type Shortcuts {
 }
 
 // Scratch space for one network. `search` is made when it's first needed, as it seldom is.
-pub type Navigator { shortcuts: Shortcuts?, search: Search?, ends: List<u32> = [] }
+pub type Navigator { shortcuts: Shortcuts?, scout: Scout?, search: Search?, ends: List<u32> = [] }
 
 pub spec fn Navigator.is_for(self, graph: Graph) -> Bool {
   (if @search is some(search) { search.is_for(graph) })
+    and (if @scout is some(scout) { scout.is_for(graph) })
     and if @shortcuts is some(fast) { fast.hierarchy.is_for(graph) }
 }
 
 pub fn Navigator.new(network: Network) -> Navigator {
   claim result.is_for(network.graph)
 
+  scout = if network.districts is some(districts) { Scout.new(districts) } else { none }
   hierarchy = network.hierarchy
-    else return Navigator { shortcuts: none, search: Search.new(network.graph) }
+    else return Navigator { shortcuts: none, scout, search: Search.new(network.graph) }
   shortcuts = Shortcuts { hierarchy, finder: Finder.new(hierarchy), follower: Follower.new() }
 
   // If long paths are likely, the slower search is made now so that a codec's copies share it.
   search = if hierarchy.coverage == :short_paths { Search.new(network.graph) } else { none }
-  Navigator { shortcuts, search }
+  Navigator { shortcuts, scout, search }
 }
 
 pub spec fn Navigator.has_search(self) -> Bool { @search is not none }
@@ -71,6 +74,15 @@ pub fn Navigator.trip(
     found = fast.trip(@ends, waypoints)
     proof is_hierarchys_answer(graph, fast.hierarchy, start, waypoints, end, @ends, found)
     if found is not none or fast.hierarchy.coverage == :every_path { return found }
+  }
+
+  // To learn that there's no path, the slower search would try every road that it can reach.
+  if edit @scout is some(scout) {
+    for leg in 0..waypoints.size + 1 {
+      invariant scout.is_for(graph)
+
+      if not scout.can_reach(proof_only(graph), @ends[2 * leg], @ends[2 * leg + 1]) { return none }
+    }
   }
 
   @set_up_search(graph)
@@ -111,7 +123,7 @@ pub spec fn is_answer(
 // Lists the junctions where each leg starts and ends.
 inline fn Navigator.find_ends(edit self, graph: Graph, start: u32, waypoints: [u32], end: u32) {
   claim are_ends(graph.segments, start, waypoints, end, @ends)
-  claim identical(@search, old @search) and identical(@shortcuts, old @shortcuts)
+  claim identical(self, Navigator { ..old self, ends: @ends })
 
   @ends.clear()
   @ends.push(start)

@@ -27,7 +27,7 @@ test "it takes no search to learn that a tiny network has no path" (roads: TinyR
   for from in 0..network.junction_count { expect_no_search_from(network, u32(from)) }
 }
 
-// What joins two towns, from the first to the second. With a depot, there may be no hierarchy.
+// What joins two towns, from the first to the second.
 type Join = nothing | one_way | closed_one_way | depot
 
 test "nor in towns that have dead ends, whatever their lengths and whatever joins them" (
@@ -55,6 +55,15 @@ test "nor in towns that have dead ends, whatever their lengths and whatever join
   }
 
   network = Network.new(count + 1, segments)
-  if join == :depot and lengths == :varied { expect network.hierarchy is none }
   for _ in 0..3 { expect_no_search_from(network, u32(rng.below(count + 1))) }
+}
+
+test "nor in a network that has no hierarchy" {
+  // Junctions 0 to 69 each have a road to all the others, and to 70. Only 71 leads in.
+  var segments =
+    List.filled_by(70 * 71, n => Segment { from: u32(n / 71), to: u32(n % 71), length: 9 })
+  segments.push(Segment { from: 71, to: 0, length: 9 })
+  network = Network.new(73, segments)
+  expect network.hierarchy is none
+  expect_no_search_from(network, each(0, 70, 71, 72))
 }

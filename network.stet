@@ -1,5 +1,6 @@
 // The road network, as callers see it.
 
+import ./districts { Districts }
 import ./graph { BadNetwork, BadTrip, Exit, Graph, Segment }
 import ./hierarchy { Hierarchy }
 
@@ -9,9 +10,11 @@ pub type Network {
   pub readonly segments: List<Segment>,
   internal readonly graph: Frozen<Graph>,
   internal readonly hierarchy: Frozen<Hierarchy>?,
+  internal readonly districts: Frozen<Districts>?,  // None if the hierarchy finds every path.
 }
   claim @junction_count == @graph.junction_count and @segments == @graph.segments
   claim if @hierarchy is some(built) { built.is_for(@graph) }
+  claim if @districts is some(built) { built.is_for(@graph) }
 
 // Junctions are numbered from 0, and a segment's number is its position in the list. This
 // also prepares the network for fast searches, so make one and use it for every codec.
@@ -29,7 +32,13 @@ pub fn Network.new(junction_count: Size, take segments: List<Segment>) -> Networ
 
   graph = Frozen.of(Graph.new(junction_count, segments))
   hierarchy = if Hierarchy.new(graph) is some(built) { Frozen.of(built) } else { none }
-  Network { junction_count, segments, graph, hierarchy }
+  districts = if hierarchy?.coverage != :every_path {
+    Frozen.of(Districts.new(graph))
+  } else {
+    none
+  }
+
+  Network { junction_count, segments, graph, hierarchy, districts }
 }
 
 // Returns the segments that leave a junction, in order of their numbers.
