@@ -10,11 +10,15 @@ const closed = u32.max_value()
 fn main() {
   var rng = random.new(1)
   towns = Region.new(300, edit rng)
+  trips = towns.trips(2000, edit rng)
 
   with_closed = towns.segments + [Segment { ..towns.segments[0], length: closed }]
   check_paths("a closed road", Network.new(towns.junction_count, with_closed))
   in_ms = towns.segments.map(segment => Segment { ..segment, length: 100 * segment.length })
   check_paths("milliseconds", Network.new(towns.junction_count, in_ms))
+
+  check_loading(towns, 160, trips.filter(trip => trip.all(segment => segment >= 200)), 1969)
+  check_loading(towns, 2000, trips.filter(trip => trip.all(segment => segment >= 2000)), 874)
 }
 
 fn check_paths(name: Str, network: Network) {
@@ -31,4 +35,33 @@ fn check_paths(name: Str, network: Network) {
     "{name}: 2,000 pairs in {spent}, with {segments} segments, and no path for {missing}",
     missing == 319 and segments == 691_959 and spent < 1s,
   )
+}
+
+fn check_loading(towns: Region, closed_count: Size, trips: [List<u32>], trip_count: Size) {
+  var segments = copy towns.segments
+  (usual_training, usual_loading) = time_loading(Network.new(towns.junction_count, segments), trips)
+  for edit segment in segments[..closed_count] { segment.length = closed }
+  (training, loading) = time_loading(Network.new(towns.junction_count, segments), trips)
+  report(
+    "{closed_count} closed: trained on {trips.size} trips in {training} against {usual_training}, "
+      + "and loaded 20 times in {loading} against {usual_loading}",
+    trips.size == trip_count and training <= usual_training * 3 and loading <= usual_loading * 3,
+  )
+}
+
+// The best of a few tries leaves out a busy machine's noise.
+fn time_loading(network: Network, trips: [List<u32>]) -> (Duration, Duration) {
+  var codec = Codec.train(network, trips), training = 1h, loading = 1h
+  (saved, bytes) = (codec.save_codebook(), codec.encode(trips[0]))
+  for _ in 0..3 {
+    training = min(training, time_of(() => { _ = Codec.train(network, trips).save_codebook() }))
+    loading = min(loading, time_of(() => {
+      for _ in 0..20 {
+        var loaded = Codec.load(network, saved)
+        if loaded.decode(bytes) != trips[0] { panic("the trip was changed") }
+      }
+    }))
+  }
+
+  (training, loading)
 }
