@@ -1,5 +1,6 @@
 import random
 import ./plain
+import ./route
 import ./samples { Lengths, TinyRoads }
 
 // Asks for each junction that can't be reached. To use the slower search, it would have to set it
@@ -66,4 +67,38 @@ test "nor in a network that has no hierarchy" {
   network = Network.new(73, segments)
   expect network.hierarchy is none
   expect_no_search_from(network, each(0, 70, 71, 72))
+}
+
+type Huge = u32 where it >= 1 << 26
+type Percent = Int where 0 <= it <= 80
+
+test "trips on open roads don't set up the slower search, however many others are closed" (
+  seed: u32,
+  share: Percent,
+  huge: Huge,
+) {
+  var rng = random.new(seed)
+  town = samples.winding_town(6, each(:close, :varied), edit rng)
+  network = Network.new(town.junction_count, town.segments.map(segment => {
+    if rng.below(100) < share { Segment { ..segment, length: huge } } else { segment }
+  }))
+
+  var navigator = Navigator.new(network)
+  for _ in 0..5 {
+    drive = samples.wander(network.graph, rng.bytes(30))
+    trip =
+      drive[..drive.find_where(number => network.segments[number].length == huge) else drive.size]
+    found = route.of_trip(network.graph, trip, edit navigator) else continue
+    expect found.trip(network.graph, edit navigator) == trip
+  }
+
+  expect navigator.search is none
+}
+
+test "it's set up at once just if the open roads make long paths, whatever else the map has" {
+  (length, is_long) = each((1, false), (3 << 20, false), (1 << 26, true), (0xffff_ffff, true))
+  closed = List.filled(each(0, 100), Segment { from: 0, to: 1, length: u32.max_value() })
+  unused = each(0, 40_000)
+  network = Network.new(81 + unused, samples.grid(9, _ => u32(length)) + closed)
+  expect (Navigator.new(network).search is not none) == is_long
 }
