@@ -141,8 +141,8 @@ The checked calls take under 1 µs more for each trip. That network takes about 
 - **A network without fast roads gains less.** A grid of 90,000 junctions with nearly equal streets takes about 2 s to build, and 0.15 ms to decode a trip.
 - **Some paths are left to a slower search,** which is A* with bounds from 16 landmarks, and takes about 0.5 ms a trip. Those are paths whose length is 2^30 or more, and all paths in a network that's too unlike roads for a hierarchy, such as a large grid of exactly equal streets, or one with a depot that has its own roads to 100 places. The answers are the same.
 - **Learning that there's no path never takes the slower search.** A network that may need that search also maps its districts, which are the sets of junctions that can all reach each other. That adds about 50 ms to building the towns, and the answer then takes microseconds. It can take a few ms where most junctions are districts of their own, as in a large grid whose streets all lead one way.
-- **A codec that needs the slower search takes about 0.5 s and 80 bytes a junction to set it up.** That may be in the first call that does, and then each copy that was made earlier sets up its own. Training sets it up at most once, however large the sample.
-- **A road can be closed by giving it a huge length,** and trips that avoid it stay fast. A path that has to take it may search all of the open roads, which is about 40 ms in those towns.
+- **A codec that needs the slower search takes about 0.5 s and 80 bytes a junction to set it up.** If the network has no hierarchy, or its open roads are so long that paths of 2^30 look likely, every `Codec.load` and `Codec.train` does. Otherwise it's the first call that needs it, and then each copy that was made earlier sets up its own. Training sets it up at most once, however large the sample.
+- **A road can be closed by giving it a huge length,** and trips that avoid it stay fast, as do loading and training. Use 4,294,967,295. A length under 2^26, or under 1,024 times the open roads' average, counts as an open road's, so many of those can make every load set up the slower search. A path that has to take it may search all of the open roads, which is about 40 ms in those towns.
 
 bench/main.stet times the demo's city at any size, and decoding on all cores.
 
@@ -179,7 +179,7 @@ proved.stet states the spec's three rules, and those for checked trips and archi
 - The searches don't panic, and they end, even for the junctions that damaged bytes name. The tests try flipped bits and random bytes, and paths on either side of the length 2^30.
 - Bytes that are cut short or too long are refused, even if they end in the right check byte. `decode_checked` refuses what `encode` wrote.
 - Another codebook or network accepts only about 1 checked trip in 256. The tests try thousands of pairs, on trips that are much alike.
-- A sample that avoids a closed road doesn't set up the slower search, and 5,000 trips along one cost about what one does. test/closed_road.stet times those.
+- Loading, and trips or a sample that avoid closed roads, don't set up the slower search, however many are closed. Training on 5,000 trips along one costs about what one trip does. test/towns.stet and test/closed_road.stet time those.
 - What the first version stored is still read, and written, byte for byte. The proofs don't cover this, since other codes would read back too. golden/ has a codebook, 120 trips and their check bytes for a town of 11,839 segments, with bends, ties and a core.
 - Popular waypoints, starts and ends get shorter codes, by a Huffman tree that's as good as any for its weights. The proofs would allow codes that were all the same length.
 - A failure names the right trip, position or segment.

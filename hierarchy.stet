@@ -31,7 +31,14 @@ fn coverage_of(graph: Graph) -> Coverage {
   total = graph.segments.sum(segment => Int(segment.length))
   if total < far { return :every_path }
 
-  across_town = total / graph.segments.size * 2 * graph.junction_count.isqrt()
+  // Trips keep to the open roads, and to the junctions that have any.
+  usual = graph.mean_length_below(graph.closed_length()) else panic("some roads are open")
+  var used = 0
+  for junction in u32(0)..u32(graph.junction_count) {
+    used += Int(not graph.exits_of(junction).is_empty())
+  }
+
+  across_town = usual * 2 * used.isqrt()
   if across_town < far { :most_paths } else { :short_paths }
 }
 
