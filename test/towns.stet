@@ -19,6 +19,8 @@ fn main() {
 
   check_loading(towns, 160, trips.filter(trip => trip.all(segment => segment >= 200)), 1969)
   check_loading(towns, 2000, trips.filter(trip => trip.all(segment => segment >= 2000)), 874)
+
+  check_numbering(towns, Region.new(340, edit rng), trips[..500])
 }
 
 fn check_paths(name: Str, network: Network) {
@@ -64,4 +66,44 @@ fn time_loading(network: Network, trips: [List<u32>]) -> (Duration, Duration) {
   }
 
   (training, loading)
+}
+
+// A depot with 300 roads of its own leaves every path to the slower search.
+fn check_numbering(towns: Region, larger: Region, trips: [List<u32>]) {
+  (depot, count) = (u32(towns.junction_count), towns.junction_count + 1)
+  var segments = copy towns.segments
+  for to in u32(0)..300_000 by 1000 {
+    segments.push(Segment { from: depot, to, length: 20_000 })
+    segments.push(Segment { from: to, to: depot, length: 20_000 })
+  }
+
+  (usual, waypoints) = time_round_trips(Network.new(count, segments), trips)
+  total = waypoints.sum(each => each.size)
+  report("a depot: 500 round trips in {usual}, with {total} waypoints", total == 3744)
+
+  beside = segments + renumbered(larger.segments, junction => depot + 1 + junction)
+  for (name, junction_count, changed) in [
+    ("numbered from 1,000,000", 1_000_000 + count, renumbered(segments, j => 1_000_000 + j)),
+    ("odd numbers", 601_200, renumbered(segments, j => 2 * j + 1)),
+    ("beside larger towns", count + larger.junction_count, beside),
+  ] {
+    (spent, found) = time_round_trips(Network.new(junction_count, changed), trips)
+    report("{name}: in {spent}", found == waypoints and spent <= usual * 3)
+  }
+}
+
+fn renumbered(segments: [Segment], number: fn(u32) -> u32) -> List<Segment> {
+  segments.map(segment => Segment { ..segment, from: number(segment.from), to: number(segment.to) })
+}
+
+// Also returns each trip's waypoints.
+fn time_round_trips(network: Network, trips: [List<u32>]) -> (Duration, List<List<u32>>) {
+  var codec = Codec.train(network, trips[..20])
+  spent = time_of(() => {
+    for trip in trips {
+      if codec.decode(codec.encode(trip)) != trip { panic("a trip was changed") }
+    }
+  })
+
+  (spent, trips.map(trip => codec.waypoints(trip)))
 }
