@@ -3,6 +3,9 @@
 // They come from the distances to and from a few landmarks. If a landmark is 9 from here and 2 from
 // the target, then the target is at least 7 away. Bounds only affect speed, so they can change
 // without changing any trip's bytes.
+//
+// Each town has its own landmarks. One from every town shares each pair of columns, which have the
+// distances to and from the nearest of them.
 
 part proofs/bounds
 
@@ -10,12 +13,15 @@ import parallel
 import ./frontier { Frontier, Open }
 import ./graph { Graph, Segment }
 import ./paths { Path, but_last, leads, length_of }
+import ./towns { towns_of }
 
 const landmark_count = 16
-const center_tries = 4
 
 // How many times farther from the center than the median junction a landmark can be.
 const max_remoteness = 64
+
+// How many times coarser another town can make the unit than the largest town needs.
+const max_coarsening = 64
 
 pub const unreached = Int.max_value()
 pub type Reached = Int where it < unreached
@@ -50,20 +56,17 @@ pub fn Bounds.new(graph: Graph) -> Bounds {
 
   frontier = Frontier.for_graph(graph)
   surveyor = Surveyor { forward: graph, backward: graph.reversed(), frontier }
-  var candidates = mainland(surveyor)
-
-  // A way between two candidates through the center is at most twice the longest round trip.
-  unit = Size(candidates[candidates.size - 1].nearest / (far / 2)) + 1
-
+  var towns = candidates_in(towns_of(graph), surveyor)
+  unit = unit_for(towns)
   for k in 0..landmark_count {
-    // The first term spreads the landmarks out, and the second keeps them near the edge.
-    best = candidates.max_by(each => each.nearest + each.mean / 2) else panic("no candidates")
-    survey = surveyor.survey(best.junction)
+    survey = surveyor.survey(towns.map(candidates => next_landmark(candidates)))
     add_columns(edit rows, graph, k, survey, unit)
-    for edit candidate in candidates {
-      distance = survey.inward[candidate.junction] + survey.outward[candidate.junction]
-      candidate.nearest = if k == 0 { distance } else { min(candidate.nearest, distance) }
-      candidate.mean += (distance - candidate.mean) / (k + 1)
+    for edit candidates in towns {
+      for edit candidate in candidates {
+        distance = survey.round_trip(candidate.junction)
+        candidate.nearest = if k == 0 { distance } else { min(candidate.nearest, distance) }
+        candidate.mean += (distance - candidate.mean) / (k + 1)
+      }
     }
   }
 
@@ -108,63 +111,73 @@ pub inline fn Bounds.at_least(self, junction: u32, target: Row) -> Int {
   max((Int(gap) - 1) * @unit + 1, 0)
 }
 
-// Returns the junctions that have a round trip to a well-connected center, nearest first. A
-// landmark on an island would say nothing about the rest of the network.
-fn mainland(surveyor: Surveyor) -> List<Candidate> {
-  junction_count = surveyor.forward.junction_count
-  var best = List<Candidate>()
-  for k in 0..center_tries {
-    connected = surveyor.round_trips(u32(k * junction_count / center_tries))
-    if connected.size > best.size { best = connected }
-    if 2 * best.size > junction_count { break }
+// Lists the candidates in each town, with those nearest its center first.
+fn candidates_in(towns: [List<u32>], surveyor: Surveyor) -> List<List<Candidate>> {
+  var all = towns.map(town => town.map(junction => Candidate { junction, nearest: 0 }))
+
+  // Junctions behind very long segments would make the unit too coarse. The first center may be one
+  // of them, but the junction at the median distance from it isn't.
+  for _ in 0..2 {
+    survey = surveyor.survey(all.map(candidates => candidates[candidates.size / 2].junction))
+    for edit candidates in all {
+      for edit candidate in candidates { candidate.nearest = survey.round_trip(candidate.junction) }
+      candidates.sort_by_int(candidate => candidate.nearest)
+    }
   }
 
-  // Junctions behind very long segments, such as closed roads, would make the unit too coarse. The
-  // first center may be one of them, but the junction at the median distance from it isn't.
-  best = surveyor.round_trips(best[best.size / 2].junction)
-  median = best[best.size / 2].nearest
-  best.retain(candidate => candidate.nearest / max_remoteness <= median)
-  best.truncate(best.size - best.size / 200)
-  best
+  for edit candidates in all {
+    median = candidates[candidates.size / 2].nearest
+    candidates.retain(candidate => candidate.nearest / max_remoteness <= median)
+    candidates.truncate(candidates.size - candidates.size / 200)
+  }
+
+  all
 }
 
-// The distances between one junction and all of the others.
+// Returns a unit that spans the widest town, unless that's far too coarse for the largest.
+fn unit_for(towns: [List<Candidate>]) -> Int {
+  claim result >= 1
+
+  // A way between two candidates through the center is at most twice the longest round trip.
+  units = towns.map(candidates => Size(candidates[candidates.size - 1].nearest / (far / 2)) + 1)
+  min(units.max() else 1, max_coarsening * (units.first() else 1))
+}
+
+fn next_landmark(candidates: [Candidate]) -> u32 {
+  // The first term spreads the landmarks out, and the second keeps them near the edge.
+  candidates.max_by(each => each.nearest + each.mean / 2)?.junction else panic("no candidates")
+}
+
+// The distances between each junction and the nearest of some sources.
 type Survey { inward: List<Int>, outward: List<Int> }
+
+fn Survey.round_trip(self, junction: u32) -> Int { @inward[junction] + @outward[junction] }
 
 // `frontier` is an empty one, for each of the two searches to copy.
 type Surveyor { forward: read Graph, backward: Graph, frontier: Frontier }
 
-fn Surveyor.survey(self, junction: u32) -> Survey {
+fn Surveyor.survey(self, sources: [u32]) -> Survey {
   claim is_settled(@backward, result.inward) and is_settled(@forward, result.outward)
 
   (inward, outward) = parallel.both_complete(
-    () => distances_from(@backward, junction, @frontier),
-    () => distances_from(@forward, junction, @frontier),
+    () => distances_from(@backward, sources, @frontier),
+    () => distances_from(@forward, sources, @frontier),
   )
 
   Survey { inward, outward }
 }
 
-// Lists the junctions that have a round trip to the center, nearest first.
-fn Surveyor.round_trips(self, center: u32) -> List<Candidate> {
-  survey = @survey(center)
-  var connected = List<Candidate>()
-  for junction, inward in survey.inward {
-    outward = survey.outward[junction]
-    if max(inward, outward) == unreached { continue }
-    connected.push(Candidate { junction: u32(junction), nearest: inward + outward })
-  }
-
-  connected.sort_by_int(candidate => candidate.nearest)
-  connected
-}
-
-fn distances_from(graph: Graph, source: u32, take frontier: Frontier) -> List<Int> {
+fn distances_from(graph: Graph, sources: [u32], take frontier: Frontier) -> List<Int> {
   claim is_settled(graph, result)
 
   var distances = List.filled(graph.junction_count, unreached)
-  distances[source] = 0
-  frontier.push(0, Open { distance: 0, junction: source })
+  for source in sources {
+    invariant is_pending(graph, distances, frontier, -1)
+
+    distances[source] = 0
+    frontier.push(0, Open { distance: 0, junction: source })
+  }
+
   loop {
     invariant is_pending(graph, distances, frontier, -1)
 

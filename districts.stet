@@ -15,7 +15,7 @@ pub type Districts { of_junction: List<u32>, map: Graph }
 pub fn Districts.new(graph: Graph) -> Districts {
   claim result.is_for(graph)
 
-  found = districts_of(graph)
+  found = districts_of(graph, Int.max_value())
   var crossings = List<Segment>()
   for done, segment in graph.segments {
     invariant every each in graph.segments[..done] { is_mapped(each, found.labels, crossings) }
@@ -28,9 +28,12 @@ pub fn Districts.new(graph: Graph) -> Districts {
   Districts { of_junction: found.labels, map }
 }
 
-fn districts_of(graph: Graph) -> Components {
+// This only takes the segments that are shorter than `limit`.
+pub fn districts_of(graph: Graph, limit: Int) -> Components {
   roads = graphs.Graph.filled_by(graph.junction_count, (edges, junction) => {
-    for exit in graph.exits_of(u32(junction)) { edges.add(exit.to) }
+    for exit in graph.exits_of(u32(junction)) {
+      if exit.length < limit { edges.add(exit.to) }
+    }
   })
 
   roads.strongly_connected_components()

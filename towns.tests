@@ -1,0 +1,44 @@
+import ./graph { Segment }
+
+// A road of two-way streets, through `size` junctions from `first` on.
+fn road(first: Int, size: Int, length: fn(Int) -> u32) -> List<Segment> {
+  List
+    .filled_by(size - 1, k => {
+      (a, b) = (u32(first + k), u32(first + k + 1))
+      [Segment { from: a, to: b, length: length(k) }, Segment { from: b, to: a, length: length(k) }]
+    })
+    .flat_map(street => street.list())
+}
+
+fn sizes_of(segments: [Segment]) -> List<Size> {
+  towns_of(Graph.new(5000, copy segments)).map(town => town.size)
+}
+
+type Link = nothing | open | closed
+
+test "a district is a town unless it's tiny, or an open road joins it to a far larger one" {
+  (size, link, is_town) = each(
+    (63, Link.nothing, false),
+    (64, Link.nothing, true),
+    (99, Link.open, false),
+    (100, Link.open, true),
+    (99, Link.closed, true),
+  )
+
+  var segments = road(0, size, _ => 10) + road(3000, 1600, _ => 10)
+  if link != :nothing {
+    segments.push(Segment {
+      from: 0,
+      to: 3000,
+      length: if link == :open { 10 } else { u32.max_value() },
+    })
+  }
+
+  expect sizes_of(segments) == if is_town { [1600, size].list() } else { [1600].list() }
+}
+
+test "huge lengths join a town that would fall apart without them" {
+  expect sizes_of(road(0, 300, k => if k % 2 == 0 { 1 } else { 1 << 30 })) == [300]
+}
+
+test "a network with no roads has no towns" { expect sizes_of([]) == [] }
