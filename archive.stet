@@ -272,6 +272,8 @@ pub fn Archive.counts(self, batch: Int) -> Counts fails BadRead {
 // Returns the network that a batch's trips were driven on.
 pub fn Archive.network(edit self, batch: Int) -> Network fails BadRead {
   claim @matches(old self)
+  claim if (old self).is_ready_for(batch) { Network.new never called }
+  claim if succeeds { @is_ready_for(batch) }
   claim every network: Network {
     if @has_network(batch, network) {
       succeeds
@@ -318,6 +320,8 @@ pub fn Archive.trips(edit self, batch: Int) -> List<List<u32>> fails BadRead {
 // batch on another network is read.
 pub fn Archive.trip(edit self, batch: Int, number: Int) -> List<u32> fails BadRead {
   claim @matches(old self)
+  claim if (old self).is_ready_for(batch) { Network.new never called }
+  claim if succeeds { @is_ready_for(batch) }
   claim every network: Network {
     every trips: List<List<u32>> {
       if @holds(batch, network, trips) {
@@ -340,6 +344,8 @@ pub fn Archive.trip(edit self, batch: Int, number: Int) -> List<u32> fails BadRe
 
 fn Archive.prepare(edit self, batch: Int) fails BadRead {
   claim @matches(old self)
+  claim if (old self).is_ready_for(batch) { Network.new never called }
+  claim if succeeds { @is_ready_for(batch) }
   claim if succeeds {
     @prepared is some(ready) and @has_network(batch, ready.network)
   }
@@ -384,6 +390,13 @@ pub spec fn Archive.holds(self, batch: Int, network: Network, trips: [List<u32>]
   @has_network(batch, network) and any added: Added {
     added.is_on(network.graph) and added.trips == trips and added.is_in(@records, batch)
   }
+}
+
+// The network that it keeps ready is the batch's, and so that of any other batch that shares it.
+pub spec fn Archive.is_ready_for(self, batch: Int) -> Bool {
+  @records.get(batch) is some(record)
+    and @prepared is some(ready)
+    and ready.home == record.header.network.home
 }
 
 // Nothing that the batch depends on was lost.

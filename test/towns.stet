@@ -1,6 +1,6 @@
-// Changes README.md's towns in ways that shouldn't make much difference to the time.
+// Times README.md's towns, with changes and repeats that shouldn't make much difference.
 
-import detours { Codec, Network, Segment }
+import detours { Archive, Codec, Network, Segment }
 import random
 import ../bench/region { Region }
 import ../bench/timing { report, time_of }
@@ -21,6 +21,7 @@ fn main() {
   check_loading(towns, 2000, trips.filter(trip => trip.all(segment => segment >= 2000)), 874)
 
   check_numbering(towns, Region.new(340, edit rng), trips[..500])
+  check_rereading(towns, trips[..10])
 }
 
 fn check_paths(name: Str, network: Network) {
@@ -106,4 +107,28 @@ fn time_round_trips(network: Network, trips: [List<u32>]) -> (Duration, List<Lis
   })
 
   (spent, trips.map(trip => codec.waypoints(trip)))
+}
+
+// Only the first read builds the network, whichever of its batches and calls come next.
+fn check_rereading(towns: Region, trips: [List<u32>]) {
+  network = Network.new(towns.junction_count, towns.segments)
+  var archive = Archive.open([])
+  for sample in [trips[..0], trips] {
+    var codec = Codec.train(network, sample)
+    _ = archive.add(edit codec, trips)
+  }
+
+  first = time_of(() => { _ = archive.trip(0, 0) })
+  var are_right = true
+  rest = time_of(() => {
+    for batch in [0, 1, 0] {
+      if archive.trip(batch, 1) != trips[1] or archive.trips(batch) != trips { are_right = false }
+      _ = archive.network(batch)
+    }
+  })
+
+  report(
+    "an archive: the first read in {first}, and 9 more in {rest}",
+    are_right and rest * 2 < first,
+  )
 }
