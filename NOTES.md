@@ -1,14 +1,7 @@
 # Notes
 
 ## Open questions about the spec
-- A damaged archive is to take a new batch with the bytes that it would have had anyway. That clashes
-  with rule 13 if those bytes would follow a damaged header, or rely on a lost network or codebook,
-  since the batch couldn't be read. Such an addition is still refused, and so is one where the damage
-  hides whether it would. Storing the network or codebook again would let a fleet go on, but with
-  other bytes, against rule 15. Should it do that instead?
-- An archive that's both damaged and cut short refuses additions, and `condition` names only the
-  damage. So a caller has to know for itself where the last complete batch ends. Should a new call
-  tell it?
+None.
 
 ## Rules that must always hold
 1. Every trip comes back segment for segment, including loops and U-turns.
@@ -60,6 +53,8 @@
   that's cut short does.
 - As the reason that an addition fails, being cut short comes before a bad trip, and a bad trip comes
   before damage. The text of `not_whole` still speaks of any damage, because of rule 12.
+- An addition that might rely on a lost network or codebook is refused. With its usual bytes it
+  couldn't be read, against rule 13, and storing the lost part again would break rule 15.
 - A lost network may be the new batch's if it has the same fingerprint and counts, and no network that
   still reads is the same. If the last batch's is lost, a new network may have been stored as changes
   to it, unless their numbers of segments rule that out.

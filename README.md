@@ -99,10 +99,11 @@ fn main() {
 | `network(batch)`, `trips(batch)`, `trip(batch, number)` | Read a batch, whose trips have its own network's segment numbers. A failure is `no_such_batch`, `no_such_trip` or `damaged`. |
 
 - **A batch takes 84 bytes and its trips' plain forms,** plus its saved codebook and its network if no earlier batch used them. A network takes 12 bytes a segment. If it's the previous batch's with up to 1,000 segments changed, inserted or removed, it takes at most 17 bytes for each of those. The format is described at the top of record.stet and patch.stet.
+- **Training each day stores a codebook each day,** as the example does. In the towns below, that takes 15% to 47% more room than not training at all. To save room, keep one codec for as long as the map stays the same.
 - **An archive keeps one network ready,** with the codebooks and batches that have been read on it. Any of those trips then takes about as long as `decode`. Reading from a batch on another network builds that one instead. So read in order, or keep a copy of the archive for each network or thread. Copies share the stored bytes.
-- **A network is rebuilt from the changes that led to it.** With 700,000 segments that takes 0.6 ms for each version, so after ten years of daily changes, the first addition or read takes 2 s more. Reading on to the next day is one step.
+- **A network is rebuilt from the changes that led to it.** With 700,000 segments that takes 0.6 ms for each version, so after ten years of daily changes, the first addition or read takes 2 s more. Reading on to the next day is one step, unless that day returns to an earlier map, which may be rebuilt from the start. So may the earlier maps on each read of a batch whose network is lost, 0.3 s a call after a year, so skip a batch once `network` fails for it.
 
-**One changed byte is always noticed,** and the batches before it still read. Among a batch's trips, it loses just those trips. In a codebook or a network, it loses the batches that use it, or a network that's stored as changes to it. In a header, it loses all that follows, and `batch_count` fails.
+**One changed byte is always noticed,** and the batches before it still read. Among a batch's trips, it loses just those trips. In a codebook or a network, it loses the batches that use it, or a network that's stored as changes to it. In a header, even in its signature, it loses all that follows, and `batch_count` fails. So in the first header it loses the whole history, and no call can reach those batches until you put it right.
 
 **You can go on adding to a damaged archive,** and see to the damage later. The new batch gets the number and the bytes that it would have had anyway, and `condition` still names the first damaged batch, so check it to learn of damage. If you then put the damaged bytes right from a backup, the archive is whole, with the new batches in it. Copy over just those bytes, since the backup lacks the new ones.
 
@@ -114,13 +115,13 @@ Damage among trips never stops an addition. Other damage does if the new batch m
 | A network | A batch on that network. If it's the last batch's, also one on a new network, unless their numbers of segments are too far apart to store it as changes, as they are beyond 1,000. |
 | A codebook | A batch with that codebook. If more than one of its bytes changed, also one with a new codebook of the same size on that network. |
 
-Then restore the damaged bytes first, or start a new archive for the new days. An archive that's cut short refuses every addition, too. If it's damaged as well, `condition` names only the damage, so put that right, or cut the file back to its size before the addition that didn't finish, and set aside what you cut off.
+Then restore the damaged bytes first, or start a new archive for the new days. An archive that's cut short refuses every addition, too. If it's damaged as well, `condition` names only the damage, and no call says where the last complete batch ends. So put that right, or cut the file back to its size before the addition that didn't finish, and set aside what you cut off.
 
-Worse damage is nearly always reported in the same way, as is an addition that was stored twice or left out of the middle. But there are limits:
+Worse damage is nearly always reported in the same way, as is a codebook that's overwritten by another, and an addition that was stored twice or left out of the middle. But there are limits:
 - **Each header and part has a 32-bit checksum,** which misses about 1 in 4 billion larger changes. Trips or networks could then be wrong.
-- **A codebook that the first version of archives stored can still pass for another.** If it's overwritten by another whole one of the same size, the archive is called whole and may give wrong trips, even in batches that were added later with that codebook. Larger damage to it can also be taken for damage to another, about 1 time in 500 for one of 30 KB. A batch that uses it then stores it again, so it reads, but its bytes differ from the usual ones. Codebooks that are stored now have neither limit, but that version calls their batches damaged, so update the programs that read before those that add.
-- **Bytes that are lost from the middle can look like a cut,** if what's left is too short to complete their batch. The bytes can't tell that from a crash, so always set aside what you cut off, as the example does. Whole batches that are lost from the end leave an earlier archive.
-- **Damage to both the signature and the rest of the first header** makes the bytes not an archive. A crash that leaves zeros in place of the last bytes looks like damage, and not like a cut.
+- **A codebook that an earlier version stored can still pass for another.** If it's overwritten by another whole one of the same size, the archive is called whole and may give wrong trips, even in batches that were added later with that codebook. Larger damage to it can also be taken for damage to another, about 1 time in 500 for one of 30 KB. A batch that uses it then stores it again, so it reads, but its bytes differ from the usual ones. Codebooks that are stored now have neither limit, but earlier versions call their batches damaged, so update the programs that read before those that add.
+- **Bytes that are lost from the middle can look like a cut,** if what's left is too short to complete their batch. The bytes can't tell that from a crash, so always set aside what you cut off, as the example does. Whole batches that are lost from the end leave an earlier archive, which is called whole.
+- **Damage to both the signature and the rest of the first header** makes the bytes not an archive. A crash that leaves zeros in place of the last bytes looks like damage, and not like a cut. If they reach into a header, the archive refuses additions until you cut it back yourself.
 - **Anyone can forge an archive.** Opening it is safe, but reading builds its network, and 100 bytes can ask for 2^28 junctions. So check `counts` before you read a stranger's.
 
 ## Speed
@@ -167,6 +168,7 @@ For archives:
 - A whole archive that then has one byte changed still opens, and is always called damaged.
 - Neither of those two gives a wrong trip or network. That isn't proved for worse damage, such as two changed bytes, or a changed byte together with a cut. "Archives" above lists what can be missed.
 - `Archive.open` never panics and always ends, whatever the bytes. Neither it nor `add` builds a network.
+- Straight after `trip` or `network` has read from a batch, neither builds that batch's network again.
 
 proved.stet states the spec's three rules, and those for checked trips and archives, as calls that a user makes. paths.stet and legs.stet define the chosen path and the waypoints, and share no code with the searches. The lemmas are mostly in proofs/, and `stet doc FILE --code` prints a module without its proof.
 
@@ -188,8 +190,10 @@ proved.stet states the spec's three rules, and those for checked trips and archi
 - The slower search's work stays in proportion to the network, whatever the mix of lengths, and its bounds in a town aren't weakened by closed roads, by the junctions' numbers or by other towns. test/towns.stet times the last two.
 - Networks like roads get a hierarchy. Paths and waypoints also match those of plain versions, which checks the claims' definitions from another side.
 - test/large.stet runs round trips and damaged bytes in a large city, and in networks of awkward shapes and lengths. It also checks that the hierarchy and the slower search give the same bytes.
-- An archive's counts and sizes, and that the same additions give the same bytes after reopening. golden/ pins the bytes of five additions. The number of changes that's found matches a plain version's.
+- An archive's counts and sizes, and that the same additions give the same bytes after reopening. golden/ pins the bytes of five additions, and has them as earlier versions wrote them, which still read and take additions. The number of changes that's found matches a plain version's.
 - A damaged archive names the right batch, and later batches survive damage to its trips. The tests try every cut and every changed byte of a small archive. Reading from a forged one, of up to 255 junctions, doesn't panic.
+- A network, a new codebook or a batch's trips are damaged if they're overwritten by others of the same size.
 - A batch gets the same bytes in a damaged archive as in a whole one, and a lost network or codebook stops only the batches in the table above. The tests change each byte of a small archive, and check that a batch is accepted just when its usual bytes could be read there.
-- An archive's time and memory, and that it prepares a network once for the batches on it. `stet run slow/history.stet` checks those on a town of 358,800 segments, outside the gate.
+- An archive prepares a network once for all the batches on it, which test/towns.stet times. `stet run slow/history.stet` checks its other times and its memory on a town of 358,800 segments, outside the gate.
+- The example of adding a day loses no byte of the file, whatever has happened to it. demo/add_day.tests runs it.
 - The examples above run and prove in a project that adds the package. slow/user_project.sh tries that, outside the gate.

@@ -1,4 +1,5 @@
 # Reviews
+Nothing below is still open. Each bug and question has been fixed, or is a limit that README.md gives.
 
 ## 2027-01-08, at d620972
 Two bugs, both of speed. No wrong trip, lost data or panic turned up outside the gaps that README.md
