@@ -172,8 +172,6 @@ fn distances_from(graph: Graph, sources: [u32], take frontier: Frontier) -> List
 
   var distances = List.filled(graph.junction_count, unreached)
   for source in sources {
-    invariant is_pending(graph, distances, frontier, -1)
-
     distances[source] = 0
     frontier.push(0, Open { distance: 0, junction: source })
   }

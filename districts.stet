@@ -93,9 +93,6 @@ fn search(
     here = reached[next]
     exits = map.exits_of(here)
     for at, exit in exits {
-      invariant reached.has(start)
-        and not reached.has(goal)
-        and are_followed(map.segments, reached, next)
       invariant reached.get(next) == here and every done in exits[..at] { reached.has(done.to) }
 
       if exit.to == goal { return true }

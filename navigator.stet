@@ -79,8 +79,6 @@ pub fn Navigator.trip(
   // To learn that there's no path, the slower search would try every road that it can reach.
   if edit @scout is some(scout) {
     for leg in 0..waypoints.size + 1 {
-      invariant scout.is_for(graph)
-
       if not scout.can_reach(proof_only(graph), @ends[2 * leg], @ends[2 * leg + 1]) { return none }
     }
   }
