@@ -141,10 +141,11 @@ The checked calls take under 1 µs more for each trip. That network takes about 
 
 - **A network without fast roads gains less.** A grid of 90,000 junctions with nearly equal streets takes about 2 s to build, and 0.15 ms to decode a trip.
 - **Some paths are left to a slower search,** which is A* with bounds from 16 landmarks in each town, and takes about 0.5 ms a trip. Those are paths whose length is 2^30 or more, and all paths in a network that's too unlike roads for a hierarchy, such as a large grid of exactly equal streets, or one with a depot that has its own roads to 100 places. The answers are the same.
-- **Junction numbers, and towns that no trip visits, make little difference to that search.** But it can be 15 times as slow in a town that's joined to one over 16 times its size by a one-way road alone, or to a larger one by a road that's far longer than either is wide but doesn't count as closed. So it can if another town's lengths are on a scale that's hundreds of times larger or smaller. Encoding a trip that goes out and back takes it time that grows with the square of the length: 4.5 s for 400,000 segments. A network in which one junction has 100,000 roads is very slow, too.
+- **Junction numbers, and towns that no trip visits, make little difference to that search.** Three odd neighbors can still make a town's trips 15 times as slow. One is a town over 16 times its size that only one-way roads join it to. Another is a larger town past a road that's far longer than either is wide, but doesn't count as closed. The third has lengths that are hundreds of times larger or smaller.
+- **That search is slow on some extreme inputs.** Encoding a trip that goes out and back takes time that grows with the square of its length, which is 4.5 s for 400,000 segments. A junction with 100,000 roads is very slow too.
 - **Learning that there's no path never takes the slower search.** A network that may need that search also maps its districts, which are the sets of junctions that can all reach each other. That adds about 50 ms to building the towns, and the answer then takes microseconds. It can take a few ms where most junctions are districts of their own, as in a large grid whose streets all lead one way.
 - **A codec that needs the slower search takes about 0.5 s and 80 bytes a junction to set it up.** If the network has no hierarchy, or its open roads are so long that paths of 2^30 look likely, every `Codec.load` and `Codec.train` does. Otherwise it's the first call that needs it, and then each copy that was made earlier sets up its own. Training sets it up at most once, however large the sample.
-- **A road can be closed by giving it a huge length,** and trips that avoid it stay fast, as do loading and training. Use 4,294,967,295. A length under 2^26, or under 1,024 times the open roads' average, counts as an open road's, so many of those can make every load set up the slower search. A path that has to take it may search all of the open roads, which is about 40 ms in those towns.
+- **A road can be closed by giving it a huge length,** and trips that avoid it stay fast, as do loading and training. A path that has to take it may search all of the open roads, which is about 40 ms in those towns. Use 4,294,967,295: a length under 2^26, or under 1,024 times the open roads' average, doesn't count as closed, and many of those can make every load set up the slower search.
 
 bench/main.stet times the demo's city at any size, and decoding on all cores.
 
@@ -182,12 +183,12 @@ proved.stet states the spec's three rules, and those for checked trips and archi
 - The searches don't panic, and they end, even for the junctions that damaged bytes name. The tests try flipped bits and random bytes, and paths on either side of the length 2^30.
 - Bytes that are cut short or too long are refused, even if they end in the right check byte. `decode_checked` refuses what `encode` wrote.
 - Another codebook or network accepts only about 1 checked trip in 256. The tests try thousands of pairs, on trips that are much alike.
-- Loading, and trips or a sample that avoid closed roads, don't set up the slower search, however many are closed. Training on 5,000 trips along one costs about what one trip does. test/towns.stet and test/closed_road.stet time those.
+- Closed roads don't make loading set up the slower search, nor trips or a sample that avoid them. Training on 5,000 trips along one costs about what one trip does. test/towns.stet and test/closed_road.stet time those.
 - What the first version stored is still read, and written, byte for byte. The proofs don't cover this, since other codes would read back too. golden/ has a codebook, 120 trips and their check bytes for a town of 11,839 segments, with bends, ties and a core.
 - Popular waypoints, starts and ends get shorter codes, by a Huffman tree that's as good as any for its weights. The proofs would allow codes that were all the same length.
 - A failure names the right trip, position or segment.
 - It takes no slower search to learn that there's no path. test/towns.stet times that.
-- The slower search's work stays in proportion to the network, whatever the mix of lengths, and its bounds in a town aren't weakened by closed roads, by the junctions' numbers or by other towns. test/towns.stet times the last two.
+- The slower search's work stays in proportion to the network, whatever the mix of lengths, and its bounds in a town aren't weakened by closed roads, by the junctions' numbers or by other towns, apart from the odd ones above. test/towns.stet times the last two.
 - Networks like roads get a hierarchy. Paths and waypoints also match those of plain versions, which checks the claims' definitions from another side.
 - test/large.stet runs round trips and damaged bytes in a large city, and in networks of awkward shapes and lengths. It also checks that the hierarchy and the slower search give the same bytes.
 - An archive's counts and sizes, and that the same additions give the same bytes after reopening. golden/ pins the bytes of five additions, and has them as earlier versions wrote them, which still read and take additions. The number of changes that's found matches a plain version's.
