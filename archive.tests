@@ -2,7 +2,7 @@ import ./detours { Network, Segment }
 import ./histories {
   Addition, four_days, four_days_bytes, network_a, network_b, network_c, pieces_of,
 }
-import ./samples { readme_sample }
+import ./samples { message_of, readme_sample }
 
 test "no bytes are an empty archive" {
   archive = Archive.open([])
@@ -71,4 +71,12 @@ test "a trip that can't be driven fails the addition, and leaves no trace" {
 test "other bytes aren't an archive" {
   expect Archive.open(Codec.train(network_a(), readme_sample).save_codebook()) fails NotAnArchive {}
   expect Archive.open(List.filled(each(1, 84, 500), u8(0))) fails NotAnArchive {}
+}
+
+test "an archive's failures have messages that say what's wrong" {
+  expect message_of(() => { _ = Archive.open([0]) })
+    == "this isn't an archive that this version can read"
+  expect "{BadRead.no_such_batch}" == "the archive has no such batch"
+  expect "{BadRead.no_such_trip}" == "the batch has no such trip"
+  expect "{BadAddition.not_whole}" == "an archive that's cut short or damaged can't be added to"
 }

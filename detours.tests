@@ -2,7 +2,7 @@ import codec { from_hex }
 import parallel
 import random
 import ./plain
-import ./samples { Lengths, TinyRoads, readme_sample, readme_segments }
+import ./samples { Lengths, TinyRoads, message_of, readme_sample, readme_segments }
 
 test "the format, worked by hand" {
   // With no sample, junctions 0 and 1 are 10 and 11, and 2 to 5 count up from 000. Segments 0 and 1
@@ -180,6 +180,50 @@ test "a failure's message says where the problem is" {
   expect "{BadSample { trip: 2, problem: :gap(1) }}"
     == "in trip 2 of the sample, the segment at position 1 of the trip doesn't start where the last one ended"
   expect "{BadNetwork.zero_length(4)}" == "segment 4 has length 0"
+}
+
+test "a bad network, trip or codebook fails with a message that says what's wrong" {
+  expect message_of(() => { _ = Network.new(2, readme_segments) })
+    == "segment 1 meets a junction that isn't in the network"
+  expect message_of(() => { _ = Network.new((1 << 28) + 1, readme_segments) })
+    == "a network can have at most 268435456 junctions, and as many segments"
+
+  network = Network.new(3, readme_segments)
+  var codec = Codec.train(network, [])
+  expect message_of(() => { _ = codec.encode([0, 4]) })
+    == "the segment at position 1 of the trip isn't in the network"
+  expect message_of(() => { _ = codec.decode([200, 0]) })
+    == "there's more data after the end of the trip"
+  expect message_of(() => { _ = codec.decode([168]) })
+    == "the network has no way between two of the trip's points"
+
+  saved = Codec.train(network, readme_sample).save_codebook()
+  var damaged = copy saved
+  damaged[20] ^= 1
+  expect message_of(() => { _ = Codec.load(network, [0]) })
+    == "this isn't a codebook that this version can read"
+  expect message_of(() => { _ = Codec.load(network, damaged) }) == "the codebook is damaged"
+  expect message_of(() => { _ = Codec.load(Network.new(4, readme_segments), saved) })
+    == "the codebook was made for a different network"
+}
+
+test "a waypoint that wasn't needed still decodes" {
+  var codec = Codec.train(Network.new(3, readme_segments), [])
+  expect codec.encode([0, 1]) == [200]
+  expect codec.decode([225]) == [0, 1] and codec.decode([233]) == [0, 1]
+}
+
+test "a closed road is only chosen where there's no other way, and a trip on it comes back" {
+  var segments = copy readme_segments
+  segments[0].length = 4_294_967_295
+  var codec = Codec.train(Network.new(3, segments), []), archive = Archive.open([])
+  expect codec.shortest_path(0, 1) == [0] and codec.shortest_path(0, 2) == [2]
+  expect codec.shortest_path(2, 0) is none
+  expect codec.waypoints([0, 1]) == [1] and codec.encode([0, 1]) == [233]
+
+  bytes = archive.add(edit codec, [[0, 1]])
+  archive = Archive.open(bytes)
+  expect bytes.size == 151 and archive.trips(0) == [[0, 1]]
 }
 
 test "a sample of many batches is counted in full, and fails at its first bad trip" {

@@ -1,7 +1,7 @@
 // Archives that were mended from the wrong copy, so that a part is another's of the same size.
 
 import codec { from_hex }
-import ./detours { Archive, Codec }
+import ./detours { Archive, Codec, Counts }
 import ./histories { Addition, network_a, network_b, pieces_of }
 import ./samples { readme_sample }
 
@@ -137,4 +137,49 @@ test "no part of a batch passes for another, even with a byte changed too" (
       expect_damaged(overwritten(pieces.flatten(), part.at, wrong), part.batch, days)
     }
   }
+}
+
+test "a lost codebook is told from another of its size only if just one byte changed" {
+  var bytes = each(pieces_of([with_p([0, 1])]).flatten(), first_versions_bytes())
+  bytes[150] ^= 1
+  var archive = Archive.open(bytes)
+  expect with_p([2]).add_to(edit archive) fails :not_whole
+  piece = with_q([2]).add_to(edit archive)
+  expect piece.size == 112
+
+  archive = Archive.open(bytes + piece)
+  expect archive.condition == :damaged(0)
+  expect archive.trips(0) fails :damaged and archive.trips(1) == [[2]]
+
+  bytes[151] ^= 1
+  archive = Archive.open(bytes)
+  expect with_p([2]).add_to(edit archive) fails :not_whole
+  expect with_q([2]).add_to(edit archive) fails :not_whole
+}
+
+test "bytes after the last batch are a cut just if they could be the start of a header" {
+  (text, zeros, is_cut) =
+    each(("DTA", 0, true), ("DTA1", 79, true), ("DTX", 0, false), ("DTA1", 80, false))
+  bytes = pieces_of([with_p([0, 1])]).flatten()
+  var archive = Archive.open(concat([bytes, text, List.filled(zeros, u8(0))]))
+  if is_cut {
+    expect archive.condition == :cut_short(159) and archive.batch_count() == 1
+    expect archive.trips(1) fails :no_such_batch
+  } else {
+    expect archive.condition == :damaged(1) and archive.batch_count() fails :damaged
+    expect archive.trips(1) fails :damaged
+  }
+
+  expect archive.trips(0) == [[0, 1]]
+  expect with_p([2]).add_to(edit archive) fails :not_whole
+}
+
+test "a batch of no trips keeps its counts and its empty list, though its network is lost" {
+  var bytes = pieces_of([with_p([0, 1]), Addition { ..with_p([]), trips: [] }]).flatten()
+  expect bytes.size == 243
+  bytes[100] ^= 1
+  var archive = Archive.open(bytes)
+  expect archive.counts(1) == Counts { trips: 0, junctions: 3, segments: 4 }
+  expect archive.trips(1) == [] and archive.trip(1, 0) fails :no_such_trip
+  expect archive.network(1) fails :damaged and archive.trips(0) fails :damaged
 }

@@ -162,3 +162,9 @@ pub fn grid(side: Size, length: fn(Int) -> u32) -> List<Segment> {
 
   segments
 }
+
+// Returns the text of a call's failure, or none if it succeeds.
+pub fn message_of<E: Shown>(call: fn() fails E) -> Text? {
+  call() catch problem { return "{problem}" }
+  none
+}

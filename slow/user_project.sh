@@ -46,6 +46,36 @@ pub fn archived(network: Network, trip: List<u32>) -> List<u32> {
   _ = archive.add(edit codec, [trip])
   archive.trip(batch, 0)
 }
+
+pub fn added_to(edit archive: Archive, edit codec: Codec, trips: [List<u32>]) -> List<u8> {
+  claim if old archive.condition == :whole {
+    succeeds == every trip in trips { codec.can_drive(trip) }
+  }
+
+  claim if old archive.condition is :cut_short(_) { fails :not_whole }
+
+  archive.add(edit codec, trips)
+}
+
+pub fn reopened(archive: Archive, stored: [u8]) -> Archive {
+  proved require archive.is_stored_as(stored)
+  claim succeeds and result.matches(archive) and result.is_stored_as(stored)
+
+  proof archive.is_recognized(stored, stored)
+  again = Archive.open(stored)
+  proof again.finds_all(stored, archive, stored)
+  again
+}
+
+pub fn reopened_with_damage(archive: Archive, stored: [u8]) -> Archive {
+  proved require archive.is_opened_from(stored) and archive.is_complete() and archive.size() > 0
+  claim succeeds and result.matches(archive)
+
+  proof archive.is_recognized_once_added_to(stored, stored)
+  again = Archive.open(stored)
+  proof again.finds_added(stored, archive, stored)
+  again
+}
 END
 test "$(stet run src/main.stet)" = "[1, 0] of 2 days"
 stet prove
