@@ -3,7 +3,6 @@
 part proofs/archive
 
 import ./check_byte { differ_only_at }
-import ./codebook { may_have_been }
 import ./detours { Codec }
 import ./graph { BadTrip, Graph }
 import ./maps { Maps, have_homes, home_of, segments_of }
@@ -63,7 +62,6 @@ pub type Archive {
 }
   claim are_in_place(@records) and @maps.is_for(@records)
   claim if @prepared is some(ready) { is_ready(ready, @records) }
-  claim every each in @records { each.codebook is none or each.damaged_codebook is none }
   claim is_judged(@records, @ending, @condition)
 
 // Checks all of the bytes, and keeps a copy of them. No bytes at all are an empty archive.
@@ -186,7 +184,7 @@ pub fn Archive.add(edit self, edit codec: Codec, trips: [List<u32>]) -> List<u8>
   if is_damaged and is_new and maps.may_need_lost(@records, codec.graph) { fail :not_whole }
 
   saved = codec.save_codebook()
-  earlier = @records.find_where(each => each.codebook is some(stored) and stored.value == saved)
+  earlier = @records.find_where(each => each.codebook is :intact(stored) and stored.value == saved)
   if is_damaged and earlier is none and may_have_lost_codebook(@records, codec.graph, saved) {
     fail :not_whole
   }
@@ -223,9 +221,9 @@ pub fn Archive.add(edit self, edit codec: Codec, trips: [List<u32>]) -> List<u8>
 
 fn may_have_lost_codebook(records: [Record], graph: Graph, saved: [u8]) -> Bool {
   records.any(each => {
-    each.damaged_codebook is some(damaged)
+    each.codebook is :lost(lost)
       and each.header.network.fingerprint == graph.fingerprint
-      and (each.codebook_checksum == record.own_checksum(saved) or may_have_been(damaged, saved))
+      and lost.may_have_been(saved)
   })
 }
 
@@ -378,7 +376,7 @@ pub spec fn Archive.is_cut_short(self) -> Bool { @ending == :cut_short }
 // It's whole, or all of its damage is among its batches' trips.
 pub spec fn Archive.has_lost_at_most_trips(self) -> Bool {
   @ending == :complete
-    and every each in @records { each.network is not none and each.codebook is not none }
+    and every each in @records { each.network is not none and each.codebook is :intact(_) }
 }
 
 pub spec fn Archive.has_network(self, batch: Int, network: Network) -> Bool {

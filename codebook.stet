@@ -16,13 +16,13 @@
 //   8 bytes    the network's fingerprint
 //   varints    for the ends and then the waypoints: how many were used, and for each of those, how
 //              many unused ones come just before it, and how often it was used
-//   4 bytes    the CRC-32 of all of the above
+//   4 bytes    the CRC-32 of all of the above, which codebook_checksum.stet adds and checks
 
-import crc
 import leb128
 import xxh
 import ./bit_string { Reader, Writer, bits_of, is_padding }
 import ./code { Code }
+import ./codebook_checksum { ends_in_checksum }
 import ./graph { Graph }
 import ./ranking { Ranking, Used }
 import ./route { Route }
@@ -31,7 +31,6 @@ import ./route { Route }
 // does.
 const signature = "DTR1"
 const header_size = 12
-const crc_polynomial: u32 = 0xedb8_8320
 
 // `no_path` means that the bytes describe a trip that can't be driven in this network.
 pub type Damaged = truncated | trailing_data | no_path
@@ -276,7 +275,7 @@ pub spec fn is_sealed(graph: Graph, saved: [u8]) -> Bool {
   header_size + 4 <= saved.size <= 1 << 48
     and saved.starts_with(signature)
     and saved.le64(signature.size) == graph.fingerprint
-    and saved.le32(saved.size - 4) == crc.crc32(0, saved[..saved.size - 4])
+    and ends_in_checksum(saved)
 }
 
 spec fn counts_of(used: [Used]) -> [u8] { leb128.encoding(used.size) + counts_from(used, 0) }
@@ -300,7 +299,7 @@ pub fn Codebook.save(self, graph: Graph) -> List<u8> {
   saved.put_le64(graph.fingerprint)
   put_uses(@ends.ranking.used, edit saved)
   put_uses(@waypoints.ranking.used, edit saved)
-  saved.put_le32(crc.crc32(0, saved))
+  codebook_checksum.append(edit saved)
   saved
 }
 
@@ -315,7 +314,7 @@ pub fn Codebook.load(graph: Graph, saved: [u8]) -> Codebook fails BadCodebook {
 
   if not saved.starts_with(signature) { fail :unknown_format }
   body = saved[..saved.size - 4]
-  if body.size < header_size or saved.le32(body.size) != crc.crc32(0, body) { fail :corrupt }
+  if body.size < header_size or not codebook_checksum.is_right(saved) { fail :corrupt }
   if body.le64(signature.size) != graph.fingerprint { fail :other_network }
 
   var at = header_size
@@ -323,33 +322,6 @@ pub fn Codebook.load(graph: Graph, saved: [u8]) -> Codebook fails BadCodebook {
   waypoints = read_uses(body, edit at, graph.segments.size) else fail :corrupt
   if at < body.size { fail :corrupt }
   Codebook { ends: Code.new(ends), waypoints: Code.new(waypoints) }
-}
-
-// Returns whether some damaged bytes could have been this saved codebook. They're only taken for
-// another if they have another size, or one changed byte would explain them as another.
-pub fn may_have_been(damaged: [u8], saved: [u8]) -> Bool {
-  if damaged.size != saved.size { return false }
-
-  var differences = 0
-  for at, byte in damaged { differences += Int(byte != saved[at]) }
-
-  // Each saved codebook ends in its own CRC-32, which gives all of them the same one as a whole.
-  differences <= 1 or not is_one_byte_off(damaged, crc.crc32(0, saved))
-}
-
-// Returns whether changing just one of the bytes would give them this CRC-32. It runs the error
-// backward through the CRC's register, where it's a single byte at the place that it came in.
-fn is_one_byte_off(bytes: [u8], checksum: u32) -> Bool {
-  var error = crc.crc32(0, bytes) ^ checksum
-  for _ in bytes {
-    for _ in 0..8 {
-      error = if error >> 31 == 0 { error <<% 1 } else { ((error ^ crc_polynomial) <<% 1) | 1 }
-    }
-
-    if 0 < error <= 255 { return true }
-  }
-
-  false
 }
 
 fn put_uses(used: [Used], edit output: List<u8>) {

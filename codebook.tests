@@ -1,20 +1,13 @@
 import ./graph { Segment }
-import ./samples
+import ./samples { sealed_counts }
 
 fn saved_sample() -> List<u8> {
   route = Route { start: 0, waypoints: [10, 11, 11], end: 5 }
   Codebook.train(samples.two_blocks().graph, [route]).save(samples.two_blocks().graph)
 }
 
-// Puts a correct header and checksum around any counts.
-fn sealed(counts: [u8]) -> List<u8> {
-  var saved = concat(["DTR1", samples.two_blocks().graph.fingerprint.le_bytes(), counts])
-  saved.put_le32(crc.crc32(0, saved))
-  saved
-}
-
 test "a saved codebook, worked by hand" {
-  expect saved_sample() == sealed([2, 0, 1, 4, 1, 2, 10, 1, 0, 2])
+  expect saved_sample() == sealed_counts([2, 0, 1, 4, 1, 2, 10, 1, 0, 2])
   loaded = Codebook.load(samples.two_blocks().graph, saved_sample())
   expect loaded.ends.ranking.used == [Used { symbol: 0, count: 1 }, Used { symbol: 5, count: 1 }]
   expect loaded.waypoints.ranking.used
@@ -37,15 +30,16 @@ test "a codebook that's cut short, or has any bit flipped, is refused" {
 
 test "impossible counts are refused, even with a correct checksum" {
   graph = samples.two_blocks().graph
-  expect Codebook.load(graph, sealed([0, 0])) succeeds
-  expect Codebook.load(graph, sealed([0])) fails :corrupt
-  expect Codebook.load(graph, sealed([0, 0, 0])) fails :corrupt
-  expect Codebook.load(graph, sealed([1, 6, 1, 0])) fails :corrupt  // There's no junction 6.
-  expect Codebook.load(graph, sealed([1, 0, 0x80, 0x80, 0x80, 0x80, 0x10, 0])) fails :corrupt
+  expect Codebook.load(graph, sealed_counts([0, 0])) succeeds
+  expect Codebook.load(graph, sealed_counts([0])) fails :corrupt
+  expect Codebook.load(graph, sealed_counts([0, 0, 0])) fails :corrupt
+  expect Codebook.load(graph, sealed_counts([1, 6, 1, 0])) fails :corrupt  // There's no junction 6.
+  expect Codebook.load(graph, sealed_counts([1, 0, 0x80, 0x80, 0x80, 0x80, 0x10, 0])) fails :corrupt
 }
 
 test "no counts crash the loader" (counts: List<u8>) {
-  expect (Codebook.load(samples.two_blocks().graph, sealed(counts)).ends.size() catch :corrupt {
+  expect (Codebook.load(samples.two_blocks().graph, sealed_counts(counts)).ends
+      .size() catch :corrupt {
     6
   }) == 6
 }
@@ -62,31 +56,4 @@ test "a codebook is refused by a network that differs in any way" {
   )
 
   expect Codebook.load(Graph.new(6, changed), saved_sample()) fails :other_network
-}
-
-test "a codebook with one changed byte is told from others that are much like it" {
-  counts: List<u8> = [2, 0, 1, 4, 1, 2, 10, 1, 0, 2]
-  saved = sealed(counts)
-  others = [sealed(counts[..9] + [3]), sealed([1, 0, 2, 3, 1, 1, 1, 1, 1, 1]), sealed([0, 0])]
-  for at in 0..saved.size {
-    for flip in u8(1)..=255 {
-      var damaged = copy saved
-      damaged[at] ^= flip
-      expect may_have_been(damaged, saved)
-      for other in others { expect not may_have_been(damaged, other) }
-    }
-  }
-}
-
-test "one with worse damage isn't taken for another" {
-  saved = saved_sample()
-  expect may_have_been(List.filled(saved.size, each(u8(0), 255)), saved)
-  for first in 0..saved.size {
-    for second in 0..first {
-      var damaged = copy saved
-      damaged[first] ^= 1
-      damaged[second] ^= 128
-      expect may_have_been(damaged, saved)
-    }
-  }
 }

@@ -86,7 +86,7 @@ fn Prepared.codebook(edit self, records: [Record], home: Size) -> Frozen<Codeboo
   }
 
   if @codebooks.get(home) is some(known) { return known }
-  saved = try records[home].codebook
+  :intact(saved) = records[home].codebook else return none
   loaded = Frozen.of(Codebook.load(@network.graph, saved) catch _ { return none })
   @codebooks[home] = loaded
   loaded

@@ -18,9 +18,7 @@
 //   codebook   nothing if an earlier record has it, and otherwise what `save_codebook` returns
 //   trips      what `encode` returns for each trip in turn. A trip's bits show where it ends.
 //
-// A part's checksum is its CRC-32, except that a codebook's is the one that it ends in. That ending
-// gives every codebook the same CRC-32 as a whole, so that can't tell them apart. It's what the
-// first version stored, and a record that has it takes any codebook whose own checksum is right.
+// A part's checksum is its CRC-32, except for a codebook's, which codebook_checksum.stet describes.
 //
 // A header has a fixed size and its own checksum, so a changed size can't pass for a cut. Each part
 // has its own too, so damage to some trips spares the network and codebook that later batches
@@ -31,15 +29,12 @@ part proofs/record
 
 import crc
 import ./check_byte { differ_only_at }
+import ./codebook_checksum { LostCodebook, ends_in_checksum }
 
 const signature = "DTA1"
 const fields_start = 8
 const parts_start = 48
-const codebook_part = 1
 const header_size = 84
-
-// The CRC-32 of any bytes that end in their own.
-const any_codebook: u32 = 0x2144_df1c
 
 // `home` is the number of the batch whose record has the network's segments.
 pub data NetworkId { home: u64, fingerprint: u64, junction_count: u32, segment_count: u32 }
@@ -49,20 +44,20 @@ pub data Header { trip_count: u64, codebook_home: u64, network: NetworkId }
 // A part is none if it's damaged. Copies of an archive share the bytes.
 pub type Part = Frozen<List<u8>>?
 
+pub type CodebookPart = intact(Frozen<List<u8>>) | lost(LostCodebook)
+
 // `checksum` is the header's, and `size` is the whole record's.
 pub data Record {
   header: Header,
   checksum: u32,
   size: Size,
   network: Part,
-  codebook: Part,
+  codebook: CodebookPart,
   trips: Part,
-  codebook_checksum: u32,
-  damaged_codebook: Frozen<List<u8>>?,  // What was found in its place, if `codebook` is none.
 }
 
 pub fn Record.is_intact(self) -> Bool {
-  @network is not none and @codebook is not none and @trips is not none
+  @network is not none and @codebook is :intact(_) and @trips is not none
 }
 
 // With `foreign`, both the signature and the checksum are wrong, which one changed byte can't do.
@@ -76,14 +71,14 @@ pub fn write(
   codebook: [u8],
   trips: [u8],
 ) -> List<u8> {
-  proved require ends_in_checksum(codebook)
+  proved require codebook.is_empty() or ends_in_checksum(codebook)
   claim problem_of(previous, result) is none
   claim every found: Record {
     if is_read_as(previous, result, found) {
       found.header == header
         and found.size == result.size
         and is_part(found.network, network)
-        and is_part(found.codebook, codebook)
+        and is_codebook(found.codebook, codebook)
         and is_part(found.trips, trips)
     }
   }
@@ -96,7 +91,7 @@ pub fn write(
   fields.put_le32(header.network.junction_count)
   fields.put_le32(header.network.segment_count)
   describe_part(edit fields, network, crc.crc32(0, network))
-  describe_part(edit fields, codebook, own_checksum(codebook))
+  describe_part(edit fields, codebook, codebook_checksum.of(codebook))
   describe_part(edit fields, trips, crc.crc32(0, trips))
 
   var bytes = copy signature.bytes
@@ -111,13 +106,6 @@ pub fn write(
 fn describe_part(edit fields: List<u8>, part: [u8], checksum: u32) {
   fields.put_le64(u64(part.size))
   fields.put_le32(checksum)
-}
-
-// Returns the checksum that a saved codebook ends in, or 0 for no codebook.
-pub fn own_checksum(codebook: [u8]) -> u32 {
-  claim result == ending_of(codebook)
-
-  codebook.le32(codebook.size - 4) else 0
 }
 
 // Reads the record at the start of some bytes.
@@ -138,21 +126,10 @@ pub fn read(previous: u32, bytes: [u8]) -> Record fails Unreadable {
   }
 
   var size = header_size
-  network = read_part(bytes, 0, edit size)
-  start = size
-  codebook = read_part(bytes, codebook_part, edit size)
-  damaged_codebook = if codebook is none { Frozen.of(copy bytes[start..size]) } else { none }
-  trips = read_part(bytes, 2, edit size)
-  Record {
-    header: read_header(bytes),
-    checksum,
-    size,
-    network,
-    codebook,
-    trips,
-    codebook_checksum: bytes.load_le32(parts_start + 12 * codebook_part + 8),
-    damaged_codebook,
-  }
+  network = check_part(read_part(bytes, 0, edit size))
+  codebook = check_codebook(read_part(bytes, 1, edit size))
+  trips = check_part(read_part(bytes, 2, edit size))
+  Record { header: read_header(bytes), checksum, size, network, codebook, trips }
 }
 
 fn read_header(bytes: [u8]) -> Header {
@@ -169,34 +146,40 @@ fn read_header(bytes: [u8]) -> Header {
   Header { trip_count: bytes.load_le64(8), codebook_home: bytes.load_le64(16), network }
 }
 
-fn read_part(bytes: [u8], number: Int, edit at: Int) -> Part fails Unreadable {
+// A part's bytes, and the checksum that the header has for them.
+data Unchecked { bytes: [u8], checksum: u32 }
+
+fn read_part(bytes: [u8], number: Int, edit at: Int) -> Unchecked fails Unreadable {
   require 0 <= number < 3 and header_size <= at <= bytes.size
   claim if old at + part_size(bytes, number) > bytes.size {
     fails :cut_short
   } else {
     succeeds
       and at == old at + part_size(bytes, number)
-      and is_part_at(bytes, number, old at, result)
+      and result.bytes == bytes[old at..at]
+      and result.checksum == part_checksum(bytes, number)
   }
 
   size = bytes.load_le64(parts_start + 12 * number)
   if size > u64(bytes.size - at) { fail :cut_short }
   part = bytes[at..at + Int(size)]
   at += part.size
-  checksum = bytes.load_le32(parts_start + 12 * number + 8)
-  is_intact = if number == codebook_part {
-    is_intact_codebook(part, checksum)
-  } else {
-    crc.crc32(0, part) == checksum
-  }
-
-  if is_intact { Frozen.of(copy part) } else { none }
+  Unchecked { bytes: part, checksum: bytes.load_le32(parts_start + 12 * number + 8) }
 }
 
-fn is_intact_codebook(part: [u8], checksum: u32) -> Bool {
-  claim result == passes(codebook_part, part, checksum)
+fn check_part(part: Unchecked) -> Part {
+  claim is_checked_as(part.bytes, part.checksum, result)
 
-  own = own_checksum(part)
-  (part.is_empty() or (part.size >= 4 and crc.crc32(0, part[..part.size - 4]) == own))
-    and (checksum == own or checksum == any_codebook)
+  if crc.crc32(0, part.bytes) == part.checksum { Frozen.of(copy part.bytes) } else { none }
+}
+
+fn check_codebook(part: Unchecked) -> CodebookPart {
+  claim is_checked_as_codebook(part.bytes, part.checksum, result)
+
+  found = Frozen.of(copy part.bytes)
+  if codebook_checksum.is_intact(part.bytes, part.checksum) {
+    :intact(found)
+  } else {
+    :lost(LostCodebook { in_header: part.checksum, found })
+  }
 }

@@ -29,7 +29,7 @@ test "a record comes back, whatever follows it" (
   record = read(previous, bytes + later)
   expect record.size == bytes.size and bytes.size == 84 + network.size + codebook.size + trips.size
   expect bytes.le32(4) == record.checksum and record.header == header
-  expect record.network == Frozen.of(network) and record.codebook == Frozen.of(codebook)
+  expect record.network == Frozen.of(network) and record.codebook == :intact(Frozen.of(codebook))
   expect record.trips == Frozen.of(trips)
 }
 
@@ -51,10 +51,14 @@ test "a changed byte loses the header, or else just its own part" {
 
     record = read(7, bytes)
     expect not record.is_intact()
-    expect (record.network is none) == (at < 87) and (record.codebook is none) == (87 <= at < 95)
-    expect (record.trips is none) == (at >= 95)
-    expect record.damaged_codebook
-      == if 87 <= at < 95 { Frozen.of(copy bytes[87..95]) } else { none }
+    expect (record.network is none) == (at < 87) and (record.trips is none) == (at >= 95)
+    found = Frozen.of(copy bytes[87..95])
+    expect record.codebook
+      == if 87 <= at < 95 {
+        :lost(LostCodebook { in_header: original.load_le32(68), found })
+      } else {
+        :intact(found)
+      }
   }
 }
 

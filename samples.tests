@@ -1,5 +1,6 @@
 // Networks and trips for the tests.
 
+import crc
 import random
 import ./graph { Graph, Segment }
 import ./network { Network }
@@ -108,6 +109,13 @@ pub fn two_blocks() -> Network {
   })
 
   Network.new(6, segments)
+}
+
+// Puts a correct header and checksum around any counts, as a saved codebook for the two blocks.
+pub fn sealed_counts(counts: [u8]) -> List<u8> {
+  var saved = concat(["DTR1", two_blocks().graph.fingerprint.le_bytes(), counts])
+  saved.put_le32(crc.crc32(0, saved))
+  saved
 }
 
 // The segments of README.md's example, which has three junctions, and the sample that it's trained

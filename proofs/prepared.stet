@@ -58,7 +58,7 @@ pub spec fn Added.is_in(self, records: [Record], batch: Int) -> Bool {
 
 pub spec fn is_saved(graph: Graph, records: [Record], home: Int, book: Codebook) -> Bool {
   records.get(home) is some(record)
-    and record.codebook is some(saved)
+    and record.codebook is :intact(saved)
     and book.fits(graph)
     and book.is_saved_as(graph, saved)
 }
@@ -68,11 +68,11 @@ pub spec fn has_parts(records: [Record], batch: Int) -> Bool {
   records.get(batch) is some(record)
     and record.trips is not none
     and records.get(Int(record.header.codebook_home)) is some(home)
-    and home.codebook is not none
+    and home.codebook is :intact(_)
 }
 
 spec fn is_loaded(graph: Graph, records: [Record], home: Int, loaded: Codebook) -> Bool {
-  records.get(home) is some(record) and record.codebook is not none and every book: Codebook {
+  records.get(home) is some(record) and record.codebook is :intact(_) and every book: Codebook {
     if is_saved(graph, records, home, book) { identical(loaded, book) }
   }
 }

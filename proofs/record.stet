@@ -8,6 +8,10 @@ spec fn part_size(bytes: [u8], number: Int) -> Int {
   bytes.le64(parts_start + 12 * number) else 0
 }
 
+spec fn part_checksum(bytes: [u8], number: Int) -> u32 {
+  bytes.le32(parts_start + 12 * number + 8) else 0
+}
+
 spec fn size_of(bytes: [u8]) -> Int {
   header_size + part_size(bytes, 0) + part_size(bytes, 1) + part_size(bytes, 2)
 }
@@ -43,30 +47,17 @@ pub spec fn is_part(part: Part, bytes: [u8]) -> Bool {
   part is some(found) and found.value == bytes
 }
 
-spec fn ending_of(codebook: [u8]) -> u32 { codebook.le32(codebook.size - 4) else 0 }
-
-// It's empty, or it ends in the CRC-32 of the rest, as a saved codebook does.
-pub spec fn ends_in_checksum(codebook: [u8]) -> Bool {
-  codebook.is_empty()
-    or (codebook.size >= 4
-      and ending_of(codebook) == crc.crc32_of(0, codebook[..codebook.size - 4]))
+pub spec fn is_codebook(part: CodebookPart, bytes: [u8]) -> Bool {
+  part is :intact(found) and found.value == bytes
 }
 
-// The bytes are taken for the part that has this checksum in the header.
-spec fn passes(number: Int, part: [u8], checksum: u32) -> Bool {
-  if number != codebook_part { return checksum == crc.crc32_of(0, part) }
-  ends_in_checksum(part) and (checksum == ending_of(part) or checksum == any_codebook)
+spec fn is_checked_as(bytes: [u8], checksum: u32, part: Part) -> Bool {
+  if checksum == crc.crc32_of(0, bytes) { is_part(part, bytes) } else { part is none }
 }
 
-spec fn is_part_at(bytes: [u8], number: Int, start: Int, part: Part) -> Bool {
-  end = start + part_size(bytes, number)
-  0 <= start <= end <= bytes.size
-    and bytes.le32(parts_start + 12 * number + 8) is some(checksum)
-    and if passes(number, bytes[start..end], checksum) {
-      is_part(part, bytes[start..end])
-    } else {
-      part is none
-    }
+spec fn is_checked_as_codebook(bytes: [u8], checksum: u32, part: CodebookPart) -> Bool {
+  if codebook_checksum.passes(bytes, checksum) { return is_codebook(part, bytes) }
+  part is :lost(lost) and lost.in_header == checksum and lost.found.value == bytes
 }
 
 pub spec fn is_read_as(previous: u32, bytes: [u8], found: Record) -> Bool {
@@ -74,20 +65,19 @@ pub spec fn is_read_as(previous: u32, bytes: [u8], found: Record) -> Bool {
     84 <= found.size <= bytes.size and problem_of(previous, bytes) is none
   }
 
+  codebook_start = header_size + part_size(bytes, 0)
+  trips_start = codebook_start + part_size(bytes, 1)
   problem_of(previous, bytes) is none
     and has_header(bytes, found.header)
     and bytes.le32(4) == found.checksum
-    and bytes.le32(68) == found.codebook_checksum
     and found.size == size_of(bytes)
-    and is_part_at(bytes, 0, header_size, found.network)
-    and is_part_at(bytes, 1, header_size + part_size(bytes, 0), found.codebook)
-    and is_part_at(bytes, 2, header_size + part_size(bytes, 0) + part_size(bytes, 1), found.trips)
-    and if found.codebook is none {
-      start = header_size + part_size(bytes, 0)
-      is_part(found.damaged_codebook, bytes[start..start + part_size(bytes, 1)])
-    } else {
-      found.damaged_codebook is none
-    }
+    and is_checked_as(bytes[header_size..codebook_start], part_checksum(bytes, 0), found.network)
+    and is_checked_as_codebook(
+      bytes[codebook_start..trips_start],
+      part_checksum(bytes, 1),
+      found.codebook,
+    )
+    and is_checked_as(bytes[trips_start..found.size], part_checksum(bytes, 2), found.trips)
 }
 
 // It's the original, except that it may have lost some parts.
@@ -96,7 +86,7 @@ pub spec fn Record.is_left_of(self, original: Record) -> Bool {
     and @checksum == original.checksum
     and @size == original.size
     and (@network is none or @network == original.network)
-    and (@codebook is none or @codebook == original.codebook)
+    and (@codebook is :lost(_) or @codebook == original.codebook)
     and (@trips is none or @trips == original.trips)
 }
 
@@ -153,7 +143,7 @@ pub proof fn notices_change(previous: u32, bytes: [u8], changed: [u8], at: Int, 
 
 proof fn breaks_ending(a: [u8], b: [u8], at: Int, start: Int, end: Int) {
   require differ_only_at(a, b, at) and 0 <= start <= end <= a.size
-  require ends_in_checksum(a[start..end])
+  require start == end or ends_in_checksum(a[start..end])
   claim if start <= at < end {
     not ends_in_checksum(b[start..end])
   } else {
