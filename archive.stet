@@ -3,12 +3,15 @@
 part proofs/archive
 
 import ./check_byte { differ_only_at }
+import ./codebook_checksum { ends_in_checksum }
 import ./detours { Codec }
 import ./graph { BadTrip, Graph }
 import ./maps { Maps, have_homes, home_of, segments_of }
 import ./network { Network }
 import ./prepared { Added, Prepared, has_parts }
-import ./record { Header, Record, Unreadable, are_left_of, is_part, is_read_as, problem_of }
+import ./record {
+  Header, NetworkId, Record, Unreadable, are_left_of, is_part, is_read_as, problem_of,
+}
 
 // With `cut_short`, the complete batches take `complete_size` bytes. Set the rest aside before you
 // cut it off, since it may hold intact batches if bytes were lost from the middle. With `damaged`,
@@ -148,11 +151,6 @@ pub fn Archive.add(edit self, edit codec: Codec, trips: [List<u32>]) -> List<u8>
     succeeds
   }
 
-  claim if old @condition == :whole {
-    succeeds == every trip in trips { codec.can_drive(trip) }
-  }
-
-  claim if old @condition is :cut_short(_) { fails :not_whole }
   claim @condition == old @condition
   claim if fails { identical(self, old self) }
   claim codec.matches(old codec)
@@ -177,36 +175,13 @@ pub fn Archive.add(edit self, edit codec: Codec, trips: [List<u32>]) -> List<u8>
   encoded = encode_all(edit codec, trips)
   if @ending == :lost { fail :not_whole }
 
-  is_damaged = @condition != :whole
   var cache = copy @maps  // A refusal leaves even this as it was.
-  (network, segments) = cache.store(@records, codec.graph)
-  is_new = network.home == u64(@records.size)
-  if is_damaged and is_new and maps.may_need_lost(@records, codec.graph) { fail :not_whole }
-
-  saved = codec.save_codebook()
-  earlier = @records.find_where(each => each.codebook is :intact(stored) and stored.value == saved)
-  if is_damaged and earlier is none and may_have_lost_codebook(@records, codec.graph, saved) {
-    fail :not_whole
-  }
-
-  codebook = if earlier is none { saved[..] } else { saved[..0] }
-  header = Header {
-    trip_count: u64(trips.size),
-    codebook_home: u64(earlier else @records.size),
-    network,
-  }
-
+  (network, segments) = @place_network(edit cache, codec.graph) else fail :not_whole
+  (codebook_home, codebook) = @place_codebook(codec) else fail :not_whole
   @maps = cache
-  bytes = record.write(last_checksum(@records), header, segments, codebook, encoded)
 
-  // Reading it back leaves the archive just as opening it again would.
-  _ = @read_record(bytes) catch _ { panic("a record that was just written can be read") }
-  prove every stored: List<u8> {
-    if are_all_read(old @records, stored) { are_all_read(@records, stored + bytes) }
-  } by {
-    appends(old @records, stored, @records[@records.size - 1], bytes)
-  }
-
+  header = Header { trip_count: u64(trips.size), codebook_home, network }
+  bytes = @append_record(header, segments, codebook, encoded)
   prove every added: Added {
     if is_encoded_by(codec, added, encoded) and added.trips == trips {
       is_driven_on(@records, @records.size - 1, codec.graph)
@@ -219,12 +194,56 @@ pub fn Archive.add(edit self, edit codec: Codec, trips: [List<u32>]) -> List<u8>
   bytes
 }
 
+// Returns what the next record's header says of a network, and that record's part for it. Returns
+// none if those might have been different without the damage.
+fn Archive.place_network(self, edit cache: Maps, graph: Graph) -> (NetworkId, List<u8>)? {
+  proved require cache.is_for(@records)
+
+  (id, part) = cache.store(@records, graph)
+  is_new = id.home == u64(@records.size)
+  if is_new and @condition != :whole and maps.may_need_lost(@records, graph) { return none }
+  (id, part)
+}
+
+// Returns the batch whose record has the codec's codebook, which may be the next, and the next
+// record's part for it. Returns none if it might be a codebook that was lost.
+fn Archive.place_codebook(self, codec: Codec) -> (u64, List<u8>)? {
+  saved = codec.save_codebook()
+  earlier = @records.find_where(each => each.codebook is :intact(stored) and stored.value == saved)
+  if earlier is some(home) { return (u64(home), []) }
+  if @condition != :whole and may_have_lost_codebook(@records, codec.graph, saved) { return none }
+  (u64(@records.size), saved)
+}
+
 fn may_have_lost_codebook(records: [Record], graph: Graph, saved: [u8]) -> Bool {
   records.any(each => {
     each.codebook is :lost(lost)
       and each.header.network.fingerprint == graph.fingerprint
       and lost.may_have_been(saved)
   })
+}
+
+// Writes the next record, and returns its bytes. Reading them back leaves the archive just as
+// opening it again would.
+fn Archive.append_record(
+  edit self,
+  header: Header,
+  network: [u8],
+  codebook: [u8],
+  trips: [u8],
+) -> List<u8> {
+  proved require @ending == :complete and (codebook.is_empty() or ends_in_checksum(codebook))
+  claim @has_added(old self, result) and @condition == old @condition
+  claim @records[old @records.size].is_made_of(header, network, codebook, trips)
+  claim every stored: List<u8> {
+    if are_all_read(old @records, stored) { are_all_read(@records, stored + result) }
+  } by {
+    appends(old @records, stored, @records[@records.size - 1], result)
+  }
+
+  bytes = record.write(last_checksum(@records), header, network, codebook, trips)
+  _ = @read_record(bytes) catch _ { panic("a record that was just written can be read") }
+  bytes
 }
 
 fn encode_all(edit codec: Codec, trips: [List<u32>]) -> List<u8> fails BadAddition {

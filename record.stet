@@ -75,11 +75,7 @@ pub fn write(
   claim problem_of(previous, result) is none
   claim every found: Record {
     if is_read_as(previous, result, found) {
-      found.header == header
-        and found.size == result.size
-        and is_part(found.network, network)
-        and is_codebook(found.codebook, codebook)
-        and is_part(found.trips, trips)
+      found.size == result.size and found.is_made_of(header, network, codebook, trips)
     }
   }
 

@@ -47,8 +47,21 @@ pub spec fn is_part(part: Part, bytes: [u8]) -> Bool {
   part is some(found) and found.value == bytes
 }
 
-pub spec fn is_codebook(part: CodebookPart, bytes: [u8]) -> Bool {
+spec fn is_codebook(part: CodebookPart, bytes: [u8]) -> Bool {
   part is :intact(found) and found.value == bytes
+}
+
+pub spec fn Record.is_made_of(
+  self,
+  header: Header,
+  network: [u8],
+  codebook: [u8],
+  trips: [u8],
+) -> Bool {
+  @header == header
+    and is_part(@network, network)
+    and is_codebook(@codebook, codebook)
+    and is_part(@trips, trips)
 }
 
 spec fn is_checked_as(bytes: [u8], checksum: u32, part: Part) -> Bool {
