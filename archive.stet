@@ -1,6 +1,6 @@
 // Keeps batches of trips with their codebooks and networks. record.stet describes the bytes.
 
-part proofs/archive
+part proofs/archive, proofs/former_names
 
 import ./check_byte { differ_only_at }
 import ./codebook_checksum { ends_in_checksum }

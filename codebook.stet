@@ -258,11 +258,6 @@ inline fn read_point(code: Code, edit input: Reader) -> u32 {
   code.read(edit input) else fail if code.size() == 0 { Damaged.no_path } else { Damaged.truncated }
 }
 
-// Any route's bytes are read back as that route.
-pub proof fn Codebook.reads_back(self, route: Route?) {
-  claim if @encode(route) returns bytes { @decode(bytes) == route }
-}
-
 // The bytes are this codebook's, for this network.
 pub spec fn Codebook.is_saved_as(self, graph: Graph, saved: [u8]) -> Bool {
   is_sealed(graph, saved)

@@ -190,9 +190,9 @@ pub fn carries_on(
   condition = archive.condition
   batch = archive.batch_count() catch _ { return true }
   bytes = stored + (archive.add(edit codec, trips) catch _ { return true })
-  proof archive.is_recognized_once_added_to(bytes, bytes)
+  proof archive.is_recognized(bytes, bytes)
   var reopened = Archive.open(bytes)
-  proof reopened.finds_added(bytes, archive, bytes)
+  proof reopened.finds_all(bytes, archive, bytes)
   reopened.condition == condition
     and reopened.batch_count() == batch + 1
     and is_same(reopened.network(batch), network)

@@ -207,36 +207,27 @@ proof fn Archive.finds_records(self, bytes: [u8], records: [Record], stored: [u8
   are_read_one_way(@records, records, bytes, count)
 }
 
-// Opening finds every batch of an archive that the bytes start with.
+// Opening finds every batch of an archive that the bytes start with, even if that's damaged.
 pub proof fn Archive.finds_all(self, bytes: [u8], earlier: Archive, stored: [u8]) {
-  require @is_opened_from(bytes) and earlier.is_stored_as(stored) and stored.is_prefix_of(bytes)
+  require @is_opened_from(bytes) and stored.is_prefix_of(bytes)
+  require earlier.is_opened_from(stored) and earlier.is_complete()
   claim @keeps(earlier)
-  claim if bytes == stored { @is_stored_as(stored) and @matches(earlier) }
+  claim if bytes == stored {
+    @matches(earlier) and @is_stored_as(stored) == earlier.is_stored_as(stored)
+  }
 
   @finds_records(bytes, earlier.records, stored)
 }
 
-// So it does of one that has just been added to, even if that's damaged.
-pub proof fn Archive.finds_added(self, bytes: [u8], added: Archive, stored: [u8]) {
-  require @is_opened_from(bytes) and added.is_opened_from(stored) and stored.is_prefix_of(bytes)
-  require added.is_complete()
-  claim @keeps(added) and if bytes == stored { @matches(added) }
-
-  @finds_records(bytes, added.records, stored)
-}
-
-pub proof fn Archive.is_recognized_once_added_to(self, stored: [u8], bytes: [u8]) {
-  require @is_opened_from(stored) and @size() > 0 and stored.is_prefix_of(bytes)
-  claim problem_of(0, bytes) != :foreign
-
-  prove is_read(@records, stored, 0)
-}
-
-// Bytes that start as an archive's do are never refused.
+// Bytes are never refused if they start with an archive that has a batch, or are the start of a
+// whole one.
 pub proof fn Archive.is_recognized(self, stored: [u8], bytes: [u8]) {
-  require @is_stored_as(stored)
-  require bytes.is_prefix_of(stored) or (stored.size > 0 and stored.is_prefix_of(bytes))
+  require @is_opened_from(stored)
+  require (@size() > 0 and stored.is_prefix_of(bytes))
+    or (@is_stored_as(stored) and bytes.is_prefix_of(stored))
   claim problem_of(0, bytes) != :foreign
+
+  if @size() > 0 { prove is_read(@records, stored, 0) }
 }
 
 // A cut leaves the complete batches, and the size that it reports is theirs.

@@ -67,6 +67,16 @@ pub fn reopened(archive: Archive, stored: [u8]) -> Archive {
   again
 }
 
+pub fn reopened_with_more(archive: Archive, stored: [u8], bytes: [u8]) -> Archive {
+  proved require archive.is_stored_as(stored) and stored.size > 0 and stored.is_prefix_of(bytes)
+  claim succeeds and result.keeps(archive)
+
+  proof archive.is_recognized(stored, bytes)
+  again = Archive.open(bytes)
+  proof again.finds_all(bytes, archive, stored)
+  again
+}
+
 pub fn reopened_with_damage(archive: Archive, stored: [u8]) -> Archive {
   proved require archive.is_opened_from(stored) and archive.is_complete() and archive.size() > 0
   claim succeeds and result.matches(archive)
