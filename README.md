@@ -101,7 +101,7 @@ fn main() {
 - **A batch takes 84 bytes and its trips' plain forms,** plus its saved codebook and its network if no earlier batch used them. A network takes 12 bytes a segment. If it's the previous batch's with up to 1,000 segments changed, inserted or removed, it takes at most 17 bytes for each of those. The format is described at the top of record.stet and patch.stet.
 - **Training each day stores a codebook each day,** as the example does. In the towns below, that takes 15% to 47% more room than not training at all. To save room, keep one codec for as long as the map stays the same.
 - **An archive keeps one network ready,** with the codebooks and batches that have been read on it. Any of those trips then takes about as long as `decode`. Reading from a batch on another network builds that one instead. So read in order, or keep a copy of the archive for each network or thread. Copies share the stored bytes.
-- **A network is rebuilt from the changes that led to it.** With 700,000 segments that takes 0.6 ms for each version, so after ten years of daily changes, the first addition or read takes 2 s more. Reading on to the next day is one step, unless that day returns to an earlier map, which may be rebuilt from the start. So may the earlier maps on each read of a batch whose network is lost, 0.3 s a call after a year, so skip a batch once `network` fails for it.
+- **A network is rebuilt from the changes that led to it.** With 700,000 segments that takes 0.6 ms for each version, so after ten years of daily changes, the first addition or read takes 2 s more. Reading on to the next day is one step, unless that day returns to an earlier map, which may be rebuilt from the start. A read of a batch whose network is lost fails without rebuilding any.
 
 **One changed byte is always noticed,** and the batches before it still read. Among a batch's trips, it loses just those trips. In a codebook or a network, it loses the batches that use it, or a network that's stored as changes to it. In a header, even in its signature, it loses all that follows, and `batch_count` fails. So in the first header it loses the whole history, and no call can reach those batches until you put it right.
 

@@ -51,28 +51,43 @@ pub fn Maps.segments(edit self, records: [Record], batch: Size) -> Frozen<List<S
     segments_of(records, batch) is none
   }
 
-  var home = home_of(records, batch), patched = List<Size>()
-  while @latest?.home != home and not is_whole(records[home]) {
-    invariant leads_back(records, home_of(records, batch), patched, home)
-
-    if home == 0 { return none }
-    patched.push(home)
-    home = home_of(records, home - 1)
-  }
-
+  Chain { base, patched } = chain_of(records, batch, @latest?.home)
   var segments = match @latest {
-    some(latest) if latest.home == home => latest.segments
-    else => Frozen.of(patch.read_whole(try records[home].network))
+    some(latest) if latest.home == base => latest.segments
+    _ if is_whole(records[base]) => Frozen.of(patch.read_whole(try records[base].network))
+    else => return none
   }
 
   for at, next in reverse patched {
-    invariant segments_of(records, patched.get(at) else home) == segments.value
+    invariant segments_of(records, patched.get(at) else base) == segments.value
 
     segments = Frozen.of(try patch.apply(segments, try records[next].network))
   }
 
   @latest = Version { home: home_of(records, batch), segments }
   segments
+}
+
+// The records that a network is made from. Each of `patched` has a patch on the next one's list,
+// and the last has a patch on that of `base`.
+data Chain { base: Size, patched: List<Size> }
+
+// Follows a batch's network back until it comes to the record `known`, or one that has no patch to
+// follow.
+fn chain_of(records: [Record], batch: Size, known: Size?) -> Chain {
+  proved require have_homes(records) and batch < records.size
+  claim leads_back(records, home_of(records, batch), result.patched, result.base)
+  claim result.base == known or result.base == 0 or not is_patch(records[result.base])
+
+  var home = home_of(records, batch), patched = List<Size>()
+  while home != known and home > 0 and is_patch(records[home]) {
+    invariant leads_back(records, home_of(records, batch), patched, home)
+
+    patched.push(home)
+    home = home_of(records, home - 1)
+  }
+
+  Chain { base: home, patched }
 }
 
 // Returns what the next record's header says of its network, and that record's part for it.
@@ -132,13 +147,9 @@ pub fn may_need_lost(records: [Record], graph: Graph) -> Bool {
 
 // Returns whether a batch's network, or one that it's made from, is damaged.
 fn is_lost(records: [Record], batch: Size) -> Bool {
-  var home = home_of(records, batch)
-  while records[home].network is not none {
-    if home == 0 or is_whole(records[home]) { return false }
-    home = home_of(records, home - 1)
-  }
+  proved require have_homes(records) and batch < records.size
 
-  true
+  records[chain_of(records, batch, none).base].network is none
 }
 
 fn id_of(graph: Graph, home: Size) -> NetworkId {
@@ -155,3 +166,5 @@ pub fn home_of(records: [Record], batch: Size) -> Size { Int(records[batch].head
 fn is_whole(record: Record) -> Bool {
   record.network?.size == segment_size * Int(record.header.network.segment_count)
 }
+
+fn is_patch(record: Record) -> Bool { record.network is not none and not is_whole(record) }

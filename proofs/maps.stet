@@ -6,7 +6,7 @@ spec fn is_home(records: [Record], batch: Int) -> Bool {
   records.get(batch) is some(record) and record.header.network.home == batch
 }
 
-// Each of `patched` is a patch on the next, and the last is one on `base`.
+// `patched` and `base` are the chain that the network in `first` is made from.
 spec fn leads_back(records: [Record], first: Int, patched: [Size], base: Int) -> Bool {
   (patched.first() else base) == first
     and is_home(records, base)
