@@ -2,6 +2,7 @@
 
 import detours { Codec, Network, Segment }
 import random
+import ../demo/road { Road }
 
 // The fewest and the most segments in a trip that the fleet accepts.
 const shortest_trip = 24
@@ -14,17 +15,6 @@ pub type Region {
   pub readonly junction_count: Size = 0,
   pub readonly segments: List<Segment> = [],
   towns: List<Town> = [],
-}
-
-// The times are in tenths of a second.
-table Road | block_time: Int {
-  street   | 120
-  avenue   | 70
-  highway  | 40
-}
-
-fn Road.along(line: Int) -> Road {
-  if line % 50 == 25 { :highway } else if line % 10 == 5 { :avenue } else { :street }
 }
 
 // The larger town is `side` blocks across, and the smaller has a tenth of all the junctions.

@@ -2,6 +2,7 @@
 
 import detours { Codec, Network, Segment }
 import random
+import ./road { Road }
 
 // A square grid of streets, with faster avenues and highways. A river runs across the middle, and
 // only those roads have bridges. The lengths are driving times in tenths of a second.
@@ -21,16 +22,6 @@ pub fn network(side: Size, edit rng: random.Rng) -> Network {
   }
 
   Network.new(side * side, segments)
-}
-
-table Road | block_time: Int {
-  street   | 120
-  avenue   | 70
-  highway  | 40
-}
-
-fn Road.along(line: Int) -> Road {
-  if line % 50 == 25 { :highway } else if line % 10 == 5 { :avenue } else { :street }
 }
 
 // Some streets are missing, and some are one-way.

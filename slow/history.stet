@@ -2,7 +2,8 @@
 
 import detours { Archive, Codec, Counts, Network, Segment }
 import random
-import unix { Process }
+import ../bench/grid
+import ../bench/timing { peak_memory, time_of }
 
 const side = 300
 
@@ -15,21 +16,7 @@ fn main() {
   check_most_edits()
 }
 
-// A grid with a fast road in every tenth line.
-fn town() -> List<Segment> {
-  var segments = List<Segment>()
-  for here in 0..side * side {
-    (column, row) = (here % side, here / side)
-    for (along, line, step) in [(column, row, 1), (row, column, side)] {
-      if along == 0 { continue }
-      length = u32(here * here % 37 + if line % 10 == 5 { 40 } else { 120 })
-      segments.push(Segment { from: u32(here), to: u32(here - step), length })
-      segments.push(Segment { from: u32(here - step), to: u32(here), length })
-    }
-  }
-
-  segments
-}
+fn town() -> List<Segment> { grid.segments(side) }
 
 fn codec_for(segments: [Segment]) -> Codec {
   Codec.train(Network.new(side * side, copy segments), [])
@@ -203,18 +190,4 @@ fn check_most_edits() {
 
 fn check(is_right: Bool, problem: Str) {
   if not is_right { panic("{problem}") }
-}
-
-// Unlike the clock's time, the processor's hardly depends on what else is running.
-fn time_of<E>(work: fn() fails E) -> Duration {
-  start = usage().0
-  work()
-  usage().0 - start
-}
-
-fn peak_memory() -> Int { usage().1 }
-
-fn usage() -> (Duration, Int) {
-  :ok(user, system, peak) = Process.resource_usage() else panic("can't read what's been used")
-  (1us * (user + system), peak)
 }

@@ -2,8 +2,9 @@
 // nearly all of the work. A large sample has to cost about what one trip does.
 
 import codec { hex }
-import detours { Codec, Network, Segment }
-import unix { Process }
+import detours { Codec, Network }
+import ../bench/grid
+import ../bench/timing { time_of }
 
 const side = 550
 const header_hex = "44545231f09cb396a329c271"
@@ -21,19 +22,9 @@ fn main() {
   if open * 3 > one { panic("a sample on open roads paid for the slower search") }
 }
 
-// A grid with a fast road in every tenth line. Segment 0 is closed, and segment 1 is the way back.
+// Segment 0 is closed, and segment 1 is the way back.
 fn town() -> Network {
-  var segments = List<Segment>()
-  for here in 0..side * side {
-    (column, row) = (here % side, here / side)
-    for (along, line, step) in [(column, row, 1), (row, column, side)] {
-      if along == 0 { continue }
-      length = u32(here * here % 37 + if line % 10 == 5 { 40 } else { 120 })
-      segments.push(Segment { from: u32(here), to: u32(here - step), length })
-      segments.push(Segment { from: u32(here - step), to: u32(here), length })
-    }
-  }
-
+  var segments = grid.segments(side)
   segments[0].length = u32.max_value()
   Network.new(side * side, segments)
 }
@@ -41,19 +32,12 @@ fn town() -> Network {
 // Trains on copies of a trip, and checks the codebook against what earlier versions saved.
 fn time_training(network: Network, trip: List<u32>, copies: Size, rest_hex: Str) -> Duration {
   sample = List.filled(copies, trip)
-  start = processor_time()
-  trained = Codec.train(network, sample)
-  spent = processor_time() - start
-  saved = hex(trained.save_codebook())
+  var trained: Codec? = none
+  spent = time_of(() => { trained = Codec.train(network, sample) })
+  saved = hex((trained else panic("it was just trained")).save_codebook())
   if saved != header_hex + rest_hex {
     panic("{copies} copies of {trip} saved the codebook {saved}")
   }
 
   spent
-}
-
-// Unlike the clock's time, this hardly depends on the number of cores or on what else is running.
-fn processor_time() -> Duration {
-  :ok(user, system, _) = Process.resource_usage() else panic("can't read the time used")
-  1us * (user + system)
 }
