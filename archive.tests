@@ -1,8 +1,6 @@
 import ./detours { Network, Segment }
-import ./histories {
-  Addition, four_days, four_days_bytes, network_a, network_b, network_c, pieces_of,
-}
-import ./samples { message_of, readme_sample }
+import ./histories { Addition, four_days, four_days_bytes, network_b, network_c, pieces_of }
+import ./samples { message_of, readme_network, readme_sample }
 
 test "no bytes are an empty archive" {
   archive = Archive.open([])
@@ -33,7 +31,8 @@ test "reopening before each addition gives the same bytes" {
 test "a codebook and a network aren't stored again, even if they were made afresh" {
   pieces = pieces_of(four_days())
   var archive = Archive.open(pieces[..3].flatten())
-  var loaded = Codec.load(network_a(), Codec.train(network_a(), readme_sample).save_codebook())
+  var loaded =
+    Codec.load(readme_network(), Codec.train(readme_network(), readme_sample).save_codebook())
   expect archive.add(edit loaded, []) == pieces[3] and pieces[3].size == 84
 }
 
@@ -45,7 +44,7 @@ test "a new codebook on an old network takes its saved size" {
 
 test "another count of junctions takes no more bytes" {
   var archive = Archive.open(four_days_bytes())
-  var codec = Codec.train(Network.new(9, network_a().segments), [])
+  var codec = Codec.train(Network.new(9, readme_network().segments), [])
   expect archive.add(edit codec, []).size == 84 + 18
   expect archive.counts(4) == Counts { trips: 0, junctions: 9, segments: 4 }
 }
@@ -69,7 +68,9 @@ test "a trip that can't be driven fails the addition, and leaves no trace" {
 }
 
 test "other bytes aren't an archive" {
-  expect Archive.open(Codec.train(network_a(), readme_sample).save_codebook()) fails NotAnArchive {}
+  expect Archive.open(
+    Codec.train(readme_network(), readme_sample).save_codebook()
+  ) fails NotAnArchive {}
   expect Archive.open(List.filled(each(1, 84, 500), u8(0))) fails NotAnArchive {}
 }
 

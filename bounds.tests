@@ -1,7 +1,7 @@
 import random
 import ./graph { Segment }
 import ./plain
-import ./samples { Lengths, TinyRoads }
+import ./samples { Lengths, TinyRoads, straight_road, two_way }
 
 fn expect_sound_from(graph: Graph, bounds: Bounds, from: u32) {
   for to, distance in plain.distances_from(graph.segments, from) {
@@ -84,36 +84,28 @@ type YardSize = Int where 1 <= it <= 20
 type Neighbors = List<Neighbor> where it.size <= 4
 type Unused = Int where 0 <= it <= 3000
 
-fn two_way(a: Int, b: Int, length: u32) -> List<(Int, Int, u32)> {
-  [(a, b, length), (b, a, length)]
-}
-
-fn road(first: Int, size: Int) -> List<(Int, Int, u32)> {
-  List.filled_by(size - 1, k => two_way(first + k, first + k + 1, 10)).flatten()
-}
-
 test "bounds along a road are exact, however it's numbered and whatever else the map has" (
   neighbors: Neighbors,
   unused: Unused,
   seed: u32,
 ) {
   set_time_limit(120s)
-  var streets = road(0, 300), count = 300, rng = random.new(seed)
+  var streets = straight_road(0, 300, _ => 10), count = 300, rng = random.new(seed)
   for neighbor in neighbors {
     near = rng.below(300)
     (size, links) = match neighbor {
-      :apart(size) => (size, List<(Int, Int, u32)>())
+      :apart(size) => (size, List<Segment>())
       :past_closed_road(size) => (size, two_way(near, count, u32.max_value()))
       :yard(size, is_entered) => (size, [two_way(near, count, 10)[Int(is_entered)]].list())
     }
 
-    streets += road(count, size) + links
+    streets += straight_road(count, size, _ => 10) + links
     count += size
   }
 
   var numbers = List.filled_by(count + unused, at => u32(at))
   rng.shuffle(edit numbers)
-  segments = streets.map(((a, b, length)) => Segment { from: numbers[a], to: numbers[b], length })
+  segments = streets.map(each => Segment { ..each, from: numbers[each.from], to: numbers[each.to] })
   bounds = Bounds.new(Graph.new(numbers.size, segments))
   expect bounds.at_least(numbers[20], bounds.row(numbers[270])) == 2500
   expect bounds.at_least(numbers[270], bounds.row(numbers[20])) == 2500

@@ -2,9 +2,9 @@
 
 import ./detours { Archive, Codec, Network, Segment }
 import ./histories {
-  Addition, four_days, four_days_bytes, network_a, network_b, network_c, network_d, pieces_of,
+  Addition, four_days, four_days_bytes, network_b, network_c, network_d, pieces_of,
 }
-import ./samples { readme_sample }
+import ./samples { readme_network, readme_sample }
 
 // The four days' bytes, with the lowest bit flipped in each of these.
 fn flipped(positions: [Int]) -> List<u8> {
@@ -14,7 +14,7 @@ fn flipped(positions: [Int]) -> List<u8> {
 }
 
 fn on_a() -> Addition {
-  Addition { network: network_a(), sample: readme_sample, trips: [[0, 1], [2]] }
+  Addition { network: readme_network(), sample: readme_sample, trips: [[0, 1], [2]] }
 }
 
 fn on_b() -> Addition {

@@ -4,9 +4,7 @@ import crc
 import parallel
 import random
 import ./detours { BadCheckedTrip, Codec, Damaged, Network }
-import ./samples { TinyRoads, readme_sample, readme_segments }
-
-fn readme_network() -> Network { Network.new(3, readme_segments) }
+import ./samples { TinyRoads, readme_network, readme_sample, readme_segments }
 
 fn readme_codec() -> Codec { Codec.train(readme_network(), readme_sample) }
 

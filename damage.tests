@@ -1,9 +1,10 @@
 // Archives that are cut short, damaged or forged.
 
 import ./detours { Archive, BadRead, Codec }
-import ./histories { Addition, four_days, four_days_bytes, network_a, pieces_of }
+import ./histories { Addition, four_days, four_days_bytes, pieces_of }
 import ./patch
 import ./record { Header, NetworkId }
+import ./samples { readme_network }
 
 // Where each addition starts, and where the last ends.
 fn bounds_of(pieces: [List<u8>]) -> List<Int> {
@@ -15,7 +16,7 @@ test "an archive that's cut anywhere keeps its complete batches, and can be carr
   days = four_days()
   pieces = pieces_of(days)
   (bytes, bounds) = (pieces.flatten(), bounds_of(pieces))
-  var codec = Codec.train(network_a(), [])
+  var codec = Codec.train(readme_network(), [])
   for size in 0..=bytes.size {
     count = bounds.count(bound => bound <= size) - 1
     var archive = Archive.open(bytes[..size])
@@ -101,7 +102,7 @@ test "bytes after the last batch that couldn't start another are damage" {
 // Makes every call, and checks that a trip that's read can be driven on its batch's network.
 fn try_everything(bytes: [u8]) {
   var archive = Archive.open(bytes) catch _ { return }
-  var codec = Codec.train(network_a(), [])
+  var codec = Codec.train(readme_network(), [])
   condition = archive.condition
   if archive.add(edit codec, [[2]]) succeeds {
     expect condition is not :cut_short(_) and archive.trips(archive.batch_count() - 1) == [[2]]
@@ -138,7 +139,7 @@ data Forgery {
 
 test "nor does a forged record with the right checksums" (forgery: Forgery) {
   set_time_limit(120s)
-  var codec = Codec.train(network_a(), [])
+  var codec = Codec.train(readme_network(), [])
   earlier = if forgery.is_first { List<u8>() } else { pieces_of(four_days())[0] }
   number = u64(not forgery.is_first)
   header = Header {

@@ -2,7 +2,7 @@ import codec { from_hex }
 import parallel
 import random
 import ./plain
-import ./samples { Lengths, TinyRoads, message_of, readme_sample, readme_segments }
+import ./samples { Lengths, TinyRoads, message_of, readme_network, readme_sample, readme_segments }
 
 test "the format, worked by hand" {
   // With no sample, junctions 0 and 1 are 10 and 11, and 2 to 5 count up from 000. Segments 0 and 1
@@ -188,7 +188,7 @@ test "a bad network, trip or codebook fails with a message that says what's wron
   expect message_of(() => { _ = Network.new((1 << 28) + 1, readme_segments) })
     == "a network can have at most 268435456 junctions, and as many segments"
 
-  network = Network.new(3, readme_segments)
+  network = readme_network()
   var codec = Codec.train(network, [])
   expect message_of(() => { _ = codec.encode([0, 4]) })
     == "the segment at position 1 of the trip isn't in the network"
@@ -208,7 +208,7 @@ test "a bad network, trip or codebook fails with a message that says what's wron
 }
 
 test "a waypoint that wasn't needed still decodes" {
-  var codec = Codec.train(Network.new(3, readme_segments), [])
+  var codec = Codec.train(readme_network(), [])
   expect codec.encode([0, 1]) == [200]
   expect codec.decode([225]) == [0, 1] and codec.decode([233]) == [0, 1]
 }

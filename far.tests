@@ -4,13 +4,9 @@
 import random
 import ./detours { Codec, Network, Segment }
 import ./plain
-import ./samples
+import ./samples { one_way }
 
 const edge = 1 << 30
-
-fn road(from: Int, to: Int, length: Int) -> Segment {
-  Segment { from: u32(from), to: u32(to), length: u32(length) }
-}
 
 fn expect_plain_answers(edit codec: Codec, network: Network, trip: [u32]) {
   expect codec.decode(codec.encode(trip)) == trip
@@ -35,7 +31,7 @@ fn expect_plain_paths_from(edit codec: Codec, network: Network, from: u32) {
 }
 
 test "a network of one segment that's about 2^30 long" {
-  var codec = Codec.train(Network.new(2, [road(0, 1, each(edge - 1, edge, edge + 1))]), [])
+  var codec = Codec.train(Network.new(2, [one_way(0, 1, each(edge - 1, edge, edge + 1))]), [])
   expect codec.encode([0]) == [0b1_0_0_1_0000]
   expect codec.decode([0b1_0_0_1_0000]) == [0]
   expect codec.shortest_path(0, 1) == [0] and codec.shortest_path(1, 0) is none
@@ -48,12 +44,12 @@ test "a street that's about 2^30 long from end to end" {
   var segments = List<Segment>()
   for k in 0..pieces {
     length = total * (k + 1) / pieces - total * k / pieces
-    segments.push(road(k, k + 1, length))
-    if street == :two_way { segments.push(road(k + 1, k, length)) }
-    if street == :twin { segments.push(road(k, k + 1, length)) }
+    segments.push(one_way(k, k + 1, length))
+    if street == :two_way { segments.push(one_way(k + 1, k, length)) }
+    if street == :twin { segments.push(one_way(k, k + 1, length)) }
   }
 
-  if street == :ring { segments.push(road(pieces, 0, 1)) }
+  if street == :ring { segments.push(one_way(pieces, 0, 1)) }
   network = Network.new(pieces + 1, segments)
   var codec = Codec.train(network, [])
   for from in 0..=pieces { expect_plain_paths_from(edit codec, network, u32(from)) }

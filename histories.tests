@@ -1,7 +1,7 @@
 // Archives for the tests.
 
 import ./detours { Archive, Codec, Counts, Network, Segment }
-import ./samples { readme_sample, readme_segments }
+import ./samples { readme_network, readme_sample, readme_segments }
 
 pub data Addition { network: Network, sample: List<List<u32>>, trips: List<List<u32>> }
 
@@ -10,18 +10,19 @@ pub fn Addition.add_to(self, edit archive: Archive) -> List<u8> {
   archive.add(edit codec, @trips)
 }
 
-pub fn network_a() -> Network { Network.new(3, readme_segments) }
-
+// The tests call README.md's network A, and B, C and D are edits of it. B shortens segment 2.
 pub fn network_b() -> Network {
   var segments = copy readme_segments
   segments[2].length = 60
   Network.new(3, segments)
 }
 
+// C drops segment 0, and adds a road to a fourth junction.
 pub fn network_c() -> Network {
   Network.new(4, readme_segments[1..] + [Segment { from: 2, to: 3, length: 10 }])
 }
 
+// D adds a way back from junction 2.
 pub fn network_d() -> Network {
   Network.new(3, readme_segments + [Segment { from: 2, to: 0, length: 25 }])
 }
@@ -30,13 +31,13 @@ pub fn network_d() -> Network {
 pub fn four_days() -> List<Addition> {
   [
     Addition {
-      network: network_a(),
+      network: readme_network(),
       sample: readme_sample,
       trips: [[0, 3, 0, 1], [], [0, 1], [0, 1]],
     },
     Addition { network: network_b(), sample: readme_sample, trips: [[0, 1], [2]] },
     Addition { network: network_c(), sample: [], trips: [[2, 1, 3]] },
-    Addition { network: network_a(), sample: readme_sample, trips: [] },
+    Addition { network: readme_network(), sample: readme_sample, trips: [] },
   ]
 }
 

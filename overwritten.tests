@@ -2,12 +2,12 @@
 
 import codec { from_hex }
 import ./detours { Archive, Codec, Counts }
-import ./histories { Addition, network_a, network_b, pieces_of }
-import ./samples { readme_sample }
+import ./histories { Addition, network_b, pieces_of }
+import ./samples { readme_network, readme_sample }
 
 // P and Q are two codecs on A whose codebooks have the same size.
 fn with_p(trip: List<u32>) -> Addition {
-  Addition { network: network_a(), sample: readme_sample, trips: [trip] }
+  Addition { network: readme_network(), sample: readme_sample, trips: [trip] }
 }
 
 fn with_q(trip: List<u32>) -> Addition { Addition { ..with_p(trip), sample: [[3, 0, 3, 2]] } }
@@ -31,7 +31,7 @@ test "a codebook that's overwritten by another is damaged" {
   var archive = Archive.open(damaged)
   expect archive.condition == :damaged(0)
   expect archive.trip(0, 0) fails :damaged
-  expect archive.network(0).segments == network_a().segments
+  expect archive.network(0).segments == readme_network().segments
   expect with_p([2]).add_to(edit archive) fails :not_whole
 
   // As with any codebook that has several bytes changed, so are the others of its size.
@@ -79,7 +79,7 @@ type Turns = List<u8> where it.size <= 4
 type Days = List<Day> where it.size <= 6
 
 fn Day.addition(self) -> Addition {
-  network = if @is_on_b { network_b() } else { network_a() }
+  network = if @is_on_b { network_b() } else { readme_network() }
   (sample, trip) = (samples.wander(network.graph, @sample), samples.wander(network.graph, @trip))
   Addition { network, sample: [sample], trips: [trip] }
 }

@@ -1,10 +1,11 @@
 import random
+import ./samples
 
 // Lists of these are full of equal segments, which can be lined up in many ways.
 type Kind = u32 where it < 3
 type Kinds = List<Kind> where it.size <= 30
 
-fn road(length: u32) -> Segment { Segment { from: 1, to: 2, length } }
+fn of_length(length: u32) -> Segment { samples.one_way(1, 2, length) }
 
 // Levenshtein's distance, from the whole table.
 fn fewest_edits(before: [Segment], after: [Segment]) -> Int {
@@ -33,13 +34,13 @@ fn count_edits(patch: [u8]) -> Int {
 
 test "a list and a patch, worked by hand" {
   bytes: List<u8> = [1, 0, 0, 0, 2, 0, 0, 0, 4, 3, 0, 0]
-  expect write_whole([road(0x304)]) == bytes and read_whole(bytes) == [road(0x304)]
+  expect write_whole([of_length(0x304)]) == bytes and read_whole(bytes) == [of_length(0x304)]
 
-  before = List.filled_by(50, n => road(u32(n)))
+  before = List.filled_by(50, n => of_length(u32(n)))
   expect between(before, before) == []
   expect between(before, before[..2] + before[3..]) == [9]
-  expect between(before, before[..2] + [road(0x304)] + before[2..]) == [u8(10)].list() + bytes
-  expect between(before, before[1..41] + [road(0x304)] + before[42..])
+  expect between(before, before[..2] + [of_length(0x304)] + before[2..]) == [u8(10)].list() + bytes
+  expect between(before, before[1..41] + [of_length(0x304)] + before[42..])
     == [u8(1), 163, 1].list() + bytes
 }
 
@@ -48,7 +49,7 @@ test "a whole list comes back" (segments: List<Segment>) {
 }
 
 test "a patch makes the new list with the fewest edits" (old_kinds: Kinds, new_kinds: Kinds) {
-  (before, after) = (old_kinds.map(kind => road(kind)), new_kinds.map(kind => road(kind)))
+  (before, after) = (old_kinds.map(kind => of_length(kind)), new_kinds.map(kind => of_length(kind)))
   patch = between(before, after) else panic("no patch")
   expect apply(before, patch) == after
   expect count_edits(patch) == fewest_edits(before, after)
@@ -58,10 +59,10 @@ test "1,000 edits anywhere take at most 17 bytes each, however alike the segment
   set_time_limit(120s)
   var rng = random.new(1)
   kinds = each(2, 1_000_000)
-  before = List.filled_by(5000, _ => road(u32(rng.below(kinds))))
+  before = List.filled_by(5000, _ => of_length(u32(rng.below(kinds))))
   var after = copy before
   for _ in 0..1000 {
-    (at, segment) = (rng.below(after.size), road(u32(rng.below(kinds))))
+    (at, segment) = (rng.below(after.size), of_length(u32(rng.below(kinds))))
     match rng.below(3) {
       0 => after[at] = segment
       1 => after.insert(at, segment)
@@ -75,7 +76,7 @@ test "1,000 edits anywhere take at most 17 bytes each, however alike the segment
 
 test "1,000 edits have a patch, and 1,001 don't" {
   set_time_limit(120s)
-  (ones, twos) = (List.filled(1001, road(1)), List.filled(1001, road(2)))
+  (ones, twos) = (List.filled(1001, of_length(1)), List.filled(1001, of_length(2)))
   expect between(ones[1..], twos[1..]) is some(patch) and count_edits(patch) == 1000
   expect between(ones, twos) is none
 }
@@ -85,7 +86,7 @@ test "the sizes rule out a shorter patch just where the most alike lists have no
   sizes = [0, 1, 2, 12, 13, 14, 26, 27, 200, 1200, 1201]
   for before_size in sizes {
     for after_size in sizes {
-      patch = between(List.filled(before_size, road(1)), List.filled(after_size, road(1)))
+      patch = between(List.filled(before_size, of_length(1)), List.filled(after_size, of_length(1)))
       is_shorter = patch is some(found) and found.size < 12 * after_size
       expect may_be_shorter(before_size, after_size) == is_shorter
     }
@@ -93,13 +94,13 @@ test "the sizes rule out a shorter patch just where the most alike lists have no
 }
 
 test "a patch that's cut short, or goes past the list's end, is refused" {
-  before = [road(1), road(2)]
-  expect apply(before, [5]) == [road(1)]
+  before = [of_length(1), of_length(2)]
+  expect apply(before, [5]) == [of_length(1)]
   expect apply(before, [9]) is none and apply(before, [128]) is none
   expect apply(before, [2, 1, 0, 0, 0, 2, 0, 0, 0, 3, 0, 0]) is none
 }
 
 test "no patch adds more segments than it spells out" (kinds: Kinds, patch: List<u8>) {
-  after = apply(kinds.map(kind => road(kind)), patch) else return
+  after = apply(kinds.map(kind => of_length(kind)), patch) else return
   expect after.size <= kinds.size + patch.size / 12
 }

@@ -6,6 +6,19 @@ import ./graph { Graph, Segment }
 import ./network { Network }
 import ./plain
 
+pub fn one_way(from: Int, to: Int, length: Int = 1) -> Segment {
+  Segment { from: u32(from), to: u32(to), length: u32(length) }
+}
+
+pub fn two_way(a: Int, b: Int, length: Int) -> List<Segment> {
+  [one_way(a, b, length), one_way(b, a, length)]
+}
+
+// Two-way streets through `size` junctions, from `first` on. `length` is given each one's position.
+pub fn straight_road(first: Int, size: Int, length: fn(Int) -> Int) -> List<Segment> {
+  List.filled_by(size - 1, k => two_way(first + k, first + k + 1, length(k))).flatten()
+}
+
 // A tiny network has so few junctions and lengths that a generated one is full of ties, parallel
 // segments, loops and dead ends.
 pub const tiny_size = 5
@@ -128,6 +141,8 @@ pub const readme_segments: List<Segment> = [
 ]
 
 pub const readme_sample: List<List<u32>> = [[0, 1], [0, 3, 2]]
+
+pub fn readme_network() -> Network { Network.new(3, readme_segments) }
 
 // Starts on any segment, and takes the exits that `turns` picks, until they run out or a dead end.
 pub fn wander(graph: Graph, turns: [u8]) -> List<u32> {

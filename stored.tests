@@ -13,6 +13,7 @@ import crc
 import random
 import ./detours { Archive, Codec, Network, Segment }
 import ./histories { Addition }
+import ./samples
 
 const codebook_hex: [u8] = embed "golden/codebook.hex"
 const trip_lines: [u8] = embed "golden/trips.txt"
@@ -118,7 +119,7 @@ fn pieces_in(lines: [u8]) -> List<List<u8>> {
 
 // The last day's patch is on a network that was stored three batches before the one it follows.
 fn stored_days() -> List<Addition> {
-  ring = histories.network_a().segments + [Segment { from: 2, to: 0, length: 70_000 }]
+  ring = samples.readme_segments + [Segment { from: 2, to: 0, length: 70_000 }]
   histories.four_days()
     + [Addition { network: Network.new(3, ring), sample: [], trips: [[2, 4, 0, 1, 4]] }]
 }

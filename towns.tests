@@ -1,14 +1,5 @@
 import ./graph { Segment }
-
-// A road of two-way streets, through `size` junctions from `first` on.
-fn road(first: Int, size: Int, length: fn(Int) -> u32) -> List<Segment> {
-  List
-    .filled_by(size - 1, k => {
-      (a, b) = (u32(first + k), u32(first + k + 1))
-      [Segment { from: a, to: b, length: length(k) }, Segment { from: b, to: a, length: length(k) }]
-    })
-    .flat_map(street => street.list())
-}
+import ./samples { straight_road }
 
 fn sizes_of(segments: [Segment]) -> List<Size> {
   towns_of(Graph.new(5000, copy segments)).map(town => town.size)
@@ -25,7 +16,7 @@ test "a district is a town unless it's tiny, or an open road joins it to a far l
     (99, Link.closed, true),
   )
 
-  var segments = road(0, size, _ => 10) + road(3000, 1600, _ => 10)
+  var segments = straight_road(0, size, _ => 10) + straight_road(3000, 1600, _ => 10)
   if link != :nothing {
     segments.push(Segment {
       from: 0,
@@ -38,7 +29,7 @@ test "a district is a town unless it's tiny, or an open road joins it to a far l
 }
 
 test "huge lengths join a town that would fall apart without them" {
-  expect sizes_of(road(0, 300, k => if k % 2 == 0 { 1 } else { 1 << 30 })) == [300]
+  expect sizes_of(straight_road(0, 300, k => if k % 2 == 0 { 1 } else { 1 << 30 })) == [300]
 }
 
 test "a network with no roads has no towns" { expect sizes_of([]) == [] }

@@ -1,3 +1,5 @@
+import ../samples { readme_network, readme_sample }
+
 const readme: [u8] = embed "../README.md"
 const source: [u8] = embed "add_day.stet"
 
@@ -6,18 +8,9 @@ test "README.md has this example" {
   expect readme.contains(concat(["```stet\nimport fleet/", example else panic("no import"), "```"]))
 }
 
-fn network_a() -> Network {
-  Network.new(3, [
-    Segment { from: 0, to: 1, length: 40 },
-    Segment { from: 1, to: 2, length: 30 },
-    Segment { from: 0, to: 2, length: 90 },
-    Segment { from: 1, to: 0, length: 40 },
-  ])
-}
-
 // An archive whose batches have these numbers of trips.
 fn history(counts: [Size]) -> List<u8> {
-  var archive = Archive.open([]), codec = Codec.train(network_a(), [[0, 1], [0, 3, 2]])
+  var archive = Archive.open([]), codec = Codec.train(readme_network(), readme_sample)
   counts.flat_map(count => archive.add(edit codec, List.filled(count, [u32(2)].list())))
 }
 
@@ -27,7 +20,7 @@ test "days that only look like an unfinished addition aren't destroyed" {
   stored.remove_range(512, 1024)
   before = copy stored
 
-  add_day(edit stored, edit set_aside, network_a(), [[0, 1]])
+  add_day(edit stored, edit set_aside, readme_network(), [[0, 1]])
   var archive = Archive.open(stored)
   expect archive.condition == :whole and archive.batch_count() == 1
   expect archive.trips(0) == [[0, 1]]
@@ -60,7 +53,7 @@ test "adding a day loses no byte, whatever happened to the file and even if it f
     mishap.befall(edit stored)
     (before, earlier) = (copy stored, copy set_aside)
     trip: List<u32> = if can_be_driven { [0, 1] } else { [1, 0] }
-    add_day(edit stored, edit set_aside, network_a(), [trip]) catch _ {}
+    add_day(edit stored, edit set_aside, readme_network(), [trip]) catch _ {}
     expect set_aside.first_items(earlier.size) == earlier
     cut_off = set_aside[earlier.size..].flatten()
     expect before.strip_suffix(cut_off) is some(left) and stored.starts_with(left)
