@@ -4,14 +4,24 @@ import ./detours { Archive, Codec, Network, Segment }
 import ./histories {
   Addition, four_days, four_days_bytes, network_b, network_c, network_d, pieces_of,
 }
+import ./mishaps { Layout, flipped, layouts_of, overwritten }
 import ./samples { readme_network, readme_sample }
 
-// The four days' bytes, with the lowest bit flipped in each of these.
-fn flipped(positions: [Int]) -> List<u8> {
-  var bytes = four_days_bytes()
-  for at in positions { bytes[at] ^= 1 }
-  bytes
+// The four days' bytes, with a bit flipped at the chosen position in each of these batches. Batch 0
+// has A, batch 1 has B as changes to A, and batch 2 has C as changes to B.
+fn damaged_in(batches: [Int], position: fn(Layout) -> Int) -> List<u8> {
+  bytes = four_days_bytes()
+  layouts = layouts_of(bytes)
+  flipped(bytes, batches.map(batch => position(layouts[batch])))
 }
+
+fn lost_network(batch: Int) -> List<u8> { damaged_in([batch], layout => layout.network.start) }
+
+fn lost_codebooks(batches: [Int]) -> List<u8> {
+  damaged_in(batches, layout => layout.codebook.start)
+}
+
+fn lost_trips(batches: [Int]) -> List<u8> { damaged_in(batches, layout => layout.trips.end - 1) }
 
 fn on_a() -> Addition {
   Addition { network: readme_network(), sample: readme_sample, trips: [[0, 1], [2]] }
@@ -35,7 +45,7 @@ fn undrivable() -> Addition { Addition { ..on_c(), trips: [[2, 1], [0, 1], [4]] 
 fn usual_bytes(addition: Addition) -> List<u8> { pieces_of(four_days() + [addition])[4] }
 
 test "an archive with damaged trips takes a batch, and stays damaged" {
-  bytes = flipped([161])
+  bytes = lost_trips([0])
   var archive = Archive.open(bytes)
   piece = on_a().add_to(edit archive)
   expect bytes.size == 502 and piece.size == 86 and piece == usual_bytes(on_a())
@@ -51,18 +61,20 @@ test "no change to a byte of trips alters the new batch's bytes" {
   var bytes = four_days_bytes(), codec = Codec.train(network_b(), readme_sample)
   usual = usual_bytes(on_b())
   expect usual.size == 85
-  for at in [158, 159, 160, 161, 285, 286, 416, 417] {
-    for flip in u8(1)..=255 {
-      bytes[at] ^= flip
-      var archive = Archive.open(bytes)
-      bytes[at] ^= flip
-      expect archive.add(edit codec, [[2]]) == usual
+  for layout in layouts_of(bytes) {
+    for at in layout.trips.start..layout.trips.end {
+      for flip in u8(1)..=255 {
+        bytes[at] ^= flip
+        var archive = Archive.open(bytes)
+        bytes[at] ^= flip
+        expect archive.add(edit codec, [[2]]) == usual
+      }
     }
   }
 }
 
 test "once the damage is put right, the archive is whole, with the new batches" {
-  var bytes = flipped([161])
+  var bytes = lost_trips([0])
   var archive = Archive.open(bytes)
   first = on_d().add_to(edit archive)
   if each(false, true) { archive = Archive.open(bytes + first) }
@@ -70,7 +82,7 @@ test "once the damage is put right, the archive is whole, with the new batches" 
   expect first.size == 116 and second.size == 86
 
   bytes += first + second
-  bytes[161] ^= 1
+  bytes = flipped(bytes, [layouts_of(bytes)[0].trips.end - 1])
   days = four_days() + [on_d(), on_c()]
   expect bytes.size == 704 and bytes == pieces_of(days).flatten()
   archive = Archive.open(bytes)
@@ -78,8 +90,8 @@ test "once the damage is put right, the archive is whole, with the new batches" 
   for batch, day in days { day.expect_at(edit archive, batch) }
 }
 
-test "a trip that can't be driven fails the addition, and leaves no trace" {
-  var archive = Archive.open(flipped([161]))
+test "a trip that can't be driven fails an addition to a damaged archive, and leaves no trace" {
+  var archive = Archive.open(lost_trips([0]))
   expect undrivable().add_to(edit archive) fails :bad_trip(1, :gap(1))
   expect archive.batch_count() == 4
   piece = on_c().add_to(edit archive)
@@ -87,16 +99,16 @@ test "a trip that can't be driven fails the addition, and leaves no trace" {
   on_c().expect_at(edit archive, 4)
 }
 
-test "that trip is named wherever the damage is" {
-  addition = undrivable()
-  for at in 0..502 {
-    var archive = Archive.open(flipped([at]))
+test "a trip that can't be driven is named, wherever the archive is damaged" {
+  (addition, bytes) = (undrivable(), four_days_bytes())
+  for at in 0..bytes.size {
+    var archive = Archive.open(flipped(bytes, [at]))
     expect addition.add_to(edit archive) fails :bad_trip(1, :gap(1))
   }
 }
 
-test "the first of two damaged batches is still the one that's named" {
-  bytes = flipped([161, 417])
+test "after an addition, the first of two damaged batches is still the one that's named" {
+  bytes = lost_trips([0, 2])
   var archive = Archive.open(bytes)
   expect archive.condition == :damaged(0)
   piece = on_c().add_to(edit archive)
@@ -109,25 +121,26 @@ test "the first of two damaged batches is still the one that's named" {
 
 test "an archive that's cut short refuses any addition, whether or not it's damaged" {
   is_damaged = each(false, true)
-  var archive = Archive.open(flipped(if is_damaged { [161] } else { [] })[..501])
-  expect archive.condition == if is_damaged { :damaged(0) } else { :cut_short(418) }
+  bytes = if is_damaged { lost_trips([0]) } else { four_days_bytes() }
+  complete_size = layouts_of(bytes)[3].header.start
+  var archive = Archive.open(bytes[..bytes.size - 1])
+  expect archive.condition == if is_damaged { :damaged(0) } else { :cut_short(complete_size) }
   expect on_c().add_to(edit archive) fails :not_whole
   expect undrivable().add_to(edit archive) fails :not_whole
   expect archive.batch_count() == 3
 }
 
 test "a batch isn't added where opening would never find it" {
-  var archive = Archive.open(each(flipped([0]), flipped([501]), four_days_bytes() + [u8(0)]))
+  var archive = Archive.open(
+    each(
+      damaged_in([0], layout => layout.header.start),
+      damaged_in([3], layout => layout.header.end - 1),
+      four_days_bytes() + [u8(0)],
+    )
+  )
+
   expect on_c().add_to(edit archive) fails :not_whole
 }
-
-// The network and codebook of batch 0 start at bytes 84 and 132, those of batch 1 at 246 and 259,
-// and those of batch 2 at 371 and 398. B is stored as changes to A, and C as changes to B.
-const a_network = 84
-const a_codebook = 132
-const b_network = 246
-const c_network = 371
-const c_codebook = 398
 
 // The addition gets the bytes that it would have had without the damage, and can be read from them.
 fn expect_taken(days: [Addition], damaged: [u8], addition: Addition) {
@@ -151,19 +164,19 @@ fn expect_refused(damaged: [u8], addition: Addition) {
 }
 
 test "a lost network only stops the batches that would need it" {
-  expect_refused(flipped([a_network]), each(on_a(), on_b(), on_c(), on_d()))
-  expect_refused(flipped([b_network]), on_b())
-  expect_refused(flipped([b_network]), on_c())
-  expect_refused(flipped([c_network]), on_c())
-  expect_taken(four_days(), flipped([b_network]), on_a())
-  expect_taken(four_days(), flipped([b_network]), on_d())
-  expect_taken(four_days(), flipped([c_network]), on_b())
+  expect_refused(lost_network(0), each(on_a(), on_b(), on_c(), on_d()))
+  expect_refused(lost_network(1), on_b())
+  expect_refused(lost_network(1), on_c())
+  expect_refused(lost_network(2), on_c())
+  expect_taken(four_days(), lost_network(1), on_a())
+  expect_taken(four_days(), lost_network(1), on_d())
+  expect_taken(four_days(), lost_network(2), on_b())
 }
 
 test "a network that couldn't be changes to the lost one is stored whole, and built on" {
   segments = List.filled(each(53, 1005), Segment { from: 0, to: 1, length: 5 })
   large = Addition { network: Network.new(2, segments), sample: [], trips: [[0]] }
-  damaged = flipped([a_network])
+  damaged = lost_network(0)
   expect_taken(four_days(), damaged, large)
 
   next = Addition { ..large, network: Network.new(2, segments[1..]) }
@@ -173,9 +186,8 @@ test "a network that couldn't be changes to the lost one is stored whole, and bu
 test "a lost network doesn't stop an intact one that has its fingerprint" {
   [lost, intact] = histories.twin_days() else panic("there are two")
   days = [lost, on_c(), intact].list()
-  var bytes = pieces_of(days).flatten()
-  bytes[a_network] ^= 1
-  expect_taken(days, bytes, intact)
+  bytes = pieces_of(days).flatten()
+  expect_taken(days, flipped(bytes, [layouts_of(bytes)[0].network.start]), intact)
 }
 
 // Its codebook has the size of the one that A has in the four days.
@@ -183,16 +195,17 @@ fn retrained_on_a() -> Addition { Addition { ..on_a(), sample: [[0, 1], [0, 1], 
 
 test "a lost codebook only stops the batches that would need it" {
   expect usual_bytes(retrained_on_a()).size == usual_bytes(on_a()).size + 26
-  expect_refused(flipped([a_codebook]), on_a())
-  expect_refused(flipped([c_codebook]), on_c())
-  expect_taken(four_days(), flipped([a_codebook]), retrained_on_a())
-  expect_taken(four_days(), flipped([a_codebook, c_codebook]), on_b())
-  expect_taken(four_days(), flipped([a_codebook, c_codebook]), on_d())
+  expect_refused(lost_codebooks([0]), on_a())
+  expect_refused(lost_codebooks([2]), on_c())
+  expect_taken(four_days(), lost_codebooks([0]), retrained_on_a())
+  expect_taken(four_days(), lost_codebooks([0, 2]), on_b())
+  expect_taken(four_days(), lost_codebooks([0, 2]), on_d())
 }
 
 test "a codebook that's wiped out also stops new ones of its size on its network" {
-  var bytes = four_days_bytes()
-  for at in a_codebook..158 { bytes[at] = 0 }
+  whole = four_days_bytes()
+  codebook = layouts_of(whole)[0].codebook
+  bytes = overwritten(whole, codebook, codebook.of(whole).map(_ => u8(0)))
   expect_refused(bytes, on_a())
   expect_refused(bytes, retrained_on_a())
   expect_taken(four_days(), bytes, Addition { ..on_a(), sample: [] })
@@ -254,7 +267,9 @@ test "wherever a byte is changed, a batch is taken just if its usual bytes could
 data Night { addition: u8, damage: (u8, u8, u8)? }
 type Nights = List<Night> where it.size <= 10
 
-test "so it goes night after night, as more batches are damaged" (nights: Nights) {
+test "as damage piles up, each night's batch is taken just if its usual bytes could be read" (
+  nights: Nights,
+) {
   set_time_limit(120s)
   additions = some_additions()
   var whole = Archive.open([]), archive = Archive.open([])
@@ -262,8 +277,9 @@ test "so it goes night after night, as more batches are damaged" (nights: Nights
   for night in nights {
     if night.damage is some((which, at, flip)) and not pieces.is_empty() {
       batch = Int(which) % pieces.size
-      room = pieces[batch].size - 84
-      if hit.add(batch) { pieces[batch][84 + Int(at) % room] ^= flip }
+      start = layouts_of(pieces[batch])[0].header.end
+      room = pieces[batch].size - start
+      if hit.add(batch) { pieces[batch][start + Int(at) % room] ^= flip }
       archive = Archive.open(pieces.flatten())
     }
 

@@ -1,21 +1,18 @@
 // Archives that are cut short, damaged or forged.
 
-import ./detours { Archive, BadRead, Codec }
-import ./histories { Addition, four_days, four_days_bytes, pieces_of }
+import ./detours { Archive, BadRead, Codec, Counts }
+import ./histories { Addition, four_days, four_days_bytes, pieces_of, with_readme_codec }
+import ./mishaps { expect_damaged_but_never_wrong, flipped, layouts_of }
 import ./patch
 import ./record { Header, NetworkId }
 import ./samples { readme_network }
-
-// Where each addition starts, and where the last ends.
-fn bounds_of(pieces: [List<u8>]) -> List<Int> {
-  List.filled_by(pieces.size + 1, count => pieces[..count].sum(piece => piece.size))
-}
 
 test "an archive that's cut anywhere keeps its complete batches, and can be carried on" {
   set_time_limit(120s)
   days = four_days()
   pieces = pieces_of(days)
-  (bytes, bounds) = (pieces.flatten(), bounds_of(pieces))
+  bytes = pieces.flatten()
+  bounds = layouts_of(bytes).map(layout => layout.header.start) + [bytes.size]
   var codec = Codec.train(readme_network(), [])
   for size in 0..=bytes.size {
     count = bounds.count(bound => bound <= size) - 1
@@ -35,40 +32,27 @@ test "an archive that's cut anywhere keeps its complete batches, and can be carr
   }
 }
 
-// Each read gives the right answer, or fails as damaged.
-fn expect_nothing_wrong(edit archive: Archive, days: [Addition]) {
-  expect (archive.batch_count() catch :damaged { days.size }) == days.size
-  for batch, day in days {
-    expect (archive.counts(batch).trips catch :damaged { day.trips.size }) == day.trips.size
-    expect (archive.trips(batch) catch :damaged { day.trips }) == day.trips
-    found = archive.network(batch) catch :damaged { day.network }
-    expect found.junction_count == day.network.junction_count
-    expect found.segments == day.network.segments
-  }
-}
-
 test "any changed byte is damage, spares the batches before it, and gives nothing wrong" {
   set_time_limit(120s)
   days = four_days()
-  pieces = pieces_of(days)
-  bounds = bounds_of(pieces)
   hit = each(0..4)
-  var codec = Codec.train(days[hit].network, days[hit].sample), bytes = pieces.flatten()
-  trips_start = bounds[hit + 1] - days[hit].trips.sum(trip => codec.encode(trip).size)
-  for at in bounds[hit]..bounds[hit + 1] {
+  var codec = Codec.train(days[hit].network, days[hit].sample), bytes = four_days_bytes()
+  layout = layouts_of(bytes)[hit]
+  expect layout.trips.of(bytes) == days[hit].trips.flat_map(trip => codec.encode(trip))
+  for at in layout.header.start..layout.trips.end {
+    is_in_trips = at >= layout.trips.start
     for flip in u8(1)..=255 {
       bytes[at] ^= flip
       var archive = Archive.open(bytes)
       bytes[at] ^= flip
-      expect archive.condition == :damaged(hit)
-      expect_nothing_wrong(edit archive, days)
-      if at >= trips_start { expect archive.trips(hit) fails :damaged }
+      expect_damaged_but_never_wrong(edit archive, hit, days)
+      if is_in_trips { expect archive.trips(hit) fails :damaged }
       for batch, day in days {
-        if batch < hit or (batch > hit and at >= trips_start) { day.expect_at(edit archive, batch) }
+        if batch < hit or (batch > hit and is_in_trips) { day.expect_at(edit archive, batch) }
       }
 
       // The batch that was hit has this codec's network and codebook.
-      if at >= trips_start {
+      if is_in_trips {
         expect archive.add(edit codec, []) succeeds
       } else {
         expect archive.add(edit codec, []) fails :not_whole
@@ -78,9 +62,8 @@ test "any changed byte is damage, spares the batches before it, and gives nothin
 }
 
 test "a cut doesn't hide earlier damage" {
-  pieces = pieces_of(four_days())
-  var bytes = pieces.flatten()
-  bytes[pieces[0].size - 1] ^= 1
+  whole = four_days_bytes()
+  bytes = flipped(whole, [layouts_of(whole)[0].trips.end - 1])
   var archive = Archive.open(bytes[..bytes.size - 1])
   expect archive.condition == :damaged(0) and archive.trips(2) == [[2, 1, 3]]
 }
@@ -97,6 +80,33 @@ test "an addition that's stored twice, or not at all, is damage" {
 test "bytes after the last batch that couldn't start another are damage" {
   archive = Archive.open(four_days_bytes() + List.filled(each(1, 200), u8(0)))
   expect archive.condition == :damaged(4)
+}
+
+test "bytes after the last batch are a cut just if they could be the start of a header" {
+  (text, zeros, is_cut) =
+    each(("DTA", 0, true), ("DTA1", 79, true), ("DTX", 0, false), ("DTA1", 80, false))
+  bytes = pieces_of([with_readme_codec([0, 1])]).flatten()
+  var archive = Archive.open(concat([bytes, text, List.filled(zeros, u8(0))]))
+  if is_cut {
+    expect archive.condition == :cut_short(159) and archive.batch_count() == 1
+    expect archive.trips(1) fails :no_such_batch
+  } else {
+    expect archive.condition == :damaged(1) and archive.batch_count() fails :damaged
+    expect archive.trips(1) fails :damaged
+  }
+
+  expect archive.trips(0) == [[0, 1]]
+  expect with_readme_codec([2]).add_to(edit archive) fails :not_whole
+}
+
+test "a batch of no trips keeps its counts and its empty list, though its network is lost" {
+  first = with_readme_codec([0, 1])
+  bytes = pieces_of([first, Addition { ..first, trips: [] }]).flatten()
+  expect bytes.size == 243
+  var archive = Archive.open(flipped(bytes, [layouts_of(bytes)[0].network.start + 16]))
+  expect archive.counts(1) == Counts { trips: 0, junctions: 3, segments: 4 }
+  expect archive.trips(1) == [] and archive.trip(1, 0) fails :no_such_trip
+  expect archive.network(1) fails :damaged and archive.trips(0) fails :damaged
 }
 
 // Makes every call, and checks that a trip that's read can be driven on its batch's network.
@@ -137,7 +147,7 @@ data Forgery {
   trips: List<u8>?,
 }
 
-test "nor does a forged record with the right checksums" (forgery: Forgery) {
+test "no forged record crashes an archive, even with the right checksums" (forgery: Forgery) {
   set_time_limit(120s)
   var codec = Codec.train(readme_network(), [])
   earlier = if forgery.is_first { List<u8>() } else { pieces_of(four_days())[0] }
@@ -159,6 +169,6 @@ test "nor does a forged record with the right checksums" (forgery: Forgery) {
   try_everything(earlier + record.write(previous, header, network, codec.save_codebook(), trips))
 }
 
-test "what was lost says so" {
+test "reading a lost part fails with a message that says it's damaged" {
   expect "{BadRead.damaged}" == "that part of the archive is damaged"
 }

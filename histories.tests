@@ -27,6 +27,11 @@ pub fn network_d() -> Network {
   Network.new(3, readme_segments + [Segment { from: 2, to: 0, length: 25 }])
 }
 
+// One trip on A, with the codec of README.md's example.
+pub fn with_readme_codec(trip: List<u32>) -> Addition {
+  Addition { network: readme_network(), sample: readme_sample, trips: [trip] }
+}
+
 // Batches on the networks A, B, C and A.
 pub fn four_days() -> List<Addition> {
   [
