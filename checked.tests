@@ -105,7 +105,7 @@ test "no other network with the same codes accepts many of a day's trips" {
   expect total <= 2000 * 1000 / 240
 }
 
-test "nor does a codebook whose sample lacked one trip" {
+test "a codebook whose sample lacked one trip accepts few of a day's checked trips" {
   var rng = random.new(1)
   network = samples.two_blocks()
   sample = List.filled_by(300, _ => samples.wander(network.graph, rng.bytes(12)))

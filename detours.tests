@@ -157,7 +157,7 @@ test "the empty trip has no waypoints, and a one-way street has no way back" {
 }
 
 // If this fails, the change would garble or lock out trips that users have stored.
-test "what the first version stored can still be read" {
+test "what the original codec stored can still be read" {
   saved = from_hex("44545231307728d3ffd864e60200030401030801010100024c47367f") else panic("not hex")
   var loaded = Codec.load(samples.two_blocks(), saved)
   expect loaded.decode([0xef, 0xc4, 0x00]) == [0, 10, 11, 1, 8, 9, 0, 2, 3]

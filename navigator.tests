@@ -13,7 +13,7 @@ fn expect_no_search_from(network: Network, from: u32) {
     expect navigator.trip(network.graph, from, [], to) is none
   }
 
-  // So is a later leg that has no path, as damaged bytes may ask for.
+  // Damaged bytes may also ask for a later leg that has no path.
   for number, segment in network.segments.first_items(20) {
     if distances.has(segment.from) { continue }
     first = network.exits_of(from).first() else break
@@ -31,7 +31,7 @@ test "it takes no search to learn that a tiny network has no path" (roads: TinyR
 // What joins two towns, from the first to the second.
 type Join = nothing | one_way | closed_one_way | depot
 
-test "nor in towns that have dead ends, whatever their lengths and whatever joins them" (
+test "it takes no search to learn that two towns have no path, whatever their lengths and links" (
   seed: u32,
   lengths: Lengths,
   join: Join,
@@ -59,7 +59,7 @@ test "nor in towns that have dead ends, whatever their lengths and whatever join
   for _ in 0..3 { expect_no_search_from(network, u32(rng.below(count + 1))) }
 }
 
-test "nor in a network that has no hierarchy" {
+test "it takes no search to learn that a network without a hierarchy has no path" {
   // Junctions 0 to 69 each have a road to all the others, and to 70. Only 71 leads in.
   var segments =
     List.filled_by(70 * 71, n => Segment { from: u32(n / 71), to: u32(n % 71), length: 9 })
@@ -95,7 +95,7 @@ test "trips on open roads don't set up the slower search, however many others ar
   expect navigator.search is none
 }
 
-test "it's set up at once just if the open roads make long paths, whatever else the map has" {
+test "the slower search is set up at once just if the open roads make long paths" {
   (length, is_long) = each((1, false), (3 << 20, false), (1 << 26, true), (0xffff_ffff, true))
   closed = List.filled(each(0, 100), Segment { from: 0, to: 1, length: u32.max_value() })
   unused = each(0, 40_000)

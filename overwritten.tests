@@ -27,7 +27,7 @@ test "a codebook that's overwritten by another is damaged" {
   expect archive.network(0).segments == readme_network().segments
   expect with_readme_codec([2]).add_to(edit archive) fails :not_whole
 
-  // As with any codebook that has several bytes changed, so are the others of its size.
+  // Other codebooks of its size are refused too, as after any change to several of its bytes.
   expect with_rival_codec([2]).add_to(edit archive) fails :not_whole
   third = Addition { ..with_readme_codec([2]), sample: readme_sample + readme_sample }
   expect codebook_of(third).size == 26 and third.add_to(edit archive) fails :not_whole

@@ -8,8 +8,8 @@ fn sealed(body: [u8]) -> List<u8> { concat([body, crc.crc32(0, body).le_bytes()]
 
 fn sample() -> List<u8> { write(7, sample_header, "net", sealed("book"), "trips") }
 
-// The sample, with the checksum that the first version gave its codebook.
-fn first_versions_sample() -> List<u8> {
+// The sample, with the older checksum for its codebook.
+fn sample_with_older_checksum() -> List<u8> {
   var bytes = sample()
   bytes.store_le32(68, crc.crc32(0, sealed("book")))
   bytes.store_le32(4, crc.crc32(7, bytes[8..84]))
@@ -38,7 +38,7 @@ test "any start of a record is cut short" {
 }
 
 test "a changed byte loses the header, or else just its own part" {
-  original = each(sample(), first_versions_sample())
+  original = each(sample(), sample_with_older_checksum())
   expect read(7, original).is_intact()
   at = each(0..original.size)
   for flip in u8(1)..=255 {

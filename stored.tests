@@ -1,4 +1,4 @@
-// Users keep trips for years. The codebook and trips in golden/ were written by the first version,
+// Users keep trips for years. The codebook and trips in golden/ were written by the original codec,
 // which had only the slower search. If one of these tests fails, the change would garble or lock
 // out stored trips, so never write those files again, or change the town.
 //
@@ -6,7 +6,8 @@
 // were the codebook's sample. check_bytes.hex has each trip's check byte, as another program worked
 // it out from the description in check_byte.stet. archive.hex has a line for each of five
 // additions, which another program framed from the descriptions in record.stet and patch.stet.
-// Its codebooks have the first version's checksum, and archive_2.hex is the same with their own.
+// Its headers have the older checksum for their codebooks, which codebook_checksum.stet describes,
+// and archive_2.hex is the same with each codebook's own.
 
 import codec { from_hex }
 import crc
@@ -80,7 +81,7 @@ test "the stored town has bends, a core, and thousands of segments that the samp
   expect network.segments.size > 11_000 and stored_codebook().size < 1000
 }
 
-test "a town's stored trips are read, and written, as the first version did" {
+test "a town's stored trips are read, and written, as the original codec did" {
   set_time_limit(120s)
   network = town(1)
   var loaded = Codec.load(network, stored_codebook())
@@ -91,7 +92,7 @@ test "a town's stored trips are read, and written, as the first version did" {
   for (trip, bytes) in stored { expect trained.encode(trip) == bytes }
 }
 
-test "their checked forms are read and written as they first were" {
+test "the stored trips' checked forms are read and written as they first were" {
   set_time_limit(120s)
   var loaded = Codec.load(town(1), stored_codebook())
   check_bytes = from_hex(check_bytes_hex.replace("\n", "")) else panic("not hex")
@@ -102,7 +103,7 @@ test "their checked forms are read and written as they first were" {
 }
 
 // The factors need the core's wider table, both searches, and mostly the slower search.
-test "they have the same bytes if every road is longer" {
+test "the stored trips have the same bytes if every road is longer" {
   set_time_limit(120s)
   var loaded = Codec.load(town(1), stored_codebook())
   stored = read_stored_trips(edit loaded)
@@ -134,16 +135,16 @@ test "an archive is written as the stored one was" {
   expect histories.pieces_of(stored_days()) == pieces_in(archive_2_hex)
 }
 
-test "the first version's archive takes the same additions, but for their headers' checksums" {
-  (days, first, second) = (stored_days(), pieces_in(archive_hex), pieces_in(archive_2_hex))
+test "an archive with the older checksum takes the same additions, apart from their checksums" {
+  (days, older, newer) = (stored_days(), pieces_in(archive_hex), pieces_in(archive_2_hex))
   count = each(1..5)
-  var archive = Archive.open(first[..count].flatten())
+  var archive = Archive.open(older[..count].flatten())
   piece = days[count].add_to(edit archive)
-  expect piece[8..] == second[count][8..]
+  expect piece[8..] == newer[count][8..]
 
   // This one stores no codebook.
-  if count == 3 { expect piece == first[count] }
-  archive = Archive.open(first[..count].flatten() + piece)
+  if count == 3 { expect piece == older[count] }
+  archive = Archive.open(older[..count].flatten() + piece)
   expect archive.condition == :whole
   for batch in 0..=count { days[batch].expect_at(edit archive, batch) }
 }
