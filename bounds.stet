@@ -4,8 +4,8 @@
 // the target, then the target is at least 7 away. Bounds only affect speed, so they can change
 // without changing any trip's bytes.
 //
-// Each town has its own landmarks. One from every town shares each pair of columns, which have the
-// distances to and from the nearest of them.
+// Each zone, which is a large district, has its own landmarks. One from every zone shares each pair
+// of columns, which have the distances to and from the nearest of them.
 
 part proofs/bounds
 
@@ -13,14 +13,14 @@ import parallel
 import ./frontier { Frontier, Open }
 import ./graph { Graph, Segment }
 import ./paths { Path, but_last, leads, length_of }
-import ./towns { towns_of }
+import ./zones { zones_of }
 
 const landmark_count = 16
 
 // How many times farther from the center than the median junction a landmark can be.
 const max_remoteness = 64
 
-// How many times coarser another town can make the unit than the largest town needs.
+// How many times coarser another zone can make the unit than the largest zone needs.
 const max_coarsening = 64
 
 pub const unreached = Int.max_value()
@@ -28,10 +28,10 @@ pub type Reached = Int where it < unreached
 
 // Distances are stored in 16 bits, so that a junction's row is the size of a cache line. This value
 // stands for any greater distance too, and for no path at all, which only makes a bound lower.
-const far = 0xffff
+const max_units = 0xffff
 
-// A junction's distance to each landmark, and `far` minus its distance from each. In either kind of
-// column, driving some length lowers the value by at most that length.
+// A junction's distance to each landmark, and `max_units` minus its distance from each. In either
+// kind of column, driving some length lowers the value by at most that length.
 pub type Row = [u16; 2 * landmark_count]
 
 // Each distance was divided by `unit`, and rounded down.
@@ -56,12 +56,12 @@ pub fn Bounds.new(graph: Graph) -> Bounds {
 
   frontier = Frontier.for_graph(graph)
   surveyor = Surveyor { forward: graph, backward: graph.reversed(), frontier }
-  var towns = candidates_in(towns_of(graph), surveyor)
-  unit = unit_for(towns)
+  var zones = candidates_in(zones_of(graph), surveyor)
+  unit = unit_for(zones)
   for k in 0..landmark_count {
-    survey = surveyor.survey(towns.map(candidates => next_landmark(candidates)))
+    survey = surveyor.survey(zones.map(candidates => next_landmark(candidates)))
     add_columns(edit rows, graph, k, survey, unit)
-    for edit candidates in towns {
+    for edit candidates in zones {
       for edit candidate in candidates {
         distance = survey.round_trip(candidate.junction)
         candidate.nearest = if k == 0 { distance } else { min(candidate.nearest, distance) }
@@ -81,7 +81,7 @@ inline fn add_columns(edit rows: [Row], graph: Graph, k: Int, survey: Survey, un
 
   for junction in 0..rows.size {
     rows[junction][2 * k] = in_units(survey.inward[junction], unit)
-    rows[junction][2 * k + 1] = far - in_units(survey.outward[junction], unit)
+    rows[junction][2 * k + 1] = max_units - in_units(survey.outward[junction], unit)
   }
 
   proof columns_are_sound(graph, survey, rows, 2 * k, unit)
@@ -111,9 +111,9 @@ pub inline fn Bounds.at_least(self, junction: u32, target: Row) -> Int {
   max((Int(gap) - 1) * @unit + 1, 0)
 }
 
-// Lists the candidates in each town, with those nearest its center first.
-fn candidates_in(towns: [List<u32>], surveyor: Surveyor) -> List<List<Candidate>> {
-  var all = towns.map(town => town.map(junction => Candidate { junction, nearest: 0 }))
+// Lists the candidates in each zone, with those nearest its center first.
+fn candidates_in(zones: [List<u32>], surveyor: Surveyor) -> List<List<Candidate>> {
+  var all = zones.map(zone => zone.map(junction => Candidate { junction, nearest: 0 }))
 
   // Junctions behind very long segments would make the unit too coarse. The first center may be one
   // of them, but the junction at the median distance from it isn't.
@@ -134,12 +134,13 @@ fn candidates_in(towns: [List<u32>], surveyor: Surveyor) -> List<List<Candidate>
   all
 }
 
-// Returns a unit that spans the widest town, unless that's far too coarse for the largest.
-fn unit_for(towns: [List<Candidate>]) -> Int {
+// Returns a unit that spans the widest zone, unless that's far too coarse for the largest.
+fn unit_for(zones: [List<Candidate>]) -> Int {
   claim result >= 1
 
   // A way between two candidates through the center is at most twice the longest round trip.
-  units = towns.map(candidates => Size(candidates[candidates.size - 1].nearest / (far / 2)) + 1)
+  units =
+    zones.map(candidates => Size(candidates[candidates.size - 1].nearest / (max_units / 2)) + 1)
   min(units.max() else 1, max_coarsening * (units.first() else 1))
 }
 
@@ -201,5 +202,5 @@ fn in_units(distance: Int, unit: Int) -> u16 {
   proved require distance >= 0 and unit >= 1
   claim result == units_of(distance, unit)
 
-  if distance == unreached { far } else { u16(min(distance / unit, far)) }
+  if distance == unreached { max_units } else { u16(min(distance / unit, max_units)) }
 }

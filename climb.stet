@@ -319,7 +319,7 @@ fn Climb.settle_ties(
 
     spec before = @labels
     if label.distance == @labels[slot].distance
-        and ties.is_chosen(
+        and ties.comes_first(
           @path_to(slopes, segments, label, hill),
           @path_to(slopes, segments, @labels[slot], hill),
         ) {

@@ -721,7 +721,7 @@ inline fn offer(
   proof stage.compares(from, edge, rival)
   if edge.length < rival.length
       or (edge.length == rival.length
-        and ties.is_chosen(done.path_of(edge, roads), done.path_of(rival, roads))) {
+        and ties.comes_first(done.path_of(edge, roads), done.path_of(rival, roads))) {
     edges[at] = edge
   }
 }

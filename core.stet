@@ -120,10 +120,10 @@ fn in_tie_order(take links: List<Link>, segments: [u32]) -> List<Link>? {
     is_permutation(sorted, old links) and are_in_order(segments, sorted)
   }
 
-  links.sort_with((a, b) => ties.is_chosen(a.piece.of(segments), b.piece.of(segments)))
+  links.sort_with((a, b) => ties.comes_first(a.piece.of(segments), b.piece.of(segments)))
   for at in 1..links.size {
     (a, b) = (links[at - 1].piece.of(segments), links[at].piece.of(segments))
-    if a != b and not ties.is_chosen(a, b) { return none }
+    if a != b and not ties.comes_first(a, b) { return none }
   }
 
   prove every b in 0..links.size {

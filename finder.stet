@@ -402,7 +402,7 @@ fn Finder.chosen_way(edit self, hierarchy: Hierarchy, goal: ProofOnly<Int>) -> W
       ways.is_best(map, from, best.segments, chosen_path, goal)
     }
 
-    if at == 0 or ties.is_chosen(path, chosen_path) {
+    if at == 0 or ties.comes_first(path, chosen_path) {
       chosen = at
       swap(edit path, edit chosen_path)
     }

@@ -67,10 +67,10 @@ type Shape = grid | fan
 type Side = Int where 2 <= it <= 24
 type Scale = Int where 0 <= it <= 21
 
-data District { shape: Shape, side: Side, scale: Scale }
-type Districts = List<District> where 1 <= it.size <= 4
+data Quarter { shape: Shape, side: Side, scale: Scale }
+type Quarters = List<Quarter> where 1 <= it.size <= 4
 
-fn District.segments(self, edit rng: random.Rng) -> List<Segment> {
+fn Quarter.segments(self, edit rng: random.Rng) -> List<Segment> {
   unit = u32(1) << @scale
   match @shape {
     :grid => samples.grid(@side, _ => unit * u32(rng.between(1, 100)))
@@ -81,15 +81,15 @@ fn District.segments(self, edit rng: random.Rng) -> List<Segment> {
   }
 }
 
-// Each district starts at the last junction of the one before.
-fn joined(districts: Districts, edit rng: random.Rng) -> Graph {
+// Each quarter starts at the last junction of the one before.
+fn joined(quarters: Quarters, edit rng: random.Rng) -> Graph {
   var segments = List<Segment>(), first = u32(0)
-  for district in districts {
-    for segment in district.segments(edit rng) {
+  for quarter in quarters {
+    for segment in quarter.segments(edit rng) {
       segments.push(Segment { ..segment, from: first + segment.from, to: first + segment.to })
     }
 
-    first += u32(district.side * district.side - 1)
+    first += u32(quarter.side * quarter.side - 1)
   }
 
   rng.shuffle(edit segments)
@@ -118,18 +118,18 @@ fn count_improvements(graph: Graph) -> Int {
 
 // With a heap, each segment would give a better way at most once.
 test "a search's work is in proportion to the network, whatever the mix of lengths" (
-  districts: Districts,
+  quarters: Quarters,
   seed: u32,
 ) {
   var rng = random.new(seed)
-  graph = joined(districts, edit rng)
+  graph = joined(quarters, edit rng)
   expect count_improvements(graph) <= 4 * graph.segments.size
 }
 
 test "a junction with many exits isn't gone beyond once for each short segment before it" {
   var rng = random.new(0)
   (near, wide) =
-    (District { shape: :fan, side: 4, scale: 0 }, District { shape: :fan, side: 12, scale: 9 })
+    (Quarter { shape: :fan, side: 4, scale: 0 }, Quarter { shape: :fan, side: 12, scale: 9 })
   graph = joined([near, wide], edit rng)
   expect count_improvements(graph) <= 4 * graph.segments.size
 }

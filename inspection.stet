@@ -147,8 +147,8 @@ pub fn passes(graph: Graph, roads: Roads) -> Bool {
   }
 
   for number, bend in roads.bends {
-    if not (passed.arms[number][0] or is_closed(bend, 0)) { return false }
-    if not (passed.arms[number][1] or is_closed(bend, 1)) { return false }
+    if not (passed.arms[number][0] or has_no_way_through(bend, 0)) { return false }
+    if not (passed.arms[number][1] or has_no_way_through(bend, 1)) { return false }
   }
 
   proof concludes(graph, roads, passed)
@@ -172,7 +172,8 @@ fn prefetch(graph: Graph, roads: Roads, links: [Link]) {
   }
 }
 
-inline fn is_closed(bend: Bend, k: Int) -> Bool {
+// A car can neither leave the bend by arm `k`, nor come in by the other.
+inline fn has_no_way_through(bend: Bend, k: Int) -> Bool {
   require 0 <= k < 2
 
   bend.arms[k].outward == far and bend.arms[1 - k].inward == far

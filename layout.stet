@@ -1,7 +1,7 @@
 // Works out a rough map of the nodes, since their numbers say nothing about where they are.
 //
-// A node's x is how many more links it is from one end of its town than from the other, and its y
-// is the same across the town. The map only affects speed.
+// A node's x is how many more links it is from one end of its island than from the other, and its
+// y is the same across the island. The map only affects speed.
 
 import ./roads { Link }
 
@@ -10,11 +10,11 @@ const map_size = 1 << 14
 
 const unseen = u32.max_value()
 
-// A town is a set of nodes that links join, in either direction.
-pub data Point { town: u32 = 0, x: u16 = 0, y: u16 = 0 }
+// An island is a set of nodes that links join, in either direction.
+pub data Point { island: u32 = 0, x: u16 = 0, y: u16 = 0 }
 
 // Nodes that are close together mostly have close keys. This is Morton's order.
-pub fn Point.key(self) -> Int { (Int(@town) << 32) | (spread(@x) << 1) | spread(@y) }
+pub fn Point.key(self) -> Int { (Int(@island) << 32) | (spread(@x) << 1) | spread(@y) }
 
 // Puts a zero between each two bits.
 fn spread(coordinate: u16) -> Int {
@@ -85,7 +85,7 @@ fn Neighbors.new(node_count: Size, links: [Link]) -> Neighbors {
   Neighbors { first, all }
 }
 
-// Counts the links from the source to each node of its town. It lists those at the start of
+// Counts the links from the source to each node of its island. It lists those at the start of
 // `queue`, nearest first, and returns how many they are.
 fn Neighbors.count_hops(self, source: u32, edit hops: [u32], edit queue: [u32]) -> Int {
   hops[source] = 0
@@ -112,7 +112,7 @@ pub fn points(node_count: Size, links: [Link]) -> List<Point> {
   var found = List.filled(node_count, Point {}), queue = List.filled(node_count + 1, u32(0))
   var start = List.filled(node_count, unseen)
   var west = copy start, east = copy start, north = copy start, south = copy start
-  var town = u32(0)
+  var island = u32(0)
   for root in u32(0)..u32(node_count) {
     if start[root] != unseen { continue }
     size = neighbors.count_hops(root, edit start, edit queue)
@@ -135,10 +135,10 @@ pub fn points(node_count: Size, links: [Link]) -> List<Point> {
     for node in queue[..size] {
       x = (2 * width + west[node] - east[node]) >> shift
       y = (2 * width + north[node] - south[node]) >> shift
-      found[node] = Point { town, x: u16(x), y: u16(y) }
+      found[node] = Point { island, x: u16(x), y: u16(y) }
     }
 
-    town += 1
+    island += 1
   }
 
   found
@@ -147,5 +147,5 @@ pub fn points(node_count: Size, links: [Link]) -> List<Point> {
 // Of the nodes that are about halfway between west and east, returns the one with the most hops.
 fn farthest_midway(nodes: [u32], hops: [u32], west: [u32], east: [u32]) -> u32 {
   nodes.max_by(node => hops[node] - 2 * (Int(west[node]) - east[node]).abs())
-    else panic("an empty town")
+    else panic("an empty island")
 }

@@ -8,7 +8,7 @@ test "linked nodes are close together on the map" (pairs: List<(u8, u8)>) {
   found = points(256, pairs.map(((from, to)) => link(from, to)))
   for (from, to) in pairs {
     (a, b) = (found[from], found[to])
-    expect a.town == b.town and (Int(a.x) - b.x).abs() <= 2 and (Int(a.y) - b.y).abs() <= 2
+    expect a.island == b.island and (Int(a.x) - b.x).abs() <= 2 and (Int(a.y) - b.y).abs() <= 2
   }
 }
 
@@ -22,7 +22,7 @@ test "a grid is spread out in both directions" {
   expect Set.of(points(100, links).map(point => point.key())).size == 100
 }
 
-test "a very long town fits on the map" {
+test "a very long island fits on the map" {
   size = map_size + 5
   found = points(size + 1, List.filled_by(size, here => link(here, here + 1)))
   expect found.all(point => max(point.x, point.y) < map_size)

@@ -16,7 +16,8 @@ import ./paths { Path, end_of, is_chosen, is_direct, is_direct_for, is_trip, lea
 import ./plan { Plan }
 import ./search { Search }
 
-type Shortcuts {
+// Scratch space for finding paths in the hierarchy.
+type FastSearch {
   hierarchy: Frozen<Hierarchy>,
   finder: Finder,
   follower: Follower,
@@ -25,12 +26,12 @@ type Shortcuts {
 }
 
 // Scratch space for one network. `search` is made when it's first needed, as it seldom is.
-pub type Navigator { shortcuts: Shortcuts?, scout: Scout?, search: Search?, ends: List<u32> = [] }
+pub type Navigator { fast: FastSearch?, scout: Scout?, search: Search?, ends: List<u32> = [] }
 
 pub spec fn Navigator.is_for(self, graph: Graph) -> Bool {
   (if @search is some(search) { search.is_for(graph) })
     and (if @scout is some(scout) { scout.is_for(graph) })
-    and if @shortcuts is some(fast) { fast.hierarchy.is_for(graph) }
+    and if @fast is some(fast) { fast.hierarchy.is_for(graph) }
 }
 
 pub fn Navigator.new(network: Network) -> Navigator {
@@ -38,12 +39,12 @@ pub fn Navigator.new(network: Network) -> Navigator {
 
   scout = if network.districts is some(districts) { Scout.new(districts) } else { none }
   hierarchy = network.hierarchy
-    else return Navigator { shortcuts: none, scout, search: Search.new(network.graph) }
-  shortcuts = Shortcuts { hierarchy, finder: Finder.new(hierarchy), follower: Follower.new() }
+    else return Navigator { fast: none, scout, search: Search.new(network.graph) }
+  fast = FastSearch { hierarchy, finder: Finder.new(hierarchy), follower: Follower.new() }
 
   // If long paths are likely, the slower search is made now so that a codec's copies share it.
   search = if hierarchy.coverage == :short_paths { Search.new(network.graph) } else { none }
-  Navigator { shortcuts, scout, search }
+  Navigator { fast, scout, search }
 }
 
 pub spec fn Navigator.has_search(self) -> Bool { @search is not none }
@@ -70,7 +71,7 @@ pub fn Navigator.trip(
   claim is_answer(graph.segments, start, waypoints, end, result)
 
   @find_ends(graph, start, waypoints, end)
-  if edit @shortcuts is some(fast) {
+  if edit @fast is some(fast) {
     found = fast.trip(@ends, waypoints)
     proof is_hierarchys_answer(graph, fast.hierarchy, start, waypoints, end, @ends, found)
     if found is not none or fast.hierarchy.coverage == :every_path { return found }
@@ -142,7 +143,7 @@ spec fn are_ends(map: [Segment], start: Int, waypoints: [u32], end: Int, ends: [
 }
 
 // `ends` has the junctions where each leg starts and ends.
-fn Shortcuts.trip(edit self, ends: [u32], waypoints: [u32]) -> List<u32>? {
+fn FastSearch.trip(edit self, ends: [u32], waypoints: [u32]) -> List<u32>? {
   proved require ends.size == 2 * waypoints.size + 2
   claim identical(@hierarchy, old @hierarchy) and is_found(@hierarchy, ends, waypoints, result)
 
@@ -191,7 +192,7 @@ pub fn Navigator.waypoints(edit self, graph: Graph, trip: [u32]) -> List<u32>? {
   claim @is_for(graph) and @has_search() == (old self).has_search()
   claim if result is some(found) { are_waypoints(map, trip, found) } else { not @has_search() }
 
-  if edit @shortcuts is some(fast) {
+  if edit @fast is some(fast) {
     proof keeps_trip(graph, fast.hierarchy, trip)
     fast.follower.load(graph, fast.hierarchy, trip)
     fast.follower.guess_legs(fast.hierarchy, edit fast.finder, trip)
@@ -224,7 +225,7 @@ fn Navigator.leg_end(edit self, graph: Graph, trip: [u32], start: Int) -> Size? 
     not @has_search()
   }
 
-  if edit @shortcuts is some(fast) {
+  if edit @fast is some(fast) {
     if fast.follower.leg_end(fast.hierarchy, edit fast.finder, trip, start) is some(end) {
       proof keeps_leg(graph, fast.hierarchy, trip, start, end)
       return end

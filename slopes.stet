@@ -634,7 +634,7 @@ inline fn Slopes.is_better(
         and paths.wins_tie(@way_of(direction, gate), @way_of(direction, other))))
 
   if gate.distance != other.distance { return gate.distance < other.distance }
-  ties.is_chosen(
+  ties.comes_first(
     @path_to(direction, gate.trail, segments),
     @path_to(direction, other.trail, segments),
   )

@@ -4,7 +4,7 @@ import ./paths { but_last, wins_tie }
 
 // Whether a path comes before another of the same length between the same junctions. It does if its
 // last segment has the lower number, or else if its last but one has, and so on.
-pub fn is_chosen(path: [u32], other: [u32]) -> Bool {
+pub fn comes_first(path: [u32], other: [u32]) -> Bool {
   claim result == wins_tie(path, other)
 
   shared = path.common_suffix(other).size
@@ -21,5 +21,5 @@ proof fn skip_shared(a: [u32], b: [u32], shared: Int) {
   if shared > 0 { skip_shared(but_last(a), but_last(b), shared - 1) }
 }
 
-expect is_chosen([9, 1, 5], [2, 5]) and not is_chosen([2, 5], [9, 1, 5])
-expect not is_chosen([2, 5], [2, 5])
+expect comes_first([9, 1, 5], [2, 5]) and not comes_first([2, 5], [9, 1, 5])
+expect not comes_first([2, 5], [2, 5])

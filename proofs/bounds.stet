@@ -41,7 +41,7 @@ spec fn is_sound(map: [Segment], rows: [Row], column: Int, unit: Int) -> Bool {
 }
 
 spec fn units_of(distance: Int, unit: Int) -> Int {
-  if distance == unreached { far } else { min(distance / max(unit, 1), far) }
+  if distance == unreached { max_units } else { min(distance / max(unit, 1), max_units) }
 }
 
 // If `near` is a distance, so is `further`, and it's at most `length` more.
@@ -103,7 +103,7 @@ proof fn columns_are_sound(graph: Graph, survey: Survey, rows: [Row], first: Int
   require 0 <= first < 2 * landmark_count - 1 and unit >= 1
   require every at, row in rows {
     row[first] == units_of(survey.inward[at], unit)
-      and row[first + 1] == far - units_of(survey.outward[at], unit)
+      and row[first + 1] == max_units - units_of(survey.outward[at], unit)
   }
 
   claim is_sound(graph.segments, rows, first, unit)

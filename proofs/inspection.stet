@@ -146,7 +146,7 @@ proof fn concludes(graph: Graph, roads: Roads, passed: Passed) {
   }
 
   require every number, bend in roads.bends {
-    every k in 0..2 { passed.arms[number][k] or is_closed(bend, k) }
+    every k in 0..2 { passed.arms[number][k] or has_no_way_through(bend, k) }
   }
 
   claim are_links(map, roads.segments, roads.links, roads.node_count)

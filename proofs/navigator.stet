@@ -3,7 +3,7 @@
 part of navigator
 
 spec fn Navigator.is_following(self, trip: [u32]) -> Bool {
-  if @shortcuts is some(fast) { fast.follower.is_following(fast.hierarchy, trip) }
+  if @fast is some(fast) { fast.follower.is_following(fast.hierarchy, trip) }
 }
 
 // A number that isn't a junction gets a name that isn't a place.

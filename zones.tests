@@ -2,13 +2,13 @@ import ./graph { Segment }
 import ./samples { straight_road }
 
 fn sizes_of(segments: [Segment]) -> List<Size> {
-  towns_of(Graph.new(5000, copy segments)).map(town => town.size)
+  zones_of(Graph.new(5000, copy segments)).map(zone => zone.size)
 }
 
 type Link = nothing | open | closed
 
-test "a district is a town unless it's tiny, or an open road joins it to a far larger one" {
-  (size, link, is_town) = each(
+test "a district is a zone unless it's tiny, or an open road joins it to a far larger one" {
+  (size, link, is_zone) = each(
     (63, Link.nothing, false),
     (64, Link.nothing, true),
     (99, Link.open, false),
@@ -25,11 +25,11 @@ test "a district is a town unless it's tiny, or an open road joins it to a far l
     })
   }
 
-  expect sizes_of(segments) == if is_town { [1600, size].list() } else { [1600].list() }
+  expect sizes_of(segments) == if is_zone { [1600, size].list() } else { [1600].list() }
 }
 
-test "huge lengths join a town that would fall apart without them" {
+test "huge lengths join a zone that would fall apart without them" {
   expect sizes_of(straight_road(0, 300, k => if k % 2 == 0 { 1 } else { 1 << 30 })) == [300]
 }
 
-test "a network with no roads has no towns" { expect sizes_of([]) == [] }
+test "a network with no roads has no zones" { expect sizes_of([]) == [] }
