@@ -13,7 +13,7 @@ import parallel
 import ./frontier { Frontier, Open }
 import ./graph { Graph, Segment }
 import ./paths { Path, but_last, leads, length_of }
-import ./zones { zones_of }
+import ./guesses { zones_of }
 
 const landmark_count = 16
 

@@ -251,8 +251,8 @@ test "trips on a closed road are counted once, wherever they are in a sample" {
   segments[0].length = 1 << 30
   network = Network.new(36, segments)
 
-  // With this coverage, a codec doesn't start with the slower search.
-  expect network.hierarchy?.coverage == :most_paths
+  // A codec only starts with the slower search if long paths are likely.
+  expect network.hierarchy?.long_paths == :unlikely
 
   spacing = each(1, 2, 100)
   var sample = List.filled_by(300, at => {

@@ -1,12 +1,12 @@
 // Tells that there's no path between two junctions, however long, without searching the roads.
 //
-// A district is a set of junctions that can all be reached from each other. A town is mostly one,
-// so the map of the districts is quick to search. The proofs would hold for any other sets.
+// A district is a set of junctions that can all be reached from each other. A real town is mostly
+// one, so the map of the districts is quick to search. The proofs would hold for any other sets.
 
 part proofs/districts
 
 import graph as graphs { Components }
-import ./graph { Graph, Segment }
+import ./graph { Graph, Segment, Selection }
 import ./paths { Path, but_last, leads }
 
 // `map` has a junction for each district, and the segments that lead from one to another.
@@ -15,7 +15,7 @@ pub type Districts { of_junction: List<u32>, map: Graph }
 pub fn Districts.new(graph: Graph) -> Districts {
   claim result.is_for(graph)
 
-  found = districts_of(graph, Int.max_value())
+  found = districts_of(graph, :all)
   var crossings = List<Segment>()
   for done, segment in graph.segments {
     invariant every each in graph.segments[..done] { is_mapped(each, found.labels, crossings) }
@@ -28,11 +28,11 @@ pub fn Districts.new(graph: Graph) -> Districts {
   Districts { of_junction: found.labels, map }
 }
 
-// This only takes the segments that are shorter than `limit`.
-pub fn districts_of(graph: Graph, limit: Int) -> Components {
+// Returns the districts that the network would have with just the selected segments.
+pub fn districts_of(graph: Graph, selection: Selection) -> Components {
   roads = graphs.Graph.filled_by(graph.junction_count, (edges, junction) => {
     for exit in graph.exits_of(u32(junction)) {
-      if exit.length < limit { edges.add(exit.to) }
+      if selection.includes(exit.length) { edges.add(exit.to) }
     }
   })
 

@@ -7,11 +7,6 @@ import ./groups { Groups }
 // still fit in an Int.
 pub const max_count = 1 << 28
 
-// A road is taken for closed if it's at least this long, and this many times as long as the average
-// of those that are shorter than that.
-const huge_length = 1 << 26
-const closed_ratio = 1024
-
 // A one-way road. A two-way street is two segments. The length can be in any unit, such as meters
 // or tenths of a second.
 pub data Segment { from: u32, to: u32, length: u32 }
@@ -43,6 +38,16 @@ BadTrip is Shown {
 
 // A segment, as it's seen from the junction that it leaves.
 pub data Exit { to: u32, length: u32, segment: u32 }
+
+// Some of a network's segments, by their lengths.
+pub type Selection = all | shorter_than(Int)
+
+pub inline fn Selection.includes(self, length: u32) -> Bool {
+  match self {
+    :all => true
+    :shorter_than(limit) => length < limit
+  }
+}
 
 pub type Graph {
   pub readonly junction_count: Size,
@@ -141,24 +146,6 @@ pub inline fn Graph.exits_of(self, junction: u32) -> [Exit] {
 }
 
 pub inline fn Graph.prefetch_first_exit(self, junction: u32) { @first_exit.prefetch(junction) }
-
-// Returns the length from which a segment is taken for a closed road. It only affects speed.
-pub fn Graph.closed_length(self) -> Int {
-  usual = @mean_length_below(huge_length) else return Int.max_value()
-  max(huge_length, closed_ratio * usual)
-}
-
-// Returns none if no segment is shorter than the limit.
-pub fn Graph.mean_length_below(self, limit: Int) -> Int? {
-  var count = 0, total = 0
-  for segment in @segments {
-    if segment.length >= limit { continue }
-    count += 1
-    total += segment.length
-  }
-
-  if count > 0 { total / count } else { none }
-}
 
 fn fingerprint_of(junction_count: Size, segments: [Segment]) -> u64 {
   claim result == hash_of(junction_count, segments)

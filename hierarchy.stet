@@ -9,6 +9,7 @@ import parallel
 import ./contraction { Arc, Contraction, Stage, no_half, still_left }
 import ./core { Core, are_across, is_across }
 import ./graph { Graph, Segment }
+import ./guesses { LongPaths, long_paths_in }
 import ./inspection { are_bends, are_places, is_link, is_road, map_of }
 import ./layout { Point }
 import ./paths { Path, is_chosen, leads, length_of }
@@ -21,34 +22,13 @@ const max_growth = 50
 
 const unplaced = u32.max_value()
 
-// Which chosen paths are shorter than `far`. Only `every_path` is certain, and the others are
-// guesses.
-pub type Coverage = every_path | most_paths | short_paths
-
-fn coverage_of(graph: Graph) -> Coverage {
-  claim (result == :every_path) == (graph.segments.sum(segment => Int(segment.length)) < far)
-
-  total = graph.segments.sum(segment => Int(segment.length))
-  if total < far { return :every_path }
-
-  // Trips keep to the open roads, and to the junctions that have any.
-  usual = graph.mean_length_below(graph.closed_length()) else panic("some roads are open")
-  var used = 0
-  for junction in u32(0)..u32(graph.junction_count) {
-    used += Int(not graph.exits_of(junction).is_empty())
-  }
-
-  across_town = usual * 2 * used.isqrt()
-  if across_town < far { :most_paths } else { :short_paths }
-}
-
 pub type Hierarchy {
   pub readonly places: List<u32>,
   pub readonly bends: List<Bend>,
   pub readonly segments: List<u32>,  // What every piece refers to.
   pub readonly core: Core,
   pub readonly slopes: Slopes,
-  pub readonly coverage: Coverage,
+  pub readonly long_paths: LongPaths,
 }
   claim @slopes.is_ready(@slopes.outlooks.size) and @core.segments == @segments
   claim @slopes.stairs.is_of(@core.map, @segments, @core.size, @slopes.outlooks.size)
@@ -65,7 +45,7 @@ pub spec fn Hierarchy.has_place(self, place: Int) -> Bool {
 pub spec fn Hierarchy.is_for(self, graph: Graph) -> Bool {
   are_places(@places, graph, @slopes.outlooks.size, @bends.size)
     and @map() == map_of(graph.segments, @places)
-    and if @coverage == :every_path { graph.segments.sum(segment => Int(segment.length)) < far }
+    and if @long_paths == :impossible { graph.segments.sum(segment => Int(segment.length)) < far }
 }
 
 // A larger core makes searches shorter, and its tables grow with its square.
@@ -98,7 +78,7 @@ pub fn Hierarchy.new(graph: Graph, core_size: Size? = none) -> Hierarchy? {
     segments: outline.segments,
     core: tables,
     slopes,
-    coverage: coverage_of(graph),
+    long_paths: long_paths_in(graph),
   }
 }
 

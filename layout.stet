@@ -1,7 +1,9 @@
 // Works out a rough map of the nodes, since their numbers say nothing about where they are.
 //
 // A node's x is how many more links it is from one end of its island than from the other, and its
-// y is the same across the island. The map only affects speed.
+// y is the same across the island. Where the nodes are put only affects speed. But a search below
+// the core is skipped if two areas don't overlap, so `area`, `union` and `overlap` have to be
+// right, and the searches' proofs rely on their claims.
 
 import ./roads { Link }
 

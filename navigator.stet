@@ -43,7 +43,7 @@ pub fn Navigator.new(network: Network) -> Navigator {
   fast = FastSearch { hierarchy, finder: Finder.new(hierarchy), follower: Follower.new() }
 
   // If long paths are likely, the slower search is made now so that a codec's copies share it.
-  search = if hierarchy.coverage == :short_paths { Search.new(network.graph) } else { none }
+  search = if hierarchy.long_paths == :likely { Search.new(network.graph) } else { none }
   Navigator { fast, scout, search }
 }
 
@@ -74,7 +74,7 @@ pub fn Navigator.trip(
   if edit @fast is some(fast) {
     found = fast.trip(@ends, waypoints)
     proof is_hierarchys_answer(graph, fast.hierarchy, start, waypoints, end, @ends, found)
-    if found is not none or fast.hierarchy.coverage == :every_path { return found }
+    if found is not none or fast.hierarchy.long_paths == :impossible { return found }
   }
 
   // To learn that there's no path, the slower search would try every road that it can reach.

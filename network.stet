@@ -32,7 +32,7 @@ pub fn Network.new(junction_count: Size, take segments: List<Segment>) -> Networ
 
   graph = Frozen.of(Graph.new(junction_count, segments))
   hierarchy = if Hierarchy.new(graph) is some(built) { Frozen.of(built) } else { none }
-  districts = if hierarchy?.coverage != :every_path {
+  districts = if hierarchy?.long_paths != :impossible {
     Frozen.of(Districts.new(graph))
   } else {
     none

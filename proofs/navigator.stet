@@ -98,7 +98,7 @@ proof fn is_hierarchys_answer(
     and are_ends(map, start, waypoints, end, ends)
     and is_found(hierarchy, ends, waypoints, found)
 
-  claim if found is not none or hierarchy.coverage == :every_path {
+  claim if found is not none or hierarchy.long_paths == :impossible {
     is_answer(map, start, waypoints, end, found)
   }
 
@@ -115,7 +115,7 @@ proof fn is_hierarchys_answer(
   }
 
   prove every k in 0..=waypoints.size {
-    if hierarchy.coverage == :every_path
+    if hierarchy.long_paths == :impossible
         and not is_within(
           hierarchy.map(),
           end_place(hierarchy, ends, 2 * k),
