@@ -1,5 +1,11 @@
-// Finds chosen paths in any network. It uses the hierarchy where it can, and otherwise the slower
-// search, which works at any distance and for any shape of network.
+// Finds chosen paths in any network, and decides which search runs. It tries these in turn:
+//
+//   the fast search     It uses the hierarchy, and finds every path that's shorter than `far`. A
+//                       network that's too unlike roads has no hierarchy.
+//   the scout           It only says whether there's a path at all. The slower search would have to
+//                       try every road that it can reach to learn that there's none.
+//   the slower search   It works at any distance and for any shape of network, but is costly to set
+//                       up. guesses.stet says whether that's worth doing before it's needed.
 
 part proofs/navigator
 
@@ -74,25 +80,53 @@ pub fn Navigator.trip(
   if edit @fast is some(fast) {
     found = fast.trip(@ends, waypoints)
     proof is_hierarchys_answer(graph, fast.hierarchy, start, waypoints, end, @ends, found)
+
+    // If it found no trip, there may still be one with a leg that's too long for it.
     if found is not none or fast.hierarchy.long_paths == :impossible { return found }
   }
 
-  // To learn that there's no path, the slower search would try every road that it can reach.
-  if edit @scout is some(scout) {
-    for leg in 0..waypoints.size + 1 {
-      if not scout.can_reach(proof_only(graph), @ends[2 * leg], @ends[2 * leg + 1]) { return none }
+  if not @may_have_paths(proof_only(graph)) { return none }
+  @set_up_search(graph)
+  edit search = @search else panic("it was just set up")
+  trip_by_slower_search(edit search, graph, start, waypoints, end, @ends)
+}
+
+// Returns false if the scout finds that one of the legs has no path.
+fn Navigator.may_have_paths(edit self, graph: ProofOnly<Graph>) -> Bool {
+  proved require @is_for(graph)
+  claim @is_for(graph) and @ends == old @ends
+  claim result or any leg in 0..@ends.size / 2 {
+    every way: Path {
+      not leads(graph.segments, @ends[2 * leg], way.segments, @ends[2 * leg + 1])
     }
   }
 
-  @set_up_search(graph)
-  edit search = @search else panic("it was just set up")
+  edit scout = @scout else return true
+  for leg in 0..@ends.size / 2 {
+    if not scout.can_reach(graph, @ends[2 * leg], @ends[2 * leg + 1]) { return false }
+  }
+
+  true
+}
+
+fn trip_by_slower_search(
+  edit search: Search,
+  graph: Graph,
+  start: u32,
+  waypoints: [u32],
+  end: u32,
+  ends: [u32],
+) -> List<u32>? {
+  proved require search.is_for(graph) and are_ends(graph.segments, start, waypoints, end, ends)
+  claim search.is_for(graph) and is_answer(graph.segments, start, waypoints, end, result)
+
   var trip = List<u32>()
   spec var done = List<Path>()
   for leg in 0..waypoints.size + 1 {
     invariant done.size == leg and are_legs(graph.segments, start, waypoints, end, done)
     invariant trip == joined(done, waypoints[..min(leg, waypoints.size)])
 
-    (from, to) = (@ends[2 * leg], @ends[2 * leg + 1])
+    (from, to) = (ends[2 * leg], ends[2 * leg + 1])
     spec before = trip
     if not search.append_path(graph, from, to, edit trip) { return none }
 
