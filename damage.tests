@@ -135,7 +135,7 @@ test "no bytes crash an archive" (keep: Size, rest: List<u8>) {
 }
 
 // Each field is either the right one or a forged one. Junctions are few, since reading builds the
-// network, and README.md leaves it to the caller to refuse one that's too large for its memory.
+// network, and LIMITS.md leaves it to the caller to refuse one that's too large for its memory.
 data Forgery {
   is_first: Bool,
   trip_count: u64?,

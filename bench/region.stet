@@ -1,4 +1,5 @@
-// A made-up region of two towns that no road joins, and a fleet that drives in both.
+// A made-up region of two towns that no road joins, and a fleet that drives in both. At a side of
+// 300, these are what LIMITS.md calls "the towns".
 
 import detours { Codec, Network, Segment }
 import random

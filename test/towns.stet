@@ -1,4 +1,5 @@
-// Times README.md's towns, with changes and repeats that shouldn't make much difference.
+// Times the towns of bench/region.stet, with changes and repeats that shouldn't make much
+// difference.
 
 import detours { Archive, Codec, Network, Segment }
 import random
