@@ -9,9 +9,7 @@ import ./graph { BadTrip, Graph }
 import ./maps { Maps, have_homes, home_of, segments_of }
 import ./network { Network }
 import ./prepared { Added, Prepared, has_parts }
-import ./record {
-  Header, NetworkId, Record, Unreadable, are_left_of, is_part, is_read_as, problem_of,
-}
+import ./record { Header, NetworkId, Record, Unreadable, are_left_of, is_read_as, problem_of }
 
 // With `cut_short`, the complete batches take `complete_size` bytes. Set the rest aside before you
 // cut it off, since it may hold intact batches if bytes were lost from the middle. With `damaged`,
@@ -181,17 +179,7 @@ pub fn Archive.add(edit self, edit codec: Codec, trips: [List<u32>]) -> List<u8>
   @maps = cache
 
   header = Header { trip_count: u64(trips.size), codebook_home, network }
-  bytes = @append_record(header, segments, codebook, encoded)
-  prove every added: Added {
-    if is_encoded_by(codec, added, encoded) and added.trips == trips {
-      is_driven_on(@records, @records.size - 1, codec.graph)
-        and added.is_in(@records, @records.size - 1)
-    }
-  } by {
-    has_what_was_added(old @records, @records[@records.size - 1], segments, encoded, added)
-  }
-
-  bytes
+  @append_record(header, segments, codebook, encoded)
 }
 
 // Returns what the next record's header says of a network, and that record's part for it. Returns

@@ -81,6 +81,7 @@ fn chain_of(records: [Record], batch: Size, known: Size?) -> Chain {
 
   var home = home_of(records, batch), patched = List<Size>()
   while home != known and home > 0 and is_patch(records[home]) {
+    // The chain so far leads from the batch back to `home`.
     invariant leads_back(records, home_of(records, batch), patched, home)
 
     patched.push(home)

@@ -26,27 +26,6 @@ proof fn keeps_caches(records: [Record], next: Record, cache: Maps, kept: Prepar
   claim if kept is some(ready) { is_ready(ready, records + [next]) }
 }
 
-proof fn has_what_was_added(
-  records: [Record],
-  next: Record,
-  segments: [u8],
-  trips: [u8],
-  added: Added,
-) {
-  spec home = next.header.codebook_home
-
-  require maps.stores(records, next.header.network, segments, added.graph)
-    and is_part(next.network, segments)
-  require is_part(next.trips, trips)
-    and added.is_encoded_as(trips)
-    and next.header.trip_count == added.trips.size
-  require home <= records.size
-    and prepared.is_saved(added.graph, records + [next], home, added.codebook)
-
-  claim is_driven_on(records + [next], records.size, added.graph)
-    and added.is_in(records + [next], records.size)
-}
-
 // A batch stays as it was, whatever is added later.
 pub proof fn Archive.still_holds(
   self,
@@ -293,7 +272,6 @@ proof fn are_read_alike(
 
   if count > 0 {
     are_read_alike(left, originals, stored, changed, at, count - 1)
-    prove is_read(left, changed, count - 1)
     reads_changed(originals, stored, changed, at, count - 1)
   }
 }

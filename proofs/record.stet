@@ -43,9 +43,7 @@ spec fn has_header(bytes: [u8], header: Header) -> Bool {
     and bytes.le32(44) == header.network.segment_count
 }
 
-pub spec fn is_part(part: Part, bytes: [u8]) -> Bool {
-  part is some(found) and found.value == bytes
-}
+spec fn is_part(part: Part, bytes: [u8]) -> Bool { part is some(found) and found.value == bytes }
 
 spec fn is_codebook(part: CodebookPart, bytes: [u8]) -> Bool {
   part is :intact(found) and found.value == bytes
